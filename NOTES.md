@@ -1,0 +1,43 @@
+# Notes
+
+## Open questions
+The brief leaves these open. Each says what the app does until the owner decides otherwise.
+
+1. **When do exclusive months start?** With the publication month, which counts as one of them. Three months for a June issue are June, July and August. Both sides see the months spelled out before they agree.
+2. **Is the same month "before" a first publication?** Yes. An offer has a month and no day, so nobody could tell which came first. A magazine that has to be first needs an earlier month than everyone else, the book included.
+3. **Does the book have exclusive months of its own?** "That includes the book" certainly binds the book. In case it also protects it, the translator can give a book exclusive months. It has none unless they do.
+4. **Who is "another publisher"?** Another account. Anyone can type a magazine's name, so two editors of one magazine count as two publishers.
+5. **Can an acceptance be undone?** Only by the editor, who can release the poem until their month begins. The translator can't take back a promise.
+
+## Rules that must always hold
+### The schedule
+- Nothing is scheduled before a promised first publication, or in the same month.
+- Nothing is scheduled inside another publisher's exclusive months.
+- Both rules include the book. No acceptance gets in the book's way, and neither a book nor a poem in it can be moved so that it breaks a promise.
+- Nothing is promised for a month that has passed.
+- Every accepted offer holds its months, and nothing else but the book holds any.
+
+### Agreements
+- A deal takes both sides. Either the translator accepts the editor's terms, or the editor agrees to the translator's month with the rest of their terms unchanged.
+- Only its editor can change an offer's terms, and only the translator can suggest a month.
+- An accepted offer stays as it is, unless its editor releases the poem before their month begins.
+- Nobody answers an offer that has changed since they saw it. Nor does the translator accept one without having been shown every offer that it rules out.
+
+### Who sees and does what
+- **A visitor** can join or sign in, and sees nothing else.
+- **An editor** sees the listed poems, their book dates, the months that are unavailable, and their own offers. They make, revise and withdraw those, agree to a suggested month, and release a poem.
+- An editor never sees another editor's name, magazine, fee or messages, and can't tell that an offer exists until it's accepted.
+- **The translator** sees everything. Only they list books and poems, answer offers, and invite, disable or promote people. They don't make offers.
+
+## Other rules that a user would notice
+- Whoever joins is an editor. The first translator comes from the server's settings, and can make someone else a translator, who then shares the whole desk.
+- An editor has one offer for each poem. Offering again after it was declined, withdrawn or released carries on the same history.
+- An offer for an unavailable month is refused, with the reason. One that's ruled out later stays open, so that it can be moved.
+- A suggestion holds no months. If the editor agrees while the month still works, the deal is made at once. Until then the translator can take it back, and the offer counts as one for the suggested month.
+- An offer can be for this month or any of the next 35, with up to 36 exclusive months. A magazine that needn't be first can print a poem after the book.
+- Months and dates turn over at midnight UTC.
+- A fee is in dollars (US, Canadian or Australian), pounds, euros or whole won, and may be nothing. Currencies are never converted, so a total has a part for each.
+- A book's date has to be from today to ten years ahead when it's set. A date that has passed can still be put off, since books run late.
+- A poem is in one book, and can't be moved out of one whose date has passed.
+- The same title by the same poet can't be listed twice, since each copy could be promised to a different magazine.
+- A poem that has had an offer can't be deleted, but can be closed to new offers. Only editors who have made one still see it. A book can be deleted once it has no poems.
