@@ -1,4 +1,4 @@
-// Scenes get their users from `joined`, `signed_in` and `join_by_form`, and from people.tests.
+// Scenes get their users from `joined`, `translator` and `join_by_form`, and from people.tests.
 import test_tabs { BrowserTab, open_tab }
 import server/scenarios {
   Checkpoint, Reply, TestClient, anonymous, as_user, becomes_true, checkpoint, last_as_reply,
@@ -28,7 +28,9 @@ pub fn mailed_code(name: Str, since: Checkpoint) -> Text {
   Text(line.cut('#').1 else line)
 }
 
-// The settings in `play` add an admin, who is `signed_in("admin")`.
+// The settings in `play` add the translator.
+pub fn translator() -> TestClient { signed_in("admin") }
+
 pub fn signed_in(name: Str) -> TestClient {
   signing_in = Server.account.sign_in("{name}@example.com", "a-password")
   as_user(name).with_login(anonymous().post_call(signing_in))
@@ -77,6 +79,16 @@ test "someone joins by the form, and a sign-out clears every tab" with scenarios
     expect tab.is_visible("Sign out")
     open_tab("/").click("Sign out")
     expect tab.is_visible("Sign in") and not tab.is_visible("Sign out")
+  })
+}
+
+test "the translator can put their own name on the account" with scenarios, test_tabs {
+  play(() => {
+    tab = translator().open_tab("/account")
+    expect tab.value("Your name") == "Translator"
+    tab.type("Your name", "Han Seo-yeon")
+    tab.click("Change name")
+    expect translator().send(Server.account.my_name()) == "Han Seo-yeon"
   })
 }
 

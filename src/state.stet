@@ -29,28 +29,27 @@ pub const store_options: saved_state.Options = saved_state.Options {
   members: members.Options {
     token_transport: :cookie,
     names: :confirmed_emails,
-    // So that an admin who leaves can be removed by another. Any admin can then demote or disable
-    // the rest, so say that in your README.
-    top_role: Role.admin.rank(),
+    top_role: Role.translator.rank(),  // so that a translator who leaves can be removed by another
   },
 }
 
 pub State is saved_state.Stored {
   keeps_members = true
   keeps_jobs = true
-  staff_role = Role.staff.rank()  // The lowest rank for an export that takes `Staff`.
+  staff_role = Role.translator.rank()  // The lowest rank for an export that takes `Staff`.
 
   // This runs after every change, whichever mutation, job or sign-up made it. If a rule is broken,
   // nothing is saved. state.tests breaks each rule on purpose.
   fn rules(before: State, after: State, edit tx: saved_state.Tx) {
     State { names, books } = after
-    is_staff = tx.role >= Role.staff.rank()
+    is_translator = tx.role >= Role.translator.rank()
 
     only_own_name = names.all_changes(before.names, (member_id, _, _) => member_id == tx.user_id)
-    tx.guard_rule("only staff can set someone else's name", only_own_name or is_staff)
+    tx.guard_rule("only the translator can set someone else's name", only_own_name or is_translator)
 
     books_untouched = books.all_changes(before.books, (_, _, _) => false)
-    kept_books = tx.keeps_rule("only staff can change a book", books_untouched or is_staff)
+    kept_books =
+      tx.keeps_rule("only the translator can change a book", books_untouched or is_translator)
     proved require kept_books
   }
 }

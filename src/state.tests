@@ -9,14 +9,14 @@ fn is_allowed(user_id: Str, role: Int = 0, make_edit: fn(edit State)) -> Bool {
   tx.broken_rule is none
 }
 
-test "only staff can set someone else's name" {
+test "only the translator can set someone else's name" {
   expect is_allowed("ann", current => current.names.put("ann", "Ann"))
   expect not is_allowed("bo", current => current.names.put("ann", "Ann"))
-  expect is_allowed("bo", Role.staff.rank(), current => current.names.put("ann", "Ann"))
+  expect is_allowed("bo", Role.translator.rank(), current => current.names.put("ann", "Ann"))
 }
 
-test "only staff can change a book" {
+test "only the translator can change a book" {
   book = Book { title: "Azaleas", date: time.date(Moment.epoch()) }
-  expect is_allowed("bo", Role.staff.rank(), current => current.books.put("1", book))
+  expect is_allowed("bo", Role.translator.rank(), current => current.books.put("1", book))
   expect not is_allowed("bo", current => current.books.put("1", book))
 }

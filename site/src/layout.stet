@@ -23,7 +23,7 @@ pub view Porch(children: view()) in Layout { <main class="flow narrow">children(
 // Goes around the screens that need an account.
 pub view Shell(children: view()) in Layout {
   live name = await Server.account.my_name()
-  live is_staff = await Server.account.is_staff()
+  live role = await Server.account.my_role()
 
   task live { await Server.follow_changes() }
 
@@ -31,7 +31,7 @@ pub view Shell(children: view()) in Layout {
     <header>
       <a class="brand" href="/"><Icon name={icons.feather}/>"Before the Book"</a>
       <nav>
-        if @is_staff {
+        if @role is :translator {
           <NavLink to="/books" section="books"><Icon name={icons.book_open}/>"Books"</NavLink>
           <NavLink to="/people" section="people"><Icon name={icons.users}/>"People"</NavLink>
         }
