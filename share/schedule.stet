@@ -1,0 +1,62 @@
+// Which months are left for one poem. A Schedule has no names or fees, so editors are sent it too,
+// and the page works out the same answers as the server.
+import ./months { Month }
+import ./slots { Clash, Slot }
+
+// How many months an offer can choose from, counting this one.
+pub const months_ahead = 36
+
+pub data Schedule { this_month: Month, book: Slot, promised: List<Slot> }
+
+pub type Obstacle = past | too_far_ahead | book(Clash) | magazine(Clash, Slot)
+
+// Says why a slot can't be promised, or gives none if it can.
+pub fn Schedule.obstacle(self, slot: Slot) -> Obstacle? {
+  claim (result is none) == @has_room_for(slot)
+
+  if slot.month < @this_month { return :past }
+  if slot.month >= @this_month + months_ahead { return :too_far_ahead }
+  for promise in @promised {
+    if slots.clash(slot, promise) is some(clash) { return :magazine(clash, promise) }
+  }
+
+  :book(try slots.clash(slot, @book))
+}
+
+pub spec fn Schedule.has_room_for(self, slot: Slot) -> Bool {
+  @this_month <= slot.month < @this_month + 36
+    and slots.respects(slot, @book)
+    and slots.respects(@book, slot)
+    and every promise in @promised {
+      slots.respects(slot, promise) and slots.respects(promise, slot)
+    }
+}
+
+pub fn Schedule.allows(self, slot: Slot) -> Bool { @obstacle(slot) is none }
+
+// The schedule as it would be if this slot were promised too.
+pub fn Schedule.with_promise(self, slot: Slot) -> Schedule {
+  Schedule { ..self, promised: @promised + [slot] }
+}
+
+// The months that an offer can ask for, whether or not they're free.
+pub fn Schedule.coming_months(self) -> List<Month> {
+  List.filled_by(months_ahead, ahead => @this_month + ahead).filter_map(month => Month.of(month))
+}
+
+// The months to which this slot could move, soonest first.
+pub fn Schedule.months_for(self, slot: Slot) -> List<Month> {
+  @coming_months().filter(month => @allows(slot.moved_to(month)))
+}
+
+// Gives the month closest to the slot's own in which it fits. Of two, the earlier wins.
+pub fn Schedule.nearest_month_for(self, slot: Slot) -> Month? {
+  @months_for(slot).min_by(month => (month - slot.month).abs())
+}
+
+// Whether promising `chosen` would take away the place that `other` has now.
+pub fn Schedule.would_rule_out(self, chosen: Slot, other: Slot) -> Bool {
+  claim result == (@allows(other) and not @with_promise(chosen).allows(other))
+
+  @allows(other) and not slots.are_compatible(chosen, other)
+}
