@@ -1,14 +1,64 @@
-// The collections that the poems will appear in.
+// The collections that the poems will appear in. Only the translator can use these.
+import calls { Edit, Seen }
 import time
-import server/backend { Staff }
-import ./state { State }
+import server/backend { Now, Staff, Tx }
+import ../share/slots { ExclusiveMonths }
+import ./state { Book, State, Title }
 
-pub data ListedBook { key id: Text, title: Text, date: time.Date }
+pub data BookDetails { title: Title, date: time.Date, exclusive_months: ExclusiveMonths = 0 }
+pub data ListedBook { key id: Text, details: BookDetails }
+
+fn BookDetails.new(book: Book) -> BookDetails {
+  BookDetails { title: book.title, date: book.date, exclusive_months: book.exclusive_months }
+}
+
+fn BookDetails.book(self) -> Book {
+  Book { title: @title, date: @date, exclusive_months: @exclusive_months }
+}
 
 // Gives the book that comes out soonest first.
 export query list(_: Staff, db: State) -> List<ListedBook> {
-  db.books.all()
-    .to_list()
-    .map(((id, book)) => ListedBook { id, title: book.title, date: book.date })
-    .sorted_by(book => book.date)
+  listed =
+    db.books.all().to_list().map(((id, book)) => ListedBook { id, details: BookDetails(book) })
+  listed.sorted_by(book => book.details.date)
+}
+
+export mutation add(_: Staff, edit db: State, edit tx: Tx, details: BookDetails) -> Text {
+  check_date(details.date, tx.now)
+  id = tx.new_id()
+  db.books.insert(id, details.book())
+  id
+}
+
+export mutation update(
+  _: Staff,
+  edit db: State,
+  now: Now,
+  id: Text,
+  change: Edit<BookDetails>,
+) -> BookDetails {
+  saved = find(db, id)
+  details = change.over(BookDetails(saved))
+  if details.date != saved.date { check_date(details.date, now) }
+  db.books.put(id, details.book())
+  details
+}
+
+export mutation delete(_: Staff, edit db: State, seen: Seen<ListedBook>) {
+  id = seen.value.id
+  seen.check_unchanged(ListedBook { id, details: BookDetails(find(db, id)) })
+  db.books.remove(id)
+}
+
+pub fn find(db: State, id: Str) -> Book {
+  db.books.get(id) else fail calls.not_found("That book has been deleted.")
+}
+
+// A mistyped year would otherwise put a book in the past, where it closes every first publication.
+fn check_date(date: time.Date, now: Moment) {
+  today = time.date(now)
+  if date < today { fail calls.invalid("That date has passed.", field: "date") }
+  if today.plus_months(120) is some(latest) and date > latest {
+    fail calls.invalid("Choose a date within the next ten years.", field: "date")
+  }
 }

@@ -1,11 +1,85 @@
-import server/scenarios { anonymous }
+import test_tabs { css }
+import server/scenarios { TestClient, anonymous, wait }
+import ../share/months { day }
 import ./account { joined, translator }
 import ./main { play }
 
-test "a new server has no books, and only the translator may ask" with scenarios {
+// Returns the new book's id.
+pub fn add_book(desk: TestClient, title: Title, date: Str) -> Text {
+  desk.send(Server.books.add(BookDetails { title, date: day(date) }))
+}
+
+pub fn book_with_id(desk: TestClient, id: Str) -> ListedBook {
+  desk.send(Server.books.list()).first_where(book => book.id == id)
+    else panic("there's no such book")
+}
+
+pub fn move_book(desk: TestClient, id: Str, date: Str, exclusive_months: ExclusiveMonths = 0) {
+  seen = book_with_id(desk, id).details
+  moved = BookDetails { ..seen, date: day(date), exclusive_months }
+  _ = desk.send(Server.books.update(id, Edit.of(seen, moved)))
+}
+
+test "only the translator can list or change books" with scenarios {
   play(() => {
-    expect translator().send(Server.books.list()).is_empty()
-    expect joined("ann").send(Server.books.list()) fails e and e.kind is :forbidden
+    (desk, ann) = (translator(), joined("ann"))
+    book = book_with_id(desk, add_book(desk, "Azaleas", "2028-03-14"))
+    change = Edit.of(book.details, BookDetails { ..book.details, title: "Mine" })
     expect anonymous().send(Server.books.list()) fails e and e.kind is :signed_out
+    expect ann.send(Server.books.list()) fails e and e.kind is :forbidden
+    expect ann.send(Server.books.add(book.details)) fails e and e.kind is :forbidden
+    expect ann.send(Server.books.update(book.id, change)) fails e and e.kind is :forbidden
+    expect ann.send(Server.books.delete(Seen.of(book))) fails e and e.kind is :forbidden
+  })
+}
+
+test "a book's date is from today to ten years ahead" with scenarios {
+  play(() => {
+    desk = translator()
+    id = add_book(desk, "Azaleas", "2027-03-01")
+    move_book(desk, id, "2037-03-01")
+    expect add_book(desk, "Late", "2027-02-28") fails e and e.message == "That date has passed."
+    expect move_book(desk, id, "2027-02-28") fails e and e.message == "That date has passed."
+    expect move_book(desk, id, "2037-03-02") fails e and e.message.contains("ten years")
+  })
+}
+
+test "a book whose date has passed can be renamed or put off" with scenarios {
+  play(() => {
+    desk = translator()
+    id = add_book(desk, "Azalias", "2027-03-01")
+    wait(48h)
+    seen = book_with_id(desk, id).details
+    _ = desk.send(Server.books.update(id, Edit.of(seen, BookDetails { ..seen, title: "Azaleas" })))
+    move_book(desk, id, "2027-09-01")
+    expect book_with_id(desk, id).details
+      == BookDetails { title: "Azaleas", date: day("2027-09-01") }
+  })
+}
+
+test "the translator adds, edits and deletes books, which are listed by date"
+    with scenarios, test_tabs {
+  play(() => {
+    desk = translator()
+    _ = add_book(desk, "Azaleas", "2028-03-14")
+    tab = desk.open_tab("/books")
+    tab.click("Add a book")
+    tab.type("Title", "Sky, Wind and Stars")
+    tab.type("Publication date", "2026-10-05")
+    tab.click("Add book")
+    expect tab.is_visible("That date has passed.")
+    tab.type("Publication date", "2027-10-05")
+    tab.click("Add book")
+    expect tab.texts(css(".book h2")) == ["Sky, Wind and Stars", "Azaleas"]
+
+    tab.click("Edit Azaleas")
+    tab.type("The book's own exclusive months", "6")
+    tab.click("Save")
+    expect tab.texts(css(".book hgroup p"))
+      == ["October 5, 2027", "March 14, 2028 · exclusive for 6 months"]
+
+    tab.click("Delete Azaleas")
+    tab.click("Delete")
+    expect tab.texts(css(".book h2")) == ["Sky, Wind and Stars"]
   })
 }

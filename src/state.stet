@@ -4,6 +4,7 @@ import time
 import server/members
 import server/saved_state
 import server/store
+import ../share/slots { ExclusiveMonths }
 import ./roles { Role }
 
 // A form shows the message that follows each `where`.
@@ -13,7 +14,7 @@ pub type UserName = Text
 pub type Title = Text
   where not it.is_blank() and it.char_count() <= 200, "Enter a title of up to 200 characters."
 
-pub data Book { title: Title, date: time.Date }
+pub data Book { title: Title, date: time.Date, exclusive_months: ExclusiveMonths = 0 }
 
 pub type State {
   pub names: store.Table<Text, UserName> = store.Table(),  // by user id
