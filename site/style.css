@@ -14,6 +14,10 @@ h2 { font-size: 1.4rem; font-weight: 500; letter-spacing: 0 }
 .brand { font-family: var(--font-heading); font-size: 1.2rem; font-weight: 500 }
 .brand svg { color: var(--seal) }
 
+.field { display: grid; gap: .35rem; align-content: start }
+.pair { display: grid; grid-template-columns: repeat(auto-fit, minmax(10rem, 1fr)); gap: 1rem }
+.poem-title { font-family: var(--font-heading); font-size: 1.15rem }
+
 .book { border-inline-start: 4px solid var(--seal) }
 
 /* Signing in */

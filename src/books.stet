@@ -47,6 +47,10 @@ export mutation update(
 export mutation delete(_: Staff, edit db: State, seen: Seen<ListedBook>) {
   id = seen.value.id
   seen.check_unchanged(ListedBook { id, details: BookDetails(find(db, id)) })
+  if db.poems.count_by(it => it.book, id) > 0 {
+    fail calls.invalid("This book still has poems. Move or delete them first.")
+  }
+
   db.books.remove(id)
 }
 

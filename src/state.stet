@@ -1,6 +1,8 @@
 // What the server saves, and the rules that it follows. Rows are held in memory, and each change is
 // synced to a log on disk before the reply is sent.
+import text_search
 import time
+import unicode
 import server/members
 import server/saved_state
 import server/store
@@ -14,14 +16,52 @@ pub type UserName = Text
 pub type Title = Text
   where not it.is_blank() and it.char_count() <= 200, "Enter a title of up to 200 characters."
 
+pub type OriginalTitle = Text where it.char_count() <= 200, "Keep the title to 200 characters."
+
+pub type PoetName = Text
+  where not it.is_blank() and it.char_count() <= 100,
+    "Enter the poet's name, in up to 100 characters."
+
+pub type Blurb = Text where it.char_count() <= 600, "Keep this to 600 characters."
+
 pub data Book { title: Title, date: time.Date, exclusive_months: ExclusiveMonths = 0 }
 
+pub data Poem {
+  title: Title,
+  original_title: OriginalTitle,
+  poet: PoetName,
+  blurb: Blurb,
+  book_id: Text,
+  is_open: Bool,  // to new offers
+}
+
+// Two poems with the same key are taken to be the same poem.
+pub fn Poem.name_key(self) -> (Text, Text) { (unicode.name_key(@title), unicode.name_key(@poet)) }
+
+pub data PoemIndexes { book: store.Index<Text>, name: store.Index<(Text, Text)> }
+
+pub PoemIndexes is store.Indexes<Text, Poem> {
+  fn add_keys(edit self, _id: Text, poem: Poem) {
+    @book.add(poem.book_id)
+    @name.add_unique(poem.name_key())
+  }
+}
+
 pub type State {
-  pub names: store.Table<Text, UserName> = store.Table(),  // by user id
-  pub books: store.Table<Text, Book> = store.Table(),      // by id
+  pub names: store.Table<Text, UserName> = store.Table(),                           // by user id
+  pub books: store.Table<Text, Book> = store.Table(),                               // by id
+  pub poems: store.Table<Text, Poem, store.InMemory, PoemIndexes> = store.Table(),  // by id
 }
 
 pub State is store.Tables
+
+pub fn State.book_of(self, poem: Poem) -> Book {
+  @books.get(poem.book_id) else panic("a poem's book exists")
+}
+
+pub fn State.poems_by_title(self) -> List<(Text, Poem)> {
+  @poems.all().to_list().sorted_by(((_, poem)) => text_search.fold(poem.title))
+}
 
 pub const database = saved_state.Database<State>.new()
 
@@ -42,15 +82,31 @@ pub State is saved_state.Stored {
   // This runs after every change, whichever mutation, job or sign-up made it. If a rule is broken,
   // nothing is saved. state.tests breaks each rule on purpose.
   fn rules(before: State, after: State, edit tx: saved_state.Tx) {
-    State { names, books } = after
+    State { names, books, poems } = after
     is_translator = tx.role >= Role.translator.rank()
 
     only_own_name = names.all_changes(before.names, (member_id, _, _) => member_id == tx.user_id)
     tx.guard_rule("only the translator can set someone else's name", only_own_name or is_translator)
 
-    books_untouched = books.all_changes(before.books, (_, _, _) => false)
-    kept_books =
-      tx.keeps_rule("only the translator can change a book", books_untouched or is_translator)
-    proved require kept_books
+    list_is_untouched = books.all_changes(before.books, (_, _, _) => false)
+      and poems.all_changes(before.poems, (_, _, _) => false)
+    kept_list = tx.keeps_rule(
+      "only the translator can change a book or a poem",
+      list_is_untouched or is_translator,
+    )
+    proved require kept_list
+  }
+
+  // These run after every change too, and a new release tests them on all of the saved rows.
+  fn invariants(before: State, after: State, edit checks: saved_state.Checks) {
+    State { books, poems, .. } = after
+
+    has_book = poems.all_new_values(before.poems, poem => poem.book_id, id => books.has(id))
+      and books.all_changes(before.books, (id, _, _) => {
+        books.has(id) or poems.count_by(it => it.book, id) == 0
+      })
+
+    kept_has_book = checks.keeps_rule("every poem is in a book", has_book)
+    proved require kept_has_book
   }
 }

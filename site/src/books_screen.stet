@@ -1,20 +1,23 @@
-// The translator's collections.
+// The translator's collections, and the poems in each.
 import calls
 import icons { Icon }
 import locale
 import widgets/dialog
 import ../../src/books { ListedBook }
+import ../../src/poems { ListedPoem }
 import ./book_form { EditBookDialog, NewBookDialog }
-import ./layout { Shell }
+import ./layout { Byline, Shell }
+import ./poem_form { EditPoemDialog, NewPoemDialog }
 
 view BooksScreen() at "/books" in Shell {
   live all_books = await Server.books.list()
+  live all_poems = await Server.poems.list()
   var is_adding = false
 
-  <title>"Books"</title>
+  <title>"Books and poems"</title>
   <header>
     <hgroup>
-      <h1>"Books"</h1>
+      <h1>"Books and poems"</h1>
       <p>"Each poem belongs to a book. When a book's date moves, all of its poems move with it."</p>
     </hgroup>
     <button class.primary={@all_books.is_empty()} on.click={@is_adding = true}>
@@ -25,49 +28,92 @@ view BooksScreen() at "/books" in Shell {
   if @all_books.is_empty() {
     <p class="empty">"Start with the collection that's coming out, and then list its poems."</p>
   }
-  for book in @all_books { <BookCard book={book}/> }
+  for book in @all_books {
+    contents = @all_poems.filter(poem => poem.details.book_id == book.id)
+    <article class="card stack book">
+      <BookHeader book={book} is_empty={contents.is_empty()}/>
+      if contents.is_empty() {
+        <p class="empty">"Editors will see the poems that you add here."</p>
+      }
+      <ul class="list">
+        for poem in contents { <PoemRow poem={poem} all_books={@all_books}/> }
+      </ul>
+    </article>
+  }
   if @is_adding { <NewBookDialog on.close={@is_adding = false}/> }
 }
 
-view BookCard(book: ListedBook) {
-  live details = book.details
+view BookHeader(book: ListedBook, is_empty: Bool) {
+  live title = book.details.title
+  live exclusive_months = book.details.exclusive_months
   live decision = calls.deciding_on(book)
   var is_editing = false
+  var is_adding_poem = false
 
-  <article class="card stack book">
-    <header class="row">
-      <hgroup>
-        <h2><cite>{@details.title}</cite></h2>
-        <p>
-          {locale.date(@details.date, :long)}
-          if @details.exclusive_months > 0 {
-            " · exclusive for {@details.exclusive_months.with_noun("month", "months")}"
-          }
-        </p>
-      </hgroup>
-      <div class="row end">
-        <button class="ghost" aria-label="Edit {@details.title}" on.click={@is_editing = true}>
-          "Edit"
-        </button>
+  <header class="row">
+    <hgroup>
+      <h2><cite>{@title}</cite></h2>
+      <p>
+        {locale.date(book.details.date, :long)}
+        if @exclusive_months > 0 {
+          " · exclusive for {@exclusive_months.with_noun("month", "months")}"
+        }
+      </p>
+    </hgroup>
+    <div class="row end">
+      if is_empty {
         <button
           class="ghost"
-          aria-label="Delete {@details.title}"
-          on.click={
-            if await dialog.confirm(
-              "Delete “{@details.title}”?",
-              accept: "Delete",
-              is_destructive: true,
-            ) {
-              await Server.books.delete(@decision.seen)
-            }
-          }
+          aria-label="Delete {@title}"
+          on.click={if await confirm_deleting(@title) { await Server.books.delete(@decision.seen) }}
         >
           "Delete"
         </button>
-      </div>
-    </header>
+      }
+      <button class="ghost" aria-label="Edit {@title}" on.click={@is_editing = true}>
+        "Edit or move"
+      </button>
+      <button aria-label="Add a poem to {@title}" on.click={@is_adding_poem = true}>
+        <Icon name={icons.plus}/>
+        "Add a poem"
+      </button>
+    </div>
+  </header>
+  if @is_editing {
+    <EditBookDialog book={book} on.close={@is_editing = false}/>
+  }
+  if @is_adding_poem {
+    <NewPoemDialog book={book} on.close={@is_adding_poem = false}/>
+  }
+}
+
+view PoemRow(poem: ListedPoem, all_books: List<ListedBook>) {
+  live title = poem.details.title
+  live decision = calls.deciding_on(poem)
+  var is_editing = false
+
+  <li>
+    <div>
+      <span class="poem-title">{@title}</span>
+      <small><Byline poet={poem.details.poet} original_title={poem.details.original_title}/></small>
+    </div>
+    if not poem.details.is_open { <span class="badge">"Closed to new offers"</span> }
+    <button
+      class="ghost small"
+      aria-label="Delete {@title}"
+      on.click={if await confirm_deleting(@title) { await Server.poems.delete(@decision.seen) }}
+    >
+      "Delete"
+    </button>
+    <button class="ghost small" aria-label="Edit {@title}" on.click={@is_editing = true}>
+      "Edit"
+    </button>
     if @is_editing {
-      <EditBookDialog book={book} on.close={@is_editing = false}/>
+      <EditPoemDialog poem={poem} all_books={all_books} on.close={@is_editing = false}/>
     }
-  </article>
+  </li>
+}
+
+fn confirm_deleting(title: Str) -> Bool {
+  await dialog.confirm("Delete “{title}”?", accept: "Delete", is_destructive: true)
 }

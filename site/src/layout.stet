@@ -70,3 +70,8 @@ pub view DialogButtons(label: Str, on.cancel) {
     <button class="primary">{label}</button>
   </footer>
 }
+
+pub view Byline(poet: Str, original_title: Str) {
+  {poet}
+  if not original_title.is_blank() { " · " <span lang="ko">{original_title}</span> }
+}

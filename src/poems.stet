@@ -1,0 +1,79 @@
+// The translator's list of poems.
+import calls { Edit, Seen }
+import time
+import server/backend { Now, Staff, Tx }
+import ./books
+import ./state { Blurb, OriginalTitle, Poem, PoetName, State, Title }
+
+pub data PoemDetails {
+  title: Title,
+  original_title: OriginalTitle = "",
+  poet: PoetName,
+  blurb: Blurb = "",
+  book_id: Text,
+  is_open: Bool = true,
+}
+
+pub data ListedPoem { key id: Text, details: PoemDetails }
+
+pub fn PoemDetails.new(poem: Poem) -> PoemDetails {
+  Poem { title, original_title, poet, blurb, book_id, is_open } = poem
+  PoemDetails { title, original_title, poet, blurb, book_id, is_open }
+}
+
+fn PoemDetails.poem(self) -> Poem {
+  PoemDetails { title, original_title, poet, blurb, book_id, is_open } = self
+  Poem { title, original_title, poet, blurb, book_id, is_open }
+}
+
+export query list(_: Staff, db: State) -> List<ListedPoem> {
+  db.poems_by_title().map(((id, poem)) => ListedPoem { id, details: PoemDetails(poem) })
+}
+
+export mutation add(_: Staff, edit db: State, edit tx: Tx, details: PoemDetails) -> Text {
+  id = tx.new_id()
+  save(edit db, id, details.poem())
+  id
+}
+
+export mutation update(
+  _: Staff,
+  edit db: State,
+  now: Now,
+  id: Text,
+  change: Edit<PoemDetails>,
+) -> PoemDetails {
+  saved = find(db, id)
+  details = change.over(PoemDetails(saved))
+
+  // In a later book, a poem that's in print could be promised to a magazine as a first publication.
+  book = db.book_of(saved)
+  if details.book_id != saved.book_id and book.date < time.date(now) {
+    fail calls.invalid("This poem has already appeared in “{book.title}”.", field: "book_id")
+  }
+
+  save(edit db, id, details.poem())
+  details
+}
+
+export mutation delete(_: Staff, edit db: State, seen: Seen<ListedPoem>) {
+  id = seen.value.id
+  seen.check_unchanged(ListedPoem { id, details: PoemDetails(find(db, id)) })
+  db.poems.remove(id)
+}
+
+pub fn find(db: State, id: Str) -> Poem {
+  db.poems.get(id) else fail calls.not_found("That poem has been deleted.")
+}
+
+fn save(edit db: State, id: Str, poem: Poem) {
+  _ = books.find(db, poem.book_id)
+  if db.poems.find(it => it.name, poem.name_key()) is some((other_id, _)) and other_id != id {
+    fail calls.invalid(
+      "You've already listed this poem. If it's another with the same title, add its first line.",
+      field: "title",
+    )
+  }
+
+  db.poems.put(id, poem)
+}

@@ -1,0 +1,103 @@
+import test_tabs { css }
+import server/scenarios { TestClient, wait }
+import ./account { joined, translator }
+import ./books { add_book, book_with_id }
+import ./main { play }
+
+// Returns the new poem's id.
+pub fn add_poem(
+  desk: TestClient,
+  book_id: Str,
+  title: Title,
+  poet: PoetName = "Kim Sowol",
+) -> Text {
+  desk.send(Server.poems.add(PoemDetails { title, poet, book_id }))
+}
+
+pub fn poem_with_id(desk: TestClient, id: Str) -> ListedPoem {
+  desk.send(Server.poems.list()).first_where(poem => poem.id == id)
+    else panic("there's no such poem")
+}
+
+pub fn change_poem(desk: TestClient, id: Str, change: fn(edit PoemDetails)) {
+  seen = poem_with_id(desk, id).details
+  var changed = copy seen
+  change(edit changed)
+  _ = desk.send(Server.poems.update(id, Edit.of(seen, changed)))
+}
+
+test "only the translator can change the list of poems" with scenarios {
+  play(() => {
+    (desk, ann) = (translator(), joined("ann"))
+    poem = poem_with_id(desk, add_poem(desk, add_book(desk, "Azaleas", "2028-03-14"), "The Road"))
+    change = Edit.of(poem.details, PoemDetails { ..poem.details, is_open: false })
+    expect ann.send(Server.poems.list()) fails e and e.kind is :forbidden
+    expect ann.send(Server.poems.add(poem.details)) fails e and e.kind is :forbidden
+    expect ann.send(Server.poems.update(poem.id, change)) fails e and e.kind is :forbidden
+    expect ann.send(Server.poems.delete(Seen.of(poem))) fails e and e.kind is :forbidden
+  })
+}
+
+test "a poem can't be listed twice, though two poets can share a title" with scenarios {
+  play(() => {
+    desk = translator()
+    book = add_book(desk, "Azaleas", "2028-03-14")
+    _ = add_poem(desk, book, "The Road")
+    other = add_poem(desk, book, "The Road", poet: "Yun Dong-ju")
+    expect add_poem(desk, book, " the road") fails e and e.message.contains("already listed")
+    expect change_poem(desk, other, poem => poem.poet = "KIM SOWOL") fails e
+      and e.message.contains("already listed")
+  })
+}
+
+test "a poem always has a book" with scenarios {
+  play(() => {
+    desk = translator()
+    book = book_with_id(desk, add_book(desk, "Azaleas", "2028-03-14"))
+    poem = poem_with_id(desk, add_poem(desk, book.id, "The Road"))
+    expect desk.send(Server.books.delete(Seen.of(book))) fails e
+      and e.message == "This book still has poems. Move or delete them first."
+    desk.send(Server.poems.delete(Seen.of(poem)))
+    desk.send(Server.books.delete(Seen.of(book)))
+    expect add_poem(desk, book.id, "The Road") fails e
+      and e.message == "That book has been deleted."
+  })
+}
+
+test "a poem can't leave a book that has come out" with scenarios {
+  play(() => {
+    desk = translator()
+    poem = add_poem(desk, add_book(desk, "Azaleas", "2027-03-01"), "The Road")
+    later = add_book(desk, "Selected Poems", "2029-01-01")
+    wait(24h)
+    expect change_poem(desk, poem, it => it.book_id = later) fails e
+      and e.message == "This poem has already appeared in “Azaleas”."
+  })
+}
+
+test "the translator adds, moves, closes and deletes poems" with scenarios, test_tabs {
+  play(() => {
+    desk = translator()
+    _ = add_poem(desk, add_book(desk, "Azaleas", "2028-03-14"), "The Road")
+    _ = add_book(desk, "Selected Poems", "2029-01-01")
+    tab = desk.open_tab("/books")
+    tab.click("Add a poem to Azaleas")
+    tab.type("Title", "invocation")
+    tab.type("Korean title", "초혼")
+    tab.type("Poet", "Kim Sowol")
+    tab.click("Add poem")
+    expect tab.texts(css(".book .poem-title")) == ["invocation", "The Road"]
+    expect tab.texts(css(".book li small")) == ["Kim Sowol · 초혼", "Kim Sowol"]
+
+    tab.click("Edit invocation")
+    tab.type("Book", "Selected Poems")
+    tab.click("Open to new offers")
+    tab.click("Save")
+    expect tab.texts(css(".book .poem-title")) == ["The Road", "invocation"]
+    expect tab.count(css(".badge", text: "Closed to new offers")) == 1
+
+    tab.click("Delete The Road")
+    tab.click("Delete")
+    expect tab.texts(css(".book .poem-title")) == ["invocation"]
+  })
+}
