@@ -40,7 +40,12 @@ export mutation update(
   saved = find(db, id)
   details = change.over(BookDetails(saved))
   if details.date != saved.date { check_date(details.date, now) }
-  db.books.put(id, details.book())
+  book = details.book()
+  if db.promise_broken_by_moving(id, book) is not none {
+    fail calls.invalid("That would break a promise.", field: "date")
+  }
+
+  db.books.put(id, book)
   details
 }
 

@@ -59,6 +59,7 @@ export mutation update(
 export mutation delete(_: Staff, edit db: State, seen: Seen<ListedPoem>) {
   id = seen.value.id
   seen.check_unchanged(ListedPoem { id, details: PoemDetails(find(db, id)) })
+  if db.promises.count_under(id) > 0 { fail calls.invalid("This poem has been promised.") }
   db.poems.remove(id)
 }
 
@@ -67,7 +68,11 @@ pub fn find(db: State, id: Str) -> Poem {
 }
 
 fn save(edit db: State, id: Str, poem: Poem) {
-  _ = books.find(db, poem.book_id)
+  book = books.find(db, poem.book_id)
+  if db.promise_broken_by(id, book) is not none {
+    fail calls.invalid("That would break a promise.", field: "book_id")
+  }
+
   if db.poems.find(it => it.name, poem.name_key()) is some((other_id, _)) and other_id != id {
     fail calls.invalid(
       "You've already listed this poem. If it's another with the same title, add its first line.",

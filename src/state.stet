@@ -1,12 +1,16 @@
 // What the server saves, and the rules that it follows. Rows are held in memory, and each change is
 // synced to a log on disk before the reply is sent.
+part promises
+
 import text_search
 import time
 import unicode
 import server/members
 import server/saved_state
 import server/store
-import ../share/slots { ExclusiveMonths }
+import ../share/months
+import ../share/schedule { Schedule }
+import ../share/slots { ExclusiveMonths, Slot }
 import ./roles { Role }
 
 // A form shows the message that follows each `where`.
@@ -47,10 +51,16 @@ pub PoemIndexes is store.Indexes<Text, Poem> {
   }
 }
 
+// A poem's id and then an editor's. Each editor has at most one offer for a poem.
+pub type OfferKey = (Text, Text)
+
 pub type State {
   pub names: store.Table<Text, UserName> = store.Table(),                           // by user id
   pub books: store.Table<Text, Book> = store.Table(),                               // by id
   pub poems: store.Table<Text, Poem, store.InMemory, PoemIndexes> = store.Table(),  // by id
+
+  // The months that each accepted offer holds. This is all that other editors learn of an offer.
+  pub promises: store.Table<OfferKey, Slot> = store.Table(),
 }
 
 pub State is store.Tables
@@ -82,7 +92,7 @@ pub State is saved_state.Stored {
   // This runs after every change, whichever mutation, job or sign-up made it. If a rule is broken,
   // nothing is saved. state.tests breaks each rule on purpose.
   fn rules(before: State, after: State, edit tx: saved_state.Tx) {
-    State { names, books, poems } = after
+    State { names, books, poems, promises: _ } = after
     is_translator = tx.role >= Role.translator.rank()
 
     only_own_name = names.all_changes(before.names, (member_id, _, _) => member_id == tx.user_id)
@@ -99,7 +109,7 @@ pub State is saved_state.Stored {
 
   // These run after every change too, and a new release tests them on all of the saved rows.
   fn invariants(before: State, after: State, edit checks: saved_state.Checks) {
-    State { books, poems, .. } = after
+    State { books, poems, promises, .. } = after
 
     has_book = poems.all_new_values(before.poems, poem => poem.book_id, id => books.has(id))
       and books.all_changes(before.books, (id, _, _) => {
@@ -108,5 +118,34 @@ pub State is saved_state.Stored {
 
     kept_has_book = checks.keeps_rule("every poem is in a book", has_book)
     proved require kept_has_book
+
+    promises_fit = promises.all_changes(before.promises, (key, _, slot) => {
+      if slot is some(promised) { after.has_place_for(key, promised) } else { true }
+    })
+
+    kept_promises_fit =
+      checks.keeps_rule("a promise clashes with no other, nor with the book", promises_fit)
+    proved require kept_promises_fit
+
+    poems_fit = poems.all_changes(before.poems, (id, _, poem) => after.book_suits(id, poem))
+    kept_poems_fit = checks.keeps_rule("moving or deleting a poem breaks no promise", poems_fit)
+    proved require kept_poems_fit
+
+    books_fit = books.all_changes(before.books, (id, old_book, new_book) => {
+      (some(_), some(book)) = (old_book, new_book) else return true
+      after.promise_broken_by_moving(id, book) is none
+    })
+
+    kept_books_fit = checks.keeps_rule("moving a book breaks no promise", books_fit)
+    proved require kept_books_fit
+
+    // A new release starts from an empty `before`, and this walk is what tests its saved promises.
+    checks.guard_rule(
+      "the saved promises fit",
+      before.promises.size() > 0 or after.has_place_for_all(),
+    )
+
+    // The rules above only look at the rows that have changed. This shows that they're enough.
+    proved require if before.is_sound() and checks.have_passed() { after.is_sound() }
   }
 }

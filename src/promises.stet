@@ -1,0 +1,105 @@
+// The months that have been promised to magazines, and the rule that keeps them apart.
+part of state
+
+pub fn Book.slot(self) -> Slot {
+  Slot { month: months.of(@date), exclusive_months: @exclusive_months, is_first: false }
+}
+
+// Gives a poem's promises in no order that says anything about who holds them.
+pub fn State.schedule_of(self, poem_id: Str, poem: Poem, now: Moment) -> Schedule {
+  promised = @promises.all().under(poem_id).values()
+  Schedule {
+    this_month: months.at(now),
+    book: @book_of(poem).slot(),
+    promised: promised.sorted_by(slot => (slot.month, slot.exclusive_months)),
+  }
+}
+
+// Gives the key of a promise that would be broken if the poem were in this book.
+pub fn State.promise_broken_by(self, poem_id: Str, book: Book) -> OfferKey? {
+  claim if result is none { @could_be_in(poem_id, book) }
+  claim if result is some(key) {
+    key.0 == poem_id and @promises.row(key) is some(slot) and not are_apart(slot, book.slot())
+  }
+
+  for (key, slot) in @promises.all().under(poem_id).to_list() {
+    if not slots.are_compatible(slot, book.slot()) { return key }
+  }
+
+  none
+}
+
+// Gives the key of a promise that would be broken if this book took the place of the saved one.
+pub fn State.promise_broken_by_moving(self, book_id: Str, book: Book) -> OfferKey? {
+  claim if result is none {
+    every id: Text {
+      if @poems.row(id)?.book_id == book_id { @could_be_in(id, book) }
+    }
+  }
+
+  claim if result is some(key) {
+    @poems.row(key.0)?.book_id == book_id
+      and @promises.row(key) is some(slot)
+      and not are_apart(slot, book.slot())
+  }
+
+  for poem_id in @poems.all_with_key(it => it.book, book_id).keys() {
+    if @promise_broken_by(poem_id, book) is some(key) { return key }
+  }
+
+  none
+}
+
+// ## The rule, for `State.invariants`
+
+// Every promise is for a listed poem, and respects and is respected by that poem's book and each of
+// its other promises.
+spec fn State.is_sound(self) -> Bool {
+  every key: OfferKey {
+    if @promises.row(key) is some(slot) { @honors(key, slot) }
+  }
+}
+
+spec fn State.honors(self, key: OfferKey, slot: Slot) -> Bool {
+  @poems.row(key.0) is some(poem)
+    and @books.row(poem.book_id) is some(book)
+    and are_apart(slot, book.slot())
+    and every other: OfferKey {
+      if other.0 == key.0 and other != key and @promises.row(other) is some(theirs) {
+        are_apart(slot, theirs)
+      }
+    }
+}
+
+spec fn State.could_be_in(self, poem_id: Str, book: Book) -> Bool {
+  every key: OfferKey {
+    if key.0 == poem_id and @promises.row(key) is some(slot) { are_apart(slot, book.slot()) }
+  }
+}
+
+spec fn are_apart(one: Slot, other: Slot) -> Bool {
+  slots.respects(one, other) and slots.respects(other, one)
+}
+
+pub proof fn new_state_is_sound() { claim State {}.is_sound() }
+
+fn State.has_place_for(self, key: OfferKey, slot: Slot) -> Bool {
+  claim result == @honors(key, slot)
+
+  poem = @poems.get(key.0) else return false
+  book = @books.get(poem.book_id) else return false
+  others = @promises.all().under(key.0).to_list()
+  slots.are_compatible(slot, book.slot())
+    and others.all(((other_key, other)) => other_key == key or slots.are_compatible(slot, other))
+}
+
+fn State.has_place_for_all(self) -> Bool {
+  claim if result { @is_sound() }
+
+  @promises.all().to_list().all(((key, slot)) => @has_place_for(key, slot))
+}
+
+fn State.book_suits(self, poem_id: Str, poem: Poem?) -> Bool {
+  listed = poem else return @promises.count_under(poem_id) == 0
+  @books.get(listed.book_id) is some(book) and @promise_broken_by(poem_id, book) is none
+}
