@@ -1,0 +1,82 @@
+// An offer, and the moves that take it from a proposal to a deal. Whether its months are free is a
+// matter for schedule.stet.
+import ./fees { Fee }
+import ./months { Month }
+import ./slots { Slot }
+
+pub type MagazineName = Text
+  where not it.is_blank() and it.char_count() <= 100,
+    "Enter your magazine's name, in up to 100 characters."
+
+pub type Message = Text where it.char_count() <= 1_000, "Keep the message to 1,000 characters."
+
+pub data Terms { magazine: MagazineName, fee: Fee, slot: Slot }
+
+// An offer that's `waiting` needs the translator's answer, and a `suggested` one the editor's.
+pub type Status = waiting | suggested(Month) | accepted | declined | withdrawn | released
+
+pub type Move =
+  | propose(Terms)
+  | accept
+  | suggest(Month)
+  | take_back
+  | decline
+  | agree
+  | withdraw
+  | release
+
+pub data Event { at: Moment, move: Move, message: Message }
+
+pub data Offer { terms: Terms, status: Status, history: List<Event> }
+
+pub fn Offer.new(terms: Terms, message: Message, now: Moment) -> Offer {
+  Offer { terms, status: :waiting, history: [Event { at: now, move: :propose(terms), message }] }
+}
+
+pub fn Status.is_open(self) -> Bool { self is :waiting | :suggested(_) }
+
+pub fn Move.is_translators(self) -> Bool { self is :accept | :suggest(_) | :take_back | :decline }
+
+// This goes up with every move, so it tells whether an offer has changed since someone saw it.
+pub fn Offer.revision(self) -> Int { @history.size }
+
+// The slot that's being talked about, which is in the suggested month if there is one.
+pub fn Offer.slot(self) -> Slot {
+  if @status is :suggested(month) { @terms.slot.moved_to(month) } else { @terms.slot }
+}
+
+// The slot that nobody else may clash with.
+pub fn Offer.promised_slot(self) -> Slot? {
+  if @status is :accepted { @terms.slot } else { none }
+}
+
+// Once its month has begun the poem may be in print, and then nobody else could be first.
+pub fn Offer.can_be_released(self, this_month: Month) -> Bool {
+  @status is :accepted and this_month < @terms.slot.month
+}
+
+// Gives none if the move can't be made from this status. The first row that matches wins.
+table next_status(status: Status, move: Move) -> Status? {
+  :accepted                 | :release        => :released
+  :accepted                 | _               => none
+  _                         | :propose(_)     => :waiting
+  :waiting                  | :accept         => :accepted
+  :suggested(_)             | :agree          => :accepted
+  :suggested(_)             | :take_back      => :waiting
+  :waiting or :suggested(_) | :suggest(month) => :suggested(month)
+  :waiting or :suggested(_) | :decline        => :declined
+  :waiting or :suggested(_) | :withdraw       => :withdrawn
+  _                         | _               => none
+}
+
+// Gives the offer as it is after this event, or none if that move can't be made now.
+pub fn Offer.after(self, event: Event) -> Offer? {
+  if event.move is :release and not @can_be_released(months.at(event.at)) { return none }
+  terms = match event.move {
+    :propose(proposed) => proposed
+    :agree => Terms { ..@terms, slot: @slot() }
+    else => @terms
+  }
+
+  Offer { terms, status: try next_status(@status, event.move), history: @history + [event] }
+}
