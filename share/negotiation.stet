@@ -1,5 +1,6 @@
 // An offer, and the moves that take it from a proposal to a deal. Whether its months are free is a
 // matter for schedule.stet.
+import json { Json }
 import ./fees { Fee }
 import ./months { Month }
 import ./slots { Slot }
@@ -28,6 +29,9 @@ pub type Move =
 pub data Event { at: Moment, move: Move, message: Message }
 
 pub data Offer { terms: Terms, status: Status, history: List<Event> }
+
+// Both sides are sent the whole of an offer, so it can't hold anything that's private to one.
+pub Offer is Json
 
 pub fn Offer.new(terms: Terms, message: Message, now: Moment) -> Offer {
   Offer { terms, status: :waiting, history: [Event { at: now, move: :propose(terms), message }] }

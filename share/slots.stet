@@ -1,4 +1,5 @@
 // When two printings of a poem get in each other's way. This is the rule that the app exists for.
+import json { Json }
 import ./months { Month }
 
 pub const most_exclusive_months = 36
@@ -8,6 +9,9 @@ pub type ExclusiveMonths = Int
 
 // One printing of a poem, by a magazine or in the book. Its exclusive months begin with `month`.
 pub data Slot { month: Month, exclusive_months: ExclusiveMonths, is_first: Bool }
+
+// Every editor is sent the slots that have been promised, so never add a name or a fee to one.
+pub Slot is Json
 
 // If the slot has no exclusive months, this is the month before its own.
 pub fn Slot.last_exclusive_month(self) -> Int { @month + @exclusive_months - 1 }

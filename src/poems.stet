@@ -59,7 +59,14 @@ export mutation update(
 export mutation delete(_: Staff, edit db: State, seen: Seen<ListedPoem>) {
   id = seen.value.id
   seen.check_unchanged(ListedPoem { id, details: PoemDetails(find(db, id)) })
-  if db.promises.count_under(id) > 0 { fail calls.invalid("This poem has been promised.") }
+
+  // Every promise has an offer, but the proof that none is lost has to see both tested.
+  if db.offers.count_under(id) > 0 or db.promises.count_under(id) > 0 {
+    fail calls.invalid(
+      "This poem has had an offer, so it can't be deleted. You can close it to new offers."
+    )
+  }
+
   db.poems.remove(id)
 }
 

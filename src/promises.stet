@@ -15,6 +15,15 @@ pub fn State.schedule_of(self, poem_id: Str, poem: Poem, now: Moment) -> Schedul
   }
 }
 
+// An offer is only ever saved here, so that its promise comes and goes with it.
+pub fn State.save_offer(edit self, key: OfferKey, offer: Offer) {
+  @offers.put(key, Private(key.1, offer))
+  match offer.promised_slot() {
+    some(slot) => @promises.put(key, slot)
+    none => @promises.remove(key)
+  }
+}
+
 // Gives the key of a promise that would be broken if the poem were in this book.
 pub fn State.promise_broken_by(self, poem_id: Str, book: Book) -> OfferKey? {
   claim if result is none { @could_be_in(poem_id, book) }

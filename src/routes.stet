@@ -4,6 +4,8 @@ import server/http
 import ./account
 import ./account_mail
 import ./books
+import ./catalog
+import ./offers
 import ./people
 import ./poems
 import ./reset
@@ -20,6 +22,8 @@ pub fn config() -> http.Config {
 pub fn add(edit router: backend.Router) {
   account.add_routes(edit router)
   books.add_routes(edit router)
+  catalog.add_routes(edit router)
+  offers.add_routes(edit router)
   people.add_routes(edit router)
   poems.add_routes(edit router)
   reset.add_routes(edit router)

@@ -6,9 +6,11 @@ import text_search
 import time
 import unicode
 import server/members
+import server/private_rows { Private }
 import server/saved_state
 import server/store
 import ../share/months
+import ../share/negotiation { Offer }
 import ../share/schedule { Schedule }
 import ../share/slots { ExclusiveMonths, Slot }
 import ./roles { Role }
@@ -59,6 +61,9 @@ pub type State {
   pub books: store.Table<Text, Book> = store.Table(),                               // by id
   pub poems: store.Table<Text, Poem, store.InMemory, PoemIndexes> = store.Table(),  // by id
 
+  // Each belongs to its editor, and only access.stet and the rules below can look inside one.
+  pub offers: store.Table<OfferKey, Private<Offer>> = store.Table(),
+
   // The months that each accepted offer holds. This is all that other editors learn of an offer.
   pub promises: store.Table<OfferKey, Slot> = store.Table(),
 }
@@ -92,7 +97,7 @@ pub State is saved_state.Stored {
   // This runs after every change, whichever mutation, job or sign-up made it. If a rule is broken,
   // nothing is saved. state.tests breaks each rule on purpose.
   fn rules(before: State, after: State, edit tx: saved_state.Tx) {
-    State { names, books, poems, promises: _ } = after
+    State { names, books, poems, offers, promises: _ } = after
     is_translator = tx.role >= Role.translator.rank()
 
     only_own_name = names.all_changes(before.names, (member_id, _, _) => member_id == tx.user_id)
@@ -105,6 +110,15 @@ pub State is saved_state.Stored {
       list_is_untouched or is_translator,
     )
     proved require kept_list
+
+    are_kept = offers.all_changes(before.offers, (key, _, stored) => stored?.owner == key.1)
+    kept_offers = tx.keeps_rule("an offer stays its editor's, and is never deleted", are_kept)
+    proved require kept_offers
+
+    own_offers_only = offers.all_changes(before.offers, (key, _, _) => key.1 == tx.user_id)
+    kept_own_offers =
+      tx.keeps_rule("an editor can't change another's offer", own_offers_only or is_translator)
+    proved require kept_own_offers
   }
 
   // These run after every change too, and a new release tests them on all of the saved rows.

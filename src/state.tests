@@ -1,6 +1,7 @@
 // These tests break each rule in `State.rules` and `State.invariants` on purpose. The mutations
 // never do, so nothing else would notice if a rule were weakened or removed.
 import ../share/months { day }
+import ../share/negotiation { Status, Terms, terms_for }
 import ../share/slots { first, reprint }
 
 fn book_on(date: Str) -> Book { Book { title: "Azaleas", date: day(date) } }
@@ -16,14 +17,17 @@ fn poem_in(book_id: Str) -> Poem {
   }
 }
 
-// Ann has been promised the poem first, in June 2027, and has it to herself until the end of
-// August.
+fn anns_terms() -> Terms { terms_for(first("2027-06", 3)) }
+fn bos_terms() -> Terms { terms_for(reprint("2027-09", 6)) }
+
+// Ann's offer has been accepted, and Bo's is waiting.
 fn sample_state() -> State {
   var sample = State {}
   sample.books.put("azaleas", book_on("2028-03-14"))
   sample.books.put("pamphlet", book_on("2027-05-01"))
   sample.poems.put("road", poem_in("azaleas"))
-  sample.promises.put(("road", "ann"), first("2027-06", 3))
+  force_offer(edit sample, "ann", :accepted, anns_terms())
+  force_offer(edit sample, "bo", :waiting, bos_terms())
   sample
 }
 
@@ -72,4 +76,22 @@ test "moving a book breaks no promise" {
 test "moving or deleting a poem breaks no promise" {
   expect broken_by("translator", db => db.poems.put("road", poem_in("pamphlet"))).contains("a poem")
   expect broken_by("translator", db => db.poems.remove("road")).contains("deleting a poem")
+}
+
+// Saves an offer as it is, with none of the checks that the mutations make.
+fn force_offer(edit db: State, editor_id: Str, status: Status, terms: Terms) {
+  db.save_offer(("road", editor_id), Offer { terms, status, history: [] })
+}
+
+test "an offer stays its editor's, and is never deleted" {
+  anns = Offer { terms: anns_terms(), status: :accepted, history: [] }
+  expect broken_by("ann", db => db.offers.remove(("road", "ann"))).contains("never deleted")
+  expect broken_by("translator", db => db.offers.put(("road", "ann"), Private("bo", anns)))
+    .contains("stays its editor's")
+}
+
+test "an editor can't change another's offer" {
+  expect broken_by("bo", db => force_offer(edit db, "bo", :withdrawn, bos_terms())) == ""
+  expect broken_by("ann", db => force_offer(edit db, "bo", :withdrawn, bos_terms()))
+    .contains("another's offer")
 }

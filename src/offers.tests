@@ -1,0 +1,130 @@
+import server/scenarios { TestClient, anonymous }
+import ../share/slots { first, reprint }
+import ./account { joined, translator }
+import ./books { add_book }
+import ./catalog
+import ./main { play }
+import ./poems { add_poem, change_poem, poem_with_id }
+
+// Lists a poem whose book comes out on 14 March 2028, and returns its id.
+pub fn list_the_road(desk: TestClient) -> Text {
+  add_poem(desk, add_book(desk, "Azaleas", "2028-03-14"), "The Road")
+}
+
+pub fn own_offer(editor: TestClient, poem_id: Str) -> Offer? {
+  editor.send(Server.catalog.entry(poem_id)).own_offer
+}
+
+// What the editor's page would pass if it were up to date.
+pub fn own_version(editor: TestClient, poem_id: Str) -> Seen<OwnVersion> {
+  Seen.of(OwnVersion { poem_id, revision: own_offer(editor, poem_id)?.revision() else 0 })
+}
+
+pub fn proposal(slot: Slot, magazine: MagazineName = "Azalea", amount: Amount = 100) -> Proposal {
+  Slot { month, exclusive_months, is_first } = slot
+  Proposal { magazine, amount, month, exclusive_months, is_first }
+}
+
+pub fn offer(
+  editor: TestClient,
+  poem_id: Str,
+  slot: Slot,
+  magazine: MagazineName = "Azalea",
+  amount: Amount = 100,
+) {
+  editor.send(Server.offers.propose(own_version(editor, poem_id), proposal(slot, magazine, amount)))
+}
+
+test "an editor makes an offer, revises it, withdraws it and makes it again" with scenarios {
+  play(() => {
+    (road, ann) = (list_the_road(translator()), joined("ann"))
+    offer(ann, road, first("2027-06", 3))
+    offer(ann, road, first("2027-07", 3), amount: 150)
+    expect own_offer(ann, road)?.terms.slot == first("2027-07", 3)
+    expect own_offer(ann, road)?.terms.fee == Fee { amount: 150, currency: :usd }
+
+    ann.send(Server.offers.withdraw(own_version(ann, road)))
+    expect ann.send(Server.offers.withdraw(own_version(ann, road))) fails e
+      and e.message == "This offer has been withdrawn."
+    offer(ann, road, reprint("2028-06"))
+    expect own_offer(ann, road)?.status == :waiting and own_offer(ann, road)?.revision() == 4
+  })
+}
+
+test "an offer that couldn't be accepted is refused, with the reason" with scenarios {
+  play(() => {
+    (road, ann) = (list_the_road(translator()), joined("ann"))
+    for (slot, reason) in [
+      (reprint("2027-02"), "That month has passed."),
+      (reprint("2030-03"), "That's more than three years away."),
+      (first("2028-03"), "A first publication has to be in a month before the book's."),
+      (reprint("2028-01", 3), "The book comes out during those exclusive months."),
+    ] {
+      expect offer(ann, road, slot) fails e and e.message == reason
+    }
+
+    expect own_offer(ann, road) is none
+  })
+}
+
+test "an offer needs a month, and won have no fractions" with scenarios {
+  play(() => {
+    (road, ann) = (list_the_road(translator()), joined("ann"))
+    (seen, good) = (own_version(ann, road), proposal(first("2027-06")))
+    expect ann.send(Server.offers.propose(seen, Proposal { ..good, month: none })) fails e
+      and e.message == "Choose a publication month."
+    in_won = Proposal { ..good, amount: 100.50, currency: :krw }
+    expect ann.send(Server.offers.propose(seen, in_won)) fails e and e.message.contains("whole")
+  })
+}
+
+test "an editor's other tab can't overwrite or withdraw an offer that it hasn't shown"
+    with scenarios {
+  play(() => {
+    (road, ann) = (list_the_road(translator()), joined("ann"))
+    stale = own_version(ann, road)
+    offer(ann, road, first("2027-06"))
+    expect ann.send(Server.offers.propose(stale, proposal(first("2027-07")))) fails e
+      and e.message.contains("has changed since you saw it")
+    expect ann.send(Server.offers.withdraw(stale)) fails e and e.code == "changed_elsewhere"
+  })
+}
+
+test "only editors make offers, and each reaches only their own" with scenarios {
+  play(() => {
+    (desk, ann, bo) = (translator(), joined("ann"), joined("bo"))
+    road = list_the_road(desk)
+    offer(ann, road, first("2027-06"))
+    expect offer(desk, road, first("2027-06")) fails e and e.kind is :forbidden
+    expect anonymous().send(Server.catalog.list()) fails e and e.kind is :signed_out
+    expect own_offer(bo, road) is none
+    expect bo.send(Server.offers.withdraw(own_version(bo, road))) fails e and e.kind is :not_found
+  })
+}
+
+test "a closed poem takes no new offers, but one that's open can still be revised" with scenarios {
+  play(() => {
+    (desk, ann, bo) = (translator(), joined("ann"), joined("bo"))
+    road = list_the_road(desk)
+    offer(ann, road, first("2027-06"))
+    stale = own_version(bo, road)
+    change_poem(desk, road, poem => poem.is_open = false)
+    expect bo.send(Server.catalog.list()).is_empty() and ann.send(Server.catalog.list()).size == 1
+    expect bo.send(Server.offers.propose(stale, proposal(first("2027-06")))) fails e
+      and e.message == "That poem isn't on offer."
+
+    offer(ann, road, first("2027-07"))
+    ann.send(Server.offers.withdraw(own_version(ann, road)))
+    expect offer(ann, road, first("2027-07")) fails e and e.message.contains("closed to new offers")
+  })
+}
+
+test "a poem that has had an offer can't be deleted" with scenarios {
+  play(() => {
+    desk = translator()
+    road = list_the_road(desk)
+    offer(joined("ann"), road, first("2027-06"))
+    expect desk.send(Server.poems.delete(Seen.of(poem_with_id(desk, road)))) fails e
+      and e.message.contains("has had an offer")
+  })
+}
