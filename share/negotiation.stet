@@ -3,6 +3,7 @@
 import json { Json }
 import ./fees { Fee }
 import ./months { Month }
+import ./schedule { Schedule }
 import ./slots { Slot }
 
 pub type MagazineName = Text
@@ -52,6 +53,18 @@ pub fn Offer.slot(self) -> Slot {
 // The slot that nobody else may clash with.
 pub fn Offer.promised_slot(self) -> Slot? {
   if @status is :accepted { @terms.slot } else { none }
+}
+
+// Whether the offer is open, and its slot is free.
+pub fn Offer.can_go_ahead(self, schedule: Schedule) -> Bool {
+  @status.is_open() and schedule.allows(@slot())
+}
+
+// Whether a deal on this offer would stop another that could go ahead now.
+pub fn Offer.would_rule_out(self, other: Offer, schedule: Schedule) -> Bool {
+  @can_go_ahead(schedule)
+    and other.status.is_open()
+    and schedule.would_rule_out(@slot(), other.slot())
 }
 
 // Once its month has begun the poem may be in print, and then nobody else could be first.

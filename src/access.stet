@@ -1,16 +1,30 @@
 // Who may see what. Offers are private rows, and the queries and mutations get them from here.
 import calls
-import server/backend { User }
-import server/private_rows
+import server/backend { Staff, User }
+import server/private_rows { Private }
 import ../share/negotiation { Offer }
 import ./roles
-import ./state { Poem, State }
+import ./state { OfferKey, Poem, State }
 
 pub fn own_offer(db: State, user: User, poem_id: Str) -> Offer? {
   claim if result is not none { db.offers.row((poem_id, user.id))?.owner == user.id }
 
   stored = try db.offers.get((poem_id, user.id))
   stored.read(private_rows.read_as(user.id))
+}
+
+// The server only supplies a `Staff` to an export that a translator has called.
+pub fn read_as_translator(_: Staff, stored: Private<Offer>) -> Offer {
+  stored.read(private_rows.read_as(stored.owner)) else panic("that's its owner")
+}
+
+pub fn offer(db: State, staff: Staff, key: OfferKey) -> Offer {
+  read_as_translator(staff, db.offers.get(key) else fail calls.not_found("There's no such offer."))
+}
+
+// Gives each of a poem's offers, with its editor's id.
+pub fn offers_for(db: State, staff: Staff, poem_id: Str) -> List<(Text, Offer)> {
+  db.offers.all().under(poem_id).values().map(it => (it.owner, read_as_translator(staff, it)))
 }
 
 // A poem that's closed to new offers is still shown to the editors who have made one.

@@ -3,7 +3,9 @@ import calls { Edit, Seen }
 import time
 import server/backend { Now, Staff, Tx }
 import ../share/slots { ExclusiveMonths }
-import ./state { Book, State, Title }
+import ../share/wording
+import ./access
+import ./state { Book, OfferKey, State, Title }
 
 pub data BookDetails { title: Title, date: time.Date, exclusive_months: ExclusiveMonths = 0 }
 pub data ListedBook { key id: Text, details: BookDetails }
@@ -31,7 +33,7 @@ export mutation add(_: Staff, edit db: State, edit tx: Tx, details: BookDetails)
 }
 
 export mutation update(
-  _: Staff,
+  staff: Staff,
   edit db: State,
   now: Now,
   id: Text,
@@ -41,8 +43,8 @@ export mutation update(
   details = change.over(BookDetails(saved))
   if details.date != saved.date { check_date(details.date, now) }
   book = details.book()
-  if db.promise_broken_by_moving(id, book) is not none {
-    fail calls.invalid("That would break a promise.", field: "date")
+  if db.promise_broken_by_moving(id, book) is some(key) {
+    fail calls.invalid(broken_promise(db, staff, key), field: "date")
   }
 
   db.books.put(id, book)
@@ -61,6 +63,13 @@ export mutation delete(_: Staff, edit db: State, seen: Seen<ListedBook>) {
 
 pub fn find(db: State, id: Str) -> Book {
   db.books.get(id) else fail calls.not_found("That book has been deleted.")
+}
+
+// Tells the translator which promise stands in the book's way.
+pub fn broken_promise(db: State, staff: Staff, key: OfferKey) -> Text {
+  title = db.poems.get(key.0)?.title else panic("a promise's poem exists")
+  terms = access.offer(db, staff, key).terms
+  "The book would break a promise. You've promised “{title}” to {terms.magazine} for {wording.describe(terms.slot)}."
 }
 
 // A mistyped year would otherwise put a book in the past, where it closes every first publication.

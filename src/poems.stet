@@ -30,14 +30,14 @@ export query list(_: Staff, db: State) -> List<ListedPoem> {
   db.poems_by_title().map(((id, poem)) => ListedPoem { id, details: PoemDetails(poem) })
 }
 
-export mutation add(_: Staff, edit db: State, edit tx: Tx, details: PoemDetails) -> Text {
+export mutation add(staff: Staff, edit db: State, edit tx: Tx, details: PoemDetails) -> Text {
   id = tx.new_id()
-  save(edit db, id, details.poem())
+  save(edit db, staff, id, details.poem())
   id
 }
 
 export mutation update(
-  _: Staff,
+  staff: Staff,
   edit db: State,
   now: Now,
   id: Text,
@@ -52,7 +52,7 @@ export mutation update(
     fail calls.invalid("This poem has already appeared in “{book.title}”.", field: "book_id")
   }
 
-  save(edit db, id, details.poem())
+  save(edit db, staff, id, details.poem())
   details
 }
 
@@ -74,10 +74,10 @@ pub fn find(db: State, id: Str) -> Poem {
   db.poems.get(id) else fail calls.not_found("That poem has been deleted.")
 }
 
-fn save(edit db: State, id: Str, poem: Poem) {
+fn save(edit db: State, staff: Staff, id: Str, poem: Poem) {
   book = books.find(db, poem.book_id)
-  if db.promise_broken_by(id, book) is not none {
-    fail calls.invalid("That would break a promise.", field: "book_id")
+  if db.promise_broken_by(id, book) is some(key) {
+    fail calls.invalid(books.broken_promise(db, staff, key), field: "book_id")
   }
 
   if db.poems.find(it => it.name, poem.name_key()) is some((other_id, _)) and other_id != id {

@@ -7,6 +7,10 @@ pub fn Book.slot(self) -> Slot {
 
 // Gives a poem's promises in no order that says anything about who holds them.
 pub fn State.schedule_of(self, poem_id: Str, poem: Poem, now: Moment) -> Schedule {
+  claim every key: OfferKey {
+    if key.0 == poem_id and @promises.row(key) is some(slot) { result.promised.has(slot) }
+  }
+
   promised = @promises.all().under(poem_id).values()
   Schedule {
     this_month: months.at(now),
@@ -17,6 +21,11 @@ pub fn State.schedule_of(self, poem_id: Str, poem: Poem, now: Moment) -> Schedul
 
 // An offer is only ever saved here, so that its promise comes and goes with it.
 pub fn State.save_offer(edit self, key: OfferKey, offer: Offer) {
+  claim if (old self).is_sound()
+      and (if offer.promised_slot() is some(slot) { @honors(key, slot) }) {
+    @is_sound()
+  }
+
   @offers.put(key, Private(key.1, offer))
   match offer.promised_slot() {
     some(slot) => @promises.put(key, slot)

@@ -3,8 +3,10 @@ import server/backend
 import server/http
 import ./account
 import ./account_mail
+import ./answers
 import ./books
 import ./catalog
+import ./desk
 import ./offers
 import ./people
 import ./poems
@@ -21,8 +23,10 @@ pub fn config() -> http.Config {
 // A file's add_routes serves its queries and mutations.
 pub fn add(edit router: backend.Router) {
   account.add_routes(edit router)
+  answers.add_routes(edit router)
   books.add_routes(edit router)
   catalog.add_routes(edit router)
+  desk.add_routes(edit router)
   offers.add_routes(edit router)
   people.add_routes(edit router)
   poems.add_routes(edit router)

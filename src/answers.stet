@@ -1,0 +1,48 @@
+// The translator's answers to an offer. Each takes the version that they were looking at.
+import calls { Seen }
+import server/backend { Now, Staff }
+import ../share/negotiation { Event, Message, Offer }
+import ./access
+import ./desk { Acceptance, OfferVersion }
+import ./moves
+import ./poems
+import ./state { State }
+
+export mutation accept(staff: Staff, edit db: State, now: Now, seen: Seen<Acceptance>) {
+  OfferVersion { poem_id, editor_id, revision } = seen.value.offer
+  offer = access.offer(db, staff, (poem_id, editor_id))
+  schedule = db.schedule_of(poem_id, poems.find(db, poem_id), now)
+  by_editor = access.offers_for(db, staff, poem_id)
+
+  // If this offer has itself been ruled out meanwhile, the move's own refusal says why.
+  is_changed = offer.revision() != revision
+  if is_changed or offer.can_go_ahead(schedule) {
+    seen.check_unchanged(
+      Acceptance(schedule, poem_id, editor_id, offer, by_editor),
+      message: if is_changed { offer_changed } else { rivals_changed },
+    )
+  }
+
+  moves.make(edit db, (poem_id, editor_id), offer, Event { at: now, move: :accept, message: "" })
+}
+
+export mutation decline(
+  staff: Staff,
+  edit db: State,
+  now: Now,
+  seen: Seen<OfferVersion>,
+  message: Message,
+) {
+  answer(edit db, staff, seen, Event { at: now, move: :decline, message })
+}
+
+fn answer(edit db: State, staff: Staff, seen: Seen<OfferVersion>, event: Event) {
+  key = (seen.value.poem_id, seen.value.editor_id)
+  offer = access.offer(db, staff, key)
+  seen.check_unchanged(OfferVersion(key.0, key.1, offer), message: offer_changed)
+  moves.make(edit db, key, offer, event)
+}
+
+const offer_changed = "This offer has changed since you saw it. Look at it again before you answer."
+
+const rivals_changed = "The offers that this would rule out have changed. Look at them again first."
