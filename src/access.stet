@@ -10,7 +10,7 @@ pub fn own_offer(db: State, user: User, poem_id: Str) -> Offer? {
   claim if result is not none { db.offers.row((poem_id, user.id))?.owner == user.id }
 
   stored = try db.offers.get((poem_id, user.id))
-  stored.read(private_rows.read_as(user.id))
+  stored.read(private_rows.read_as(user.id)) else panic("an offer is saved under its editor's id")
 }
 
 // The server only supplies a `Staff` to an export that a translator has called.

@@ -1,6 +1,7 @@
 // The translator's answers to an offer. Each takes the version that they were looking at.
 import calls { Seen }
 import server/backend { Now, Staff }
+import ../share/months { Month }
 import ../share/negotiation { Event, Message, Offer }
 import ./access
 import ./desk { Acceptance, OfferVersion }
@@ -24,6 +25,23 @@ export mutation accept(staff: Staff, edit db: State, now: Now, seen: Seen<Accept
   }
 
   moves.make(edit db, (poem_id, editor_id), offer, Event { at: now, move: :accept, message: "" })
+}
+
+// The month is optional so that a form with none chosen gets a helpful answer.
+export mutation suggest(
+  staff: Staff,
+  edit db: State,
+  now: Now,
+  seen: Seen<OfferVersion>,
+  month: Month?,
+  message: Message,
+) {
+  chosen = month else fail calls.invalid("Choose a month to suggest.", field: "month")
+  answer(edit db, staff, seen, Event { at: now, move: :suggest(chosen), message })
+}
+
+export mutation take_back(staff: Staff, edit db: State, now: Now, seen: Seen<OfferVersion>) {
+  answer(edit db, staff, seen, Event { at: now, move: :take_back, message: "" })
 }
 
 export mutation decline(

@@ -19,7 +19,12 @@ import ./state { database }
 
 // Only these can look inside a saved offer. This doesn't cover a copy that one of them has given
 // out.
-claim never uses private_rows.read_as except [access.own_offer, access.read_as_translator]
+claim never uses private_rows.read_as except [
+  access.own_offer,
+  access.read_as_translator,
+  state.State.rules,
+  state.State.invariants,
+]
 
 fn main() {
   system.private_file_modes()  // so that this machine's other users can't read what it saves

@@ -65,6 +65,15 @@ export mutation withdraw(user: User, edit db: State, now: Now, seen: Seen<OwnVer
   move_own_offer(edit db, user, now, seen, :withdraw)
 }
 
+// Agreeing to the suggested month makes the deal, if that month is still free.
+export mutation agree(user: User, edit db: State, now: Now, seen: Seen<OwnVersion>) {
+  move_own_offer(edit db, user, now, seen, :agree)
+}
+
+export mutation release(user: User, edit db: State, now: Now, seen: Seen<OwnVersion>) {
+  move_own_offer(edit db, user, now, seen, :release)
+}
+
 fn move_own_offer(edit db: State, user: User, now: Moment, seen: Seen<OwnVersion>, move: Move) {
   offer = unchanged_offer(db, user, seen)
     else fail calls.not_found("You haven't made an offer for this poem.")

@@ -19,6 +19,16 @@ pub fn State.schedule_of(self, poem_id: Str, poem: Poem, now: Moment) -> Schedul
   }
 }
 
+// Refuses a slot that can't be promised, and says why.
+pub fn State.check_room(self, key: OfferKey, slot: Slot, now: Moment) {
+  claim if succeeds { @honors(key, slot) and slot.month >= months.at(now) }
+
+  poem = @poems.get(key.0) else panic("an offer's poem exists")
+  if @schedule_of(key.0, poem, now).obstacle(slot) is some(obstacle) {
+    fail calls.invalid(wording.explain(obstacle))
+  }
+}
+
 // An offer is only ever saved here, so that its promise comes and goes with it.
 pub fn State.save_offer(edit self, key: OfferKey, offer: Offer) {
   claim if (old self).is_sound()

@@ -1,7 +1,9 @@
 // What the server saves, and the rules that it follows. Rows are held in memory, and each change is
 // synced to a log on disk before the reply is sent.
+part agreements
 part promises
 
+import calls
 import text_search
 import time
 import unicode
@@ -9,10 +11,11 @@ import server/members
 import server/private_rows { Private }
 import server/saved_state
 import server/store
-import ../share/months
-import ../share/negotiation { Offer }
+import ../share/months { Month }
+import ../share/negotiation { Offer, Terms }
 import ../share/schedule { Schedule }
 import ../share/slots { ExclusiveMonths, Slot }
+import ../share/wording
 import ./roles { Role }
 
 // A form shows the message that follows each `where`.
@@ -97,7 +100,7 @@ pub State is saved_state.Stored {
   // This runs after every change, whichever mutation, job or sign-up made it. If a rule is broken,
   // nothing is saved. state.tests breaks each rule on purpose.
   fn rules(before: State, after: State, edit tx: saved_state.Tx) {
-    State { names, books, poems, offers, promises: _ } = after
+    State { names, books, poems, offers, promises } = after
     is_translator = tx.role >= Role.translator.rank()
 
     only_own_name = names.all_changes(before.names, (member_id, _, _) => member_id == tx.user_id)
@@ -119,11 +122,36 @@ pub State is saved_state.Stored {
     kept_own_offers =
       tx.keeps_rule("an editor can't change another's offer", own_offers_only or is_translator)
     proved require kept_own_offers
+
+    (user_id, this_month) = (tx.user_id, months.at(tx.now))
+    editors_terms = all_offer_changes(before, after, user_id, it => it.has_editors_terms())
+    kept_terms = tx.keeps_rule("only its editor sets an offer's terms", editors_terms)
+    proved require kept_terms
+
+    true_suggestions =
+      all_offer_changes(before, after, user_id, it => it.has_translators_suggestion(is_translator))
+    kept_suggestions = tx.keeps_rule("only the translator suggests a month", true_suggestions)
+    proved require kept_suggestions
+
+    both_agreed =
+      all_offer_changes(before, after, user_id, it => it.has_consent_for_deal(is_translator))
+    kept_consent = tx.keeps_rule("a deal takes both sides", both_agreed)
+    proved require kept_consent
+
+    deals_stand =
+      all_offer_changes(before, after, user_id, it => it.leaves_deal_standing(this_month))
+    kept_deals = tx.keeps_rule("a deal stands unless its editor releases it in time", deals_stand)
+    proved require kept_deals
+
+    not_past =
+      promises.all_new_values(before.promises, slot => slot.month, month => month >= this_month)
+    kept_not_past = tx.keeps_rule("nothing is promised for a month that has passed", not_past)
+    proved require kept_not_past
   }
 
   // These run after every change too, and a new release tests them on all of the saved rows.
   fn invariants(before: State, after: State, edit checks: saved_state.Checks) {
-    State { books, poems, promises, .. } = after
+    State { books, poems, offers, promises, .. } = after
 
     has_book = poems.all_new_values(before.poems, poem => poem.book_id, id => books.has(id))
       and books.all_changes(before.books, (id, _, _) => {
@@ -132,6 +160,11 @@ pub State is saved_state.Stored {
 
     kept_has_book = checks.keeps_rule("every poem is in a book", has_book)
     proved require kept_has_book
+
+    are_matched = offers.all_changes(before.offers, (key, _, _) => after.promise_matches_offer(key))
+      and promises.all_changes(before.promises, (key, _, _) => after.promise_matches_offer(key))
+    kept_matched = checks.keeps_rule("the promises are the accepted offers", are_matched)
+    proved require kept_matched
 
     promises_fit = promises.all_changes(before.promises, (key, _, slot) => {
       if slot is some(promised) { after.has_place_for(key, promised) } else { true }

@@ -1,6 +1,6 @@
 // These tests break each rule in `State.rules` and `State.invariants` on purpose. The mutations
 // never do, so nothing else would notice if a rule were weakened or removed.
-import ../share/months { day }
+import ../share/months { day, month }
 import ../share/negotiation { Status, Terms, terms_for }
 import ../share/slots { first, reprint }
 
@@ -20,24 +20,30 @@ fn poem_in(book_id: Str) -> Poem {
 fn anns_terms() -> Terms { terms_for(first("2027-06", 3)) }
 fn bos_terms() -> Terms { terms_for(reprint("2027-09", 6)) }
 
-// Ann's offer has been accepted, and Bo's is waiting.
-fn sample_state() -> State {
+// Ann's offer has been accepted, Bo's is waiting, and Cy has been suggested June 2028.
+fn sample_state(bos_slot: Slot) -> State {
   var sample = State {}
   sample.books.put("azaleas", book_on("2028-03-14"))
   sample.books.put("pamphlet", book_on("2027-05-01"))
   sample.poems.put("road", poem_in("azaleas"))
   force_offer(edit sample, "ann", :accepted, anns_terms())
-  force_offer(edit sample, "bo", :waiting, bos_terms())
+  force_offer(edit sample, "bo", :waiting, terms_for(bos_slot))
+  force_offer(edit sample, "cy", :suggested(month("2028-06")), terms_for(reprint("2027-07")))
   sample
 }
 
-// Gives the name of the rule that this edit breaks, or "" if it's allowed. It's 1 March 2027, and
-// everyone but "translator" is an editor.
-fn broken_by(user_id: Str, make_edit: fn(edit State)) -> Text {
+// Gives the name of the rule that this edit breaks, or "" if it's allowed. Everyone but
+// "translator" is an editor.
+fn broken_by(
+  user_id: Str,
+  make_edit: fn(edit State),
+  bos_slot: Slot = bos_terms().slot,
+  today: Str = "2027-03-01",
+) -> Text {
   role = if user_id == "translator" { Role.translator } else { Role.editor }
-  before = sample_state()
+  before = sample_state(bos_slot)
   var after = copy before
-  var tx = saved_state.fake_tx(user_id, day("2027-03-01").start_of_day(), role.rank())
+  var tx = saved_state.fake_tx(user_id, day(today).start_of_day(), role.rank())
   make_edit(edit after)
   saved_state.run_rules(before, after, edit tx)
   if tx.broken_rule is some(rule) { "{rule.text()}" } else { "" }
@@ -62,9 +68,13 @@ test "every poem is in a book" {
 }
 
 test "a promise clashes with no other, nor with the book" {
-  expect broken_by("translator", db => db.promises.put(("road", "bo"), reprint("2027-09", 6))) == ""
   slot = each(reprint("2027-05"), reprint("2027-08"), first("2027-04"), reprint("2027-09", 7))
-  expect broken_by("translator", db => db.promises.put(("road", "bo"), slot)).contains("clashes")
+  broken = broken_by(
+    "translator",
+    db => force_offer(edit db, "bo", :accepted, terms_for(slot)),
+    bos_slot: slot,
+  )
+  expect broken.contains("clashes")
 }
 
 test "moving a book breaks no promise" {
@@ -94,4 +104,63 @@ test "an editor can't change another's offer" {
   expect broken_by("bo", db => force_offer(edit db, "bo", :withdrawn, bos_terms())) == ""
   expect broken_by("ann", db => force_offer(edit db, "bo", :withdrawn, bos_terms()))
     .contains("another's offer")
+}
+
+test "only its editor sets an offer's terms" {
+  dearer = terms_for(bos_terms().slot, dollars: 900)
+  expect broken_by("bo", db => force_offer(edit db, "bo", :waiting, dearer)) == ""
+  expect broken_by("translator", db => force_offer(edit db, each("bo", "di"), :waiting, dearer))
+    .contains("only its editor")
+}
+
+test "only the translator suggests a month" {
+  suggested = Status.suggested(month("2028-06"))
+  expect broken_by("translator", db => force_offer(edit db, "bo", suggested, bos_terms())) == ""
+  expect broken_by("bo", db => force_offer(edit db, "bo", suggested, bos_terms()))
+    .contains("suggests")
+  expect broken_by("cy", db => force_offer(edit db, "cy", suggested, bos_terms()))
+    .contains("suggests")
+}
+
+test "a deal takes both sides" {
+  expect broken_by("translator", db => force_offer(edit db, "bo", :accepted, bos_terms())) == ""
+  expect broken_by("bo", db => force_offer(edit db, "bo", :accepted, bos_terms()))
+    .contains("both sides")
+  expect broken_by("di", db => force_offer(edit db, "di", :accepted, bos_terms()))
+    .contains("both sides")
+
+  expect broken_by("cy", db => force_offer(edit db, "cy", :accepted, terms_for(reprint("2028-06"))))
+    == ""
+  not_suggested = each(
+    terms_for(reprint("2028-07")),
+    terms_for(reprint("2028-06", 1)),
+    terms_for(reprint("2028-06"), dollars: 1),
+  )
+  expect broken_by("cy", db => force_offer(edit db, "cy", :accepted, not_suggested))
+    .contains("both sides")
+}
+
+test "a deal stands unless its editor releases it in time" {
+  expect broken_by("ann", db => force_offer(edit db, "ann", :released, anns_terms())) == ""
+  (user_id, status, today) = each(
+    ("translator", Status.released, "2027-03-01"),
+    ("translator", Status.declined, "2027-03-01"),
+    ("ann", Status.waiting, "2027-03-01"),
+    ("ann", Status.released, "2027-06-01"),
+  )
+  expect broken_by(user_id, db => force_offer(edit db, "ann", status, anns_terms()), today: today)
+    .contains("a deal stands")
+}
+
+test "nothing is promised for a month that has passed" {
+  today = each("2027-09-30", "2027-10-01")
+  broken =
+    broken_by("translator", db => force_offer(edit db, "bo", :accepted, bos_terms()), today: today)
+  expect broken.contains("has passed") == (today == "2027-10-01")
+}
+
+test "the promises are the accepted offers" {
+  expect broken_by("bo", db => db.promises.remove(("road", "ann"))).contains("accepted offers")
+  expect broken_by("bo", db => db.promises.put(("road", each("ann", "bo")), reprint("2027-10")))
+    .contains("accepted offers")
 }

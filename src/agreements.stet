@@ -1,0 +1,55 @@
+// Who may change what in an offer. These are for `State.rules`. They compare an offer before and
+// after a change, and don't use the table of moves in negotiation.stet, which they check.
+part of state
+
+data OfferChange { was: Offer?, is_now: Offer, by_its_editor: Bool }
+
+fn all_offer_changes(
+  before: State,
+  after: State,
+  user_id: Str,
+  rule: fn(OfferChange) -> Bool,
+) -> Bool {
+  after.offers.all_changes(before.offers, (key, old_row, new_row) => {
+    is_now = opened(new_row) else return true
+    rule(OfferChange { was: opened(old_row), is_now, by_its_editor: key.1 == user_id })
+  })
+}
+
+fn opened(row: Private<Offer>?) -> Offer? {
+  stored = try row
+  stored.read(private_rows.read_as(stored.owner))
+}
+
+fn OfferChange.has_editors_terms(self) -> Bool { @by_its_editor or @was?.terms == @is_now.terms }
+
+// Nor can an editor change their terms and keep a suggestion that was made for the old ones.
+fn OfferChange.has_translators_suggestion(self, by_translator: Bool) -> Bool {
+  @is_now.status is not :suggested(_) or (by_translator and @was?.terms == @is_now.terms)
+}
+
+fn OfferChange.has_consent_for_deal(self, by_translator: Bool) -> Bool {
+  if @is_now.status is not :accepted { return true }
+  earlier = @was else return false
+  match earlier.status {
+    :waiting => by_translator and @is_now.terms == earlier.terms
+    :suggested(month) => @by_its_editor
+      and @is_now.terms == Terms { ..earlier.terms, slot: Slot { ..earlier.terms.slot, month } }
+    else => false
+  }
+}
+
+fn OfferChange.leaves_deal_standing(self, this_month: Month) -> Bool {
+  earlier = @was else return true
+  earlier.status is not :accepted
+    or (@by_its_editor and @is_now.status is :released and this_month < earlier.terms.slot.month)
+}
+
+// Whether the promise under this key is that of an accepted offer, and there's none otherwise.
+fn State.promise_matches_offer(self, key: OfferKey) -> Bool {
+  if opened(@offers.get(key)) is some(offer) and offer.status is :accepted {
+    @promises.get(key) == offer.terms.slot
+  } else {
+    not @promises.has(key)
+  }
+}

@@ -1,0 +1,118 @@
+// Suggesting a month, agreeing to one, and releasing a poem, each of which involves both sides.
+import tasks
+import server/scenarios { TestClient, wait }
+import ../share/months { month }
+import ../share/slots { first, reprint }
+import ./account { joined, translator }
+import ./answers { accept_from, offer_from, version_from }
+import ./main { play }
+import ./offers { list_the_road, offer, own_offer, own_version }
+
+pub fn suggest_to(desk: TestClient, poem_id: Str, name: Str, when: Str, message: Str = "") {
+  desk.send(Server.answers.suggest(version_from(desk, poem_id, name), month(when), message))
+}
+
+pub fn agree(editor: TestClient, poem_id: Str) {
+  editor.send(Server.offers.agree(own_version(editor, poem_id)))
+}
+
+test "a ruled-out offer is moved to a month that works, and the editor agrees" with scenarios {
+  play(() => {
+    (desk, bo) = (translator(), joined("bo"))
+    road = list_the_road(desk)
+    offer(joined("ann"), road, first("2027-06", 3))
+    offer(bo, road, reprint("2027-07", 2))
+    accept_from(desk, road, "ann")
+    expect suggest_to(desk, road, "bo", "2027-08") fails e and e.message.contains("exclusively")
+    expect suggest_to(desk, road, "bo", "2028-02") fails e and e.message.contains("The book")
+    expect agree(bo, road) fails e and e.message.contains("No other month is being suggested")
+
+    suggest_to(desk, road, "bo", "2027-09")
+    expect accept_from(desk, road, "bo") fails e and e.message.contains("Take back your suggestion")
+    agree(bo, road)
+    expect own_offer(bo, road)?.promised_slot() == reprint("2027-09", 2)
+  })
+}
+
+test "a suggestion has to be for another month, and only the translator makes one" with scenarios {
+  play(() => {
+    (desk, ann) = (translator(), joined("ann"))
+    road = list_the_road(desk)
+    offer(ann, road, first("2027-06"))
+    expect suggest_to(desk, road, "ann", "2027-06") fails e and e.message.contains("asked for")
+    expect desk.send(Server.answers.suggest(version_from(desk, road, "ann"), none, "")) fails e
+      and e.message == "Choose a month to suggest."
+    suggesting = Server.answers.suggest(version_from(desk, road, "ann"), month("2027-07"), "")
+    expect ann.send(suggesting) fails e and e.kind is :forbidden
+    desk.send(suggesting)
+    expect ann.send(Server.answers.take_back(version_from(desk, road, "ann"))) fails e
+      and e.kind is :forbidden
+  })
+}
+
+test "an editor can't agree to a suggestion that has been changed or taken back" with scenarios {
+  play(() => {
+    (desk, ann) = (translator(), joined("ann"))
+    road = list_the_road(desk)
+    offer(ann, road, first("2027-06"))
+    suggest_to(desk, road, "ann", "2027-07")
+    agreeing = Server.offers.agree(own_version(ann, road))
+    if each(true, false) {
+      suggest_to(desk, road, "ann", "2028-01")
+    } else {
+      desk.send(Server.answers.take_back(version_from(desk, road, "ann")))
+    }
+
+    expect ann.send(agreeing) fails e and e.message.contains("has changed since you saw it")
+  })
+}
+
+test "a suggestion holds no months, and an acceptance warns that it would end one" with scenarios {
+  play(() => {
+    (desk, ann) = (translator(), joined("ann"))
+    road = list_the_road(desk)
+    offer(ann, road, reprint("2027-04"))
+    offer(joined("bo"), road, reprint("2027-09", 2))
+    suggest_to(desk, road, "ann", "2027-10")
+    expect offer_from(desk, road, "bo").acceptance.rules_out
+      == [offer_from(desk, road, "ann").acceptance.offer]
+    accept_from(desk, road, "bo")
+    expect agree(ann, road) fails e
+      and e.message == "Another magazine has it exclusively for September to October 2027."
+  })
+}
+
+test "of two editors who agree to clashing months at once, one gets the poem" with scenarios {
+  play(() => {
+    simulate(only: [], () => {
+      (desk, editors) = (translator(), [joined("ann"), joined("bo")])
+      road = list_the_road(desk)
+      for editor in editors { offer(editor, road, reprint("2027-04", 2)) }
+      suggest_to(desk, road, "ann", "2027-09")
+      suggest_to(desk, road, "bo", "2027-10")
+      agreeing = Server.offers.agree(own_version(editors[0], road))
+      replies = tasks.map_index(2, i => editors[i].post_call(agreeing))
+      expect replies.count(reply => reply.status() == 200) == 1
+      expect editors.count(editor => own_offer(editor, road)?.status == :accepted) == 1
+    })
+  })
+}
+
+test "releasing a poem frees its months, until the publication month begins" with scenarios {
+  play(() => {
+    (desk, ann) = (translator(), joined("ann"))
+    road = list_the_road(desk)
+    offer(ann, road, first("2027-06", 3))
+    offer(joined("bo"), road, first("2027-04"))
+    expect ann.send(Server.offers.release(own_version(ann, road))) fails e
+      and e.message.contains("nothing to release")
+    accept_from(desk, road, "ann")
+    ann.send(Server.offers.release(own_version(ann, road)))
+    accept_from(desk, road, "bo")
+
+    wait(24h * 31)
+    bo = account.signed_in("bo")
+    expect bo.send(Server.offers.release(own_version(bo, road))) fails e
+      and e.message.contains("too late to release")
+  })
+}
