@@ -18,7 +18,7 @@ pub fn read_as_translator(_: Staff, stored: Private<Offer>) -> Offer {
   stored.read(private_rows.read_as(stored.owner)) else panic("that's its owner")
 }
 
-pub fn offer(db: State, staff: Staff, key: OfferKey) -> Offer {
+pub fn any_offer(db: State, staff: Staff, key: OfferKey) -> Offer {
   read_as_translator(staff, db.offers.get(key) else fail calls.not_found("There's no such offer."))
 }
 
@@ -28,12 +28,13 @@ pub fn offers_for(db: State, staff: Staff, poem_id: Str) -> List<(Text, Offer)> 
 }
 
 // A poem that's closed to new offers is still shown to the editors who have made one.
-pub fn can_see(db: State, user: User, poem_id: Str, poem: Poem) -> Bool {
-  poem.is_open or db.offers.has((poem_id, user.id))
-}
+pub fn can_see(is_open: Bool, own: Offer?) -> Bool { is_open or own is not none }
 
 pub fn poem(db: State, user: User, id: Str) -> Poem {
-  if db.poems.get(id) is some(found) and can_see(db, user, id, found) { return found }
+  if db.poems.get(id) is some(found) and can_see(found.is_open, own_offer(db, user, id)) {
+    return found
+  }
+
   fail calls.not_found("That poem isn't on offer.")
 }
 

@@ -1,49 +1,130 @@
+import calls { Seen }
 import server/access_test { Customer }
-import server/scenarios { anonymous }
+import server/scenarios { Reply, TestClient, anonymous }
 import server/two_worlds
+import ../share/fees { Amount }
+import ../share/slots { Slot, first, reprint }
 import ./account { joined, translator }
+import ./answers { accept_from, offer_from, version_from }
+import ./books { add_book }
 import ./main { play }
+import ./moves { agree, suggest_to }
+import ./offers { list_the_road, offer, own_version, proposal }
 import ./people { invited }
+import ./poems { add_poem, poem_with_id }
 
 // This fails if an editor can see or change what's another's, or use what's only for the
 // translator. It finds each export by itself.
-test "each route keeps users apart" with scenarios {
+test "each route keeps editors apart" with scenarios {
   set_time_limit(5m)
-  access_test.run(play, set_up_users, [
+  access_test.run(play_with_poems, set_up_editor, [
     :shared("/_calls/account/join"),
     :shared("/_calls/reset/*"),
+    // Any editor may read a poem and make an offer for it.
+    :shared_input("/_calls/catalog/entry", "id"),
+    :shared_input("/_calls/offers/*", "poem_id"),
   ])
 }
 
-// The test above lets a `:shared` route send anything. This one plays a scene twice, changing only
-// a secret, and fails if any route then sends an outsider something different.
-test "only the translator can tell what an editor's email address is" with scenarios {
-  set_time_limit(5m)
-  two_worlds.run(play, worlds => {
-    (admin, (bo, _)) = (translator(), invited("bo"))
-    _ = worlds.secretly_either(
-      owner: admin,
-      outsiders: [bo, anonymous()],
-      () => admin.post_call(Server.people.invite("Ann", "ann@example.com", :editor)),
-      () => admin.post_call(Server.people.invite("Ann", "amy@example.com", :editor)),
-    )
+fn play_with_poems(scene: fn()) {
+  play(() => {
+    desk = translator()
+    book = add_book(desk, "Azaleas", "2028-03-14")
+    for title in ["Invocation", "Mountain Flowers", "The Road"] { _ = add_poem(desk, book, title) }
+    scene()
   })
 }
 
-// This is called for each of two users, on one server. If the test can't make an export work, it
-// prints a line to add here, and a release waits for that.
-fn set_up_users(name: Str) -> Customer {
-  (user, signed_out, admin) = (joined(name), joined("old-{name}"), translator())
+// This is called for each of two editors, on one server. It makes each kind of move, since the test
+// can't work out which version of an offer to send.
+fn set_up_editor(name: Str) -> Customer {
+  (editor, signed_out, desk) = (joined(name), joined("old-{name}"), translator())
   expect signed_out.post("/_calls/sign_out", "").status() == 204
   (leaver, leaver_id) = invited("left-{name}", :translator)
-  Customer {
-    people: [user],
-    staff: [copy admin],  // They may see every user's data.
-    staff_only: [
-      "/_calls/people/*", "/_calls/books/*", "/_calls/poems/*", "/_calls/desk/*",
-      "/_calls/answers/*",
-    ],
-    refused: [(signed_out, "/_calls/account/my_name")],
-    leavers: [(leaver, admin.new_call(Server.people.set_disabled(leaver_id, true)))],
+
+  ids = desk.send(Server.poems.list()).map(poem => poem.id)
+  for id in ids {
+    offer(editor, id, reprint("2027-06"), magazine: "The {name} Review")
   }
+
+  desk.send(Server.answers.decline(version_from(desk, ids[0], name), "Sorry, {name}"))
+  offer(editor, ids[0], reprint("2027-06"), magazine: "The {name} Review")
+  editor.send(Server.offers.withdraw(own_version(editor, ids[0])))
+  offer(editor, ids[0], reprint("2027-06"), magazine: "The {name} Review")
+  for id in ids[1..] {
+    suggest_to(desk, id, name, "2027-07", message: "Dear {name}")
+  }
+
+  agree(editor, ids[2])
+  editor.send(Server.offers.release(own_version(editor, ids[2])))
+
+  spare = add_poem(desk, poem_with_id(desk, ids[0]).details.book_id, "Spare")
+  desk.send(Server.poems.delete(Seen.of(poem_with_id(desk, spare))))
+
+  Customer {
+    people: [editor],
+    staff: [copy desk],
+    staff_only: [
+      "/_calls/answers/*", "/_calls/books/*", "/_calls/desk/*", "/_calls/people/*",
+      "/_calls/poems/*",
+    ],
+    refused: [(signed_out, "/_calls/account/my_name /_calls/catalog/* /_calls/offers/*")],
+    leavers: [(leaver, desk.new_call(Server.people.set_disabled(leaver_id, true)))],
+  }
+}
+
+// ## Secrets
+// Each of these plays a scene twice, changing only a secret, and fails if any route then sends an
+// outsider something different.
+
+test "an editor can't tell that another has made an offer" with scenarios {
+  set_time_limit(5m)
+  two_worlds.run(play, worlds => {
+    (desk, ann, bo) = (translator(), joined("ann"), joined("bo"))
+    road = list_the_road(desk)
+    offering = Server.offers.propose(own_version(ann, road), proposal(first("2027-06", 3)))
+    _ = worlds.secretly(owner: desk, outsiders: [bo, anonymous()], () => ann.post_call(offering))
+    offer(bo, road, first("2027-06", 3))
+  })
+}
+
+test "an editor can't tell who holds a promise, or what they pay" with scenarios {
+  set_time_limit(5m)
+  two_worlds.run(play, worlds => {
+    (desk, ann, bo, cy) = (translator(), joined("ann"), joined("bo"), joined("cy"))
+    road = list_the_road(desk)
+    _ = worlds.secretly_either(
+      owner: desk,
+      outsiders: [bo, anonymous()],
+      () => make_deal(desk, ann, road, "ann", 100),
+      () => make_deal(desk, cy, road, "cy", 950),
+    )
+
+    expect offer(bo, road, reprint("2027-07")) fails _
+    offer(bo, road, reprint("2027-09"))
+    suggest_to(desk, road, "bo", "2027-10")
+    agree(bo, road)
+    bo.send(Server.offers.release(own_version(bo, road)))
+  })
+}
+
+fn make_deal(desk: TestClient, editor: TestClient, poem_id: Str, name: Str, fee: Amount) -> Reply {
+  offer(editor, poem_id, first("2027-06", 3), magazine: "The {name} Review", amount: fee)
+  desk.post_call(Server.answers.accept(Seen.of(offer_from(desk, poem_id, name).acceptance)))
+}
+
+test "only the translator can tell what an editor's name and address are" with scenarios {
+  set_time_limit(5m)
+  two_worlds.run(play, worlds => {
+    (desk, (bo, _)) = (translator(), invited("bo"))
+    road = list_the_road(desk)
+    _ = worlds.secretly_either(
+      owner: desk,
+      outsiders: [bo, anonymous()],
+      () => desk.post_call(Server.people.invite("Ann", "ann@example.com", :editor)),
+      () => desk.post_call(Server.people.invite("Amy", "amy@example.com", :editor)),
+    )
+
+    offer(bo, road, first("2027-06"))
+  })
 }

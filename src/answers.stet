@@ -11,7 +11,7 @@ import ./state { State }
 
 export mutation accept(staff: Staff, edit db: State, now: Now, seen: Seen<Acceptance>) {
   OfferVersion { poem_id, editor_id, revision } = seen.value.offer
-  offer = access.offer(db, staff, (poem_id, editor_id))
+  offer = access.any_offer(db, staff, (poem_id, editor_id))
   schedule = db.schedule_of(poem_id, poems.find(db, poem_id), now)
   by_editor = access.offers_for(db, staff, poem_id)
 
@@ -56,7 +56,7 @@ export mutation decline(
 
 fn answer(edit db: State, staff: Staff, seen: Seen<OfferVersion>, event: Event) {
   key = (seen.value.poem_id, seen.value.editor_id)
-  offer = access.offer(db, staff, key)
+  offer = access.any_offer(db, staff, key)
   seen.check_unchanged(OfferVersion(key.0, key.1, offer), message: offer_changed)
   moves.make(edit db, key, offer, event)
 }

@@ -68,7 +68,7 @@ pub fn find(db: State, id: Str) -> Book {
 // Tells the translator which promise stands in the book's way.
 pub fn broken_promise(db: State, staff: Staff, key: OfferKey) -> Text {
   title = db.poems.get(key.0)?.title else panic("a promise's poem exists")
-  terms = access.offer(db, staff, key).terms
+  terms = access.any_offer(db, staff, key).terms
   "The book would break a promise. You've promised “{title}” to {terms.magazine} for {wording.describe(terms.slot)}."
 }
 

@@ -41,9 +41,8 @@ fn Entry.new(db: State, user: User, id: Str, poem: Poem, now: Moment) -> Entry {
 }
 
 export query list(user: User, db: State, now: Now) -> List<Entry> {
-  db.poems_by_title()
-    .filter(((id, poem)) => access.can_see(db, user, id, poem))
-    .map(((id, poem)) => Entry(db, user, id, poem, now))
+  entries = db.poems_by_title().map(((id, poem)) => Entry(db, user, id, poem, now))
+  entries.filter(it => access.can_see(it.poem.is_open, it.own_offer))
 }
 
 export query entry(user: User, db: State, now: Now, id: Text) -> Entry {
