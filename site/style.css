@@ -7,6 +7,9 @@
   --font-heading: "Iowan Old Style", "Palatino Linotype", Palatino, Georgia, "Liberation Serif", "Noto Serif KR", serif;
   --radius: 6px;
   --seal: light-dark(#b23a24, #f08a73);
+  --free: color-mix(in oklab, var(--primary) 16%, transparent);
+  --hatch-line: color-mix(in oklab, var(--muted-foreground) 22%, transparent);
+  --hatch: repeating-linear-gradient(135deg, var(--hatch-line) 0 1.5px, transparent 1.5px 5px);
 }
 
 h1 { font-size: 2.1rem; font-weight: 500; letter-spacing: 0 }

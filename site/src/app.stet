@@ -4,6 +4,7 @@ import site
 import ./layout { Porch }
 import ./account_screen
 import ./books_screen
+import ./catalog_screen
 import ./home_screen
 import ./people_screen
 import ./reset_screens

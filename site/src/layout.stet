@@ -35,6 +35,8 @@ pub view Shell(children: view()) in Layout {
         if @role is :translator {
           <NavLink to="/books" section="books"><Icon name={icons.book_open}/>"Books"</NavLink>
           <NavLink to="/people" section="people"><Icon name={icons.users}/>"People"</NavLink>
+        } else {
+          <NavLink to="/poems" section="poems"><Icon name={icons.scroll_text}/>"Poems"</NavLink>
         }
       </nav>
       <div class="row">

@@ -1,0 +1,109 @@
+// The poems that an editor can make an offer for.
+import locale
+import text_search
+import ../../share/months { Month }
+import ../../share/schedule { Schedule }
+import ../../share/slots { Slot }
+import ../../src/catalog { Entry, PoemCard }
+import ./layout { Byline, Shell }
+import ./standing { EditorBadge }
+
+view CatalogScreen(
+  edit search: Text = "",
+  edit only_unpublished: Bool = false,
+) at "/poems" in Shell {
+  live entries = await Server.catalog.list()
+  live shown = @entries.filter(entry => {
+    matches(entry.poem, @search)
+      and (not @only_unpublished or last_month_to_be_first(entry.poem.schedule) is not none)
+  })
+
+  <title>"Poems on offer"</title>
+  <header>
+    <hgroup>
+      <h1>"Poems on offer"</h1>
+      <p>"New translations from the Korean, for magazines to print before the book comes out."</p>
+    </hgroup>
+  </header>
+  if @entries.is_empty() {
+    <p class="empty">"The translator hasn't listed any poems yet."</p>
+    return
+  }
+  <div class="row filters">
+    <input
+      type="search"
+      aria-label="Search"
+      placeholder="Search by title or poet"
+      value={edit @search}
+    />
+    <label>
+      <input type="checkbox" role="switch" checked={edit @only_unpublished}/>
+      "Only poems I could print first"
+    </label>
+  </div>
+  if @shown.is_empty() { <p class="empty">"No poem matches that."</p> }
+  <ul class="poems">
+    for entry in @shown key entry.poem.id { <PoemTile entry={entry}/> }
+  </ul>
+}
+
+fn matches(poem: PoemCard, search: Str) -> Bool {
+  text_search.contains("{poem.title} {poem.original_title} {poem.poet} {poem.blurb}", search.trim())
+}
+
+view PoemTile(entry: Entry) {
+  live poem = entry.poem
+
+  <li class="card tile">
+    <hgroup>
+      <h2><a href="/poems/{@poem.id}">{@poem.title}</a></h2>
+      <p><Byline poet={@poem.poet} original_title={@poem.original_title}/></p>
+    </hgroup>
+    <p class="blurb">{@poem.blurb}</p>
+    <YearStrip schedule={@poem.schedule}/>
+    <p class="availability">{availability(@poem)}</p>
+    <footer>
+      <small class="muted">
+        "In " <cite>{@poem.book_title}</cite> ", {locale.date(@poem.book_date)}"
+      </small>
+      if entry.own_offer is some(offer) {
+        <EditorBadge standing={standing.of(offer, @poem.schedule)}/>
+      }
+    </footer>
+  </li>
+}
+
+// The next twelve months, with those that no offer could have struck out.
+view YearStrip(schedule: Schedule) {
+  <ol class="strip" aria-label="The next twelve months">
+    for month in schedule.coming_months()[..12] {
+      is_free = schedule.allows(plain_slot(month))
+      <li
+        class.closed={not is_free}
+        class.book-month={month == schedule.book.month}
+        aria-label="{months.name(month)}: {if is_free { "available" } else { "unavailable" }}"
+      >
+        {months.abbreviation(month)}
+      </li>
+    }
+  </ol>
+}
+
+// A printing that asks for nothing, so that only other people's rights can stand in its way.
+fn plain_slot(month: Month) -> Slot { Slot { month, exclusive_months: 0, is_first: false } }
+
+fn last_month_to_be_first(schedule: Schedule) -> Month? {
+  schedule.months_for(Slot { ..plain_slot(schedule.this_month), is_first: true }).last()
+}
+
+fn availability(poem: PoemCard) -> Text {
+  if not poem.is_open { return "Closed to new offers." }
+  if last_month_to_be_first(poem.schedule) is some(month) {
+    return "You could be first, up to {months.name(month)}."
+  }
+
+  match poem.schedule.months_for(plain_slot(poem.schedule.this_month)).first() {
+    some(month) => "Available to reprint from {months.name(month)}."
+    none => "Not available in the next three years."
+  }
+}

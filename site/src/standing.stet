@@ -1,0 +1,29 @@
+// Where an offer stands, in each side's words.
+import ../../share/negotiation { Offer }
+import ../../share/schedule { Schedule }
+
+pub table Standing | for_translator: Str | for_editor: Str       | tone: Literal {
+  waiting          | "Waiting for you"   | "Awaiting an answer"  | "hue-1"
+  suggested        | "Month suggested"   | "New month suggested" | "warning"
+  ruled_out        | "Ruled out"         | "Month not available" | "danger"
+  accepted         | "Accepted"          | "Accepted"            | "success"
+  declined         | "Declined"          | "Declined"            | ""
+  withdrawn        | "Withdrawn"         | "Withdrawn"           | ""
+  released         | "Released"          | "Released"            | ""
+}
+
+pub fn of(offer: Offer, schedule: Schedule) -> Standing {
+  match offer.status {
+    :waiting | :suggested(_) if not offer.can_go_ahead(schedule) => :ruled_out
+    :waiting => :waiting
+    :suggested(_) => :suggested
+    :accepted => :accepted
+    :declined => :declined
+    :withdrawn => :withdrawn
+    :released => :released
+  }
+}
+
+pub view EditorBadge(standing: Standing) {
+  <span class="badge {standing.tone}">{standing.for_editor}</span>
+}
