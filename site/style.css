@@ -7,6 +7,8 @@
   --font-heading: "Iowan Old Style", "Palatino Linotype", Palatino, Georgia, "Liberation Serif", "Noto Serif KR", serif;
   --radius: 6px;
   --seal: light-dark(#b23a24, #f08a73);
+  --offer: light-dark(#3d56a6, #9db1f5);
+  --suggestion: light-dark(#9a6200, #e6b455);
   --free: color-mix(in oklab, var(--primary) 16%, transparent);
   --hatch-line: color-mix(in oklab, var(--muted-foreground) 22%, transparent);
   --hatch: repeating-linear-gradient(135deg, var(--hatch-line) 0 1.5px, transparent 1.5px 5px);
@@ -21,7 +23,13 @@ h2 { font-size: 1.4rem; font-weight: 500; letter-spacing: 0 }
 .pair { display: grid; grid-template-columns: repeat(auto-fit, minmax(10rem, 1fr)); gap: 1rem }
 .poem-title { font-family: var(--font-heading); font-size: 1.15rem }
 
-.book { border-inline-start: 4px solid var(--seal) }
+.prose { max-width: 42rem; font-family: var(--font-heading); font-size: 1.1rem; white-space: pre-line }
+
+.poem-header { display: grid; justify-items: start; gap: .5rem; overflow-wrap: anywhere }
+.back { display: inline-flex; align-items: center; gap: .35rem; font-size: .875rem; text-decoration: none }
+.chart { --gap: .65rem }
+
+article.book { border-inline-start: 4px solid var(--seal) }
 
 /* Signing in */
 .sign-in { width: 100%; max-width: 24rem; margin-inline: auto }

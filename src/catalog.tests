@@ -1,12 +1,13 @@
 // What editors see of the poems.
-import test_tabs { css }
-import server/scenarios
+import test_tabs { BrowserTab, css }
+import server/scenarios { wait }
+import ../share/months { month }
 import ../share/slots { first, reprint }
 import ./account { joined, translator }
 import ./answers { accept_from }
 import ./books { add_book }
 import ./main { play }
-import ./offers { offer }
+import ./offers { list_the_road, offer }
 import ./poems { add_poem }
 
 test "an editor who comes before any poems are listed is told so" with scenarios, test_tabs {
@@ -48,5 +49,56 @@ test "the catalog shows which months are unavailable, and who could still be fir
     expect tab.texts(css(".tile h2")) == ["Invocation"]
     tab.type("Search", "road")
     expect tab.is_visible("No poem matches that.")
+  })
+}
+
+// Reads back the months that a mark on a timeline covers, as in "May to July 2027". It takes the
+// timeline to start in March 2027, as a scene does.
+pub fn months_under(tab: BrowserTab, selector: Str) -> Text {
+  style = tab.attribute(css(selector), "style") else panic("a mark has a place")
+  lines = style.replace(";", "").words().list().filter_map(word => word.to_int())
+  months.span_name(month("2027-03") + lines[0] - 1, month("2027-03") + lines[1] - 2)
+}
+
+test "a poem's timeline shows an editor what's taken, and not by whom" with scenarios, test_tabs {
+  play(() => {
+    (desk, ann, bo) = (translator(), joined("ann"), joined("bo"))
+    road = list_the_road(desk)
+    offer(ann, road, first("2027-06", 3), magazine: "Granta", amount: 4321)
+    offer(joined("cy"), road, reprint("2028-06"), magazine: "Ploughshares")
+    accept_from(desk, road, "ann")
+
+    tab = bo.open_tab("/poems")
+    tab.click("The Road")
+    expect tab.texts(css(".track .label small")) == ["The book · Mar 14, 2028", "June 2027 · first"]
+    expect months_under(tab, ".book-track .dot") == "March 2028"
+    expect months_under(tab, ".book-track .closed") == "March to August 2027"
+    expect months_under(tab, ".other-track .lead") == "March to June 2027"
+    expect months_under(tab, ".other-track .dot") == "June 2027"
+    expect months_under(tab, ".other-track .bar") == "June to August 2027"
+    expect tab.texts(css(".axis b")).filter(year => year != "") == ["2027", "2028"]
+    for secret in ["Granta", "Ploughshares", "4321"] {
+      expect not tab.received_text().contains(secret)
+    }
+
+    own = ann.open_tab("/poems/{road}")
+    expect own.count(css(".other-track")) == 0
+    expect months_under(own, ".own-track .promised .bar") == "June to August 2027"
+  })
+}
+
+test "months that have gone by are left off the timeline" with scenarios, test_tabs {
+  play(() => {
+    desk = translator()
+    road = list_the_road(desk)
+    offer(joined("ann"), road, first("2027-03", 4))
+    accept_from(desk, road, "ann")
+    wait(24h * 62)
+    tab = joined("bo").open_tab("/poems/{road}")
+    expect tab.texts(css(".month.now")) == ["2027 May"]
+    expect tab.count(css(".other-track .dot")) == 0 and tab.count(css(".other-track .lead")) == 0
+
+    // May and June are left, in the two columns that were March's and April's.
+    expect months_under(tab, ".other-track .bar") == "March to April 2027"
   })
 }

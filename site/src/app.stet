@@ -7,6 +7,7 @@ import ./books_screen
 import ./catalog_screen
 import ./home_screen
 import ./people_screen
+import ./poem_screen
 import ./reset_screens
 import ./sign_in { SignInForm }
 

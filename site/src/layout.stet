@@ -3,6 +3,7 @@ import avatar { Avatar }
 import icons { Icon }
 import router
 import widgets/dialog
+import widgets/tooltips
 import ../../src/account
 import ./sign_in { SignInAgain }
 
@@ -47,6 +48,7 @@ pub view Shell(children: view()) in Layout {
     <main class="flow">children()</main>
   </div>
   <dialog.ConfirmDialog/>
+  <tooltips.Tooltips/>
 }
 
 // `section` is the first segment of the addresses at which the link is marked as the current one.
