@@ -45,6 +45,8 @@ pub fn Move.is_translators(self) -> Bool { self is :accept | :suggest(_) | :take
 // This goes up with every move, so it tells whether an offer has changed since someone saw it.
 pub fn Offer.revision(self) -> Int { @history.size }
 
+pub fn Offer.last_moved(self) -> Moment { @history.last()?.at else panic("an offer was proposed") }
+
 // The slot that's being talked about, which is in the suggested month if there is one.
 pub fn Offer.slot(self) -> Slot {
   if @status is :suggested(month) { @terms.slot.moved_to(month) } else { @terms.slot }

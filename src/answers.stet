@@ -36,7 +36,7 @@ export mutation suggest(
   month: Month?,
   message: Message,
 ) {
-  chosen = month else fail calls.invalid("Choose a month to suggest.", field: "month")
+  chosen = month else fail calls.invalid("Choose a month to suggest.")
   answer(edit db, staff, seen, Event { at: now, move: :suggest(chosen), message })
 }
 

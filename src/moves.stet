@@ -11,7 +11,7 @@ pub fn start(edit db: State, key: OfferKey, offer: Offer) {
 pub fn make(edit db: State, key: OfferKey, offer: Offer, event: Event) {
   moved = offer.after(event) else fail calls.invalid(why_not(offer, event))
   if event.move == :suggest(offer.terms.slot.month) {
-    fail calls.invalid("That's the month that they asked for.", field: "month")
+    fail calls.invalid("That's the month that they asked for.")
   }
 
   if event.move is :propose(_) | :suggest(_) | :accept | :agree {

@@ -25,7 +25,7 @@ pub data Proposal {
 }
 
 fn Proposal.terms(self) -> Terms {
-  month = @month else fail calls.invalid("Choose a publication month.", field: "month")
+  month = @month else fail calls.invalid("Choose a publication month.")
   if @currency is :krw and not fees.is_whole(@amount) {
     fail calls.invalid("Enter a whole number of won.", field: "amount")
   }

@@ -1,8 +1,10 @@
-import server/scenarios { TestClient, anonymous }
+import test_tabs { css }
+import server/scenarios { TestClient, anonymous, becomes_true, wait }
 import ../share/slots { first, reprint }
 import ./account { joined, translator }
+import ./answers { accept_from }
 import ./books { add_book }
-import ./catalog
+import ./catalog { months_under }
 import ./main { play }
 import ./poems { add_poem, change_poem, poem_with_id }
 
@@ -126,5 +128,83 @@ test "a poem that has had an offer can't be deleted" with scenarios {
     offer(joined("ann"), road, first("2027-06"))
     expect desk.send(Server.poems.delete(Seen.of(poem_with_id(desk, road)))) fails e
       and e.message.contains("has had an offer")
+  })
+}
+
+// ## Through the page
+
+test "the months that an editor can choose follow their terms" with scenarios, test_tabs {
+  play(() => {
+    desk = translator()
+    road = list_the_road(desk)
+    offer(joined("ann"), road, reprint("2027-06", 2))
+    accept_from(desk, road, "ann")
+    tab = joined("bo").open_tab("/poems/{road}")
+    expect tab.texts(css(".month-picker .closed")) == ["Jun", "Jul"]
+
+    tab.click("May 2027")
+    expect tab.is_visible("You're asking for publication in May 2027, not exclusive.")
+    tab.type("Exclusive months", "2")
+    expect tab.texts(css(".month-picker .closed")) == ["May", "Jun", "Jul", "Feb", "Mar"]
+    expect tab.is_disabled("February 2028") and tab.is_enabled("February 2029")
+    expect tab.texts(css(".alert")) == [
+      "May 2027 won't work. Another magazine prints it in June 2027, during those exclusive months.",
+    ]
+    expect months_under(tab, ".own-track .ruled_out .bar") == "May to June 2027"
+
+    tab.click("We must be the first to print it")
+    expect tab.texts(css(".month-picker label:not(.closed)")) == ["Mar", "Apr"]
+  })
+}
+
+test "an editor's mistakes are explained, and their offer is sent once on a bad network"
+    with scenarios, test_tabs {
+  play(() => {
+    (road, ann) = (list_the_road(translator()), joined("ann"))
+    tab = ann.open_tab("/poems/{road}")
+    tab.type("Magazine", "Poetry London")
+    tab.type("Fee", "-5")
+    tab.type("Currency", "Pounds")
+    tab.type("Exclusive months", "3")
+    tab.click("We must be the first to print it")
+    tab.click("Send offer")
+    expect tab.is_visible("Enter a fee from 0 to 100,000,000.")
+    tab.type("Fee", "75.50")
+    tab.click("Send offer")
+    expect tab.is_visible("Choose a publication month.")
+
+    tab.click("November 2027")
+    tab.set_network(each(:ok, :lost_request(1), :lost_reply(1)))
+    tab.click("Send offer")
+    wait(45s)
+    fee = Fee { amount: 75.50, currency: :gbp }
+    expect own_offer(ann, road)?.terms
+      == Terms { magazine: "Poetry London", fee, slot: first("2027-11", 3) }
+    expect own_offer(ann, road)?.revision() == 1 and not tab.is_visible("Send offer")
+  })
+}
+
+test "a month that's taken while an editor is typing closes, and their typing stays"
+    with scenarios, test_tabs {
+  play(() => {
+    (desk, bo) = (translator(), joined("bo"))
+    road = list_the_road(desk)
+    offer(
+      bo,
+      add_poem(desk, poem_with_id(desk, road).details.book_id, "Invocation"),
+      first("2027-06"),
+      magazine: "Granta",
+    )
+    offer(joined("ann"), road, first("2027-06", 3))
+    tab = bo.open_tab("/poems/{road}")
+    expect tab.value("Magazine") == "Granta" and tab.value("Fee") == ""
+    tab.type("Fee", "80")
+    tab.click("July 2027")
+    accept_from(desk, road, "ann")
+    expect becomes_true(15s, () => tab.is_disabled("July 2027"))
+    tab.click("Send offer")
+    expect tab.texts(css(".form-error"))
+      == ["Another magazine has it exclusively for June to August 2027."]
+    expect tab.value("Fee") == "80"
   })
 }

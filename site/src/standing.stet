@@ -1,6 +1,7 @@
 // Where an offer stands, in each side's words.
 import ../../share/negotiation { Offer }
 import ../../share/schedule { Schedule }
+import ./timeline { Look }
 
 pub table Standing | for_translator: Str | for_editor: Str       | tone: Literal {
   waiting          | "Waiting for you"   | "Awaiting an answer"  | "hue-1"
@@ -10,6 +11,13 @@ pub table Standing | for_translator: Str | for_editor: Str       | tone: Literal
   declined         | "Declined"          | "Declined"            | ""
   withdrawn        | "Withdrawn"         | "Withdrawn"           | ""
   released         | "Released"          | "Released"            | ""
+}
+
+pub table Standing.look(self) -> Look {
+  :waiting   => :offered
+  :suggested => :suggested
+  :accepted  => :promised
+  else       => :ruled_out
 }
 
 pub fn of(offer: Offer, schedule: Schedule) -> Standing {

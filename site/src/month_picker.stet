@@ -1,0 +1,70 @@
+// A calendar of months, in which only those that work for a slot's terms can be chosen.
+import editing { Draft }
+import ../../share/months { Month }
+import ../../share/schedule { Schedule }
+import ../../share/slots { Slot }
+import ../../share/wording
+
+// `slot` gives the terms, and its own month doesn't matter. `costly` months are marked as ones that
+// would rule out another offer, and the `current` one can't be chosen again.
+pub view MonthPicker(
+  legend: Str,
+  schedule: Schedule,
+  slot: Slot,
+  edit chosen: Draft<Month?>,
+  costly: List<Month> = [],
+  current: Month? = none,
+) {
+  live coming = schedule.coming_months()
+  live years = Set.of(@coming.map(month => months.year(month)))
+  live reasons = Set.of(@coming.filter_map(month => reason_against(schedule, slot.moved_to(month))))
+
+  <fieldset class="month-picker">
+    <legend>{legend}</legend>
+    for year in @years {
+      <div class="year">
+        <b>"{year}"</b>
+        <div class="months">
+          for number in year * 12..(year + 1) * 12 {
+            if Month.of(number) is some(month) and @coming.has(month) {
+              reason = if month == current {
+                some(Text("That's the month that they asked for."))
+              } else {
+                reason_against(schedule, slot.moved_to(month))
+              }
+              <MonthChoice
+                month={month}
+                reason={reason}
+                chosen={edit @chosen}
+                class.costly={costly.has(month)}
+                class.book-month={month == schedule.book.month}
+              />
+            } else {
+              <span class="month outside" aria-hidden="true">{months.abbreviation(number)}</span>
+            }
+          }
+        </div>
+      </div>
+    }
+    <ul class="reasons" aria-label="Why some months are unavailable">
+      for reason in @reasons { <li>{reason}</li> }
+    </ul>
+  </fieldset>
+}
+
+view MonthChoice(month: Month, reason: Text?, edit chosen: Draft<Month?>, ...label) {
+  <label class="month" class.closed={reason is not none} data-tip={reason} ...>
+    <input
+      type="radio"
+      aria-label={months.name(month)}
+      value={month}
+      checked={edit @chosen}
+      disabled={reason is not none}
+    />
+    {months.abbreviation(month)}
+  </label>
+}
+
+fn reason_against(schedule: Schedule, slot: Slot) -> Text? {
+  schedule.obstacle(slot).map(obstacle => wording.explain(obstacle))
+}
