@@ -29,11 +29,12 @@ h2 { font-size: 1.4rem; font-weight: 500; letter-spacing: 0 }
 .back { display: inline-flex; align-items: center; gap: .35rem; font-size: .875rem; text-decoration: none }
 .chart { --gap: .65rem }
 
+.offer { display: grid; grid-template-columns: minmax(0, 5fr) minmax(0, 3fr); align-items: start; gap: 1.5rem 3rem; overflow-wrap: anywhere }
 .offer-form { display: grid; grid-template-columns: minmax(0, 2fr) minmax(0, 3fr); align-items: start; gap: 1.25rem 2.5rem; max-width: none }
 .offer-form > :not(.stack) { grid-column: 1 / -1 }
 .offer-form footer { align-items: center }
 .offer-form footer small { margin-inline-end: auto }
-@media (max-width: 56rem) { .offer-form { grid-template-columns: minmax(0, 1fr) } }
+@media (max-width: 56rem) { .offer, .offer-form { grid-template-columns: minmax(0, 1fr) } }
 
 article.book { border-inline-start: 4px solid var(--seal) }
 

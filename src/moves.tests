@@ -1,6 +1,7 @@
 // Suggesting a month, agreeing to one, and releasing a poem, each of which involves both sides.
 import tasks
-import server/scenarios { TestClient, wait }
+import test_tabs { css }
+import server/scenarios { TestClient, becomes_true, wait }
 import ../share/months { month }
 import ../share/slots { first, reprint }
 import ./account { joined, translator }
@@ -114,5 +115,75 @@ test "releasing a poem frees its months, until the publication month begins" wit
     bo = account.signed_in("bo")
     expect bo.send(Server.offers.release(own_version(bo, road))) fails e
       and e.message.contains("too late to release")
+  })
+}
+
+// ## On the editor's page
+
+test "an editor reads a suggestion, agrees to it, and later releases the poem"
+    with scenarios, test_tabs {
+  play(() => {
+    (desk, ann) = (translator(), joined("ann"))
+    road = list_the_road(desk)
+    offer(ann, road, first("2027-06", 3), amount: 75.50)
+    tab = ann.open_tab("/poems/{road}")
+    expect tab.texts(css(".terms dd")) == ["$75.50", "June 2027", "June to August 2027", "Yes"]
+
+    suggest_to(desk, road, "ann", "2027-11", message: "It's an autumn poem.")
+    expect becomes_true(15s, () => tab.is_visible("New month suggested"))
+    expect tab.texts(css(".terms dd"))
+      == ["$75.50", "November 2027", "November 2027 to January 2028", "Yes"]
+    tab.click("Agree to November 2027")
+    expect tab.texts(css(".history p, .history blockquote")) == [
+      "You agreed to the suggested month.",
+      "The translator suggested November 2027.",
+      "It's an autumn poem.",
+      "You offered $75.50 for first publication in June 2027, exclusive through August 2027.",
+    ]
+    expect tab.texts(css(".offer button")) == ["Release the poem"]
+
+    tab.click("Release the poem")
+    tab.click("Release")
+    expect tab.texts(css(".offer button")) == ["Make another offer"]
+    expect tab.count(css(".own-track, .other-track")) == 0
+  })
+}
+
+test "an editor whose month has gone is told why, and revises their offer"
+    with scenarios, test_tabs {
+  play(() => {
+    (desk, bo) = (translator(), joined("bo"))
+    road = list_the_road(desk)
+    offer(joined("ann"), road, first("2027-06", 3))
+    offer(bo, road, reprint("2027-04", 2), magazine: "Granta", amount: 80)
+    suggest_to(desk, road, "bo", "2027-07")
+    accept_from(desk, road, "ann")
+
+    tab = bo.open_tab("/poems/{road}")
+    expect tab.texts(css(".advice")) == [
+      "Another magazine has it exclusively for June to August 2027. The nearest month that works is September 2027.",
+    ]
+    expect tab.texts(css(".offer button")) == ["Revise offer", "Withdraw"]
+    tab.click("Revise offer")
+    expect tab.value("Magazine") == "Granta" and tab.value("Exclusive months") == "2"
+    tab.click("September 2027")
+    tab.click("Send offer")
+    expect tab.texts(css(".terms dd"))
+      == ["$80", "September 2027", "September to October 2027", "No"]
+    tab.click("Withdraw")
+    expect tab.texts(css(".offer .badge")) == ["Withdrawn"]
+  })
+}
+
+test "an acceptance closes the form in which the editor was revising" with scenarios, test_tabs {
+  play(() => {
+    (desk, ann) = (translator(), joined("ann"))
+    road = list_the_road(desk)
+    offer(ann, road, first("2027-03"))
+    tab = ann.open_tab("/poems/{road}")
+    tab.click("Revise offer")
+    accept_from(desk, road, "ann")
+    expect becomes_true(15s, () => tab.is_visible("The poem is yours on these terms."))
+    expect tab.count(css(".offer button")) == 0  // Its month has begun, so it can't be released.
   })
 }

@@ -1,0 +1,59 @@
+// An offer's terms and its history, which both sides see alike.
+import widgets/relative_time { RelativeTime }
+import ../../share/months
+import ../../share/negotiation { Move, Offer }
+import ../../share/wording
+import ./money
+
+pub view TermsList(offer: Offer) {
+  slot = offer.slot()
+
+  <dl class="terms">
+    <div><dt>"Fee"</dt><dd>{money.text(offer.terms.fee)}</dd></div>
+    <div>
+      <dt>
+        if offer.status is :suggested(_) { "Suggested month" } else { "Publication" }
+      </dt>
+      <dd>{months.name(slot.month)}</dd>
+    </div>
+    <div>
+      <dt>"Exclusive"</dt>
+      <dd>
+        if slot.exclusive_months == 0 { "No" } else { {wording.exclusive_span(slot)} }
+      </dd>
+    </div>
+    <div>
+      <dt>"Must be first"</dt>
+      <dd>
+        if slot.is_first { "Yes" } else { "No" }
+      </dd>
+    </div>
+  </dl>
+}
+
+// `editor` and `translator` are what to call each side, one of whom is "You". The newest is first.
+pub view History(offer: Offer, editor: Str, translator: Str) {
+  <ol class="history" aria-label="History">
+    for i, step in reverse offer.history key i {
+      who = if step.move.is_translators() { translator } else { editor }
+      <li>
+        <p>"{who} {what_was_done(step.move)}."</p>
+        if not step.message.is_blank() { <blockquote>{step.message}</blockquote> }
+        <small class="muted"><RelativeTime at={step.at} is_past={true}/></small>
+      </li>
+    }
+  </ol>
+}
+
+fn what_was_done(move: Move) -> Text {
+  match move {
+    :propose(terms) => "offered {money.text(terms.fee)} for {wording.describe(terms.slot)}"
+    :accept => "accepted the offer"
+    :suggest(month) => "suggested {months.name(month)}"
+    :take_back => "took back the suggestion"
+    :decline => "declined the offer"
+    :agree => "agreed to the suggested month"
+    :withdraw => "withdrew the offer"
+    :release => "released the poem"
+  }
+}
