@@ -40,6 +40,8 @@ pub fn Offer.new(terms: Terms, message: Message, now: Moment) -> Offer {
 
 pub fn Status.is_open(self) -> Bool { self is :waiting | :suggested(_) }
 
+pub fn Status.has_ended(self) -> Bool { self is :declined | :withdrawn | :released }
+
 pub fn Move.is_translators(self) -> Bool { self is :accept | :suggest(_) | :take_back | :decline }
 
 // This goes up with every move, so it tells whether an offer has changed since someone saw it.

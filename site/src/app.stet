@@ -5,6 +5,7 @@ import ./layout { Porch }
 import ./account_screen
 import ./books_screen
 import ./catalog_screen
+import ./desk_poem_screen
 import ./home_screen
 import ./people_screen
 import ./poem_screen

@@ -94,7 +94,7 @@ view PoemRow(poem: ListedPoem, all_books: List<ListedBook>) {
 
   <li>
     <div>
-      <span class="poem-title">{@title}</span>
+      <a class="poem-title" href="/desk/{poem.id}">{@title}</a>
       <small><Byline poet={poem.details.poet} original_title={poem.details.original_title}/></small>
     </div>
     if not poem.details.is_open { <span class="badge">"Closed to new offers"</span> }

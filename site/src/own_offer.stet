@@ -16,7 +16,7 @@ pub view OwnOffer(entry: Entry, offer: Offer, on.revise) {
   live schedule = entry.poem.schedule
   live stands = standing.of(offer, @schedule)
 
-  if offer.status.is_open() or offer.status is :accepted {
+  if not offer.status.has_ended() {
     <Availability poem={entry.poem} own={offer.slot()} own_look={@stands.look()}/>
   } else {
     <Availability poem={entry.poem} own={none} own_look={:offered}/>
@@ -75,7 +75,7 @@ view Buttons(entry: Entry, offer: Offer, on.revise) {
       <button on.click={if await confirm_release() { await Server.offers.release(@decision.seen) }}>
         "Release the poem"
       </button>
-    } else if offer.status is not :accepted and entry.poem.is_open {
+    } else if offer.status.has_ended() and entry.poem.is_open {
       <button on.click={on.revise()}>"Make another offer"</button>
     }
   </div>

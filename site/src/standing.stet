@@ -3,10 +3,11 @@ import ../../share/negotiation { Offer }
 import ../../share/schedule { Schedule }
 import ./timeline { Look }
 
+// They're in the order in which they need the translator's attention.
 pub table Standing | for_translator: Str | for_editor: Str       | tone: Literal {
   waiting          | "Waiting for you"   | "Awaiting an answer"  | "hue-1"
-  suggested        | "Month suggested"   | "New month suggested" | "warning"
   ruled_out        | "Ruled out"         | "Month not available" | "danger"
+  suggested        | "Month suggested"   | "New month suggested" | "warning"
   accepted         | "Accepted"          | "Accepted"            | "success"
   declined         | "Declined"          | "Declined"            | ""
   withdrawn        | "Withdrawn"         | "Withdrawn"           | ""
@@ -34,4 +35,8 @@ pub fn of(offer: Offer, schedule: Schedule) -> Standing {
 
 pub view EditorBadge(standing: Standing) {
   <span class="badge {standing.tone}">{standing.for_editor}</span>
+}
+
+pub view TranslatorBadge(standing: Standing) {
+  <span class="badge {standing.tone}">{standing.for_translator}</span>
 }

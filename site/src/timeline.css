@@ -4,6 +4,7 @@
 .track { --row: var(--card); display: grid; grid-template-columns: var(--label) minmax(0, 1fr); border-top: 1px solid var(--border); background: var(--row) }
 .track.selected { --row: color-mix(in oklab, var(--offer) 9%, var(--card)) }
 .track.selected > .label { box-shadow: inset 3px 0 var(--offer) }
+.track.would-lose { --row: color-mix(in oklab, var(--destructive) 5%, var(--card)) }
 .label { position: sticky; inset-inline-start: 0; z-index: 4; display: grid; align-content: center; min-height: 3.4rem; padding: .45rem .85rem; border-inline-end: 1px solid var(--border); background: var(--row); overflow-wrap: anywhere }
 
 .lane {
@@ -30,6 +31,7 @@
 .offered { --mark: var(--offer) }
 .suggested { --mark: var(--suggestion) }
 .ruled_out { --mark: var(--muted-foreground) }
+.would-lose .printing { --mark: var(--destructive) }
 
 .lead { z-index: 1; align-self: center; margin-inline-end: .9rem; border-top: 2px dotted var(--mark) }
 .bar { z-index: 2; align-self: center; height: 1.3rem; margin-inline: 1px; border: 1.5px solid var(--mark); border-radius: 1rem; background: color-mix(in oklab, var(--mark) 16%, var(--card)) }

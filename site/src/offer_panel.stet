@@ -1,0 +1,99 @@
+// One offer on the translator's desk, with their answers to it.
+import calls
+import locale
+import widgets/dialog
+import ../../share/months
+import ../../share/wording
+import ../../src/answers
+import ../../src/desk { DeskOffer, DeskPoem }
+import ./answer_dialogs { DeclineDialog }
+import ./money
+import ./offer_parts { History, TermsList }
+import ./rivals { RivalList }
+import ./standing { TranslatorBadge }
+
+// Anyone can type a magazine's name, but `email` is an address that they've shown is theirs.
+pub view OfferPanel(desk_poem: DeskPoem, chosen: DeskOffer, email: Str) {
+  live offer = chosen.offer
+
+  <article class="card offer">
+    <div class="stack">
+      <hgroup>
+        <div class="row">
+          <h2><cite>{@offer.terms.magazine}</cite></h2>
+          <TranslatorBadge standing={standing.of(@offer, desk_poem.poem.schedule)}/>
+        </div>
+        <p>"{chosen.editor_name} · " <a href="mailto:{email}">{email}</a></p>
+      </hgroup>
+      <TermsList offer={@offer}/>
+      if @offer.status.is_open() { <Outlook desk_poem={desk_poem} chosen={chosen}/> }
+      <Answers desk_poem={desk_poem} chosen={chosen}/>
+    </div>
+    <History offer={@offer} editor={chosen.editor_name} translator="You"/>
+  </article>
+}
+
+// Says what stands in an open offer's way, or else what it would rule out.
+view Outlook(desk_poem: DeskPoem, chosen: DeskOffer) {
+  (schedule, slot) = (desk_poem.poem.schedule, chosen.offer.slot())
+
+  if schedule.obstacle(slot) is some(obstacle) {
+    <p class="alert advice">
+      "{wording.explain(obstacle)} "
+      match schedule.nearest_month_for(slot) {
+        some(month) => "The nearest month that works is {months.name(month)}."
+        none => "No other month works on these terms."
+      }
+    </p>
+  } else {
+    <RivalList
+      deal={if chosen.offer.status is :waiting { "Accepting" } else { "Their agreeing" }}
+      schedule={schedule}
+      slot={slot}
+      rivals={rivals.ruled_out_by(desk_poem, chosen)}
+    />
+  }
+}
+
+view Answers(desk_poem: DeskPoem, chosen: DeskOffer) {
+  live offer = chosen.offer
+  live schedule = desk_poem.poem.schedule
+  live accepting = calls.deciding_on(chosen.acceptance)
+  live answering = calls.deciding_on(chosen.acceptance.offer)
+  var is_declining = false
+
+  if not @offer.status.is_open() { return }
+  <div class="row">
+    if @offer.status is :waiting and @offer.can_go_ahead(@schedule) {
+      <button
+        class="primary"
+        on.click={
+          if await confirm_accepting(desk_poem, chosen) {
+            await Server.answers.accept(@accepting.seen)
+          }
+        }
+      >
+        "Accept offer"
+      </button>
+    }
+    <button class="ghost" on.click={@is_declining = true}>"Decline"</button>
+  </div>
+  if @is_declining {
+    <DeclineDialog
+      magazine={@offer.terms.magazine}
+      seen={@answering.seen}
+      on.close={@is_declining = false}
+    />
+  }
+}
+
+fn confirm_accepting(desk_poem: DeskPoem, chosen: DeskOffer) -> Bool {
+  terms = chosen.offer.terms
+  losers = rivals.ruled_out_by(desk_poem, chosen).map(rival => rivals.name_and_fee(rival))
+  cost = if losers.is_empty() { "" } else { " It rules out {locale.list(losers)}." }
+  await dialog.confirm(
+    "Promise “{desk_poem.poem.title}” to {terms.magazine}?",
+    detail: "They pay {money.text(terms.fee)} for {wording.describe(terms.slot)}.{cost} Only they can undo this.",
+    accept: "Accept",
+  )
+}

@@ -1,0 +1,69 @@
+// A poem's timeline as the translator sees it. Choosing an offer shows what accepting it would do.
+import ../../share/wording
+import ../../src/desk { DeskOffer, DeskPoem }
+import ./money
+import ./poem_parts { Backdrop, BookTrack }
+import ./rivals
+import ./standing
+import ./timeline { ClosedMonths, Legend, LookKey, Printing, ShadeKey, Timeline, Track }
+
+pub view OffersTimeline(desk_poem: DeskPoem, chosen: DeskOffer?, on.choose: Text) {
+  live schedule = desk_poem.poem.schedule
+  live drawn = desk_poem.offers.filter(it => not it.offer.status.has_ended())
+  live span =
+    timeline.span_for(@schedule.this_month, @drawn.map(it => it.offer.slot()) + [@schedule.book])
+  live tried = if chosen is some(it) and it.offer.can_go_ahead(@schedule) {
+    it.offer.slot()
+  } else {
+    none
+  }
+
+  live losers = if chosen is some(it) { rivals.ruled_out_by(desk_poem, it) } else { [] }
+
+  <div class="stack chart">
+    <Timeline span={@span} label="Offers for this poem, by month">
+      <BookTrack span={@span} poem={desk_poem.poem}/>
+      for row in @drawn {
+        (terms, slot) = (row.offer.terms, row.offer.slot())
+        stands = standing.of(row.offer, @schedule)
+        is_chosen = row.editor_id == chosen?.editor_id
+        would_lose = @losers.has(row)
+        <Track
+          class="offer-track"
+          role="presentation"
+          class.selected={is_chosen}
+          class.would-lose={would_lose}
+          on.click={on.choose(row.editor_id)}
+        >
+          view label() {
+            // Its click reaches the track, all of which a pointer can choose.
+            <button class="plain" aria-pressed={is_chosen}>{terms.magazine}</button>
+            <small class="muted">
+              "{money.text(terms.fee)} · "
+              if would_lose {
+                <b class="danger">"Would be ruled out"</b>
+              } else {
+                {stands.for_translator}
+              }
+            </small>
+          }
+          <Backdrop span={@span} schedule={@schedule}/>
+          if @tried is some(tried) {
+            <ClosedMonths span={@span} slot={tried} is_tentative={true}/>
+          }
+          <Printing
+            span={@span}
+            slot={slot}
+            look={stands.look()}
+            description="{terms.magazine}: {wording.describe(slot)}"
+          />
+        </Track>
+      }
+    </Timeline>
+    <Legend>
+      <LookKey look={:offered}>"Offered"</LookKey>
+      <ShadeKey>"Closed"</ShadeKey>
+      <ShadeKey is_tentative={true}>"The chosen offer would close"</ShadeKey>
+    </Legend>
+  </div>
+}

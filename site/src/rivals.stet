@@ -1,0 +1,47 @@
+// What a deal would cost the translator: the other offers that it would rule out.
+import icons { Icon }
+import ../../share/months
+import ../../share/schedule { Schedule }
+import ../../share/slots { Slot }
+import ../../src/desk { DeskOffer, DeskPoem }
+import ./money
+
+// These are the ones that the server will check the translator was shown.
+pub fn ruled_out_by(desk_poem: DeskPoem, chosen: DeskOffer) -> List<DeskOffer> {
+  desk_poem.offers.filter(other => chosen.acceptance.rules_out.has(other.acceptance.offer))
+}
+
+// As in "Granta ($80)".
+pub fn name_and_fee(rival: DeskOffer) -> Text {
+  "{rival.offer.terms.magazine} ({money.text(rival.offer.terms.fee)})"
+}
+
+// Lists the rivals that a deal on `slot` would rule out, and where each could go instead. `deal`
+// begins the sentence, as "Accepting" does.
+pub view RivalList(deal: Str, schedule: Schedule, slot: Slot, rivals: List<DeskOffer>) {
+  live afterward = schedule.with_promise(slot)
+
+  if rivals.is_empty() {
+    <p class="verdict clear"><Icon name={icons.check}/>"{deal} rules out no other offer."</p>
+    return
+  }
+  <div class="rivals">
+    <p class="verdict">
+      <Icon name={icons.ban}/>
+      "{deal} rules out {rivals.size.with_noun("other offer", "other offers")}."
+    </p>
+    <ul>
+      for rival in rivals {
+        <li>
+          <strong>{name_and_fee(rival)}</strong>
+          match @afterward.nearest_month_for(rival.offer.slot()) {
+            some(
+              month
+            ) => " could move from {months.name(rival.offer.slot().month)} to {months.name(month)}."
+            none => " would have no month left."
+          }
+        </li>
+      }
+    </ul>
+  </div>
+}

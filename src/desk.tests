@@ -1,0 +1,104 @@
+// What the translator sees and does on the page.
+import test_tabs { css }
+import server/scenarios { TestClient, becomes_true }
+import ../share/slots { first, reprint }
+import ./account { joined, translator }
+import ./answers { accept_from, offer_from }
+import ./catalog { months_under }
+import ./main { play }
+import ./offers { list_the_road, offer }
+
+// Granta's offer clashes with Azalea's and with Poetry's, and Asymptote's with none of them.
+pub fn contested_poem(desk: TestClient) -> Text {
+  road = list_the_road(desk)
+  offer(joined("ann"), road, first("2027-06", 3), magazine: "Granta", amount: 300)
+  offer(joined("bo"), road, reprint("2027-08", 2), magazine: "Azalea", amount: 75.50)
+  offer(joined("cy"), road, first("2027-07"), magazine: "Poetry", amount: 120)
+  offer(joined("di"), road, reprint("2028-05"), magazine: "Asymptote", amount: 0)
+  road
+}
+
+test "choosing an offer shows the months that it would close and the offers that it rules out"
+    with scenarios, test_tabs {
+  play(() => {
+    desk = translator()
+    tab = desk.open_tab("/desk/{contested_poem(desk)}")
+    expect tab.texts(css(".offer-track .label")) == [
+      "Granta $300 · Waiting for you",
+      "Poetry $120 · Would be ruled out",
+      "Azalea $75.50 · Would be ruled out",
+      "Asymptote $0 · Waiting for you",
+    ]
+    expect months_under(tab, ".selected .would-close") == "March to August 2027"
+    expect months_under(tab, ".would-lose .bar") == "August to September 2027"
+    expect tab.texts(css(".verdict, .rivals li")) == [
+      "Accepting rules out 2 other offers.",
+      "Poetry ($120) would have no month left.",
+      "Azalea ($75.50) could move from August 2027 to September 2027.",
+    ]
+    expect tab.is_visible("ann · ann@example.com")
+
+    tab.click("Azalea")
+    expect tab.texts(css(".would-lose button")) == ["Granta"]
+    expect months_under(tab, ".selected .would-close") == "August to September 2027"
+    expect tab.texts(css(".rivals li")) == ["Granta ($300) could move from June 2027 to May 2027."]
+    tab.click("Asymptote")
+    expect tab.texts(css(".verdict")) == ["Accepting rules out no other offer."]
+    expect tab.count(css(".would-lose, .track .would-close")) == 0
+  })
+}
+
+test "the translator accepts one offer, and declines another that it ruled out"
+    with scenarios, test_tabs {
+  play(() => {
+    desk = translator()
+    road = contested_poem(desk)
+    tab = desk.open_tab("/desk/{road}")
+    tab.click("Accept offer")
+    expect tab.has_text(css("dialog"), "It rules out Poetry ($120) and Azalea ($75.50).")
+    tab.click("Accept")
+    expect tab.texts(css(".offer-track small"))
+      == ["$300 · Accepted", "$120 · Ruled out", "$75.50 · Ruled out", "$0 · Waiting for you"]
+    expect tab.texts(css(".offer h2")) == ["Granta"] and tab.count(css(".offer button")) == 0
+
+    tab.click("Poetry")
+    expect tab.texts(css(".advice")) == [
+      "First publication has been promised to another magazine. No other month works on these terms.",
+    ]
+    expect tab.texts(css(".offer button")) == ["Decline"]
+    tab.click("Decline")
+    tab.type("Message to the editor", "It's gone, I'm afraid.")
+    tab.click("Decline offer")
+    expect tab.texts(css(".ended button")) == ["Poetry"] and tab.count(css(".offer-track")) == 3
+    expect offer_from(desk, road, "cy").offer.history.last()?.message == "It's gone, I'm afraid."
+  })
+}
+
+test "a better offer that arrives while the translator is confirming stops the acceptance once"
+    with scenarios, test_tabs {
+  play(() => {
+    desk = translator()
+    road = list_the_road(desk)
+    offer(joined("ann"), road, first("2027-06"), magazine: "Granta")
+    tab = desk.open_tab("/desk/{road}")
+    tab.click("Accept offer")
+    offer(joined("bo"), road, first("2027-04"), magazine: "Poetry", amount: 900)
+    expect becomes_true(15s, () => tab.count(css(".offer-track")) == 2)
+    tab.click("Accept")
+    expect offer_from(desk, road, "ann").offer.status == :waiting
+    expect tab.has_text(css("body"), "has changed since")
+
+    tab.click("Accept offer")
+    expect tab.has_text(css("dialog"), "It rules out Poetry ($900).")
+    tab.click("Accept")
+    expect offer_from(desk, road, "ann").offer.status == :accepted
+  })
+}
+
+test "an editor who opens the translator's screen is refused" with scenarios, test_tabs {
+  play(() => {
+    road = contested_poem(translator())
+    tab = joined("mal").open_tab("/desk/{road}")
+    expect tab.is_visible("Go to the first page") and not tab.received_text().contains("Granta")
+  })
+}
