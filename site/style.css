@@ -29,6 +29,7 @@ h2 { font-size: 1.4rem; font-weight: 500; letter-spacing: 0 }
 .back { display: inline-flex; align-items: center; gap: .35rem; font-size: .875rem; text-decoration: none }
 .offer-track { cursor: pointer }
 .offer-track button { font-weight: 500; text-align: start }
+.wide-dialog { width: 44rem }
 .chart { --gap: .65rem }
 
 .offer { display: grid; grid-template-columns: minmax(0, 5fr) minmax(0, 3fr); align-items: start; gap: 1.5rem 3rem; overflow-wrap: anywhere }

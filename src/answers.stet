@@ -28,16 +28,21 @@ export mutation accept(staff: Staff, edit db: State, now: Now, seen: Seen<Accept
 }
 
 // The month is optional so that a form with none chosen gets a helpful answer.
+pub data Suggestion { month: Month? = none, message: Message = "" }
+
 export mutation suggest(
   staff: Staff,
   edit db: State,
   now: Now,
   seen: Seen<OfferVersion>,
-  month: Month?,
-  message: Message,
+  suggestion: Suggestion,
 ) {
-  chosen = month else fail calls.invalid("Choose a month to suggest.")
-  answer(edit db, staff, seen, Event { at: now, move: :suggest(chosen), message })
+  month = suggestion.month else fail calls.invalid("Choose a month to suggest.")
+  answer(edit db, staff, seen, Event {
+    at: now,
+    move: :suggest(month),
+    message: suggestion.message,
+  })
 }
 
 export mutation take_back(staff: Staff, edit db: State, now: Now, seen: Seen<OfferVersion>) {

@@ -74,6 +74,35 @@ test "the translator accepts one offer, and declines another that it ruled out"
   })
 }
 
+test "the month that's suggested first is the nearest that rules nothing out"
+    with scenarios, test_tabs {
+  play(() => {
+    desk = translator()
+    road = contested_poem(desk)
+    tab = desk.open_tab("/desk/{road}")
+    tab.click("Azalea")
+    tab.click("Suggest a month")
+    expect tab.is_checked("September 2027") and tab.is_disabled("August 2027")
+    expect tab.texts(css("dialog .costly")) == ["Mar", "Apr", "May", "Jun", "Jul", "Apr", "May"]
+    expect tab.texts(css("dialog .closed")) == ["Aug", "Feb", "Mar"]
+    tab.click("April 2028")
+    expect tab.texts(css("dialog .rivals li"))
+      == ["Asymptote ($0) could move from May 2028 to June 2028."]
+
+    tab.click("October 2027")
+    tab.type("Message to the editor", "Could you wait until autumn?")
+    tab.click("Send suggestion")
+    expect offer_from(desk, road, "bo").offer.history.last()?.message
+      == "Could you wait until autumn?"
+    expect months_under(tab, ".selected .suggested .bar") == "October to November 2027"
+    expect tab.texts(css(".verdict")) == ["Their agreeing rules out no other offer."]
+    expect tab.texts(css(".offer button")) == ["Suggest a month", "Take back suggestion", "Decline"]
+
+    tab.click("Take back suggestion")
+    expect months_under(tab, ".selected .offered .bar") == "August to September 2027"
+  })
+}
+
 test "a better offer that arrives while the translator is confirming stops the acceptance once"
     with scenarios, test_tabs {
   play(() => {

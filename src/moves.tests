@@ -5,12 +5,15 @@ import server/scenarios { TestClient, becomes_true, wait }
 import ../share/months { month }
 import ../share/slots { first, reprint }
 import ./account { joined, translator }
-import ./answers { accept_from, offer_from, version_from }
+import ./answers { Suggestion, accept_from, offer_from, version_from }
 import ./main { play }
 import ./offers { list_the_road, offer, own_offer, own_version }
 
 pub fn suggest_to(desk: TestClient, poem_id: Str, name: Str, when: Str, message: Str = "") {
-  desk.send(Server.answers.suggest(version_from(desk, poem_id, name), month(when), message))
+  desk.send(Server.answers.suggest(version_from(desk, poem_id, name), Suggestion {
+    month: month(when),
+    message,
+  }))
 }
 
 pub fn agree(editor: TestClient, poem_id: Str) {
@@ -41,9 +44,12 @@ test "a suggestion has to be for another month, and only the translator makes on
     road = list_the_road(desk)
     offer(ann, road, first("2027-06"))
     expect suggest_to(desk, road, "ann", "2027-06") fails e and e.message.contains("asked for")
-    expect desk.send(Server.answers.suggest(version_from(desk, road, "ann"), none, "")) fails e
+    expect desk.send(Server.answers.suggest(version_from(desk, road, "ann"), Suggestion {})) fails e
       and e.message == "Choose a month to suggest."
-    suggesting = Server.answers.suggest(version_from(desk, road, "ann"), month("2027-07"), "")
+    suggesting = Server.answers.suggest(version_from(desk, road, "ann"), Suggestion {
+      month: month("2027-07"),
+    })
+
     expect ann.send(suggesting) fails e and e.kind is :forbidden
     desk.send(suggesting)
     expect ann.send(Server.answers.take_back(version_from(desk, road, "ann"))) fails e

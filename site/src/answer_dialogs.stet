@@ -1,9 +1,59 @@
 // The dialogs in which the translator answers an offer with a message.
 import calls { Seen }
+import editing { Draft }
 import widgets/dialog { Dialog }
-import ../../src/answers
-import ../../src/desk { OfferVersion }
+import ../../share/wording
+import ../../src/answers { Suggestion }
+import ../../src/desk { DeskOffer, DeskPoem, OfferVersion }
 import ./layout { DialogButtons }
+import ./money
+import ./month_picker { MonthPicker }
+import ./rivals { RivalList }
+
+pub view SuggestDialog(desk_poem: DeskPoem, chosen: DeskOffer, seen: Seen<OfferVersion>, on.close) {
+  var draft = Draft<Suggestion>.blank()
+    .preset((edit new) => new.month.set(rivals.best_other_month(desk_poem, chosen)))
+  live terms = chosen.offer.terms
+  live schedule = desk_poem.poem.schedule
+  live costly = @schedule.months_for(@terms.slot)
+    .filter(month => not rivals.ruled_out_in(desk_poem, chosen, month).is_empty())
+
+  <Dialog aria-label="Suggest a month" class="wide-dialog" on.close={on.close()}>
+    <form
+      edits={edit @draft}
+      key={chosen.editor_id}
+      on.submit={
+        await Server.answers.suggest(seen, form)
+        form.reset()
+        on.close()
+      }
+    >
+      <hgroup>
+        <h2>"Suggest a month to " <cite>{@terms.magazine}</cite></h2>
+        <p>"They offered {money.text(@terms.fee)} for {wording.describe(@terms.slot)}."</p>
+      </hgroup>
+      <MonthPicker
+        legend="Months that work"
+        schedule={@schedule}
+        slot={@terms.slot}
+        chosen={edit @draft.month}
+        costly={@costly}
+        current={@terms.slot.month}
+      />
+      if @draft.month.value() is some(month) and @schedule.allows(@terms.slot.moved_to(month)) {
+        <RivalList
+          deal="Their agreeing"
+          schedule={@schedule}
+          slot={@terms.slot.moved_to(month)}
+          rivals={rivals.ruled_out_in(desk_poem, chosen, month)}
+        />
+      }
+      <MessageField value={edit @draft.message}/>
+      <p class="muted">"If they agree while the month is still free, the deal is made at once."</p>
+      <DialogButtons label="Send suggestion" on.cancel={on.close()}/>
+    </form>
+  </Dialog>
+}
 
 pub view DeclineDialog(magazine: Str, seen: Seen<OfferVersion>, on.close) {
   <Dialog aria-label="Decline this offer" on.close={on.close()}>

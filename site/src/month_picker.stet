@@ -36,7 +36,7 @@ pub view MonthPicker(
                 month={month}
                 reason={reason}
                 chosen={edit @chosen}
-                class.costly={costly.has(month)}
+                class.costly={reason is none and costly.has(month)}
                 class.book-month={month == schedule.book.month}
               />
             } else {
@@ -47,6 +47,9 @@ pub view MonthPicker(
       </div>
     }
     <ul class="reasons" aria-label="Why some months are unavailable">
+      if not costly.is_empty() {
+        <li>"Months in amber work, but would rule out another offer."</li>
+      }
       for reason in @reasons { <li>{reason}</li> }
     </ul>
   </fieldset>

@@ -23,7 +23,7 @@ pub view OfferForm(entry: Entry, usual: Terms?, on.close) {
     Draft<Proposal>.blank().preset((edit new) => fill(edit new, entry.own_offer?.terms, usual))
   live decision = calls.deciding_on(version_of(entry))
   live schedule = entry.poem.schedule
-  live month = @draft.month.value() else none
+  live month = @draft.month.value()
   live rights = Slot {
     month: @month else @schedule.this_month,
     exclusive_months: @draft.exclusive_months.value() else 0,

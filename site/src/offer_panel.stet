@@ -6,7 +6,7 @@ import ../../share/months
 import ../../share/wording
 import ../../src/answers
 import ../../src/desk { DeskOffer, DeskPoem }
-import ./answer_dialogs { DeclineDialog }
+import ./answer_dialogs { DeclineDialog, SuggestDialog }
 import ./money
 import ./offer_parts { History, TermsList }
 import ./rivals { RivalList }
@@ -26,8 +26,10 @@ pub view OfferPanel(desk_poem: DeskPoem, chosen: DeskOffer, email: Str) {
         <p>"{chosen.editor_name} · " <a href="mailto:{email}">{email}</a></p>
       </hgroup>
       <TermsList offer={@offer}/>
-      if @offer.status.is_open() { <Outlook desk_poem={desk_poem} chosen={chosen}/> }
-      <Answers desk_poem={desk_poem} chosen={chosen}/>
+      if @offer.status.is_open() {
+        <Outlook desk_poem={desk_poem} chosen={chosen}/>
+        <Answers desk_poem={desk_poem} chosen={chosen}/>
+      }
     </div>
     <History offer={@offer} editor={chosen.editor_name} translator="You"/>
   </article>
@@ -60,9 +62,9 @@ view Answers(desk_poem: DeskPoem, chosen: DeskOffer) {
   live schedule = desk_poem.poem.schedule
   live accepting = calls.deciding_on(chosen.acceptance)
   live answering = calls.deciding_on(chosen.acceptance.offer)
+  var is_suggesting = false
   var is_declining = false
 
-  if not @offer.status.is_open() { return }
   <div class="row">
     if @offer.status is :waiting and @offer.can_go_ahead(@schedule) {
       <button
@@ -76,8 +78,26 @@ view Answers(desk_poem: DeskPoem, chosen: DeskOffer) {
         "Accept offer"
       </button>
     }
+    if rivals.best_other_month(desk_poem, chosen) is not none {
+      <button class.primary={not @offer.can_go_ahead(@schedule)} on.click={@is_suggesting = true}>
+        "Suggest a month"
+      </button>
+    }
+    if @offer.status is :suggested(_) {
+      <button on.click={await Server.answers.take_back(@answering.seen)}>
+        "Take back suggestion"
+      </button>
+    }
     <button class="ghost" on.click={@is_declining = true}>"Decline"</button>
   </div>
+  if @is_suggesting {
+    <SuggestDialog
+      desk_poem={desk_poem}
+      chosen={chosen}
+      seen={@answering.seen}
+      on.close={@is_suggesting = false}
+    />
+  }
   if @is_declining {
     <DeclineDialog
       magazine={@offer.terms.magazine}

@@ -1,6 +1,7 @@
 // What a deal would cost the translator: the other offers that it would rule out.
 import icons { Icon }
-import ../../share/months
+import ../../share/months { Month }
+import ../../share/negotiation { Offer }
 import ../../share/schedule { Schedule }
 import ../../share/slots { Slot }
 import ../../src/desk { DeskOffer, DeskPoem }
@@ -9,6 +10,22 @@ import ./money
 // These are the ones that the server will check the translator was shown.
 pub fn ruled_out_by(desk_poem: DeskPoem, chosen: DeskOffer) -> List<DeskOffer> {
   desk_poem.offers.filter(other => chosen.acceptance.rules_out.has(other.acceptance.offer))
+}
+
+// The same, if the chosen offer were moved to another month.
+pub fn ruled_out_in(desk_poem: DeskPoem, chosen: DeskOffer, month: Month) -> List<DeskOffer> {
+  moved = Offer { ..chosen.offer, status: :suggested(month) }
+  desk_poem.offers.filter(other => {
+    other.editor_id != chosen.editor_id
+      and moved.would_rule_out(other.offer, desk_poem.poem.schedule)
+  })
+}
+
+// Of the other months that work for an offer, gives the nearest among those that rule out fewest.
+pub fn best_other_month(desk_poem: DeskPoem, chosen: DeskOffer) -> Month? {
+  asked = chosen.offer.terms.slot
+  others = desk_poem.poem.schedule.months_for(asked).filter(month => month != asked.month)
+  others.min_by(month => (ruled_out_in(desk_poem, chosen, month).size, (month - asked.month).abs()))
 }
 
 // As in "Granta ($80)".
