@@ -22,6 +22,8 @@ h2 { font-size: 1.4rem; font-weight: 500; letter-spacing: 0 }
 .field { display: grid; gap: .35rem; align-content: start }
 .pair { display: grid; grid-template-columns: repeat(auto-fit, minmax(10rem, 1fr)); gap: 1rem }
 .poem-title { font-family: var(--font-heading); font-size: 1.15rem }
+a.poem-title { color: inherit; text-decoration: none }
+a.poem-title:hover { color: var(--primary-text); text-decoration: underline }
 
 .prose { max-width: 42rem; font-family: var(--font-heading); font-size: 1.1rem; white-space: pre-line }
 
@@ -29,6 +31,8 @@ h2 { font-size: 1.4rem; font-weight: 500; letter-spacing: 0 }
 .back { display: inline-flex; align-items: center; gap: .35rem; font-size: .875rem; text-decoration: none }
 .offer-track { cursor: pointer }
 .offer-track button { font-weight: 500; text-align: start }
+.inbox li { position: relative }
+.inbox a::after { content: ""; position: absolute; inset: 0 }
 .wide-dialog { width: 44rem }
 .chart { --gap: .65rem }
 

@@ -2,11 +2,14 @@
 import test_tabs { css }
 import server/scenarios { TestClient, becomes_true }
 import ../share/slots { first, reprint }
-import ./account { joined, translator }
+import ./account { joined, signed_in, translator }
 import ./answers { accept_from, offer_from }
+import ./books { add_book }
 import ./catalog { months_under }
 import ./main { play }
-import ./offers { list_the_road, offer }
+import ./moves { suggest_to }
+import ./offers { list_the_road, offer, own_version, proposal }
+import ./poems { add_poem }
 
 // Granta's offer clashes with Azalea's and with Poetry's, and Asymptote's with none of them.
 pub fn contested_poem(desk: TestClient) -> Text {
@@ -129,5 +132,62 @@ test "an editor who opens the translator's screen is refused" with scenarios, te
     road = contested_poem(translator())
     tab = joined("mal").open_tab("/desk/{road}")
     expect tab.is_visible("Go to the first page") and not tab.received_text().contains("Granta")
+  })
+}
+
+test "a new desk says where to begin" with scenarios, test_tabs {
+  play(() => {
+    tab = translator().open_tab("/")
+    tab.click("List your poems")
+    expect tab.address() == "/books"
+  })
+}
+
+// Besides the contested poem, one is placed twice, once for won, and one has no offers. Azalea has
+// been suggested October, and a $999 deal has been released.
+pub fn busy_desk(desk: TestClient) -> Text {
+  road = contested_poem(desk)
+  (ann, bo, cy) = (signed_in("ann"), signed_in("bo"), signed_in("cy"))
+  book = add_book(desk, "Sky, Wind and Stars", "2027-12-01")
+  stars = add_poem(desk, book, "Counting the Stars", poet: "Yun Dong-ju")
+  _ = add_poem(desk, book, "Self-Portrait", poet: "Yun Dong-ju")
+  offer(cy, stars, first("2027-04"), magazine: "Poetry", amount: 999)
+  accept_from(desk, stars, "cy")
+  cy.send(Server.offers.release(own_version(cy, stars)))
+
+  in_won = offers.Proposal { ..proposal(reprint("2027-09"), "Azalea", 200_000), currency: :krw }
+  bo.send(Server.offers.propose(own_version(bo, stars), in_won))
+  offer(ann, stars, first("2027-05", 2), magazine: "Granta", amount: 150.25)
+  offer(signed_in("di"), stars, reprint("2027-04"), magazine: "Asymptote", amount: 20)
+  for name in ["ann", "bo"] { accept_from(desk, stars, name) }
+  suggest_to(desk, road, "bo", "2027-10")
+  road
+}
+
+test "the desk adds up the deals, and lists what needs an answer, soonest first"
+    with scenarios, test_tabs {
+  play(() => {
+    desk = translator()
+    _ = busy_desk(desk)
+    tab = desk.open_tab("/")
+    expect tab.texts(css(".stats dd")) == ["4", "1", "1 of 3", "$150.25 + ₩200,000"]
+    expect tab.texts(css(".inbox a, .inbox .badge")) == [
+      "Asymptote wants “Counting the Stars”", "Needs another month",
+      "Granta wants “The Road”", "Rules out 1 offer",
+      "Poetry wants “The Road”", "Rules out 1 offer",
+      "Asymptote wants “The Road”", "Rules out nothing",
+    ]
+    expect tab.texts(css(".poem-track .label")) == [
+      "Counting the Stars Granta · Azalea · 1 open offer",
+      "Self-Portrait No offers",
+      "The Road 4 open offers",
+    ]
+    expect months_under(tab, ".poem-track .promised .bar") == "May to June 2027"
+    expect months_under(tab, ".poem-track .suggested .bar") == "October to November 2027"
+    expect months_under(tab, ".poem-track:last-child .book .dot") == "March 2028"
+    expect tab.count(css(".poem-track .offered")) == 3
+
+    tab.click("Poetry wants “The Road”")
+    expect tab.texts(css(".offer h2")) == ["Poetry"]
   })
 }

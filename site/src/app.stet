@@ -6,6 +6,7 @@ import ./account_screen
 import ./books_screen
 import ./catalog_screen
 import ./desk_poem_screen
+import ./desk_screen
 import ./home_screen
 import ./people_screen
 import ./poem_screen

@@ -21,7 +21,7 @@ view DeskPoemScreen(id: Text, edit editor: Text = "") at "/desk/{id}" in Shell {
     @editor = @chosen?.editor_id else ""
   }
 
-  <PoemHeader poem={@desk_poem.poem} back="/books" back_label="Books"/>
+  <PoemHeader poem={@desk_poem.poem} back="/desk" back_label="Your desk"/>
   <OffersTimeline desk_poem={@desk_poem} chosen={@chosen} on.choose={@editor = value}/>
   if @chosen is some(chosen) {
     email = @everyone.first_where(person => person.id == chosen.editor_id)?.email else ""

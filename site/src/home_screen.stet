@@ -7,6 +7,6 @@ view Home() at "/" in Shell {
   live role = await Server.account.my_role()
 
   task forward {
-    router.replace(if @role is :translator { "/books" } else { "/poems" })
+    router.replace(if @role is :translator { "/desk" } else { "/poems" })
   }
 }

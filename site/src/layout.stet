@@ -34,6 +34,7 @@ pub view Shell(children: view()) in Layout {
       <a class="brand" href="/"><Icon name={icons.feather}/>"Before the Book"</a>
       <nav>
         if @role is :translator {
+          <NavLink to="/desk" section="desk"><Icon name={icons.inbox}/>"Desk"</NavLink>
           <NavLink to="/books" section="books"><Icon name={icons.book_open}/>"Books"</NavLink>
           <NavLink to="/people" section="people"><Icon name={icons.users}/>"People"</NavLink>
         } else {

@@ -10,6 +10,7 @@
 .lane {
   display: grid;
   grid-template-columns: repeat(var(--months), minmax(0, 1fr));
+  grid-template-rows: repeat(var(--lines, 1), minmax(1.75rem, 1fr));
   background: linear-gradient(to left, color-mix(in oklab, var(--border) 55%, transparent) 1px, transparent 0) 0 0 / calc(100% / var(--months)) 100%;
 }
 
@@ -23,8 +24,8 @@
 /* A year that's about to end would run into the next one's number. */
 .month.now:has(+ .january) b { visibility: hidden }
 
-/* Every mark is in the lane's one row, so they lie over each other. */
-.lead, .bar, .dot, .closed, .would-close, .book-line { grid-row: 1 }
+/* Marks lie over each other, unless they're given lines of their own. */
+.lead, .bar, .dot, .closed, .would-close, .book-line { grid-row: var(--line, 1 / -1) }
 .printing { display: contents }
 .book { --mark: var(--seal) }
 .promised { --mark: var(--primary-text) }
@@ -46,7 +47,7 @@
 
 .legend { display: flex; flex-wrap: wrap; gap: .35rem 1.25rem; margin: 0; padding: 0; color: var(--muted-foreground); font-size: .8rem; list-style: none }
 .legend li { display: flex; align-items: center; gap: .4rem; margin: 0 }
-.key { display: grid; width: 1.6rem; height: 1rem }
+.key { display: grid; grid-template-rows: 1fr; width: 1.6rem; height: 1rem }
 .key:has(.dot) { width: 1rem }
 .key .bar { height: .85rem }
 .key .lead { margin: 0 }

@@ -42,19 +42,21 @@ pub view Timeline(span: Span, label: Str, children: view()) {
   </div>
 }
 
-pub view Track(label: view(), children: view(), ...div) {
+// A track with several `lines` keeps printings that share a month from hiding each other.
+pub view Track(label: view(), lines: Int = 1, children: view(), ...div) {
   <div class="track" ...>
     <div class="label">label()</div>
-    <div class="lane">children()</div>
+    <div class="lane" style.--lines={lines}>children()</div>
   </div>
 }
 
 pub type Look = book | promised | offered | suggested | ruled_out
 
 // One printing: a dot in its month, a bar over its exclusive months, and, if it has to be first, a
-// dotted line over the months before it. `description` says the same in words.
-pub view Printing(span: Span, slot: Slot, look: Look, description: Str) {
-  <span class="printing {look.name}" role="img" aria-label={description}>
+// dotted line over the months before it. `description` says the same in words. With no `line`,
+// it's in the middle of its track.
+pub view Printing(span: Span, slot: Slot, look: Look, description: Str, line: Int? = none) {
+  <span class="printing {look.name}" style.--line={line} role="img" aria-label={description}>
     if slot.is_first {
       <Stretch
         span={span}
