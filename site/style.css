@@ -15,9 +15,14 @@
 }
 
 h1 { font-size: 2.1rem; font-weight: 500; letter-spacing: 0 }
-h2 { font-size: 1.4rem; font-weight: 500; letter-spacing: 0 }
+h2 { font-family: var(--font-heading); font-size: 1.5rem; font-weight: 500; letter-spacing: 0 }
 .brand { font-family: var(--font-heading); font-size: 1.2rem; font-weight: 500 }
-.brand svg { color: var(--seal) }
+.brand svg { background: #b23a24; color: #fff }
+main > section { padding-top: 0; border-top: 0 }
+.stats dd { font-weight: 500 }
+.list > li { align-items: center }
+.list small { white-space: normal }
+.alert { max-width: none }
 
 .field { display: grid; gap: .35rem; align-content: start }
 .pair { display: grid; grid-template-columns: repeat(auto-fit, minmax(10rem, 1fr)); gap: 1rem }
@@ -33,6 +38,7 @@ a.poem-title:hover { color: var(--primary-text); text-decoration: underline }
 .offer-track button { font-weight: 500; text-align: start }
 .inbox li { position: relative }
 .inbox a::after { content: ""; position: absolute; inset: 0 }
+@media (max-width: 40rem) { .inbox li { display: grid; justify-items: start; gap: .35rem } }
 .wide-dialog { width: 44rem }
 .chart { --gap: .65rem }
 
@@ -43,7 +49,11 @@ a.poem-title:hover { color: var(--primary-text); text-decoration: underline }
 .offer-form footer small { margin-inline-end: auto }
 @media (max-width: 56rem) { .offer, .offer-form { grid-template-columns: minmax(0, 1fr) } }
 
-article.book { border-inline-start: 4px solid var(--seal) }
+article.book { --gap: .25rem }
+article.book h2 { color: var(--seal) }
+article.book > header { margin: 0 }
+.people { display: grid; grid-template-columns: minmax(0, 3fr) minmax(0, 2fr); align-items: start; gap: 1.5rem 3rem }
+@media (max-width: 56rem) { .people { grid-template-columns: minmax(0, 1fr) } }
 
 /* Signing in */
 .sign-in { width: 100%; max-width: 24rem; margin-inline: auto }

@@ -38,6 +38,17 @@ test "the translator invites another, demotes them, and disables them" with scen
   })
 }
 
+test "the translator is asked before an editor is shown everyone's offers"
+    with scenarios, test_tabs {
+  play(() => {
+    ((ann, _), tab) = (invited("ann"), translator().open_tab("/people"))
+    tab.click("Make ann@example.com translator")
+    expect ann.send(Server.people.list()) fails e and e.kind is :forbidden
+    tab.click("Make translator")
+    expect ann.send(Server.people.list()).size == 2
+  })
+}
+
 test "an editor can't invite anyone, give a role or disable an account" with scenarios {
   play(() => {
     ((ann, ann_id), (_, bo_id)) = (invited("ann"), invited("bo"))

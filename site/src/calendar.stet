@@ -14,7 +14,7 @@ pub view Calendar(desk_poems: List<DeskPoem>) {
 
   <div class="stack chart">
     <Timeline span={span} label="Every poem, by month">
-      for desk_poem in desk_poems key desk_poem.poem.id {
+      for desk_poem in desk_poems.sorted_by(it => it.poem.book_date) key desk_poem.poem.id {
         <PoemTrack span={span} desk_poem={desk_poem}/>
       }
     </Timeline>

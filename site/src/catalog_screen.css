@@ -4,10 +4,11 @@
 .poems { display: grid; grid-template-columns: repeat(auto-fill, minmax(min(21rem, 100%), 1fr)); gap: 1rem; padding: 0; list-style: none }
 
 .tile { position: relative; display: flex; flex-direction: column; gap: .7rem; margin: 0; overflow-wrap: anywhere }
+.tile > * { margin: 0 }
 .tile:hover { border-color: var(--primary) }
 .tile h2 a { color: inherit; text-decoration: none }
 .tile h2 a::after { content: ""; position: absolute; inset: 0 }
-.tile footer { display: flex; flex-wrap: wrap; align-items: center; justify-content: space-between; gap: .5rem; min-height: 1.5rem }
+.tile .badge { align-self: start }
 .blurb { flex: 1; font-family: var(--font-heading); font-size: 1.05rem; color: var(--muted-foreground) }
 .availability { font-weight: 500 }
 

@@ -59,17 +59,15 @@ view PoemTile(entry: Entry) {
       <h2><a href="/poems/{@poem.id}">{@poem.title}</a></h2>
       <p><Byline poet={@poem.poet} original_title={@poem.original_title}/></p>
     </hgroup>
+    if entry.own_offer is some(offer) {
+      <EditorBadge standing={standing.of(offer, @poem.schedule)}/>
+    }
     <p class="blurb">{@poem.blurb}</p>
     <YearStrip schedule={@poem.schedule}/>
     <p class="availability">{availability(@poem)}</p>
-    <footer>
-      <small class="muted">
-        "In " <cite>{@poem.book_title}</cite> ", {locale.date(@poem.book_date)}"
-      </small>
-      if entry.own_offer is some(offer) {
-        <EditorBadge standing={standing.of(offer, @poem.schedule)}/>
-      }
-    </footer>
+    <small class="muted">
+      "In " <cite>{@poem.book_title}</cite> ", {locale.date(@poem.book_date)}"
+    </small>
   </li>
 }
 

@@ -21,7 +21,11 @@ pub view OffersTimeline(desk_poem: DeskPoem, chosen: DeskOffer?, on.choose: Text
   live losers = if chosen is some(it) { rivals.ruled_out_by(desk_poem, it) } else { [] }
 
   <div class="stack chart">
-    <Timeline span={@span} label="Offers for this poem, by month">
+    <Timeline
+      span={@span}
+      label="Offers for this poem, by month"
+      hint={if @drawn.size > 1 { "Choose an offer to see what it would rule out." } else { "" }}
+    >
       <BookTrack span={@span} poem={desk_poem.poem}/>
       for row in @drawn {
         (terms, slot) = (row.offer.terms, row.offer.slot())

@@ -1,5 +1,6 @@
 // The translator's list of accounts. For anyone else the query is refused, and they get the error
 // page.
+import widgets/dialog
 import ../../src/people { Person }
 import ../../src/roles { Role }
 import ./layout { Field, Shell }
@@ -9,10 +10,15 @@ view PeopleScreen() at "/people" in Shell {
 
   <title>"People"</title>
   <h1>"People"</h1>
-  <ul class="list">
-    for person in @everyone { <PersonRow person={person}/> }
-  </ul>
-  <h2>"Invite someone"</h2>
+  <div class="people">
+    <ul class="list">
+      for person in @everyone { <PersonRow person={person}/> }
+    </ul>
+    <InviteForm/>
+  </div>
+}
+
+view InviteForm() {
   <form
     class="card"
     on.submit={
@@ -20,6 +26,7 @@ view PeopleScreen() at "/people" in Shell {
       form.reset()
     }
   >
+    <h2>"Invite someone"</h2>
     <Field label="Their name" name="name" required autocomplete="off"/>
     <Field label="Their email" name="email" type="email" required autocomplete="off"/>
     <label>
@@ -40,23 +47,30 @@ view PeopleScreen() at "/people" in Shell {
 view PersonRow(person: Person) {
   <li tabindex="-1">
     <div>
-      "{person.name} ({person.email})"
+      {person.name}
       <small>
-        {person.role.name}
+        "{person.email} · {person.role.name}"
         if person.is_invited { ", invited" }
+        if person.is_disabled { ", disabled" }
       </small>
     </div>
     if person.may_change {
       for role in Role.all.filter(it => it != person.role) key role {
         <button
+          class="ghost small"
           aria-label="Make {person.email} {role.name}"
-          on.click={await Server.people.set_role(person.id, role)}
+          on.click={
+            if role is :editor or await confirm_promoting(person.name) {
+              await Server.people.set_role(person.id, role)
+            }
+          }
         >
           "Make {role.name}"
         </button>
       }
       verb = if person.is_disabled { "Enable" } else { "Disable" }
       <button
+        class="ghost small"
         aria-label="{verb} {person.email}"
         on.click={await Server.people.set_disabled(person.id, not person.is_disabled)}
       >
@@ -64,6 +78,7 @@ view PersonRow(person: Person) {
       </button>
       if person.is_invited {
         <button
+          class="ghost small"
           aria-label="Delete {person.email}"
           on.click={await Server.people.withdraw(person.id)}
         >
@@ -72,4 +87,13 @@ view PersonRow(person: Person) {
       }
     }
   </li>
+}
+
+fn confirm_promoting(name: Str) -> Bool {
+  await dialog.confirm(
+    "Make {name} a translator?",
+    detail: "They'll see every editor's offers and fees, can answer them, and can demote or disable you.",
+    accept: "Make translator",
+    is_destructive: true,
+  )
 }

@@ -1,10 +1,10 @@
 .timeline { --label: 15rem; overflow-x: auto; border: 1px solid var(--border); border-radius: var(--radius); background: var(--card) }
 .sheet { min-width: calc(var(--label) + var(--months) * 1.15rem) }
 
-.track { --row: var(--card); display: grid; grid-template-columns: var(--label) minmax(0, 1fr); border-top: 1px solid var(--border); background: var(--row) }
-.track.selected { --row: color-mix(in oklab, var(--offer) 9%, var(--card)) }
+.track { --row: var(--card); display: grid; grid-template-columns: var(--label) minmax(0, 1fr); border-top: 1px solid var(--border) }
+.track.selected { --row: color-mix(in oklab, var(--offer) 14%, var(--card)) }
 .track.selected > .label { box-shadow: inset 3px 0 var(--offer) }
-.track.would-lose { --row: color-mix(in oklab, var(--destructive) 5%, var(--card)) }
+.track.would-lose { --row: color-mix(in oklab, var(--destructive) 7%, var(--card)) }
 .label { position: sticky; inset-inline-start: 0; z-index: 4; display: grid; align-content: center; min-height: 3.4rem; padding: .45rem .85rem; border-inline-end: 1px solid var(--border); background: var(--row); overflow-wrap: anywhere }
 
 .lane {
@@ -15,12 +15,13 @@
 }
 
 .axis { border-top: 0 }
-.axis .label { min-height: 0 }
+.axis .label { min-height: 0; color: var(--muted-foreground); font-size: .8rem }
 .axis .lane { background: none }
-.month { display: grid; padding-block: .4rem; color: var(--muted-foreground); font-size: .72rem; text-align: center; white-space: nowrap }
+.month { container-type: inline-size; display: grid; padding-block: .4rem; color: var(--muted-foreground); font-size: .72rem; text-align: center; white-space: nowrap }
 .month b { min-height: 1.5em; padding-inline-start: .3rem; color: var(--foreground); font-weight: 600; text-align: start }
 .month.january { box-shadow: inset 1px 0 var(--border) }
 .month.now { color: var(--primary-text); font-weight: 700 }
+@container (max-width: 1.8rem) { .rest { display: none } }
 /* A year that's about to end would run into the next one's number. */
 .month.now:has(+ .january) b { visibility: hidden }
 
@@ -48,12 +49,21 @@
 .legend { display: flex; flex-wrap: wrap; gap: .35rem 1.25rem; margin: 0; padding: 0; color: var(--muted-foreground); font-size: .8rem; list-style: none }
 .legend li { display: flex; align-items: center; gap: .4rem; margin: 0 }
 .key { display: grid; grid-template-rows: 1fr; width: 1.6rem; height: 1rem }
+.key.shape { --mark: var(--muted-foreground) }
 .key:has(.dot) { width: 1rem }
 .key .bar { height: .85rem }
 .key .lead { margin: 0 }
 
+/* On a phone each label goes above its lane, so that the months have the whole width. */
 @media (max-width: 40rem) {
-  .timeline { --label: 8.5rem }
-  .sheet { min-width: calc(var(--label) + var(--months) * 1.75rem) }
-  .label { padding-inline: .55rem }
+  .sheet { min-width: calc(var(--months) * .85rem) }
+  .track { grid-template-columns: minmax(0, 1fr); background: var(--row) }
+  .label, .track.selected > .label { display: flex; flex-wrap: wrap; align-items: baseline; gap: 0 .6rem; width: fit-content; max-width: 85vw; min-height: 0; padding: .4rem .6rem 0; border: 0; box-shadow: none }
+  .axis .label { display: none }
+  .month b { padding-inline-start: .1rem }
+  .month.now:has(+ * + .january) b { visibility: hidden }
+  .dot { width: .55rem; height: .55rem }
+  .book .dot { width: .75rem; height: .75rem }
+  .lead { margin-inline-end: .4rem }
+  .bar { height: 1.05rem }
 }

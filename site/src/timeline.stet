@@ -13,33 +13,33 @@ pub fn span_for(this_month: Int, shown: [Slot]) -> Span {
 
 fn Span.size(self) -> Int { @last - @first + 1 }
 
-pub view Timeline(span: Span, label: Str, children: view()) {
+// `hint` goes in the corner, above the tracks' labels.
+pub view Timeline(span: Span, label: Str, hint: Str = "", children: view()) {
   <div class="timeline" role="group" aria-label={label} tabindex="0">
     <div class="sheet" style.--months={span.size()}>
       <div class="track axis" aria-hidden="true">
-        <div class="label"></div>
+        <div class="label">{hint}</div>
         <div class="lane">
           for month in span.first..=span.last {
-            <span
-              class="month"
-              class.january={months.is_january(month)}
-              class.now={month == span.first}
-            >
-              <b>
-                if month == span.first or months.is_january(month) { "{months.year(month)}" }
-              </b>
-              if span.size() <= 24 {
-                {months.abbreviation(month)}
-              } else {
-                {months.abbreviation(month).first_bytes(1)}
-              }
-            </span>
+            <MonthHeading month={month} is_now={month == span.first}/>
           }
         </div>
       </div>
       children()
     </div>
   </div>
+}
+
+// A narrow column shows only the month's initial.
+view MonthHeading(month: Int, is_now: Bool) {
+  name = months.abbreviation(month)
+
+  <span class="month" class.january={months.is_january(month)} class.now={is_now}>
+    <b>
+      if is_now or months.is_january(month) { "{months.year(month)}" }
+    </b>
+    <span>{name[..1]}<span class="rest">{name[1..]}</span></span>
+  </span>
 }
 
 // A track with several `lines` keeps printings that share a month from hiding each other.
@@ -114,10 +114,11 @@ view Stretch(span: Span, first: Int, last: Int, ...span) {
 // Explains the marks. `children` is for a screen's own entries.
 pub view Legend(children: view()) {
   <ul class="legend">
-    <li><span class="key promised"><span class="dot"></span></span> "Publication month"</li>
-    <li><span class="key promised"><span class="bar"></span></span> "Exclusive months"</li>
-    <li><span class="key promised"><span class="lead"></span></span> "Must be first"</li>
+    <li><span class="key shape"><span class="dot"></span></span> "Publication month"</li>
+    <li><span class="key shape"><span class="bar"></span></span> "Exclusive months"</li>
+    <li><span class="key shape"><span class="lead"></span></span> "Must be first"</li>
     <li><span class="key book"><span class="dot"></span></span> "The book"</li>
+    <LookKey look={:promised}>"Promised"</LookKey>
     children()
   </ul>
 }
