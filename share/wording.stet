@@ -1,26 +1,34 @@
-// Sentences that both the server and the page use. None names a magazine, so editors can see them.
+// Sentences that both the server and the page use.
 import ./months
-import ./schedule { Obstacle }
+import ./schedule { Obstacle, Schedule }
 import ./slots { Slot }
 
-// Says why a slot can't be promised.
-pub fn explain(obstacle: Obstacle) -> Text {
+// Says why a slot can't be promised. Only the translator's screens pass the `holder`'s name.
+pub fn explain(obstacle: Obstacle, holder: Str = "Another magazine") -> Text {
   match obstacle {
     :past => "That month has passed."
     :too_far_ahead => "That's more than three years away."
     :book(:not_first | :both_first) => "A first publication has to be in a month before the book's."
-    :book(:covers_their_month) => "The book comes out during those exclusive months."
+    :book(:covers_their_month) => "The exclusive months would run into the book."
     :book(:inside_their_months | :before_their_first) =>
       "That's inside the book's exclusive months."
-    :magazine(:both_first, _) => "First publication has been promised to another magazine."
+    :magazine(:both_first, _) => "{holder} has been promised first publication."
     :magazine(:before_their_first, theirs) =>
-      "Another magazine has been promised first publication, in {months.name(theirs.month)}."
+      "{holder} has been promised first publication, in {months.name(theirs.month)}."
     :magazine(:inside_their_months, theirs) =>
-      "Another magazine has it exclusively for {exclusive_span(theirs)}."
+      "{holder} has it exclusively for {exclusive_span(theirs)}."
     :magazine(:not_first, theirs) =>
-      "It wouldn't be first, since another magazine has it in {months.name(theirs.month)}."
+      "{holder} has it in {months.name(theirs.month)}, so this wouldn't be first."
     :magazine(:covers_their_month, theirs) =>
-      "Another magazine prints it in {months.name(theirs.month)}, during those exclusive months."
+      "{holder} prints it in {months.name(theirs.month)}, during those exclusive months."
+  }
+}
+
+// Says where a slot that doesn't fit could go.
+pub fn way_out(schedule: Schedule, slot: Slot) -> Text {
+  match schedule.nearest_month_for(slot) {
+    some(month) => "The nearest month that works is {months.name(month)}."
+    none => "No other month works on these terms."
   }
 }
 

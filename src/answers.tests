@@ -90,7 +90,7 @@ test "of three acceptances at once that each need to be first, one goes through"
       seen = names.map(name => Seen.of(offer_from(desk, road, name).acceptance))
       replies = tasks.map_index(3, i => desk.post_call(Server.answers.accept(seen[i])))
       expect replies.count(reply => reply.status() == 200) == 1
-      expect replies.count(reply => reply.contains("First publication has been promised")) == 2
+      expect replies.count(reply => reply.contains("has been promised first publication")) == 2
     })
   })
 }

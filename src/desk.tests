@@ -65,9 +65,8 @@ test "the translator accepts one offer, and declines another that it ruled out"
     expect tab.texts(css(".offer h2")) == ["Granta"] and tab.count(css(".offer button")) == 0
 
     tab.click("Poetry")
-    expect tab.texts(css(".advice")) == [
-      "First publication has been promised to another magazine. No other month works on these terms.",
-    ]
+    expect tab.texts(css(".advice"))
+      == ["Granta has been promised first publication. No other month works on these terms."]
     expect tab.texts(css(".offer button")) == ["Decline"]
     tab.click("Decline")
     tab.type("Message to the editor", "It's gone, I'm afraid.")

@@ -28,7 +28,7 @@ test "a ruled-out offer is moved to a month that works, and the editor agrees" w
     offer(bo, road, reprint("2027-07", 2))
     accept_from(desk, road, "ann")
     expect suggest_to(desk, road, "bo", "2027-08") fails e and e.message.contains("exclusively")
-    expect suggest_to(desk, road, "bo", "2028-02") fails e and e.message.contains("The book")
+    expect suggest_to(desk, road, "bo", "2028-02") fails e and e.message.contains("into the book")
     expect agree(bo, road) fails e and e.message.contains("No other month is being suggested")
 
     suggest_to(desk, road, "bo", "2027-09")

@@ -60,7 +60,7 @@ test "an offer that couldn't be accepted is refused, with the reason" with scena
       (reprint("2027-02"), "That month has passed."),
       (reprint("2030-03"), "That's more than three years away."),
       (first("2028-03"), "A first publication has to be in a month before the book's."),
-      (reprint("2028-01", 3), "The book comes out during those exclusive months."),
+      (reprint("2028-01", 3), "The exclusive months would run into the book."),
     ] {
       expect offer(ann, road, slot) fails e and e.message == reason
     }
@@ -146,6 +146,11 @@ test "the months that an editor can choose follow their terms" with scenarios, t
     expect tab.is_visible("You're asking for publication in May 2027, not exclusive.")
     tab.type("Exclusive months", "2")
     expect tab.texts(css(".month-picker .closed")) == ["May", "Jun", "Jul", "Feb", "Mar"]
+    expect tab.texts(css(".reasons li")) == [
+      "May 2027: Another magazine prints it in June 2027, during those exclusive months.",
+      "June to July 2027: Another magazine has it exclusively for June to July 2027.",
+      "February to March 2028: The exclusive months would run into the book.",
+    ]
     expect tab.is_disabled("February 2028") and tab.is_enabled("February 2029")
     expect tab.texts(css(".alert")) == [
       "May 2027 won't work. Another magazine prints it in June 2027, during those exclusive months.",

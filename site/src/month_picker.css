@@ -19,6 +19,7 @@ legend { margin-bottom: .5rem; padding: 0; font-size: .875rem; font-weight: 500 
 
 .reasons { margin: .2rem 0 0; padding: 0; color: var(--muted-foreground); font-size: .8rem; list-style: none }
 .reasons li { margin: 0 }
+.reasons b { color: var(--foreground); font-weight: 400 }
 
 @container (max-width: 30rem) {
   .year { margin-bottom: .3rem }

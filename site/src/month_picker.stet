@@ -17,7 +17,6 @@ pub view MonthPicker(
 ) {
   live coming = schedule.coming_months()
   live years = Set.of(@coming.map(month => months.year(month)))
-  live reasons = Set.of(@coming.filter_map(month => reason_against(schedule, slot.moved_to(month))))
 
   <fieldset class="month-picker">
     <legend>{legend}</legend>
@@ -50,7 +49,9 @@ pub view MonthPicker(
       if not costly.is_empty() {
         <li>"Months in amber work, but would rule out another offer."</li>
       }
-      for reason in @reasons { <li>{reason}</li> }
+      for run in closed_runs(schedule, slot) key run.first {
+        <li><b>"{months.span_name(run.first, run.last)}: "</b>{run.reason}</li>
+      }
     </ul>
   </fieldset>
 }
@@ -70,4 +71,21 @@ view MonthChoice(month: Month, reason: Text?, edit chosen: Draft<Month?>, ...lab
 
 fn reason_against(schedule: Schedule, slot: Slot) -> Text? {
   schedule.obstacle(slot).map(obstacle => wording.explain(obstacle))
+}
+
+// Months in a row that are unavailable for the same reason.
+data Run { first: Month, last: Month, reason: Text }
+
+fn closed_runs(schedule: Schedule, slot: Slot) -> List<Run> {
+  var runs = List<Run>()
+  for month in schedule.coming_months() {
+    reason = reason_against(schedule, slot.moved_to(month)) else continue
+    if runs.last() is some(run) and run.last == month - 1 and run.reason == reason {
+      runs[runs.size - 1].last = month
+    } else {
+      runs.push(Run { first: month, last: month, reason })
+    }
+  }
+
+  runs
 }

@@ -2,7 +2,7 @@
 import calls
 import locale
 import widgets/dialog
-import ../../share/months
+import ../../share/schedule { Obstacle }
 import ../../share/wording
 import ../../src/answers
 import ../../src/desk { DeskOffer, DeskPoem }
@@ -41,11 +41,7 @@ view Outlook(desk_poem: DeskPoem, chosen: DeskOffer) {
 
   if schedule.obstacle(slot) is some(obstacle) {
     <p class="alert advice">
-      "{wording.explain(obstacle)} "
-      match schedule.nearest_month_for(slot) {
-        some(month) => "The nearest month that works is {months.name(month)}."
-        none => "No other month works on these terms."
-      }
+      "{explain_by_name(desk_poem, obstacle)} {wording.way_out(schedule, slot)}"
     </p>
   } else {
     <RivalList
@@ -55,6 +51,13 @@ view Outlook(desk_poem: DeskPoem, chosen: DeskOffer) {
       rivals={rivals.ruled_out_by(desk_poem, chosen)}
     />
   }
+}
+
+fn explain_by_name(desk_poem: DeskPoem, obstacle: Obstacle) -> Text {
+  :magazine(_, theirs) = obstacle else return wording.explain(obstacle)
+  holder = desk_poem.offers.first_where(it => it.offer.promised_slot() == theirs)
+    else panic("every promise is an accepted offer")
+  wording.explain(obstacle, holder: holder.offer.terms.magazine)
 }
 
 view Answers(desk_poem: DeskPoem, chosen: DeskOffer) {

@@ -37,12 +37,7 @@ pub view OwnOffer(entry: Entry, offer: Offer, on.revise) {
 
 fn advice(offer: Offer, schedule: Schedule) -> Text {
   if offer.status.is_open() and schedule.obstacle(offer.slot()) is some(obstacle) {
-    way_out = match schedule.nearest_month_for(offer.slot()) {
-      some(month) => "The nearest month that works is {months.name(month)}."
-      none => Text("No other month works on these terms.")
-    }
-
-    return "{wording.explain(obstacle)} {way_out}"
+    return "{wording.explain(obstacle)} {wording.way_out(schedule, offer.slot())}"
   }
 
   match offer.status {
