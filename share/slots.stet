@@ -1,5 +1,6 @@
 // When two printings of a poem get in each other's way. This is the rule that the app exists for.
 import json { Json }
+import time
 import ./months { Month }
 
 pub const most_exclusive_months = 36
@@ -12,6 +13,11 @@ pub data Slot { month: Month, exclusive_months: ExclusiveMonths, is_first: Bool 
 
 // Every editor is sent the slots that have been promised, so never add a name or a fee to one.
 pub Slot is Json
+
+// Nobody promises a book that it will be first.
+pub fn for_book(date: time.Date, exclusive_months: ExclusiveMonths) -> Slot {
+  Slot { month: months.of(date), exclusive_months, is_first: false }
+}
 
 // If the slot has no exclusive months, this is the month before its own.
 pub fn Slot.last_exclusive_month(self) -> Int { @month + @exclusive_months - 1 }

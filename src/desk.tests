@@ -178,7 +178,7 @@ test "the desk adds up the deals, and lists what needs an answer, soonest first"
     ]
     expect tab.texts(css(".poem-track .label")) == [
       "Counting the Stars Granta · Azalea · 1 open offer",
-      "Self-Portrait No offers",
+      "Self-Portrait No open offers",
       "The Road 4 open offers",
     ]
     expect months_under(tab, ".poem-track .promised .bar") == "May to June 2027"
@@ -188,5 +188,35 @@ test "the desk adds up the deals, and lists what needs an answer, soonest first"
 
     tab.click("Poetry wants “The Road”")
     expect tab.texts(css(".offer h2")) == ["Poetry"]
+  })
+}
+
+test "the translator sees how far a book can move, and what a new date would cost"
+    with scenarios, test_tabs {
+  play(() => {
+    desk = translator()
+    _ = busy_desk(desk)
+    tab = desk.open_tab("/books")
+    expect tab.texts(css(".room"))
+      == ["Your promises let you bring it forward as far as July 2027."]
+    expect tab.texts(css(".placed")) == ["Granta · Azalea · 1 open offer", "4 open offers"]
+    expect tab.is_visible("Delete Self-Portrait") and not tab.is_visible("Delete The Road")
+
+    tab.click("Edit Azaleas")
+    expect tab.count(css("dialog .alert")) == 0
+    tab.type("Publication date", "2027-07-20")
+    expect tab.texts(css("dialog .alert"))
+      == ["This would rule out Granta for “The Road” and Poetry for “The Road”."]
+    tab.click("Cancel")
+
+    tab.click("Edit Sky, Wind and Stars")
+    tab.type("Publication date", "2027-06-30")
+    expect tab.texts(css("dialog .alert"))
+      == ["This would break your promise to Granta for “Counting the Stars”."]
+    tab.click("Save")
+    expect tab.has_text(css(".field-error"), "The book would break a promise.")
+    tab.type("Publication date", "2027-07-01")
+    tab.click("Save")
+    expect tab.texts(css(".room")) == ["Your promises leave no room to bring it forward a month."]
   })
 }

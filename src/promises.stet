@@ -1,9 +1,7 @@
 // The months that have been promised to magazines, and the rule that keeps them apart.
 part of state
 
-pub fn Book.slot(self) -> Slot {
-  Slot { month: months.of(@date), exclusive_months: @exclusive_months, is_first: false }
-}
+pub fn Book.slot(self) -> Slot { slots.for_book(@date, @exclusive_months) }
 
 // Gives a poem's promises in no order that says anything about who holds them.
 pub fn State.schedule_of(self, poem_id: Str, poem: Poem, now: Moment) -> Schedule {

@@ -1,7 +1,10 @@
 // The dialogs that add a book and edit one.
 import editing { Draft }
 import widgets/dialog { Dialog }
+import ../../share/slots
 import ../../src/books { BookDetails, ListedBook }
+import ../../src/desk { DeskPoem }
+import ./book_moves { MoveWarning }
 import ./layout { DialogButtons, Field }
 
 pub view NewBookDialog(on.close) {
@@ -24,7 +27,7 @@ pub view NewBookDialog(on.close) {
   </Dialog>
 }
 
-pub view EditBookDialog(book: ListedBook, on.close) {
+pub view EditBookDialog(book: ListedBook, contents: List<DeskPoem>, on.close) {
   var draft = Draft.of(book.details)
 
   <Dialog aria-label="Edit this book" on.close={on.close()}>
@@ -38,6 +41,10 @@ pub view EditBookDialog(book: ListedBook, on.close) {
     >
       <h2>"Edit this book"</h2>
       <BookFields book={edit @draft}/>
+      if @draft.date.value() is some(date)
+          and @draft.exclusive_months.value() is some(exclusive_months) {
+        <MoveWarning contents={contents} book={slots.for_book(date, exclusive_months)}/>
+      }
       <DialogButtons label="Save" on.cancel={on.close()}/>
     </form>
   </Dialog>

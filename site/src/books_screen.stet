@@ -4,14 +4,18 @@ import icons { Icon }
 import locale
 import widgets/dialog
 import ../../src/books { ListedBook }
+import ../../src/desk { DeskOffer, DeskPoem }
 import ../../src/poems { ListedPoem }
 import ./book_form { EditBookDialog, NewBookDialog }
+import ./book_moves { RoomToMove }
+import ./calendar
 import ./layout { Byline, Shell }
 import ./poem_form { EditPoemDialog, NewPoemDialog }
 
 view BooksScreen() at "/books" in Shell {
   live all_books = await Server.books.list()
   live all_poems = await Server.poems.list()
+  live desk_poems = await Server.desk.overview()
   var is_adding = false
 
   <title>"Books and poems"</title>
@@ -31,19 +35,25 @@ view BooksScreen() at "/books" in Shell {
   for book in @all_books {
     contents = @all_poems.filter(poem => poem.details.book_id == book.id)
     <article class="card stack book">
-      <BookHeader book={book} is_empty={contents.is_empty()}/>
+      <BookHeader
+        book={book}
+        contents={@desk_poems.filter(it => contents.any(poem => poem.id == it.poem.id))}
+      />
       if contents.is_empty() {
         <p class="empty">"Editors will see the poems that you add here."</p>
       }
       <ul class="list">
-        for poem in contents { <PoemRow poem={poem} all_books={@all_books}/> }
+        for poem in contents {
+          offers = @desk_poems.first_where(it => it.poem.id == poem.id)?.offers else []
+          <PoemRow poem={poem} offers={offers} all_books={@all_books}/>
+        }
       </ul>
     </article>
   }
   if @is_adding { <NewBookDialog on.close={@is_adding = false}/> }
 }
 
-view BookHeader(book: ListedBook, is_empty: Bool) {
+view BookHeader(book: ListedBook, contents: List<DeskPoem>) {
   live title = book.details.title
   live exclusive_months = book.details.exclusive_months
   live decision = calls.deciding_on(book)
@@ -59,9 +69,10 @@ view BookHeader(book: ListedBook, is_empty: Bool) {
           " · exclusive for {@exclusive_months.with_noun("month", "months")}"
         }
       </p>
+      <RoomToMove contents={contents}/>
     </hgroup>
     <div class="row end">
-      if is_empty {
+      if contents.is_empty() {
         <button
           class="ghost"
           aria-label="Delete {@title}"
@@ -80,14 +91,14 @@ view BookHeader(book: ListedBook, is_empty: Bool) {
     </div>
   </header>
   if @is_editing {
-    <EditBookDialog book={book} on.close={@is_editing = false}/>
+    <EditBookDialog book={book} contents={contents} on.close={@is_editing = false}/>
   }
   if @is_adding_poem {
     <NewPoemDialog book={book} on.close={@is_adding_poem = false}/>
   }
 }
 
-view PoemRow(poem: ListedPoem, all_books: List<ListedBook>) {
+view PoemRow(poem: ListedPoem, offers: List<DeskOffer>, all_books: List<ListedBook>) {
   live title = poem.details.title
   live decision = calls.deciding_on(poem)
   var is_editing = false
@@ -98,13 +109,17 @@ view PoemRow(poem: ListedPoem, all_books: List<ListedBook>) {
       <small><Byline poet={poem.details.poet} original_title={poem.details.original_title}/></small>
     </div>
     if not poem.details.is_open { <span class="badge">"Closed to new offers"</span> }
-    <button
-      class="ghost small"
-      aria-label="Delete {@title}"
-      on.click={if await confirm_deleting(@title) { await Server.poems.delete(@decision.seen) }}
-    >
-      "Delete"
-    </button>
+    if offers.is_empty() {
+      <button
+        class="ghost small"
+        aria-label="Delete {@title}"
+        on.click={if await confirm_deleting(@title) { await Server.poems.delete(@decision.seen) }}
+      >
+        "Delete"
+      </button>
+    } else {
+      <span class="muted placed">{calendar.summary(offers)}</span>
+    }
     <button class="ghost small" aria-label="Edit {@title}" on.click={@is_editing = true}>
       "Edit"
     </button>

@@ -39,7 +39,7 @@ view PoemTrack(span: Span, desk_poem: DeskPoem) {
   <Track class="poem-track" lines={max(@drawn.size, 1)}>
     view label() {
       <a class="poem-title" href="/desk/{@poem.id}">{@poem.title}</a>
-      <small class="muted">{summary(desk_poem)}</small>
+      <small class="muted">{summary(desk_poem.offers)}</small>
     }
     <BookLine span={span} book={@poem.schedule.book}/>
     <BookPrinting span={span} poem={@poem}/>
@@ -57,14 +57,13 @@ view PoemTrack(span: Span, desk_poem: DeskPoem) {
 }
 
 // As in "Granta · 2 open offers".
-fn summary(desk_poem: DeskPoem) -> Text {
-  var parts = desk_poem.offers
-    .filter(row => row.offer.status is :accepted)
-    .map(row => Text(row.offer.terms.magazine))
-  open_count = desk_poem.offers.count(row => row.offer.status.is_open())
+pub fn summary(offers: [DeskOffer]) -> Text {
+  var parts =
+    offers.filter(row => row.offer.status is :accepted).map(row => Text(row.offer.terms.magazine))
+  open_count = offers.count(row => row.offer.status.is_open())
   if open_count > 0 {
     parts.push(open_count.with_noun("open offer", "open offers"))
   }
 
-  if parts.is_empty() { "No offers" } else { parts.join(" · ") }
+  if parts.is_empty() { "No open offers" } else { parts.join(" · ") }
 }

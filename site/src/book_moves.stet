@@ -1,0 +1,57 @@
+// How far a book can move, and what moving it would do to the offers for its poems.
+import locale
+import ../../share/months { Month }
+import ../../share/negotiation { Offer }
+import ../../share/slots { Slot }
+import ../../src/desk { DeskPoem }
+
+// Says how far the book could be brought forward, if a promise is what would stop it.
+pub view RoomToMove(contents: List<DeskPoem>) {
+  schedule = contents.first()?.poem.schedule else return
+  promised = contents.flat_map(it => it.poem.schedule.promised)
+  closed = last_closed_month(schedule.book, promised, schedule.this_month) else return
+
+  <p class="room">
+    if closed + 1 == schedule.book.month {
+      "Your promises leave no room to bring it forward a month."
+    } else {
+      "Your promises let you bring it forward as far as {months.name(closed + 1)}."
+    }
+  </p>
+}
+
+// Gives the latest of the coming months before the book's in which it would break a promise.
+fn last_closed_month(book: Slot, promised: [Slot], this_month: Month) -> Month? {
+  for month in reverse this_month..book.month {
+    if not promised.all(slot => slots.are_compatible(slot, book.moved_to(month))) { return month }
+  }
+
+  none
+}
+
+// Warns of what would happen if the book took the slot that's being typed.
+pub view MoveWarning(contents: List<DeskPoem>, book: Slot) {
+  live broken = in_the_way(contents, book, (offer, _) => offer.status is :accepted)
+  live ruled_out = in_the_way(contents, book, (offer, it) => offer.can_go_ahead(it.poem.schedule))
+
+  if not @broken.is_empty() {
+    <p class="alert danger" role="status">
+      "This would break your promise to {locale.list(@broken)}."
+    </p>
+  } else if not @ruled_out.is_empty() {
+    <p class="alert warning" role="status">"This would rule out {locale.list(@ruled_out)}."</p>
+  }
+}
+
+fn in_the_way(contents: [DeskPoem], book: Slot, counts: fn(Offer, DeskPoem) -> Bool) -> List<Text> {
+  var names = List<Text>()
+  for it in contents {
+    for row in it.offers {
+      if counts(row.offer, it) and not slots.are_compatible(row.offer.slot(), book) {
+        names.push("{row.offer.terms.magazine} for “{it.poem.title}”")
+      }
+    }
+  }
+
+  names
+}
