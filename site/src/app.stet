@@ -8,6 +8,7 @@ import ./catalog_screen
 import ./desk_poem_screen
 import ./desk_screen
 import ./home_screen
+import ./offers_screens
 import ./people_screen
 import ./poem_screen
 import ./reset_screens

@@ -11,9 +11,9 @@ import ./money
 import ./standing { Standing }
 
 // An offer together with its poem.
-pub data Item { poem: PoemCard, row: DeskOffer, stands: Standing }
+data Item { poem: PoemCard, row: DeskOffer, stands: Standing }
 
-pub fn items_of(desk_poems: [DeskPoem]) -> List<Item> {
+fn items_of(desk_poems: [DeskPoem]) -> List<Item> {
   desk_poems.flat_map(it => it.offers.map(row => Item {
     poem: it.poem,
     row,

@@ -35,10 +35,12 @@ pub view Shell(children: view()) in Layout {
       <nav>
         if @role is :translator {
           <NavLink to="/desk" section="desk"><Icon name={icons.inbox}/>"Desk"</NavLink>
+          <NavLink to="/ledger" section="ledger"><Icon name={icons.mails}/>"Offers"</NavLink>
           <NavLink to="/books" section="books"><Icon name={icons.book_open}/>"Books"</NavLink>
           <NavLink to="/people" section="people"><Icon name={icons.users}/>"People"</NavLink>
         } else {
           <NavLink to="/poems" section="poems"><Icon name={icons.scroll_text}/>"Poems"</NavLink>
+          <NavLink to="/offers" section="offers"><Icon name={icons.mails}/>"Your offers"</NavLink>
         }
       </nav>
       <div class="row">
