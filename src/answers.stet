@@ -1,18 +1,18 @@
 // The translator's answers to an offer. Each takes the version that they were looking at.
 import calls { Seen }
-import server/backend { Now, Staff }
+import server/backend { Staff, Tx }
 import ../share/months { Month }
-import ../share/negotiation { Event, Message, Offer }
+import ../share/negotiation { Message, Move }
 import ./access
 import ./desk { Acceptance, OfferVersion }
 import ./moves
 import ./poems
 import ./state { State }
 
-export mutation accept(staff: Staff, edit db: State, now: Now, seen: Seen<Acceptance>) {
+export mutation accept(staff: Staff, edit db: State, edit tx: Tx, seen: Seen<Acceptance>) {
   OfferVersion { poem_id, editor_id, revision } = seen.value.offer
   offer = access.any_offer(db, staff, (poem_id, editor_id))
-  schedule = db.schedule_of(poem_id, poems.find(db, poem_id), now)
+  schedule = db.schedule_of(poem_id, poems.find(db, poem_id), tx.now)
   by_editor = access.offers_for(db, staff, poem_id)
 
   // If this offer has itself been ruled out meanwhile, the move's own refusal says why.
@@ -24,7 +24,7 @@ export mutation accept(staff: Staff, edit db: State, now: Now, seen: Seen<Accept
     )
   }
 
-  moves.make(edit db, (poem_id, editor_id), offer, Event { at: now, move: :accept, message: "" })
+  moves.make(edit db, edit tx, (poem_id, editor_id), offer, :accept)
 }
 
 // The month is optional so that a form with none chosen gets a helpful answer.
@@ -33,37 +33,40 @@ pub data Suggestion { month: Month? = none, message: Message = "" }
 export mutation suggest(
   staff: Staff,
   edit db: State,
-  now: Now,
+  edit tx: Tx,
   seen: Seen<OfferVersion>,
   suggestion: Suggestion,
 ) {
   month = suggestion.month else fail calls.invalid("Choose a month to suggest.")
-  answer(edit db, staff, seen, Event {
-    at: now,
-    move: :suggest(month),
-    message: suggestion.message,
-  })
+  answer(edit db, edit tx, staff, seen, :suggest(month), suggestion.message)
 }
 
-export mutation take_back(staff: Staff, edit db: State, now: Now, seen: Seen<OfferVersion>) {
-  answer(edit db, staff, seen, Event { at: now, move: :take_back, message: "" })
+export mutation take_back(staff: Staff, edit db: State, edit tx: Tx, seen: Seen<OfferVersion>) {
+  answer(edit db, edit tx, staff, seen, :take_back, "")
 }
 
 export mutation decline(
   staff: Staff,
   edit db: State,
-  now: Now,
+  edit tx: Tx,
   seen: Seen<OfferVersion>,
   message: Message,
 ) {
-  answer(edit db, staff, seen, Event { at: now, move: :decline, message })
+  answer(edit db, edit tx, staff, seen, :decline, message)
 }
 
-fn answer(edit db: State, staff: Staff, seen: Seen<OfferVersion>, event: Event) {
+fn answer(
+  edit db: State,
+  edit tx: Tx,
+  staff: Staff,
+  seen: Seen<OfferVersion>,
+  move: Move,
+  message: Message,
+) {
   key = (seen.value.poem_id, seen.value.editor_id)
   offer = access.any_offer(db, staff, key)
   seen.check_unchanged(OfferVersion(key.0, key.1, offer), message: offer_changed)
-  moves.make(edit db, key, offer, event)
+  moves.make(edit db, edit tx, key, offer, move, message)
 }
 
 const offer_changed = "This offer has changed since you saw it. Look at it again before you answer."

@@ -1,28 +1,41 @@
-// Saves a move in a negotiation, whichever side makes it.
+// Saves a move in a negotiation, whichever side makes it, and tells the other side.
 import calls
-import ../share/negotiation { Event, Offer }
+import server/backend { Tx }
+import ../share/negotiation { Event, Message, Move, Offer, Terms }
+import ./news
+import ./poems
 import ./state { OfferKey, State }
 
-pub fn start(edit db: State, key: OfferKey, offer: Offer) {
-  db.check_room(key, offer.slot(), offer.history[0].at)
-  db.save_offer(key, offer)
+pub fn start(edit db: State, edit tx: Tx, key: OfferKey, terms: Terms, message: Message) {
+  db.check_room(key, terms.slot, tx.now)
+  db.save_offer(key, Offer(terms, message, tx.now))
+  news.announce(edit tx, key, poems.find(db, key.0).title, :propose(terms))
 }
 
-pub fn make(edit db: State, key: OfferKey, offer: Offer, event: Event) {
-  moved = offer.after(event) else fail calls.invalid(why_not(offer, event))
-  if event.move == :suggest(offer.terms.slot.month) {
+pub fn make(
+  edit db: State,
+  edit tx: Tx,
+  key: OfferKey,
+  offer: Offer,
+  move: Move,
+  message: Message = "",
+) {
+  moved =
+    offer.after(Event { at: tx.now, move, message }) else fail calls.invalid(why_not(offer, move))
+  if move == :suggest(offer.terms.slot.month) {
     fail calls.invalid("That's the month that they asked for.")
   }
 
-  if event.move is :propose(_) | :suggest(_) | :accept | :agree {
-    db.check_room(key, moved.slot(), event.at)
+  if move is :propose(_) | :suggest(_) | :accept | :agree {
+    db.check_room(key, moved.slot(), tx.now)
   }
 
   db.save_offer(key, moved)
+  news.announce(edit tx, key, poems.find(db, key.0).title, move)
 }
 
-fn why_not(offer: Offer, event: Event) -> Str {
-  match (offer.status, event.move) {
+fn why_not(offer: Offer, move: Move) -> Str {
+  match (offer.status, move) {
     (:accepted, :release) =>
       "The publication month has begun, so it's too late to release the poem."
     (:accepted, _) => "This offer has been accepted, so it can't be changed."

@@ -1,10 +1,10 @@
 // What an editor does with their own offer. Each mutation takes the version that they were looking
 // at, so that they can't agree to one suggestion and get another.
 import calls { Seen }
-import server/backend { Now, User }
+import server/backend { Tx, User }
 import ../share/fees { Amount, Currency, Fee }
 import ../share/months { Month }
-import ../share/negotiation { Event, MagazineName, Message, Move, Offer, Terms }
+import ../share/negotiation { MagazineName, Message, Move, Offer, Terms }
 import ../share/slots { ExclusiveMonths, Slot }
 import ./access
 import ./moves
@@ -41,7 +41,7 @@ fn Proposal.terms(self) -> Terms {
 export mutation propose(
   user: User,
   edit db: State,
-  now: Now,
+  edit tx: Tx,
   seen: Seen<OwnVersion>,
   proposal: Proposal,
 ) {
@@ -55,29 +55,28 @@ export mutation propose(
 
   (terms, message) = (proposal.terms(), proposal.message)
   match earlier {
-    some(offer) =>
-      moves.make(edit db, key, offer, Event { at: now, move: :propose(terms), message })
-    none => moves.start(edit db, key, Offer(terms, message, now))
+    some(offer) => moves.make(edit db, edit tx, key, offer, :propose(terms), message)
+    none => moves.start(edit db, edit tx, key, terms, message)
   }
 }
 
-export mutation withdraw(user: User, edit db: State, now: Now, seen: Seen<OwnVersion>) {
-  move_own_offer(edit db, user, now, seen, :withdraw)
+export mutation withdraw(user: User, edit db: State, edit tx: Tx, seen: Seen<OwnVersion>) {
+  move_own_offer(edit db, edit tx, user, seen, :withdraw)
 }
 
 // Agreeing to the suggested month makes the deal, if that month is still free.
-export mutation agree(user: User, edit db: State, now: Now, seen: Seen<OwnVersion>) {
-  move_own_offer(edit db, user, now, seen, :agree)
+export mutation agree(user: User, edit db: State, edit tx: Tx, seen: Seen<OwnVersion>) {
+  move_own_offer(edit db, edit tx, user, seen, :agree)
 }
 
-export mutation release(user: User, edit db: State, now: Now, seen: Seen<OwnVersion>) {
-  move_own_offer(edit db, user, now, seen, :release)
+export mutation release(user: User, edit db: State, edit tx: Tx, seen: Seen<OwnVersion>) {
+  move_own_offer(edit db, edit tx, user, seen, :release)
 }
 
-fn move_own_offer(edit db: State, user: User, now: Moment, seen: Seen<OwnVersion>, move: Move) {
+fn move_own_offer(edit db: State, edit tx: Tx, user: User, seen: Seen<OwnVersion>, move: Move) {
   offer = unchanged_offer(db, user, seen)
     else fail calls.not_found("You haven't made an offer for this poem.")
-  moves.make(edit db, (seen.value.poem_id, user.id), offer, Event { at: now, move, message: "" })
+  moves.make(edit db, edit tx, (seen.value.poem_id, user.id), offer, move)
 }
 
 fn unchanged_offer(db: State, user: User, seen: Seen<OwnVersion>) -> Offer? {

@@ -7,6 +7,7 @@ import ./answers
 import ./books
 import ./catalog
 import ./desk
+import ./news
 import ./offers
 import ./people
 import ./poems
@@ -34,6 +35,7 @@ pub fn add(edit router: backend.Router) {
   backend.add_sign_out(edit router, database)
   router.background(() => account_mail.send_codes(database))
   router.background(() => account_mail.send_links(database))
+  router.background(() => news.send_queued())
 }
 
 // Says who sent each request.

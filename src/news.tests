@@ -1,0 +1,68 @@
+import server/scenarios { Checkpoint, checkpoint, last_as_reply, wait }
+import ../share/slots { first }
+import ./account { joined, translator }
+import ./answers { accept_from, offer_from }
+import ./books { add_book }
+import ./main { play }
+import ./moves { agree, suggest_to }
+import ./offers { list_the_road, offer }
+import ./poems { add_poem }
+import ./people
+
+// Gives the lines of the only mail that this person has been sent, or none if there's been none.
+fn mail_to(name: Str, since: Checkpoint) -> List<Text>? {
+  wait(30s)
+  sent = since.outgoing_calls("MAIL {name}@example.com")
+  if sent.is_empty() { return none }
+  expect sent.size == 1
+  last_as_reply(sent).body.lines().filter(line => not line.is_blank()).map(line => Text(line))
+}
+
+test "each side is mailed the other's move, and other editors hear nothing" with scenarios {
+  play(() => {
+    (desk, ann, bo) = (translator(), joined("ann"), joined("bo"))
+    road = list_the_road(desk)
+    offer(bo, road, first("2027-05"))
+    wait(30s)
+
+    at_start = checkpoint()
+    offer(ann, road, first("2027-06"))
+    desk_link = "https://app.example/desk/{road}?editor={offer_from(desk, road, "ann").editor_id}"
+    expect mail_to("admin", at_start) == some(["An offer for “The Road”.", desk_link])
+
+    after_offer = checkpoint()
+    suggest_to(desk, road, "ann", "2027-07")
+    agree(ann, road)
+    expect mail_to("ann", at_start) == some([
+      "The translator suggests another month for “The Road”.",
+      "https://app.example/poems/{road}",
+    ])
+    expect mail_to("admin", after_offer)
+      == some(["An editor has agreed to your month for “The Road”.", desk_link])
+    expect mail_to("bo", at_start) is none
+  })
+}
+
+test "a refused move sends no mail, and nor does one to an editor who is disabled" with scenarios {
+  play(() => {
+    (desk, ann) = (translator(), joined("ann"))
+    road = list_the_road(desk)
+    offer(ann, road, first("2027-06"))
+    since = checkpoint()
+    expect suggest_to(desk, road, "ann", "2028-03") fails _
+    expect mail_to("ann", since) is none
+    desk.send(Server.people.set_disabled(offer_from(desk, road, "ann").editor_id, true))
+    accept_from(desk, road, "ann")
+    expect mail_to("ann", since) is none
+  })
+}
+
+test "a title with a line break is mailed on one line" with scenarios {
+  play(() => {
+    (desk, ann) = (translator(), joined("ann"))
+    poem = add_poem(desk, add_book(desk, "Azaleas", "2028-03-14"), "길\r\nThe Road")
+    since = checkpoint()
+    offer(ann, poem, first("2027-06"))
+    expect mail_to("admin", since)?.first() == "An offer for “길 The Road”."
+  })
+}
