@@ -22,6 +22,7 @@ main > section { padding-top: 0; border-top: 0 }
 .stats dd { font-weight: 500 }
 .list > li { align-items: center }
 .list small { white-space: normal }
+.columns { align-items: start }
 .alert { max-width: none }
 
 .field { display: grid; gap: .35rem; align-content: start }
@@ -50,8 +51,9 @@ a.poem-title:hover { color: var(--primary-text); text-decoration: underline }
 @media (max-width: 56rem) { .offer, .offer-form { grid-template-columns: minmax(0, 1fr) } }
 
 article.book { --gap: .25rem }
-article.book h2 { color: var(--seal) }
-article.book > header { margin: 0 }
+article.book > header h2 { color: var(--seal) }
+article.book > header { margin: 0; padding-bottom: .9rem; border-bottom: 1px solid var(--border) }
+.placed { font-size: .8125rem }
 .people { display: grid; grid-template-columns: minmax(0, 3fr) minmax(0, 2fr); align-items: start; gap: 1.5rem 3rem }
 @media (max-width: 56rem) { .people { grid-template-columns: minmax(0, 1fr) } }
 

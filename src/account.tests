@@ -88,6 +88,7 @@ test "the translator can put their own name on the account" with scenarios, test
     expect tab.value("Your name") == "Translator"
     tab.type("Your name", "Han Seo-yeon")
     tab.click("Change name")
+    expect tab.is_visible("Your name has been changed.")
     expect translator().send(Server.account.my_name()) == "Han Seo-yeon"
   })
 }

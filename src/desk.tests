@@ -1,6 +1,6 @@
 // What the translator sees and does on the page.
 import test_tabs { css }
-import server/scenarios { TestClient, becomes_true }
+import server/scenarios { TestClient, becomes_true, wait }
 import ../share/slots { first, reprint }
 import ./account { joined, signed_in, translator }
 import ./answers { accept_from, offer_from }
@@ -245,5 +245,34 @@ test "the ledger lists every offer, and an editor's table only their own"
     own.click("The Road")
     expect own.is_visible("Agree to October 2027")
     expect joined("ed").open_tab("/offers").has_text(css("main"), "You haven't made an offer yet.")
+  })
+}
+
+test "once the books are out, the deals still count and old offers can only move"
+    with scenarios, test_tabs {
+  play(() => {
+    road = busy_desk(translator())
+    wait(24h * 400)  // It's now April 2028.
+    tab = translator().open_tab("/desk")
+    expect tab.texts(css(".stats dd")) == ["5", "0", "1 of 3", "$150.25 + ₩200,000"]
+    expect tab.texts(css(".inbox .badge")) == [
+      "Needs another month",
+      "No month works",
+      "No month works",
+      "Needs another month",
+      "Rules out nothing",
+    ]
+    tab.click("Azalea wants “The Road”")
+    expect tab.texts(css(".advice"))
+      == ["That month has passed. The nearest month that works is April 2028."]
+    tab.click("Books")
+    expect tab.count(css(".book")) == 2 and tab.count(css(".room")) == 0
+
+    editor = joined("ed").open_tab("/poems")
+    expect editor.texts(css(".availability"))
+      == List.filled(3, Text("Available to reprint from April 2028."))
+    editor.visit("/poems/{road}")
+    editor.click("We must be the first to print it")
+    expect editor.count(css(".month-picker .closed")) == 36
   })
 }

@@ -16,10 +16,23 @@ view AccountScreen() at "/account" in Shell {
 
 view NameForm(name: account.UserName) {
   var draft = Draft.of(name)
+  var is_changed = false
 
-  <form class="card" edits={edit @draft} key={1} on.submit={await Server.account.rename(form)}>
+  <form
+    class="card"
+    edits={edit @draft}
+    key={1}
+    on.submit={
+      @is_changed = false
+      await Server.account.rename(form)
+      @is_changed = true
+    }
+  >
     <Field label="Your name" value={edit @draft} required autocomplete="name"/>
     <button>"Change name"</button>
+    <p role="status">
+      if @is_changed { "Your name has been changed." }
+    </p>
   </form>
 }
 

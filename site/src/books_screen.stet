@@ -118,7 +118,7 @@ view PoemRow(poem: ListedPoem, offers: List<DeskOffer>, all_books: List<ListedBo
         "Delete"
       </button>
     } else {
-      <span class="muted placed">{calendar.summary(offers)}</span>
+      <span class="muted placed wide-only">{calendar.summary(offers)}</span>
     }
     <button class="ghost small" aria-label="Edit {@title}" on.click={@is_editing = true}>
       "Edit"

@@ -8,7 +8,7 @@
 .tile:hover { border-color: var(--primary) }
 .tile h2 a { color: inherit; text-decoration: none }
 .tile h2 a::after { content: ""; position: absolute; inset: 0 }
-.tile .badge { align-self: start }
+.tile :global(.badge) { align-self: start }
 .blurb { flex: 1; font-family: var(--font-heading); font-size: 1.05rem; color: var(--muted-foreground) }
 .availability { font-weight: 500 }
 

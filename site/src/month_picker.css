@@ -16,6 +16,7 @@ legend { margin-bottom: .5rem; padding: 0; font-size: .875rem; font-weight: 500 
 .month.closed:has(:checked) { outline: 2px solid var(--destructive) }
 .month.book-month { box-shadow: inset 0 -3px var(--seal) }
 .month.outside { visibility: hidden }
+label ~ .month.outside { display: none }
 
 .reasons { margin: .2rem 0 0; padding: 0; color: var(--muted-foreground); font-size: .8rem; list-style: none }
 .reasons li { margin: 0 }

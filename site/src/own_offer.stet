@@ -24,7 +24,7 @@ pub view OwnOffer(entry: Entry, offer: Offer, on.revise) {
   <article class="card offer">
     <div class="stack">
       <header class="row">
-        <h2>"Your offer for " <cite>{offer.terms.magazine}</cite></h2>
+        <h2>"Your offer · " <cite>{offer.terms.magazine}</cite></h2>
         <EditorBadge standing={@stands}/>
       </header>
       <TermsList offer={offer}/>

@@ -17,7 +17,7 @@
 .axis { border-top: 0 }
 .axis .label { min-height: 0; color: var(--muted-foreground); font-size: .8rem }
 .axis .lane { background: none }
-.month { container-type: inline-size; display: grid; padding-block: .4rem; color: var(--muted-foreground); font-size: .72rem; text-align: center; white-space: nowrap }
+.month { container-type: inline-size; display: grid; grid-template-columns: minmax(0, 1fr); padding-block: .4rem; color: var(--muted-foreground); font-size: .72rem; text-align: center; white-space: nowrap }
 .month b { min-height: 1.5em; padding-inline-start: .3rem; color: var(--foreground); font-weight: 600; text-align: start }
 .month.january { box-shadow: inset 1px 0 var(--border) }
 .month.now { color: var(--primary-text); font-weight: 700 }
@@ -59,6 +59,7 @@
   .sheet { min-width: calc(var(--months) * .85rem) }
   .track { grid-template-columns: minmax(0, 1fr); background: var(--row) }
   .label, .track.selected > .label { display: flex; flex-wrap: wrap; align-items: baseline; gap: 0 .6rem; width: fit-content; max-width: 85vw; min-height: 0; padding: .4rem .6rem 0; border: 0; box-shadow: none }
+  .lane { background-color: var(--card) }
   .axis .label { display: none }
   .month b { padding-inline-start: .1rem }
   .month.now:has(+ * + .january) b { visibility: hidden }

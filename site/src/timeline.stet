@@ -8,7 +8,10 @@ pub data Span { first: Int, last: Int }
 // Starts at this month, and goes a little past the last of these slots.
 pub fn span_for(this_month: Int, shown: [Slot]) -> Span {
   last_used = shown.map(slot => max(slot.month, slot.last_exclusive_month())).max() else this_month
-  Span { first: this_month, last: max(last_used + 2, this_month + 14) }
+  last = max(last_used + 2, this_month + 14)
+
+  // A year's number needs two columns.
+  Span { first: this_month, last: if months.is_january(last) { last + 1 } else { last } }
 }
 
 fn Span.size(self) -> Int { @last - @first + 1 }
