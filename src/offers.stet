@@ -10,6 +10,9 @@ import ./access
 import ./moves
 import ./state { State }
 
+// Anyone can join, and each proposal is kept and mailed, so this bounds what one account can send.
+const most_proposals = 30
+
 // `revision` is 0 if the editor hasn't made an offer for the poem.
 pub data OwnVersion { poem_id: Text, revision: Int }
 
@@ -51,6 +54,11 @@ export mutation propose(
   earlier = unchanged_offer(db, user, seen)
   if not poem.is_open and earlier?.status.is_open() != true {
     fail calls.invalid("This poem is closed to new offers.")
+  }
+
+  if earlier is some(offer)
+      and offer.history.count(it => it.move is :propose(_)) >= most_proposals {
+    fail calls.invalid("You've sent {most_proposals} offers for this poem, which is the limit.")
   }
 
   (terms, message) = (proposal.terms(), proposal.message)

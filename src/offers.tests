@@ -121,6 +121,15 @@ test "a closed poem takes no new offers, but one that's open can still be revise
   })
 }
 
+test "an editor can't revise an offer without end, but can still withdraw it" with scenarios {
+  play(() => {
+    (road, ann) = (list_the_road(translator()), joined("ann"))
+    for _ in 0..30 { offer(ann, road, first("2027-06")) }
+    expect offer(ann, road, first("2027-06")) fails e and e.message.contains("the limit")
+    ann.send(Server.offers.withdraw(own_version(ann, road)))
+  })
+}
+
 test "a poem that has had an offer can't be deleted" with scenarios {
   play(() => {
     desk = translator()
