@@ -5,10 +5,10 @@ import ../share/months { month }
 import ../share/slots { first, reprint }
 import ./account { joined, translator }
 import ./answers { accept_from }
-import ./books { add_book }
+import ./books { add_book, move_book }
 import ./main { play }
-import ./offers { list_the_road, offer }
-import ./poems { add_poem }
+import ./offers { list_the_road, offer, own_version }
+import ./poems { add_poem, change_poem, poem_with_id }
 
 test "an editor who comes before any poems are listed is told so" with scenarios, test_tabs {
   play(() => {
@@ -100,5 +100,62 @@ test "months that have gone by are left off the timeline" with scenarios, test_t
 
     // May and June are left, in the two columns that were March's and April's.
     expect months_under(tab, ".other-track .bar") == "March to April 2027"
+  })
+}
+
+test "promises are listed by month, which says nothing about who joined first" with scenarios {
+  play(() => {
+    (desk, ann, bo) = (translator(), joined("ann"), joined("bo"))
+    road = list_the_road(desk)
+    (early, late) = (reprint("2027-05"), reprint("2027-09"))
+    (anns, bos) = each((early, late), (late, early))
+    offer(ann, road, anns)
+    offer(bo, road, bos)
+    for name in ["ann", "bo"] { accept_from(desk, road, name) }
+    expect joined("cy").send(Server.catalog.entry(road)).poem.schedule.promised == [early, late]
+  })
+}
+
+test "the timeline shades a bare first publication and the book's months, and reaches a late offer"
+    with scenarios, test_tabs {
+  play(() => {
+    (desk, bo) = (translator(), joined("bo"))
+    road = list_the_road(desk)
+    move_book(desk, poem_with_id(desk, road).details.book_id, "2028-03-14", exclusive_months: 2)
+    offer(bo, road, reprint("2029-06", 3))
+    tab = bo.open_tab("/poems/{road}")
+    expect months_under(tab, ".own-track .closed") == "March to April 2028"
+    expect months_under(tab, ".own-track .bar") == "June to August 2029"
+
+    offer(joined("ann"), road, first("2027-06"))
+    accept_from(desk, road, "ann")
+    tab.reload()
+    expect months_under(tab, ".own-track .closed:first-child") == "March to June 2027"
+  })
+}
+
+test "an editor sees a promise for the very months that they wanted" with scenarios, test_tabs {
+  play(() => {
+    (desk, bo) = (translator(), joined("bo"))
+    road = list_the_road(desk)
+    for editor in [joined("ann"), copy bo] { offer(editor, road, reprint("2027-06", 2)) }
+    accept_from(desk, road, "ann")
+    expect bo.open_tab("/poems/{road}").texts(css(".other-track small")) == ["June 2027"]
+  })
+}
+
+test "a closed poem stays in its editor's catalog, with no way to offer again"
+    with scenarios, test_tabs {
+  play(() => {
+    (desk, ann) = (translator(), joined("ann"))
+    road = list_the_road(desk)
+    offer(ann, road, first("2027-06"))
+    ann.send(Server.offers.withdraw(own_version(ann, road)))
+    change_poem(desk, road, poem => poem.is_open = false)
+    tab = ann.open_tab("/poems")
+    expect tab.texts(css(".availability")) == ["Closed to new offers."]
+    tab.click("The Road")
+    expect tab.is_visible("You withdrew this offer.") and tab.count(css(".offer button")) == 0
+    expect joined("bo").open_tab("/poems/{road}").is_visible("That poem isn't on offer.")
   })
 }

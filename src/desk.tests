@@ -149,7 +149,7 @@ pub fn busy_desk(desk: TestClient) -> Text {
   (ann, bo, cy) = (signed_in("ann"), signed_in("bo"), signed_in("cy"))
   book = add_book(desk, "Sky, Wind and Stars", "2027-12-01")
   stars = add_poem(desk, book, "Counting the Stars", poet: "Yun Dong-ju")
-  _ = add_poem(desk, book, "Self-Portrait", poet: "Yun Dong-ju")
+  _ = add_poem(desk, book, "Winter", poet: "Yun Dong-ju")
   offer(cy, stars, first("2027-04"), magazine: "Poetry", amount: 999)
   accept_from(desk, stars, "cy")
   cy.send(Server.offers.release(own_version(cy, stars)))
@@ -178,7 +178,7 @@ test "the desk adds up the deals, and lists what needs an answer, soonest first"
     ]
     expect tab.texts(css(".poem-track .label")) == [
       "Counting the Stars Granta · Azalea · 1 open offer",
-      "Self-Portrait No open offers",
+      "Winter No open offers",
       "The Road 4 open offers",
     ]
     expect months_under(tab, ".poem-track .promised .bar") == "May to June 2027"
@@ -200,10 +200,13 @@ test "the translator sees how far a book can move, and what a new date would cos
     expect tab.texts(css(".room"))
       == ["Your promises let you bring it forward as far as July 2027."]
     expect tab.texts(css(".placed")) == ["Granta · Azalea · 1 open offer", "4 open offers"]
-    expect tab.is_visible("Delete Self-Portrait") and not tab.is_visible("Delete The Road")
+    expect tab.is_visible("Delete Winter") and not tab.is_visible("Delete The Road")
 
     tab.click("Edit Azaleas")
     expect tab.count(css("dialog .alert")) == 0
+    tab.type("The book's own exclusive months", "3")
+    expect tab.texts(css("dialog .alert")) == ["This would rule out Asymptote for “The Road”."]
+    tab.type("The book's own exclusive months", "0")
     tab.type("Publication date", "2027-07-20")
     expect tab.texts(css("dialog .alert"))
       == ["This would rule out Granta for “The Road” and Poetry for “The Road”."]

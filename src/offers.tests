@@ -222,3 +222,24 @@ test "a month that's taken while an editor is typing closes, and their typing st
     expect tab.value("Fee") == "80"
   })
 }
+
+test "a revision starts from the offer's terms, and a new offer from the latest magazine"
+    with scenarios, test_tabs {
+  play(() => {
+    (desk, ann) = (translator(), joined("ann"))
+    book = add_book(desk, "Azaleas", "2028-03-14")
+    ids = ["Invocation", "Longing", "The Road"].map(title => add_poem(desk, book, title))
+    in_euros = Proposal { ..proposal(first("2027-06", 3), "Old Review", 45.50), currency: :eur }
+    ann.send(Server.offers.propose(own_version(ann, ids[0]), in_euros))
+    wait(1h)
+    offer(ann, ids[1], reprint("2027-06"), magazine: "New Review")
+
+    tab = ann.open_tab("/poems/{ids[2]}")
+    expect tab.value("Magazine") == "New Review"
+    tab.visit("/poems/{ids[0]}")
+    tab.click("Revise offer")
+    tab.click("Send offer")
+    expect own_offer(ann, ids[0])?.revision() == 2
+      and own_offer(ann, ids[0])?.terms == in_euros.terms()
+  })
+}
