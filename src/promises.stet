@@ -1,12 +1,22 @@
 // The months that have been promised to magazines, and the rule that keeps them apart.
 part of state
 
-pub fn Book.slot(self) -> Slot { slots.for_book(@date, @exclusive_months) }
+pub fn Book.slot(self) -> Slot {
+  // The rule and the code both call this, so only this claim would notice a mistake in it.
+  claim result.month / 12 == @date.year and result.month % 12 + 1 == @date.month
+  claim result.exclusive_months == @exclusive_months and not result.is_first
+
+  slots.for_book(@date, @exclusive_months)
+}
 
 // Gives a poem's promises in no order that says anything about who holds them.
 pub fn State.schedule_of(self, poem_id: Str, poem: Poem, now: Moment) -> Schedule {
   claim every key: OfferKey {
     if key.0 == poem_id and @promises.row(key) is some(slot) { result.promised.has(slot) }
+  }
+
+  claim every slot in result.promised {
+    any key: OfferKey { key.0 == poem_id and @promises.row(key) == slot }
   }
 
   promised = @promises.all().under(poem_id).values()
@@ -20,6 +30,13 @@ pub fn State.schedule_of(self, poem_id: Str, poem: Poem, now: Moment) -> Schedul
 // Refuses a slot that can't be promised, and says why.
 pub fn State.check_room(self, key: OfferKey, slot: Slot, now: Moment) {
   claim if succeeds { @honors(key, slot) and slot.month >= months.at(now) }
+
+  // The rules would all hold if every slot were refused, so this says that a free one isn't.
+  claim if @promises.row(key) is none
+      and @honors(key, slot)
+      and 0 <= slot.month - months.at(now) < 36 {
+    succeeds
+  }
 
   poem = @poems.get(key.0) else panic("an offer's poem exists")
   if @schedule_of(key.0, poem, now).obstacle(slot) is some(obstacle) {
