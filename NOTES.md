@@ -7,7 +7,7 @@ The brief leaves these open. Each says what the app does until the owner decides
 2. **Is the same month "before" a first publication?** Yes. An offer has a month and no day, so nobody could tell which came first. A magazine that has to be first needs an earlier month than everyone else, the book included.
 3. **Does the book have exclusive months of its own?** "That includes the book" certainly binds the book. In case it also protects it, the translator can give a book exclusive months. It has none unless they do.
 4. **Who is "another publisher"?** Another account. Anyone can type a magazine's name, so two editors of one magazine count as two publishers.
-5. **Can an acceptance be undone?** Only by the editor, who can release the poem until their month begins. The translator can't take back a promise.
+5. **Can an acceptance be undone?** Only by the editor, who can release the poem until their month begins. The translator can't take back a promise, even from an editor whose account they've disabled.
 
 ## Rules that must always hold
 ### The schedule
@@ -21,12 +21,12 @@ The brief leaves these open. Each says what the app does until the owner decides
 - A deal takes both sides. Either the translator accepts the editor's terms, or the editor agrees to the translator's month with the rest of their terms unchanged.
 - Only its editor can change an offer's terms, and only the translator can suggest a month.
 - An accepted offer stays as it is, unless its editor releases the poem before their month begins.
-- Nobody answers an offer that has changed since they saw it. Nor does the translator accept one without having been shown every offer that it rules out.
+- Nobody answers an offer that has changed since they saw it. Nor does the translator accept one without having been shown every offer that it rules out. An editor's agreeing to a suggestion can rule out an offer that came after it, and the desk shows that while the suggestion is open.
 
 ### Who sees and does what
 - **A visitor** can join or sign in, and sees nothing else.
 - **An editor** sees the listed poems, their book dates, the months that are unavailable, and their own offers. They make, revise and withdraw those, agree to a suggested month, and release a poem.
-- An editor never sees another editor's name, magazine, fee or messages, and can't tell that an offer exists until it's accepted.
+- An editor never sees another editor's name, magazine, fee or messages, and is shown nothing of another's offer until it's accepted, and then only its months.
 - **The translator** sees everything. Only they list books and poems, answer offers, and invite, disable or promote people. They don't make offers.
 
 ## Other rules that a user would notice
