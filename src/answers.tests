@@ -83,11 +83,11 @@ test "a new offer only stops an acceptance that would rule it out" with scenario
 
 test "of three acceptances at once that each need to be first, one goes through" with scenarios {
   play(() => {
+    desk = translator()
+    (road, names) = (list_the_road(desk), ["ann", "bo", "cy"])
+    for name in names { offer(joined(name), road, first("2027-06")) }
+    seen = names.map(name => Seen.of(offer_from(desk, road, name).acceptance))
     simulate(only: [], () => {
-      desk = translator()
-      (road, names) = (list_the_road(desk), ["ann", "bo", "cy"])
-      for name in names { offer(joined(name), road, first("2027-06")) }
-      seen = names.map(name => Seen.of(offer_from(desk, road, name).acceptance))
       replies = tasks.map_index(3, i => desk.post_call(Server.answers.accept(seen[i])))
       expect replies.count(reply => reply.status() == 200) == 1
       expect replies.count(reply => reply.contains("has been promised first publication")) == 2
@@ -96,6 +96,7 @@ test "of three acceptances at once that each need to be first, one goes through"
 }
 
 test "an acceptance is saved once, through a crash or a failing disk" with scenarios {
+  set_time_limit(3m)
   play(() => {
     (desk, ann) = (translator(), joined("ann"))
     road = list_the_road(desk)

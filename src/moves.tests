@@ -91,13 +91,13 @@ test "a suggestion holds no months, and an acceptance warns that it would end on
 
 test "of two editors who agree to clashing months at once, one gets the poem" with scenarios {
   play(() => {
+    (desk, editors) = (translator(), [joined("ann"), joined("bo")])
+    road = list_the_road(desk)
+    for editor in editors { offer(editor, road, reprint("2027-04", 2)) }
+    suggest_to(desk, road, "ann", "2027-09")
+    suggest_to(desk, road, "bo", "2027-10")
+    agreeing = Server.offers.agree(own_version(editors[0], road))
     simulate(only: [], () => {
-      (desk, editors) = (translator(), [joined("ann"), joined("bo")])
-      road = list_the_road(desk)
-      for editor in editors { offer(editor, road, reprint("2027-04", 2)) }
-      suggest_to(desk, road, "ann", "2027-09")
-      suggest_to(desk, road, "bo", "2027-10")
-      agreeing = Server.offers.agree(own_version(editors[0], road))
       replies = tasks.map_index(2, i => editors[i].post_call(agreeing))
       expect replies.count(reply => reply.status() == 200) == 1
       expect editors.count(editor => own_offer(editor, road)?.status == :accepted) == 1
