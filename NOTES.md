@@ -18,7 +18,7 @@ The brief leaves these open. Each says what the app does until the owner decides
 - Every accepted offer holds its months, and nothing else but the book holds any.
 
 ### Agreements
-- A deal takes both sides. Either the translator accepts the editor's terms, or the editor agrees to the translator's month with the rest of their terms unchanged.
+- A deal takes both sides, and they're two accounts. Either the translator accepts the editor's terms, or the editor agrees to the translator's month with the rest of their terms unchanged.
 - Only its editor can change an offer's terms, and only the translator can suggest a month.
 - An accepted offer stays as it is, unless its editor releases the poem before their month begins.
 - Nobody answers an offer that has changed since they saw it. Nor does the translator accept one without having been shown every offer that it rules out. An editor's agreeing to a suggestion can rule out an offer that came after it, and the desk shows that while the suggestion is open.
@@ -31,6 +31,7 @@ The brief leaves these open. Each says what the app does until the owner decides
 
 ## Other rules that a user would notice
 - Whoever joins is an editor. The first translator comes from the server's settings, and can make someone else a translator, who then shares the whole desk.
+- An editor who is made a translator keeps their offers, but can't revise them. They can decline one of their own, and only another translator can accept it or suggest a month for it.
 - An editor has one offer for each poem. Offering again after it was declined, withdrawn or released carries on the same history. They can send it up to 30 times, counting revisions.
 - An offer for an unavailable month is refused, with the reason. One that's ruled out later stays open, so that it can be moved.
 - A suggestion holds no months. If the editor agrees while the month still works, the deal is made at once. Until then the translator can take it back, and the offer counts as one for the suggested month.

@@ -3,6 +3,8 @@ import ./months
 import ./schedule { Obstacle, Schedule }
 import ./slots { Slot }
 
+pub const own_offer = "This is your own offer, so only another translator can make the deal."
+
 // Says why a slot can't be promised. Only the translator's screens pass the `holder`'s name.
 pub fn explain(obstacle: Obstacle, holder: Str = "Another magazine") -> Text {
   match obstacle {

@@ -2,7 +2,8 @@
 import calls
 import server/backend { Staff, User }
 import server/private_rows { Private }
-import ../share/negotiation { Offer }
+import ../share/negotiation { Move, Offer }
+import ../share/wording
 import ./roles
 import ./state { OfferKey, Poem, State }
 
@@ -43,3 +44,13 @@ pub fn check_may_offer(user: User) {
     fail calls.forbidden("Only an editor can make an offer.")
   }
 }
+
+// An editor keeps their offers when they're made a translator, and could then be both sides of a
+// deal. Suggesting a month counts too, since the editor's agreeing is all that it then takes.
+pub fn check_not_both_sides(user_id: Str, key: OfferKey, move: Move) {
+  if move is :accept | :suggest(_) and is_own_offer(user_id, key.1) {
+    fail calls.forbidden(wording.own_offer)
+  }
+}
+
+pub fn is_own_offer(user_id: Str, editor_id: Str) -> Bool { user_id == editor_id }

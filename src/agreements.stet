@@ -23,16 +23,22 @@ fn opened(row: Private<Offer>?) -> Offer? {
 
 fn OfferChange.has_editors_terms(self) -> Bool { @by_its_editor or @was?.terms == @is_now.terms }
 
+// An editor who has been made a translator is still the editor of their own offers.
+fn OfferChange.is_by_other_side(self, by_translator: Bool) -> Bool {
+  by_translator and not @by_its_editor
+}
+
 // Nor can an editor change their terms and keep a suggestion that was made for the old ones.
 fn OfferChange.has_translators_suggestion(self, by_translator: Bool) -> Bool {
-  @is_now.status is not :suggested(_) or (by_translator and @was?.terms == @is_now.terms)
+  @is_now.status is not :suggested(_)
+    or (@is_by_other_side(by_translator) and @was?.terms == @is_now.terms)
 }
 
 fn OfferChange.has_consent_for_deal(self, by_translator: Bool) -> Bool {
   if @is_now.status is not :accepted { return true }
   earlier = @was else return false
   match earlier.status {
-    :waiting => by_translator and @is_now.terms == earlier.terms
+    :waiting => @is_by_other_side(by_translator) and @is_now.terms == earlier.terms
     :suggested(month) => @by_its_editor
       and @is_now.terms == Terms { ..earlier.terms, slot: Slot { ..earlier.terms.slot, month } }
     else => false

@@ -14,7 +14,13 @@ pub data OfferVersion { poem_id: Text, editor_id: Text, revision: Int }
 // changes, and the translator has to look again.
 pub data Acceptance { offer: OfferVersion, rules_out: List<OfferVersion> }
 
-pub data DeskOffer { key editor_id: Text, editor_name: Text, offer: Offer, acceptance: Acceptance }
+pub data DeskOffer {
+  key editor_id: Text,
+  editor_name: Text,
+  is_own: Bool,  // if the reader made it before they became a translator
+  offer: Offer,
+  acceptance: Acceptance,
+}
 
 pub data DeskPoem { poem: PoemCard, offers: List<DeskOffer> }
 
@@ -32,6 +38,7 @@ fn DeskPoem.new(db: State, staff: Staff, id: Str, saved: Poem, now: Moment) -> D
   offers = by_editor.map(((editor_id, offer)) => DeskOffer {
     editor_id,
     editor_name: account.name_of(db, editor_id),
+    is_own: access.is_own_offer(staff.id, editor_id),
     offer,
     acceptance: Acceptance(card.schedule, id, editor_id, offer, by_editor),
   })

@@ -2,6 +2,7 @@
 import calls
 import server/backend { Tx }
 import ../share/negotiation { Event, Message, Move, Offer, Terms }
+import ./access
 import ./news
 import ./poems
 import ./state { OfferKey, State }
@@ -20,6 +21,7 @@ pub fn make(
   move: Move,
   message: Message = "",
 ) {
+  access.check_not_both_sides(tx.user_id, key, move)
   moved =
     offer.after(Event { at: tx.now, move, message }) else fail calls.invalid(why_not(offer, move))
   if move == :suggest(offer.terms.slot.month) {

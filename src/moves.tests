@@ -8,6 +8,8 @@ import ./account { joined, translator }
 import ./answers { Suggestion, accept_from, offer_from, version_from }
 import ./main { play }
 import ./offers { list_the_road, offer, own_offer, own_version }
+import ./people
+import ./roles { Role }
 
 pub fn suggest_to(desk: TestClient, poem_id: Str, name: Str, when: Str, message: Str = "") {
   desk.send(Server.answers.suggest(version_from(desk, poem_id, name), Suggestion {
@@ -121,6 +123,48 @@ test "releasing a poem frees its months, until the publication month begins" wit
     bo = account.signed_in("bo")
     expect bo.send(Server.offers.release(own_version(bo, road))) fails e
       and e.message.contains("too late to release")
+  })
+}
+
+// ## An editor who has been made a translator
+
+fn set_role(desk: TestClient, poem_id: Str, name: Str, role: Role) {
+  desk.send(Server.people.set_role(offer_from(desk, poem_id, name).editor_id, role))
+}
+
+test "an editor who is made a translator can't accept their own offer, or suggest it a month"
+    with scenarios {
+  play(() => {
+    (desk, ann) = (translator(), joined("ann"))
+    road = list_the_road(desk)
+    offer(ann, road, first("2027-06"))
+    offer(joined("bo"), road, reprint("2027-09"))
+    set_role(desk, road, "ann", :translator)
+    expect accept_from(ann, road, "ann") fails e and e.kind is :forbidden
+    expect suggest_to(ann, road, "ann", "2027-07") fails e and e.kind is :forbidden
+    expect offer(ann, road, first("2027-07")) fails e and e.kind is :forbidden
+
+    accept_from(ann, road, "bo")
+    accept_from(desk, road, "ann")
+    expect own_offer(ann, road)?.promised_slot() == first("2027-06")
+  })
+}
+
+test "a translator's own offer can only be declined on their desk" with scenarios, test_tabs {
+  play(() => {
+    (desk, ann) = (translator(), joined("ann"))
+    road = list_the_road(desk)
+    offer(ann, road, first("2027-06"))
+    set_role(desk, road, "ann", :translator)
+    expect desk.open_tab("/desk/{road}").texts(css(".offer button"))
+      == ["Accept offer", "Suggest a month", "Decline"]
+
+    tab = ann.open_tab("/desk/{road}")
+    expect tab.texts(css(".offer button")) == ["Decline"]
+    expect tab.is_visible("This is your own offer, so only another translator can make the deal.")
+    tab.click("Decline")
+    tab.click("Decline offer")
+    expect own_offer(ann, road)?.status == :declined
   })
 }
 

@@ -33,14 +33,15 @@ fn sample_state(bos_slot: Slot) -> State {
 }
 
 // Gives the name of the rule that this edit breaks, or "" if it's allowed. Everyone but
-// "translator" is an editor.
+// "translator" is an editor, unless they've been promoted.
 fn broken_by(
   user_id: Str,
   make_edit: fn(edit State),
   bos_slot: Slot = bos_terms().slot,
   today: Str = "2027-03-01",
+  is_promoted: Bool = false,
 ) -> Text {
-  role = if user_id == "translator" { Role.translator } else { Role.editor }
+  role = if user_id == "translator" or is_promoted { Role.translator } else { Role.editor }
   before = sample_state(bos_slot)
   var after = copy before
   var tx = saved_state.fake_tx(user_id, day(today).start_of_day(), role.rank())
@@ -138,6 +139,14 @@ test "a deal takes both sides" {
   )
   expect broken_by("cy", db => force_offer(edit db, "cy", :accepted, not_suggested))
     .contains("both sides")
+}
+
+test "one account can't be both sides" {
+  (status, rule) = each((Status.accepted, "both sides"), (:suggested(month("2028-06")), "suggests"))
+  expect broken_by("cy", db => force_offer(edit db, "bo", status, bos_terms()), is_promoted: true)
+    == ""
+  expect broken_by("bo", db => force_offer(edit db, "bo", status, bos_terms()), is_promoted: true)
+    .contains(rule)
 }
 
 test "a deal stands unless its editor releases it in time" {

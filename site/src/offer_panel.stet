@@ -68,8 +68,9 @@ view Answers(desk_poem: DeskPoem, chosen: DeskOffer) {
   var is_suggesting = false
   var is_declining = false
 
+  if chosen.is_own { <p class="muted">{wording.own_offer}</p> }
   <div class="row">
-    if @offer.status is :waiting and @offer.can_go_ahead(@schedule) {
+    if not chosen.is_own and @offer.status is :waiting and @offer.can_go_ahead(@schedule) {
       <button
         class="primary"
         on.click={
@@ -81,7 +82,7 @@ view Answers(desk_poem: DeskPoem, chosen: DeskOffer) {
         "Accept offer"
       </button>
     }
-    if rivals.best_other_month(desk_poem, chosen) is not none {
+    if not chosen.is_own and rivals.best_other_month(desk_poem, chosen) is not none {
       <button class.primary={not @offer.can_go_ahead(@schedule)} on.click={@is_suggesting = true}>
         "Suggest a month"
       </button>
