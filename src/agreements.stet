@@ -45,6 +45,14 @@ fn OfferChange.has_consent_for_deal(self, by_translator: Bool) -> Bool {
   }
 }
 
+// Otherwise the translator could put a withdrawn offer back to waiting, and then accept it.
+fn OfferChange.leaves_ended_offer_to_editor(self) -> Bool {
+  @by_its_editor or @was?.status is not some(:declined | :withdrawn | :released)
+}
+
+// An answer from an out-of-date screen is only noticed by its revision.
+fn OfferChange.has_new_revision(self) -> Bool { @is_now.revision() > (@was?.revision() else 0) }
+
 fn OfferChange.leaves_deal_standing(self, this_month: Month) -> Bool {
   earlier = @was else return true
   earlier.status is not :accepted

@@ -143,6 +143,14 @@ pub State is saved_state.Stored {
     kept_deals = tx.keeps_rule("a deal stands unless its editor releases it in time", deals_stand)
     proved require kept_deals
 
+    stay_ended = all_offer_changes(before, after, user_id, it => it.leaves_ended_offer_to_editor())
+    kept_ended = tx.keeps_rule("only its editor reopens an offer that has ended", stay_ended)
+    proved require kept_ended
+
+    are_revised = all_offer_changes(before, after, user_id, it => it.has_new_revision())
+    kept_revisions = tx.keeps_rule("an offer that changes gets a new revision", are_revised)
+    proved require kept_revisions
+
     not_past =
       promises.all_new_values(before.promises, slot => slot.month, month => month >= this_month)
     kept_not_past = tx.keeps_rule("nothing is promised for a month that has passed", not_past)

@@ -1,7 +1,7 @@
 // These tests break each rule in `State.rules` and `State.invariants` on purpose. The mutations
 // never do, so nothing else would notice if a rule were weakened or removed.
 import ../share/months { day, month }
-import ../share/negotiation { Status, Terms, terms_for }
+import ../share/negotiation { Event, Status, Terms, terms_for }
 import ../share/slots { first, reprint }
 
 fn book_on(date: Str) -> Book { Book { title: "Azaleas", date: day(date) } }
@@ -20,7 +20,8 @@ fn poem_in(book_id: Str) -> Poem {
 fn anns_terms() -> Terms { terms_for(first("2027-06", 3)) }
 fn bos_terms() -> Terms { terms_for(reprint("2027-09", 6)) }
 
-// Ann's offer has been accepted, Bo's is waiting, and Cy has been suggested June 2028.
+// Ann's offer has been accepted, Bo's is waiting, and Cy has been suggested June 2028. Eve,
+// Flo and Gil have offers that have ended, in each of the three ways.
 fn sample_state(bos_slot: Slot) -> State {
   var sample = State {}
   sample.books.put("azaleas", book_on("2028-03-14"))
@@ -29,6 +30,9 @@ fn sample_state(bos_slot: Slot) -> State {
   force_offer(edit sample, "ann", :accepted, anns_terms())
   force_offer(edit sample, "bo", :waiting, terms_for(bos_slot))
   force_offer(edit sample, "cy", :suggested(month("2028-06")), terms_for(reprint("2027-07")))
+  force_offer(edit sample, "eve", :withdrawn, bos_terms())
+  force_offer(edit sample, "flo", :declined, bos_terms())
+  force_offer(edit sample, "gil", :released, bos_terms())
   sample
 }
 
@@ -89,9 +93,12 @@ test "moving or deleting a poem breaks no promise" {
   expect broken_by("translator", db => db.poems.remove("road")).contains("deleting a poem")
 }
 
-// Saves an offer as it is, with none of the checks that the mutations make.
+// Saves an offer's next revision, with none of the checks that the mutations make.
 fn force_offer(edit db: State, editor_id: Str, status: Status, terms: Terms) {
-  db.save_offer(("road", editor_id), Offer { terms, status, history: [] })
+  key: OfferKey = ("road", editor_id)
+  event = Event { at: Moment.epoch(), move: :propose(terms), message: "" }
+  history = List.filled((opened(db.offers.get(key))?.revision() else 0) + 1, event)
+  db.save_offer(key, Offer { terms, status, history })
 }
 
 test "an offer stays its editor's, and is never deleted" {
@@ -159,6 +166,20 @@ test "a deal stands unless its editor releases it in time" {
   )
   expect broken_by(user_id, db => force_offer(edit db, "ann", status, anns_terms()), today: today)
     .contains("a deal stands")
+}
+
+test "only its editor reopens an offer that has ended" {
+  editor_id = each("eve", "flo", "gil")
+  expect broken_by(editor_id, db => force_offer(edit db, editor_id, :waiting, bos_terms())) == ""
+  reopened = each(Status.waiting, :suggested(month("2028-06")))
+  expect broken_by("translator", db => force_offer(edit db, editor_id, reopened, bos_terms()))
+    .contains("reopens")
+}
+
+test "an offer that changes gets a new revision" {
+  saved = opened(sample_state(bos_terms().slot).offers.get(("road", "bo"))) else panic("it's there")
+  cheaper = Offer { ..saved, terms: terms_for(bos_terms().slot, dollars: 1) }
+  expect broken_by("bo", db => db.save_offer(("road", "bo"), cheaper)).contains("new revision")
 }
 
 test "nothing is promised for a month that has passed" {
