@@ -16,7 +16,12 @@ pub fn of(date: time.Date) -> Month {
 }
 
 // Gives the month in UTC.
-pub fn at(moment: Moment) -> Month { of(time.date(moment)) }
+pub fn at(moment: Moment) -> Month {
+  // The rules about past months and the code that they check both call this.
+  claim result / 12 == time.date(moment).year and result % 12 + 1 == time.date(moment).month
+
+  of(time.date(moment))
+}
 
 pub fn year(month: Int) -> Int { month.floor_div(12) }
 

@@ -32,25 +32,58 @@ pub spec fn Schedule.has_room_for(self, slot: Slot) -> Bool {
     }
 }
 
-pub fn Schedule.allows(self, slot: Slot) -> Bool { @obstacle(slot) is none }
+// Whether there's room for the same terms in another month.
+spec fn Schedule.has_room_in(self, month: Month, slot: Slot) -> Bool {
+  @has_room_for(Slot { ..slot, month })
+}
+
+pub fn Schedule.allows(self, slot: Slot) -> Bool {
+  claim result == @has_room_for(slot)
+
+  @obstacle(slot) is none
+}
 
 // The schedule as it would be if this slot were promised too.
 pub fn Schedule.with_promise(self, slot: Slot) -> Schedule {
+  claim every other: Slot {
+    result.has_room_for(other)
+      == (@has_room_for(other) and slots.respects(other, slot) and slots.respects(slot, other))
+  }
+
   Schedule { ..self, promised: @promised + [slot] }
 }
 
 // The months that an offer can ask for, whether or not they're free.
 pub fn Schedule.coming_months(self) -> List<Month> {
-  List.filled_by(months_ahead, ahead => @this_month + ahead).filter_map(month => Month.of(month))
+  claim every month: Month {
+    result.has(month) == (@this_month <= month < @this_month + 36)
+  }
+
+  claim every i in 1..result.size { result[i - 1] < result[i] }
+
+  numbers = List.filled_by(months_ahead, ahead => @this_month + ahead)
+  prove every month in @this_month..@this_month + 36 { numbers[month - @this_month] == month }
+  numbers.filter_map(month => Month.of(month))
 }
 
 // The months to which this slot could move, soonest first.
 pub fn Schedule.months_for(self, slot: Slot) -> List<Month> {
+  claim every month: Month { result.has(month) == @has_room_in(month, slot) }
+  claim every i in 1..result.size { result[i - 1] < result[i] }
+
   @coming_months().filter(month => @allows(slot.moved_to(month)))
 }
 
 // Gives the month closest to the slot's own in which it fits. Of two, the earlier wins.
 pub fn Schedule.nearest_month_for(self, slot: Slot) -> Month? {
+  claim if result is some(nearest) { @has_room_in(nearest, slot) }
+  claim every month: Month {
+    if @has_room_in(month, slot) {
+      result is some(nearest)
+        and ((nearest - slot.month).abs(), nearest) <= ((month - slot.month).abs(), month)
+    }
+  }
+
   @months_for(slot).min_by(month => (month - slot.month).abs())
 }
 

@@ -1,5 +1,5 @@
 import ./months { month }
-import ./slots { first, reprint }
+import ./slots { ExclusiveMonths, first, reprint }
 
 // It's March 2027, and the book comes out in March 2028.
 fn schedule_with(promised: List<Slot>) -> Schedule {
@@ -31,6 +31,11 @@ test "the months that work depend on what the offer asks for" {
   expect schedule.months_for(first("2027-04")).is_empty()
 }
 
+test "a long exclusive that would reach the book only fits after it" {
+  months_that_work = schedule_with([]).months_for(reprint("2027-06", each(13..=36)))
+  expect months_that_work == List.filled_by(23, ahead => month("2028-04") + ahead)
+}
+
 test "the nearest month is the earlier of two that are as close" {
   schedule = schedule_with([reprint("2027-06", 3)])
   expect schedule.nearest_month_for(reprint("2027-07")) == month("2027-05")
@@ -58,11 +63,11 @@ fn fits_on_paper(schedule: Schedule, slot: Slot) -> Bool {
   true
 }
 
-data Sketch { ahead: u8, exclusive_months: u8, is_first: Bool }
+data Sketch { ahead: u8, exclusive_months: ExclusiveMonths, is_first: Bool }
 
 fn Sketch.slot(self) -> Slot {
   month = month("2027-03") + Int(@ahead) % 36
-  Slot { month, exclusive_months: Int(@exclusive_months) % 7, is_first: @is_first }
+  Slot { month, exclusive_months: @exclusive_months, is_first: @is_first }
 }
 
 test "the months offered are those that fit on paper" (wanted: Sketch, promised: List<Sketch>) {
