@@ -59,13 +59,32 @@ pub fn Offer.promised_slot(self) -> Slot? {
   if @status is :accepted { @terms.slot } else { none }
 }
 
+// The slot that a deal on this offer would promise, or none if it isn't open. This is for claims,
+// and is written apart from the code that they check.
+pub spec fn Offer.wanted_slot(self) -> Slot? {
+  match @status {
+    :waiting => @terms.slot
+    :suggested(month) => Slot { ..@terms.slot, month }
+    :accepted | :declined | :withdrawn | :released => none
+  }
+}
+
 // Whether the offer is open, and its slot is free.
 pub fn Offer.can_go_ahead(self, schedule: Schedule) -> Bool {
+  claim result == (@wanted_slot() is some(slot) and schedule.has_room_for(slot))
+
   @status.is_open() and schedule.allows(@slot())
 }
 
 // Whether a deal on this offer would stop another that could go ahead now.
 pub fn Offer.would_rule_out(self, other: Offer, schedule: Schedule) -> Bool {
+  claim result
+    == (@wanted_slot() is some(mine)
+      and other.wanted_slot() is some(theirs)
+      and schedule.has_room_for(mine)
+      and schedule.has_room_for(theirs)
+      and not (slots.respects(mine, theirs) and slots.respects(theirs, mine)))
+
   @can_go_ahead(schedule)
     and other.status.is_open()
     and schedule.would_rule_out(@slot(), other.slot())

@@ -33,7 +33,7 @@ pub spec fn Schedule.has_room_for(self, slot: Slot) -> Bool {
 }
 
 // Whether there's room for the same terms in another month.
-spec fn Schedule.has_room_in(self, month: Month, slot: Slot) -> Bool {
+pub spec fn Schedule.has_room_in(self, month: Month, slot: Slot) -> Bool {
   @has_room_for(Slot { ..slot, month })
 }
 

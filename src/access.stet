@@ -25,7 +25,13 @@ pub fn any_offer(db: State, staff: Staff, key: OfferKey) -> Offer {
 
 // Gives each of a poem's offers, with its editor's id.
 pub fn offers_for(db: State, staff: Staff, poem_id: Str) -> List<(Text, Offer)> {
-  db.offers.all().under(poem_id).values().map(it => (it.owner, read_as_translator(staff, it)))
+  claim every (editor_id, offer) in result { db.offer_at((poem_id, editor_id)) == offer }
+  claim every key: OfferKey {
+    if key.0 == poem_id and db.offer_at(key) is some(offer) { result.has((key.1, offer)) }
+  }
+
+  rows = db.offers.all().under(poem_id).to_list()
+  rows.map(((key, stored)) => (key.1, read_as_translator(staff, stored)))
 }
 
 // A poem that's closed to new offers is still shown to the editors who have made one.

@@ -7,9 +7,22 @@ import ./access
 import ./desk { Acceptance, OfferVersion }
 import ./moves
 import ./poems
-import ./state { State }
+import ./state { OfferKey, State }
 
 export mutation accept(staff: Staff, edit db: State, edit tx: Tx, seen: Seen<Acceptance>) {
+  claim if succeeds { seen.value.is_true_to(old db, old tx.now) }
+
+  // No other offer, for this poem or any other, loses its place without the translator's knowing.
+  claim if succeeds {
+    every other: OfferKey {
+      if other != seen.value.offer.key()
+          and (old db).could_be_deal(other, old tx.now)
+          and not db.could_be_deal(other, old tx.now) {
+        any shown in seen.value.rules_out { shown.key() == other }
+      }
+    }
+  }
+
   OfferVersion { poem_id, editor_id, revision } = seen.value.offer
   offer = access.any_offer(db, staff, (poem_id, editor_id))
   schedule = db.schedule_of(poem_id, poems.find(db, poem_id), tx.now)

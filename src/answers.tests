@@ -55,6 +55,16 @@ test "an acceptance rules out just the offers that the desk said it would" with 
   })
 }
 
+test "an offer is ruled out whatever it pays" with scenarios {
+  play(() => {
+    desk = translator()
+    road = list_the_road(desk)
+    offer(joined("ann"), road, first("2027-06"), amount: 0)
+    offer(joined("bo"), road, first("2027-07"), amount: 100_000_000)
+    expect ruled_out_by(desk, road, "ann") == ["bo"] and ruled_out_by(desk, road, "bo") == ["ann"]
+  })
+}
+
 test "an offer that has been revised isn't accepted or declined unread" with scenarios {
   play(() => {
     (desk, ann) = (translator(), joined("ann"))

@@ -6,7 +6,7 @@ import ./access
 import ./account
 import ./catalog { PoemCard }
 import ./poems
-import ./state { Poem, State }
+import ./state { OfferKey, Poem, State }
 
 pub data OfferVersion { poem_id: Text, editor_id: Text, revision: Int }
 
@@ -25,14 +25,21 @@ pub data DeskOffer {
 pub data DeskPoem { poem: PoemCard, offers: List<DeskOffer> }
 
 export query overview(staff: Staff, db: State, now: Now) -> List<DeskPoem> {
+  claim succeeds and every desk_poem in result { desk_poem.is_true_to(db, now) }
+
   db.poems_by_title().map(((id, saved)) => DeskPoem(db, staff, id, saved, now))
 }
 
 export query poem(staff: Staff, db: State, now: Now, id: Text) -> DeskPoem {
+  claim if succeeds { result.poem.id == id and result.is_true_to(db, now) }
+
   DeskPoem(db, staff, id, poems.find(db, id), now)
 }
 
 fn DeskPoem.new(db: State, staff: Staff, id: Str, saved: Poem, now: Moment) -> DeskPoem {
+  claim result.poem.id == id
+  claim if db.poems.row(id) == saved { result.is_true_to(db, now) }
+
   card = PoemCard(db, id, saved, now)
   by_editor = access.offers_for(db, staff, id)
   offers = by_editor.map(((editor_id, offer)) => DeskOffer {
@@ -56,6 +63,15 @@ pub fn Acceptance.new(
   offer: Offer,
   by_editor: [(Text, Offer)],
 ) -> Acceptance {
+  claim result.offer == OfferVersion { poem_id, editor_id, revision: offer.revision() }
+  claim every version: OfferVersion {
+    result.rules_out.has(version) == any (id, other) in by_editor {
+      version == OfferVersion { poem_id, editor_id: id, revision: other.revision() }
+        and id != editor_id
+        and offer.would_rule_out(other, schedule)
+    }
+  }
+
   rivals =
     by_editor.filter(((id, other)) => id != editor_id and offer.would_rule_out(other, schedule))
   Acceptance {
@@ -66,4 +82,34 @@ pub fn Acceptance.new(
 
 pub fn OfferVersion.new(poem_id: Str, editor_id: Str, offer: Offer) -> OfferVersion {
   OfferVersion { poem_id, editor_id, revision: offer.revision() }
+}
+
+// ## What the desk has to say, for claims
+
+pub spec fn OfferVersion.key(self) -> OfferKey { (@poem_id, @editor_id) }
+
+pub spec fn OfferVersion.is_current(self, db: State) -> Bool {
+  db.offer_at(@key())?.revision() == @revision
+}
+
+// It's for the offer as that is now, and lists every rival and nothing else.
+pub spec fn Acceptance.is_true_to(self, db: State, now: Moment) -> Bool {
+  @offer.is_current(db) and every other: OfferVersion {
+    @rules_out.has(other)
+      == (other.is_current(db) and db.are_rivals(@offer.key(), other.key(), now))
+  }
+}
+
+// It has each of the poem's offers as that's saved, with what accepting it would rule out.
+spec fn DeskPoem.is_true_to(self, db: State, now: Moment) -> Bool {
+  (every row in @offers {
+    db.offer_at((@poem.id, row.editor_id)) == row.offer
+      and row.acceptance.offer.key() == (@poem.id, row.editor_id)
+      and row.acceptance.is_true_to(db, now)
+  })
+    and every key: OfferKey {
+      if key.0 == @poem.id and db.offer_at(key) is not none {
+        any row in @offers { row.editor_id == key.1 }
+      }
+    }
 }

@@ -21,6 +21,15 @@ pub fn make(
   move: Move,
   message: Message = "",
 ) {
+  spec next = offer.after(Event { at: old tx.now, move, message })
+  claim if succeeds {
+    next is some(moved) and db.has_only_saved(old db, key, moved)
+  }
+
+  claim if succeeds and move is :accept {
+    offer.status is :waiting and (old db).is_free(key.0, offer.terms.slot, old tx.now)
+  }
+
   access.check_not_both_sides(tx.user_id, key, move)
   moved =
     offer.after(Event { at: tx.now, move, message }) else fail calls.invalid(why_not(offer, move))

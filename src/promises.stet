@@ -19,6 +19,10 @@ pub fn State.schedule_of(self, poem_id: Str, poem: Poem, now: Moment) -> Schedul
     any key: OfferKey { key.0 == poem_id and @promises.row(key) == slot }
   }
 
+  claim if @poems.row(poem_id) == poem {
+    every slot: Slot { result.has_room_for(slot) == @is_free(poem_id, slot, now) }
+  }
+
   promised = @promises.all().under(poem_id).values()
   Schedule {
     this_month: months.at(now),
@@ -31,7 +35,8 @@ pub fn State.schedule_of(self, poem_id: Str, poem: Poem, now: Moment) -> Schedul
 pub fn State.check_room(self, key: OfferKey, slot: Slot, now: Moment) {
   claim if succeeds { @honors(key, slot) and slot.month >= months.at(now) }
 
-  // The rules would all hold if every slot were refused, so this says that a free one isn't.
+  // The rules would all hold if every slot were refused, so these say that a free one isn't.
+  claim succeeds == @is_free(key.0, slot, now)
   claim if @promises.row(key) is none
       and @honors(key, slot)
       and 0 <= slot.month - months.at(now) < 36 {
@@ -50,6 +55,8 @@ pub fn State.save_offer(edit self, key: OfferKey, offer: Offer) {
       and (if offer.promised_slot() is some(slot) { @honors(key, slot) }) {
     @is_sound()
   }
+
+  claim @has_only_saved(old self, key, offer)
 
   @offers.put(key, Private(key.1, offer))
   match offer.promised_slot() {

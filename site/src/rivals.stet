@@ -9,11 +9,28 @@ import ./money
 
 // These are the ones that the server will check the translator was shown.
 pub fn ruled_out_by(desk_poem: DeskPoem, chosen: DeskOffer) -> List<DeskOffer> {
+  claim every row: DeskOffer {
+    result.has(row)
+      == (desk_poem.offers.has(row) and chosen.acceptance.rules_out.has(row.acceptance.offer))
+  }
+
   desk_poem.offers.filter(other => chosen.acceptance.rules_out.has(other.acceptance.offer))
 }
 
 // The same, if the chosen offer were moved to another month.
 pub fn ruled_out_in(desk_poem: DeskPoem, chosen: DeskOffer, month: Month) -> List<DeskOffer> {
+  spec schedule = desk_poem.poem.schedule
+  spec mine = Slot { ..chosen.offer.terms.slot, month }
+  claim every row: DeskOffer {
+    result.has(row)
+      == (desk_poem.offers.has(row)
+        and row.editor_id != chosen.editor_id
+        and row.offer.wanted_slot() is some(theirs)
+        and schedule.has_room_for(mine)
+        and schedule.has_room_for(theirs)
+        and not (slots.respects(mine, theirs) and slots.respects(theirs, mine)))
+  }
+
   moved = Offer { ..chosen.offer, status: :suggested(month) }
   desk_poem.offers.filter(other => {
     other.editor_id != chosen.editor_id
@@ -23,6 +40,13 @@ pub fn ruled_out_in(desk_poem: DeskPoem, chosen: DeskOffer, month: Month) -> Lis
 
 // Of the other months that work for an offer, gives the nearest among those that rule out fewest.
 pub fn best_other_month(desk_poem: DeskPoem, chosen: DeskOffer) -> Month? {
+  spec schedule = desk_poem.poem.schedule
+  spec slot = chosen.offer.terms.slot
+  claim if result is some(month) { month != slot.month and schedule.has_room_in(month, slot) }
+  claim if result is none {
+    every month: Month { month == slot.month or not schedule.has_room_in(month, slot) }
+  }
+
   asked = chosen.offer.terms.slot
   others = desk_poem.poem.schedule.months_for(asked).filter(month => month != asked.month)
   others.min_by(month => (ruled_out_in(desk_poem, chosen, month).size, (month - asked.month).abs()))

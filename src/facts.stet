@@ -1,0 +1,45 @@
+// What the saved rows mean, for claims about the queries and mutations. These read the tables
+// directly, and mustn't call the code that they're used to check.
+part of state
+
+pub spec fn State.offer_at(self, key: OfferKey) -> Offer? { opened(@offers.row(key)) }
+
+// Whether the slot is in the next three years, and clashes with neither the poem's book nor any of
+// its promises.
+pub spec fn State.is_free(self, poem_id: Str, slot: Slot, now: Moment) -> Bool {
+  0 <= slot.month - months.at(now) < 36
+    and @poems.row(poem_id) is some(poem)
+    and @books.row(poem.book_id) is some(book)
+    and are_apart(slot, book.slot())
+    and every key: OfferKey {
+      if key.0 == poem_id and @promises.row(key) is some(theirs) { are_apart(slot, theirs) }
+    }
+}
+
+// Whether there's an open offer under this key, and what it asks for is free.
+pub spec fn State.could_be_deal(self, key: OfferKey, now: Moment) -> Bool {
+  @offer_at(key)?.wanted_slot() is some(slot) and @is_free(key.0, slot, now)
+}
+
+// Whether two editors could each have the poem, but not both.
+pub spec fn State.are_rivals(self, key: OfferKey, other: OfferKey, now: Moment) -> Bool {
+  key.0 == other.0
+    and key.1 != other.1
+    and @could_be_deal(key, now)
+    and @could_be_deal(other, now)
+    and @offer_at(key)?.wanted_slot() is some(mine)
+    and @offer_at(other)?.wanted_slot() is some(theirs)
+    and not are_apart(mine, theirs)
+}
+
+// Whether this is `before` with that offer saved, and its months held just if it's accepted.
+pub spec fn State.has_only_saved(self, before: State, key: OfferKey, offer: Offer) -> Bool {
+  @offer_at(key) == offer
+    and @promises.row(key)
+      == (if offer.status is :accepted { some(offer.terms.slot) } else { none })
+    and @offers.differs_only_at(before.offers, key)
+    and @promises.differs_only_at(before.promises, key)
+    and identical(@books, before.books)
+    and identical(@poems, before.poems)
+    and identical(@names, before.names)
+}
