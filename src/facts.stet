@@ -43,3 +43,17 @@ pub spec fn State.has_only_saved(self, before: State, key: OfferKey, offer: Offe
     and identical(@poems, before.poems)
     and identical(@names, before.names)
 }
+
+// The same, for an offer that now has these terms and this status.
+pub spec fn State.has_only_moved(
+  self,
+  before: State,
+  key: OfferKey,
+  terms: Terms,
+  status: Status,
+) -> Bool {
+  @offer_at(key) is some(offer)
+    and offer.terms == terms
+    and offer.status == status
+    and @has_only_saved(before, key, offer)
+}

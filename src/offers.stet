@@ -8,7 +8,8 @@ import ../share/negotiation { MagazineName, Message, Move, Offer, Terms }
 import ../share/slots { ExclusiveMonths, Slot }
 import ./access
 import ./moves
-import ./state { State }
+import ./roles { Role }
+import ./state { OfferKey, State }
 
 // Anyone can join, and each proposal is kept and mailed, so this bounds what one account can send.
 const most_proposals = 30
@@ -48,6 +49,17 @@ export mutation propose(
   seen: Seen<OwnVersion>,
   proposal: Proposal,
 ) {
+  spec own = (seen.value.poem_id, user.id)
+  claim succeeds
+    == (user.role < Role.translator.rank()
+      and seen.value.is_current(old db, user)
+      and may_be_proposed(old db, own)
+      and proposal.asked_terms() is some(asked)
+      and (old db).is_free(own.0, asked.slot, old tx.now))
+  claim if succeeds {
+    proposal.asked_terms() is some(asked) and db.has_only_moved(old db, own, asked, :waiting)
+  }
+
   access.check_may_offer(user)
   key = (seen.value.poem_id, user.id)
   poem = access.poem(db, user, key.0)
@@ -69,15 +81,45 @@ export mutation propose(
 }
 
 export mutation withdraw(user: User, edit db: State, edit tx: Tx, seen: Seen<OwnVersion>) {
+  spec own = (seen.value.poem_id, user.id)
+  spec was = (old db).offer_at(own)
+  claim succeeds == (seen.value.is_current(old db, user) and was?.wanted_slot() is not none)
+  claim if succeeds {
+    was is some(offer) and db.has_only_moved(old db, own, offer.terms, :withdrawn)
+  }
+
   move_own_offer(edit db, edit tx, user, seen, :withdraw)
 }
 
 // Agreeing to the suggested month makes the deal, if that month is still free.
 export mutation agree(user: User, edit db: State, edit tx: Tx, seen: Seen<OwnVersion>) {
+  spec own = (seen.value.poem_id, user.id)
+  spec was = (old db).offer_at(own)
+  claim succeeds
+    == (seen.value.is_current(old db, user)
+      and was?.status is some(:suggested(_))
+      and (old db).could_be_deal(own, old tx.now))
+  claim if succeeds {
+    was is some(offer)
+      and offer.wanted_slot() is some(slot)
+      and db.has_only_moved(old db, own, Terms { ..offer.terms, slot }, :accepted)
+  }
+
   move_own_offer(edit db, edit tx, user, seen, :agree)
 }
 
 export mutation release(user: User, edit db: State, edit tx: Tx, seen: Seen<OwnVersion>) {
+  spec own = (seen.value.poem_id, user.id)
+  spec was = (old db).offer_at(own)
+  claim succeeds
+    == (seen.value.is_current(old db, user)
+      and was is some(deal)
+      and deal.status is :accepted
+      and months.at(old tx.now) < deal.terms.slot.month)
+  claim if succeeds {
+    was is some(offer) and db.has_only_moved(old db, own, offer.terms, :released)
+  }
+
   move_own_offer(edit db, edit tx, user, seen, :release)
 }
 
@@ -96,4 +138,32 @@ fn unchanged_offer(db: State, user: User, seen: Seen<OwnVersion>) -> Offer? {
   )
 
   offer
+}
+
+// ## What makes a call valid, for claims
+
+// It's for a poem that exists, and for the editor's offer as that is now.
+spec fn OwnVersion.is_current(self, db: State, user: User) -> Bool {
+  db.poems.row(@poem_id) is not none
+    and @revision == (db.offer_at((@poem_id, user.id))?.revision() else 0)
+}
+
+// An open offer can be revised. A new one, or one that has ended, needs the poem to be open.
+spec fn may_be_proposed(db: State, key: OfferKey) -> Bool {
+  poem = db.poems.row(key.0) else return false
+  earlier = db.offer_at(key) else return poem.is_open
+  earlier.status is not :accepted
+    and (poem.is_open or earlier.wanted_slot() is not none)
+    and earlier.history.count(it => it.move is :propose(_)) < 30
+}
+
+// Gives none if the form has no month, or a fraction of a won.
+spec fn Proposal.asked_terms(self) -> Terms? {
+  Proposal { magazine, amount, currency, is_first, exclusive_months, month, .. } = self
+  if currency is :krw and amount.units % 100 != 0 { return none }
+  Terms {
+    magazine,
+    fee: Fee { amount, currency },
+    slot: Slot { month: try month, exclusive_months, is_first },
+  }
 }
