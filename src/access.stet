@@ -26,6 +26,7 @@ pub fn any_offer(db: State, staff: Staff, key: OfferKey) -> Offer {
 // Gives each of a poem's offers, with its editor's id.
 pub fn offers_for(db: State, staff: Staff, poem_id: Str) -> List<(Text, Offer)> {
   claim every (editor_id, offer) in result { db.offer_at((poem_id, editor_id)) == offer }
+  claim result.strictly_sorted((a, b) => a.0 < b.0)
   claim every key: OfferKey {
     if key.0 == poem_id and db.offer_at(key) is some(offer) { result.has((key.1, offer)) }
   }

@@ -3,41 +3,47 @@ import calls { Seen }
 import server/backend { Staff, Tx }
 import ../share/months { Month }
 import ../share/negotiation { Message, Move }
+import ../share/slots { Slot }
 import ./access
 import ./desk { Acceptance, OfferVersion }
 import ./moves
 import ./poems
-import ./state { OfferKey, State }
+import ./state { State }
 
 export mutation accept(staff: Staff, edit db: State, edit tx: Tx, seen: Seen<Acceptance>) {
-  claim if succeeds { seen.value.is_true_to(old db, old tx.now) }
+  spec target = seen.value.offer.key()
+  spec was = (old db).offer_at(target)
+  claim succeeds
+    == (seen.value.is_true_to(old db, old tx.now)
+      and old tx.user_id != target.1
+      and was?.status == :waiting
+      and (old db).could_be_deal(target, old tx.now))
+  claim if succeeds {
+    was is some(offer) and db.has_only_moved(old db, target, offer.terms, :accepted)
+  }
 
   // No other offer, for this poem or any other, loses its place without the translator's knowing.
-  claim if succeeds {
-    every other: OfferKey {
-      if other != seen.value.offer.key()
-          and (old db).could_be_deal(other, old tx.now)
-          and not db.could_be_deal(other, old tx.now) {
-        any shown in seen.value.rules_out { shown.key() == other }
-      }
-    }
-  }
+  claim if succeeds { seen.value.lists_every_loser(old db, db, old tx.now) }
 
   OfferVersion { poem_id, editor_id, revision } = seen.value.offer
   offer = access.any_offer(db, staff, (poem_id, editor_id))
   schedule = db.schedule_of(poem_id, poems.find(db, poem_id), tx.now)
   by_editor = access.offers_for(db, staff, poem_id)
 
+  current = Acceptance(schedule, poem_id, editor_id, offer, by_editor)
+  prove current.is_true_to(db, tx.now)
+  prove if seen.value.is_true_to(db, tx.now) { seen.value == current } by {
+    desk.true_acceptances_agree(seen.value, current, db, tx.now)
+  }
+
   // If this offer has itself been ruled out meanwhile, the move's own refusal says why.
   is_changed = offer.revision() != revision
   if is_changed or offer.can_go_ahead(schedule) {
-    seen.check_unchanged(
-      Acceptance(schedule, poem_id, editor_id, offer, by_editor),
-      message: if is_changed { offer_changed } else { rivals_changed },
-    )
+    seen.check_unchanged(current, message: if is_changed { offer_changed } else { rivals_changed })
   }
 
   moves.make(edit db, edit tx, (poem_id, editor_id), offer, :accept)
+  proof desk.only_rivals_lose(seen.value, old db, db, offer.terms, old tx.now)
 }
 
 // The month is optional so that a form with none chosen gets a helpful answer.
@@ -50,11 +56,34 @@ export mutation suggest(
   seen: Seen<OfferVersion>,
   suggestion: Suggestion,
 ) {
+  spec target = seen.value.key()
+  spec was = (old db).offer_at(target)
+  claim succeeds
+    == (seen.value.is_current(old db)
+      and old tx.user_id != target.1
+      and was is some(open)
+      and open.wanted_slot() is not none
+      and suggestion.month is some(other_month)
+      and other_month != open.terms.slot.month
+      and (old db).is_free(target.0, Slot { ..open.terms.slot, month: other_month }, old tx.now))
+  claim if succeeds {
+    was is some(offer)
+      and suggestion.month is some(chosen)
+      and db.has_only_moved(old db, target, offer.terms, :suggested(chosen))
+  }
+
   month = suggestion.month else fail calls.invalid("Choose a month to suggest.")
   answer(edit db, edit tx, staff, seen, :suggest(month), suggestion.message)
 }
 
 export mutation take_back(staff: Staff, edit db: State, edit tx: Tx, seen: Seen<OfferVersion>) {
+  spec target = seen.value.key()
+  spec was = (old db).offer_at(target)
+  claim succeeds == (seen.value.is_current(old db) and was?.status is some(:suggested(_)))
+  claim if succeeds {
+    was is some(offer) and db.has_only_moved(old db, target, offer.terms, :waiting)
+  }
+
   answer(edit db, edit tx, staff, seen, :take_back, "")
 }
 
@@ -65,6 +94,13 @@ export mutation decline(
   seen: Seen<OfferVersion>,
   message: Message,
 ) {
+  spec target = seen.value.key()
+  spec was = (old db).offer_at(target)
+  claim succeeds == (seen.value.is_current(old db) and was?.wanted_slot() is not none)
+  claim if succeeds {
+    was is some(offer) and db.has_only_moved(old db, target, offer.terms, :declined)
+  }
+
   answer(edit db, edit tx, staff, seen, :decline, message)
 }
 

@@ -1,6 +1,6 @@
 // What the translator reads: every offer, and what accepting it would rule out.
 import server/backend { Now, Staff }
-import ../share/negotiation { Offer }
+import ../share/negotiation { Offer, Terms }
 import ../share/schedule { Schedule }
 import ./access
 import ./account
@@ -64,6 +64,10 @@ pub fn Acceptance.new(
   by_editor: [(Text, Offer)],
 ) -> Acceptance {
   claim result.offer == OfferVersion { poem_id, editor_id, revision: offer.revision() }
+  claim if by_editor.strictly_sorted((a, b) => a.0 < b.0) {
+    result.rules_out.strictly_sorted((a, b) => a.editor_id < b.editor_id)
+  }
+
   claim every version: OfferVersion {
     result.rules_out.has(version) == any (id, other) in by_editor {
       version == OfferVersion { poem_id, editor_id: id, revision: other.revision() }
@@ -88,16 +92,19 @@ pub fn OfferVersion.new(poem_id: Str, editor_id: Str, offer: Offer) -> OfferVers
 
 pub spec fn OfferVersion.key(self) -> OfferKey { (@poem_id, @editor_id) }
 
+// It's for a poem that exists, and for the offer as that is now.
 pub spec fn OfferVersion.is_current(self, db: State) -> Bool {
-  db.offer_at(@key())?.revision() == @revision
+  db.poems.row(@poem_id) is not none and db.offer_at(@key())?.revision() == @revision
 }
 
-// It's for the offer as that is now, and lists every rival and nothing else.
+// It's for the offer as that is now, and lists every rival and nothing else, by editor.
 pub spec fn Acceptance.is_true_to(self, db: State, now: Moment) -> Bool {
-  @offer.is_current(db) and every other: OfferVersion {
-    @rules_out.has(other)
-      == (other.is_current(db) and db.are_rivals(@offer.key(), other.key(), now))
-  }
+  @offer.is_current(db)
+    and @rules_out.strictly_sorted((a, b) => a.editor_id < b.editor_id)
+    and every other: OfferVersion {
+      @rules_out.has(other)
+        == (other.is_current(db) and db.are_rivals(@offer.key(), other.key(), now))
+    }
 }
 
 // It has each of the poem's offers as that's saved, with what accepting it would rule out.
@@ -112,4 +119,48 @@ spec fn DeskPoem.is_true_to(self, db: State, now: Moment) -> Bool {
         any row in @offers { row.editor_id == key.1 }
       }
     }
+}
+
+// So the desk's version is the only one that's true, and nothing else about it can be refused.
+pub proof fn true_acceptances_agree(one: Acceptance, other: Acceptance, db: State, now: Moment) {
+  require one.is_true_to(db, now) and other.is_true_to(db, now) and one.offer == other.offer
+
+  claim one == other
+
+  same_members_sorted(one.rules_out, other.rules_out, (a, b) => a.editor_id < b.editor_id)
+}
+
+// It lists each other offer that could be a deal before a change, and can't afterward.
+pub spec fn Acceptance.lists_every_loser(self, before: State, after: State, now: Moment) -> Bool {
+  every other: OfferKey {
+    if other != @offer.key() and before.could_be_deal(other, now) {
+      after.could_be_deal(other, now) or any version in @rules_out { version.key() == other }
+    }
+  }
+}
+
+pub proof fn only_rivals_lose(
+  shown: Acceptance,
+  before: State,
+  after: State,
+  terms: Terms,
+  now: Moment,
+) {
+  spec target = shown.offer.key()
+
+  require shown.is_true_to(before, now) and before.could_be_deal(target, now)
+  require before.offer_at(target)?.wanted_slot() == terms.slot
+  require after.has_only_moved(before, target, terms, :accepted)
+
+  claim shown.lists_every_loser(before, after, now)
+
+  prove every other: OfferKey {
+    if before.are_rivals(target, other, now) and before.offer_at(other) is some(rival) {
+      shown.rules_out.has(OfferVersion {
+        poem_id: other.0,
+        editor_id: other.1,
+        revision: rival.revision(),
+      })
+    }
+  }
 }
