@@ -11,6 +11,8 @@ pub data BookDetails { title: Title, date: time.Date, exclusive_months: Exclusiv
 pub data ListedBook { key id: Text, details: BookDetails }
 
 fn BookDetails.new(book: Book) -> BookDetails {
+  claim result.is_saved_as(book)
+
   BookDetails { title: book.title, date: book.date, exclusive_months: book.exclusive_months }
 }
 
@@ -26,6 +28,9 @@ export query list(_: Staff, db: State) -> List<ListedBook> {
 }
 
 export mutation add(_: Staff, edit db: State, edit tx: Tx, details: BookDetails) -> Text {
+  claim succeeds == is_in_time(details.date, old tx.now)
+  claim if succeeds { details.is_saved_as(db.books.row(result)) }
+
   check_date(details.date, tx.now)
   id = tx.new_id()
   db.books.insert(id, details.book())
@@ -39,6 +44,19 @@ export mutation update(
   id: Text,
   change: Edit<BookDetails>,
 ) -> BookDetails {
+  // An up-to-date edit is saved, unless its new date is out of range or it would break a promise.
+  claim every wanted: BookDetails {
+    if (old db).books.row(id) is some(was)
+        and identical(change, Edit.of(BookDetails(was), wanted)) {
+      succeeds
+          == ((wanted.date == was.date or is_in_time(wanted.date, now))
+            and (old db).could_move(id, wanted.book()))
+        and (if succeeds { wanted.is_saved_as(db.books.row(id)) })
+    }
+  }
+
+  claim db.books.differs_only_at((old db).books, id)
+
   saved = find(db, id)
   details = change.over(BookDetails(saved))
   if details.date != saved.date { check_date(details.date, now) }
@@ -79,4 +97,15 @@ fn check_date(date: time.Date, now: Moment) {
   if today.plus_months(120) is some(latest) and date > latest {
     fail calls.invalid("Choose a date within the next ten years.", field: "date")
   }
+}
+
+// ## For claims
+
+// From today to ten years ahead, or to the end of the calendar if that's sooner.
+spec fn is_in_time(date: time.Date, now: Moment) -> Bool {
+  time.date(now) <= date and (if time.date(now).plus_months(120) is some(latest) { date <= latest })
+}
+
+spec fn BookDetails.is_saved_as(self, row: Book?) -> Bool {
+  row == Book { title: @title, date: @date, exclusive_months: @exclusive_months }
 }

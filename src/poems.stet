@@ -22,6 +22,9 @@ pub fn PoemDetails.new(poem: Poem) -> PoemDetails {
 }
 
 fn PoemDetails.poem(self) -> Poem {
+  // The claim on `update` calls this too, so only this would notice a field that's mixed up.
+  claim PoemDetails(result) == self and result.book_id == @book_id and result.is_open == @is_open
+
   PoemDetails { title, original_title, poet, blurb, book_id, is_open } = self
   Poem { title, original_title, poet, blurb, book_id, is_open }
 }
@@ -43,6 +46,21 @@ export mutation update(
   id: Text,
   change: Edit<PoemDetails>,
 ) -> PoemDetails {
+  // An up-to-date edit is saved, unless it takes the poem out of a book that's in print, or the
+  // poem doesn't fit in the list.
+  claim every wanted: PoemDetails {
+    if (old db).poems.row(id) is some(was)
+        and (old db).books.row(was.book_id) is some(old_book)
+        and identical(change, Edit.of(PoemDetails(was), wanted)) {
+      succeeds
+          == ((wanted.book_id == was.book_id or time.date(now) <= old_book.date)
+            and fits_in_list(old db, id, wanted.poem()))
+        and (if succeeds { db.poems.row(id) == wanted.poem() })
+    }
+  }
+
+  claim db.poems.differs_only_at((old db).poems, id)
+
   saved = find(db, id)
   details = change.over(PoemDetails(saved))
 
@@ -74,7 +92,17 @@ pub fn find(db: State, id: Str) -> Poem {
   db.poems.get(id) else fail calls.not_found("That poem has been deleted.")
 }
 
+// Its book exists and breaks none of its promises, and no other poem has its name.
+spec fn fits_in_list(db: State, id: Str, poem: Poem) -> Bool {
+  db.books.row(poem.book_id) is some(book) and db.could_be_in(id, book) and every other_id: Text {
+    other_id == id or db.poems.row(other_id)?.name_key() != poem.name_key()
+  }
+}
+
 fn save(edit db: State, staff: Staff, id: Str, poem: Poem) {
+  claim succeeds == fits_in_list(old db, id, poem)
+  claim if succeeds { db.poems.row(id) == poem }
+
   book = books.find(db, poem.book_id)
   if db.promise_broken_by(id, book) is some(key) {
     fail calls.invalid(books.broken_promise(db, staff, key), field: "book_id")

@@ -81,12 +81,7 @@ pub fn State.promise_broken_by(self, poem_id: Str, book: Book) -> OfferKey? {
 
 // Gives the key of a promise that would be broken if this book took the place of the saved one.
 pub fn State.promise_broken_by_moving(self, book_id: Str, book: Book) -> OfferKey? {
-  claim if result is none {
-    every id: Text {
-      if @poems.row(id)?.book_id == book_id { @could_be_in(id, book) }
-    }
-  }
-
+  claim if result is none { @could_move(book_id, book) }
   claim if result is some(key) {
     @poems.row(key.0)?.book_id == book_id
       and @promises.row(key) is some(slot)
@@ -121,9 +116,15 @@ spec fn State.honors(self, key: OfferKey, slot: Slot) -> Bool {
     }
 }
 
-spec fn State.could_be_in(self, poem_id: Str, book: Book) -> Bool {
+pub spec fn State.could_be_in(self, poem_id: Str, book: Book) -> Bool {
   every key: OfferKey {
     if key.0 == poem_id and @promises.row(key) is some(slot) { are_apart(slot, book.slot()) }
+  }
+}
+
+pub spec fn State.could_move(self, book_id: Str, book: Book) -> Bool {
+  every id: Text {
+    if @poems.row(id)?.book_id == book_id { @could_be_in(id, book) }
   }
 }
 
