@@ -3,6 +3,7 @@ import time
 import server/backend { Now, User }
 import ../share/negotiation { Offer }
 import ../share/schedule { Schedule }
+import ../share/slots { Slot }
 import ./access
 import ./state { Poem, State }
 
@@ -17,6 +18,11 @@ pub data PoemCard {
   book_title: Text,
   book_date: time.Date,
   schedule: Schedule,
+}
+
+// Its schedule has room for just the slots that are free, so the page offers what the server takes.
+pub spec fn PoemCard.is_true_to(self, db: State, now: Moment) -> Bool {
+  every slot: Slot { @schedule.has_room_for(slot) == db.is_free(@id, slot, now) }
 }
 
 pub data Entry { poem: PoemCard, own_offer: Offer? }
@@ -41,10 +47,20 @@ fn Entry.new(db: State, user: User, id: Str, poem: Poem, now: Moment) -> Entry {
 }
 
 export query list(user: User, db: State, now: Now) -> List<Entry> {
+  claim succeeds and every it in result { it.poem.is_true_to(db, now) }
+
   entries = db.poems_by_title().map(((id, poem)) => Entry(db, user, id, poem, now))
   entries.filter(it => access.can_see(it.poem.is_open, it.own_offer))
 }
 
 export query entry(user: User, db: State, now: Now, id: Text) -> Entry {
+  claim succeeds
+    == (db.poems.row(id) is some(poem) and (poem.is_open or db.offer_at((id, user.id)) is not none))
+  claim if succeeds {
+    result.poem.id == id
+      and result.poem.is_true_to(db, now)
+      and result.own_offer == db.offer_at((id, user.id))
+  }
+
   Entry(db, user, id, access.poem(db, user, id), now)
 }

@@ -26,6 +26,11 @@ pub data DeskPoem { poem: PoemCard, offers: List<DeskOffer> }
 
 export query overview(staff: Staff, db: State, now: Now) -> List<DeskPoem> {
   claim succeeds and every desk_poem in result { desk_poem.is_true_to(db, now) }
+  claim if succeeds {
+    every id: Text {
+      db.poems.row(id) is none or any desk_poem in result { desk_poem.poem.id == id }
+    }
+  }
 
   db.poems_by_title().map(((id, saved)) => DeskPoem(db, staff, id, saved, now))
 }
@@ -107,13 +112,14 @@ pub spec fn Acceptance.is_true_to(self, db: State, now: Moment) -> Bool {
     }
 }
 
-// It has each of the poem's offers as that's saved, with what accepting it would rule out.
+// It has the months that are free, and each saved offer with what accepting it would rule out.
 spec fn DeskPoem.is_true_to(self, db: State, now: Moment) -> Bool {
-  (every row in @offers {
-    db.offer_at((@poem.id, row.editor_id)) == row.offer
-      and row.acceptance.offer.key() == (@poem.id, row.editor_id)
-      and row.acceptance.is_true_to(db, now)
-  })
+  @poem.is_true_to(db, now)
+    and (every row in @offers {
+      db.offer_at((@poem.id, row.editor_id)) == row.offer
+        and row.acceptance.offer.key() == (@poem.id, row.editor_id)
+        and row.acceptance.is_true_to(db, now)
+    })
     and every key: OfferKey {
       if key.0 == @poem.id and db.offer_at(key) is not none {
         any row in @offers { row.editor_id == key.1 }
