@@ -57,3 +57,19 @@ pub spec fn State.has_only_moved(
     and offer.status == status
     and @has_only_saved(before, key, offer)
 }
+
+// The slots that are promised for a poem, in the order of their holders' ids.
+pub spec fn State.held_slots(self, poem_id: Str) -> [Slot] {
+  @promises.entries().filter(it => it.0.0 == poem_id).map(it => it.1)
+}
+
+// How many editors hold exactly this slot, whoever they are.
+pub spec fn State.times_held(self, poem_id: Str, slot: Slot) -> Int {
+  @promises.entries().count(it => it.0.0 == poem_id and it.1 == slot)
+}
+
+pub proof fn held_slots_are_counted(db: State, poem_id: Str) {
+  claim every slot: Slot {
+    db.held_slots(poem_id).count_of(slot) == db.times_held(poem_id, slot)
+  }
+}

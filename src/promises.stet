@@ -19,16 +19,47 @@ pub fn State.schedule_of(self, poem_id: Str, poem: Poem, now: Moment) -> Schedul
     any key: OfferKey { key.0 == poem_id and @promises.row(key) == slot }
   }
 
+  claim is_permutation(result.promised, @held_slots(poem_id))
+  claim result.promised.sorted(comes_before)
+  claim result.this_month == months.at(now)
+  claim @books.row(poem.book_id) is some(book) and result.book == book.slot()
   claim if @poems.row(poem_id) == poem {
     every slot: Slot { result.has_room_for(slot) == @is_free(poem_id, slot, now) }
   }
 
-  promised = @promises.all().under(poem_id).values()
+  promised = @promises_for(poem_id).map(it => it.1)
   Schedule {
     this_month: months.at(now),
     book: @book_of(poem).slot(),
-    promised: promised.sorted_by(slot => (slot.month, slot.exclusive_months)),
+    promised: promised.sorted_by(slot => (slot.month, slot.exclusive_months, slot.is_first)),
   }
+}
+
+fn State.promises_for(self, poem_id: Str) -> List<(OfferKey, Slot)> {
+  spec wanted = @promises.entries().filter(it => it.0.0 == poem_id)
+  claim identical(result, wanted)
+  claim every (key, slot) in result { key.0 == poem_id and @promises.row(key) == slot }
+  claim every key: OfferKey {
+    if key.0 == poem_id and @promises.row(key) is some(slot) { result.has((key, slot)) }
+  }
+
+  rows = @promises.all().under(poem_id).to_list()
+  prove rows.strictly_sorted((a, b) => a.0.1 < b.0.1)
+  prove wanted.strictly_sorted((a, b) => a.0.1 < b.0.1)
+  prove every it in rows { wanted.has(it) }
+  prove every it in wanted { it.0.0 == poem_id and @promises.row(it.0) == it.1 }
+  prove every key: OfferKey {
+    if key.0 == poem_id and @promises.row(key) is some(slot) { rows.has((key, slot)) }
+  }
+
+  prove every it in wanted { rows.has(it) }
+  proof same_members_sorted(rows, wanted, (a, b) => a.0.1 < b.0.1)
+  rows
+}
+
+pub spec fn comes_before(one: Slot, other: Slot) -> Bool {
+  (one.month, one.exclusive_months, one.is_first)
+    < (other.month, other.exclusive_months, other.is_first)
 }
 
 // Refuses a slot that can't be promised, and says why.
