@@ -9,6 +9,7 @@ import ./state { OfferKey, Poem, State }
 
 pub fn own_offer(db: State, user: User, poem_id: Str) -> Offer? {
   claim if result is not none { db.offers.row((poem_id, user.id))?.owner == user.id }
+  claim result == db.offer_at((poem_id, user.id))
 
   stored = try db.offers.get((poem_id, user.id))
   stored.read(private_rows.read_as(user.id)) else panic("an offer is saved under its editor's id")
@@ -20,6 +21,8 @@ pub fn read_as_translator(_: Staff, stored: Private<Offer>) -> Offer {
 }
 
 pub fn any_offer(db: State, staff: Staff, key: OfferKey) -> Offer {
+  claim if succeeds { db.offer_at(key) == result } else { db.offer_at(key) is none }
+
   read_as_translator(staff, db.offers.get(key) else fail calls.not_found("There's no such offer."))
 }
 

@@ -2,7 +2,7 @@
 import calls { Seen }
 import server/backend { Staff, Tx }
 import ../share/months { Month }
-import ../share/negotiation { Message, Move }
+import ../share/negotiation { Event, Message, Move }
 import ../share/slots { Slot }
 import ./access
 import ./desk { Acceptance, OfferVersion }
@@ -12,6 +12,7 @@ import ./state { State }
 
 export mutation accept(staff: Staff, edit db: State, edit tx: Tx, seen: Seen<Acceptance>) {
   spec target = seen.value.offer.key()
+  spec event = Event { at: old tx.now, move: :accept, message: "" }
   spec was = (old db).offer_at(target)
   claim succeeds
     == (seen.value.is_true_to(old db, old tx.now)
@@ -19,7 +20,7 @@ export mutation accept(staff: Staff, edit db: State, edit tx: Tx, seen: Seen<Acc
       and was?.status == :waiting
       and (old db).could_be_deal(target, old tx.now))
   claim if succeeds {
-    was is some(offer) and db.has_only_moved(old db, target, offer.terms, :accepted)
+    was is some(offer) and db.has_only_moved(old db, target, offer.terms, :accepted, event)
   }
 
   // No other offer, for this poem or any other, loses its place without the translator's knowing.
@@ -43,7 +44,7 @@ export mutation accept(staff: Staff, edit db: State, edit tx: Tx, seen: Seen<Acc
   }
 
   moves.make(edit db, edit tx, (poem_id, editor_id), offer, :accept)
-  proof desk.only_rivals_lose(seen.value, old db, db, offer.terms, old tx.now)
+  proof desk.only_rivals_lose(seen.value, old db, db, old tx.now)
 }
 
 // The month is optional so that a form with none chosen gets a helpful answer.
@@ -69,7 +70,11 @@ export mutation suggest(
   claim if succeeds {
     was is some(offer)
       and suggestion.month is some(chosen)
-      and db.has_only_moved(old db, target, offer.terms, :suggested(chosen))
+      and db.has_only_moved(old db, target, offer.terms, :suggested(chosen), Event {
+        at: old tx.now,
+        move: :suggest(chosen),
+        message: suggestion.message,
+      })
   }
 
   month = suggestion.month else fail calls.invalid("Choose a month to suggest.")
@@ -78,10 +83,11 @@ export mutation suggest(
 
 export mutation take_back(staff: Staff, edit db: State, edit tx: Tx, seen: Seen<OfferVersion>) {
   spec target = seen.value.key()
+  spec event = Event { at: old tx.now, move: :take_back, message: "" }
   spec was = (old db).offer_at(target)
   claim succeeds == (seen.value.is_current(old db) and was?.status is some(:suggested(_)))
   claim if succeeds {
-    was is some(offer) and db.has_only_moved(old db, target, offer.terms, :waiting)
+    was is some(offer) and db.has_only_moved(old db, target, offer.terms, :waiting, event)
   }
 
   answer(edit db, edit tx, staff, seen, :take_back, "")
@@ -95,10 +101,11 @@ export mutation decline(
   message: Message,
 ) {
   spec target = seen.value.key()
+  spec event = Event { at: old tx.now, move: :decline, message }
   spec was = (old db).offer_at(target)
   claim succeeds == (seen.value.is_current(old db) and was?.wanted_slot() is not none)
   claim if succeeds {
-    was is some(offer) and db.has_only_moved(old db, target, offer.terms, :declined)
+    was is some(offer) and db.has_only_moved(old db, target, offer.terms, :declined, event)
   }
 
   answer(edit db, edit tx, staff, seen, :decline, message)

@@ -1,6 +1,6 @@
 // What the translator reads: every offer, and what accepting it would rule out.
 import server/backend { Now, Staff }
-import ../share/negotiation { Offer, Terms }
+import ../share/negotiation { Offer }
 import ../share/schedule { Schedule }
 import ./access
 import ./account
@@ -145,18 +145,14 @@ pub spec fn Acceptance.lists_every_loser(self, before: State, after: State, now:
   }
 }
 
-pub proof fn only_rivals_lose(
-  shown: Acceptance,
-  before: State,
-  after: State,
-  terms: Terms,
-  now: Moment,
-) {
+pub proof fn only_rivals_lose(shown: Acceptance, before: State, after: State, now: Moment) {
   spec target = shown.offer.key()
 
   require shown.is_true_to(before, now) and before.could_be_deal(target, now)
-  require before.offer_at(target)?.wanted_slot() == terms.slot
-  require after.has_only_moved(before, target, terms, :accepted)
+  require after.offer_at(target) is some(deal)
+    and deal.status is :accepted
+    and before.offer_at(target)?.wanted_slot() == deal.terms.slot
+    and after.has_only_saved(before, target, deal)
 
   claim shown.lists_every_loser(before, after, now)
 

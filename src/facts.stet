@@ -34,7 +34,7 @@ pub spec fn State.are_rivals(self, key: OfferKey, other: OfferKey, now: Moment) 
 
 // Whether this is `before` with that offer saved, and its months held just if it's accepted.
 pub spec fn State.has_only_saved(self, before: State, key: OfferKey, offer: Offer) -> Bool {
-  @offer_at(key) == offer
+  identical(@offers.row(key), some(Private(key.1, offer)))
     and @promises.row(key)
       == (if offer.status is :accepted { some(offer.terms.slot) } else { none })
     and @offers.differs_only_at(before.offers, key)
@@ -44,17 +44,20 @@ pub spec fn State.has_only_saved(self, before: State, key: OfferKey, offer: Offe
     and identical(@names, before.names)
 }
 
-// The same, for an offer that now has these terms and this status.
+// Whether the only change is to that offer, which now has these terms and this status, and one more
+// event in its history.
 pub spec fn State.has_only_moved(
   self,
   before: State,
   key: OfferKey,
   terms: Terms,
   status: Status,
+  event: Event,
 ) -> Bool {
   @offer_at(key) is some(offer)
     and offer.terms == terms
     and offer.status == status
+    and offer.history == (before.offer_at(key)?.history else []) + [event]
     and @has_only_saved(before, key, offer)
 }
 

@@ -8,6 +8,11 @@ import ./poems
 import ./state { OfferKey, State }
 
 pub fn start(edit db: State, edit tx: Tx, key: OfferKey, terms: Terms, message: Message) {
+  spec event = Event { at: old tx.now, move: :propose(terms), message }
+  claim if succeeds and (old db).offer_at(key) is none {
+    db.has_only_moved(old db, key, terms, :waiting, event)
+  }
+
   db.check_room(key, terms.slot, tx.now)
   db.save_offer(key, Offer(terms, message, tx.now))
   news.announce(edit tx, key, poems.find(db, key.0).title, :propose(terms))
@@ -21,13 +26,10 @@ pub fn make(
   move: Move,
   message: Message = "",
 ) {
-  spec next = offer.after(Event { at: old tx.now, move, message })
-  claim if succeeds {
-    next is some(moved) and db.has_only_saved(old db, key, moved)
-  }
-
-  claim if succeeds and move is :accept {
-    offer.status is :waiting and (old db).is_free(key.0, offer.terms.slot, old tx.now)
+  spec event = Event { at: old tx.now, move, message }
+  claim if succeeds and (old db).offer_at(key) == offer {
+    offer.after(event) is some(moved)
+      and db.has_only_moved(old db, key, moved.terms, moved.status, event)
   }
 
   access.check_not_both_sides(tx.user_id, key, move)

@@ -4,7 +4,7 @@ import calls { Seen }
 import server/backend { Tx, User }
 import ../share/fees { Amount, Currency, Fee }
 import ../share/months { Month }
-import ../share/negotiation { MagazineName, Message, Move, Offer, Terms }
+import ../share/negotiation { Event, MagazineName, Message, Move, Offer, Terms }
 import ../share/slots { ExclusiveMonths, Slot }
 import ./access
 import ./moves
@@ -57,7 +57,12 @@ export mutation propose(
       and proposal.asked_terms() is some(asked)
       and (old db).is_free(own.0, asked.slot, old tx.now))
   claim if succeeds {
-    proposal.asked_terms() is some(asked) and db.has_only_moved(old db, own, asked, :waiting)
+    proposal.asked_terms() is some(asked)
+      and db.has_only_moved(old db, own, asked, :waiting, Event {
+        at: old tx.now,
+        move: :propose(asked),
+        message: proposal.message,
+      })
   }
 
   access.check_may_offer(user)
@@ -82,10 +87,11 @@ export mutation propose(
 
 export mutation withdraw(user: User, edit db: State, edit tx: Tx, seen: Seen<OwnVersion>) {
   spec own = (seen.value.poem_id, user.id)
+  spec event = Event { at: old tx.now, move: :withdraw, message: "" }
   spec was = (old db).offer_at(own)
   claim succeeds == (seen.value.is_current(old db, user) and was?.wanted_slot() is not none)
   claim if succeeds {
-    was is some(offer) and db.has_only_moved(old db, own, offer.terms, :withdrawn)
+    was is some(offer) and db.has_only_moved(old db, own, offer.terms, :withdrawn, event)
   }
 
   move_own_offer(edit db, edit tx, user, seen, :withdraw)
@@ -94,6 +100,7 @@ export mutation withdraw(user: User, edit db: State, edit tx: Tx, seen: Seen<Own
 // Agreeing to the suggested month makes the deal, if that month is still free.
 export mutation agree(user: User, edit db: State, edit tx: Tx, seen: Seen<OwnVersion>) {
   spec own = (seen.value.poem_id, user.id)
+  spec event = Event { at: old tx.now, move: :agree, message: "" }
   spec was = (old db).offer_at(own)
   claim succeeds
     == (seen.value.is_current(old db, user)
@@ -102,7 +109,7 @@ export mutation agree(user: User, edit db: State, edit tx: Tx, seen: Seen<OwnVer
   claim if succeeds {
     was is some(offer)
       and offer.wanted_slot() is some(slot)
-      and db.has_only_moved(old db, own, Terms { ..offer.terms, slot }, :accepted)
+      and db.has_only_moved(old db, own, Terms { ..offer.terms, slot }, :accepted, event)
   }
 
   move_own_offer(edit db, edit tx, user, seen, :agree)
@@ -110,6 +117,7 @@ export mutation agree(user: User, edit db: State, edit tx: Tx, seen: Seen<OwnVer
 
 export mutation release(user: User, edit db: State, edit tx: Tx, seen: Seen<OwnVersion>) {
   spec own = (seen.value.poem_id, user.id)
+  spec event = Event { at: old tx.now, move: :release, message: "" }
   spec was = (old db).offer_at(own)
   claim succeeds
     == (seen.value.is_current(old db, user)
@@ -117,7 +125,7 @@ export mutation release(user: User, edit db: State, edit tx: Tx, seen: Seen<OwnV
       and deal.status is :accepted
       and months.at(old tx.now) < deal.terms.slot.month)
   claim if succeeds {
-    was is some(offer) and db.has_only_moved(old db, own, offer.terms, :released)
+    was is some(offer) and db.has_only_moved(old db, own, offer.terms, :released, event)
   }
 
   move_own_offer(edit db, edit tx, user, seen, :release)

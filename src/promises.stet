@@ -74,6 +74,14 @@ pub fn State.check_room(self, key: OfferKey, slot: Slot, now: Moment) {
     succeeds
   }
 
+  // An editor reads the refusal, so it's made from the schedule alone.
+  claim if fails refusal {
+    @poems.row(key.0) is some(poem)
+      and @schedule_of(key.0, poem, now) returns _
+      and @schedule_of(key.0, poem, now).obstacle(slot) is some(obstacle)
+      and identical(refusal, calls.invalid(wording.explain(obstacle)))
+  }
+
   poem = @poems.get(key.0) else panic("an offer's poem exists")
   if @schedule_of(key.0, poem, now).obstacle(slot) is some(obstacle) {
     fail calls.invalid(wording.explain(obstacle))

@@ -1,11 +1,15 @@
 // Proofs that an editor learns nothing about other editors. Each makes the same call on two desks
 // that differ in any way that the editor isn't meant to see, and compares what comes back. Nothing
 // calls these.
-import server/backend { Now, User }
+import calls { CallError, Edit, Seen }
+import error
+import server/backend { Now, Tx, User }
 import server/private_rows { Private }
 import ../share/negotiation { Offer }
 import ../share/slots { Slot }
+import ./account
 import ./catalog
+import ./offers { OwnVersion, Proposal }
 import ./state { OfferKey, Poem, State, UserName }
 
 // This is all that an editor may know. The desks can have any other names and offers, and anyone at
@@ -47,6 +51,15 @@ pub fn secrets_look_alike(
   proof_only(look_alike(before, db, user))
 }
 
+// ## Queries
+
+// A refusal could give a secret away too, so it's compared as a reply is.
+type Outcome<T, E> = replied(T) | refused(E)
+
+fn outcome<T, E>(ask: fn() -> T fails E) -> Outcome<T, E> {
+  :replied(ask() catch refusal { return :refused(refusal) })
+}
+
 pub fn entry_keeps_secret(
   one: State,
   other: State,
@@ -75,6 +88,106 @@ pub fn list_keeps_secret(one: State, other: State, user: User, now: Now) -> Proo
   proof_only(identical(here, there))
 }
 
+pub fn name_keeps_secret(one: State, other: State, user: User) -> ProofOnly<Bool> fails nothing {
+  proved require look_alike(one, other, user)
+  claim result
+
+  here = outcome(() => account.my_name(user, one))
+  there = outcome(() => account.my_name(user, other))
+  proof_only(identical(here, there))
+}
+
+// ## Mutations
+
+// The mutations that an editor can call and that read the tables. Add a case for each new one.
+pub type Mutation =
+  | propose(Seen<OwnVersion>, Proposal)
+  | withdraw(Seen<OwnVersion>)
+  | agree(Seen<OwnVersion>)
+  | release(Seen<OwnVersion>)
+  | rename(Edit<UserName>)
+
+spec fn Mutation.poem_id(self) -> Text? {
+  match self {
+    :propose(seen, _) | :withdraw(seen) | :agree(seen) | :release(seen) => seen.value.poem_id
+    :rename(_) => none
+  }
+}
+
+type Refusal = by_app(CallError) | by_server(error.Error)
+
+// A proof can't follow an edit that's made inside `outcome`'s closure.
+fn send(edit db: State, edit tx: Tx, user: User, call: Mutation) -> Outcome<UserName?, Refusal> {
+  {
+    match call {
+      :propose(seen, proposal) => offers.propose(user, edit db, edit tx, seen, proposal)
+      :withdraw(seen) => offers.withdraw(user, edit db, edit tx, seen)
+      :agree(seen) => offers.agree(user, edit db, edit tx, seen)
+      :release(seen) => offers.release(user, edit db, edit tx, seen)
+      :rename(name) => return :replied(account.rename(user, edit db, name))
+    }
+  } catch refusal {
+    return match refusal {
+      CallError(reason) => :refused(:by_app(reason))
+      error.Error(reason) => :refused(:by_server(reason))
+    }
+  }
+
+  :replied(none)
+}
+
+spec fn are_alike(tx: Tx, other_tx: Tx) -> Bool {
+  identical(tx.now, other_tx.now) and tx.user_id == other_tx.user_id
+}
+
+pub fn mutation_keeps_secret(
+  edit one: State,
+  edit other: State,
+  edit tx: Tx,
+  edit other_tx: Tx,
+  user: User,
+  call: Mutation,
+) -> ProofOnly<Bool> fails nothing {
+  proved require look_alike(one, other, user) and are_alike(tx, other_tx)
+  claim result
+
+  proof schedules_agree(one, other, user, tx.now)
+  proof free_slots_agree(one, other, user, tx.now)
+  here = send(edit one, edit tx, user, call)
+  there = send(edit other, edit other_tx, user, call)
+
+  // Whether it's refused follows from the mutations' claims, which leaves only the wording.
+  proof { prove (here is :refused(_)) == (there is :refused(_)) }
+  proof_only(identical(here, there))
+}
+
+// A refused call saves nothing, and after any other the desks still look alike. So no series of an
+// editor's calls can tell them apart.
+pub fn mutation_saves_no_secret(
+  edit one: State,
+  edit other: State,
+  edit tx: Tx,
+  edit other_tx: Tx,
+  user: User,
+  call: Mutation,
+) -> ProofOnly<Bool> fails nothing {
+  proved require look_alike(one, other, user) and are_alike(tx, other_tx)
+  claim result
+
+  here = send(edit one, edit tx, user, call)
+  there = send(edit other, edit other_tx, user, call)
+  if here is :refused(_) or there is :refused(_) { return proof_only(true) }
+  proof if call.poem_id() is some(id) and one.offer_at((id, user.id)) is some(saved) {
+    prove one.has_only_saved(old one, (id, user.id), saved)
+    prove other.has_only_saved(old other, (id, user.id), saved)
+    saving_keeps_alike(old one, old other, one, other, user, id, saved)
+  }
+
+  proof_only(look_alike(one, other, user))
+}
+
+// ## Lemmas
+
 // A list has only one sorted order, so a schedule keeps nothing of the order of its holders.
 proof fn schedules_agree(one: State, other: State, user: User, now: Moment) {
   require look_alike(one, other, user)
@@ -98,9 +211,26 @@ proof fn schedules_agree(one: State, other: State, user: User, now: Moment) {
   }
 }
 
-// A refusal could give a secret away too, so it's compared as a reply is.
-type Outcome<T, E> = replied(T) | refused(E)
+proof fn free_slots_agree(one: State, other: State, user: User, now: Moment) {
+  require look_alike(one, other, user)
 
-fn outcome<T, E>(ask: fn() -> T fails E) -> Outcome<T, E> {
-  :replied(ask() catch refusal { return :refused(refusal) })
+  claim every id: Text {
+    every slot: Slot { one.is_free(id, slot, now) == other.is_free(id, slot, now) }
+  }
+}
+
+proof fn saving_keeps_alike(
+  one: State,
+  other: State,
+  one_after: State,
+  other_after: State,
+  user: User,
+  poem_id: Text,
+  offer: Offer,
+) {
+  require look_alike(one, other, user)
+  require one_after.has_only_saved(one, (poem_id, user.id), offer)
+  require other_after.has_only_saved(other, (poem_id, user.id), offer)
+
+  claim look_alike(one_after, other_after, user)
 }

@@ -1,7 +1,7 @@
 // These tests break each rule in `State.rules` and `State.invariants` on purpose. The mutations
 // never do, so nothing else would notice if a rule were weakened or removed.
 import ../share/months { day, month }
-import ../share/negotiation { Event, Terms, terms_for }
+import ../share/negotiation { Terms, terms_for }
 import ../share/slots { first, reprint }
 
 fn book_on(date: Str) -> Book { Book { title: "Azaleas", date: day(date) } }
