@@ -1,0 +1,270 @@
+// Plays generated moves on the real server and on a desk that's kept on paper, and compares them
+// after each. This covers what the proofs take for granted: sign-in, roles, the store and the wire.
+import calls { Seen }
+import server/scenarios { TestClient, kill, start, wait }
+import ../share/fees { Amount }
+import ../share/months { month }
+import ../share/negotiation { Status }
+import ../share/slots { Slot }
+import ./account { joined, signed_in, translator }
+import ./answers { Suggestion }
+import ./books { move_book }
+import ./desk { DeskOffer }
+import ./main { play }
+import ./moves
+import ./offers { list_the_road, offer, own_version }
+import ./poems { poem_with_id }
+import ./roles { Role }
+
+type Editor = ann | bo | cy
+
+// Months count from March 2027, and there are few, so that offers often clash.
+type Ahead = Int where 0 <= it <= 12
+type Span = Int where 0 <= it <= 4
+
+data Wish { ahead: Ahead, exclusive_months: Span, is_first: Bool, is_paid: Bool }
+
+// An answer that's `by_self` comes from the offer's own editor, who may have been promoted.
+type Action =
+  | propose(Editor, Wish)
+  | accept(Editor, by_self: Bool)
+  | suggest(Editor, Ahead, by_self: Bool)
+  | take_back(Editor)
+  | decline(Editor)
+  | agree(Editor)
+  | withdraw(Editor)
+  | release(Editor)
+  | change_role(Editor)
+  | move_book(Ahead, Span)
+  | next_month
+  | crash
+
+type Actions = List<Action> where it.size <= 16
+
+// ## The desk on paper, which uses none of the app's rules
+
+data Entry { wish: Wish, status: Status = :waiting, is_promoted: Bool = false }
+
+data Paper { today: Int = 0, book: Wish, entries: List<Entry> }
+
+fn month_at(ahead: Int) -> months.Month { month("2027-03") + ahead }
+
+fn Wish.slot(self) -> Slot {
+  Slot { month: month_at(@ahead), exclusive_months: @exclusive_months, is_first: @is_first }
+}
+
+fn Wish.crossed_out(self) -> List<Int> {
+  exclusive = List.filled_by(@exclusive_months, i => @ahead + i)
+  if @is_first { List.filled_by(@ahead + 1, i => i) + exclusive } else { exclusive }
+}
+
+fn Wish.clashes_with(self, other: Wish) -> Bool {
+  @crossed_out().has(other.ahead) or other.crossed_out().has(@ahead)
+}
+
+fn Entry.wanted(self) -> Wish? {
+  match @status {
+    :waiting => @wish
+    :suggested(when) => Wish { ..@wish, ahead: when - month_at(0) }
+    else => none
+  }
+}
+
+fn Paper.deals(self) -> List<Wish> {
+  @entries.filter(it => it.status is :accepted).map(it => it.wish)
+}
+
+fn Paper.fits(self, wish: Wish) -> Bool {
+  wish.ahead >= @today and not (@deals() + [@book]).any(other => wish.clashes_with(other))
+}
+
+fn Paper.possible_wish(self, editor: Editor) -> Wish? {
+  wish = try @entries[Int(editor)].wanted()
+  if @fits(wish) { wish } else { none }
+}
+
+fn Paper.ruled_out_by(self, editor: Editor) -> List<Text> {
+  mine = @possible_wish(editor) else return []
+  Editor.all
+    .filter(it => it != editor and @possible_wish(it) is some(theirs) and mine.clashes_with(theirs))
+    .map(it => Text(it.name))
+}
+
+fn Paper.allows(self, action: Action) -> Bool {
+  match action {
+    :propose(editor, wish) =>
+      not @of(editor).is_promoted and @of(editor).status is not :accepted and @fits(wish)
+    :accept(editor, by_self) =>
+      not by_self and @of(editor).status is :waiting and @fits(@of(editor).wish)
+    :suggest(editor, ahead, by_self) => not by_self
+      and @of(editor).wanted() is some(wish)
+      and ahead != @of(editor).wish.ahead
+      and @fits(Wish { ..wish, ahead })
+    :take_back(editor) => @of(editor).status is :suggested(_)
+    :decline(editor) | :withdraw(editor) => @of(editor).wanted() is not none
+    :agree(editor) => @of(editor).status is :suggested(_) and @possible_wish(editor) is not none
+    :release(editor) => @of(editor).status is :accepted and @today < @of(editor).wish.ahead
+    :move_book(ahead, exclusive_months) => (ahead >= @today or ahead == @book.ahead)
+      and not @deals().any(deal => deal.clashes_with(Wish { ..@book, ahead, exclusive_months }))
+    :change_role(_) | :next_month | :crash => true
+  }
+}
+
+fn Paper.of(self, editor: Editor) -> Entry { @entries[Int(editor)] }
+
+fn Paper.write_down(edit self, action: Action) {
+  match action {
+    :propose(editor, wish) => @entries[Int(editor)] = Entry { wish }
+    :accept(editor, _) | :agree(editor) => {
+      wish = @of(editor).wanted() else panic("it's open")
+      @entries[Int(editor)] = Entry { ..@of(editor), wish, status: :accepted }
+    }
+    :suggest(editor, ahead, _) => @entries[Int(editor)].status = :suggested(month_at(ahead))
+    :take_back(editor) => @entries[Int(editor)].status = :waiting
+    :decline(editor) => @entries[Int(editor)].status = :declined
+    :withdraw(editor) => @entries[Int(editor)].status = :withdrawn
+    :release(editor) => @entries[Int(editor)].status = :released
+    :change_role(editor) => @entries[Int(editor)].is_promoted = not @of(editor).is_promoted
+    :move_book(ahead, exclusive_months) => @book = Wish { ..@book, ahead, exclusive_months }
+    :next_month => @today += 1
+    :crash => {}
+  }
+}
+
+// ## The real desk
+
+data Office { road: Text, desk: TestClient, editors: List<TestClient> }
+
+fn Office.client(self, editor: Editor) -> TestClient { copy @editors[Int(editor)] }
+
+fn Office.answerer(self, editor: Editor, by_self: Bool) -> TestClient {
+  if by_self { @client(editor) } else { copy @desk }
+}
+
+fn Office.row(self, editor: Editor) -> DeskOffer { answers.offer_from(@desk, @road, editor.name) }
+
+fn Office.perform(edit self, action: Action, paper: Paper) {
+  match action {
+    :propose(editor, wish) => offer(@client(editor), @road, wish.slot(), amount: wish.fee())
+    :accept(editor, by_self) =>
+      @answerer(editor, by_self).send(Server.answers.accept(Seen.of(@row(editor).acceptance)))
+    :suggest(editor, ahead, by_self) => {
+      suggestion = Suggestion { month: month_at(ahead) }
+      seen = Seen.of(@row(editor).acceptance.offer)
+      @answerer(editor, by_self).send(Server.answers.suggest(seen, suggestion))
+    }
+    :take_back(editor) =>
+      @desk.send(Server.answers.take_back(Seen.of(@row(editor).acceptance.offer)))
+    :decline(editor) =>
+      @desk.send(Server.answers.decline(Seen.of(@row(editor).acceptance.offer), ""))
+    :agree(editor) => moves.agree(@client(editor), @road)
+    :withdraw(editor) =>
+      @client(editor).send(Server.offers.withdraw(own_version(@client(editor), @road)))
+    :release(editor) =>
+      @client(editor).send(Server.offers.release(own_version(@client(editor), @road)))
+    :change_role(editor) => {
+      role = if paper.of(editor).is_promoted { Role.editor } else { Role.translator }
+      @desk.send(Server.people.set_role(@row(editor).editor_id, role))
+    }
+    :move_book(ahead, exclusive_months) => {
+      when = month_at(ahead)
+      date = "{when / 12}-{(when % 12 + 1).zero_pad(2)}-14"
+      move_book(
+        @desk,
+        poem_with_id(@desk, @road).details.book_id,
+        date,
+        exclusive_months: exclusive_months,
+      )
+    }
+    :next_month => {
+      wait(24h * 31)
+      @desk = translator()
+      @editors = Editor.all.map(editor => signed_in(editor.name))
+    }
+    :crash => {
+      kill()
+      start([])
+    }
+  }
+}
+
+fn Wish.fee(self) -> Amount {
+  if @is_paid { 100 } else { 0 }
+}
+
+fn Office.expect_to_match(self, paper: Paper) {
+  rows = @desk.send(Server.desk.poem(@road)).offers
+  for editor in Editor.all {
+    row = rows.first_where(it => it.editor_name == editor.name) else panic("each has an offer")
+    entry = paper.of(editor)
+    expect (row.offer.status, row.offer.terms.slot) == (entry.status, entry.wish.slot())
+    expect row.offer.terms.fee.amount == entry.wish.fee()
+    losers = rows.filter(it => row.acceptance.rules_out.has(it.acceptance.offer))
+    expect losers.map(it => it.editor_name).sorted() == paper.ruled_out_by(editor)
+
+    seen = @client(editor).send(Server.catalog.entry(@road))
+    expect seen.own_offer == row.offer
+    free =
+      List.filled_by(13, ahead => ahead).filter(ahead => paper.fits(Wish { ..entry.wish, ahead }))
+    expect seen.poem.schedule.months_for(entry.wish.slot()).filter(it => it <= month_at(12))
+      == free.map(month_at)
+  }
+}
+
+// Each editor begins with an offer, in a month that the book can't be in the way of.
+fn play_both_ways(wishes: [Wish], actions: [Action]) {
+  play(() => {
+    desk = translator()
+    var office = Office {
+      road: list_the_road(desk),
+      desk,
+      editors: Editor.all.map(it => joined(it.name)),
+    }
+
+    book = Wish { ahead: 12, exclusive_months: 0, is_first: false, is_paid: false }
+    var paper = Paper {
+      book,
+      entries: wishes.map(wish => Entry { wish: Wish { ..wish, ahead: wish.ahead % 8 } }),
+    }
+
+    for editor in Editor.all {
+      office.perform(:propose(editor, paper.of(editor).wish), paper)
+    }
+
+    office.expect_to_match(paper)
+
+    for action in actions {
+      if paper.allows(action) {
+        office.perform(action, paper)
+        paper.write_down(action)
+      } else {
+        // A broken rule or a panic would be refused too, but as the server's own fault.
+        expect office.perform(action, paper) fails e and e.kind is :invalid | :forbidden
+      }
+
+      office.expect_to_match(paper)
+    }
+  })
+}
+
+test "the server agrees with a desk on paper" (anns: Wish, bos: Wish, cys: Wish, actions: Actions)
+    with scenarios {
+  set_time_limit(3m)
+  play_both_ways([anns, bos, cys], actions)
+}
+
+// Generated moves seldom get through a whole negotiation.
+test "the server agrees with a desk on paper through deals, promotions and releases"
+    with scenarios {
+  wish = Wish { ahead: 3, exclusive_months: 2, is_first: true, is_paid: false }
+  play_both_ways(
+    [wish, Wish { ..wish, is_first: false }, Wish { ..wish, ahead: 1, is_paid: true }],
+    [
+      :change_role(:ann), :accept(:ann, by_self: true), :suggest(:ann, 2, by_self: true),
+      :suggest(:ann, 2, by_self: false), :change_role(:ann), :suggest(:bo, 6, by_self: false),
+      :agree(:ann), :crash, :accept(:cy, by_self: false), :move_book(7, 0), :agree(:bo),
+      :move_book(8, 4), :agree(:bo), :move_book(7, 0), :next_month, :release(:ann),
+      :accept(:cy, by_self: false), :release(:cy),
+    ],
+  )
+}
