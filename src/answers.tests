@@ -1,11 +1,13 @@
+import calls { Edit }
 import tasks
 import server/scenarios { TestClient, kill, start, wait }
+import ../share/months { day }
 import ../share/slots { first, reprint }
 import ./account { joined, translator }
-import ./books { add_book, move_book }
+import ./books { BookDetails, add_book, book_with_id, move_book }
 import ./desk { DeskOffer }
 import ./main { play }
-import ./offers { list_the_road, offer, own_offer, own_version }
+import ./offers { list_the_road, offer, own_offer, own_version, proposal }
 import ./poems { change_poem, poem_with_id }
 import ./catalog
 
@@ -101,6 +103,55 @@ test "of three acceptances at once that each need to be first, one goes through"
       replies = tasks.map_index(3, i => desk.post_call(Server.answers.accept(seen[i])))
       expect replies.count(reply => reply.status() == 200) == 1
       expect replies.count(reply => reply.contains("has been promised first publication")) == 2
+    })
+  })
+}
+
+test "of an acceptance and a clashing move of the book at once, one goes through" with scenarios {
+  play(() => {
+    desk = translator()
+    road = list_the_road(desk)
+    offer(joined("ann"), road, first("2027-06"))
+    book = book_with_id(desk, poem_with_id(desk, road).details.book_id)
+    sooner = BookDetails { ..book.details, date: day("2027-05-01") }
+    moving = Server.books.update(book.id, Edit.of(book.details, sooner))
+    accepting = Server.answers.accept(Seen.of(offer_from(desk, road, "ann").acceptance))
+    simulate(only: [], () => {
+      replies = tasks.map_index(2, i => if i == 0 {
+        desk.post_call(accepting)
+      } else {
+        desk.post_call(moving)
+      })
+
+      saved = desk.send(Server.desk.poem(road))
+      is_accepted = saved.offers[0].offer.status is :accepted
+      expect replies.map(reply => reply.status())
+        == if is_accepted { [200, 400] } else { [400, 200] }
+      expect saved.poem.book_date == if is_accepted { book.details.date } else { sooner.date }
+    })
+  })
+}
+
+test "an offer that's revised as it's accepted is never a deal on the new terms" with scenarios {
+  play(() => {
+    (desk, ann) = (translator(), joined("ann"))
+    road = list_the_road(desk)
+    offer(ann, road, first("2027-06"), amount: 300)
+    revising = Server.offers.propose(own_version(ann, road), proposal(first("2027-06"), amount: 3))
+    accepting = Server.answers.accept(Seen.of(offer_from(desk, road, "ann").acceptance))
+    simulate(only: [], () => {
+      replies = tasks.map_index(2, i => if i == 0 {
+        desk.post_call(accepting)
+      } else {
+        ann.post_call(revising)
+      })
+
+      saved = own_offer(ann, road) else panic("she made one")
+      is_accepted = saved.status is :accepted
+      expect replies.map(reply => reply.status())
+        == if is_accepted { [200, 400] } else { [400, 200] }
+      expect replies.count(reply => reply.contains("changed_elsewhere")) == 1
+      expect saved.terms.fee.amount == if is_accepted { 300 } else { 3 }
     })
   })
 }
