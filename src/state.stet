@@ -119,6 +119,13 @@ pub State is saved_state.Stored {
     kept_offers = tx.keeps_rule("an offer stays its editor's, and is never deleted", are_kept)
     proved require kept_offers
 
+    offered_poems_stay = poems.all_changes(
+      before.poems,
+      (id, _, poem) => poem is not none or offers.count_under(id) == 0,
+    )
+    kept_poems = tx.keeps_rule("a poem that has had an offer isn't deleted", offered_poems_stay)
+    proved require kept_poems
+
     own_offers_only = offers.all_changes(before.offers, (key, _, _) => key.1 == tx.user_id)
     kept_own_offers =
       tx.keeps_rule("an editor can't change another's offer", own_offers_only or is_translator)

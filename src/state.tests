@@ -45,8 +45,17 @@ fn broken_by(
   today: Str = "2027-03-01",
   is_promoted: Bool = false,
 ) -> Text {
+  rule_broken(sample_state(bos_slot), user_id, make_edit, today, is_promoted)
+}
+
+fn rule_broken(
+  before: State,
+  user_id: Str,
+  make_edit: fn(edit State),
+  today: Str = "2027-03-01",
+  is_promoted: Bool = false,
+) -> Text {
   role = if user_id == "translator" or is_promoted { Role.translator } else { Role.editor }
-  before = sample_state(bos_slot)
   var after = copy before
   var tx = saved_state.fake_tx(user_id, day(today).start_of_day(), role.rank())
   make_edit(edit after)
@@ -90,7 +99,21 @@ test "moving a book breaks no promise" {
 
 test "moving or deleting a poem breaks no promise" {
   expect broken_by("translator", db => db.poems.put("road", poem_in("pamphlet"))).contains("a poem")
-  expect broken_by("translator", db => db.poems.remove("road")).contains("deleting a poem")
+
+  // A promise normally has an offer, and then the next test's rule is broken first.
+  var before = sample_state(bos_terms().slot)
+  before.offers.clear()
+  expect rule_broken(before, "translator", db => db.poems.remove("road"))
+    .contains("deleting a poem")
+}
+
+test "a poem that has had an offer isn't deleted" {
+  var before = sample_state(bos_terms().slot)
+  force_offer(edit before, "ann", :released, anns_terms())
+  before.poems.put("spare", Poem { ..poem_in("azaleas"), title: "Spare" })
+  expect rule_broken(before, "translator", db => db.poems.remove("spare")) == ""
+  expect rule_broken(before, "translator", db => db.poems.remove("road"))
+    .contains("has had an offer")
 }
 
 // Saves an offer's next revision, with none of the checks that the mutations make.
