@@ -8,6 +8,7 @@ The brief leaves these open. Each says what the app does until the owner decides
 3. **Does the book have exclusive months of its own?** "That includes the book" certainly binds the book. In case it also protects it, the translator can give a book exclusive months. It has none unless they do.
 4. **Who is "another publisher"?** Another account. Anyone can type a magazine's name, so two editors of one magazine count as two publishers.
 5. **Can an acceptance be undone?** Only by the editor, who can release the poem until their month begins. The translator can't take back a promise, even from an editor whose account they've disabled.
+6. **What becomes of an editor's offers when they're made a translator?** They stay, and it takes another translator to accept one or suggest a month for it. Their page no longer has an editor's buttons, so to agree, withdraw or release there, they have to be made an editor again.
 
 ## Rules that must always hold
 ### The schedule
@@ -31,7 +32,7 @@ The brief leaves these open. Each says what the app does until the owner decides
 
 ## Other rules that a user would notice
 - Whoever joins is an editor. The first translator comes from the server's settings, and can make someone else a translator, who then shares the whole desk.
-- An editor who is made a translator keeps their offers, but can't revise them. They can decline one of their own, and only another translator can accept it or suggest a month for it.
+- An editor who has been made a translator can't revise their offers, but can decline one of their own, or take back a suggestion that was made for it.
 - An editor has one offer for each poem. Offering again after it was declined, withdrawn or released carries on the same history. They can send it up to 30 times, counting revisions.
 - An offer for an unavailable month is refused, with the reason. One that's ruled out later stays open, so that it can be moved.
 - A suggestion holds no months. If the editor agrees while the month still works, the deal is made at once. Until then the translator can take it back, and the offer counts as one for the suggested month.
