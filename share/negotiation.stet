@@ -90,6 +90,39 @@ pub fn Offer.would_rule_out(self, other: Offer, schedule: Schedule) -> Bool {
     and schedule.would_rule_out(@slot(), other.slot())
 }
 
+// An offer as a list shows it. This leaves out the history, which its editor can make very long.
+pub data Summary { magazine: Text, fee: Fee, slot: Slot, status: Status, last_moved: Moment }
+
+pub fn Offer.summary(self) -> Summary {
+  claim result.is_of(self)
+
+  Terms { magazine, fee, .. } = @terms
+  Summary { magazine, fee, slot: @slot(), status: @status, last_moved: @last_moved() }
+}
+
+pub spec fn Summary.is_of(self, offer: Offer) -> Bool {
+  (@magazine, @fee, @status) == (offer.terms.magazine, offer.terms.fee, offer.status)
+    and @slot == (offer.wanted_slot() else offer.terms.slot)
+}
+
+pub fn Summary.can_go_ahead(self, schedule: Schedule) -> Bool {
+  claim every offer: Offer {
+    if @is_of(offer) { result == offer.can_go_ahead(schedule) }
+  }
+
+  @status.is_open() and schedule.allows(@slot)
+}
+
+pub fn Summary.would_rule_out(self, other: Summary, schedule: Schedule) -> Bool {
+  claim every mine: Offer {
+    every theirs: Offer {
+      if @is_of(mine) and other.is_of(theirs) { result == mine.would_rule_out(theirs, schedule) }
+    }
+  }
+
+  @can_go_ahead(schedule) and other.status.is_open() and schedule.would_rule_out(@slot, other.slot)
+}
+
 // Once its month has begun the poem may be in print, and then nobody else could be first.
 pub fn Offer.can_be_released(self, this_month: Month) -> Bool {
   @status is :accepted and this_month < @terms.slot.month

@@ -1,6 +1,6 @@
 // What the translator reads: every offer, and what accepting it would rule out.
 import server/backend { Now, Staff }
-import ../share/negotiation { Offer }
+import ../share/negotiation { Offer, Summary }
 import ../share/schedule { Schedule }
 import ./access
 import ./account
@@ -24,18 +24,38 @@ pub data DeskOffer {
 
 pub data DeskPoem { poem: PoemCard, offers: List<DeskOffer> }
 
-export query overview(staff: Staff, db: State, now: Now) -> List<DeskPoem> {
-  claim succeeds and every desk_poem in result { desk_poem.is_true_to(db, now) }
+pub data ListedOffer { key editor_id: Text, offer: Summary }
+
+pub data PoemOverview { poem: PoemCard, offers: List<ListedOffer> }
+
+// Anyone can add offers to this, so each has a row of a fixed size. Its history and its rivals are
+// left for the query on one poem.
+export query overview(staff: Staff, db: State, now: Now) -> List<PoemOverview> {
+  claim succeeds and every listed in result { listed.is_true_to(db, now) }
   claim if succeeds {
     every id: Text {
-      db.poems.row(id) is none or any desk_poem in result { desk_poem.poem.id == id }
+      db.poems.row(id) is none or any listed in result { listed.poem.id == id }
     }
   }
 
-  db.poems_by_title().map(((id, saved)) => DeskPoem(db, staff, id, saved, now))
+  db.poems_by_title().map(((id, saved)) => PoemOverview(db, staff, id, saved, now))
 }
 
+fn PoemOverview.new(db: State, staff: Staff, id: Str, saved: Poem, now: Moment) -> PoemOverview {
+  claim result.poem.id == id
+  claim if db.poems.row(id) == saved { result.is_true_to(db, now) }
+
+  in_order = access.offers_for(db, staff, id).sorted_by(((_, offer)) => place_in_list(offer))
+  PoemOverview {
+    poem: PoemCard(db, id, saved, now),
+    offers: in_order.map(((editor_id, offer)) => ListedOffer { editor_id, offer: offer.summary() }),
+  }
+}
+
+fn place_in_list(offer: Offer) -> (Int, Moment) { (offer.slot().month, offer.history[0].at) }
+
 export query poem(staff: Staff, db: State, now: Now, id: Text) -> DeskPoem {
+  claim succeeds == (db.poems.row(id) is not none)
   claim if succeeds { result.poem.id == id and result.is_true_to(db, now) }
 
   DeskPoem(db, staff, id, poems.find(db, id), now)
@@ -55,10 +75,7 @@ fn DeskPoem.new(db: State, staff: Staff, id: Str, saved: Poem, now: Moment) -> D
     acceptance: Acceptance(card.schedule, id, editor_id, offer, by_editor),
   })
 
-  DeskPoem {
-    poem: card,
-    offers: offers.sorted_by(it => (it.offer.slot().month, it.offer.history[0].at)),
-  }
+  DeskPoem { poem: card, offers: offers.sorted_by(it => place_in_list(it.offer)) }
 }
 
 pub fn Acceptance.new(
@@ -109,6 +126,19 @@ pub spec fn Acceptance.is_true_to(self, db: State, now: Moment) -> Bool {
     and every other: OfferVersion {
       @rules_out.has(other)
         == (other.is_current(db) and db.are_rivals(@offer.key(), other.key(), now))
+    }
+}
+
+// It has the months that are free, and a summary of each saved offer.
+spec fn PoemOverview.is_true_to(self, db: State, now: Moment) -> Bool {
+  @poem.is_true_to(db, now)
+    and (every row in @offers {
+      db.offer_at((@poem.id, row.editor_id)) is some(saved) and row.offer.is_of(saved)
+    })
+    and every key: OfferKey {
+      if key.0 == @poem.id and db.offer_at(key) is not none {
+        any row in @offers { row.editor_id == key.1 }
+      }
     }
 }
 

@@ -3,7 +3,7 @@ import editing { Draft }
 import widgets/dialog { Dialog }
 import ../../share/slots
 import ../../src/books { BookDetails, ListedBook }
-import ../../src/desk { DeskPoem }
+import ../../src/desk { PoemOverview }
 import ./book_moves { MoveWarning }
 import ./layout { DialogButtons, Field }
 
@@ -27,7 +27,7 @@ pub view NewBookDialog(on.close) {
   </Dialog>
 }
 
-pub view EditBookDialog(book: ListedBook, contents: List<DeskPoem>, on.close) {
+pub view EditBookDialog(book: ListedBook, contents: List<PoemOverview>, on.close) {
   var draft = Draft.of(book.details)
 
   <Dialog aria-label="Edit this book" on.close={on.close()}>

@@ -1,12 +1,12 @@
 // How far a book can move, and what moving it would do to the offers for its poems.
 import locale
 import ../../share/months { Month }
-import ../../share/negotiation { Offer }
+import ../../share/negotiation { Summary }
 import ../../share/slots { Slot }
-import ../../src/desk { DeskPoem }
+import ../../src/desk { PoemOverview }
 
 // Says how far the book could be brought forward, if a promise is what would stop it.
-pub view RoomToMove(contents: List<DeskPoem>) {
+pub view RoomToMove(contents: List<PoemOverview>) {
   schedule = contents.first()?.poem.schedule else return
   promised = contents.flat_map(it => it.poem.schedule.promised)
   closed = last_closed_month(schedule.book, promised, schedule.this_month) else return
@@ -30,7 +30,7 @@ fn last_closed_month(book: Slot, promised: [Slot], this_month: Month) -> Month? 
 }
 
 // Warns of what would happen if the book took the slot that's being typed.
-pub view MoveWarning(contents: List<DeskPoem>, book: Slot) {
+pub view MoveWarning(contents: List<PoemOverview>, book: Slot) {
   live broken = in_the_way(contents, book, (offer, _) => offer.status is :accepted)
   live ruled_out = in_the_way(contents, book, (offer, it) => offer.can_go_ahead(it.poem.schedule))
 
@@ -43,12 +43,16 @@ pub view MoveWarning(contents: List<DeskPoem>, book: Slot) {
   }
 }
 
-fn in_the_way(contents: [DeskPoem], book: Slot, counts: fn(Offer, DeskPoem) -> Bool) -> List<Text> {
+fn in_the_way(
+  contents: [PoemOverview],
+  book: Slot,
+  counts: fn(Summary, PoemOverview) -> Bool,
+) -> List<Text> {
   var names = List<Text>()
   for it in contents {
     for row in it.offers {
-      if counts(row.offer, it) and not slots.are_compatible(row.offer.slot(), book) {
-        names.push("{row.offer.terms.magazine} for “{it.poem.title}”")
+      if counts(row.offer, it) and not slots.are_compatible(row.offer.slot, book) {
+        names.push("{row.offer.magazine} for “{it.poem.title}”")
       }
     }
   }

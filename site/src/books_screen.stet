@@ -4,7 +4,7 @@ import icons { Icon }
 import locale
 import widgets/dialog
 import ../../src/books { ListedBook }
-import ../../src/desk { DeskOffer, DeskPoem }
+import ../../src/desk { ListedOffer, PoemOverview }
 import ../../src/poems { ListedPoem }
 import ./book_form { EditBookDialog, NewBookDialog }
 import ./book_moves { RoomToMove }
@@ -15,7 +15,7 @@ import ./poem_form { EditPoemDialog, NewPoemDialog }
 view BooksScreen() at "/books" in Shell {
   live all_books = await Server.books.list()
   live all_poems = await Server.poems.list()
-  live desk_poems = await Server.desk.overview()
+  live overview = await Server.desk.overview()
   var is_adding = false
 
   <title>"Books and poems"</title>
@@ -37,14 +37,14 @@ view BooksScreen() at "/books" in Shell {
     <article class="card stack book">
       <BookHeader
         book={book}
-        contents={@desk_poems.filter(it => contents.any(poem => poem.id == it.poem.id))}
+        contents={@overview.filter(it => contents.any(poem => poem.id == it.poem.id))}
       />
       if contents.is_empty() {
         <p class="empty">"Editors will see the poems that you add here."</p>
       }
       <ul class="list">
         for poem in contents {
-          offers = @desk_poems.first_where(it => it.poem.id == poem.id)?.offers else []
+          offers = @overview.first_where(it => it.poem.id == poem.id)?.offers else []
           <PoemRow poem={poem} offers={offers} all_books={@all_books}/>
         }
       </ul>
@@ -53,7 +53,7 @@ view BooksScreen() at "/books" in Shell {
   if @is_adding { <NewBookDialog on.close={@is_adding = false}/> }
 }
 
-view BookHeader(book: ListedBook, contents: List<DeskPoem>) {
+view BookHeader(book: ListedBook, contents: List<PoemOverview>) {
   live title = book.details.title
   live exclusive_months = book.details.exclusive_months
   live decision = calls.deciding_on(book)
@@ -98,7 +98,7 @@ view BookHeader(book: ListedBook, contents: List<DeskPoem>) {
   }
 }
 
-view PoemRow(poem: ListedPoem, offers: List<DeskOffer>, all_books: List<ListedBook>) {
+view PoemRow(poem: ListedPoem, offers: List<ListedOffer>, all_books: List<ListedBook>) {
   live title = poem.details.title
   live decision = calls.deciding_on(poem)
   var is_editing = false

@@ -1,21 +1,20 @@
 // One timeline for all of the poems, with a track for each.
 import ../../share/wording
-import ../../src/desk { DeskOffer, DeskPoem }
+import ../../src/desk { ListedOffer, PoemOverview }
 import ./poem_parts { BookPrinting }
 import ./standing
 import ./timeline { BookLine, Legend, LookKey, Printing, Span, Timeline, Track }
 
-pub view Calendar(desk_poems: List<DeskPoem>) {
-  this_month = desk_poems.first()?.poem.schedule.this_month else return
-  shown = desk_poems.flat_map(
-    it => drawn_offers(it).map(row => row.offer.slot()) + [it.poem.schedule.book]
-  )
+pub view Calendar(overview: List<PoemOverview>) {
+  this_month = overview.first()?.poem.schedule.this_month else return
+  shown =
+    overview.flat_map(it => drawn_offers(it).map(row => row.offer.slot) + [it.poem.schedule.book])
   span = timeline.span_for(this_month, shown)
 
   <div class="stack chart">
     <Timeline span={span} label="Every poem, by month">
-      for desk_poem in desk_poems.sorted_by(it => it.poem.book_date) key desk_poem.poem.id {
-        <PoemTrack span={span} desk_poem={desk_poem}/>
+      for listed in overview.sorted_by(it => it.poem.book_date) key listed.poem.id {
+        <PoemTrack span={span} listed={listed}/>
       }
     </Timeline>
     <Legend>
@@ -26,40 +25,40 @@ pub view Calendar(desk_poems: List<DeskPoem>) {
 }
 
 // Those that are ruled out are left for the poem's own timeline.
-fn drawn_offers(desk_poem: DeskPoem) -> List<DeskOffer> {
-  desk_poem.offers.filter(
-    row => row.offer.status is :accepted or row.offer.can_go_ahead(desk_poem.poem.schedule)
+fn drawn_offers(listed: PoemOverview) -> List<ListedOffer> {
+  listed.offers.filter(
+    row => row.offer.status is :accepted or row.offer.can_go_ahead(listed.poem.schedule)
   )
 }
 
-view PoemTrack(span: Span, desk_poem: DeskPoem) {
-  live poem = desk_poem.poem
-  live drawn = drawn_offers(desk_poem)
+view PoemTrack(span: Span, listed: PoemOverview) {
+  live poem = listed.poem
+  live drawn = drawn_offers(listed)
 
   <Track class="poem-track" lines={max(@drawn.size, 1)}>
     view label() {
       <a class="poem-title" href="/desk/{@poem.id}">{@poem.title}</a>
-      <small class="muted">{summary(desk_poem.offers)}</small>
+      <small class="muted">{summary(listed.offers)}</small>
     }
     <BookLine span={span} book={@poem.schedule.book}/>
     <BookPrinting span={span} poem={@poem}/>
     for i, row in @drawn key row.editor_id {
-      slot = row.offer.slot()
+      slot = row.offer.slot
       <Printing
         span={span}
         slot={slot}
         line={i + 1}
         look={standing.of(row.offer, @poem.schedule).look()}
-        description="{row.offer.terms.magazine}: {wording.describe(slot)}"
+        description="{row.offer.magazine}: {wording.describe(slot)}"
       />
     }
   </Track>
 }
 
 // As in "Granta · 2 open offers".
-pub fn summary(offers: [DeskOffer]) -> Text {
+pub fn summary(offers: [ListedOffer]) -> Text {
   var parts =
-    offers.filter(row => row.offer.status is :accepted).map(row => Text(row.offer.terms.magazine))
+    offers.filter(row => row.offer.status is :accepted).map(row => Text(row.offer.magazine))
   open_count = offers.count(row => row.offer.status.is_open())
   if open_count > 0 {
     parts.push(open_count.with_noun("open offer", "open offers"))

@@ -60,7 +60,7 @@ view PoemTile(entry: Entry) {
       <p><Byline poet={@poem.poet} original_title={@poem.original_title}/></p>
     </hgroup>
     if entry.own_offer is some(offer) {
-      <EditorBadge standing={standing.of(offer, @poem.schedule)}/>
+      <EditorBadge standing={standing.of(offer.summary(), @poem.schedule)}/>
     }
     <p class="blurb">{@poem.blurb}</p>
     <YearStrip schedule={@poem.schedule}/>

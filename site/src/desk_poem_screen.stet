@@ -49,5 +49,5 @@ view DeskPoemScreen(id: Text, edit editor: Text = "") at "/desk/{id}" in Shell {
 }
 
 fn most_pressing(desk_poem: DeskPoem) -> DeskOffer? {
-  desk_poem.offers.min_by(it => Int(standing.of(it.offer, desk_poem.poem.schedule)))
+  desk_poem.offers.min_by(it => Int(standing.of(it.offer.summary(), desk_poem.poem.schedule)))
 }

@@ -4,33 +4,35 @@ import widgets/relative_time { RelativeTime }
 import ../../share/fees { Fee }
 import ../../share/wording
 import ../../src/catalog { PoemCard }
-import ../../src/desk { DeskOffer, DeskPoem }
+import ../../src/desk { ListedOffer, PoemOverview }
 import ./calendar { Calendar }
 import ./layout { Shell }
 import ./money
+import ./rivals
 import ./standing { Standing }
 
 // An offer together with its poem.
-data Item { poem: PoemCard, row: DeskOffer, stands: Standing }
+data Item { poem: PoemCard, row: ListedOffer, stands: Standing, rival_count: Int }
 
-fn items_of(desk_poems: [DeskPoem]) -> List<Item> {
-  desk_poems.flat_map(it => it.offers.map(row => Item {
+fn items_of(overview: [PoemOverview]) -> List<Item> {
+  overview.flat_map(it => it.offers.map(row => Item {
     poem: it.poem,
     row,
     stands: standing.of(row.offer, it.poem.schedule),
+    rival_count: rivals.count_ruled_out_by(it, row),
   }))
 }
 
 view DeskScreen() at "/desk" in Shell {
-  live desk_poems = await Server.desk.overview()
-  live items = items_of(@desk_poems)
+  live overview = await Server.desk.overview()
+  live items = items_of(@overview)
   live to_answer = @items
     .filter(item => item.stands is :waiting | :ruled_out)
-    .sorted_by(item => (item.row.offer.slot().month, item.row.offer.last_moved()))
+    .sorted_by(item => (item.row.offer.slot.month, item.row.offer.last_moved))
 
   <title>"Desk"</title>
   <h1>"Your desk"</h1>
-  if @desk_poems.is_empty() {
+  if @overview.is_empty() {
     <div class="empty">
       <p>"List the poems in your coming book, and then send editors this site's address."</p>
       <a class="button primary" href="/books">"List your poems"</a>
@@ -46,7 +48,7 @@ view DeskScreen() at "/desk" in Shell {
     <div>
       <dt>"Poems placed"</dt>
       <dd>
-        "{@desk_poems.count(it => not it.poem.schedule.promised.is_empty())} of {@desk_poems.size}"
+        "{@overview.count(it => not it.poem.schedule.promised.is_empty())} of {@overview.size}"
       </dd>
     </div>
     <div><dt>"Fees agreed"</dt><dd>{money.total_text(agreed_fees(@items))}</dd></div>
@@ -60,36 +62,35 @@ view DeskScreen() at "/desk" in Shell {
   </section>
   <section>
     <h2>"The months before the book"</h2>
-    <Calendar desk_poems={@desk_poems}/>
+    <Calendar overview={@overview}/>
   </section>
 }
 
 fn agreed_fees(items: [Item]) -> List<Fee> {
-  items.filter(item => item.stands is :accepted).map(item => item.row.offer.terms.fee)
+  items.filter(item => item.stands is :accepted).map(item => item.row.offer.fee)
 }
 
 view InboxRow(item: Item) {
   live offer = item.row.offer
-  live rival_count = item.row.acceptance.rules_out.size
 
   <li>
     <div>
       <a class="poem-title" href="/desk/{item.poem.id}?editor={item.row.editor_id}">
-        <cite>{@offer.terms.magazine}</cite>
+        <cite>{@offer.magazine}</cite>
         " wants “{item.poem.title}”"
       </a>
       <small>
-        "{money.text(@offer.terms.fee)} for {wording.describe(@offer.slot())} · "
-        <RelativeTime at={@offer.last_moved()} is_past={true}/>
+        "{money.text(@offer.fee)} for {wording.describe(@offer.slot)} · "
+        <RelativeTime at={@offer.last_moved} is_past={true}/>
       </small>
     </div>
     if item.stands is :ruled_out {
-      has_other_month = item.poem.schedule.nearest_month_for(@offer.slot()) is not none
+      has_other_month = item.poem.schedule.nearest_month_for(@offer.slot) is not none
       <span class="badge danger">
         if has_other_month { "Needs another month" } else { "No month works" }
       </span>
-    } else if @rival_count > 0 {
-      <span class="badge warning">"Rules out {@rival_count.with_noun("offer", "offers")}"</span>
+    } else if item.rival_count > 0 {
+      <span class="badge warning">"Rules out {item.rival_count.with_noun("offer", "offers")}"</span>
     } else {
       <span class="badge success">"Rules out nothing"</span>
     }

@@ -21,7 +21,7 @@ pub view OfferPanel(desk_poem: DeskPoem, chosen: DeskOffer, email: Str) {
       <hgroup>
         <div class="row">
           <h2><cite>{@offer.terms.magazine}</cite></h2>
-          <TranslatorBadge standing={standing.of(@offer, desk_poem.poem.schedule)}/>
+          <TranslatorBadge standing={standing.of(@offer.summary(), desk_poem.poem.schedule)}/>
         </div>
         <p>"{chosen.editor_name} · " <a href="mailto:{email}">{email}</a></p>
       </hgroup>

@@ -4,7 +4,7 @@ import messages
 import extra/data_table { DataTable }
 import ../../share/fees { Fee }
 import ../../share/months
-import ../../share/negotiation { Offer }
+import ../../share/negotiation { Summary }
 import ../../src/catalog { PoemCard }
 import ./money
 import ./standing { Standing }
@@ -26,13 +26,13 @@ pub data OfferRow {
 
 pub OfferRow is fields.Fields
 
-pub fn OfferRow.new(poem: PoemCard, offer: Offer, editor_id: Str = "") -> OfferRow {
-  (fee, slot, stands) = (offer.terms.fee, offer.slot(), standing.of(offer, poem.schedule))
+pub fn OfferRow.new(poem: PoemCard, offer: Summary, editor_id: Str = "") -> OfferRow {
+  (fee, slot, stands) = (offer.fee, offer.slot, standing.of(offer, poem.schedule))
   OfferRow {
     poem_id: poem.id,
     editor_id,
     poem: poem.title,
-    magazine: offer.terms.magazine,
+    magazine: offer.magazine,
     fee,
     price: messages.Money.of(fee.amount, fee.currency.code),
     month: slot.month,

@@ -5,9 +5,9 @@ import ./layout { Shell }
 import ./offer_table { OfferRow, OfferTable }
 
 view LedgerScreen() at "/ledger" in Shell {
-  live desk_poems = await Server.desk.overview()
+  live overview = await Server.desk.overview()
   live rows =
-    @desk_poems.flat_map(it => it.offers.map(row => OfferRow(it.poem, row.offer, row.editor_id)))
+    @overview.flat_map(it => it.offers.map(row => OfferRow(it.poem, row.offer, row.editor_id)))
 
   <title>"All offers"</title>
   <h1>"All offers"</h1>
@@ -16,8 +16,9 @@ view LedgerScreen() at "/ledger" in Shell {
 
 view OwnOffersScreen() at "/offers" in Shell {
   live entries = await Server.catalog.list()
-  live rows =
-    @entries.filter_map(entry => entry.own_offer.map(offer => OfferRow(entry.poem, offer)))
+  live rows = @entries.filter_map(
+    entry => entry.own_offer.map(offer => OfferRow(entry.poem, offer.summary()))
+  )
 
   <title>"Your offers"</title>
   <h1>"Your offers"</h1>

@@ -29,7 +29,7 @@ pub view OffersTimeline(desk_poem: DeskPoem, chosen: DeskOffer?, on.choose: Text
       <BookTrack span={@span} poem={desk_poem.poem}/>
       for row in @drawn {
         (terms, slot) = (row.offer.terms, row.offer.slot())
-        stands = standing.of(row.offer, @schedule)
+        stands = standing.of(row.offer.summary(), @schedule)
         is_chosen = row.editor_id == chosen?.editor_id
         would_lose = @losers.has(row)
         <Track

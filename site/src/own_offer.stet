@@ -14,7 +14,7 @@ import ./standing { EditorBadge }
 
 pub view OwnOffer(entry: Entry, offer: Offer, on.revise) {
   live schedule = entry.poem.schedule
-  live stands = standing.of(offer, @schedule)
+  live stands = standing.of(offer.summary(), @schedule)
 
   if not offer.status.has_ended() {
     <Availability poem={entry.poem} own={offer.slot()} own_look={@stands.look()}/>

@@ -4,7 +4,7 @@ import ../../share/months { Month }
 import ../../share/negotiation { Offer }
 import ../../share/schedule { Schedule }
 import ../../share/slots { Slot }
-import ../../src/desk { DeskOffer, DeskPoem }
+import ../../src/desk { DeskOffer, DeskPoem, ListedOffer, PoemOverview }
 import ./money
 
 // These are the ones that the server will check the translator was shown.
@@ -35,6 +35,14 @@ pub fn ruled_out_in(desk_poem: DeskPoem, chosen: DeskOffer, month: Month) -> Lis
   desk_poem.offers.filter(other => {
     other.editor_id != chosen.editor_id
       and moved.would_rule_out(other.offer, desk_poem.poem.schedule)
+  })
+}
+
+// The overview isn't sent each offer's rivals, so it counts them.
+pub fn count_ruled_out_by(listed: PoemOverview, chosen: ListedOffer) -> Int {
+  listed.offers.count(other => {
+    other.editor_id != chosen.editor_id
+      and chosen.offer.would_rule_out(other.offer, listed.poem.schedule)
   })
 }
 

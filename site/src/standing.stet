@@ -1,5 +1,5 @@
 // Where an offer stands, in each side's words.
-import ../../share/negotiation { Offer }
+import ../../share/negotiation { Summary }
 import ../../share/schedule { Schedule }
 import ./timeline { Look }
 
@@ -21,7 +21,7 @@ pub table Standing.look(self) -> Look {
   else       => :ruled_out
 }
 
-pub fn of(offer: Offer, schedule: Schedule) -> Standing {
+pub fn of(offer: Summary, schedule: Schedule) -> Standing {
   match offer.status {
     :waiting | :suggested(_) if not offer.can_go_ahead(schedule) => :ruled_out
     :waiting => :waiting
