@@ -1,4 +1,4 @@
-import server/scenarios { Checkpoint, checkpoint, last_as_reply, wait }
+import server/scenarios { Checkpoint, checkpoint, last_as_reply, set_peer, wait }
 import ../share/slots { first }
 import ./account { joined, translator }
 import ./answers { accept_from, offer_from }
@@ -7,7 +7,7 @@ import ./main { play }
 import ./moves { agree, suggest_to }
 import ./offers { list_the_road, offer }
 import ./poems { add_poem }
-import ./people
+import ./people { invited }
 
 // Gives the lines of the only mail that this person has been sent, or none if there's been none.
 fn mail_to(name: Str, since: Checkpoint) -> List<Text>? {
@@ -64,5 +64,34 @@ test "a title with a line break is mailed on one line" with scenarios {
     since = checkpoint()
     offer(ann, poem, first("2027-06"))
     expect mail_to("admin", since)?.first() == "An offer for “길 The Road”."
+  })
+}
+
+test "mail that's held up isn't sent to a translator who has since been made an editor"
+    with scenarios {
+  play(() => {
+    (desk, ann, (_, bo_id)) = (translator(), joined("ann"), invited("bo", :translator))
+    road = list_the_road(desk)
+    set_peer("smtp", :down)
+    offer(ann, road, first("2027-06"))
+    wait(30s)
+    desk.send(Server.people.set_role(bo_id, :editor))
+    since = checkpoint()
+    set_peer("smtp", :ok)
+    wait(20m)
+    expect mail_to("admin", since) is not none and mail_to("bo", since) is none
+  })
+}
+
+test "an address that was invited as a translator hears of no offers until it has accepted"
+    with scenarios {
+  play(() => {
+    (desk, ann) = (translator(), joined("ann"))
+    road = list_the_road(desk)
+    desk.send(Server.people.invite("Bo", "typo@example.com", :translator))
+    wait(each(1m, 24h * 8))
+    since = checkpoint()
+    offer(ann, road, first("2027-06"))
+    expect mail_to("admin", since) is not none and mail_to("typo", since) is none
   })
 }
