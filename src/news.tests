@@ -1,13 +1,16 @@
-import server/scenarios { Checkpoint, checkpoint, last_as_reply, set_peer, wait }
+import server/scenarios { Checkpoint, anonymous, checkpoint, last_as_reply, set_peer, wait }
 import ../share/slots { first }
-import ./account { joined, translator }
+import ./account { joined, mailed_code, signed_in, translator }
 import ./answers { accept_from, offer_from }
 import ./books { add_book }
 import ./main { play }
 import ./moves { agree, suggest_to }
 import ./offers { list_the_road, offer }
 import ./poems { add_poem }
-import ./people { invited }
+import ./people { id_of, invited }
+import ./reset
+import ./roles { Role }
+import ./desk
 
 // Gives the lines of the only mail that this person has been sent, or none if there's been none.
 fn mail_to(name: Str, since: Checkpoint) -> List<Text>? {
@@ -93,5 +96,38 @@ test "an address that was invited as a translator hears of no offers until it ha
     since = checkpoint()
     offer(ann, road, first("2027-06"))
     expect mail_to("admin", since) is not none and mail_to("typo", since) is none
+  })
+}
+
+fn can_open_desk(name: Str) -> Bool {
+  signing_in = Server.account.sign_in("{name}@example.com", "a-password")
+  anonymous().post_call(signing_in).status() == 200
+    and signed_in(name).post_call(Server.desk.overview()).status() == 200
+}
+
+test "news for the translators reaches just those who can open the desk when it's sent"
+    with scenarios {
+  set_time_limit(3m)
+  invited_as = each(Role.editor, Role.translator)
+  play(() => {
+    (desk, ann, at_start) = (translator(), joined("ann"), checkpoint())
+    road = list_the_road(desk)
+    desk.send(Server.people.invite("Bo", "bo@example.com", invited_as))
+    (bo_id, code) = (id_of(desk, "bo"), mailed_code("bo", at_start))
+    set_peer("smtp", :down)
+    offer(ann, road, first("2027-06"))
+    wait(30s)
+    if each(false, true) {
+      anonymous().send(Server.reset.set_password(code, "a-password"))
+    }
+
+    desk.send(Server.people.set_role(bo_id, each(Role.editor, Role.translator)))
+    if each(false, true) { desk.send(Server.people.set_disabled(bo_id, true)) }
+
+    since = checkpoint()
+    set_peer("smtp", :ok)
+    wait(20m)
+    was_told = since.outgoing_calls("MAIL bo@example.com").any(it => it.contains("The Road"))
+    expect was_told == (invited_as is :translator and can_open_desk("bo"))
   })
 }
