@@ -1,6 +1,7 @@
 // Who may see what. Offers are private rows, and the queries and mutations get them from here.
 import calls
 import server/backend { Staff, User }
+import server/members { Member }
 import server/private_rows { Private }
 import ../share/negotiation { Move, Offer }
 import ../share/wording
@@ -36,6 +37,14 @@ pub fn offers_for(db: State, staff: Staff, poem_id: Str) -> List<(Text, Offer)> 
 
   rows = db.offers.all().under(poem_id).to_list()
   rows.map(((key, stored)) => (key.1, read_as_translator(staff, stored)))
+}
+
+// Whether someone may be mailed about this editor's offer. An invitation doesn't show that an
+// address is theirs until they've accepted it.
+pub fn may_hear_of(reader: Member, editor_id: Str) -> Bool {
+  not reader.disabled
+    and not reader.invited
+    and (is_own_offer(reader.id, editor_id) or roles.with_rank(reader.role) is :translator)
 }
 
 // A poem that's closed to new offers is still shown to the editors who have made one.

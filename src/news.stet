@@ -7,6 +7,7 @@ import server/backend { Tx }
 import server/jobs
 import server/mail
 import ../share/negotiation { Move }
+import ./access
 import ./mail_settings { Mailer }
 import ./roles
 import ./state { database, OfferKey }
@@ -65,8 +66,10 @@ pub fn send_queued() {
 
 fn send(mailer: Mailer, site_url: Href, job: jobs.Job<News>) {
   News { reader_id, subject, poem_id, editor_id } = job.value
+
+  // A mail can wait for days, so this goes by the reader's account as it is now.
   reader = database.members().get(reader_id) else return
-  if reader.disabled { return }
+  if not access.may_hear_of(reader, editor_id) { return }
   address = smtp.Address.parse_international(reader.name)
     else fail jobs.give_up(error.other("that isn't an address"))
 

@@ -99,28 +99,32 @@ test "an address that was invited as a translator hears of no offers until it ha
   })
 }
 
+type Accepts = before_move | after_move | not_at_all
+
 fn can_open_desk(name: Str) -> Bool {
   signing_in = Server.account.sign_in("{name}@example.com", "a-password")
   anonymous().post_call(signing_in).status() == 200
     and signed_in(name).post_call(Server.desk.overview()).status() == 200
 }
 
-test "news for the translators reaches just those who can open the desk when it's sent"
+test "news for the translators reaches just those who could open the desk, and still can"
     with scenarios {
   set_time_limit(3m)
   invited_as = each(Role.editor, Role.translator)
+  accepts = each(Accepts.before_move, :after_move, :not_at_all)
   play(() => {
     (desk, ann, at_start) = (translator(), joined("ann"), checkpoint())
     road = list_the_road(desk)
     desk.send(Server.people.invite("Bo", "bo@example.com", invited_as))
     (bo_id, code) = (id_of(desk, "bo"), mailed_code("bo", at_start))
+    accepting = Server.reset.set_password(code, "a-password")
+    if accepts is :before_move { anonymous().send(accepting) }
+    could_open_desk = can_open_desk("bo")
+
     set_peer("smtp", :down)
     offer(ann, road, first("2027-06"))
     wait(30s)
-    if each(false, true) {
-      anonymous().send(Server.reset.set_password(code, "a-password"))
-    }
-
+    if accepts is :after_move { anonymous().send(accepting) }
     desk.send(Server.people.set_role(bo_id, each(Role.editor, Role.translator)))
     if each(false, true) { desk.send(Server.people.set_disabled(bo_id, true)) }
 
@@ -128,6 +132,6 @@ test "news for the translators reaches just those who can open the desk when it'
     set_peer("smtp", :ok)
     wait(20m)
     was_told = since.outgoing_calls("MAIL bo@example.com").any(it => it.contains("The Road"))
-    expect was_told == (invited_as is :translator and can_open_desk("bo"))
+    expect was_told == (could_open_desk and can_open_desk("bo"))
   })
 }
