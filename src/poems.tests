@@ -50,6 +50,16 @@ test "a poem can't be listed twice, though two poets can share a title" with sce
   })
 }
 
+test "a second space or a phone's apostrophe doesn't make another poem" with scenarios {
+  play(() => {
+    desk = translator()
+    book = add_book(desk, "Azaleas", "2028-03-14")
+    _ = add_poem(desk, book, "Mother's Road")
+    expect add_poem(desk, book, each("Mother's  Road", "Mother’s Road")) fails e
+      and e.message.contains("already listed")
+  })
+}
+
 test "a poem always has a book" with scenarios {
   play(() => {
     desk = translator()
