@@ -217,3 +217,43 @@ test "the promises are the accepted offers" {
   expect broken_by("bo", db => db.promises.put(("road", each("ann", "bo")), reprint("2027-10")))
     .contains("accepted offers")
 }
+
+// ## Which poems are the same
+// The claims in poems.stet take `name_key` at its word, so only these check it.
+
+// Each row has the ways in which keyboards and pasted text give what a reader sees as one mark.
+const spellings: List<List<Text>> = [
+  ["a", "A", "ａ", "a\u{ad}", "\u{200b}a"],
+  ["b", "B"],
+  ["ŏ", "o\u{306}", "Ŏ"],
+  ["o"],
+  ["길", "\u{1100}\u{1175}\u{11af}"],
+  ["'", "’", "‘", "ʼ"],
+  ["\"", "“", "”"],
+  ["-", "‐", "‑"],
+  ["...", "…"],
+  ["a b", "a  b", "a\u{a0}b", "a\u{3000}b", "a\r\nb", "a \u{200b} b"],
+]
+
+type Mark = Int where 0 <= it < 10
+type Marks = List<(Mark, u8)> where 1 <= it.size <= 12
+
+fn typed(marks: Marks) -> Text {
+  marks.map(((mark, way)) => spellings[mark][Int(way) % spellings[mark].size]).join("")
+}
+
+fn typed_plainly(marks: Marks) -> Text { marks.map(((mark, _)) => spellings[mark][0]).join("") }
+
+fn key_of(title: Title, poet: PoetName) -> (Text, Text) {
+  Poem { ..poem_in("azaleas"), title, poet }.name_key()
+}
+
+test "a poem is the same however its title and its poet were typed" (title: Marks, poet: Marks) {
+  expect key_of(typed(title), typed(poet)) == key_of(typed_plainly(title), typed_plainly(poet))
+}
+
+test "poems whose titles or poets read differently aren't the same" (one: Marks, other: Marks) {
+  (mine, theirs) = (typed(one), typed(other))
+  if typed_plainly(one) == typed_plainly(other) { return }
+  expect key_of(mine, "Kim") != key_of(theirs, "Kim") and key_of("A", mine) != key_of("A", theirs)
+}
