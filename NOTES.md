@@ -42,5 +42,5 @@ The brief leaves these open. Each says what the app does until the owner decides
 - A fee is in dollars (US, Canadian or Australian), pounds, euros or whole won, and may be nothing. Currencies are never converted, so a total has a part for each.
 - A book's date has to be from today to ten years ahead when it's set. A date that has passed can still be put off, since books run late.
 - A poem is in one book, and can't be moved out of one whose date has passed.
-- The same title by the same poet can't be listed twice, since each copy could be promised to a different magazine.
+- The same title by the same poet can't be listed twice, since each copy could be promised to a different magazine. Case, extra spaces, invisible characters, full-width letters and the style of quotes make no difference, but accents and other spellings do.
 - A poem that has had an offer can't be deleted, but can be closed to new offers. Only editors who have made one still see it. A book can be deleted once it has no poems.

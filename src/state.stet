@@ -46,7 +46,22 @@ pub data Poem {
 }
 
 // Two poems with the same key are taken to be the same poem.
-pub fn Poem.name_key(self) -> (Text, Text) { (unicode.name_key(@title), unicode.name_key(@poet)) }
+pub fn Poem.name_key(self) -> (Text, Text) { (as_read(@title), as_read(@poet)) }
+
+// Leaves out what depends on the keyboard, or can't be seen on a page.
+fn as_read(typed: Str) -> Text {
+  var plain = ""
+  for character in unicode.nfkc(typed).chars {
+    match character {
+      '‘' | '’' | 'ʼ' => plain.add("'")
+      '“' | '”' => plain.add("\"")
+      '‐' => plain.add("-")
+      else => if not unicode.is_default_ignorable(character) { plain.push_char(character) }
+    }
+  }
+
+  unicode.name_key(unicode.words(plain).join(" "))
+}
 
 pub data PoemIndexes { book: store.Index<Text>, name: store.Index<(Text, Text)> }
 
