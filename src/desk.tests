@@ -9,6 +9,7 @@ import ./catalog { months_under }
 import ./main { play }
 import ./moves { suggest_to }
 import ./offers { list_the_road, offer, own_version, proposal }
+import ./people { invited }
 import ./poems { add_poem }
 
 // Granta's offer clashes with Azalea's and with Poetry's, and Asymptote's with none of them.
@@ -123,6 +124,18 @@ test "a better offer that arrives while the translator is confirming stops the a
     expect tab.has_text(css("dialog"), "It rules out Poetry ($900).")
     tab.click("Accept")
     expect offer_from(desk, road, "ann").offer.status == :accepted
+  })
+}
+
+test "a translator isn't told that they accepted an offer which another translator did"
+    with scenarios, test_tabs {
+  play(() => {
+    (desk, (partner, _)) = (translator(), invited("pat", :translator))
+    road = list_the_road(desk)
+    offer(joined("ann"), road, first("2027-06"))
+    accept_from(partner, road, "ann")
+    expect desk.open_tab("/desk/{road}").texts(css(".history p"))[0]
+      == "The translator accepted the offer."
   })
 }
 
