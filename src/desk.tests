@@ -1,13 +1,13 @@
 // What the translator sees and does on the page.
-import test_tabs { css }
+import test_tabs { BrowserTab, css }
 import server/scenarios { TestClient, becomes_true, wait }
 import ../share/slots { first, reprint }
 import ./account { joined, signed_in, translator }
-import ./answers { accept_from, offer_from }
+import ./answers { accept_from, offer_from, version_from }
 import ./books { add_book }
 import ./catalog { months_under }
 import ./main { play }
-import ./moves { suggest_to }
+import ./moves { agree, suggest_to }
 import ./offers { list_the_road, offer, own_version, proposal }
 import ./people { invited }
 import ./poems { add_poem }
@@ -137,6 +137,37 @@ test "a translator isn't told that they accepted an offer which another translat
     expect desk.open_tab("/desk/{road}").texts(css(".history p"))[0]
       == "The translator accepted the offer."
   })
+}
+
+test "a history says \"You\" only of the reader's own moves, for every kind of move"
+    with scenarios, test_tabs {
+  play(() => {
+    (desk, ann, (partner, _)) = (translator(), joined("ann"), invited("pat", :translator))
+    road = list_the_road(desk)
+    offer(ann, road, first("2027-06"))
+    suggest_to(partner, road, "ann", "2027-07")
+    partner.send(Server.answers.take_back(version_from(desk, road, "ann")))
+    partner.send(Server.answers.decline(version_from(desk, road, "ann"), ""))
+    offer(ann, road, first("2027-06"))
+    ann.send(Server.offers.withdraw(own_version(ann, road)))
+    offer(ann, road, first("2027-06"))
+    accept_from(partner, road, "ann")
+    ann.send(Server.offers.release(own_version(ann, road)))
+    offer(ann, road, first("2027-06"))
+    suggest_to(partner, road, "ann", "2027-07")
+    agree(ann, road)
+
+    (onlooker, editor) = (desk.open_tab("/desk/{road}"), ann.open_tab("/poems/{road}"))
+    expect onlooker.count(css(".history p")) == 12 and own_moves(onlooker).is_empty()
+    expect own_moves(editor)
+      == ["offered", "offered", "withdrew", "offered", "released", "offered", "agreed"]
+  })
+}
+
+// Gives the verb of each line in the history that begins with "You", oldest first.
+fn own_moves(tab: BrowserTab) -> List<Text> {
+  lines = tab.texts(css(".history p")).reversed()
+  lines.filter_map(line => line.strip_prefix("You ").map(rest => Text(rest.cut(' ').0)))
 }
 
 test "an editor who opens the translator's screen is refused" with scenarios, test_tabs {
