@@ -31,7 +31,7 @@ pub view OfferPanel(desk_poem: DeskPoem, chosen: DeskOffer, email: Str) {
         <Answers desk_poem={desk_poem} chosen={chosen}/>
       }
     </div>
-    <History offer={@offer} editor={chosen.editor_name} translator="You"/>
+    <History offer={@offer} editor={chosen.editor_name}/>
   </article>
 }
 

@@ -31,11 +31,12 @@ pub view TermsList(offer: Offer) {
   </dl>
 }
 
-// `editor` and `translator` are what to call each side, one of whom is "You". The newest is first.
-pub view History(offer: Offer, editor: Str, translator: Str) {
+// `editor` is what to call that side. Translators can share a desk, and a move doesn't record which
+// of them made it, so none is called "You". The newest is first.
+pub view History(offer: Offer, editor: Str) {
   <ol class="history" aria-label="History">
     for i, step in reverse offer.history key i {
-      who = if step.move.is_translators() { translator } else { editor }
+      who = if step.move.is_translators() { "The translator" } else { editor }
       <li>
         <p>"{who} {what_was_done(step.move)}."</p>
         if not step.message.is_blank() { <blockquote>{step.message}</blockquote> }

@@ -31,7 +31,7 @@ pub view OwnOffer(entry: Entry, offer: Offer, on.revise) {
       <p class="advice" role="status">{advice(offer, @schedule)}</p>
       <Buttons entry={entry} offer={offer} on.revise={on.revise()}/>
     </div>
-    <History offer={offer} editor="You" translator="The translator"/>
+    <History offer={offer} editor="You"/>
   </article>
 }
 
