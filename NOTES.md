@@ -6,9 +6,13 @@ The brief leaves these open. Each says what the app does until the owner decides
 1. **When do exclusive months start?** With the publication month, which counts as one of them. Three months for a June issue are June, July and August. Both sides see the months spelled out before they agree.
 2. **Is the same month "before" a first publication?** Yes. An offer has a month and no day, so nobody could tell which came first. A magazine that has to be first needs an earlier month than everyone else, the book included.
 3. **Does the book have exclusive months of its own?** "That includes the book" certainly binds the book. In case it also protects it, the translator can give a book exclusive months. It has none unless they do.
-4. **Who is "another publisher"?** Another account. Anyone can type a magazine's name, so two editors of one magazine count as two publishers.
-5. **Can an acceptance be undone?** Only by the editor, who can release the poem until their month begins. The translator can't take back a promise, even from an editor whose account they've disabled.
-6. **What becomes of an editor's offers when they're made a translator?** They stay, and it takes another translator to accept one or suggest a month for it. Their page no longer has an editor's buttons, so to agree, withdraw or release there, they have to be made an editor again.
+4. **Who is "another publisher"?** Another account. Anyone can type a magazine's name, so two editors of one magazine count as two publishers. Nothing stops one person from holding an editor's account and a translator's.
+5. **Can an acceptance be undone?** Only by the editor, who can release the poem until their month begins. The translator can't take back a promise, even from an editor whose account they've disabled, and the desk doesn't mark such an editor's offers. A June issue may be on sale in May, and its editor can still release the poem then, which frees its first publication. The alternative is that a release needs the translator's consent.
+6. **What becomes of an editor's offers when they're made a translator?** They stay, and it takes another translator to accept one or suggest a month for it. Their page no longer has an editor's buttons, so to agree, withdraw or release there, they have to be made an editor again. The poem's page calls their own deal "Another magazine".
+7. **Can a book be put off once its date has passed?** Yes, since books run late. But if it did come out, its poems can then be promised as first publications though they're in print, and moved to another book. The alternative is to have the translator mark a book as published, which would fix its date.
+8. **Can a poem be retitled once it has offers?** Yes, and its poet can be changed too, so that mistakes can be mended. Its offers and deals follow, and no editor is told. The old title can then be listed again, and its first publication promised a second time. The alternative is to lock both at the first offer, or to keep former titles taken.
+9. **Is a suggestion binding, whatever else has been offered?** Yes. If the editor agrees, a $5 offer can rule out a $900 one that the translator has never seen. The alternative is that an agreement goes back to the translator when it would rule out such an offer, though that would hint to the editor that there is one.
+10. **Should strangers be able to join?** They can, with any address that they can read, and offers are never deleted. One account can send 30 offers for each poem, and each is mailed to the translator. With the longest messages, it adds 0.2 MB to each poem's screen on the desk, for good. At 600 accounts, which one network address may create in an hour, that screen is 160 MB and takes the server 8 seconds. The alternatives are invitations only (share/joining.stet), or a way to erase a disabled account's offers.
 
 ## Rules that must always hold
 ### The schedule
@@ -22,7 +26,7 @@ The brief leaves these open. Each says what the app does until the owner decides
 - A deal takes both sides, and they're two accounts. Either the translator accepts the editor's terms, or the editor agrees to the translator's month with the rest of their terms unchanged.
 - Only its editor can change an offer's terms or reopen one that has ended, and only the translator can suggest a month.
 - An accepted offer stays as it is, unless its editor releases the poem before their month begins.
-- Nobody answers an offer that has changed since they saw it. Nor does the translator accept one without having been shown every offer that it rules out. An editor's agreeing to a suggestion can rule out an offer that came after it, and the desk shows that while the suggestion is open.
+- Nobody answers an offer that has changed since they saw it. Nor does the translator accept one without having been shown every offer that it rules out. An editor's agreeing to a suggestion can rule out an offer that came after it, or while it was being written, and the desk shows that while the suggestion is open.
 
 ### Who sees and does what
 - **A visitor** can join or sign in, and sees nothing else.
@@ -41,6 +45,6 @@ The brief leaves these open. Each says what the app does until the owner decides
 - Months and dates turn over at midnight UTC.
 - A fee is in dollars (US, Canadian or Australian), pounds, euros or whole won, and may be nothing. Currencies are never converted, so a total has a part for each.
 - A book's date has to be from today to ten years ahead when it's set. A date that has passed can still be put off, since books run late.
-- A poem is in one book, and can't be moved out of one whose date has passed.
+- A poem is in one book, and can't be moved out of one whose date has passed. Moving a book warns of the open offers that it would rule out, but moving a poem doesn't.
 - The same title by the same poet can't be listed twice, since each copy could be promised to a different magazine. Case, extra spaces, invisible characters, full-width letters and the style of quotes make no difference, but accents and other spellings do.
 - A poem that has had an offer can't be deleted, but can be closed to new offers. Only editors who have made one still see it. A book can be deleted once it has no poems.
