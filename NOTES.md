@@ -3,16 +3,18 @@
 ## Open questions
 The brief leaves these open. Each says what the app does until the owner decides otherwise.
 
+5. **Can an acceptance be undone?** Only by the editor, who can release the poem until their month begins. The translator can't take back a promise, even from an editor whose account they've disabled, and the desk doesn't mark such an editor's offers. A June issue may be on sale in May, and its editor can still release the poem then, which frees its first publication. The alternative is that a release needs the translator's consent.
+7. **Can a book be put off once its date has passed?** Yes, since books run late. But if it did come out, its poems can then be promised as first publications though they're in print, and moved to another book. The alternative is to have the translator mark a book as published, which would fix its date.
+8. **Can a poem be retitled once it has offers?** Yes, and its poet can be changed too, so that mistakes can be mended. Its offers and deals follow, and no editor is told. The old title can then be listed again, and its first publication promised a second time. The alternative is to lock both at the first offer, or to keep former titles taken.
+
+## Questions that the owner has decided
 1. **When do exclusive months start?** With the publication month, which counts as one of them. Three months for a June issue are June, July and August. Both sides see the months spelled out before they agree.
 2. **Is the same month "before" a first publication?** Yes. An offer has a month and no day, so nobody could tell which came first. A magazine that has to be first needs an earlier month than everyone else, the book included.
 3. **Does the book have exclusive months of its own?** "That includes the book" certainly binds the book. In case it also protects it, the translator can give a book exclusive months. It has none unless they do.
 4. **Who is "another publisher"?** Another account. Anyone can type a magazine's name, so two editors of one magazine count as two publishers. Nothing stops one person from holding an editor's account and a translator's.
-5. **Can an acceptance be undone?** Only by the editor, who can release the poem until their month begins. The translator can't take back a promise, even from an editor whose account they've disabled, and the desk doesn't mark such an editor's offers. A June issue may be on sale in May, and its editor can still release the poem then, which frees its first publication. The alternative is that a release needs the translator's consent.
 6. **What becomes of an editor's offers when they're made a translator?** They stay, and it takes another translator to accept one or suggest a month for it. Their page no longer has an editor's buttons, so to agree, withdraw or release there, they have to be made an editor again. The poem's page calls their own deal "Another magazine".
-7. **Can a book be put off once its date has passed?** Yes, since books run late. But if it did come out, its poems can then be promised as first publications though they're in print, and moved to another book. The alternative is to have the translator mark a book as published, which would fix its date.
-8. **Can a poem be retitled once it has offers?** Yes, and its poet can be changed too, so that mistakes can be mended. Its offers and deals follow, and no editor is told. The old title can then be listed again, and its first publication promised a second time. The alternative is to lock both at the first offer, or to keep former titles taken.
-9. **Is a suggestion binding, whatever else has been offered?** Yes. If the editor agrees, a $5 offer can rule out a $900 one that the translator has never seen. The alternative is that an agreement goes back to the translator when it would rule out such an offer, though that would hint to the editor that there is one.
-10. **Should strangers be able to join?** They can, with any address that they can read, and offers are never deleted. One account can send 30 offers for each poem, and each is mailed to the translator. With the longest messages, it adds 0.2 MB to each poem's screen on the desk, for good. At 600 accounts, which one network address may create in an hour, that screen is 160 MB and takes the server 8 seconds. The alternatives are invitations only (share/joining.stet), or a way to erase a disabled account's offers.
+9. **Is a suggestion binding, whatever else has been offered?** Yes, until it's taken back. If the editor agrees, a $5 offer can rule out a $900 one that the translator has never seen.
+10. **Should strangers be able to join?** Yes, with any address that they can read. README.md says how many the desk can bear, and how to go to invitations only.
 
 ## Rules that must always hold
 ### The schedule
