@@ -53,6 +53,11 @@ fn OfferChange.leaves_ended_offer_to_editor(self) -> Bool {
 // An answer from an out-of-date screen is only noticed by its revision.
 fn OfferChange.has_new_revision(self) -> Bool { @is_now.revision() > (@was?.revision() else 0) }
 
+fn OfferChange.keeps_earlier_history(self) -> Bool {
+  earlier = @was?.history else return true
+  earlier.size <= @is_now.history.size and @is_now.history[..earlier.size] == earlier
+}
+
 fn OfferChange.leaves_deal_standing(self, this_month: Month) -> Bool {
   earlier = @was else return true
   earlier.status is not :accepted

@@ -76,6 +76,19 @@ test "an editor can't agree to a suggestion that has been changed or taken back"
   })
 }
 
+test "declining an offer adds a line to its history, and leaves the others alone" with scenarios {
+  play(() => {
+    desk = translator()
+    road = list_the_road(desk)
+    offer(joined("ann"), road, first("2027-06"))
+    suggest_to(desk, road, "ann", "2027-07", message: "July?")
+    earlier = offer_from(desk, road, "ann").offer.history
+    desk.send(Server.answers.decline(version_from(desk, road, "ann"), ""))
+    history = offer_from(desk, road, "ann").offer.history
+    expect history.map(it => it.message) == ["", "July?", ""] and history[..2] == earlier
+  })
+}
+
 test "a suggestion holds no months, and an acceptance warns that it would end one" with scenarios {
   play(() => {
     (desk, ann) = (translator(), joined("ann"))

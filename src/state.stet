@@ -174,6 +174,10 @@ pub State is saved_state.Stored {
     kept_revisions = tx.keeps_rule("an offer that changes gets a new revision", are_revised)
     proved require kept_revisions
 
+    history_stays = all_offer_changes(before, after, user_id, it => it.keeps_earlier_history())
+    kept_history = tx.keeps_rule("an offer's earlier history never changes", history_stays)
+    proved require kept_history
+
     not_past =
       promises.all_new_values(before.promises, slot => slot.month, month => month >= this_month)
     kept_not_past = tx.keeps_rule("nothing is promised for a month that has passed", not_past)

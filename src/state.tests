@@ -120,7 +120,7 @@ test "a poem that has had an offer isn't deleted" {
 fn force_offer(edit db: State, editor_id: Str, status: Status, terms: Terms) {
   key: OfferKey = ("road", editor_id)
   event = Event { at: Moment.epoch(), move: :propose(terms), message: "" }
-  history = List.filled((opened(db.offers.get(key))?.revision() else 0) + 1, event)
+  history = (opened(db.offers.get(key))?.history else []) + [event]
   db.save_offer(key, Offer { terms, status, history })
 }
 
@@ -203,6 +203,21 @@ test "an offer that changes gets a new revision" {
   saved = opened(sample_state(bos_terms().slot).offers.get(("road", "bo"))) else panic("it's there")
   cheaper = Offer { ..saved, terms: terms_for(bos_terms().slot, dollars: 1) }
   expect broken_by("bo", db => db.save_offer(("road", "bo"), cheaper)).contains("new revision")
+}
+
+test "an offer's earlier history never changes" {
+  saved = opened(sample_state(bos_terms().slot).offers.get(("road", "bo"))) else panic("it's there")
+  (proposed, declined) = (saved.history[0], Event { ..saved.history[0], move: :decline })
+  history: List<Event> = each(
+    [proposed, declined],
+    [declined, proposed],
+    [Event { ..proposed, message: "Reworded" }, declined],
+    [Event { ..proposed, at: proposed.at + 1h }, declined],
+  )
+
+  rewritten = Offer { ..saved, status: :declined, history }
+  expect broken_by(each("translator", "bo"), db => db.save_offer(("road", "bo"), rewritten))
+    == if history[0] == proposed { "" } else { "an offer's earlier history never changes" }
 }
 
 test "nothing is promised for a month that has passed" {
