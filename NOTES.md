@@ -24,6 +24,9 @@ The brief leaves these open. Each says what the app does until the owner decides
 - Nothing is promised for a month that has passed.
 - Every accepted offer holds its months, and nothing else but the book holds any.
 
+### Books and poems
+- No poem moves out of a book whose date has passed.
+
 ### Agreements
 - A deal takes both sides, and they're two accounts. Either the translator accepts the editor's terms, or the editor agrees to the translator's month with the rest of their terms unchanged.
 - Only its editor can change an offer's terms or reopen one that has ended, and only the translator can suggest a month.
@@ -48,6 +51,6 @@ The brief leaves these open. Each says what the app does until the owner decides
 - Months and dates turn over at midnight UTC.
 - A fee is in dollars (US, Canadian or Australian), pounds, euros or whole won, and may be nothing. Currencies are never converted, so a total has a part for each.
 - A book's date has to be from today to ten years ahead when it's set. A date that has passed can still be put off, since books run late.
-- A poem is in one book, and can't be moved out of one whose date has passed. Moving a book warns of the open offers that it would rule out, but moving a poem doesn't.
+- A poem is in one book. Moving a book warns of the open offers that it would rule out, but moving a poem doesn't.
 - The same title by the same poet can't be listed twice, since each copy could be promised to a different magazine. Case, extra spaces, invisible characters, full-width letters and the style of quotes make no difference, but accents and other spellings do.
 - A poem that has had an offer can't be deleted, but can be closed to new offers. Only editors who have made one still see it. A book can be deleted once it has no poems.

@@ -3,6 +3,7 @@ import test_tabs { BrowserTab, open_tab }
 import server/scenarios {
   Checkpoint, Reply, TestClient, anonymous, as_user, becomes_true, checkpoint, last_as_reply,
 }
+import ../share/months { day }
 import ./main { play }
 import ./people { invited }
 
@@ -30,6 +31,12 @@ pub fn mailed_code(name: Str, since: Checkpoint) -> Text {
 
 // The settings in `play` add the translator.
 pub fn translator() -> TestClient { signed_in("admin") }
+
+// Waits until that day begins, and signs in afresh.
+pub fn translator_on(date: Str) -> TestClient {
+  scenarios.wait(day(date).start_of_day() - Clock.now())
+  translator()
+}
 
 pub fn signed_in(name: Str) -> TestClient {
   signing_in = Server.account.sign_in("{name}@example.com", "a-password")

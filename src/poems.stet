@@ -35,6 +35,7 @@ export query list(_: Staff, db: State) -> List<ListedPoem> {
 
 export mutation add(staff: Staff, edit db: State, edit tx: Tx, details: PoemDetails) -> Text {
   id = tx.new_id()
+  if db.poems.has(id) { panic("a new id isn't in use") }  // or `save` would replace that poem
   save(edit db, staff, id, details.poem())
   id
 }

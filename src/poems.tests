@@ -1,6 +1,6 @@
 import test_tabs { css }
 import server/scenarios { TestClient, wait }
-import ./account { joined, translator }
+import ./account { joined, translator, translator_on }
 import ./books { add_book, book_with_id }
 import ./main { play }
 
@@ -82,6 +82,17 @@ test "a poem can't leave a book that has come out" with scenarios {
     wait(24h)
     expect change_poem(desk, poem, it => it.book_id = later) fails e
       and e.message == "This poem has already appeared in “Azaleas”."
+  })
+}
+
+test "a poem stays in its book once the date has passed" with scenarios {
+  play(() => {
+    book = add_book(translator(), "Azaleas", "2027-03-10")
+    road = add_poem(translator(), book, "The Road")
+    desk = translator_on("2027-03-11")
+    later = add_book(desk, "Selected Poems", "2028-06-10")
+    expect change_poem(desk, road, it => it.book_id = later) fails e and e.kind is :invalid
+    expect poem_with_id(desk, road).details.book_id == book
   })
 }
 

@@ -141,6 +141,16 @@ pub State is saved_state.Stored {
     kept_poems = tx.keeps_rule("a poem that has had an offer isn't deleted", offered_poems_stay)
     proved require kept_poems
 
+    today = time.date(tx.now)
+    printed_poems_stay = poems.all_changes(before.poems, (_, old_poem, new_poem) => {
+      (some(was), some(poem)) = (old_poem, new_poem) else return true
+      book = before.books.get(was.book_id) else return true
+      poem.book_id == was.book_id or today <= book.date
+    })
+
+    kept_printed = tx.keeps_rule("a poem doesn't move out of a printed book", printed_poems_stay)
+    proved require kept_printed
+
     own_offers_only = offers.all_changes(before.offers, (key, _, _) => key.1 == tx.user_id)
     kept_own_offers =
       tx.keeps_rule("an editor can't change another's offer", own_offers_only or is_translator)

@@ -116,6 +116,19 @@ test "a poem that has had an offer isn't deleted" {
     .contains("has had an offer")
 }
 
+test "a poem doesn't move out of a book whose date has passed, even as that's put off" {
+  var before = sample_state(bos_terms().slot)
+  before.poems.put("spare", Poem { ..poem_in("pamphlet"), title: "Spare" })
+  (today, date) = (each("2027-05-01", "2027-05-02"), each("2027-05-01", "2027-12-01"))
+  broken = rule_broken(before, "translator", today: today, db => {
+    db.books.put("pamphlet", book_on(date))
+    db.poems.put("spare", Poem { ..poem_in("azaleas"), title: "Spare" })
+  })
+
+  expect broken
+    == if today == "2027-05-01" { "" } else { "a poem doesn't move out of a printed book" }
+}
+
 // Saves an offer's next revision, with none of the checks that the mutations make.
 fn force_offer(edit db: State, editor_id: Str, status: Status, terms: Terms) {
   key: OfferKey = ("road", editor_id)
