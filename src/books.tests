@@ -1,8 +1,11 @@
 import test_tabs { css }
 import server/scenarios { TestClient, anonymous, wait }
 import ../share/months { day }
-import ./account { joined, translator }
+import ../share/slots { first }
+import ./account { joined, translator, translator_on }
 import ./main { play }
+import ./offers { offer }
+import ./poems { add_poem }
 
 // Returns the new book's id.
 pub fn add_book(desk: TestClient, title: Title, date: Str) -> Text {
@@ -55,6 +58,24 @@ test "a book whose date has passed can be renamed or put off" with scenarios {
     expect book_with_id(desk, id).details
       == BookDetails { title: "Azaleas", date: day("2027-09-01") }
   })
+}
+
+test "a book that may be in print isn't put off unasked, to let a magazine be first"
+    with scenarios {
+  play(() => {
+    (book, road) = book_for_march_10()
+    desk = translator_on("2027-03-11")
+    expect move_book(desk, book, "2028-03-10") fails e and e.message.contains("hasn't come out")
+    expect offer(joined("ann"), road, first("2027-06", 3)) fails e
+      and e.message.contains("before the book's")
+  })
+}
+
+// Returns the ids of a book that's dated 10 March 2027, and of its poem.
+fn book_for_march_10() -> (Text, Text) {
+  desk = translator()
+  book = add_book(desk, "Azaleas", "2027-03-10")
+  (book, add_poem(desk, book, "The Road"))
 }
 
 test "the translator adds, edits and deletes books, which are listed by date"
