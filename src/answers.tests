@@ -114,7 +114,7 @@ test "of an acceptance and a clashing move of the book at once, one goes through
     offer(joined("ann"), road, first("2027-06"))
     book = book_with_id(desk, poem_with_id(desk, road).details.book_id)
     sooner = BookDetails { ..book.details, date: day("2027-05-01") }
-    moving = Server.books.update(book.id, Edit.of(book.details, sooner))
+    moving = Server.books.update(book.id, Edit.of(book.details, sooner), false)
     accepting = Server.answers.accept(Seen.of(offer_from(desk, road, "ann").acceptance))
     simulate(only: [], () => {
       replies = tasks.map_index(2, i => if i == 0 {

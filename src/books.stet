@@ -11,7 +11,7 @@ pub data BookDetails { title: Title, date: time.Date, exclusive_months: Exclusiv
 pub data ListedBook { key id: Text, details: BookDetails }
 
 fn BookDetails.new(book: Book) -> BookDetails {
-  claim result.is_saved_as(book)
+  claim result.is_saved_as(book, book.is_published)
 
   BookDetails { title: book.title, date: book.date, exclusive_months: book.exclusive_months }
 }
@@ -29,7 +29,9 @@ export query list(_: Staff, db: State) -> List<ListedBook> {
 
 export mutation add(_: Staff, edit db: State, edit tx: Tx, details: BookDetails) -> Text {
   claim succeeds == is_in_time(details.date, old tx.now)
-  claim if succeeds { details.is_saved_as(db.books.row(result)) }
+  claim if succeeds {
+    details.is_saved_as(db.books.row(result), is_published: false)
+  }
 
   check_date(details.date, tx.now)
   id = tx.new_id()
@@ -37,12 +39,14 @@ export mutation add(_: Staff, edit db: State, edit tx: Tx, details: BookDetails)
   id
 }
 
+// `is_not_out` is the translator's word that the book hasn't come out, though its date has passed.
 export mutation update(
   staff: Staff,
   edit db: State,
   now: Now,
   id: Text,
   change: Edit<BookDetails>,
+  is_not_out: Bool,
 ) -> BookDetails {
   // An up-to-date edit is saved, unless its new date is out of range or it would break a promise.
   claim every wanted: BookDetails {
@@ -51,8 +55,13 @@ export mutation update(
       succeeds
           == ((wanted.date == was.date or is_in_time(wanted.date, now))
             and (old db).could_move(id, wanted.book()))
-        and (if succeeds { wanted.is_saved_as(db.books.row(id)) })
+        and (if succeeds { wanted.is_saved_as(db.books.row(id), was.is_published) })
     }
+  }
+
+  // Whatever is sent, a book that may be in print keeps its date without that word.
+  claim if (old db).books.row(id) is some(was) and was.date < time.date(now) and not is_not_out {
+    db.books.row(id)?.date == was.date
   }
 
   claim db.books.differs_only_at((old db).books, id)
@@ -106,6 +115,6 @@ spec fn is_in_time(date: time.Date, now: Moment) -> Bool {
   time.date(now) <= date and (if time.date(now).plus_months(120) is some(latest) { date <= latest })
 }
 
-spec fn BookDetails.is_saved_as(self, row: Book?) -> Bool {
-  row == Book { title: @title, date: @date, exclusive_months: @exclusive_months }
+spec fn BookDetails.is_saved_as(self, row: Book?, is_published: Bool) -> Bool {
+  row == Book { title: @title, date: @date, exclusive_months: @exclusive_months, is_published }
 }

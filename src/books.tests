@@ -17,10 +17,16 @@ pub fn book_with_id(desk: TestClient, id: Str) -> ListedBook {
     else panic("there's no such book")
 }
 
-pub fn move_book(desk: TestClient, id: Str, date: Str, exclusive_months: ExclusiveMonths = 0) {
+pub fn move_book(
+  desk: TestClient,
+  id: Str,
+  date: Str,
+  exclusive_months: ExclusiveMonths = 0,
+  is_not_out: Bool = false,
+) {
   seen = book_with_id(desk, id).details
   moved = BookDetails { ..seen, date: day(date), exclusive_months }
-  _ = desk.send(Server.books.update(id, Edit.of(seen, moved)))
+  _ = desk.send(Server.books.update(id, Edit.of(seen, moved), is_not_out))
 }
 
 test "only the translator can list or change books" with scenarios {
@@ -31,7 +37,7 @@ test "only the translator can list or change books" with scenarios {
     expect anonymous().send(Server.books.list()) fails e and e.kind is :signed_out
     expect ann.send(Server.books.list()) fails e and e.kind is :forbidden
     expect ann.send(Server.books.add(book.details)) fails e and e.kind is :forbidden
-    expect ann.send(Server.books.update(book.id, change)) fails e and e.kind is :forbidden
+    expect ann.send(Server.books.update(book.id, change, false)) fails e and e.kind is :forbidden
     expect ann.send(Server.books.delete(Seen.of(book))) fails e and e.kind is :forbidden
   })
 }
@@ -53,7 +59,9 @@ test "a book whose date has passed can be renamed or put off" with scenarios {
     id = add_book(desk, "Azalias", "2027-03-01")
     wait(48h)
     seen = book_with_id(desk, id).details
-    _ = desk.send(Server.books.update(id, Edit.of(seen, BookDetails { ..seen, title: "Azaleas" })))
+    _ = desk.send(
+      Server.books.update(id, Edit.of(seen, BookDetails { ..seen, title: "Azaleas" }), false)
+    )
     move_book(desk, id, "2027-09-01")
     expect book_with_id(desk, id).details
       == BookDetails { title: "Azaleas", date: day("2027-09-01") }

@@ -34,7 +34,12 @@ pub type PoetName = Text
 
 pub type Blurb = Text where it.char_count() <= 600, "Keep this to 600 characters."
 
-pub data Book { title: Title, date: time.Date, exclusive_months: ExclusiveMonths = 0 }
+pub data Book {
+  title: Title,
+  date: time.Date,
+  exclusive_months: ExclusiveMonths = 0,
+  is_published: Bool = false,  // on the translator's word
+}
 
 pub data Poem {
   title: Title,
@@ -141,11 +146,20 @@ pub State is saved_state.Stored {
     kept_poems = tx.keeps_rule("a poem that has had an offer isn't deleted", offered_poems_stay)
     proved require kept_poems
 
+    published_books_stay = books.all_changes(before.books, (_, old_book, new_book) => {
+      (some(was), some(book)) = (old_book, new_book) else return true
+      not was.is_published or (book.is_published and book.date == was.date)
+    })
+
+    kept_published =
+      tx.keeps_rule("a published book keeps its mark and its date", published_books_stay)
+    proved require kept_published
+
     today = time.date(tx.now)
     printed_poems_stay = poems.all_changes(before.poems, (_, old_poem, new_poem) => {
       (some(was), some(poem)) = (old_poem, new_poem) else return true
       book = before.books.get(was.book_id) else return true
-      poem.book_id == was.book_id or today <= book.date
+      poem.book_id == was.book_id or (today <= book.date and not book.is_published)
     })
 
     kept_printed = tx.keeps_rule("a poem doesn't move out of a printed book", printed_poems_stay)

@@ -129,6 +129,32 @@ test "a poem doesn't move out of a book whose date has passed, even as that's pu
     == if today == "2027-05-01" { "" } else { "a poem doesn't move out of a printed book" }
 }
 
+test "a published book keeps its mark, its date and its poems, from its first day" {
+  var before = sample_state(bos_terms().slot)
+  pamphlet = Book { ..book_on("2027-05-01"), is_published: true }
+  before.books.put("pamphlet", pamphlet)
+  before.poems.put("spare", Poem { ..poem_in("pamphlet"), title: "Spare" })
+  (book, book_id, rule) = each(
+    (Book { ..pamphlet, title: "Winter", exclusive_months: 2 }, "pamphlet", ""),
+    (
+      Book { ..pamphlet, date: day("2027-05-02") },
+      "pamphlet",
+      "a published book keeps its mark and its date",
+    ),
+    (
+      Book { ..pamphlet, is_published: false },
+      "pamphlet",
+      "a published book keeps its mark and its date",
+    ),
+    (pamphlet, "azaleas", "a poem doesn't move out of a printed book"),
+  )
+
+  expect rule == rule_broken(before, "translator", today: "2027-05-01", db => {
+    db.books.put("pamphlet", book)
+    db.poems.put("spare", Poem { ..poem_in(book_id), title: "Spare" })
+  })
+}
+
 // Saves an offer's next revision, with none of the checks that the mutations make.
 fn force_offer(edit db: State, editor_id: Str, status: Status, terms: Terms) {
   key: OfferKey = ("road", editor_id)
