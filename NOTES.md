@@ -50,7 +50,7 @@ The brief leaves these open. Each says what the app does until the owner decides
 - Each move is mailed to the other side, with a link and the poem's title, but no name, fee or message. A translator isn't mailed until they've accepted their invitation, and mail that's still waiting is dropped if they're demoted or disabled. An editor isn't mailed when someone else's deal rules their offer out, though their page says so.
 - Months and dates turn over at midnight UTC.
 - A fee is in dollars (US, Canadian or Australian), pounds, euros or whole won, and may be nothing. Currencies are never converted, so a total has a part for each.
-- A book's date has to be from today to ten years ahead when it's set. A date that has passed can still be put off, since books run late.
+- A book's date has to be from today to ten years ahead when it's set. Once its date has passed, which is from the next day, it can only be put off if the translator confirms that it hasn't come out.
 - A poem is in one book. Moving a book warns of the open offers that it would rule out, but moving a poem doesn't.
 - The same title by the same poet can't be listed twice, since each copy could be promised to a different magazine. Case, extra spaces, invisible characters, full-width letters and the style of quotes make no difference, but accents and other spellings do.
 - A poem that has had an offer can't be deleted, but can be closed to new offers. Only editors who have made one still see it. A book can be deleted once it has no poems.

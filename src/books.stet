@@ -8,7 +8,21 @@ import ./access
 import ./state { Book, OfferKey, State, Title }
 
 pub data BookDetails { title: Title, date: time.Date, exclusive_months: ExclusiveMonths = 0 }
-pub data ListedBook { key id: Text, details: BookDetails }
+
+// Until it's marked as published, a book is `due` on its date, and `overdue` from the next day.
+pub type Stage = coming | due | overdue | published
+
+pub data ListedBook { key id: Text, details: BookDetails, stage: Stage }
+
+fn ListedBook.new(id: Str, book: Book, now: Moment) -> ListedBook {
+  ListedBook { id, details: BookDetails(book), stage: stage_of(book, now) }
+}
+
+fn stage_of(book: Book, now: Moment) -> Stage {
+  if book.is_published { return :published }
+  today = time.date(now)
+  if today < book.date { :coming } else if today == book.date { :due } else { :overdue }
+}
 
 fn BookDetails.new(book: Book) -> BookDetails {
   claim result.is_saved_as(book, book.is_published)
@@ -21,9 +35,8 @@ fn BookDetails.book(self) -> Book {
 }
 
 // Gives the book that comes out soonest first.
-export query list(_: Staff, db: State) -> List<ListedBook> {
-  listed =
-    db.books.all().to_list().map(((id, book)) => ListedBook { id, details: BookDetails(book) })
+export query list(_: Staff, db: State, now: Now) -> List<ListedBook> {
+  listed = db.books.all().to_list().map(((id, book)) => ListedBook(id, book, now))
   listed.sorted_by(book => book.details.date)
 }
 
@@ -48,12 +61,15 @@ export mutation update(
   change: Edit<BookDetails>,
   is_not_out: Bool,
 ) -> BookDetails {
-  // An up-to-date edit is saved, unless its new date is out of range or it would break a promise.
+  // An up-to-date edit is saved, unless the book can't take its date or it would break a promise.
   claim every wanted: BookDetails {
     if (old db).books.row(id) is some(was)
         and identical(change, Edit.of(BookDetails(was), wanted)) {
       succeeds
-          == ((wanted.date == was.date or is_in_time(wanted.date, now))
+          == ((wanted.date == was.date
+              or (is_in_time(wanted.date, now)
+                and not was.is_published
+                and (time.date(now) <= was.date or is_not_out)))
             and (old db).could_move(id, wanted.book()))
         and (if succeeds { wanted.is_saved_as(db.books.row(id), was.is_published) })
     }
@@ -68,8 +84,12 @@ export mutation update(
 
   saved = find(db, id)
   details = change.over(BookDetails(saved))
-  if details.date != saved.date { check_date(details.date, now) }
-  book = details.book()
+  if details.date != saved.date {
+    check_can_move(stage_of(saved, now), is_not_out)
+    check_date(details.date, now)
+  }
+
+  book = Book { ..details.book(), is_published: saved.is_published }
   if db.promise_broken_by_moving(id, book) is some(key) {
     fail calls.invalid(broken_promise(db, staff, key), field: "date")
   }
@@ -78,9 +98,9 @@ export mutation update(
   details
 }
 
-export mutation delete(_: Staff, edit db: State, seen: Seen<ListedBook>) {
+export mutation delete(_: Staff, edit db: State, now: Now, seen: Seen<ListedBook>) {
   id = seen.value.id
-  seen.check_unchanged(ListedBook { id, details: BookDetails(find(db, id)) })
+  seen.check_unchanged(ListedBook(id, find(db, id), now))
   if db.poems.count_by(it => it.book, id) > 0 {
     fail calls.invalid("This book still has poems. Move or delete them first.")
   }
@@ -97,6 +117,17 @@ pub fn broken_promise(db: State, staff: Staff, key: OfferKey) -> Text {
   title = db.poems.get(key.0)?.title else panic("a promise's poem exists")
   terms = access.any_offer(db, staff, key).terms
   "The book would break a promise. You've promised “{title}” to {terms.magazine} for {wording.describe(terms.slot)}."
+}
+
+// With a later date, poems that are in print could be promised to magazines as first publications.
+fn check_can_move(stage: Stage, is_not_out: Bool) {
+  if stage is :published {
+    fail calls.invalid("This book has been published, so its date can't change.", field: "date")
+  }
+
+  if stage is :overdue and not is_not_out {
+    fail calls.invalid("To put this book off, confirm that it hasn't come out.", field: "date")
+  }
 }
 
 // A mistyped year would otherwise put a book in the past, where it closes every first publication.

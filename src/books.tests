@@ -3,6 +3,7 @@ import server/scenarios { TestClient, anonymous, wait }
 import ../share/months { day }
 import ../share/slots { first }
 import ./account { joined, translator, translator_on }
+import ./answers { accept_from }
 import ./main { play }
 import ./offers { offer }
 import ./poems { add_poem }
@@ -62,7 +63,7 @@ test "a book whose date has passed can be renamed or put off" with scenarios {
     _ = desk.send(
       Server.books.update(id, Edit.of(seen, BookDetails { ..seen, title: "Azaleas" }), false)
     )
-    move_book(desk, id, "2027-09-01")
+    move_book(desk, id, "2027-09-01", is_not_out: true)
     expect book_with_id(desk, id).details
       == BookDetails { title: "Azaleas", date: day("2027-09-01") }
   })
@@ -76,6 +77,26 @@ test "a book that may be in print isn't put off unasked, to let a magazine be fi
     expect move_book(desk, book, "2028-03-10") fails e and e.message.contains("hasn't come out")
     expect offer(joined("ann"), road, first("2027-06", 3)) fails e
       and e.message.contains("before the book's")
+  })
+}
+
+test "a late book is put off once the translator confirms that it isn't out"
+    with scenarios, test_tabs {
+  play(() => {
+    (book, road) = book_for_march_10()
+    desk = translator_on("2027-03-11")
+    tab = desk.open_tab("/books")
+    tab.click("Edit Azaleas")
+    tab.type("Publication date", "2027-09-10")
+    tab.click("Save")
+    expect tab.is_visible("To put this book off, confirm that it hasn't come out.")
+    expect book_with_id(desk, book).details.date == day("2027-03-10")
+
+    tab.click("This book hasn't come out, so it can be put off")
+    tab.click("Save")
+    expect book_with_id(desk, book).details.date == day("2027-09-10")
+    offer(joined("ann"), road, first("2027-06", 3))
+    accept_from(desk, road, "ann")
   })
 }
 

@@ -54,7 +54,8 @@ export mutation update(
         and (old db).books.row(was.book_id) is some(old_book)
         and identical(change, Edit.of(PoemDetails(was), wanted)) {
       succeeds
-          == ((wanted.book_id == was.book_id or time.date(now) <= old_book.date)
+          == ((wanted.book_id == was.book_id
+              or (time.date(now) <= old_book.date and not old_book.is_published))
             and fits_in_list(old db, id, wanted.poem()))
         and (if succeeds { db.poems.row(id) == wanted.poem() })
     }
@@ -67,7 +68,7 @@ export mutation update(
 
   // In a later book, a poem that's in print could be promised to a magazine as a first publication.
   book = db.book_of(saved)
-  if details.book_id != saved.book_id and book.date < time.date(now) {
+  if details.book_id != saved.book_id and (book.is_published or book.date < time.date(now)) {
     fail calls.invalid("This poem has already appeared in “{book.title}”.", field: "book_id")
   }
 

@@ -174,6 +174,7 @@ fn Office.perform(edit self, action: Action, paper: Paper) {
         poem_with_id(@desk, @road).details.book_id,
         date,
         exclusive_months: exclusive_months,
+        is_not_out: true,
       )
     }
     :next_month => {

@@ -29,18 +29,26 @@ pub view NewBookDialog(on.close) {
 
 pub view EditBookDialog(book: ListedBook, contents: List<PoemOverview>, on.close) {
   var draft = Draft.of(book.details)
+  var is_not_out = false
 
   <Dialog aria-label="Edit this book" on.close={on.close()}>
     <form
       edits={edit @draft}
       key={book.id}
       on.submit={
-        await Server.books.update(book.id, form)
+        await Server.books.update(book.id, form, is_not_out: @is_not_out)
         on.close()
       }
     >
       <h2>"Edit this book"</h2>
       <BookFields book={edit @draft}/>
+      if book.stage is :overdue {
+        // Its answer isn't kept on the device, since the book may be out by the next visit.
+        <label>
+          <input type="checkbox" checked={edit @is_not_out} data-never-store=""/>
+          "This book hasn't come out, so it can be put off"
+        </label>
+      }
       if @draft.date.value() is some(date)
           and @draft.exclusive_months.value() is some(exclusive_months) {
         <MoveWarning contents={contents} book={slots.for_book(date, exclusive_months)}/>
