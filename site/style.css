@@ -53,6 +53,8 @@ a.poem-title:hover { color: var(--primary-text); text-decoration: underline }
 article.book { --gap: .25rem }
 article.book > header h2 { color: var(--seal) }
 article.book > header { margin: 0; padding-bottom: .9rem; border-bottom: 1px solid var(--border) }
+.out-question { display: flex; flex-wrap: wrap; align-items: center; justify-content: space-between; gap: .5rem 1rem }
+.out-question p { margin: 0; overflow-wrap: anywhere }
 .placed { font-size: .8125rem }
 .people { display: grid; grid-template-columns: minmax(0, 3fr) minmax(0, 2fr); align-items: start; gap: 1.5rem 3rem }
 @media (max-width: 56rem) { .people { grid-template-columns: minmax(0, 1fr) } }

@@ -98,6 +98,28 @@ export mutation update(
   details
 }
 
+export mutation mark_published(_: Staff, edit db: State, now: Now, seen: Seen<ListedBook>) {
+  spec was = (old db).books.row(seen.value.id)
+  claim succeeds
+    == (was is some(shown)
+      and seen.value == ListedBook(seen.value.id, shown, now)
+      and shown.date <= time.date(now))
+  claim if succeeds {
+    seen.value.details.is_saved_as(db.books.row(seen.value.id), is_published: true)
+  }
+
+  claim db.books.differs_only_at((old db).books, seen.value.id)
+
+  id = seen.value.id
+  book = find(db, id)
+  seen.check_unchanged(ListedBook(id, book, now))
+  if time.date(now) < book.date {
+    fail calls.invalid("A book can't be marked as published before its date.")
+  }
+
+  db.books.put(id, Book { ..book, is_published: true })
+}
+
 export mutation delete(_: Staff, edit db: State, now: Now, seen: Seen<ListedBook>) {
   id = seen.value.id
   seen.check_unchanged(ListedBook(id, find(db, id), now))

@@ -31,6 +31,13 @@ pub view EditBookDialog(book: ListedBook, contents: List<PoemOverview>, on.close
   var draft = Draft.of(book.details)
   var is_not_out = false
 
+  // Another translator may mark the book after a new date has been typed here.
+  task restore_date {
+    run while book.stage is :published
+
+    @draft.date.set(book.details.date)
+  }
+
   <Dialog aria-label="Edit this book" on.close={on.close()}>
     <form
       edits={edit @draft}
@@ -41,7 +48,7 @@ pub view EditBookDialog(book: ListedBook, contents: List<PoemOverview>, on.close
       }
     >
       <h2>"Edit this book"</h2>
-      <BookFields book={edit @draft}/>
+      <BookFields book={edit @draft} is_published={book.stage is :published}/>
       if book.stage is :overdue {
         // Its answer isn't kept on the device, since the book may be out by the next visit.
         <label>
@@ -58,9 +65,16 @@ pub view EditBookDialog(book: ListedBook, contents: List<PoemOverview>, on.close
   </Dialog>
 }
 
-view BookFields(edit book: Draft<BookDetails>) {
+view BookFields(edit book: Draft<BookDetails>, is_published: Bool = false) {
   <Field label="Title" value={edit @book.title} required autofocus/>
-  <Field label="Publication date" type="date" value={edit @book.date} required/>
+  <Field
+    label="Publication date"
+    hint={if is_published { "This book has been published, so its date is final." } else { "" }}
+    type="date"
+    value={edit @book.date}
+    disabled={is_published}
+    required
+  />
   <Field
     label="The book's own exclusive months"
     hint="Leave this at 0 unless your contract keeps the poems out of magazines for a while."

@@ -8,6 +8,7 @@ import ../../src/desk { ListedOffer, PoemOverview }
 import ../../src/poems { ListedPoem }
 import ./book_form { EditBookDialog, NewBookDialog }
 import ./book_moves { RoomToMove }
+import ./book_stage { OutQuestion, PublishButton }
 import ./calendar
 import ./layout { Byline, Shell }
 import ./poem_form { EditPoemDialog, NewPoemDialog }
@@ -72,6 +73,8 @@ view BookHeader(book: ListedBook, contents: List<PoemOverview>) {
       <RoomToMove contents={contents}/>
     </hgroup>
     <div class="row end">
+      if book.stage is :published { <span class="badge success">"Published"</span> }
+      if book.stage is :due { <PublishButton book={book}/> }
       if contents.is_empty() {
         <button
           class="ghost"
@@ -90,6 +93,11 @@ view BookHeader(book: ListedBook, contents: List<PoemOverview>) {
       </button>
     </div>
   </header>
+  if book.stage is :overdue {
+    <OutQuestion book={book}>
+      <button aria-label="Put it off: {@title}" on.click={@is_editing = true}>"Put it off"</button>
+    </OutQuestion>
+  }
   if @is_editing {
     <EditBookDialog book={book} contents={contents} on.close={@is_editing = false}/>
   }

@@ -3,8 +3,10 @@ import icons { Icon }
 import widgets/relative_time { RelativeTime }
 import ../../share/fees { Fee }
 import ../../share/wording
+import ../../src/books
 import ../../src/catalog { PoemCard }
 import ../../src/desk { ListedOffer, PoemOverview }
+import ./book_stage { OutQuestion }
 import ./calendar { Calendar }
 import ./layout { Shell }
 import ./money
@@ -25,6 +27,7 @@ fn items_of(overview: [PoemOverview]) -> List<Item> {
 
 view DeskScreen() at "/desk" in Shell {
   live overview = await Server.desk.overview()
+  live all_books = await Server.books.list()
   live items = items_of(@overview)
   live to_answer = @items
     .filter(item => item.stands is :waiting | :ruled_out)
@@ -32,6 +35,9 @@ view DeskScreen() at "/desk" in Shell {
 
   <title>"Desk"</title>
   <h1>"Your desk"</h1>
+  for book in @all_books if book.stage is :overdue {
+    <OutQuestion book={book}><a class="button" href="/books">"Put it off in Books"</a></OutQuestion>
+  }
   if @overview.is_empty() {
     <div class="empty">
       <p>"List the poems in your coming book, and then send editors this site's address."</p>
