@@ -1,8 +1,11 @@
 import test_tabs { css }
 import server/scenarios { TestClient, wait }
+import ../share/slots { first }
 import ./account { joined, translator, translator_on }
+import ./answers { accept_from }
 import ./books { add_book, book_with_id }
 import ./main { play }
+import ./offers { list_the_road, offer }
 
 // Returns the new poem's id.
 pub fn add_poem(
@@ -120,5 +123,19 @@ test "the translator adds, moves, closes and deletes poems" with scenarios, test
     tab.click("Delete The Road")
     tab.click("Delete")
     expect tab.texts(css(".book .poem-title")) == ["invocation"]
+  })
+}
+
+// ## Retitling
+
+test "a promised poem can't be listed again under its old title" with scenarios {
+  play(() => {
+    desk = translator()
+    road = list_the_road(desk)
+    offer(joined("ann"), road, first("2027-06"))
+    accept_from(desk, road, "ann")
+    change_poem(desk, road, it => it.title = "The Way")
+    expect add_poem(desk, poem_with_id(desk, road).details.book_id, "The Road") fails e
+      and e.message.contains("“The Way”")
   })
 }
