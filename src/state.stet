@@ -238,8 +238,8 @@ pub State is saved_state.Stored {
     proved require kept_poems_fit
 
     books_fit = books.all_changes(before.books, (id, old_book, new_book) => {
-      (some(_), some(book)) = (old_book, new_book) else return true
-      after.promise_broken_by_moving(id, book) is none
+      (some(was), some(book)) = (old_book, new_book) else return true
+      book.slot() == was.slot() or after.promise_broken_by_moving(id, book) is none
     })
 
     kept_books_fit = checks.keeps_rule("moving a book breaks no promise", books_fit)
