@@ -2,6 +2,7 @@
 // synced to a log on disk before the reply is sent.
 part agreements
 part facts
+part former_names
 part promises
 
 import calls
@@ -50,8 +51,14 @@ pub data Poem {
   is_open: Bool,  // to new offers
 }
 
+pub data PoemName { title: Title, poet: PoetName }
+
 // Two poems with the same key are taken to be the same poem.
-pub fn Poem.name_key(self) -> (Text, Text) { (as_read(@title), as_read(@poet)) }
+pub type NameKey = (Text, Text)
+
+pub fn PoemName.key(self) -> NameKey { (as_read(@title), as_read(@poet)) }
+pub fn Poem.name(self) -> PoemName { PoemName { title: @title, poet: @poet } }
+pub fn Poem.name_key(self) -> NameKey { @name().key() }
 
 // Leaves out what depends on the keyboard, or can't be seen on a page.
 fn as_read(typed: Str) -> Text {
@@ -84,6 +91,11 @@ pub type State {
   pub names: store.Table<Text, UserName> = store.Table(),                           // by user id
   pub books: store.Table<Text, Book> = store.Table(),                               // by id
   pub poems: store.Table<Text, Poem, store.InMemory, PoemIndexes> = store.Table(),  // by id
+
+  // By poem id, the names that it has given up since its first offer, oldest first. It may have
+  // taken one of them back.
+  pub former_names: store.Table<Text, List<PoemName>, store.InMemory, FormerNameIndexes> =
+    store.Table(),
 
   // Each belongs to its editor, and only access.stet and the rules below can look inside one.
   pub offers: store.Table<OfferKey, Private<Offer>> = store.Table(),
@@ -121,7 +133,7 @@ pub State is saved_state.Stored {
   // This runs after every change, whichever mutation, job or sign-up made it. If a rule is broken,
   // nothing is saved. state.tests breaks each rule on purpose.
   fn rules(before: State, after: State, edit tx: saved_state.Tx) {
-    State { names, books, poems, offers, promises } = after
+    State { names, books, poems, former_names, offers, promises } = after
     is_translator = tx.role >= Role.translator.rank()
 
     only_own_name = names.all_changes(before.names, (member_id, _, _) => member_id == tx.user_id)
@@ -164,6 +176,27 @@ pub State is saved_state.Stored {
 
     kept_printed = tx.keeps_rule("a poem doesn't move out of a printed book", printed_poems_stay)
     proved require kept_printed
+
+    names_stay = poems.all_changes(before.poems, (id, old_poem, new_poem) => {
+      key = old_poem?.name_key() else return true
+      new_poem?.name_key() == key
+        or before.offers.count_under(id) == 0
+        or after.has_former_name(id, key)
+    })
+      and former_names.all_changes(before.former_names, (id, old_names, _) => {
+        (old_names else []).all(name => after.has_former_name(id, name.key()))
+      })
+
+    kept_names = tx.keeps_rule("a poem keeps each name it's had since its first offer", names_stay)
+    proved require kept_names
+
+    names_are_own = poems.all_changes(before.poems, (id, old_poem, new_poem) => {
+      key = new_poem?.name_key() else return true
+      old_poem?.name_key() == key or (after.formerly_named(key) else id) == id
+    })
+
+    kept_own_names = tx.keeps_rule("no poem takes another's former name", names_are_own)
+    proved require kept_own_names
 
     own_offers_only = offers.all_changes(before.offers, (key, _, _) => key.1 == tx.user_id)
     kept_own_offers =

@@ -155,6 +155,36 @@ test "a published book keeps its mark, its date and its poems, from its first da
   })
 }
 
+fn by_kim(titles: [Title]) -> List<PoemName> {
+  titles.map(title => PoemName { title, poet: "Kim Sowol" })
+}
+
+test "a poem keeps each name that it's had since its first offer" {
+  var before = sample_state(bos_terms().slot)
+  before.former_names.put("road", by_kim(["The Path"]))
+  road = poem_in("azaleas")
+  renamed = each(Poem { ..road, title: "The Way" }, Poem { ..road, poet: "Kim So-wol" })
+  kept = each(by_kim(["The Path", "The Road"]), by_kim(["The Path"]), by_kim(["The Road"]))
+  broken = rule_broken(before, "translator", db => {
+    db.poems.put("road", renamed)
+    db.former_names.put("road", kept)
+  })
+
+  expect if kept.size == 2 { broken == "" } else { broken.contains("keeps each name") }
+  expect rule_broken(before, "translator", db => db.former_names.remove("road"))
+    .contains("keeps each name")
+}
+
+test "no poem takes another's former name" {
+  var before = sample_state(bos_terms().slot)
+  before.former_names.put("road", by_kim(["The Road", "The Path"]))
+  before.poems.put("spare", Poem { ..poem_in("azaleas"), title: "Spare" })
+  path = Poem { ..poem_in("azaleas"), title: "the  path" }
+  expect rule_broken(before, "translator", db => db.poems.put("road", path)) == ""
+  expect rule_broken(before, "translator", db => db.poems.put(each("spare", "new"), path))
+    .contains("another's former name")
+}
+
 // Saves an offer's next revision, with none of the checks that the mutations make.
 fn force_offer(edit db: State, editor_id: Str, status: Status, terms: Terms) {
   key: OfferKey = ("road", editor_id)
