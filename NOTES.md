@@ -4,7 +4,6 @@
 The brief leaves these open. Each says what the app does until the owner decides otherwise.
 
 5. **Can an acceptance be undone?** Only by the editor, who can release the poem until their month begins. The translator can't take back a promise, even from an editor whose account they've disabled, and the desk doesn't mark such an editor's offers. A June issue may be on sale in May, and its editor can still release the poem then, which frees its first publication. The alternative is that a release needs the translator's consent.
-8. **Can a poem be retitled once it has offers?** Yes, and its poet can be changed too, so that mistakes can be mended. Its offers and deals follow, and no editor is told. The old title can then be listed again, and its first publication promised a second time. The alternative is to lock both at the first offer, or to keep former titles taken.
 
 ## Questions that the owner has decided
 1. **When do exclusive months start?** With the publication month, which counts as one of them. Three months for a June issue are June, July and August. Both sides see the months spelled out before they agree.
@@ -13,6 +12,7 @@ The brief leaves these open. Each says what the app does until the owner decides
 4. **Who is "another publisher"?** Another account. Anyone can type a magazine's name, so two editors of one magazine count as two publishers. Nothing stops one person from holding an editor's account and a translator's.
 6. **What becomes of an editor's offers when they're made a translator?** They stay, and it takes another translator to accept one or suggest a month for it. Their page no longer has an editor's buttons, so to agree, withdraw or release there, they have to be made an editor again. The poem's page calls their own deal "Another magazine".
 7. **Can a book be put off once its date has passed?** Only if the translator confirms that it hasn't come out, and never once they've marked it as published.
+8. **Can a poem be retitled once it has offers?** Yes, and its poet can be changed too, but the old pair stays its own.
 9. **Is a suggestion binding, whatever else has been offered?** Yes, until it's taken back. If the editor agrees, a $5 offer can rule out a $900 one that the translator has never seen.
 10. **Should strangers be able to join?** Yes, with any address that they can read. README.md says how many the desk can bear, and how to go to invitations only.
 
@@ -27,6 +27,7 @@ The brief leaves these open. Each says what the app does until the owner decides
 ### Books and poems
 - A published book stays published, and its date never changes.
 - No poem moves out of a book that's published or whose date has passed.
+- No poem takes a title and poet that another has had since its first offer.
 
 ### Agreements
 - A deal takes both sides, and they're two accounts. Either the translator accepts the editor's terms, or the editor agrees to the translator's month with the rest of their terms unchanged.
@@ -54,5 +55,5 @@ The brief leaves these open. Each says what the app does until the owner decides
 - A book's date has to be from today to ten years ahead when it's set. Once its date has passed, which is from the next day, it can only be put off if the translator confirms that it hasn't come out.
 - From its date on, the translator can mark a book as published, after confirming that this is final. Its title and exclusive months can still be edited, and poems added to it. Desk and Books ask "Has it come out?" of each unmarked book whose date has passed.
 - A poem is in one book. Moving a book warns of the open offers that it would rule out, but moving a poem doesn't.
-- The same title by the same poet can't be listed twice, since each copy could be promised to a different magazine. Case, extra spaces, invisible characters, full-width letters and the style of quotes make no difference, but accents and other spellings do.
+- The same title by the same poet can't be listed twice, since each copy could be promised to a different magazine. Case, extra spaces, invisible characters, full-width letters and the style of quotes make no difference, but accents and other spellings do. The refusal names the listed poem as it is now. A poem can take back a title and poet of its own, and a pair that it gave up before its first offer is free.
 - A poem that has had an offer can't be deleted, but can be closed to new offers. Only editors who have made one still see it. A book can be deleted once it has no poems.

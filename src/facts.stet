@@ -32,6 +32,11 @@ pub spec fn State.are_rivals(self, key: OfferKey, other: OfferKey, now: Moment) 
     and not are_apart(mine, theirs)
 }
 
+// Whether a name with this key is on record as one that the poem has had.
+pub spec fn State.was_named(self, poem_id: Str, key: NameKey) -> Bool {
+  @former_names.row(poem_id) is some(names) and any name in names { name.key() == key }
+}
+
 // Whether this is `before` with that offer saved, and its months held just if it's accepted.
 pub spec fn State.has_only_saved(self, before: State, key: OfferKey, offer: Offer) -> Bool {
   identical(@offers.row(key), some(Private(key.1, offer)))
@@ -41,6 +46,7 @@ pub spec fn State.has_only_saved(self, before: State, key: OfferKey, offer: Offe
     and @promises.differs_only_at(before.promises, key)
     and identical(@books, before.books)
     and identical(@poems, before.poems)
+    and identical(@former_names, before.former_names)
     and identical(@names, before.names)
 }
 

@@ -22,12 +22,26 @@ pub FormerNameIndexes is store.Indexes<Text, List<PoemName>> {
 }
 
 fn State.has_former_name(self, poem_id: Str, key: NameKey) -> Bool {
+  claim result == @was_named(poem_id, key)
+
   @former_names.get(poem_id) is some(names) and names.any(name => name.key() == key)
 }
 
 // Gives the id of the poem that once had this name.
 pub fn State.formerly_named(self, key: NameKey) -> Text? {
-  claim every poem_id: Text { (result == poem_id) == @has_former_name(poem_id, key) }
+  claim every poem_id: Text { (result == poem_id) == @was_named(poem_id, key) }
 
   @former_names.find(it => it.name, key).map(found => found.0)
+}
+
+// A poem is only ever saved here, so that a name which it gives up is recorded.
+pub fn State.save_poem(edit self, id: Str, poem: Poem) {
+  if @poems.get(id) is some(was)
+      and @offers.count_under(id) > 0
+      and was.name_key() != poem.name_key()
+      and not @has_former_name(id, was.name_key()) {
+    @former_names.put(id, (@former_names.get(id) else []) + [was.name()])
+  }
+
+  @poems.put(id, poem)
 }

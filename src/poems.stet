@@ -94,10 +94,12 @@ pub fn find(db: State, id: Str) -> Poem {
   db.poems.get(id) else fail calls.not_found("That poem has been deleted.")
 }
 
-// Its book exists and breaks none of its promises, and no other poem has its name.
+// Its book exists and breaks none of its promises, and no other poem has or had its name.
 spec fn fits_in_list(db: State, id: Str, poem: Poem) -> Bool {
   db.books.row(poem.book_id) is some(book) and db.could_be_in(id, book) and every other_id: Text {
-    other_id == id or db.poems.row(other_id)?.name_key() != poem.name_key()
+    other_id == id
+      or (db.poems.row(other_id)?.name_key() != poem.name_key()
+        and not db.was_named(other_id, poem.name_key()))
   }
 }
 
@@ -110,12 +112,20 @@ fn save(edit db: State, staff: Staff, id: Str, poem: Poem) {
     fail calls.invalid(books.broken_promise(db, staff, key), field: "book_id")
   }
 
-  if db.poems.find(it => it.name, poem.name_key()) is some((other_id, _)) and other_id != id {
-    fail calls.invalid(
-      "You've already listed this poem. If it's another with the same title, add its first line.",
-      field: "title",
-    )
+  if db.poems.find(it => it.name, poem.name_key()) is some((other_id, other)) and other_id != id {
+    fail already_listed(other)
   }
 
-  db.poems.put(id, poem)
+  if db.formerly_named(poem.name_key()) is some(other_id) and other_id != id {
+    fail already_listed(find(db, other_id))
+  }
+
+  db.save_poem(id, poem)
+}
+
+fn already_listed(poem: Poem) -> calls.CallError {
+  calls.invalid(
+    "You've already listed this poem, as “{poem.title}” by {poem.poet}. If it's another with the same title, add its first line.",
+    field: "title",
+  )
 }

@@ -1,5 +1,5 @@
 import test_tabs { css }
-import server/scenarios { TestClient, wait }
+import server/scenarios { TestClient, kill, start, wait }
 import ../share/slots { first }
 import ./account { joined, translator, translator_on }
 import ./answers { accept_from }
@@ -137,5 +137,38 @@ test "a promised poem can't be listed again under its old title" with scenarios 
     change_poem(desk, road, it => it.title = "The Way")
     expect add_poem(desk, poem_with_id(desk, road).details.book_id, "The Road") fails e
       and e.message.contains("“The Way”")
+  })
+}
+
+test "a poem's former names stay taken, except by itself, also after a restart" with scenarios {
+  play(() => {
+    desk = translator()
+    book = add_book(desk, "Azaleas", "2028-03-14")
+    (road, other) = (add_poem(desk, book, "The Road"), add_poem(desk, book, "Invocation"))
+    offer(joined("ann"), road, first("2027-06"))
+    change_poem(desk, road, it => it.title = "The Way")
+    expect add_poem(desk, book, "the  road") fails e and e.message.contains("as “The Way” by Kim")
+    expect change_poem(desk, other, it => it.title = "the  road") fails e
+      and e.message.contains("as “The Way” by Kim")
+    _ = add_poem(desk, book, "The Road", poet: "Yun Dong-ju")
+
+    change_poem(desk, road, it => it.title = "The way")
+    change_poem(desk, road, it => it.title = "The Road")
+    kill()
+    start([])
+    expect add_poem(desk, book, "The Way") fails e and e.message.contains("as “The Road” by Kim")
+
+    change_poem(desk, road, it => it.poet = "Kim So-wol")
+    expect add_poem(desk, book, "The Road") fails e and e.message.contains("by Kim So-wol")
+  })
+}
+
+test "a title that was given up before the first offer is free" with scenarios {
+  play(() => {
+    desk = translator()
+    road = list_the_road(desk)
+    change_poem(desk, road, it => it.title = "The Way")
+    offer(joined("ann"), road, first("2027-06"))
+    _ = add_poem(desk, poem_with_id(desk, road).details.book_id, "The Road")
   })
 }
