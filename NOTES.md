@@ -4,6 +4,7 @@
 The brief leaves these open. Each says what the app does until the owner decides otherwise.
 
 5. **Can an acceptance be undone?** Only by the editor, who can release the poem until their month begins. The translator can't take back a promise, even from an editor whose account they've disabled, and the desk doesn't mark such an editor's offers. A June issue may be on sale in May, and its editor can still release the poem then, which frees its first publication. The alternative is that a release needs the translator's consent.
+11. **Should an editor see a title that was given up before their own first offer?** They don't. A former title is only kept if somebody had offered, so it would tell them of another's offer that may never have been accepted, and the rule against that comes first. They see each pair that the poem has given up since they first offered. The alternative is to show them all, and accept that hint.
 
 ## Questions that the owner has decided
 1. **When do exclusive months start?** With the publication month, which counts as one of them. Three months for a June issue are June, July and August. Both sides see the months spelled out before they agree.
@@ -56,4 +57,5 @@ The brief leaves these open. Each says what the app does until the owner decides
 - From its date on, the translator can mark a book as published, after confirming that this is final. Its title and exclusive months can still be edited, and poems added to it. Desk and Books ask "Has it come out?" of each unmarked book whose date has passed.
 - A poem is in one book. Moving a book warns of the open offers that it would rule out, but moving a poem doesn't.
 - The same title by the same poet can't be listed twice, since each copy could be promised to a different magazine. Case, extra spaces, invisible characters, full-width letters and the style of quotes make no difference, but accents and other spellings do. The refusal names the listed poem as it is now. A poem can take back a title and poet of its own, and a pair that it gave up before its first offer is free.
+- A poem's page on the desk shows all of its former titles and poets. An editor's shows those given up since their first offer, whatever became of that, and the translator's preview of it shows none.
 - A poem that has had an offer can't be deleted, but can be closed to new offers. Only editors who have made one still see it. A book can be deleted once it has no poems.

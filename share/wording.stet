@@ -50,3 +50,5 @@ pub fn describe(slot: Slot) -> Text {
 
   "{printing} in {months.name(slot.month)}, {exclusivity}"
 }
+
+pub fn title_and_poet(title: Str, poet: Str) -> Text { "“{title}” by {poet}" }

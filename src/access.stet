@@ -6,7 +6,7 @@ import server/private_rows { Private }
 import ../share/negotiation { Move, Offer }
 import ../share/wording
 import ./roles
-import ./state { OfferKey, Poem, State }
+import ./state { OfferKey, Poem, PoemName, State }
 
 pub fn own_offer(db: State, user: User, poem_id: Str) -> Offer? {
   claim if result is not none { db.offers.row((poem_id, user.id))?.owner == user.id }
@@ -56,6 +56,13 @@ pub fn poem(db: State, user: User, id: Str) -> Poem {
   }
 
   fail calls.not_found("That poem isn't on offer.")
+}
+
+// A name that was given up before their own first offer would tell an editor of someone else's.
+pub fn former_names(db: State, user: User, poem_id: Str) -> List<PoemName> {
+  claim identical(result, db.names_given_up_since((poem_id, user.id)))
+
+  db.former_names_of(poem_id).filter(it => it.editor_ids.has(user.id)).map(it => it.name)
 }
 
 pub fn check_may_offer(user: User) {

@@ -11,7 +11,8 @@ import ./main { play }
 import ./moves { agree, suggest_to }
 import ./offers { list_the_road, offer, own_version, proposal }
 import ./people { invited }
-import ./poems { add_poem, poem_with_id }
+import ./poems { add_poem, change_poem, poem_with_id }
+import ./catalog
 
 // This fails if an editor can see or change what's another's, or use what's only for the
 // translator. It finds each export by itself.
@@ -85,6 +86,21 @@ test "an editor can't tell that another has made an offer" with scenarios {
     offering = Server.offers.propose(own_version(ann, road), proposal(first("2027-06", 3)))
     _ = worlds.secretly(owner: desk, outsiders: [bo, anonymous()], () => ann.post_call(offering))
     offer(bo, road, first("2027-06", 3))
+  })
+}
+
+test "a poem's former title doesn't tell an editor that another made an offer first"
+    with scenarios {
+  set_time_limit(5m)
+  two_worlds.run(play, worlds => {
+    (desk, ann, bo) = (translator(), joined("ann"), joined("bo"))
+    road = list_the_road(desk)
+    offering = Server.offers.propose(own_version(ann, road), proposal(first("2027-06", 3)))
+    _ = worlds.secretly(owner: desk, outsiders: [bo], () => ann.post_call(offering))
+    change_poem(desk, road, it => it.title = "The Way")
+    offer(bo, road, first("2027-06", 3))
+    change_poem(desk, road, it => it.title = "The Path")
+    _ = bo.send(Server.catalog.entry(road))
   })
 }
 

@@ -5,7 +5,7 @@ import ../share/negotiation { Offer }
 import ../share/schedule { Schedule }
 import ../share/slots { Slot }
 import ./access
-import ./state { Poem, State }
+import ./state { Poem, PoemName, State }
 
 // Everything about a poem that every editor may know.
 pub data PoemCard {
@@ -25,7 +25,7 @@ pub spec fn PoemCard.is_true_to(self, db: State, now: Moment) -> Bool {
   every slot: Slot { @schedule.has_room_for(slot) == db.is_free(@id, slot, now) }
 }
 
-pub data Entry { poem: PoemCard, own_offer: Offer? }
+pub data Entry { poem: PoemCard, own_offer: Offer?, former_names: List<PoemName> }
 
 pub fn PoemCard.new(db: State, id: Str, poem: Poem, now: Moment) -> PoemCard {
   book = db.book_of(poem)
@@ -43,7 +43,11 @@ pub fn PoemCard.new(db: State, id: Str, poem: Poem, now: Moment) -> PoemCard {
 }
 
 fn Entry.new(db: State, user: User, id: Str, poem: Poem, now: Moment) -> Entry {
-  Entry { poem: PoemCard(db, id, poem, now), own_offer: access.own_offer(db, user, id) }
+  Entry {
+    poem: PoemCard(db, id, poem, now),
+    own_offer: access.own_offer(db, user, id),
+    former_names: access.former_names(db, user, id),
+  }
 }
 
 export query list(user: User, db: State, now: Now) -> List<Entry> {

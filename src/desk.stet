@@ -6,7 +6,7 @@ import ./access
 import ./account
 import ./catalog { PoemCard }
 import ./poems
-import ./state { OfferKey, Poem, State }
+import ./state { OfferKey, Poem, PoemName, State }
 
 pub data OfferVersion { poem_id: Text, editor_id: Text, revision: Int }
 
@@ -22,7 +22,7 @@ pub data DeskOffer {
   acceptance: Acceptance,
 }
 
-pub data DeskPoem { poem: PoemCard, offers: List<DeskOffer> }
+pub data DeskPoem { poem: PoemCard, former_names: List<PoemName>, offers: List<DeskOffer> }
 
 pub data ListedOffer { key editor_id: Text, offer: Summary }
 
@@ -75,7 +75,11 @@ fn DeskPoem.new(db: State, staff: Staff, id: Str, saved: Poem, now: Moment) -> D
     acceptance: Acceptance(card.schedule, id, editor_id, offer, by_editor),
   })
 
-  DeskPoem { poem: card, offers: offers.sorted_by(it => place_in_list(it.offer)) }
+  DeskPoem {
+    poem: card,
+    former_names: db.former_names_of(id).map(it => it.name),
+    offers: offers.sorted_by(it => place_in_list(it.offer)),
+  }
 }
 
 pub fn Acceptance.new(

@@ -37,6 +37,11 @@ pub spec fn State.was_named(self, poem_id: Str, key: NameKey) -> Bool {
   @former_names.row(poem_id) is some(names) and any name in names { name.key() == key }
 }
 
+// The names that a poem has given up since this offer was first made.
+pub spec fn State.names_given_up_since(self, key: OfferKey) -> [PoemName] {
+  (@former_names.row(key.0) else []).filter(it => it.editor_ids.has(key.1)).map(it => it.name)
+}
+
 // Whether this is `before` with that offer saved, and its months held just if it's accepted.
 pub spec fn State.has_only_saved(self, before: State, key: OfferKey, offer: Offer) -> Bool {
   identical(@offers.row(key), some(Private(key.1, offer)))

@@ -2,10 +2,15 @@
 // second listing under one of them could be promised to another magazine.
 part of state
 
+// `editor_ids` are those who had made an offer when the poem last gave the name up.
+pub data FormerName { name: PoemName, editor_ids: List<Text> }
+
+fn FormerName.key(self) -> NameKey { @name.key() }
+
 pub data FormerNameIndexes { name: store.Index<NameKey> }
 
-pub FormerNameIndexes is store.Indexes<Text, List<PoemName>> {
-  fn add_keys(edit self, _poem_id: Text, names: List<PoemName>) {
+pub FormerNameIndexes is store.Indexes<Text, List<FormerName>> {
+  fn add_keys(edit self, _poem_id: Text, names: List<FormerName>) {
     claim every key: NameKey {
       @name.has(key) == ((old @name).has(key) or any former in names { former.key() == key })
     }
@@ -21,10 +26,10 @@ pub FormerNameIndexes is store.Indexes<Text, List<PoemName>> {
   }
 }
 
-fn State.has_former_name(self, poem_id: Str, key: NameKey) -> Bool {
-  claim result == @was_named(poem_id, key)
+fn State.holds_name(self, poem_id: Str, key: NameKey) -> Bool {
+  claim result == (@poems.row(poem_id)?.name_key() == key or @was_named(poem_id, key))
 
-  @former_names.get(poem_id) is some(names) and names.any(name => name.key() == key)
+  @poems.get(poem_id)?.name_key() == key or @former_names_of(poem_id).any(name => name.key() == key)
 }
 
 // Gives the id of the poem that once had this name.
@@ -34,13 +39,20 @@ pub fn State.formerly_named(self, key: NameKey) -> Text? {
   @former_names.find(it => it.name, key).map(found => found.0)
 }
 
+pub fn State.former_names_of(self, poem_id: Str) -> List<FormerName> {
+  @former_names.get(poem_id) else []
+}
+
 // A poem is only ever saved here, so that a name which it gives up is recorded.
 pub fn State.save_poem(edit self, id: Str, poem: Poem) {
   if @poems.get(id) is some(was)
       and @offers.count_under(id) > 0
-      and was.name_key() != poem.name_key()
-      and not @has_former_name(id, was.name_key()) {
-    @former_names.put(id, (@former_names.get(id) else []) + [was.name()])
+      and was.name_key() != poem.name_key() {
+    editor_ids = @offers.all().under(id).keys().map(key => key.1)
+    new_key = poem.name_key()
+    var names = @former_names_of(id).filter(it => it.key() != new_key)
+    names.push(FormerName { name: was.name(), editor_ids })
+    @former_names.put(id, names)
   }
 
   @poems.put(id, poem)

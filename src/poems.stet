@@ -2,6 +2,7 @@
 import calls { Edit, Seen }
 import time
 import server/backend { Now, Staff, Tx }
+import ../share/wording
 import ./books
 import ./state { Blurb, OriginalTitle, Poem, PoetName, State, Title }
 
@@ -125,7 +126,7 @@ fn save(edit db: State, staff: Staff, id: Str, poem: Poem) {
 
 fn already_listed(poem: Poem) -> calls.CallError {
   calls.invalid(
-    "You've already listed this poem, as “{poem.title}” by {poem.poet}. If it's another with the same title, add its first line.",
+    "You've already listed this poem, as {wording.title_and_poet(poem.title, poem.poet)}. If it's another with the same title, add its first line.",
     field: "title",
   )
 }

@@ -1,11 +1,12 @@
 import test_tabs { css }
 import server/scenarios { TestClient, kill, start, wait }
-import ../share/slots { first }
-import ./account { joined, translator, translator_on }
-import ./answers { accept_from }
+import ../share/slots { first, reprint }
+import ./account { joined, signed_in, translator, translator_on }
+import ./answers { accept_from, version_from }
 import ./books { add_book, book_with_id }
 import ./main { play }
 import ./offers { list_the_road, offer }
+import ./catalog
 
 // Returns the new poem's id.
 pub fn add_poem(
@@ -163,12 +164,61 @@ test "a poem's former names stay taken, except by itself, also after a restart" 
   })
 }
 
-test "a title that was given up before the first offer is free" with scenarios {
+test "a title that was given up before the first offer is free" with test_tabs, scenarios {
   play(() => {
     desk = translator()
     road = list_the_road(desk)
     change_poem(desk, road, it => it.title = "The Way")
     offer(joined("ann"), road, first("2027-06"))
     _ = add_poem(desk, poem_with_id(desk, road).details.book_id, "The Road")
+    expect formerly("admin", road) is none and formerly("ann", road) is none
+  })
+}
+
+// Gives what the poem's page says to this person about its former names.
+fn formerly(name: Str, poem_id: Str) -> Text? {
+  screen = if name == "admin" { "desk" } else { "poems" }
+  tab = signed_in(name).open_tab("/{screen}/{poem_id}")
+  expect tab.count(css(".poem-header")) == 1
+  lines = tab.texts(css(".former-names"))
+  tab.close()
+  lines.first()
+}
+
+// Ann has a deal, Bo's offer is waiting, Cy's was declined, and Dee has made none.
+pub fn much_wanted_poem(desk: TestClient) -> Text {
+  road = list_the_road(desk)
+  for name in ["ann", "bo", "cy"] { offer(joined(name), road, first("2027-06")) }
+  _ = joined("dee")
+  accept_from(desk, road, "ann")
+  desk.send(Server.answers.decline(version_from(desk, road, "cy"), ""))
+  road
+}
+
+test "former names are shown to the translator, and to the editors who had offered by then"
+    with scenarios, test_tabs {
+  play(() => {
+    desk = translator()
+    road = much_wanted_poem(desk)
+    change_poem(desk, road, it => it.title = "The Way")
+    change_poem(desk, road, it => it.title = "The way")
+    for name in ["admin", "ann", "bo", "cy"] {
+      expect formerly(name, road) == "Formerly “The Road” by Kim Sowol."
+    }
+
+    dee = signed_in("dee")
+    expect formerly("dee", road) is none
+    expect not dee.post_call(Server.catalog.list()).contains("The Road")
+
+    offer(dee, road, reprint("2028-06"))
+    change_poem(desk, road, it => it.title = "The Road")
+    for name in ["admin", "ann", "dee"] {
+      expect formerly(name, road) == "Formerly “The way” by Kim Sowol."
+    }
+
+    change_poem(desk, road, it => it.poet = "Kim So-wol")
+    for name in ["admin", "dee"] {
+      expect formerly(name, road) == "Formerly “The way” by Kim Sowol and “The Road” by Kim Sowol."
+    }
   })
 }

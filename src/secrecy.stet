@@ -10,7 +10,7 @@ import ../share/slots { Slot }
 import ./account
 import ./catalog
 import ./offers { OwnVersion, Proposal }
-import ./state { OfferKey, Poem, State, UserName }
+import ./state { OfferKey, Poem, PoemName, State, UserName }
 
 // This is all that an editor may know. The desks can have any other names and offers, and anyone at
 // all can hold each promise.
@@ -21,6 +21,7 @@ spec fn look_alike(one: State, other: State, user: User) -> Bool {
     and every poem_id: Text {
       identical(one.offers.row((poem_id, user.id)), other.offers.row((poem_id, user.id)))
         and one.promises.row((poem_id, user.id)) == other.promises.row((poem_id, user.id))
+        and identical(one.names_given_up_since((poem_id, user.id)), other.names_given_up_since((poem_id, user.id)))
         and every slot: Slot {
           one.times_held(poem_id, slot) == other.times_held(poem_id, slot)
         }

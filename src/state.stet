@@ -92,9 +92,8 @@ pub type State {
   pub books: store.Table<Text, Book> = store.Table(),                               // by id
   pub poems: store.Table<Text, Poem, store.InMemory, PoemIndexes> = store.Table(),  // by id
 
-  // By poem id, the names that it has given up since its first offer, oldest first. It may have
-  // taken one of them back.
-  pub former_names: store.Table<Text, List<PoemName>, store.InMemory, FormerNameIndexes> =
+  // By poem id, the names that it has given up since its first offer, oldest first.
+  pub former_names: store.Table<Text, List<FormerName>, store.InMemory, FormerNameIndexes> =
     store.Table(),
 
   // Each belongs to its editor, and only access.stet and the rules below can look inside one.
@@ -177,14 +176,12 @@ pub State is saved_state.Stored {
     kept_printed = tx.keeps_rule("a poem doesn't move out of a printed book", printed_poems_stay)
     proved require kept_printed
 
-    names_stay = poems.all_changes(before.poems, (id, old_poem, new_poem) => {
-      key = old_poem?.name_key() else return true
-      new_poem?.name_key() == key
-        or before.offers.count_under(id) == 0
-        or after.has_former_name(id, key)
+    names_stay = poems.all_changes(before.poems, (id, old_poem, _) => {
+      was = old_poem else return true
+      before.offers.count_under(id) == 0 or after.holds_name(id, was.name_key())
     })
       and former_names.all_changes(before.former_names, (id, old_names, _) => {
-        (old_names else []).all(name => after.has_former_name(id, name.key()))
+        (old_names else []).all(name => after.holds_name(id, name.key()))
       })
 
     kept_names = tx.keeps_rule("a poem keeps each name it's had since its first offer", names_stay)

@@ -155,8 +155,11 @@ test "a published book keeps its mark, its date and its poems, from its first da
   })
 }
 
-fn by_kim(titles: [Title]) -> List<PoemName> {
-  titles.map(title => PoemName { title, poet: "Kim Sowol" })
+fn by_kim(titles: [Title]) -> List<FormerName> {
+  titles.map(title => FormerName {
+    name: PoemName { title, poet: "Kim Sowol" },
+    editor_ids: ["ann"],
+  })
 }
 
 test "a poem keeps each name that it's had since its first offer" {

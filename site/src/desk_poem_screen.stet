@@ -21,7 +21,12 @@ view DeskPoemScreen(id: Text, edit editor: Text = "") at "/desk/{id}" in Shell {
     @editor = @chosen?.editor_id else ""
   }
 
-  <PoemHeader poem={@desk_poem.poem} back="/desk" back_label="Your desk"/>
+  <PoemHeader
+    poem={@desk_poem.poem}
+    former_names={@desk_poem.former_names}
+    back="/desk"
+    back_label="Your desk"
+  />
   <OffersTimeline desk_poem={@desk_poem} chosen={@chosen} on.choose={@editor = value}/>
   if @chosen is some(chosen) {
     email = @everyone.first_where(person => person.id == chosen.editor_id)?.email else ""

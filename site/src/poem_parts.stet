@@ -4,10 +4,11 @@ import locale
 import ../../share/schedule { Schedule }
 import ../../share/wording
 import ../../src/catalog { PoemCard }
+import ../../src/state { PoemName }
 import ./layout { Byline }
 import ./timeline { BookLine, ClosedMonths, Printing, Span, Track }
 
-pub view PoemHeader(poem: PoemCard, back: Href, back_label: Str) {
+pub view PoemHeader(poem: PoemCard, former_names: List<PoemName>, back: Href, back_label: Str) {
   <title>{poem.title}</title>
   <header class="poem-header">
     <a class="back" href={back}><Icon name={icons.arrow_left}/>{back_label}</a>
@@ -15,6 +16,11 @@ pub view PoemHeader(poem: PoemCard, back: Href, back_label: Str) {
       <h1>{poem.title}</h1>
       <p><Byline poet={poem.poet} original_title={poem.original_title}/></p>
     </hgroup>
+    if not former_names.is_empty() {
+      <p class="muted former-names">
+        "Formerly {locale.list(former_names.map(it => wording.title_and_poet(it.title, it.poet)))}."
+      </p>
+    }
     if not poem.blurb.is_blank() { <p class="prose">{poem.blurb}</p> }
     if not poem.is_open { <span class="badge">"Closed to new offers"</span> }
   </header>

@@ -22,7 +22,12 @@ view PoemScreen(id: Text) at "/poems/{id}" in Shell {
     @is_revising = false
   }
 
-  <PoemHeader poem={@entry.poem} back="/poems" back_label="All poems"/>
+  <PoemHeader
+    poem={@entry.poem}
+    former_names={@entry.former_names}
+    back="/poems"
+    back_label="All poems"
+  />
   if @role is :translator {
     <Availability poem={@entry.poem} own={none} own_look={:offered}/>
     <p class="alert">"This is what editors see, with a form for their offer here."</p>
