@@ -51,6 +51,7 @@ The brief leaves these open. Each says what the app does until the owner decides
 - A suggestion holds no months. If the editor agrees while the month still works, the deal is made at once. Until then the translator can take it back, and the offer counts as one for the suggested month.
 - An offer can be for this month or any of the next 35, with up to 36 exclusive months. A magazine that needn't be first can print a poem after the book.
 - Each move is mailed to the other side, with a link and the poem's title, but no name, fee or message. A translator isn't mailed until they've accepted their invitation, and mail that's still waiting is dropped if they're demoted or disabled. An editor isn't mailed when someone else's deal rules their offer out, though their page says so.
+- A change of title or poet is mailed, with the old pair and the new, to each editor with an open or accepted offer who isn't disabled. Nobody is mailed if the pairs compare as the same.
 - Months and dates turn over at midnight UTC.
 - A fee is in dollars (US, Canadian or Australian), pounds, euros or whole won, and may be nothing. Currencies are never converted, so a total has a part for each.
 - A book's date has to be from today to ten years ahead when it's set. Once its date has passed, which is from the next day, it can only be put off if the translator confirms that it hasn't come out.

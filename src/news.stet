@@ -1,5 +1,6 @@
-// The mail that tells one side of the other's move. It names the poem and links to it. It has no
-// names, fees or messages, since mail gets forwarded.
+// The mail that tells one side of the other's move, or an editor that a poem has been renamed. It
+// names the poem and links to it. It has no editors' names, fees or messages, since mail gets
+// forwarded.
 import error
 import json { Json }
 import smtp
@@ -7,10 +8,11 @@ import server/backend { Tx }
 import server/jobs
 import server/mail
 import ../share/negotiation { Move }
+import ../share/wording
 import ./access
 import ./mail_settings { Mailer }
 import ./roles
-import ./state { database, OfferKey }
+import ./state { database, OfferKey, PoemName }
 
 data News { reader_id: Text, subject: Text, poem_id: Text, editor_id: Text }
 
@@ -38,13 +40,27 @@ pub fn announce(edit tx: Tx, key: OfferKey, title: Str, move: Move) {
   }
 }
 
+pub fn announce_renaming(edit tx: Tx, key: OfferKey, was: PoemName, name: PoemName) {
+  (poem_id, editor_id) = key
+  (old_name, new_name) =
+    (wording.title_and_poet(was.title, was.poet), wording.title_and_poet(name.title, name.poet))
+  NewsQueue {}.add(edit tx, editor_id, News {
+    reader_id: editor_id,
+    subject: on_one_line("{old_name} is now {new_name}"),
+    poem_id,
+    editor_id,
+  })
+}
+
 fn translator_ids(tx: Tx) -> List<Text> {
   tx.members.list().items.filter(it => roles.with_rank(it.role) is :translator).map(it => it.id)
 }
 
+// A title can hold a line break, and a subject can't.
+fn on_one_line(text: Str) -> Text { text.words().list().join(" ") }
+
 fn subject(move: Move, title: Str) -> Text {
-  // A title can hold a line break, and a subject can't.
-  poem = "“{title.words().list().join(" ")}”"
+  poem = "“{on_one_line(title)}”"
   match move {
     :propose(_) => "An offer for {poem}"
     :accept => "Your offer for {poem} has been accepted"

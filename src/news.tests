@@ -1,12 +1,12 @@
 import server/scenarios { Checkpoint, anonymous, checkpoint, last_as_reply, set_peer, wait }
-import ../share/slots { first }
+import ../share/slots { first, reprint }
 import ./account { joined, mailed_code, signed_in, translator }
 import ./answers { accept_from, offer_from }
 import ./books { add_book }
 import ./main { play }
 import ./moves { agree, suggest_to }
 import ./offers { list_the_road, offer }
-import ./poems { add_poem }
+import ./poems { add_poem, change_poem, much_wanted_poem }
 import ./people { id_of, invited }
 import ./reset
 import ./roles { Role }
@@ -60,6 +60,29 @@ test "a refused move sends no mail, and nor does one to an editor who is disable
   })
 }
 
+test "a new title is mailed to each editor with an open or accepted offer" with scenarios {
+  play(() => {
+    desk = translator()
+    road = much_wanted_poem(desk)
+    offer(joined("ed"), road, reprint("2027-08"))
+    suggest_to(desk, road, "ed", "2027-09")
+    wait(30s)
+
+    since = checkpoint()
+    change_poem(desk, road, it => it.title = "The Way")
+    change_poem(desk, road, it => it.title = "The way")
+    change_poem(desk, road, it => it.original_title = "길")
+    for name in ["ann", "bo", "ed"] {
+      expect mail_to(name, since) == some([
+        "“The Road” by Kim Sowol is now “The Way” by Kim Sowol.",
+        "https://app.example/poems/{road}",
+      ])
+    }
+
+    for name in ["cy", "dee", "admin"] { expect mail_to(name, since) is none }
+  })
+}
+
 test "a title with a line break is mailed on one line" with scenarios {
   play(() => {
     (desk, ann) = (translator(), joined("ann"))
@@ -67,6 +90,9 @@ test "a title with a line break is mailed on one line" with scenarios {
     since = checkpoint()
     offer(ann, poem, first("2027-06"))
     expect mail_to("admin", since)?.first() == "An offer for “길 The Road”."
+    change_poem(desk, poem, it => it.poet = "김소월\nKim Sowol")
+    expect mail_to("ann", since)?.first()
+      == "“길 The Road” by Kim Sowol is now “길 The Road” by 김소월 Kim Sowol."
   })
 }
 

@@ -1,9 +1,11 @@
 // The translator's list of poems.
 import calls { Edit, Seen }
 import time
-import server/backend { Now, Staff, Tx }
+import server/backend { Staff, Tx }
 import ../share/wording
+import ./access
 import ./books
+import ./news
 import ./state { Blurb, OriginalTitle, Poem, PoetName, State, Title }
 
 pub data PoemDetails {
@@ -44,7 +46,7 @@ export mutation add(staff: Staff, edit db: State, edit tx: Tx, details: PoemDeta
 export mutation update(
   staff: Staff,
   edit db: State,
-  now: Now,
+  edit tx: Tx,
   id: Text,
   change: Edit<PoemDetails>,
 ) -> PoemDetails {
@@ -56,7 +58,7 @@ export mutation update(
         and identical(change, Edit.of(PoemDetails(was), wanted)) {
       succeeds
           == ((wanted.book_id == was.book_id
-              or (time.date(now) <= old_book.date and not old_book.is_published))
+              or (time.date(old tx.now) <= old_book.date and not old_book.is_published))
             and fits_in_list(old db, id, wanted.poem()))
         and (if succeeds { db.poems.row(id) == wanted.poem() })
     }
@@ -69,11 +71,19 @@ export mutation update(
 
   // In a later book, a poem that's in print could be promised to a magazine as a first publication.
   book = db.book_of(saved)
-  if details.book_id != saved.book_id and (book.is_published or book.date < time.date(now)) {
+  if details.book_id != saved.book_id and (book.is_published or book.date < time.date(tx.now)) {
     fail calls.invalid("This poem has already appeared in “{book.title}”.", field: "book_id")
   }
 
-  save(edit db, staff, id, details.poem())
+  poem = details.poem()
+  save(edit db, staff, id, poem)
+  if poem.name_key() != saved.name_key() {
+    for (editor_id, offer) in access.offers_for(db, staff, id) {
+      if offer.status.has_ended() { continue }
+      news.announce_renaming(edit tx, (id, editor_id), saved.name(), poem.name())
+    }
+  }
+
   details
 }
 

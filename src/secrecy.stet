@@ -21,7 +21,10 @@ spec fn look_alike(one: State, other: State, user: User) -> Bool {
     and every poem_id: Text {
       identical(one.offers.row((poem_id, user.id)), other.offers.row((poem_id, user.id)))
         and one.promises.row((poem_id, user.id)) == other.promises.row((poem_id, user.id))
-        and identical(one.names_given_up_since((poem_id, user.id)), other.names_given_up_since((poem_id, user.id)))
+        and identical(
+          one.names_given_up_since((poem_id, user.id)),
+          other.names_given_up_since((poem_id, user.id)),
+        )
         and every slot: Slot {
           one.times_held(poem_id, slot) == other.times_held(poem_id, slot)
         }
