@@ -7,7 +7,9 @@ import ./account { joined, translator }
 import ./books { BookDetails, add_book, book_with_id, move_book }
 import ./desk { DeskOffer }
 import ./main { play }
+import ./moves { suggest_to }
 import ./offers { list_the_road, offer, own_offer, own_version, proposal }
+import ./people { disable, enable }
 import ./poems { change_poem, poem_with_id }
 import ./catalog
 
@@ -232,5 +234,25 @@ test "moving the book up can rule out an offer that's waiting" with scenarios {
     offer(joined("ann"), road, first("2027-10"))
     move_book(desk, poem_with_id(desk, road).details.book_id, "2027-10-31")
     expect accept_from(desk, road, "ann") fails e and e.message.contains("before the book's")
+  })
+}
+
+// ## Disabled editors
+
+test "a disabled editor's offer can't be accepted or suggested a month until they're enabled"
+    with scenarios {
+  play(() => {
+    desk = translator()
+    road = list_the_road(desk)
+    offer(joined("ann"), road, first("2027-06", 3))
+    offer(joined("bo"), road, reprint("2027-07"))
+    disable(desk, "ann")
+    expect accept_from(desk, road, "ann") fails e and e.message.contains("account is disabled")
+    expect suggest_to(desk, road, "ann", "2027-10") fails e
+      and e.message.contains("account is disabled")
+    expect ruled_out_by(desk, road, "bo") == ["ann"]
+
+    enable(desk, "ann")
+    accept_from(desk, road, "ann")
   })
 }
