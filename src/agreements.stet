@@ -2,7 +2,7 @@
 // after a change, and don't use the table of moves in negotiation.stet, which they check.
 part of state
 
-data OfferChange { was: Offer?, is_now: Offer, by_its_editor: Bool }
+data OfferChange { was: Offer?, is_now: Offer, by_its_editor: Bool, editor_id: Text }
 
 fn all_offer_changes(
   before: State,
@@ -12,7 +12,12 @@ fn all_offer_changes(
 ) -> Bool {
   after.offers.all_changes(before.offers, (key, old_row, new_row) => {
     is_now = opened(new_row) else return true
-    rule(OfferChange { was: opened(old_row), is_now, by_its_editor: key.1 == user_id })
+    rule(OfferChange {
+      was: opened(old_row),
+      is_now,
+      by_its_editor: key.1 == user_id,
+      editor_id: key.1,
+    })
   })
 }
 
@@ -43,6 +48,17 @@ fn OfferChange.has_consent_for_deal(self, by_translator: Bool) -> Bool {
       and @is_now.terms == Terms { ..earlier.terms, slot: Slot { ..earlier.terms.slot, month } }
     else => false
   }
+}
+
+// They couldn't sign in to print the poem, or to release it.
+fn OfferChange.spares_disabled_editor(self, accounts: members.Members) -> Bool {
+  @by_its_editor
+    or @is_now.status is not :accepted | :suggested(_)
+    or not @has_disabled_editor(accounts)
+}
+
+fn OfferChange.has_disabled_editor(self, accounts: members.Members) -> Bool {
+  accounts.get(@editor_id)?.disabled == true
 }
 
 // Otherwise the translator could put a withdrawn offer back to waiting, and then accept it.

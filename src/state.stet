@@ -215,6 +215,11 @@ pub State is saved_state.Stored {
     kept_consent = tx.keeps_rule("a deal takes both sides", both_agreed)
     proved require kept_consent
 
+    are_spared =
+      all_offer_changes(before, after, user_id, it => it.spares_disabled_editor(tx.members))
+    kept_spared = tx.keeps_rule("a disabled editor gets no acceptance or suggestion", are_spared)
+    proved require kept_spared
+
     deals_stand =
       all_offer_changes(before, after, user_id, it => it.leaves_deal_standing(this_month))
     kept_deals = tx.keeps_rule("a deal stands unless its editor releases it in time", deals_stand)

@@ -263,6 +263,34 @@ test "a deal stands unless its editor releases it in time" {
     .contains("a deal stands")
 }
 
+// Gives the rule that's broken by changing the status of an offer whose editor has a real account.
+fn broken_by_answer(
+  was: Status,
+  status: Status,
+  is_disabled: Bool,
+  today: Str = "2027-03-01",
+) -> Text {
+  var tx = saved_state.fake_tx("translator", day(today).start_of_day(), Role.translator.rank())
+  editor = members.add_account(edit tx, "hal@example.com", members.no_password(), database)
+  if is_disabled {
+    members.disable(edit tx, editor.id, members.allowed_by_app(), database)
+  }
+
+  var before = sample_state(bos_terms().slot)
+  force_offer(edit before, editor.id, was, bos_terms())
+  var after = copy before
+  force_offer(edit after, editor.id, status, bos_terms())
+  saved_state.run_rules(before, after, edit tx)
+  if tx.broken_rule is some(rule) { "{rule.text()}" } else { "" }
+}
+
+test "a disabled editor gets no acceptance or suggestion" {
+  status = each(Status.accepted, :suggested(month("2028-06")))
+  expect broken_by_answer(:waiting, status, is_disabled: false) == ""
+  expect broken_by_answer(:waiting, status, is_disabled: true).contains("a disabled editor")
+  expect broken_by_answer(:waiting, :declined, is_disabled: true) == ""
+}
+
 test "only its editor reopens an offer that has ended" {
   editor_id = each("eve", "flo", "gil")
   expect broken_by(editor_id, db => force_offer(edit db, editor_id, :waiting, bos_terms())) == ""
