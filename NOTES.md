@@ -34,6 +34,7 @@ The brief leaves these open. Each says what the app does until the owner decides
 - A deal takes both sides, and they're two accounts. Either the translator accepts the editor's terms, or the editor agrees to the translator's month with the rest of their terms unchanged.
 - Only its editor can change an offer's terms or reopen one that has ended, and only the translator can suggest a month.
 - An accepted offer stays as it is, unless its editor releases the poem before their month begins.
+- A disabled editor's offer isn't accepted or given a suggestion.
 - An offer's earlier history never changes.
 - Nobody answers an offer that has changed since they saw it. Nor does the translator accept one without having been shown every offer that it rules out. An editor's agreeing to a suggestion can rule out an offer that came after it, or while it was being written, and the desk shows that while the suggestion is open.
 

@@ -5,6 +5,8 @@ import ./slots { Slot }
 
 pub const own_offer = "This is your own offer, so only another translator can make the deal."
 
+pub const disabled_editor = "This editor's account is disabled. Until it's enabled, you can't accept their offer or suggest a month."
+
 // Says why a slot can't be promised. Only the translator's screens pass the `holder`'s name.
 pub fn explain(obstacle: Obstacle, holder: Str = "Another magazine") -> Text {
   match obstacle {

@@ -1,7 +1,7 @@
 // Who may see what. Offers are private rows, and the queries and mutations get them from here.
 import calls
 import server/backend { Staff, User }
-import server/members { Member }
+import server/members { Member, Members }
 import server/private_rows { Private }
 import ../share/negotiation { Move, Offer }
 import ../share/wording
@@ -78,5 +78,14 @@ pub fn check_not_both_sides(user_id: Str, key: OfferKey, move: Move) {
     fail calls.forbidden(wording.own_offer)
   }
 }
+
+// A disabled editor couldn't sign in to release the poem.
+pub fn check_editors_account(accounts: Members, editor_id: Str, move: Move) {
+  if move is :accept | :suggest(_) and is_disabled(accounts, editor_id) {
+    fail calls.invalid(wording.disabled_editor)
+  }
+}
+
+fn is_disabled(accounts: Members, id: Str) -> Bool { accounts.get(id)?.disabled == true }
 
 pub fn is_own_offer(user_id: Str, editor_id: Str) -> Bool { user_id == editor_id }

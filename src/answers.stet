@@ -17,6 +17,7 @@ export mutation accept(staff: Staff, edit db: State, edit tx: Tx, seen: Seen<Acc
   claim succeeds
     == (seen.value.is_true_to(old db, old tx.now)
       and old tx.user_id != target.1
+      and (old tx.members).get(target.1)?.disabled != true
       and was?.status == :waiting
       and (old db).could_be_deal(target, old tx.now))
   claim if succeeds {
@@ -62,6 +63,7 @@ export mutation suggest(
   claim succeeds
     == (seen.value.is_current(old db)
       and old tx.user_id != target.1
+      and (old tx.members).get(target.1)?.disabled != true
       and was is some(open)
       and open.wanted_slot() is not none
       and suggestion.month is some(other_month)

@@ -35,6 +35,7 @@ pub fn make(
   access.check_not_both_sides(tx.user_id, key, move)
   moved =
     offer.after(Event { at: tx.now, move, message }) else fail calls.invalid(why_not(offer, move))
+  access.check_editors_account(tx.members, key.1, move)
   if move == :suggest(offer.terms.slot.month) {
     fail calls.invalid("That's the month that they asked for.")
   }

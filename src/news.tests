@@ -1,7 +1,7 @@
 import server/scenarios { Checkpoint, anonymous, checkpoint, last_as_reply, set_peer, wait }
 import ../share/slots { first, reprint }
 import ./account { joined, mailed_code, signed_in, translator }
-import ./answers { accept_from, offer_from }
+import ./answers { offer_from, version_from }
 import ./books { add_book }
 import ./main { play }
 import ./moves { agree, suggest_to }
@@ -55,7 +55,7 @@ test "a refused move sends no mail, and nor does one to an editor who is disable
     expect suggest_to(desk, road, "ann", "2028-03") fails _
     expect mail_to("ann", since) is none
     desk.send(Server.people.set_disabled(offer_from(desk, road, "ann").editor_id, true))
-    accept_from(desk, road, "ann")
+    desk.send(Server.answers.decline(version_from(desk, road, "ann"), ""))
     expect mail_to("ann", since) is none
   })
 }

@@ -19,9 +19,13 @@ pub fn id_of(staff: TestClient, name: Str) -> Text {
   copy (everyone.first_where(it => it.email == "{name}@example.com") else panic("not listed")).id
 }
 
-pub fn disable(desk: TestClient, name: Str) { desk.send(Server.people.set_disabled(id_of(desk, name), true)) }
+pub fn disable(desk: TestClient, name: Str) {
+  desk.send(Server.people.set_disabled(id_of(desk, name), true))
+}
 
-pub fn enable(desk: TestClient, name: Str) { desk.send(Server.people.set_disabled(id_of(desk, name), false)) }
+pub fn enable(desk: TestClient, name: Str) {
+  desk.send(Server.people.set_disabled(id_of(desk, name), false))
+}
 
 test "the translator invites another, demotes them, and disables them" with scenarios, test_tabs {
   play(() => {
