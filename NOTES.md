@@ -47,6 +47,7 @@ The brief leaves these open. Each says what the app does until the owner decides
 ## Other rules that a user would notice
 - Whoever joins is an editor. The first translator comes from the server's settings, and can make someone else a translator, who then shares the whole desk. An offer's history doesn't say which translator answered it.
 - An editor who has been made a translator can't revise their offers, but can decline one of their own, or take back a suggestion that was made for it.
+- The translator's screens mark a disabled editor's offers and deals. Disabling ends nothing: such an offer is still among those to answer and those that others rule out. It can be declined, and a suggestion for it can be taken back.
 - An editor has one offer for each poem. Offering again after it was declined, withdrawn or released carries on the same history. They can send it up to 30 times, counting revisions.
 - An offer for an unavailable month is refused, with the reason. One that's ruled out later stays open, so that it can be moved.
 - A suggestion holds no months. If the editor agrees while the month still works, the deal is made at once. Until then the translator can take it back, and the offer counts as one for the suggested month.

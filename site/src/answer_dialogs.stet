@@ -10,7 +10,13 @@ import ./money
 import ./month_picker { MonthPicker }
 import ./rivals { RivalList }
 
-pub view SuggestDialog(desk_poem: DeskPoem, chosen: DeskOffer, seen: Seen<OfferVersion>, on.close) {
+pub view SuggestDialog(
+  desk_poem: DeskPoem,
+  chosen: DeskOffer,
+  disabled_ids: List<Text>,
+  seen: Seen<OfferVersion>,
+  on.close,
+) {
   var draft = Draft<Suggestion>.blank()
     .preset((edit new) => new.month.set(rivals.best_other_month(desk_poem, chosen)))
   live terms = chosen.offer.terms
@@ -46,6 +52,7 @@ pub view SuggestDialog(desk_poem: DeskPoem, chosen: DeskOffer, seen: Seen<OfferV
           schedule={@schedule}
           slot={@terms.slot.moved_to(month)}
           rivals={rivals.ruled_out_in(desk_poem, chosen, month)}
+          disabled_ids={disabled_ids}
         />
       }
       <MessageField value={edit @draft.message}/>

@@ -12,11 +12,13 @@ import ./book_stage { OutQuestion, PublishButton }
 import ./calendar
 import ./layout { Byline, Shell }
 import ./poem_form { EditPoemDialog, NewPoemDialog }
+import ../../src/people
 
 view BooksScreen() at "/books" in Shell {
   live all_books = await Server.books.list()
   live all_poems = await Server.poems.list()
   live overview = await Server.desk.overview()
+  live disabled_ids = await Server.people.disabled_ids()
   var is_adding = false
 
   <title>"Books and poems"</title>
@@ -38,6 +40,7 @@ view BooksScreen() at "/books" in Shell {
     <article class="card stack book">
       <BookHeader
         book={book}
+        disabled_ids={@disabled_ids}
         contents={@overview.filter(it => contents.any(poem => poem.id == it.poem.id))}
       />
       if contents.is_empty() {
@@ -46,7 +49,7 @@ view BooksScreen() at "/books" in Shell {
       <ul class="list">
         for poem in contents {
           offers = @overview.first_where(it => it.poem.id == poem.id)?.offers else []
-          <PoemRow poem={poem} offers={offers} all_books={@all_books}/>
+          <PoemRow poem={poem} offers={offers} all_books={@all_books} disabled_ids={@disabled_ids}/>
         }
       </ul>
     </article>
@@ -54,7 +57,7 @@ view BooksScreen() at "/books" in Shell {
   if @is_adding { <NewBookDialog on.close={@is_adding = false}/> }
 }
 
-view BookHeader(book: ListedBook, contents: List<PoemOverview>) {
+view BookHeader(book: ListedBook, contents: List<PoemOverview>, disabled_ids: List<Text>) {
   live title = book.details.title
   live exclusive_months = book.details.exclusive_months
   live decision = calls.deciding_on(book)
@@ -99,14 +102,24 @@ view BookHeader(book: ListedBook, contents: List<PoemOverview>) {
     </OutQuestion>
   }
   if @is_editing {
-    <EditBookDialog book={book} contents={contents} on.close={@is_editing = false}/>
+    <EditBookDialog
+      book={book}
+      contents={contents}
+      disabled_ids={disabled_ids}
+      on.close={@is_editing = false}
+    />
   }
   if @is_adding_poem {
     <NewPoemDialog book={book} on.close={@is_adding_poem = false}/>
   }
 }
 
-view PoemRow(poem: ListedPoem, offers: List<ListedOffer>, all_books: List<ListedBook>) {
+view PoemRow(
+  poem: ListedPoem,
+  offers: List<ListedOffer>,
+  all_books: List<ListedBook>,
+  disabled_ids: List<Text>,
+) {
   live title = poem.details.title
   live decision = calls.deciding_on(poem)
   var is_editing = false
@@ -126,7 +139,7 @@ view PoemRow(poem: ListedPoem, offers: List<ListedOffer>, all_books: List<Listed
         "Delete"
       </button>
     } else {
-      <span class="muted placed wide-only">{calendar.summary(offers)}</span>
+      <span class="muted placed wide-only">{calendar.summary(offers, disabled_ids)}</span>
     }
     <button class="ghost small" aria-label="Edit {@title}" on.click={@is_editing = true}>
       "Edit"

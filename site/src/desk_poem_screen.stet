@@ -10,6 +10,7 @@ import ./standing
 view DeskPoemScreen(id: Text, edit editor: Text = "") at "/desk/{id}" in Shell {
   live desk_poem = await Server.desk.poem(id)
   live everyone = await Server.people.list()
+  live disabled_ids = @everyone.filter(person => person.is_disabled).map(person => person.id)
   live named = @desk_poem.offers.first_where(it => it.editor_id == @editor)
   live chosen = if @named is none { most_pressing(@desk_poem) } else { @named }
   live ended = @desk_poem.offers.filter(it => it.offer.status.has_ended())
@@ -27,10 +28,21 @@ view DeskPoemScreen(id: Text, edit editor: Text = "") at "/desk/{id}" in Shell {
     back="/desk"
     back_label="Your desk"
   />
-  <OffersTimeline desk_poem={@desk_poem} chosen={@chosen} on.choose={@editor = value}/>
+  <OffersTimeline
+    desk_poem={@desk_poem}
+    chosen={@chosen}
+    disabled_ids={@disabled_ids}
+    on.choose={@editor = value}
+  />
   if @chosen is some(chosen) {
     email = @everyone.first_where(person => person.id == chosen.editor_id)?.email else ""
-    <OfferPanel key={chosen.editor_id} desk_poem={@desk_poem} chosen={chosen} email={email}/>
+    <OfferPanel
+      key={chosen.editor_id}
+      desk_poem={@desk_poem}
+      chosen={chosen}
+      email={email}
+      disabled_ids={@disabled_ids}
+    />
   } else {
     <p class="empty">
       "There are no offers for this poem yet. "

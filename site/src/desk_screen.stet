@@ -11,7 +11,8 @@ import ./calendar { Calendar }
 import ./layout { Shell }
 import ./money
 import ./rivals
-import ./standing { Standing }
+import ./standing { DisabledBadge, Standing }
+import ../../src/people
 
 // An offer together with its poem.
 data Item { poem: PoemCard, row: ListedOffer, stands: Standing, rival_count: Int }
@@ -27,6 +28,7 @@ fn items_of(overview: [PoemOverview]) -> List<Item> {
 
 view DeskScreen() at "/desk" in Shell {
   live overview = await Server.desk.overview()
+  live disabled_ids = await Server.people.disabled_ids()
   live all_books = await Server.books.list()
   live items = items_of(@overview)
   live to_answer = @items
@@ -63,12 +65,14 @@ view DeskScreen() at "/desk" in Shell {
     <h2>"To answer"</h2>
     if @to_answer.is_empty() { <p class="empty">"Nobody is waiting for an answer."</p> }
     <ul class="list inbox">
-      for item in @to_answer key (item.poem.id, item.row.editor_id) { <InboxRow item={item}/> }
+      for item in @to_answer key (item.poem.id, item.row.editor_id) {
+        <InboxRow item={item} is_disabled={@disabled_ids.has(item.row.editor_id)}/>
+      }
     </ul>
   </section>
   <section>
     <h2>"The months before the book"</h2>
-    <Calendar overview={@overview}/>
+    <Calendar overview={@overview} disabled_ids={@disabled_ids}/>
   </section>
 }
 
@@ -76,7 +80,7 @@ fn agreed_fees(items: [Item]) -> List<Fee> {
   items.filter(item => item.stands is :accepted).map(item => item.row.offer.fee)
 }
 
-view InboxRow(item: Item) {
+view InboxRow(item: Item, is_disabled: Bool) {
   live offer = item.row.offer
 
   <li>
@@ -90,6 +94,7 @@ view InboxRow(item: Item) {
         <RelativeTime at={@offer.last_moved} is_past={true}/>
       </small>
     </div>
+    if is_disabled { <DisabledBadge/> }
     if item.stands is :ruled_out {
       has_other_month = item.poem.schedule.nearest_month_for(@offer.slot) is not none
       <span class="badge danger">

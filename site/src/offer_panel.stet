@@ -10,10 +10,10 @@ import ./answer_dialogs { DeclineDialog, SuggestDialog }
 import ./money
 import ./offer_parts { History, TermsList }
 import ./rivals { RivalList }
-import ./standing { TranslatorBadge }
+import ./standing { DisabledBadge, TranslatorBadge }
 
 // Anyone can type a magazine's name, but `email` is an address that they've shown is theirs.
-pub view OfferPanel(desk_poem: DeskPoem, chosen: DeskOffer, email: Str) {
+pub view OfferPanel(desk_poem: DeskPoem, chosen: DeskOffer, email: Str, disabled_ids: List<Text>) {
   live offer = chosen.offer
 
   <article class="card offer">
@@ -22,13 +22,14 @@ pub view OfferPanel(desk_poem: DeskPoem, chosen: DeskOffer, email: Str) {
         <div class="row">
           <h2><cite>{@offer.terms.magazine}</cite></h2>
           <TranslatorBadge standing={standing.of(@offer.summary(), desk_poem.poem.schedule)}/>
+          if disabled_ids.has(chosen.editor_id) { <DisabledBadge/> }
         </div>
         <p>"{chosen.editor_name} · " <a href="mailto:{email}">{email}</a></p>
       </hgroup>
       <TermsList offer={@offer}/>
       if @offer.status.is_open() {
-        <Outlook desk_poem={desk_poem} chosen={chosen}/>
-        <Answers desk_poem={desk_poem} chosen={chosen}/>
+        <Outlook desk_poem={desk_poem} chosen={chosen} disabled_ids={disabled_ids}/>
+        <Answers desk_poem={desk_poem} chosen={chosen} disabled_ids={disabled_ids}/>
       }
     </div>
     <History offer={@offer} editor={chosen.editor_name}/>
@@ -36,7 +37,7 @@ pub view OfferPanel(desk_poem: DeskPoem, chosen: DeskOffer, email: Str) {
 }
 
 // Says what stands in an open offer's way, or else what it would rule out.
-view Outlook(desk_poem: DeskPoem, chosen: DeskOffer) {
+view Outlook(desk_poem: DeskPoem, chosen: DeskOffer, disabled_ids: List<Text>) {
   (schedule, slot) = (desk_poem.poem.schedule, chosen.offer.slot())
 
   if schedule.obstacle(slot) is some(obstacle) {
@@ -49,6 +50,7 @@ view Outlook(desk_poem: DeskPoem, chosen: DeskOffer) {
       schedule={schedule}
       slot={slot}
       rivals={rivals.ruled_out_by(desk_poem, chosen)}
+      disabled_ids={disabled_ids}
     />
   }
 }
@@ -60,17 +62,20 @@ fn explain_by_name(desk_poem: DeskPoem, obstacle: Obstacle) -> Text {
   wording.explain(obstacle, holder: holder.offer.terms.magazine)
 }
 
-view Answers(desk_poem: DeskPoem, chosen: DeskOffer) {
+view Answers(desk_poem: DeskPoem, chosen: DeskOffer, disabled_ids: List<Text>) {
   live offer = chosen.offer
   live schedule = desk_poem.poem.schedule
   live accepting = calls.deciding_on(chosen.acceptance)
   live answering = calls.deciding_on(chosen.acceptance.offer)
+  live is_disabled = disabled_ids.has(chosen.editor_id)
+  live may_deal = not chosen.is_own and not @is_disabled
   var is_suggesting = false
   var is_declining = false
 
   if chosen.is_own { <p class="muted">{wording.own_offer}</p> }
+  if @is_disabled { <p class="muted">{wording.disabled_editor}</p> }
   <div class="row">
-    if not chosen.is_own and @offer.status is :waiting and @offer.can_go_ahead(@schedule) {
+    if @may_deal and @offer.status is :waiting and @offer.can_go_ahead(@schedule) {
       <button
         class="primary"
         on.click={
@@ -82,7 +87,7 @@ view Answers(desk_poem: DeskPoem, chosen: DeskOffer) {
         "Accept offer"
       </button>
     }
-    if not chosen.is_own and rivals.best_other_month(desk_poem, chosen) is not none {
+    if @may_deal and rivals.best_other_month(desk_poem, chosen) is not none {
       <button class.primary={not @offer.can_go_ahead(@schedule)} on.click={@is_suggesting = true}>
         "Suggest a month"
       </button>
@@ -98,6 +103,7 @@ view Answers(desk_poem: DeskPoem, chosen: DeskOffer) {
     <SuggestDialog
       desk_poem={desk_poem}
       chosen={chosen}
+      disabled_ids={disabled_ids}
       seen={@answering.seen}
       on.close={@is_suggesting = false}
     />

@@ -7,7 +7,7 @@ import ../../share/months
 import ../../share/negotiation { Summary }
 import ../../src/catalog { PoemCard }
 import ./money
-import ./standing { Standing }
+import ./standing { DisabledBadge, Standing }
 
 // `price` is what the fee sorts by. `editor_id` is blank on an editor's own screen.
 pub data OfferRow {
@@ -47,7 +47,7 @@ fn OfferRow.link(self) -> Href {
   if @editor_id.is_empty() { "/poems/{@poem_id}" } else { "/desk/{@poem_id}?editor={@editor_id}" }
 }
 
-pub view OfferTable(rows: List<OfferRow>, empty: Str) {
+pub view OfferTable(rows: List<OfferRow>, empty: Str, disabled_ids: List<Text> = []) {
   live columns = [
     data_table.column("poem", "Poem", cell_class: "wrap"),
     data_table.column("magazine", "Magazine", filter: true, cell_class: "wrap"),
@@ -65,7 +65,10 @@ pub view OfferTable(rows: List<OfferRow>, empty: Str) {
     view cell(row, field) {
       match field {
         "poem" => <a class="row-link poem-title" href={row.link()}>{row.poem}</a>
-        "status" => <span class="badge {row.stands.tone}">{row.status}</span>
+        "status" => {
+          <span class="badge {row.stands.tone}">{row.status}</span>
+          if disabled_ids.has(row.editor_id) { " " <DisabledBadge/> }
+        }
         "month" => "{months.short_name(row.month)}"
         "price" => "{money.text(row.fee)}"
         else => "{@table.cell_text(row, field)}"

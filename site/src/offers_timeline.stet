@@ -7,7 +7,12 @@ import ./rivals
 import ./standing
 import ./timeline { ClosedMonths, Legend, LookKey, Printing, ShadeKey, Timeline, Track }
 
-pub view OffersTimeline(desk_poem: DeskPoem, chosen: DeskOffer?, on.choose: Text) {
+pub view OffersTimeline(
+  desk_poem: DeskPoem,
+  chosen: DeskOffer?,
+  disabled_ids: List<Text>,
+  on.choose: Text,
+) {
   live schedule = desk_poem.poem.schedule
   live drawn = desk_poem.offers.filter(it => not it.offer.status.has_ended())
   live span =
@@ -49,6 +54,7 @@ pub view OffersTimeline(desk_poem: DeskPoem, chosen: DeskOffer?, on.choose: Text
               } else {
                 {stands.for_translator}
               }
+              {standing.disabled_note(row.editor_id, disabled_ids)}
             </small>
           }
           <Backdrop span={@span} schedule={@schedule}/>

@@ -6,6 +6,7 @@ import ../../share/schedule { Schedule }
 import ../../share/slots { Slot }
 import ../../src/desk { DeskOffer, DeskPoem, ListedOffer, PoemOverview }
 import ./money
+import ./standing
 
 // These are the ones that the server will check the translator was shown.
 pub fn ruled_out_by(desk_poem: DeskPoem, chosen: DeskOffer) -> List<DeskOffer> {
@@ -67,7 +68,13 @@ pub fn name_and_fee(rival: DeskOffer) -> Text {
 
 // Lists the rivals that a deal on `slot` would rule out, and where each could go instead. `deal`
 // begins the sentence, as "Accepting" does.
-pub view RivalList(deal: Str, schedule: Schedule, slot: Slot, rivals: List<DeskOffer>) {
+pub view RivalList(
+  deal: Str,
+  schedule: Schedule,
+  slot: Slot,
+  rivals: List<DeskOffer>,
+  disabled_ids: List<Text>,
+) {
   live afterward = schedule.with_promise(slot)
 
   if rivals.is_empty() {
@@ -83,6 +90,7 @@ pub view RivalList(deal: Str, schedule: Schedule, slot: Slot, rivals: List<DeskO
       for rival in rivals {
         <li>
           <strong>{name_and_fee(rival)}</strong>
+          {standing.disabled_note(rival.editor_id, disabled_ids)}
           match @afterward.nearest_month_for(rival.offer.slot()) {
             some(
               month
