@@ -3,7 +3,6 @@
 ## Open questions
 The brief leaves these open. Each says what the app does until the owner decides otherwise.
 
-5. **Can an acceptance be undone?** Only by the editor, who can release the poem until their month begins. The translator can't take back a promise, even from an editor whose account they've disabled, and the desk doesn't mark such an editor's offers. A June issue may be on sale in May, and its editor can still release the poem then, which frees its first publication. The alternative is that a release needs the translator's consent.
 11. **Should an editor see a title that was given up before their own first offer?** They don't. A former title is only kept if somebody had offered, so it would tell them of another's offer that may never have been accepted, and the rule against that comes first. They see each pair that the poem has given up since they first offered. The alternative is to show them all, and accept that hint.
 
 ## Questions that the owner has decided
@@ -11,6 +10,7 @@ The brief leaves these open. Each says what the app does until the owner decides
 2. **Is the same month "before" a first publication?** Yes. An offer has a month and no day, so nobody could tell which came first. A magazine that has to be first needs an earlier month than everyone else, the book included.
 3. **Does the book have exclusive months of its own?** "That includes the book" certainly binds the book. In case it also protects it, the translator can give a book exclusive months. It has none unless they do.
 4. **Who is "another publisher"?** Another account. Anyone can type a magazine's name, so two editors of one magazine count as two publishers. Nothing stops one person from holding an editor's account and a translator's.
+5. **Can an acceptance be undone?** Until its month begins, by the editor's release, which needs no consent, or by the translator's cancelling it while that editor is disabled.
 6. **What becomes of an editor's offers when they're made a translator?** They stay, and it takes another translator to accept one or suggest a month for it. Their page no longer has an editor's buttons, so to agree, withdraw or release there, they have to be made an editor again. The poem's page calls their own deal "Another magazine".
 7. **Can a book be put off once its date has passed?** Only if the translator confirms that it hasn't come out, and never once they've marked it as published.
 8. **Can a poem be retitled once it has offers?** Yes, and its poet can be changed too, but the old pair stays its own.
@@ -33,7 +33,7 @@ The brief leaves these open. Each says what the app does until the owner decides
 ### Agreements
 - A deal takes both sides, and they're two accounts. Either the translator accepts the editor's terms, or the editor agrees to the translator's month with the rest of their terms unchanged.
 - Only its editor can change an offer's terms or reopen one that has ended, and only the translator can suggest a month.
-- An accepted offer stays as it is, unless its editor releases the poem before their month begins.
+- An accepted offer stays as it is until it ends. It ends only before its month begins: by its editor's release, or by the translator's cancelling it while that editor is disabled.
 - A disabled editor's offer isn't accepted or given a suggestion.
 - An offer's earlier history never changes.
 - Nobody answers an offer that has changed since they saw it. Nor does the translator accept one without having been shown every offer that it rules out. An editor's agreeing to a suggestion can rule out an offer that came after it, or while it was being written, and the desk shows that while the suggestion is open.
@@ -48,7 +48,8 @@ The brief leaves these open. Each says what the app does until the owner decides
 - Whoever joins is an editor. The first translator comes from the server's settings, and can make someone else a translator, who then shares the whole desk. An offer's history doesn't say which translator answered it.
 - An editor who has been made a translator can't revise their offers, but can decline one of their own, or take back a suggestion that was made for it.
 - The translator's screens mark a disabled editor's offers and deals. Disabling ends nothing: such an offer is still among those to answer and those that others rule out. It can be declined, and a suggestion for it can be taken back.
-- An editor has one offer for each poem. Offering again after it was declined, withdrawn or released carries on the same history. They can send it up to 30 times, counting revisions.
+- Cancelling a deal takes a reason of 1 to 1,000 characters, not all blank. It ends as a released one does, but reads "Cancelled". The reason is in its history, which the editor can read if they're enabled again. They're mailed about it though they're disabled, without the reason.
+- An editor has one offer for each poem. Offering again after it was declined, withdrawn, released or cancelled carries on the same history. They can send it up to 30 times, counting revisions.
 - An offer for an unavailable month is refused, with the reason. One that's ruled out later stays open, so that it can be moved.
 - A suggestion holds no months. If the editor agrees while the month still works, the deal is made at once. Until then the translator can take it back, and the offer counts as one for the suggested month.
 - An offer can be for this month or any of the next 35, with up to 36 exclusive months. A magazine that needn't be first can print a poem after the book.

@@ -15,7 +15,14 @@ pub type Message = Text where it.char_count() <= 1_000, "Keep the message to 1,0
 pub data Terms { magazine: MagazineName, fee: Fee, slot: Slot }
 
 // An offer that's `waiting` needs the translator's answer, and a `suggested` one the editor's.
-pub type Status = waiting | suggested(Month) | accepted | declined | withdrawn | released
+pub type Status =
+  | waiting
+  | suggested(Month)
+  | accepted
+  | declined
+  | withdrawn
+  | released
+  | cancelled
 
 pub type Move =
   | propose(Terms)
@@ -26,6 +33,7 @@ pub type Move =
   | agree
   | withdraw
   | release
+  | cancel
 
 pub data Event { at: Moment, move: Move, message: Message }
 
@@ -40,9 +48,11 @@ pub fn Offer.new(terms: Terms, message: Message, now: Moment) -> Offer {
 
 pub fn Status.is_open(self) -> Bool { self is :waiting | :suggested(_) }
 
-pub fn Status.has_ended(self) -> Bool { self is :declined | :withdrawn | :released }
+pub fn Status.has_ended(self) -> Bool { self is :declined | :withdrawn | :released | :cancelled }
 
-pub fn Move.is_translators(self) -> Bool { self is :accept | :suggest(_) | :take_back | :decline }
+pub fn Move.is_translators(self) -> Bool {
+  self is :accept | :suggest(_) | :take_back | :decline | :cancel
+}
 
 // This goes up with every move, so it tells whether an offer has changed since someone saw it.
 pub fn Offer.revision(self) -> Int { @history.size }
@@ -65,7 +75,7 @@ pub spec fn Offer.wanted_slot(self) -> Slot? {
   match @status {
     :waiting => @terms.slot
     :suggested(month) => Slot { ..@terms.slot, month }
-    :accepted | :declined | :withdrawn | :released => none
+    :accepted | :declined | :withdrawn | :released | :cancelled => none
   }
 }
 
@@ -123,7 +133,8 @@ pub fn Summary.would_rule_out(self, other: Summary, schedule: Schedule) -> Bool 
   @can_go_ahead(schedule) and other.status.is_open() and schedule.would_rule_out(@slot, other.slot)
 }
 
-// Once its month has begun the poem may be in print, and then nobody else could be first.
+// Once its month has begun the poem may be in print, and then nobody else could be first. The same
+// goes for cancelling a deal.
 pub fn Offer.can_be_released(self, this_month: Month) -> Bool {
   @status is :accepted and this_month < @terms.slot.month
 }
@@ -131,6 +142,7 @@ pub fn Offer.can_be_released(self, this_month: Month) -> Bool {
 // Gives none if the move can't be made from this status. The first row that matches wins.
 table next_status(status: Status, move: Move) -> Status? {
   :accepted                 | :release        => :released
+  :accepted                 | :cancel         => :cancelled
   :accepted                 | _               => none
   _                         | :propose(_)     => :waiting
   :waiting                  | :accept         => :accepted
@@ -144,7 +156,7 @@ table next_status(status: Status, move: Move) -> Status? {
 
 // Gives the offer as it is after this event, or none if that move can't be made now.
 pub fn Offer.after(self, event: Event) -> Offer? {
-  if event.move is :release and not @can_be_released(months.at(event.at)) { return none }
+  if event.move is :release | :cancel and not @can_be_released(months.at(event.at)) { return none }
   terms = match event.move {
     :propose(proposed) => proposed
     :agree => Terms { ..@terms, slot: @slot() }

@@ -33,13 +33,15 @@ test "revising an offer ends the suggestion, which was for other terms" {
 
 test "an offer that has ended can only be made again" {
   ending = each(Move.decline, Move.withdraw)
-  expect after_moves([ending, each(Move.accept, :agree, :suggest(0), :withdraw, :release)]) is none
+  expect after_moves([ending, each(Move.accept, :agree, :suggest(0), :withdraw, :release, :cancel)])
+    is none
   expect after_moves([ending, :propose(terms_for(first("2027-07")))])?.status == :waiting
 }
 
-test "a deal can only be released, and only before its month" {
+test "a deal can only be released or cancelled, and only before its month" {
   other = each(Move.decline, :withdraw, :suggest(0), :propose(terms_for(first("2027-07"))))
   expect after_moves([:accept, other]) is none
   expect after_moves([:accept, :release], date: "2027-05-31")?.status == :released
-  expect after_moves([:accept, :release], date: "2027-06-01") is none
+  expect after_moves([:accept, :cancel], date: "2027-05-31")?.status == :cancelled
+  expect after_moves([:accept, each(Move.release, :cancel)], date: "2027-06-01") is none
 }

@@ -41,8 +41,8 @@ pub fn offers_for(db: State, staff: Staff, poem_id: Str) -> List<(Text, Offer)> 
 
 // Whether someone may be mailed about this editor's offer. An invitation doesn't show that an
 // address is theirs until they've accepted it.
-pub fn may_hear_of(reader: Member, editor_id: Str) -> Bool {
-  not reader.disabled
+pub fn may_hear_of(reader: Member, editor_id: Str, is_cancellation: Bool) -> Bool {
+  (is_cancellation or not reader.disabled)
     and not reader.invited
     and (is_own_offer(reader.id, editor_id) or roles.with_rank(reader.role) is :translator)
 }
@@ -79,10 +79,15 @@ pub fn check_not_both_sides(user_id: Str, key: OfferKey, move: Move) {
   }
 }
 
-// A disabled editor couldn't sign in to release the poem.
+// A disabled editor can't sign in to release a poem. So they get no new deal, and theirs are the
+// only ones that the translator can cancel.
 pub fn check_editors_account(accounts: Members, editor_id: Str, move: Move) {
   if move is :accept | :suggest(_) and is_disabled(accounts, editor_id) {
     fail calls.invalid(wording.disabled_editor)
+  }
+
+  if move is :cancel and not is_disabled(accounts, editor_id) {
+    fail calls.invalid("A deal can only be cancelled while its editor's account is disabled.")
   }
 }
 

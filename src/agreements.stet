@@ -63,7 +63,7 @@ fn OfferChange.has_disabled_editor(self, accounts: members.Members) -> Bool {
 
 // Otherwise the translator could put a withdrawn offer back to waiting, and then accept it.
 fn OfferChange.leaves_ended_offer_to_editor(self) -> Bool {
-  @by_its_editor or @was?.status is not some(:declined | :withdrawn | :released)
+  @by_its_editor or @was?.status is not some(:declined | :withdrawn | :released | :cancelled)
 }
 
 // An answer from an out-of-date screen is only noticed by its revision.
@@ -74,10 +74,19 @@ fn OfferChange.keeps_earlier_history(self) -> Bool {
   earlier.size <= @is_now.history.size and @is_now.history[..earlier.size] == earlier
 }
 
-fn OfferChange.leaves_deal_standing(self, this_month: Month) -> Bool {
+fn OfferChange.leaves_deal_standing(
+  self,
+  by_translator: Bool,
+  accounts: members.Members,
+  this_month: Month,
+) -> Bool {
   earlier = @was else return true
-  earlier.status is not :accepted
-    or (@by_its_editor and @is_now.status is :released and this_month < earlier.terms.slot.month)
+  if earlier.status is not :accepted { return true }
+  this_month < earlier.terms.slot.month and match @is_now.status {
+    :released => @by_its_editor
+    :cancelled => by_translator and @has_disabled_editor(accounts)
+    else => false
+  }
 }
 
 // Whether the promise under this key is that of an accepted offer, and there's none otherwise.

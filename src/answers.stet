@@ -113,6 +113,32 @@ export mutation decline(
   answer(edit db, edit tx, staff, seen, :decline, message)
 }
 
+pub type Reason = Text
+  where not it.is_blank() and it.char_count() <= 1_000, "Give a reason, in up to 1,000 characters."
+
+export mutation cancel(
+  staff: Staff,
+  edit db: State,
+  edit tx: Tx,
+  seen: Seen<OfferVersion>,
+  reason: Reason,
+) {
+  spec target = seen.value.key()
+  spec event = Event { at: old tx.now, move: :cancel, message: reason }
+  spec was = (old db).offer_at(target)
+  claim succeeds
+    == (seen.value.is_current(old db)
+      and (old tx.members).get(target.1)?.disabled == true
+      and was is some(deal)
+      and deal.status is :accepted
+      and months.at(old tx.now) < deal.terms.slot.month)
+  claim if succeeds {
+    was is some(offer) and db.has_only_moved(old db, target, offer.terms, :cancelled, event)
+  }
+
+  answer(edit db, edit tx, staff, seen, :cancel, reason)
+}
+
 fn answer(
   edit db: State,
   edit tx: Tx,

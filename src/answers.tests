@@ -3,7 +3,7 @@ import tasks
 import server/scenarios { TestClient, kill, start, wait }
 import ../share/months { day }
 import ../share/slots { first, reprint }
-import ./account { joined, translator }
+import ./account { joined, signed_in, translator, translator_on }
 import ./books { BookDetails, add_book, book_with_id, move_book }
 import ./desk { DeskOffer }
 import ./main { play }
@@ -254,5 +254,47 @@ test "a disabled editor's offer can't be accepted or suggested a month until the
 
     enable(desk, "ann")
     accept_from(desk, road, "ann")
+  })
+}
+
+pub fn cancel_with(desk: TestClient, poem_id: Str, name: Str) {
+  desk.send(Server.answers.cancel(version_from(desk, poem_id, name), "The magazine has closed"))
+}
+
+// Ann is to be first in June 2027, with 3 exclusive months.
+pub fn promised_poem(desk: TestClient) -> Text {
+  road = list_the_road(desk)
+  offer(joined("ann"), road, first("2027-06", 3))
+  accept_from(desk, road, "ann")
+  road
+}
+
+test "cancelling a disabled editor's deal frees its months, and leaves no trace for others"
+    with scenarios {
+  play(() => {
+    road = promised_poem(translator())
+    expect cancel_with(translator(), road, "ann") fails e
+      and e.message == "A deal can only be cancelled while its editor's account is disabled."
+    disable(translator(), "ann")
+    expect offer(joined("bo"), road, reprint("2027-07")) fails e
+      and e.message.contains("exclusively")
+
+    (desk, bo) = (translator_on("2027-05-31"), signed_in("bo"))
+    expect bo.send(Server.answers.cancel(version_from(desk, road, "ann"), "Mine")) fails e
+      and e.kind is :forbidden
+    var freed = bo.send(Server.catalog.entry(road))
+    freed.poem.schedule.promised.clear()
+    cancel_with(desk, road, "ann")
+    expect bo.send(Server.catalog.entry(road)) == freed
+    offer(bo, road, first("2027-07"))
+  })
+}
+
+test "a deal can't be cancelled once its month has begun" with scenarios {
+  play(() => {
+    road = promised_poem(translator())
+    disable(translator(), "ann")
+    expect cancel_with(translator_on("2027-06-01"), road, "ann") fails e
+      and e.message.contains("too late to cancel")
   })
 }

@@ -52,12 +52,15 @@ fn why_not(offer: Offer, move: Move) -> Str {
   match (offer.status, move) {
     (:accepted, :release) =>
       "The publication month has begun, so it's too late to release the poem."
+    (:accepted, :cancel) => "The publication month has begun, so it's too late to cancel the deal."
     (:accepted, _) => "This offer has been accepted, so it can't be changed."
     (_, :release) => "This offer isn't an accepted one, so there's nothing to release."
+    (_, :cancel) => "This offer isn't an accepted one, so there's no deal to cancel."
     (:waiting, _) => "No other month is being suggested for this offer."
     (:suggested(_), _) => "Take back your suggestion first, or wait for the editor's answer."
     (:declined, _) => "This offer has been declined."
     (:withdrawn, _) => "This offer has been withdrawn."
     (:released, _) => "The editor has released this poem."
+    (:cancelled, _) => "This deal has been cancelled."
   }
 }

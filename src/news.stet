@@ -14,7 +14,13 @@ import ./mail_settings { Mailer }
 import ./roles
 import ./state { database, OfferKey, PoemName }
 
-data News { reader_id: Text, subject: Text, poem_id: Text, editor_id: Text }
+data News {
+  reader_id: Text,
+  subject: Text,
+  poem_id: Text,
+  editor_id: Text,
+  is_cancellation: Bool = false,
+}
 
 News is Json { is_saved = true }
 
@@ -36,6 +42,7 @@ pub fn announce(edit tx: Tx, key: OfferKey, title: Str, move: Move) {
       subject: subject(move, title),
       poem_id,
       editor_id,
+      is_cancellation: move is :cancel,
     })
   }
 }
@@ -70,6 +77,7 @@ fn subject(move: Move, title: Str) -> Text {
     :agree => "An editor has agreed to your month for {poem}"
     :withdraw => "An offer for {poem} has been withdrawn"
     :release => "An editor has released {poem}"
+    :cancel => "The translator has cancelled your deal for {poem}"
   }
 }
 
@@ -81,11 +89,11 @@ pub fn send_queued() {
 }
 
 fn send(mailer: Mailer, site_url: Href, job: jobs.Job<News>) {
-  News { reader_id, subject, poem_id, editor_id } = job.value
+  News { reader_id, subject, poem_id, editor_id, is_cancellation } = job.value
 
   // A mail can wait for days, so this goes by the reader's account as it is now.
   reader = database.members().get(reader_id) else return
-  if not access.may_hear_of(reader, editor_id) { return }
+  if not access.may_hear_of(reader, editor_id, is_cancellation) { return }
   address = smtp.Address.parse_international(reader.name)
     else fail jobs.give_up(error.other("that isn't an address"))
 

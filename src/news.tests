@@ -1,13 +1,13 @@
 import server/scenarios { Checkpoint, anonymous, checkpoint, last_as_reply, set_peer, wait }
 import ../share/slots { first, reprint }
 import ./account { joined, mailed_code, signed_in, translator }
-import ./answers { offer_from, version_from }
+import ./answers { cancel_with, offer_from, promised_poem, version_from }
 import ./books { add_book }
 import ./main { play }
 import ./moves { agree, suggest_to }
 import ./offers { list_the_road, offer }
 import ./poems { add_poem, change_poem, much_wanted_poem }
-import ./people { id_of, invited }
+import ./people { disable, id_of, invited }
 import ./reset
 import ./roles { Role }
 import ./desk
@@ -57,6 +57,23 @@ test "a refused move sends no mail, and nor does one to an editor who is disable
     desk.send(Server.people.set_disabled(offer_from(desk, road, "ann").editor_id, true))
     desk.send(Server.answers.decline(version_from(desk, road, "ann"), ""))
     expect mail_to("ann", since) is none
+  })
+}
+
+test "a disabled editor is mailed that their deal is cancelled, but not why, and nothing else"
+    with scenarios {
+  play(() => {
+    desk = translator()
+    road = promised_poem(desk)
+    wait(30s)
+    since = checkpoint()
+    disable(desk, "ann")
+    change_poem(desk, road, it => it.poet = "Kim So-wol")
+    cancel_with(desk, road, "ann")
+    expect mail_to("ann", since) == some([
+      "The translator has cancelled your deal for “The Road”.",
+      "https://app.example/poems/{road}",
+    ])
   })
 }
 

@@ -220,9 +220,13 @@ pub State is saved_state.Stored {
     kept_spared = tx.keeps_rule("a disabled editor gets no acceptance or suggestion", are_spared)
     proved require kept_spared
 
-    deals_stand =
-      all_offer_changes(before, after, user_id, it => it.leaves_deal_standing(this_month))
-    kept_deals = tx.keeps_rule("a deal stands unless its editor releases it in time", deals_stand)
+    deals_stand = all_offer_changes(
+      before,
+      after,
+      user_id,
+      it => it.leaves_deal_standing(is_translator, tx.members, this_month),
+    )
+    kept_deals = tx.keeps_rule("a deal stands unless it's duly released or cancelled", deals_stand)
     proved require kept_deals
 
     stay_ended = all_offer_changes(before, after, user_id, it => it.leaves_ended_offer_to_editor())

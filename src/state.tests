@@ -256,6 +256,7 @@ test "a deal stands unless its editor releases it in time" {
   (user_id, status, today) = each(
     ("translator", Status.released, "2027-03-01"),
     ("translator", Status.declined, "2027-03-01"),
+    ("ann", Status.cancelled, "2027-03-01"),
     ("ann", Status.waiting, "2027-03-01"),
     ("ann", Status.released, "2027-06-01"),
   )
@@ -289,6 +290,21 @@ test "a disabled editor gets no acceptance or suggestion" {
   expect broken_by_answer(:waiting, status, is_disabled: false) == ""
   expect broken_by_answer(:waiting, status, is_disabled: true).contains("a disabled editor")
   expect broken_by_answer(:waiting, :declined, is_disabled: true) == ""
+}
+
+test "the translator can only end a deal by cancelling it in time, while its editor is disabled" {
+  (status, is_disabled) = (each(Status.cancelled, :released, :declined), each(true, false))
+  today = each("2027-08-31", "2027-09-01")
+  broken = broken_by_answer(:accepted, status, is_disabled, today)
+  if status is :cancelled and is_disabled and today == "2027-08-31" {
+    expect broken == ""
+  } else {
+    expect broken.contains("a deal stands")
+  }
+}
+
+test "the translator can't reopen a deal that was cancelled" {
+  expect broken_by_answer(:cancelled, :waiting, is_disabled: each(true, false)).contains("reopens")
 }
 
 test "only its editor reopens an offer that has ended" {

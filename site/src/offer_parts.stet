@@ -56,5 +56,6 @@ fn what_was_done(move: Move) -> Text {
     :agree => "agreed to the suggested month"
     :withdraw => "withdrew the offer"
     :release => "released the poem"
+    :cancel => "cancelled the deal"
   }
 }

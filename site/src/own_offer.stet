@@ -48,6 +48,7 @@ fn advice(offer: Offer, schedule: Schedule) -> Text {
     :declined => "The translator declined this offer."
     :withdrawn => "You withdrew this offer."
     :released => "You released the poem, and its months are free for others."
+    :cancelled => "The translator cancelled this deal, and its months are free for others."
   }
 }
 

@@ -12,6 +12,7 @@ pub table Standing | for_translator: Str | for_editor: Str       | tone: Literal
   declined         | "Declined"          | "Declined"            | ""
   withdrawn        | "Withdrawn"         | "Withdrawn"           | ""
   released         | "Released"          | "Released"            | ""
+  cancelled        | "Cancelled"         | "Cancelled"           | ""
 }
 
 pub table Standing.look(self) -> Look {
@@ -30,6 +31,7 @@ pub fn of(offer: Summary, schedule: Schedule) -> Standing {
     :declined => :declined
     :withdrawn => :withdrawn
     :released => :released
+    :cancelled => :cancelled
   }
 }
 
