@@ -2,8 +2,8 @@
 import test_tabs { BrowserTab, css }
 import server/scenarios { TestClient, becomes_true, wait }
 import ../share/slots { first, reprint }
-import ./account { joined, signed_in, translator }
-import ./answers { accept_from, offer_from, version_from }
+import ./account { joined, signed_in, translator, translator_on }
+import ./answers { accept_from, offer_from, promised_poem, version_from }
 import ./books { add_book }
 import ./catalog { months_under }
 import ./main { play }
@@ -380,6 +380,47 @@ test "Desk, Offers and Books mark a disabled editor's offers and deals" with sce
     tab.type("Publication date", "2027-06-30")
     expect tab.texts(css("dialog .alert"))
       == ["This would break your promise to Granta (editor disabled) for “Counting the Stars”."]
+  })
+}
+
+test "the translator cancels a deal with a reason, and its fee leaves the totals"
+    with scenarios, test_tabs {
+  play(() => {
+    road = promised_poem(translator())
+    disable(translator(), "ann")
+    desk = translator_on("2027-05-31")
+    tab = desk.open_tab("/desk")
+    expect tab.texts(css(".stats dd")) == ["0", "0", "1 of 1", "$100"]
+    tab.click("The Road")
+    tab.click("Cancel this deal")
+    tab.type("Reason", each(Text(""), " \u{3000}", "길".repeat(1_001)))
+    tab.click("Cancel the deal")
+    expect tab.is_visible("Give a reason, in up to 1,000 characters.")
+
+    tab.type("Reason", "The magazine has closed")
+    tab.click("Cancel the deal")
+    expect tab.texts(css(".offer .badge")) == ["Cancelled", "Editor disabled"]
+    expect tab.texts(css(".history p, .history blockquote"))[..2]
+      == ["The translator cancelled the deal.", "The magazine has closed"]
+    expect tab.count(css(".offer button, .offer-track")) == 0
+    tab.click("Desk")
+    expect tab.texts(css(".stats dd")) == ["0", "0", "0 of 1", "0"]
+    tab.click("Offers")
+    expect tab.is_visible("Cancelled") and tab.count(css(".agreed")) == 0
+
+    enable(desk, "ann")
+    own = signed_in("ann").open_tab("/poems/{road}")
+    expect own.texts(css(".offer .badge, .offer button, .history blockquote"))
+      == ["Cancelled", "Make another offer", "The magazine has closed"]
+  })
+}
+
+test "a deal whose month has begun has no button to cancel it" with scenarios, test_tabs {
+  play(() => {
+    road = promised_poem(translator())
+    disable(translator(), "ann")
+    tab = translator_on("2027-06-01").open_tab("/desk/{road}")
+    expect tab.texts(css(".offer .badge, .offer button")) == ["Accepted", "Editor disabled"]
   })
 }
 

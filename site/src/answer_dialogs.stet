@@ -77,6 +77,25 @@ pub view DeclineDialog(magazine: Str, seen: Seen<OfferVersion>, on.close) {
   </Dialog>
 }
 
+pub view CancelDialog(magazine: Str, seen: Seen<OfferVersion>, on.close) {
+  <Dialog aria-label="Cancel a deal" on.close={on.close()}>
+    <form
+      on.submit={
+        await Server.answers.cancel(seen, form)
+        form.reset()
+        on.close()
+      }
+    >
+      <h2>"Cancel the deal with " <cite>{magazine}</cite></h2>
+      <label>"Reason" <textarea name="reason" rows="2"></textarea></label>
+      <p class="muted">
+        "This frees its months, and can't be undone. The editor is mailed without the reason, but can read it here if their account is enabled again."
+      </p>
+      <DialogButtons label="Cancel the deal" way_back="Keep the deal" on.cancel={on.close()}/>
+    </form>
+  </Dialog>
+}
+
 view MessageField(...textarea) {
   <label>
     "Message to the editor"

@@ -71,9 +71,9 @@ pub view Field(label: Str, hint: Str = "", ...input) {
 }
 
 // The foot of a form that's in a dialog.
-pub view DialogButtons(label: Str, on.cancel) {
+pub view DialogButtons(label: Str, way_back: Str = "Cancel", on.cancel) {
   <footer>
-    <button type="button" on.click={on.cancel()}>"Cancel"</button>
+    <button type="button" on.click={on.cancel()}>{way_back}</button>
     <button class="primary">{label}</button>
   </footer>
 }

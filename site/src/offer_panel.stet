@@ -6,7 +6,7 @@ import ../../share/schedule { Obstacle }
 import ../../share/wording
 import ../../src/answers
 import ../../src/desk { DeskOffer, DeskPoem }
-import ./answer_dialogs { DeclineDialog, SuggestDialog }
+import ./answer_dialogs { CancelDialog, DeclineDialog, SuggestDialog }
 import ./money
 import ./offer_parts { History, TermsList }
 import ./rivals { RivalList }
@@ -30,6 +30,9 @@ pub view OfferPanel(desk_poem: DeskPoem, chosen: DeskOffer, email: Str, disabled
       if @offer.status.is_open() {
         <Outlook desk_poem={desk_poem} chosen={chosen} disabled_ids={disabled_ids}/>
         <Answers desk_poem={desk_poem} chosen={chosen} disabled_ids={disabled_ids}/>
+      } else if disabled_ids.has(chosen.editor_id)
+          and @offer.can_be_released(desk_poem.poem.schedule.this_month) {
+        <CancelButton chosen={chosen}/>
       }
     </div>
     <History offer={@offer} editor={chosen.editor_name}/>
@@ -117,13 +120,27 @@ view Answers(desk_poem: DeskPoem, chosen: DeskOffer, disabled_ids: List<Text>) {
   }
 }
 
+view CancelButton(chosen: DeskOffer) {
+  live decision = calls.deciding_on(chosen.acceptance.offer)
+  var is_cancelling = false
+
+  <div class="row"><button on.click={@is_cancelling = true}>"Cancel this deal"</button></div>
+  if @is_cancelling {
+    <CancelDialog
+      magazine={chosen.offer.terms.magazine}
+      seen={@decision.seen}
+      on.close={@is_cancelling = false}
+    />
+  }
+}
+
 fn confirm_accepting(desk_poem: DeskPoem, chosen: DeskOffer) -> Bool {
   terms = chosen.offer.terms
   losers = rivals.ruled_out_by(desk_poem, chosen).map(rival => rivals.name_and_fee(rival))
   cost = if losers.is_empty() { "" } else { " It rules out {locale.list(losers)}." }
   await dialog.confirm(
     "Promise “{desk_poem.poem.title}” to {terms.magazine}?",
-    detail: "They pay {money.text(terms.fee)} for {wording.describe(terms.slot)}.{cost} Only they can undo this.",
+    detail: "They pay {money.text(terms.fee)} for {wording.describe(terms.slot)}.{cost} Only they can undo this, unless their account is disabled.",
     accept: "Accept",
   )
 }
