@@ -9,7 +9,7 @@ import ./desk { DeskOffer }
 import ./main { play }
 import ./moves { suggest_to }
 import ./offers { list_the_road, offer, own_offer, own_version, proposal }
-import ./people { disable, enable }
+import ./people { disable, enable, invited }
 import ./poems { change_poem, poem_with_id }
 import ./catalog
 
@@ -254,6 +254,21 @@ test "a disabled editor's offer can't be accepted or suggested a month until the
 
     enable(desk, "ann")
     accept_from(desk, road, "ann")
+  })
+}
+
+test "of two translators who cancel a deal at once, one goes through" with scenarios {
+  play(() => {
+    desks = [translator(), invited("pat", :translator).0]
+    road = promised_poem(desks[0])
+    disable(desks[0], "ann")
+    cancelling = Server.answers.cancel(version_from(desks[0], road, "ann"), "It has closed")
+    simulate(only: [], () => {
+      replies = tasks.map_index(2, i => desks[i].post_call(cancelling))
+      expect replies.map(reply => reply.status()).sorted() == [200, 400]
+      expect offer_from(desks[0], road, "ann").offer.history.map(it => it.message)
+        == ["", "", "It has closed"]
+    })
   })
 }
 

@@ -8,11 +8,12 @@ import ../share/negotiation { Status }
 import ../share/slots { Slot }
 import ./account { joined, signed_in, translator }
 import ./answers { Suggestion }
-import ./books { move_book }
+import ./books { book_with_id, move_book, publish }
 import ./desk { DeskOffer }
 import ./main { play }
 import ./moves
 import ./offers { list_the_road, offer, own_version }
+import ./people { disable, enable }
 import ./poems { poem_with_id }
 import ./roles { Role }
 
@@ -34,8 +35,11 @@ type Action =
   | agree(Editor)
   | withdraw(Editor)
   | release(Editor)
+  | cancel(Editor)
   | change_role(Editor)
-  | move_book(Ahead, Span)
+  | disable_or_enable(Editor)
+  | move_book(Ahead, Span, is_not_out: Bool)
+  | publish
   | next_month
   | crash
 
@@ -43,9 +47,15 @@ type Actions = List<Action> where it.size <= 16
 
 // ## The desk on paper, which uses none of the app's rules
 
-data Entry { wish: Wish, status: Status = :waiting, is_promoted: Bool = false }
+data Entry {
+  wish: Wish,
+  status: Status = :waiting,
+  is_promoted: Bool = false,
+  is_disabled: Bool = false,
+}
 
-data Paper { today: Int = 0, book: Wish, entries: List<Entry> }
+// The book is due on the 14th, and today is always earlier in its month than that.
+data Paper { today: Int = 0, book: Wish, is_published: Bool = false, entries: List<Entry> }
 
 fn month_at(ahead: Int) -> months.Month { month("2027-03") + ahead }
 
@@ -90,8 +100,18 @@ fn Paper.ruled_out_by(self, editor: Editor) -> List<Text> {
     .map(it => Text(it.name))
 }
 
+fn Paper.is_sent_while_disabled(self, action: Action) -> Bool {
+  match action {
+    :propose(editor, _) | :agree(editor) | :withdraw(editor) | :release(editor) =>
+      @of(editor).is_disabled
+    :accept(editor, by_self) | :suggest(editor, _, by_self) => by_self and @of(editor).is_disabled
+    else => false
+  }
+}
+
 fn Paper.allows(self, action: Action) -> Bool {
   match action {
+    :accept(editor, _) | :suggest(editor, _, _) if @of(editor).is_disabled => false
     :propose(editor, wish) =>
       not @of(editor).is_promoted and @of(editor).status is not :accepted and @fits(wish)
     :accept(editor, by_self) =>
@@ -104,9 +124,14 @@ fn Paper.allows(self, action: Action) -> Bool {
     :decline(editor) | :withdraw(editor) => @of(editor).wanted() is not none
     :agree(editor) => @of(editor).status is :suggested(_) and @possible_wish(editor) is not none
     :release(editor) => @of(editor).status is :accepted and @today < @of(editor).wish.ahead
-    :move_book(ahead, exclusive_months) => (ahead >= @today or ahead == @book.ahead)
+    :cancel(editor) => @of(editor).is_disabled
+      and @of(editor).status is :accepted
+      and @today < @of(editor).wish.ahead
+    :publish => @book.ahead < @today
+    :move_book(ahead, exclusive_months, is_not_out) => (ahead == @book.ahead
+        or (ahead >= @today and not @is_published and (@book.ahead >= @today or is_not_out)))
       and not @deals().any(deal => deal.clashes_with(Wish { ..@book, ahead, exclusive_months }))
-    :change_role(_) | :next_month | :crash => true
+    :change_role(_) | :disable_or_enable(_) | :next_month | :crash => true
   }
 }
 
@@ -125,7 +150,10 @@ fn Paper.write_down(edit self, action: Action) {
     :withdraw(editor) => @entries[Int(editor)].status = :withdrawn
     :release(editor) => @entries[Int(editor)].status = :released
     :change_role(editor) => @entries[Int(editor)].is_promoted = not @of(editor).is_promoted
-    :move_book(ahead, exclusive_months) => @book = Wish { ..@book, ahead, exclusive_months }
+    :cancel(editor) => @entries[Int(editor)].status = :cancelled
+    :disable_or_enable(editor) => @entries[Int(editor)].is_disabled = not @of(editor).is_disabled
+    :publish => @is_published = true
+    :move_book(ahead, exclusive_months, _) => @book = Wish { ..@book, ahead, exclusive_months }
     :next_month => @today += 1
     :crash => {}
   }
@@ -142,6 +170,8 @@ fn Office.answerer(self, editor: Editor, by_self: Bool) -> TestClient {
 }
 
 fn Office.row(self, editor: Editor) -> DeskOffer { answers.offer_from(@desk, @road, editor.name) }
+
+fn Office.book_id(self) -> Text { poem_with_id(@desk, @road).details.book_id }
 
 fn Office.perform(edit self, action: Action, paper: Paper) {
   match action {
@@ -166,21 +196,25 @@ fn Office.perform(edit self, action: Action, paper: Paper) {
       role = if paper.of(editor).is_promoted { Role.editor } else { Role.translator }
       @desk.send(Server.people.set_role(@row(editor).editor_id, role))
     }
-    :move_book(ahead, exclusive_months) => {
+    :cancel(editor) => answers.cancel_with(@desk, @road, editor.name)
+    :disable_or_enable(editor) => if paper.of(editor).is_disabled {
+      enable(@desk, editor.name)
+      @editors[Int(editor)] = signed_in(editor.name)
+    } else {
+      disable(@desk, editor.name)
+    }
+    :publish => publish(@desk, @book_id())
+    :move_book(ahead, exclusive_months, is_not_out) => {
       when = month_at(ahead)
       date = "{when / 12}-{(when % 12 + 1).zero_pad(2)}-14"
-      move_book(
-        @desk,
-        poem_with_id(@desk, @road).details.book_id,
-        date,
-        exclusive_months: exclusive_months,
-        is_not_out: true,
-      )
+      move_book(@desk, @book_id(), date, exclusive_months: exclusive_months, is_not_out: is_not_out)
     }
     :next_month => {
       wait(24h * 31)
       @desk = translator()
-      @editors = Editor.all.map(editor => signed_in(editor.name))
+      for editor in Editor.all {
+        if not paper.of(editor).is_disabled { @editors[Int(editor)] = signed_in(editor.name) }
+      }
     }
     :crash => {
       kill()
@@ -194,6 +228,10 @@ fn Wish.fee(self) -> Amount {
 }
 
 fn Office.expect_to_match(self, paper: Paper) {
+  book = book_with_id(@desk, @book_id())
+  expect months.of(book.details.date) == month_at(paper.book.ahead)
+  expect (book.stage is :published) == paper.is_published
+
   rows = @desk.send(Server.desk.poem(@road)).offers
   for editor in Editor.all {
     row = rows.first_where(it => it.editor_name == editor.name) else panic("each has an offer")
@@ -202,6 +240,11 @@ fn Office.expect_to_match(self, paper: Paper) {
     expect row.offer.terms.fee.amount == entry.wish.fee()
     losers = rows.filter(it => row.acceptance.rules_out.has(it.acceptance.offer))
     expect losers.map(it => it.editor_name).sorted() == paper.ruled_out_by(editor)
+
+    if entry.is_disabled {
+      expect @client(editor).send(Server.catalog.entry(@road)) fails e and e.kind is :signed_out
+      continue
+    }
 
     seen = @client(editor).send(Server.catalog.entry(@road))
     expect seen.own_offer == row.offer
@@ -235,7 +278,9 @@ fn play_both_ways(wishes: [Wish], actions: [Action]) {
     office.expect_to_match(paper)
 
     for action in actions {
-      if paper.allows(action) {
+      if paper.is_sent_while_disabled(action) {
+        expect office.perform(action, paper) fails e and e.kind is :signed_out
+      } else if paper.allows(action) {
         office.perform(action, paper)
         paper.write_down(action)
       } else {
@@ -261,11 +306,61 @@ test "the server agrees with a desk on paper through deals, promotions and relea
   play_both_ways(
     [wish, Wish { ..wish, is_first: false }, Wish { ..wish, ahead: 1, is_paid: true }],
     [
-      :change_role(:ann), :accept(:ann, by_self: true), :suggest(:ann, 2, by_self: true),
-      :suggest(:ann, 2, by_self: false), :change_role(:ann), :suggest(:bo, 6, by_self: false),
-      :agree(:ann), :crash, :accept(:cy, by_self: false), :move_book(7, 0), :agree(:bo),
-      :move_book(8, 4), :agree(:bo), :move_book(7, 0), :next_month, :release(:ann),
-      :accept(:cy, by_self: false), :release(:cy),
+      :change_role(:ann),
+      :accept(:ann, by_self: true),
+      :suggest(:ann, 2, by_self: true),
+      :suggest(:ann, 2, by_self: false),
+      :change_role(:ann),
+      :suggest(:bo, 6, by_self: false),
+      :agree(:ann),
+      :crash,
+      :accept(:cy, by_self: false),
+      :move_book(7, 0, is_not_out: false),
+      :agree(:bo),
+      :move_book(8, 4, is_not_out: false),
+      :agree(:bo),
+      :move_book(7, 0, is_not_out: false),
+      :next_month,
+      :release(:ann),
+      :accept(:cy, by_self: false),
+      :release(:cy),
+    ],
+  )
+}
+
+test "the server agrees with a desk on paper as magazines fold and the book comes out"
+    with scenarios {
+  wish = Wish { ahead: 3, exclusive_months: 2, is_first: true, is_paid: false }
+  play_both_ways(
+    [wish, Wish { ..wish, is_first: false }, wish],
+    [
+      :suggest(:cy, 5, by_self: false),
+      :disable_or_enable(:cy),
+      :agree(:cy),
+      :take_back(:cy),
+      :accept(:cy, by_self: false),
+      :cancel(:cy),
+      :decline(:cy),
+      :accept(:ann, by_self: false),
+      :cancel(:ann),
+      :disable_or_enable(:ann),
+      :release(:ann),
+      :cancel(:ann),
+      :crash,
+      :disable_or_enable(:ann),
+      :propose(:ann, wish),
+      :move_book(0, 0, is_not_out: false),
+      :publish,
+      :next_month,
+      :move_book(1, 0, is_not_out: false),
+      :move_book(1, 0, is_not_out: true),
+      :next_month,
+      :publish,
+      :crash,
+      :move_book(9, 0, is_not_out: true),
+      :move_book(1, 1, is_not_out: false),
+      :accept(:ann, by_self: false),
+      :accept(:bo, by_self: false),
     ],
   )
 }
