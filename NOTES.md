@@ -4,6 +4,7 @@
 The brief leaves these open. Each says what the app does until the owner decides otherwise.
 
 11. **Should an editor see a title that was given up before their own first offer?** They don't. A former title is only kept if somebody had offered, so it would tell them of another's offer that may never have been accepted, and the rule against that comes first. They see each pair that the poem has given up since they first offered. The alternative is to show them all, and accept that hint.
+12. **Is deleting a poem a way of moving it out of a printed book?** No. As before, a poem that has had no offer can be deleted or retitled in any book, so that a mistaken listing can be mended. It could then be listed in a later book, and promised as a first. The alternative is to refuse the deletion, and to keep the names of a printed book's poems taken.
 
 ## Questions that the owner has decided
 1. **When do exclusive months start?** With the publication month, which counts as one of them. Three months for a June issue are June, July and August. Both sides see the months spelled out before they agree.
@@ -42,7 +43,7 @@ The brief leaves these open. Each says what the app does until the owner decides
 - **A visitor** can join or sign in, and sees nothing else.
 - **An editor** sees the listed poems, their book dates, the months that are unavailable, and their own offers. They make, revise and withdraw those, agree to a suggested month, and release a poem.
 - An editor never sees another editor's name, magazine, fee or messages, and is shown nothing of another's offer until it's accepted, and then only its months.
-- **The translator** sees everything. Only they list books and poems, answer offers, and invite, disable or promote people. They don't make offers.
+- **The translator** sees everything. Only they list books and poems, answer offers, cancel deals, and invite, disable or promote people. They don't make offers.
 
 ## Other rules that a user would notice
 - Whoever joins is an editor. The first translator comes from the server's settings, and can make someone else a translator, who then shares the whole desk. An offer's history doesn't say which translator answered it.
