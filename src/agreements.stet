@@ -21,7 +21,7 @@ fn all_offer_changes(
   })
 }
 
-fn opened(row: Private<Offer>?) -> Offer? {
+fn opened<T: Copy>(row: Private<T>?) -> T? {
   stored = try row
   stored.read(private_rows.read_as(stored.owner))
 }
@@ -89,8 +89,14 @@ fn OfferChange.leaves_deal_standing(
   }
 }
 
-// Whether the promise under this key is that of an accepted offer, and there's none otherwise.
-fn State.promise_matches_offer(self, key: OfferKey) -> Bool {
+// Whether the promise under this key is that of an accepted offer or an unremoved record, and
+// there's none otherwise.
+fn State.promise_matches(self, key: HolderKey) -> Bool {
+  if opened(@records.get(key)) is some(record) {
+    held = if record.is_removed { none } else { some(record.details.slot) }
+    return not @offers.has(key) and @promises.get(key) == held
+  }
+
   if opened(@offers.get(key)) is some(offer) and offer.status is :accepted {
     @promises.get(key) == offer.terms.slot
   } else {

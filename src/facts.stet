@@ -4,6 +4,8 @@ part of state
 
 pub spec fn State.offer_at(self, key: OfferKey) -> Offer? { opened(@offers.row(key)) }
 
+pub spec fn State.record_at(self, key: RecordKey) -> Record? { opened(@records.row(key)) }
+
 // Whether the slot is in the next three years, and clashes with neither the poem's book nor any of
 // its promises.
 pub spec fn State.is_free(self, poem_id: Str, slot: Slot, now: Moment) -> Bool {
@@ -11,7 +13,7 @@ pub spec fn State.is_free(self, poem_id: Str, slot: Slot, now: Moment) -> Bool {
     and @poems.row(poem_id) is some(poem)
     and @books.row(poem.book_id) is some(book)
     and are_apart(slot, book.slot())
-    and every key: OfferKey {
+    and every key: HolderKey {
       if key.0 == poem_id and @promises.row(key) is some(theirs) { are_apart(slot, theirs) }
     }
 }
@@ -49,6 +51,20 @@ pub spec fn State.has_only_saved(self, before: State, key: OfferKey, offer: Offe
       == (if offer.status is :accepted { some(offer.terms.slot) } else { none })
     and @offers.differs_only_at(before.offers, key)
     and @promises.differs_only_at(before.promises, key)
+    and identical(@records, before.records)
+    and identical(@books, before.books)
+    and identical(@poems, before.poems)
+    and identical(@former_names, before.former_names)
+    and identical(@names, before.names)
+}
+
+// Whether this is `before` with that record saved, and its months held unless it's removed.
+pub spec fn State.has_only_recorded(self, before: State, key: RecordKey, record: Record) -> Bool {
+  @record_at(key) == record
+    and @promises.row(key) == (if record.is_removed { none } else { some(record.details.slot) })
+    and @records.differs_only_at(before.records, key)
+    and @promises.differs_only_at(before.promises, key)
+    and identical(@offers, before.offers)
     and identical(@books, before.books)
     and identical(@poems, before.poems)
     and identical(@former_names, before.former_names)

@@ -1,4 +1,5 @@
-// The months that have been promised to magazines, and the rule that keeps them apart.
+// The months that have been promised to magazines, by a deal or outside the desk, and the rule that
+// keeps them apart.
 part of state
 
 pub fn Book.slot(self) -> Slot {
@@ -11,12 +12,12 @@ pub fn Book.slot(self) -> Slot {
 
 // Gives a poem's promises in no order that says anything about who holds them.
 pub fn State.schedule_of(self, poem_id: Str, poem: Poem, now: Moment) -> Schedule {
-  claim every key: OfferKey {
+  claim every key: HolderKey {
     if key.0 == poem_id and @promises.row(key) is some(slot) { result.promised.has(slot) }
   }
 
   claim every slot in result.promised {
-    any key: OfferKey { key.0 == poem_id and @promises.row(key) == slot }
+    any key: HolderKey { key.0 == poem_id and @promises.row(key) == slot }
   }
 
   claim is_permutation(result.promised, @held_slots(poem_id))
@@ -35,11 +36,11 @@ pub fn State.schedule_of(self, poem_id: Str, poem: Poem, now: Moment) -> Schedul
   }
 }
 
-fn State.promises_for(self, poem_id: Str) -> List<(OfferKey, Slot)> {
+fn State.promises_for(self, poem_id: Str) -> List<(HolderKey, Slot)> {
   spec wanted = @promises.entries().filter(it => it.0.0 == poem_id)
   claim identical(result, wanted)
   claim every (key, slot) in result { key.0 == poem_id and @promises.row(key) == slot }
-  claim every key: OfferKey {
+  claim every key: HolderKey {
     if key.0 == poem_id and @promises.row(key) is some(slot) { result.has((key, slot)) }
   }
 
@@ -48,7 +49,7 @@ fn State.promises_for(self, poem_id: Str) -> List<(OfferKey, Slot)> {
   prove wanted.strictly_sorted((a, b) => a.0.1 < b.0.1)
   prove every it in rows { wanted.has(it) }
   prove every it in wanted { it.0.0 == poem_id and @promises.row(it.0) == it.1 }
-  prove every key: OfferKey {
+  prove every key: HolderKey {
     if key.0 == poem_id and @promises.row(key) is some(slot) { rows.has((key, slot)) }
   }
 
@@ -97,6 +98,7 @@ pub fn State.save_offer(edit self, key: OfferKey, offer: Offer) {
 
   claim @has_only_saved(old self, key, offer)
 
+  if @records.has(key) { panic("an account's id is no record's") }
   @offers.put(key, Private(key.1, offer))
   match offer.promised_slot() {
     some(slot) => @promises.put(key, slot)
@@ -105,7 +107,7 @@ pub fn State.save_offer(edit self, key: OfferKey, offer: Offer) {
 }
 
 // Gives the key of a promise that would be broken if the poem were in this book.
-pub fn State.promise_broken_by(self, poem_id: Str, book: Book) -> OfferKey? {
+pub fn State.promise_broken_by(self, poem_id: Str, book: Book) -> HolderKey? {
   claim if result is none { @could_be_in(poem_id, book) }
   claim if result is some(key) {
     key.0 == poem_id and @promises.row(key) is some(slot) and not are_apart(slot, book.slot())
@@ -119,7 +121,7 @@ pub fn State.promise_broken_by(self, poem_id: Str, book: Book) -> OfferKey? {
 }
 
 // Gives the key of a promise that would be broken if this book took the place of the saved one.
-pub fn State.promise_broken_by_moving(self, book_id: Str, book: Book) -> OfferKey? {
+pub fn State.promise_broken_by_moving(self, book_id: Str, book: Book) -> HolderKey? {
   claim if result is none { @could_move(book_id, book) }
   claim if result is some(key) {
     @poems.row(key.0)?.book_id == book_id
@@ -139,16 +141,16 @@ pub fn State.promise_broken_by_moving(self, book_id: Str, book: Book) -> OfferKe
 // Every promise is for a listed poem, and respects and is respected by that poem's book and each of
 // its other promises.
 spec fn State.is_sound(self) -> Bool {
-  every key: OfferKey {
+  every key: HolderKey {
     if @promises.row(key) is some(slot) { @honors(key, slot) }
   }
 }
 
-spec fn State.honors(self, key: OfferKey, slot: Slot) -> Bool {
+spec fn State.honors(self, key: HolderKey, slot: Slot) -> Bool {
   @poems.row(key.0) is some(poem)
     and @books.row(poem.book_id) is some(book)
     and are_apart(slot, book.slot())
-    and every other: OfferKey {
+    and every other: HolderKey {
       if other.0 == key.0 and other != key and @promises.row(other) is some(theirs) {
         are_apart(slot, theirs)
       }
@@ -156,7 +158,7 @@ spec fn State.honors(self, key: OfferKey, slot: Slot) -> Bool {
 }
 
 pub spec fn State.could_be_in(self, poem_id: Str, book: Book) -> Bool {
-  every key: OfferKey {
+  every key: HolderKey {
     if key.0 == poem_id and @promises.row(key) is some(slot) { are_apart(slot, book.slot()) }
   }
 }
@@ -173,7 +175,7 @@ spec fn are_apart(one: Slot, other: Slot) -> Bool {
 
 pub proof fn new_state_is_sound() { claim State {}.is_sound() }
 
-fn State.has_place_for(self, key: OfferKey, slot: Slot) -> Bool {
+fn State.has_place_for(self, key: HolderKey, slot: Slot) -> Bool {
   claim result == @honors(key, slot)
 
   poem = @poems.get(key.0) else return false

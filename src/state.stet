@@ -4,6 +4,7 @@ part agreements
 part facts
 part former_names
 part promises
+part record_rules
 
 import calls
 import text_search
@@ -15,6 +16,7 @@ import server/saved_state
 import server/store
 import ../share/months { Month }
 import ../share/negotiation { Event, Offer, Status, Terms }
+import ../share/outside { Record }
 import ../share/schedule { Schedule }
 import ../share/slots { ExclusiveMonths, Slot }
 import ../share/wording
@@ -87,6 +89,12 @@ pub PoemIndexes is store.Indexes<Text, Poem> {
 // A poem's id and then an editor's. Each editor has at most one offer for a poem.
 pub type OfferKey = (Text, Text)
 
+// A poem's id and then a record's own.
+pub type RecordKey = (Text, Text)
+
+// An offer's key or a record's. The two never share one.
+pub type HolderKey = (Text, Text)
+
 pub type State {
   pub names: store.Table<Text, UserName> = store.Table(),                           // by user id
   pub books: store.Table<Text, Book> = store.Table(),                               // by id
@@ -99,8 +107,12 @@ pub type State {
   // Each belongs to its editor, and only access.stet and the rules below can look inside one.
   pub offers: store.Table<OfferKey, Private<Offer>> = store.Table(),
 
-  // The months that each accepted offer holds. This is all that other editors learn of an offer.
-  pub promises: store.Table<OfferKey, Slot> = store.Table(),
+  // The printings that were arranged outside the desk, which are as private as offers.
+  pub records: store.Table<RecordKey, Private<Record>> = store.Table(),
+
+  // The months that each accepted offer holds, and each record that hasn't been removed. This is
+  // all that other editors learn of either.
+  pub promises: store.Table<HolderKey, Slot> = store.Table(),
 }
 
 pub State is store.Tables
@@ -132,7 +144,7 @@ pub State is saved_state.Stored {
   // This runs after every change, whichever mutation, job or sign-up made it. If a rule is broken,
   // nothing is saved. state.tests breaks each rule on purpose.
   fn rules(before: State, after: State, edit tx: saved_state.Tx) {
-    State { names, books, poems, former_names, offers, promises } = after
+    State { names, books, poems, former_names, offers, records, promises } = after
     is_translator = tx.role >= Role.translator.rank()
 
     only_own_name = names.all_changes(before.names, (member_id, _, _) => member_id == tx.user_id)
@@ -241,15 +253,38 @@ pub State is saved_state.Stored {
     kept_history = tx.keeps_rule("an offer's earlier history never changes", history_stays)
     proved require kept_history
 
-    not_past =
-      promises.all_new_values(before.promises, slot => slot.month, month => month >= this_month)
-    kept_not_past = tx.keeps_rule("nothing is promised for a month that has passed", not_past)
+    not_past = promises.all_changes(before.promises, (key, old_slot, new_slot) => {
+      month = new_slot?.month else return true
+      month >= this_month or old_slot?.month == month or records.has(key)
+    })
+
+    kept_not_past = tx.keeps_rule("no deal is made for a month that has passed", not_past)
     proved require kept_not_past
+
+    by_translator = records.all_changes(before.records, (_, _, _) => is_translator)
+    kept_recorder = tx.keeps_rule("only the translator makes or changes a record", by_translator)
+    proved require kept_recorder
+
+    records_stay = records.all_changes(before.records, (_, old_row, new_row) => {
+      new_row is not none and opened(old_row)?.is_removed != true
+    })
+
+    kept_records = tx.keeps_rule("a record isn't deleted, nor changed once removed", records_stay)
+    proved require kept_records
+
+    now = tx.now
+    are_logged = all_record_changes(before, after, it => it.adds_one_line(now))
+    kept_lines = tx.keeps_rule("each change adds one line to a record's history", are_logged)
+    proved require kept_lines
+
+    begun_stay = all_record_changes(before, after, it => it.keeps_begun_months(this_month))
+    kept_begun = tx.keeps_rule("a begun record keeps its months unless it's mistaken", begun_stay)
+    proved require kept_begun
   }
 
   // These run after every change too, and a new release tests them on all of the saved rows.
   fn invariants(before: State, after: State, edit checks: saved_state.Checks) {
-    State { books, poems, offers, promises, .. } = after
+    State { books, poems, offers, records, promises, .. } = after
 
     has_book = poems.all_new_values(before.poems, poem => poem.book_id, id => books.has(id))
       and books.all_changes(before.books, (id, _, _) => {
@@ -259,9 +294,11 @@ pub State is saved_state.Stored {
     kept_has_book = checks.keeps_rule("every poem is in a book", has_book)
     proved require kept_has_book
 
-    are_matched = offers.all_changes(before.offers, (key, _, _) => after.promise_matches_offer(key))
-      and promises.all_changes(before.promises, (key, _, _) => after.promise_matches_offer(key))
-    kept_matched = checks.keeps_rule("the promises are the accepted offers", are_matched)
+    are_matched = offers.all_changes(before.offers, (key, _, _) => after.promise_matches(key))
+      and records.all_changes(before.records, (key, _, _) => after.promise_matches(key))
+      and promises.all_changes(before.promises, (key, _, _) => after.promise_matches(key))
+    kept_matched =
+      checks.keeps_rule("the promises are the accepted offers and the records", are_matched)
     proved require kept_matched
 
     promises_fit = promises.all_changes(before.promises, (key, _, slot) => {

@@ -2,6 +2,7 @@
 // never do, so nothing else would notice if a rule were weakened or removed.
 import ../share/months { day, month }
 import ../share/negotiation { Terms, terms_for }
+import ../share/outside { Details, Line }
 import ../share/slots { first, reprint }
 
 fn book_on(date: Str) -> Book { Book { title: "Azaleas", date: day(date) } }
@@ -336,7 +337,7 @@ test "an offer's earlier history never changes" {
     == if history[0] == proposed { "" } else { "an offer's earlier history never changes" }
 }
 
-test "nothing is promised for a month that has passed" {
+test "no deal is made for a month that has passed" {
   today = each("2027-09-30", "2027-10-01")
   broken =
     broken_by("translator", db => force_offer(edit db, "bo", :accepted, bos_terms()), today: today)
@@ -347,6 +348,113 @@ test "the promises are the accepted offers" {
   expect broken_by("bo", db => db.promises.remove(("road", "ann"))).contains("accepted offers")
   expect broken_by("bo", db => db.promises.put(("road", each("ann", "bo")), reprint("2027-10")))
     .contains("accepted offers")
+}
+
+// ## Records
+
+const manoa: RecordKey = ("road", "manoa")
+
+// Gives the next revision of the record of Manoa, with none of the checks that the mutations make.
+fn next_record(
+  db: State,
+  slot: Slot,
+  today: Str = "2027-03-01",
+  is_removed: Bool = false,
+  is_mistaken: Bool = false,
+) -> Record {
+  details = Details { magazine: "Manoa", slot, fee: none, note: "" }
+  line = Line { at: day(today).start_of_day(), change: :recorded(details), is_mistaken }
+  Record { details, is_removed, history: (opened(db.records.get(manoa))?.history else []) + [line] }
+}
+
+// Manoa is recorded for October 2027, with 2 exclusive months.
+fn recorded_state(is_removed: Bool = false) -> State {
+  var sample = sample_state(bos_terms().slot)
+  sample.save_record(manoa, next_record(sample, reprint("2027-10", 2), is_removed: is_removed))
+  sample
+}
+
+fn broken_by_saving(before: State, record: Record, today: Str = "2027-03-01") -> Text {
+  rule_broken(before, "translator", db => db.save_record(manoa, record), today: today)
+}
+
+test "only the translator makes or changes a record" {
+  before = each(sample_state(bos_terms().slot), recorded_state())
+  record = next_record(before, reprint("2027-12"))
+  expect broken_by_saving(before, record) == ""
+  expect rule_broken(before, "ann", db => db.save_record(manoa, record))
+    == "only the translator makes or changes a record"
+}
+
+test "a record can be for a month that has passed, but still can't clash" {
+  (before, today) = (sample_state(bos_terms().slot), "2029-01-01")
+  expect broken_by_saving(before, next_record(before, reprint("2027-09", 6), today), today) == ""
+  clashing = each(reprint("2025-05"), reprint("2027-08"), first("2027-04"), reprint("2027-09", 7))
+  expect broken_by_saving(before, next_record(before, clashing, today), today).contains("clashes")
+}
+
+test "neither a deal nor the book can take a record's months" {
+  expect rule_broken(recorded_state(), "translator", db => {
+    force_offer(edit db, "bo", :accepted, bos_terms())
+  }).contains("clashes")
+
+  expect rule_broken(recorded_state(), "translator", db => {
+    db.books.put("azaleas", book_on("2027-11-30"))
+  }).contains("moving a book")
+}
+
+test "a record isn't deleted, nor changed once it's removed" {
+  removed = recorded_state(is_removed: true)
+  expect rule_broken(
+    each(recorded_state(), copy removed),
+    "translator",
+    db => db.records.remove(manoa),
+  ).contains("isn't deleted")
+  again = next_record(removed, reprint("2027-10", 2), is_removed: each(true, false))
+  expect broken_by_saving(removed, again).contains("once removed")
+}
+
+test "each change adds one dated line to a record's history" {
+  moved = next_record(recorded_state(), reprint("2027-12"))
+  (earlier, added) = (moved.history[0], moved.history[1])
+  history: List<Line> = each(
+    [earlier],
+    [added, added],
+    [earlier, added, added],
+    [earlier, Line { ..added, at: added.at - 1h }],
+  )
+
+  expect broken_by_saving(recorded_state(), Record { ..moved, history }).contains("adds one line")
+}
+
+test "a record whose month has begun keeps its months unless it's said to be mistaken" {
+  (today, is_mistaken) = (each("2027-09-30", "2027-10-01"), each(true, false))
+  (slot, is_removed) = each(
+    (reprint("2027-12", 2), false),
+    (reprint("2027-10", 1), false),
+    (first("2027-10", 2), false),
+    (reprint("2027-10", 2), true),
+  )
+
+  var before = recorded_state()
+  force_offer(edit before, "ann", :released, anns_terms())
+  changed = next_record(before, slot, today, is_removed, is_mistaken)
+  expect broken_by_saving(before, changed, today)
+    == if today == "2027-09-30" or is_mistaken {
+      ""
+    } else {
+      "a begun record keeps its months unless it's mistaken"
+    }
+
+  expect broken_by_saving(before, next_record(before, reprint("2027-10", 2), today), today) == ""
+}
+
+test "a record's months are held just until it's removed" {
+  expect rule_broken(recorded_state(), "translator", db => db.promises.remove(manoa))
+    .contains("and the records")
+  before = recorded_state(is_removed: each(true, false))
+  expect rule_broken(before, "translator", db => db.promises.put(manoa, reprint("2027-12")))
+    .contains("and the records")
 }
 
 // ## Which poems are the same

@@ -1,0 +1,28 @@
+// The translator's record of a printing that was arranged outside the desk. Whether its months are
+// free is a matter for the schedule.
+import ./fees { Fee }
+import ./slots { Slot }
+
+pub type Magazine = Text
+  where not it.is_blank() and it.char_count() <= 100,
+    "Enter the magazine's name, in up to 100 characters."
+
+pub type Note = Text where it.char_count() <= 1_000, "Keep the note to 1,000 characters."
+
+pub data Details { magazine: Magazine, slot: Slot, fee: Fee?, note: Note }
+
+pub type Change = recorded(Details) | corrected(was: Details, is_now: Details) | removed
+
+// `is_mistaken` is the translator's word that the record was wrong, though its month had begun.
+pub data Line { at: Moment, change: Change, is_mistaken: Bool = false }
+
+pub data Record { details: Details, is_removed: Bool, history: List<Line> }
+
+pub fn Record.new(details: Details, now: Moment) -> Record {
+  Record { details, is_removed: false, history: [Line { at: now, change: :recorded(details) }] }
+}
+
+// The slot that nobody else may clash with.
+pub fn Record.held_slot(self) -> Slot? {
+  if @is_removed { none } else { @details.slot }
+}
