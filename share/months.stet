@@ -15,6 +15,13 @@ pub fn of(date: time.Date) -> Month {
   Int(date.year) * 12 + Int(date.month) - 1
 }
 
+// January is 1.
+pub fn in_year(calendar_year: Int, month_of_year: Int) -> Month {
+  require 0 <= calendar_year <= 9999 and 1 <= month_of_year <= 12
+
+  calendar_year * 12 + month_of_year - 1
+}
+
 // Gives the month in UTC.
 pub fn at(moment: Moment) -> Month {
   // The rules about past months and the code that they check both call this.

@@ -1,7 +1,11 @@
 // The translator's record of a printing that was arranged outside the desk. Whether its months are
 // free is a matter for the schedule.
+import json { Json }
 import ./fees { Fee }
 import ./slots { Slot }
+
+// For each poem, not counting those that have been removed.
+pub const most_records = 20
 
 pub type Magazine = Text
   where not it.is_blank() and it.char_count() <= 100,
@@ -17,6 +21,9 @@ pub type Change = recorded(Details) | corrected(was: Details, is_now: Details) |
 pub data Line { at: Moment, change: Change, is_mistaken: Bool = false }
 
 pub data Record { details: Details, is_removed: Bool, history: List<Line> }
+
+// The translator is sent the whole of a record, and editors none of it.
+pub Record is Json
 
 pub fn Record.new(details: Details, now: Moment) -> Record {
   Record { details, is_removed: false, history: [Line { at: now, change: :recorded(details) }] }

@@ -1,11 +1,14 @@
 // Sentences that both the server and the page use.
 import ./months
 import ./schedule { Obstacle, Schedule }
-import ./slots { Slot }
+import ./slots { Clash, Slot }
 
 pub const own_offer = "This is your own offer, so only another translator can make the deal."
 
 pub const disabled_editor = "This editor's account is disabled. Until it's enabled, you can't accept their offer or suggest a month."
+
+pub const rivals_changed =
+  "The offers that this would rule out have changed. Look at them again first."
 
 // Says why a slot can't be promised. Only the translator's screens pass the `holder`'s name.
 pub fn explain(obstacle: Obstacle, holder: Str = "Another magazine") -> Text {
@@ -26,6 +29,11 @@ pub fn explain(obstacle: Obstacle, holder: Str = "Another magazine") -> Text {
     :magazine(:covers_their_month, theirs) =>
       "{holder} prints it in {months.name(theirs.month)}, during those exclusive months."
   }
+}
+
+// Says how the book is in a record's way, and names it.
+pub fn explain_book(clash: Clash, title: Str, month: Int) -> Text {
+  "{explain(:book(clash))} “{title}” is dated {months.name(month)}."
 }
 
 // Says where a slot that doesn't fit could go.

@@ -1,12 +1,14 @@
-// Who may see what. Offers are private rows, and the queries and mutations get them from here.
+// Who may see what. Offers and records are private rows, and the queries and mutations get them
+// from here.
 import calls
 import server/backend { Staff, User }
 import server/members { Member, Members }
 import server/private_rows { Private }
 import ../share/negotiation { Move, Offer }
+import ../share/outside { Record }
 import ../share/wording
 import ./roles
-import ./state { OfferKey, Poem, PoemName, State }
+import ./state { HolderKey, OfferKey, Poem, PoemName, State }
 
 pub fn own_offer(db: State, user: User, poem_id: Str) -> Offer? {
   claim if result is not none { db.offers.row((poem_id, user.id))?.owner == user.id }
@@ -17,7 +19,7 @@ pub fn own_offer(db: State, user: User, poem_id: Str) -> Offer? {
 }
 
 // The server only supplies a `Staff` to an export that a translator has called.
-pub fn read_as_translator(_: Staff, stored: Private<Offer>) -> Offer {
+pub fn read_as_translator<T: Copy>(_: Staff, stored: Private<T>) -> T {
   stored.read(private_rows.read_as(stored.owner)) else panic("that's its owner")
 }
 
@@ -37,6 +39,18 @@ pub fn offers_for(db: State, staff: Staff, poem_id: Str) -> List<(Text, Offer)> 
 
   rows = db.offers.all().under(poem_id).to_list()
   rows.map(((key, stored)) => (key.1, read_as_translator(staff, stored)))
+}
+
+// Gives each of a poem's records, removed or not, with its id.
+pub fn records_for(db: State, staff: Staff, poem_id: Str) -> List<(Text, Record)> {
+  rows = db.records.all().under(poem_id).to_list()
+  rows.map(((key, stored)) => (key.1, read_as_translator(staff, stored)))
+}
+
+// Gives the magazine whose deal or record holds a promise.
+pub fn holder_name(db: State, staff: Staff, key: HolderKey) -> Text {
+  stored = db.records.get(key) else return any_offer(db, staff, key).terms.magazine
+  read_as_translator(staff, stored).details.magazine
 }
 
 // Whether someone may be mailed about this editor's offer. An invitation doesn't show that an

@@ -67,7 +67,7 @@ fn set_up_editor(name: Str) -> Customer {
     staff: [copy desk],
     staff_only: [
       "/_calls/answers/*", "/_calls/books/*", "/_calls/desk/*", "/_calls/people/*",
-      "/_calls/poems/*",
+      "/_calls/poems/*", "/_calls/records/*",
     ],
     refused: [(signed_out, "/_calls/account/my_name /_calls/catalog/* /_calls/offers/*")],
     leavers: [(leaver, desk.new_call(Server.people.set_disabled(leaver_id, true)))],

@@ -4,6 +4,7 @@ import server/backend { Staff, Tx }
 import ../share/months { Month }
 import ../share/negotiation { Event, Message, Move }
 import ../share/slots { Slot }
+import ../share/wording
 import ./access
 import ./desk { Acceptance, OfferVersion }
 import ./moves
@@ -41,7 +42,10 @@ export mutation accept(staff: Staff, edit db: State, edit tx: Tx, seen: Seen<Acc
   // If this offer has itself been ruled out meanwhile, the move's own refusal says why.
   is_changed = offer.revision() != revision
   if is_changed or offer.can_go_ahead(schedule) {
-    seen.check_unchanged(current, message: if is_changed { offer_changed } else { rivals_changed })
+    seen.check_unchanged(
+      current,
+      message: if is_changed { offer_changed } else { wording.rivals_changed },
+    )
   }
 
   moves.make(edit db, edit tx, (poem_id, editor_id), offer, :accept)
@@ -154,5 +158,3 @@ fn answer(
 }
 
 const offer_changed = "This offer has changed since you saw it. Look at it again before you answer."
-
-const rivals_changed = "The offers that this would rule out have changed. Look at them again first."

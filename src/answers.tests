@@ -89,7 +89,7 @@ test "a new offer only stops an acceptance that would rule it out" with scenario
     offer(joined("ann"), road, first("2027-06"))
     accepting = Server.answers.accept(Seen.of(offer_from(desk, road, "ann").acceptance))
     offer(bo, road, first("2027-09"), amount: 900)
-    expect desk.send(accepting) fails e and e.message == rivals_changed
+    expect desk.send(accepting) fails e and e.message == wording.rivals_changed
     offer(bo, road, reprint("2027-09"), amount: 900)
     desk.send(accepting)
   })

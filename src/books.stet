@@ -5,7 +5,7 @@ import server/backend { Now, Staff, Tx }
 import ../share/slots { ExclusiveMonths }
 import ../share/wording
 import ./access
-import ./state { Book, OfferKey, State, Title }
+import ./state { Book, HolderKey, State, Title }
 
 pub data BookDetails { title: Title, date: time.Date, exclusive_months: ExclusiveMonths = 0 }
 
@@ -135,10 +135,11 @@ pub fn find(db: State, id: Str) -> Book {
 }
 
 // Tells the translator which promise stands in the book's way.
-pub fn broken_promise(db: State, staff: Staff, key: OfferKey) -> Text {
+pub fn broken_promise(db: State, staff: Staff, key: HolderKey) -> Text {
   title = db.poems.get(key.0)?.title else panic("a promise's poem exists")
-  terms = access.any_offer(db, staff, key).terms
-  "The book would break a promise. You've promised “{title}” to {terms.magazine} for {wording.describe(terms.slot)}."
+  slot = db.promises.get(key) else panic("the promise exists")
+  magazine = access.holder_name(db, staff, key)
+  "The book would break a promise. You've promised “{title}” to {magazine} for {wording.describe(slot)}."
 }
 
 // With a later date, poems that are in print could be promised to magazines as first publications.

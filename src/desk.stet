@@ -1,6 +1,7 @@
-// What the translator reads: every offer, and what accepting it would rule out.
+// What the translator reads: every offer, what accepting it would rule out, and the records.
 import server/backend { Now, Staff }
 import ../share/negotiation { Offer, Summary }
+import ../share/outside { Record }
 import ../share/schedule { Schedule }
 import ./access
 import ./account
@@ -22,7 +23,14 @@ pub data DeskOffer {
   acceptance: Acceptance,
 }
 
-pub data DeskPoem { poem: PoemCard, former_names: List<PoemName>, offers: List<DeskOffer> }
+pub data DeskRecord { key id: Text, record: Record }
+
+pub data DeskPoem {
+  poem: PoemCard,
+  former_names: List<PoemName>,
+  offers: List<DeskOffer>,
+  records: List<DeskRecord>,
+}
 
 pub data ListedOffer { key editor_id: Text, offer: Summary }
 
@@ -79,7 +87,13 @@ fn DeskPoem.new(db: State, staff: Staff, id: Str, saved: Poem, now: Moment) -> D
     poem: card,
     former_names: db.former_names_of(id).map(it => it.name),
     offers: offers.sorted_by(it => place_in_list(it.offer)),
+    records: records_by_month(db, staff, id),
   }
+}
+
+fn records_by_month(db: State, staff: Staff, poem_id: Str) -> List<DeskRecord> {
+  rows = access.records_for(db, staff, poem_id).map(((id, record)) => DeskRecord { id, record })
+  rows.sorted_by(it => it.record.details.slot.month)
 }
 
 pub fn Acceptance.new(

@@ -18,8 +18,8 @@ import ./routes
 import ./secrecy
 import ./state { database }
 
-// Only these can look inside a saved offer. This doesn't cover a copy that one of them has given
-// out.
+// Only these can look inside a saved offer or record. This doesn't cover a copy that one of them
+// has given out.
 claim never uses private_rows.read_as except [
   access.own_offer,
   access.read_as_translator,

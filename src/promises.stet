@@ -146,7 +146,7 @@ spec fn State.is_sound(self) -> Bool {
   }
 }
 
-spec fn State.honors(self, key: HolderKey, slot: Slot) -> Bool {
+pub spec fn State.honors(self, key: HolderKey, slot: Slot) -> Bool {
   @poems.row(key.0) is some(poem)
     and @books.row(poem.book_id) is some(book)
     and are_apart(slot, book.slot())
@@ -175,7 +175,8 @@ spec fn are_apart(one: Slot, other: Slot) -> Bool {
 
 pub proof fn new_state_is_sound() { claim State {}.is_sound() }
 
-fn State.has_place_for(self, key: HolderKey, slot: Slot) -> Bool {
+// Whether the slot is clear of the book, and of each promise but the one under this key.
+pub fn State.has_place_for(self, key: HolderKey, slot: Slot) -> Bool {
   claim result == @honors(key, slot)
 
   poem = @poems.get(key.0) else return false

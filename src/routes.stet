@@ -11,6 +11,7 @@ import ./news
 import ./offers
 import ./people
 import ./poems
+import ./records
 import ./reset
 import ./state { database }
 
@@ -31,6 +32,7 @@ pub fn add(edit router: backend.Router) {
   offers.add_routes(edit router)
   people.add_routes(edit router)
   poems.add_routes(edit router)
+  records.add_routes(edit router)
   reset.add_routes(edit router)
   backend.add_sign_out(edit router, database)
   router.background(() => account_mail.send_codes(database))

@@ -60,8 +60,12 @@ view Outlook(desk_poem: DeskPoem, chosen: DeskOffer, disabled_ids: List<Text>) {
 
 fn explain_by_name(desk_poem: DeskPoem, obstacle: Obstacle) -> Text {
   :magazine(_, theirs) = obstacle else return wording.explain(obstacle)
+  if desk_poem.records.first_where(it => it.record.held_slot() == theirs) is some(row) {
+    return wording.explain(obstacle, holder: row.record.details.magazine)
+  }
+
   holder = desk_poem.offers.first_where(it => it.offer.promised_slot() == theirs)
-    else panic("every promise is an accepted offer")
+    else panic("every promise is a record or an accepted offer")
   wording.explain(obstacle, holder: holder.offer.terms.magazine)
 }
 

@@ -1,0 +1,112 @@
+// The translator's records of printings that were arranged outside the desk.
+import calls { Seen }
+import server/backend { Staff, Tx }
+import ../share/fees { Amount, Currency, Fee }
+import ../share/negotiation { Offer }
+import ../share/outside { Details, Magazine, Note, Record }
+import ../share/schedule
+import ../share/slots { ExclusiveMonths, Slot }
+import ../share/wording
+import ./access
+import ./desk { OfferVersion }
+import ./poems
+import ./state { RecordKey, State }
+import ../share/months
+
+pub type Year = Int where 1900 <= it <= 9999, "Enter a year from 1900 on, in four digits."
+pub type MonthOfYear = Int where 1 <= it <= 12, "Choose a month."
+
+// What the record form holds.
+pub data RecordInput {
+  magazine: Magazine,
+  month_of_year: MonthOfYear,
+  year: Year,
+  exclusive_months: ExclusiveMonths = 0,
+  is_first: Bool = false,
+  amount: Amount? = none,
+  currency: Currency = :usd,
+  note: Note = "",
+}
+
+fn RecordInput.details(self) -> Details {
+  RecordInput { magazine, month_of_year, year, exclusive_months, is_first, currency, note, .. } =
+    self
+  if currency is :krw and @amount is some(won) and not fees.is_whole(won) {
+    fail calls.invalid("Enter a whole number of won.", field: "amount")
+  }
+
+  Details {
+    magazine,
+    slot: Slot { month: months.in_year(year, month_of_year), exclusive_months, is_first },
+    fee: @amount.map(amount => Fee { amount, currency }),
+    note,
+  }
+}
+
+// `rules_out` is the open offers that the translator was shown, in the order of their editors' ids.
+export mutation add(
+  staff: Staff,
+  edit db: State,
+  edit tx: Tx,
+  poem_id: Text,
+  rules_out: Seen<List<OfferVersion>>,
+  input: RecordInput,
+) {
+  key = (poem_id, tx.new_id())
+  if db.records.has(key) or db.promises.has(key) { panic("a new id isn't in use") }
+  kept = access.records_for(db, staff, poem_id).count(((_, record)) => not record.is_removed)
+  if kept >= outside.most_records {
+    fail calls.invalid("This poem has {outside.most_records} records, which is the limit.")
+  }
+
+  details = input.details()
+  check_room(db, staff, key, details.slot, tx.now)
+  check_shown(db, staff, key, details.slot, tx.now, rules_out)
+  db.save_record(key, Record(details, tx.now))
+}
+
+// Refuses a slot that the record under this key can't have, and names what's in the way.
+fn check_room(db: State, staff: Staff, key: RecordKey, slot: Slot, now: Moment) {
+  book = db.book_of(poems.find(db, key.0))
+  if slot.month >= months.at(now) + schedule.months_ahead {
+    fail calls.invalid(wording.explain(:too_far_ahead))
+  }
+
+  for (other, theirs) in db.promises.all().under(key.0).to_list() {
+    if other != key and slots.clash(slot, theirs) is some(clash) {
+      holder = access.holder_name(db, staff, other)
+      fail calls.invalid(wording.explain(:magazine(clash, theirs), holder: holder))
+    }
+  }
+
+  if slots.clash(slot, book.slot()) is some(clash) {
+    fail calls.invalid(wording.explain_book(clash, book.title, book.slot().month))
+  }
+}
+
+// Refuses the call unless the translator was shown just the offers that the record would rule out.
+fn check_shown(
+  db: State,
+  staff: Staff,
+  key: RecordKey,
+  slot: Slot,
+  now: Moment,
+  rules_out: Seen<List<OfferVersion>>,
+) {
+  losers =
+    access.offers_for(db, staff, key.0).filter(((_, offer)) => loses_to(offer, db, key, slot, now))
+  rules_out.check_unchanged(
+    losers.map(((editor_id, offer)) => OfferVersion(key.0, editor_id, offer)),
+    message: wording.rivals_changed,
+  )
+}
+
+// Whether the offer could be a deal without the record under this key, but not with it in this
+// slot.
+fn loses_to(offer: Offer, db: State, key: RecordKey, slot: Slot, now: Moment) -> Bool {
+  wanted = offer.slot()
+  offer.status.is_open()
+    and 0 <= wanted.month - months.at(now) < schedule.months_ahead
+    and not slots.are_compatible(slot, wanted)
+    and db.has_place_for(key, wanted)
+}

@@ -1,0 +1,229 @@
+import tasks
+import test_tabs { css }
+import server/scenarios { TestClient, checkpoint, kill, start, wait }
+import ../share/slots { first, reprint }
+import ./account { joined, signed_in, translator, translator_on }
+import ./answers { accept_from, offer_from, version_from }
+import ./books { add_book, move_book }
+import ./desk { DeskRecord }
+import ./main { play }
+import ./moves { agree, suggest_to }
+import ./offers { list_the_road, offer, own_version }
+import ./poems { change_poem, poem_with_id }
+
+pub fn input_for(magazine: Magazine, slot: Slot) -> RecordInput {
+  Slot { month, exclusive_months, is_first } = slot
+  RecordInput {
+    magazine,
+    month_of_year: month % 12 + 1,
+    year: month / 12,
+    exclusive_months,
+    is_first,
+  }
+}
+
+// What the page would pass if it showed these editors' offers as ruled out.
+pub fn showing(desk: TestClient, poem_id: Str, names: [Str]) -> Seen<List<OfferVersion>> {
+  Seen.of(
+    names.map(name => version_from(desk, poem_id, name).value).sorted_by(it => it.editor_id[..])
+  )
+}
+
+pub fn record(
+  desk: TestClient,
+  poem_id: Str,
+  magazine: Magazine,
+  slot: Slot,
+  amount: Amount? = none,
+  note: Note = "",
+  rules_out: [Str] = [],
+) {
+  input = RecordInput { ..input_for(magazine, slot), amount, note }
+  desk.send(Server.records.add(poem_id, showing(desk, poem_id, rules_out), input))
+}
+
+pub fn records_of(desk: TestClient, poem_id: Str) -> List<DeskRecord> {
+  desk.send(Server.desk.poem(poem_id)).records
+}
+
+test "a poem that was printed in 2025 can only be reprinted, and editors aren't told where"
+    with scenarios, test_tabs {
+  play(() => {
+    (desk, ann) = (translator(), joined("ann"))
+    road = list_the_road(desk)
+    since = checkpoint()
+    note = "Contract in the blue folder"
+    record(desk, road, "Azalea", first("2025-05", 12), amount: 80, note: note)
+    wait(30s)
+    for name in ["admin", "ann"] {
+      expect since.outgoing_calls("MAIL {name}@example.com").is_empty()
+    }
+
+    expect offer(ann, road, first("2027-06"), magazine: "Granta") fails e
+      and e.message == "Another magazine has been promised first publication."
+    offer(ann, road, reprint("2027-06"), magazine: "Granta")
+    accept_from(desk, road, "ann")
+
+    if each(false, true) {
+      kill()
+      start([])
+    }
+
+    fee = Fee { amount: 80, currency: :usd }
+    expect records_of(desk, road).map(it => it.record.details)
+      == [Details { magazine: "Azalea", slot: first("2025-05", 12), fee, note }]
+    tab = ann.open_tab("/poems")
+    expect tab.texts(css(".availability")) == ["Available to reprint from March 2027."]
+    tab.click("The Road")
+    expect tab.texts(css(".other-track .label")) == ["Another magazine May 2025 · first"]
+    received = tab.received_text()
+    expect not received.contains("\"Azalea\"") and not received.contains("blue folder")
+    expect received.contains("\"amount\":100") and not received.contains("\"amount\":80")
+  })
+}
+
+test "a record's exclusive months keep out offers and other records, even in the past"
+    with scenarios {
+  play(() => {
+    (desk, ann) = (translator(), joined("ann"))
+    road = list_the_road(desk)
+    record(desk, road, "Granta", reprint("2027-01", 6))
+    expect offer(ann, road, reprint("2027-06")) fails e
+      and e.message == "Another magazine has it exclusively for January to June 2027."
+    offer(ann, road, reprint("2027-07"))
+    expect offer(ann, road, reprint("2026-06")) fails e and e.message == "That month has passed."
+    expect record(desk, road, each("Manoa", "Granta"), reprint("2027-02")) fails e
+      and e.message == "Granta has it exclusively for January to June 2027."
+    expect record(desk, road, "Manoa", reprint("2026-12", 2)) fails e
+      and e.message == "Granta prints it in January 2027, during those exclusive months."
+    record(desk, road, "Manoa", reprint("2026-12", 1))
+  })
+}
+
+test "a record can be for any month from January 1900 to the last that an offer can"
+    with scenarios {
+  play(() => {
+    desk = translator()
+    road = list_the_road(desk)
+    record(desk, road, "Manoa", reprint("1900-01"))
+    record(desk, road, "Manoa", reprint("2030-02"))
+    expect record(desk, road, "Manoa", reprint("2030-03")) fails e
+      and e.message == "That's more than three years away."
+    input = `{"magazine": "Manoa", "month_of_year": 12, "year": 1899}`
+    reply = desk.post(
+      "/_calls/records/add",
+      `{"poem_id": "` + road + `", "rules_out": [], "input": ` + input + "}",
+    )
+    expect reply.contains("from 1900 on") and records_of(desk, road).size == 2
+  })
+}
+
+test "a record can't take a deal's months until the poem is released" with scenarios {
+  play(() => {
+    (desk, ann) = (translator(), joined("ann"))
+    road = list_the_road(desk)
+    offer(ann, road, first("2027-06", 3), magazine: "Granta")
+    accept_from(desk, road, "ann")
+    expect record(desk, road, "Manoa", reprint("2025-05")) fails e
+      and e.message == "Granta has been promised first publication, in June 2027."
+    expect record(desk, road, "Manoa", reprint("2027-08")) fails e
+      and e.message == "Granta has it exclusively for June to August 2027."
+    record(desk, road, "Manoa", reprint("2027-09"))
+    ann.send(Server.offers.release(own_version(ann, road)))
+    record(desk, road, "Manoa", reprint("2025-05"))
+  })
+}
+
+test "a record and the book stay out of each other's way" with scenarios {
+  play(() => {
+    desk = translator()
+    road = list_the_road(desk)
+    (book, sooner) =
+      (poem_with_id(desk, road).details.book_id, add_book(desk, "Winter", "2028-01-10"))
+    expect record(desk, road, "Manoa", reprint("2027-12", 4)) fails e
+      and e.message
+        == "The exclusive months would run into the book. “Azaleas” is dated March 2028."
+    record(desk, road, "Manoa", reprint("2027-12", 3))
+    expect move_book(desk, book, "2028-02-14") fails e and e.message.contains("to Manoa for")
+    expect change_poem(desk, road, it => it.book_id = copy sooner) fails e
+      and e.message.contains("to Manoa for")
+    move_book(desk, book, "2028-04-14")
+
+    later = translator_on("2029-01-01")
+    expect record(later, road, "Brick", reprint("2028-03", 2)) fails e
+      and e.message.contains("“Azaleas” is dated April 2028.")
+  })
+}
+
+// Ann's offer for July is waiting, and Cy's for September. Bo offered October, and has been
+// suggested August.
+pub fn poem_with_summer_offers(desk: TestClient) -> Text {
+  road = list_the_road(desk)
+  offer(joined("ann"), road, reprint("2027-07"), magazine: "Granta")
+  offer(joined("bo"), road, reprint("2027-10"), magazine: "Brick")
+  offer(joined("cy"), road, reprint("2027-09"), magazine: "Poetry")
+  suggest_to(desk, road, "bo", "2027-08")
+  road
+}
+
+test "a record is only saved by someone who has seen each offer that it rules out"
+    with scenarios, test_tabs {
+  play(() => {
+    desk = translator()
+    road = poem_with_summer_offers(desk)
+    offer(joined("dee"), road, reprint("2027-08"))
+    before = desk.send(Server.desk.poem(road)).offers.map(it => it.offer)
+    expect record(desk, road, "Manoa", reprint("2027-06", 3), rules_out: ["ann", "bo"]) fails e
+      and e.message == wording.rivals_changed
+    record(desk, road, "Manoa", reprint("2027-06", 3), rules_out: ["ann", "bo", "dee"])
+
+    expect desk.send(Server.desk.poem(road)).offers.map(it => it.offer) == before
+    expect accept_from(desk, road, "ann") fails e and e.message.contains("exclusively")
+    expect agree(signed_in("bo"), road) fails e and e.message.contains("exclusively")
+    accept_from(desk, road, "cy")
+    tab = desk.open_tab("/desk/{road}")
+    tab.click("Granta")
+    expect tab.has_text(css(".advice"), "Manoa has it exclusively for June to August 2027.")
+  })
+}
+
+test "of a record and a clashing acceptance that are sent at once, one goes through"
+    with scenarios {
+  play(() => {
+    desk = translator()
+    road = poem_with_summer_offers(desk)
+    input = input_for("Manoa", reprint("2027-06", 3))
+    recording = Server.records.add(road, showing(desk, road, ["ann", "bo"]), input)
+    accepting = Server.answers.accept(Seen.of(offer_from(desk, road, "ann").acceptance))
+    simulate(only: [], () => {
+      replies = tasks.map_index(2, i => {
+        if i == 0 { desk.post_call(recording) } else { desk.post_call(accepting) }
+      })
+
+      expect replies.count(reply => reply.status() == 200) == 1
+      expect replies.all(reply => reply.status() < 500)
+      expect desk.send(Server.desk.poem(road)).poem.schedule.promised.size == 1
+    })
+  })
+}
+
+test "a record's fee can't be a fraction of a won, and its poem has to exist" with scenarios {
+  play(() => {
+    desk = translator()
+    road = list_the_road(desk)
+    input = RecordInput { ..input_for("Manoa", reprint("2025-05")), amount: 0.50, currency: :krw }
+    expect desk.send(Server.records.add(road, Seen.of([]), input)) fails e
+      and e.message == "Enter a whole number of won."
+    expect record(desk, "lost", "Manoa", reprint("2025-05")) fails e and e.kind is :not_found
+  })
+}
+
+test "a poem can have 20 records" with scenarios {
+  play(() => {
+    desk = translator()
+    road = list_the_road(desk)
+    for _ in 0..20 { record(desk, road, "Manoa", reprint("2025-05")) }
+    expect record(desk, road, "Brick", reprint("2025-05")) fails e
+      and e.message == "This poem has 20 records, which is the limit."
+  })
+}
