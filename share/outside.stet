@@ -2,6 +2,7 @@
 // free is a matter for the schedule.
 import json { Json }
 import ./fees { Fee }
+import ./months { Month }
 import ./slots { Slot }
 
 // For each poem, not counting those that have been removed.
@@ -32,4 +33,20 @@ pub fn Record.new(details: Details, now: Moment) -> Record {
 // The slot that nobody else may clash with.
 pub fn Record.held_slot(self) -> Slot? {
   if @is_removed { none } else { @details.slot }
+}
+
+// This goes up with every change, so it tells whether a record has changed since someone saw it.
+pub fn Record.revision(self) -> Int { @history.size }
+
+// From then on the poem may be in print.
+pub fn Record.has_begun(self, this_month: Month) -> Bool { @details.slot.month <= this_month }
+
+pub fn Record.corrected(self, details: Details, now: Moment, is_mistaken: Bool) -> Record {
+  line = Line { at: now, change: :corrected(was: @details, is_now: details), is_mistaken }
+  Record { ..self, details, history: @history + [line] }
+}
+
+pub fn Record.removed(self, now: Moment, is_mistaken: Bool) -> Record {
+  line = Line { at: now, change: :removed, is_mistaken }
+  Record { ..self, is_removed: true, history: @history + [line] }
 }

@@ -8,7 +8,7 @@ import ../share/negotiation { Move, Offer }
 import ../share/outside { Record }
 import ../share/wording
 import ./roles
-import ./state { HolderKey, OfferKey, Poem, PoemName, State }
+import ./state { HolderKey, OfferKey, Poem, PoemName, RecordKey, State }
 
 pub fn own_offer(db: State, user: User, poem_id: Str) -> Offer? {
   claim if result is not none { db.offers.row((poem_id, user.id))?.owner == user.id }
@@ -39,6 +39,11 @@ pub fn offers_for(db: State, staff: Staff, poem_id: Str) -> List<(Text, Offer)> 
 
   rows = db.offers.all().under(poem_id).to_list()
   rows.map(((key, stored)) => (key.1, read_as_translator(staff, stored)))
+}
+
+pub fn record(db: State, staff: Staff, key: RecordKey) -> Record {
+  stored = db.records.get(key) else fail calls.not_found("There's no such record.")
+  read_as_translator(staff, stored)
 }
 
 // Gives each of a poem's records, removed or not, with its id.

@@ -1,5 +1,5 @@
 // The translator's records of printings that were arranged outside the desk.
-import calls { Seen }
+import calls { Edit, Seen }
 import server/backend { Staff, Tx }
 import ../share/fees { Amount, Currency, Fee }
 import ../share/negotiation { Offer }
@@ -16,6 +16,10 @@ import ../share/months
 pub type Year = Int where 1900 <= it <= 9999, "Enter a year from 1900 on, in four digits."
 pub type MonthOfYear = Int where 1 <= it <= 12, "Choose a month."
 
+pub data RecordVersion { poem_id: Text, id: Text, revision: Int }
+
+fn RecordVersion.key(self) -> RecordKey { (@poem_id, @id) }
+
 // What the record form holds.
 pub data RecordInput {
   magazine: Magazine,
@@ -26,6 +30,20 @@ pub data RecordInput {
   amount: Amount? = none,
   currency: Currency = :usd,
   note: Note = "",
+}
+
+pub fn RecordInput.new(details: Details) -> RecordInput {
+  Details { magazine, slot, fee, note } = details
+  RecordInput {
+    magazine,
+    month_of_year: slot.month % 12 + 1,
+    year: months.year(slot.month),
+    exclusive_months: slot.exclusive_months,
+    is_first: slot.is_first,
+    amount: fee?.amount,
+    currency: fee?.currency else :usd,
+    note,
+  }
 }
 
 fn RecordInput.details(self) -> Details {
@@ -63,6 +81,68 @@ export mutation add(
   check_room(db, staff, key, details.slot, tx.now)
   check_shown(db, staff, key, details.slot, tx.now, rules_out)
   db.save_record(key, Record(details, tx.now))
+}
+
+// `is_mistaken` is the translator's word that the record was wrong, though its month has begun.
+// Neither that nor `rules_out` matters unless its month, exclusive months or "first" changes.
+export mutation update(
+  staff: Staff,
+  edit db: State,
+  edit tx: Tx,
+  seen: Seen<RecordVersion>,
+  rules_out: Seen<List<OfferVersion>>,
+  change: Edit<RecordInput>,
+  is_mistaken: Bool,
+) -> RecordInput {
+  key = seen.value.key()
+  saved = changeable_record(db, staff, seen)
+  details = change.over(RecordInput(saved.details)).details()
+  is_moved = details.slot != saved.details.slot
+  needs_word = is_moved and saved.has_begun(months.at(tx.now))
+  if needs_word and not is_mistaken { fail unconfirmed("change its months") }
+  if is_moved {
+    check_room(db, staff, key, details.slot, tx.now)
+    check_shown(db, staff, key, details.slot, tx.now, rules_out)
+  }
+
+  if details != saved.details {
+    db.save_record(key, saved.corrected(details, tx.now, is_mistaken: needs_word))
+  }
+
+  RecordInput(details)
+}
+
+export mutation remove(
+  staff: Staff,
+  edit db: State,
+  edit tx: Tx,
+  seen: Seen<RecordVersion>,
+  is_mistaken: Bool,
+) {
+  saved = changeable_record(db, staff, seen)
+  needs_word = saved.has_begun(months.at(tx.now))
+  if needs_word and not is_mistaken { fail unconfirmed("remove it") }
+  db.save_record(seen.value.key(), saved.removed(tx.now, is_mistaken: needs_word))
+}
+
+fn changeable_record(db: State, staff: Staff, seen: Seen<RecordVersion>) -> Record {
+  saved = access.record(db, staff, seen.value.key())
+  seen.check_unchanged(
+    RecordVersion { ..seen.value, revision: saved.revision() },
+    message: "This record has changed since you saw it. Look at it again before you go on.",
+  )
+
+  if saved.is_removed {
+    fail calls.invalid("This record has been removed, so it can't be changed.")
+  }
+
+  saved
+}
+
+fn unconfirmed(wish: Str) -> calls.CallError {
+  calls.invalid(
+    "This record's month has begun, so the poem may be in print. To {wish}, confirm that the record was mistaken."
+  )
 }
 
 // Refuses a slot that the record under this key can't have, and names what's in the way.

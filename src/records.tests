@@ -3,12 +3,13 @@ import test_tabs { css }
 import server/scenarios { TestClient, checkpoint, kill, start, wait }
 import ../share/slots { first, reprint }
 import ./account { joined, signed_in, translator, translator_on }
-import ./answers { accept_from, offer_from, version_from }
+import ./answers { accept_from, offer_from, promised_poem, version_from }
 import ./books { add_book, move_book }
 import ./desk { DeskRecord }
 import ./main { play }
 import ./moves { agree, suggest_to }
 import ./offers { list_the_road, offer, own_version }
+import ./people { invited }
 import ./poems { change_poem, poem_with_id }
 
 pub fn input_for(magazine: Magazine, slot: Slot) -> RecordInput {
@@ -44,6 +45,32 @@ pub fn record(
 
 pub fn records_of(desk: TestClient, poem_id: Str) -> List<DeskRecord> {
   desk.send(Server.desk.poem(poem_id)).records
+}
+
+// Gives the record that's in this magazine, and the version that an up-to-date page would pass.
+pub fn record_in(desk: TestClient, poem_id: Str, magazine: Str) -> (Record, Seen<RecordVersion>) {
+  row = records_of(desk, poem_id).first_where(it => it.record.details.magazine == magazine)
+    else panic("there's no such record")
+  (row.record, Seen.of(RecordVersion { poem_id, id: row.id, revision: row.record.revision() }))
+}
+
+pub fn change_record(
+  desk: TestClient,
+  poem_id: Str,
+  magazine: Str,
+  change: fn(edit RecordInput),
+  is_mistaken: Bool = false,
+  rules_out: [Str] = [],
+) {
+  (saved, seen) = record_in(desk, poem_id, magazine)
+  var changed = RecordInput(saved.details)
+  change(edit changed)
+  edited = Edit.of(RecordInput(saved.details), changed)
+  _ = desk.send(Server.records.update(seen, showing(desk, poem_id, rules_out), edited, is_mistaken))
+}
+
+pub fn remove_record(desk: TestClient, poem_id: Str, magazine: Str, is_mistaken: Bool = false) {
+  desk.send(Server.records.remove(record_in(desk, poem_id, magazine).1, is_mistaken))
 }
 
 test "a poem that was printed in 2025 can only be reprinted, and editors aren't told where"
@@ -218,12 +245,153 @@ test "a record's fee can't be a fraction of a won, and its poem has to exist" wi
   })
 }
 
-test "a poem can have 20 records" with scenarios {
+test "a poem can have 20 records, not counting removed ones" with scenarios {
   play(() => {
     desk = translator()
     road = list_the_road(desk)
     for _ in 0..20 { record(desk, road, "Manoa", reprint("2025-05")) }
     expect record(desk, road, "Brick", reprint("2025-05")) fails e
       and e.message == "This poem has 20 records, which is the limit."
+    change_record(desk, road, "Manoa", it => it.magazine = "Granta")
+    remove_record(desk, road, "Granta", is_mistaken: true)
+    record(desk, road, "Brick", reprint("2025-05"))
+    expect record(desk, road, "Brick", reprint("2025-05")) fails e and e.message.contains("limit")
+  })
+}
+
+// ## Correcting
+
+test "once its month has begun, a record's months only change if it's said to be mistaken"
+    with scenarios {
+  play(() => {
+    road = list_the_road(translator())
+    record(translator(), road, "Granta", first("2027-06", 3), amount: 50)
+    change_record(translator_on("2027-05-31"), road, "Granta", it => it.month_of_year = 7)
+    desk = translator_on("2027-07-01")
+    change_record(desk, road, "Granta", it => it.amount = 60)
+    expect change_record(desk, road, "Granta", it => it.month_of_year = 9) fails e
+      and e.message.contains("To change its months, confirm that the record was mistaken.")
+    expect change_record(desk, road, "Granta", it => it.exclusive_months = 1) fails e
+      and e.message.contains("confirm")
+    expect change_record(desk, road, "Granta", it => it.is_first = false) fails e
+      and e.message.contains("confirm")
+    expect remove_record(desk, road, "Granta") fails e
+      and e.message.contains("To remove it, confirm")
+    ann = joined("ann")
+    expect offer(ann, road, first("2027-08")) fails _
+
+    remove_record(desk, road, "Granta", is_mistaken: true)
+    (removed, _) = record_in(desk, road, "Granta")
+    expect removed.is_removed
+    expect removed.history.map(it => it.is_mistaken) == [false, false, false, true]
+    offer(ann, road, first("2027-08"))
+    expect change_record(desk, road, "Granta", it => it.note = "Oops") fails e
+      and e.message.contains("has been removed")
+    expect remove_record(desk, road, "Granta", is_mistaken: true) fails e
+      and e.message.contains("has been removed")
+  })
+}
+
+test "a record can move over its own months, but not another's, even if it was mistaken"
+    with scenarios {
+  play(() => {
+    desk = translator()
+    road = list_the_road(desk)
+    record(desk, road, "Granta", reprint("2027-04", 3))
+    record(desk, road, "Manoa", reprint("2027-09"))
+    change_record(desk, road, "Granta", it => it.year = 2025)
+    expect change_record(desk, road, "Granta", it => it.month_of_year = 5) fails _
+    change_record(desk, road, "Granta", it => it.month_of_year = 5, is_mistaken: true)
+    expect change_record(
+      desk,
+      road,
+      "Granta",
+      it => it.exclusive_months = 29,
+      is_mistaken: true,
+    ) fails e and e.message == "Manoa prints it in September 2027, during those exclusive months."
+    expect desk.send(Server.desk.poem(road)).poem.schedule.promised
+      == [reprint("2025-05", 3), reprint("2027-09")]
+  })
+}
+
+test "changing a record's months takes the offers that it then rules out, and a correction doesn't"
+    with scenarios {
+  play(() => {
+    desk = translator()
+    road = poem_with_summer_offers(desk)
+    record(desk, road, "Manoa", reprint("2027-06", 3), rules_out: ["ann", "bo"])
+    change_record(desk, road, "Manoa", it => it.note = "Proofs are due in April")
+    expect change_record(desk, road, "Manoa", it => it.month_of_year = 8, rules_out: [
+      "ann", "bo",
+    ]) fails e and e.message == wording.rivals_changed
+    change_record(desk, road, "Manoa", it => it.month_of_year = 8, rules_out: ["bo", "cy"])
+    accept_from(desk, road, "ann")
+  })
+}
+
+test "a change from an out-of-date screen is refused, even if the record is back as it was"
+    with scenarios {
+  play(() => {
+    desk = translator()
+    road = list_the_road(desk)
+    record(desk, road, "Granta", reprint("2027-06"))
+    (saved, seen) = record_in(desk, road, "Granta")
+    change_record(desk, road, "Granta", _ => {})
+    expect record_in(desk, road, "Granta").0 == saved
+
+    change_record(desk, road, "Granta", it => it.amount = 60)
+    if each(true, false) { change_record(desk, road, "Granta", it => it.amount = none) }
+    was = RecordInput(saved.details)
+    stale = Server.records.update(
+      seen,
+      Seen.of([]),
+      Edit.of(was, RecordInput { ..was, note: "Hm" }),
+      false,
+    )
+    expect desk.send(stale) fails e and e.message.contains("has changed since you saw it")
+    expect desk.send(Server.records.remove(seen, false)) fails e
+      and e.message.contains("has changed since you saw it")
+  })
+}
+
+test "of two translators who change a record at once, one is refused" with scenarios {
+  play(() => {
+    desks = [translator(), invited("pat", :translator).0]
+    road = list_the_road(desks[0])
+    record(desks[0], road, "Granta", reprint("2027-06"))
+    (saved, seen) = record_in(desks[0], road, "Granta")
+    was = RecordInput(saved.details)
+    moved = Edit.of(was, RecordInput { ..was, month_of_year: 7 })
+    simulate(only: [], () => {
+      replies = tasks.map_index(2, i => {
+        if i == 0 {
+          desks[i].post_call(Server.records.update(seen, Seen.of([]), moved, false))
+        } else {
+          desks[i].post_call(Server.records.remove(seen, false))
+        }
+      })
+
+      expect replies.count(reply => reply.status() == 200) == 1
+      expect replies.count(reply => reply.contains("has changed since you saw it")) == 1
+      expect record_in(desks[0], road, "Granta").0.history.size == 2
+    })
+  })
+}
+
+test "an editor can't make, change or remove a record, nor is a deal taken for one" with scenarios {
+  play(() => {
+    desk = translator()
+    road = promised_poem(desk)
+    ann = signed_in("ann")
+    input = input_for("Manoa", reprint("2027-10"))
+    desk.send(Server.records.add(road, Seen.of([]), input))
+    (_, seen) = record_in(desk, road, "Manoa")
+    expect ann.send(Server.records.add(road, Seen.of([]), input)) fails e and e.kind is :forbidden
+    expect ann.send(Server.records.update(seen, Seen.of([]), Edit.of(input, input), true)) fails e
+      and e.kind is :forbidden
+    expect ann.send(Server.records.remove(seen, true)) fails e and e.kind is :forbidden
+
+    deal = RecordVersion { poem_id: road, id: offer_from(desk, road, "ann").editor_id, revision: 2 }
+    expect desk.send(Server.records.remove(Seen.of(deal), true)) fails e and e.kind is :not_found
   })
 }
