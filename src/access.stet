@@ -41,7 +41,7 @@ pub fn offers_for(db: State, staff: Staff, poem_id: Str) -> List<(Text, Offer)> 
   rows.map(((key, stored)) => (key.1, read_as_translator(staff, stored)))
 }
 
-pub fn record(db: State, staff: Staff, key: RecordKey) -> Record {
+pub fn any_record(db: State, staff: Staff, key: RecordKey) -> Record {
   stored = db.records.get(key) else fail calls.not_found("There's no such record.")
   read_as_translator(staff, stored)
 }
@@ -77,7 +77,8 @@ pub fn poem(db: State, user: User, id: Str) -> Poem {
   fail calls.not_found("That poem isn't on offer.")
 }
 
-// A name that was given up before their own first offer would tell an editor of someone else's.
+// A name that was given up before their own first offer would tell an editor of someone else's, or
+// of a record.
 pub fn former_names(db: State, user: User, poem_id: Str) -> List<PoemName> {
   claim identical(result, db.names_given_up_since((poem_id, user.id)))
 

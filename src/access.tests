@@ -12,6 +12,7 @@ import ./moves { agree, suggest_to }
 import ./offers { list_the_road, offer, own_version, proposal }
 import ./people { invited }
 import ./poems { add_poem, change_poem, poem_with_id }
+import ./records { RecordInput, input_for, record, record_in }
 import ./catalog
 
 // This fails if an editor can see or change what's another's, or use what's only for the
@@ -127,6 +128,43 @@ test "an editor can't tell who holds a promise, or what they pay" with scenarios
 fn make_deal(desk: TestClient, editor: TestClient, poem_id: Str, name: Str, fee: Amount) -> Reply {
   offer(editor, poem_id, first("2027-06", 3), magazine: "The {name} Review", amount: fee)
   desk.post_call(Server.answers.accept(Seen.of(offer_from(desk, poem_id, name).acceptance)))
+}
+
+test "an editor can't tell a record from another editor's deal" with scenarios {
+  set_time_limit(5m)
+  two_worlds.run(play, worlds => {
+    (desk, ann, bo) = (translator(), joined("ann"), joined("bo"))
+    road = list_the_road(desk)
+    input = RecordInput { ..input_for("Manoa", first("2027-06", 3)), amount: 80, note: "By mail" }
+    _ = worlds.secretly_either(
+      owner: desk,
+      outsiders: [bo],
+      () => desk.post_call(Server.records.add(road, Seen.of([]), input)),
+      () => make_deal(desk, ann, road, "ann", 100),
+    )
+
+    expect offer(bo, road, reprint("2027-07")) fails _
+    offer(bo, road, reprint("2027-09"))
+    change_poem(desk, road, it => it.title = "The Way")
+    _ = bo.send(Server.catalog.entry(road))
+  })
+}
+
+test "an editor can't tell that a record has been removed, even by the poem's former title"
+    with scenarios {
+  set_time_limit(5m)
+  two_worlds.run(play, worlds => {
+    (desk, bo) = (translator(), joined("bo"))
+    road = list_the_road(desk)
+    _ = worlds.secretly(owner: desk, outsiders: [bo], () => {
+      record(desk, road, "Manoa", first("2027-06", 3))
+      desk.post_call(Server.records.remove(record_in(desk, road, "Manoa").1, false))
+    })
+
+    change_poem(desk, road, it => it.title = "The Way")
+    offer(bo, road, first("2027-06", 3))
+    _ = bo.send(Server.catalog.entry(road))
+  })
 }
 
 test "only the translator can tell what an editor's name and address are" with scenarios {

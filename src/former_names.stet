@@ -1,5 +1,5 @@
-// The titles and poets that a poem has had since its first offer. Each stays its own, since a
-// second listing under one of them could be promised to another magazine.
+// The titles and poets that a poem has had since its first offer or record. Each stays its own,
+// since a second listing under one of them could be promised to another magazine.
 part of state
 
 // `editor_ids` are those who had made an offer when the poem last gave the name up.
@@ -46,7 +46,7 @@ pub fn State.former_names_of(self, poem_id: Str) -> List<FormerName> {
 // A poem is only ever saved here, so that a name which it gives up is recorded.
 pub fn State.save_poem(edit self, id: Str, poem: Poem) {
   if @poems.get(id) is some(was)
-      and @offers.count_under(id) > 0
+      and (@offers.count_under(id) > 0 or @records.count_under(id) > 0)
       and was.name_key() != poem.name_key() {
     editor_ids = @offers.all().under(id).keys().map(key => key.1)
     new_key = poem.name_key()

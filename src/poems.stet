@@ -91,7 +91,13 @@ export mutation delete(_: Staff, edit db: State, seen: Seen<ListedPoem>) {
   id = seen.value.id
   seen.check_unchanged(ListedPoem { id, details: PoemDetails(find(db, id)) })
 
-  // Every promise has an offer, but the proof that none is lost has to see both tested.
+  if db.records.count_under(id) > 0 {
+    fail calls.invalid(
+      "This poem has a record of an outside printing, so it can't be deleted. You can close it to new offers."
+    )
+  }
+
+  // Every other promise has an offer, but the proof that none is lost has to see both tested.
   if db.offers.count_under(id) > 0 or db.promises.count_under(id) > 0 {
     fail calls.invalid(
       "This poem has had an offer, so it can't be deleted. You can close it to new offers."

@@ -6,6 +6,7 @@ import ./answers { accept_from, version_from }
 import ./books { add_book, book_with_id }
 import ./main { play }
 import ./offers { list_the_road, offer }
+import ./records { record, remove_record }
 import ./catalog
 
 // Returns the new poem's id.
@@ -172,6 +173,24 @@ test "a title that was given up before the first offer is free" with test_tabs, 
     offer(joined("ann"), road, first("2027-06"))
     _ = add_poem(desk, poem_with_id(desk, road).details.book_id, "The Road")
     expect formerly("admin", road) is none and formerly("ann", road) is none
+  })
+}
+
+test "from its first record on, a poem can't be deleted and its titles stay its own"
+    with scenarios, test_tabs {
+  play(() => {
+    desk = translator()
+    road = list_the_road(desk)
+    record(desk, road, "Manoa", reprint("2027-06"))
+    if each(true, false) { remove_record(desk, road, "Manoa") }
+    expect desk.send(Server.poems.delete(Seen.of(poem_with_id(desk, road)))) fails e
+      and e.message.contains("has a record of an outside printing, so it can't be deleted")
+    change_poem(desk, road, it => it.title = "The Way")
+    expect add_poem(desk, poem_with_id(desk, road).details.book_id, "The Road") fails e
+      and e.message.contains("as “The Way” by Kim Sowol")
+    offer(joined("ann"), road, reprint("2027-09"))
+    expect formerly("admin", road) == "Formerly “The Road” by Kim Sowol."
+    expect formerly("ann", road) is none
   })
 }
 

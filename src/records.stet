@@ -126,7 +126,7 @@ export mutation remove(
 }
 
 fn changeable_record(db: State, staff: Staff, seen: Seen<RecordVersion>) -> Record {
-  saved = access.record(db, staff, seen.value.key())
+  saved = access.any_record(db, staff, seen.value.key())
   seen.check_unchanged(
     RecordVersion { ..seen.value, revision: saved.revision() },
     message: "This record has changed since you saw it. Look at it again before you go on.",

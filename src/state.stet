@@ -100,7 +100,7 @@ pub type State {
   pub books: store.Table<Text, Book> = store.Table(),                               // by id
   pub poems: store.Table<Text, Poem, store.InMemory, PoemIndexes> = store.Table(),  // by id
 
-  // By poem id, the names that it has given up since its first offer, oldest first.
+  // By poem id, the names that it has given up since its first offer or record, oldest first.
   pub former_names: store.Table<Text, List<FormerName>, store.InMemory, FormerNameIndexes> =
     store.Table(),
 
@@ -162,11 +162,12 @@ pub State is saved_state.Stored {
     kept_offers = tx.keeps_rule("an offer stays its editor's, and is never deleted", are_kept)
     proved require kept_offers
 
-    offered_poems_stay = poems.all_changes(
-      before.poems,
-      (id, _, poem) => poem is not none or offers.count_under(id) == 0,
-    )
-    kept_poems = tx.keeps_rule("a poem that has had an offer isn't deleted", offered_poems_stay)
+    wanted_poems_stay = poems.all_changes(before.poems, (id, _, poem) => {
+      poem is not none or offers.count_under(id) + records.count_under(id) == 0
+    })
+
+    kept_poems =
+      tx.keeps_rule("a poem that has had an offer or a record isn't deleted", wanted_poems_stay)
     proved require kept_poems
 
     published_books_stay = books.all_changes(before.books, (_, old_book, new_book) => {
@@ -190,13 +191,15 @@ pub State is saved_state.Stored {
 
     names_stay = poems.all_changes(before.poems, (id, old_poem, _) => {
       was = old_poem else return true
-      before.offers.count_under(id) == 0 or after.holds_name(id, was.name_key())
+      before.offers.count_under(id) + before.records.count_under(id) == 0
+        or after.holds_name(id, was.name_key())
     })
       and former_names.all_changes(before.former_names, (id, old_names, _) => {
         (old_names else []).all(name => after.holds_name(id, name.key()))
       })
 
-    kept_names = tx.keeps_rule("a poem keeps each name it's had since its first offer", names_stay)
+    kept_names =
+      tx.keeps_rule("a poem keeps each name it's had since its first offer or record", names_stay)
     proved require kept_names
 
     names_are_own = poems.all_changes(before.poems, (id, old_poem, new_poem) => {

@@ -449,6 +449,17 @@ test "a record whose month has begun keeps its months unless it's said to be mis
   expect broken_by_saving(before, next_record(before, reprint("2027-10", 2), today), today) == ""
 }
 
+test "a poem that has had a record isn't deleted, and keeps its name" {
+  var before = recorded_state(is_removed: each(true, false))
+  before.offers.clear()
+  before.promises.remove(("road", "ann"))
+  expect rule_broken(before, "translator", db => db.poems.remove("road")).contains("isn't deleted")
+  renamed = Poem { ..poem_in("azaleas"), title: "The Way" }
+  expect rule_broken(before, "translator", db => db.save_poem("road", renamed)) == ""
+  expect rule_broken(before, "translator", db => db.poems.put("road", renamed))
+    .contains("keeps each name")
+}
+
 test "a record's months are held just until it's removed" {
   expect rule_broken(recorded_state(), "translator", db => db.promises.remove(manoa))
     .contains("and the records")
