@@ -1,8 +1,10 @@
 // What the translator reads: every offer, what accepting it would rule out, and the records.
 import server/backend { Now, Staff }
+import ../share/fees { Fee }
 import ../share/negotiation { Offer, Summary }
-import ../share/outside { Record }
+import ../share/outside { Details, Record }
 import ../share/schedule { Schedule }
+import ../share/slots { Slot }
 import ./access
 import ./account
 import ./catalog { PoemCard }
@@ -34,7 +36,15 @@ pub data DeskPoem {
 
 pub data ListedOffer { key editor_id: Text, offer: Summary }
 
-pub data PoemOverview { poem: PoemCard, offers: List<ListedOffer> }
+pub data ListedRecord { key id: Text, magazine: Text, fee: Fee?, slot: Slot }
+
+// `records` leaves out those that have been removed.
+pub data PoemOverview {
+  poem: PoemCard,
+  offers: List<ListedOffer>,
+  records: List<ListedRecord>,
+  has_had_record: Bool,
+}
 
 // Anyone can add offers to this, so each has a row of a fixed size. Its history and its rivals are
 // left for the query on one poem.
@@ -54,10 +64,18 @@ fn PoemOverview.new(db: State, staff: Staff, id: Str, saved: Poem, now: Moment) 
   claim if db.poems.row(id) == saved { result.is_true_to(db, now) }
 
   in_order = access.offers_for(db, staff, id).sorted_by(((_, offer)) => place_in_list(offer))
+  records = records_by_month(db, staff, id)
   PoemOverview {
     poem: PoemCard(db, id, saved, now),
     offers: in_order.map(((editor_id, offer)) => ListedOffer { editor_id, offer: offer.summary() }),
+    records: records.filter(it => not it.record.is_removed).map(it => ListedRecord(it)),
+    has_had_record: not records.is_empty(),
   }
+}
+
+fn ListedRecord.new(row: DeskRecord) -> ListedRecord {
+  Details { magazine, fee, slot, .. } = row.record.details
+  ListedRecord { id: row.id, magazine, fee, slot }
 }
 
 fn place_in_list(offer: Offer) -> (Int, Moment) { (offer.slot().month, offer.history[0].at) }

@@ -10,7 +10,8 @@ import ./main { play }
 import ./moves { agree, suggest_to }
 import ./offers { list_the_road, offer, own_version, proposal }
 import ./people { disable, enable, invited }
-import ./poems { add_poem }
+import ./poems { add_poem, poem_with_id }
+import ./records { record, remove_record }
 
 // Granta's offer clashes with Azalea's and with Poetry's, and Asymptote's with none of them.
 pub fn contested_poem(desk: TestClient) -> Text {
@@ -421,6 +422,80 @@ test "a deal whose month has begun has no button to cancel it" with scenarios, t
     disable(translator(), "ann")
     tab = translator_on("2027-06-01").open_tab("/desk/{road}")
     expect tab.texts(css(".offer .badge, .offer button")) == ["Accepted", "Editor disabled"]
+  })
+}
+
+// ## Records
+
+// "The Road" was in Azalea in 2025, is exclusive to Manoa until April, and will be in Brick after
+// the book. The only record of "Winter" has been removed.
+pub fn recorded_poem(desk: TestClient) -> Text {
+  road = list_the_road(desk)
+  winter = add_poem(desk, poem_with_id(desk, road).details.book_id, "Winter")
+  record(desk, road, "Brick", reprint("2029-06", 2), amount: 20.50)
+  record(desk, road, "Azalea", first("2025-05", 12), amount: 80)
+  record(desk, road, "Manoa", reprint("2027-01", 4))
+  record(desk, winter, "Poetry", reprint("2027-06"), amount: 999)
+  remove_record(desk, winter, "Poetry")
+  road
+}
+
+test "the timelines name each record, and the totals count those that aren't removed"
+    with scenarios, test_tabs {
+  play(() => {
+    desk = translator()
+    _ = recorded_poem(desk)
+    tab = desk.open_tab("/desk")
+    expect tab.texts(css(".stats dd")) == ["0", "0", "1 of 2", "$100.50"]
+    expect tab.texts(css(".poem-track small")) == [
+      "Azalea (Outside the desk) · Manoa (Outside the desk) · Brick (Outside the desk)",
+      "Printed by Azalea in May 2025 and Manoa in January 2027",
+      "No open offers",
+    ]
+    expect months_under(tab, `[aria-label^="Manoa"] .bar`) == "March to April 2027"
+    expect months_under(tab, `[aria-label^="Brick"] .bar`) == "June to July 2029"
+
+    tab.click("The Road")
+    expect tab.texts(css(".record-track .label")) == [
+      "Azalea Outside the desk · May 2025",
+      "Manoa Outside the desk · January 2027",
+      "Brick Outside the desk · June 2029",
+    ]
+    expect months_under(tab, `[aria-label^="Brick"] .bar`) == "June to July 2029"
+    expect tab.count(css(".record-track .dot")) == 1
+    tab.click("Desk")
+    tab.click("Winter")
+    expect tab.count(css(".record-track")) == 0
+  })
+}
+
+test "the timelines give an earlier deal's month in words" with scenarios, test_tabs {
+  play(() => {
+    _ = promised_poem(translator())
+    is_past = each(false, true)
+    tab = translator_on(if is_past { "2027-07-01" } else { "2027-06-30" }).open_tab("/desk")
+    expect tab.texts(css(".earlier")).first()
+      == if is_past { some(Text("Printed by Azalea in June 2027")) } else { none }
+    tab.click("The Road")
+    expect tab.texts(css(".offer-track small"))
+      == [if is_past { "$100 · Accepted · June 2027" } else { "$100 · Accepted" }]
+  })
+}
+
+test "Books warns of a record that's in a book's way, and doesn't offer to delete its poem"
+    with scenarios, test_tabs {
+  play(() => {
+    desk = translator()
+    _ = recorded_poem(desk)
+    tab = desk.open_tab("/books")
+    expect not tab.is_visible("Delete The Road") and not tab.is_visible("Delete Winter")
+    expect tab.texts(css(".room")) == ["Your promises let you bring it forward as far as May 2027."]
+    tab.click("Edit Azaleas")
+    tab.type("Publication date", "2027-04-30")
+    expect tab.texts(css("dialog .alert"))
+      == ["This would break your promise to Manoa (Outside the desk) for “The Road”."]
+    tab.type("Publication date", "2027-06-01")
+    expect tab.count(css("dialog .alert")) == 0
   })
 }
 

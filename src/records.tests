@@ -99,6 +99,7 @@ test "a poem that was printed in 2025 can only be reprinted, and editors aren't 
     fee = Fee { amount: 80, currency: :usd }
     expect records_of(desk, road).map(it => it.record.details)
       == [Details { magazine: "Azalea", slot: first("2025-05", 12), fee, note }]
+    expect desk.open_tab("/desk").texts(css(".stats dd")) == ["0", "0", "1 of 1", "$180"]
     tab = ann.open_tab("/poems")
     expect tab.texts(css(".availability")) == ["Available to reprint from March 2027."]
     tab.click("The Road")

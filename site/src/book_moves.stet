@@ -33,6 +33,7 @@ fn last_closed_month(book: Slot, promised: [Slot], this_month: Month) -> Month? 
 // Warns of what would happen if the book took the slot that's being typed.
 pub view MoveWarning(contents: List<PoemOverview>, disabled_ids: List<Text>, book: Slot) {
   live broken = in_the_way(contents, disabled_ids, book, (offer, _) => offer.status is :accepted)
+    + records_in_the_way(contents, book)
   live ruled_out =
     in_the_way(contents, disabled_ids, book, (offer, it) => offer.can_go_ahead(it.poem.schedule))
 
@@ -62,4 +63,12 @@ fn in_the_way(
   }
 
   names
+}
+
+fn records_in_the_way(contents: [PoemOverview], book: Slot) -> List<Text> {
+  contents.flat_map(it => {
+    it.records
+      .filter(row => not slots.are_compatible(row.slot, book))
+      .map(row => "{standing.record_name(row.magazine)} for “{it.poem.title}”")
+  })
 }

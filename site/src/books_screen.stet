@@ -4,7 +4,7 @@ import icons { Icon }
 import locale
 import widgets/dialog
 import ../../src/books { ListedBook }
-import ../../src/desk { ListedOffer, PoemOverview }
+import ../../src/desk { PoemOverview }
 import ../../src/poems { ListedPoem }
 import ./book_form { EditBookDialog, NewBookDialog }
 import ./book_moves { RoomToMove }
@@ -48,8 +48,8 @@ view BooksScreen() at "/books" in Shell {
       }
       <ul class="list">
         for poem in contents {
-          offers = @overview.first_where(it => it.poem.id == poem.id)?.offers else []
-          <PoemRow poem={poem} offers={offers} all_books={@all_books} disabled_ids={@disabled_ids}/>
+          listed = @overview.first_where(it => it.poem.id == poem.id)
+          <PoemRow poem={poem} listed={listed} all_books={@all_books} disabled_ids={@disabled_ids}/>
         }
       </ul>
     </article>
@@ -116,7 +116,7 @@ view BookHeader(book: ListedBook, contents: List<PoemOverview>, disabled_ids: Li
 
 view PoemRow(
   poem: ListedPoem,
-  offers: List<ListedOffer>,
+  listed: PoemOverview?,
   all_books: List<ListedBook>,
   disabled_ids: List<Text>,
 ) {
@@ -130,7 +130,9 @@ view PoemRow(
       <small><Byline poet={poem.details.poet} original_title={poem.details.original_title}/></small>
     </div>
     if not poem.details.is_open { <span class="badge">"Closed to new offers"</span> }
-    if offers.is_empty() {
+    if listed is some(it) and (it.has_had_record or not it.offers.is_empty()) {
+      <span class="muted placed wide-only">{calendar.summary(it, disabled_ids)}</span>
+    } else {
       <button
         class="ghost small"
         aria-label="Delete {@title}"
@@ -138,8 +140,6 @@ view PoemRow(
       >
         "Delete"
       </button>
-    } else {
-      <span class="muted placed wide-only">{calendar.summary(offers, disabled_ids)}</span>
     }
     <button class="ghost small" aria-label="Edit {@title}" on.click={@is_editing = true}>
       "Edit"

@@ -1,14 +1,20 @@
 // One timeline for all of the poems, with a track for each.
+import locale
+import ../../share/months
 import ../../share/wording
-import ../../src/desk { ListedOffer, PoemOverview }
+import ../../src/desk { ListedOffer, ListedRecord, PoemOverview }
 import ./poem_parts { BookPrinting }
 import ./standing
 import ./timeline { BookLine, Legend, LookKey, Printing, Span, Timeline, Track }
 
 pub view Calendar(overview: List<PoemOverview>, disabled_ids: List<Text>) {
   this_month = overview.first()?.poem.schedule.this_month else return
-  shown =
-    overview.flat_map(it => drawn_offers(it).map(row => row.offer.slot) + [it.poem.schedule.book])
+  shown = overview.flat_map(it => {
+    drawn_offers(it).map(row => row.offer.slot)
+      + it.records.map(row => row.slot)
+      + [it.poem.schedule.book]
+  })
+
   span = timeline.span_for(this_month, shown)
 
   <div class="stack chart">
@@ -31,14 +37,35 @@ fn drawn_offers(listed: PoemOverview) -> List<ListedOffer> {
   )
 }
 
+// A record that's over before the timeline starts would only get an empty line.
+fn drawn_records(listed: PoemOverview, span: Span) -> List<ListedRecord> {
+  listed.records.filter(row => max(row.slot.month, row.slot.last_exclusive_month()) >= span.first)
+}
+
+// Each deal and record from before the timeline starts, as in "Azalea in May 2025".
+fn earlier_printings(listed: PoemOverview, span: Span) -> List<Text> {
+  deals = listed.offers.filter(row => row.offer.status is :accepted)
+  printings = deals.map(row => (row.offer.slot.month, row.offer.magazine))
+    + listed.records.map(row => (row.slot.month, row.magazine))
+  printings
+    .filter(((month, _)) => month < span.first)
+    .sorted()
+    .map(((month, magazine)) => "{magazine} in {months.name(month)}")
+}
+
 view PoemTrack(span: Span, listed: PoemOverview, disabled_ids: List<Text>) {
   live poem = listed.poem
   live drawn = drawn_offers(listed)
+  live records = drawn_records(listed, span)
+  live earlier = earlier_printings(listed, span)
 
-  <Track class="poem-track" lines={max(@drawn.size, 1)}>
+  <Track class="poem-track" lines={max(@drawn.size + @records.size, 1)}>
     view label() {
       <a class="poem-title" href="/desk/{@poem.id}">{@poem.title}</a>
-      <small class="muted">{summary(listed.offers, disabled_ids)}</small>
+      <small class="muted">{summary(listed, disabled_ids)}</small>
+      if not @earlier.is_empty() {
+        <small class="muted earlier">"Printed by {locale.list(@earlier)}"</small>
+      }
     }
     <BookLine span={span} book={@poem.schedule.book}/>
     <BookPrinting span={span} poem={@poem}/>
@@ -53,14 +80,25 @@ view PoemTrack(span: Span, listed: PoemOverview, disabled_ids: List<Text>) {
         description="{row.offer.magazine}{note}: {wording.describe(slot)}"
       />
     }
+    for i, row in @records key row.id {
+      <Printing
+        span={span}
+        slot={row.slot}
+        line={@drawn.size + i + 1}
+        look={:promised}
+        description="{standing.record_name(row.magazine)}: {wording.describe(row.slot)}"
+      />
+    }
   </Track>
 }
 
 // As in "Granta · 2 open offers".
-pub fn summary(offers: [ListedOffer], disabled_ids: [Text]) -> Text {
+pub fn summary(listed: PoemOverview, disabled_ids: [Text]) -> Text {
+  offers = listed.offers
   var parts = offers
     .filter(row => row.offer.status is :accepted)
     .map(row => row.offer.magazine + standing.disabled_note(row.editor_id, disabled_ids))
+  parts.append(listed.records.map(row => standing.record_name(row.magazine)))
   open = offers.filter(row => row.offer.status.is_open())
   if not open.is_empty() {
     disabled = open.count(row => disabled_ids.has(row.editor_id))

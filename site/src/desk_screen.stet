@@ -59,7 +59,7 @@ view DeskScreen() at "/desk" in Shell {
         "{@overview.count(it => not it.poem.schedule.promised.is_empty())} of {@overview.size}"
       </dd>
     </div>
-    <div><dt>"Fees agreed"</dt><dd>{money.total_text(agreed_fees(@items))}</dd></div>
+    <div><dt>"Fees agreed"</dt><dd>{money.total_text(agreed_fees(@items, @overview))}</dd></div>
   </dl>
   <section>
     <h2>"To answer"</h2>
@@ -76,8 +76,9 @@ view DeskScreen() at "/desk" in Shell {
   </section>
 }
 
-fn agreed_fees(items: [Item]) -> List<Fee> {
+fn agreed_fees(items: [Item], overview: [PoemOverview]) -> List<Fee> {
   items.filter(item => item.stands is :accepted).map(item => item.row.offer.fee)
+    + overview.flat_map(it => it.records.filter_map(row => row.fee))
 }
 
 view InboxRow(item: Item, is_disabled: Bool) {

@@ -1,11 +1,15 @@
 // A poem's timeline as the translator sees it. Choosing an offer shows what accepting it would do.
+import ../../share/months
+import ../../share/outside { Details }
+import ../../share/schedule { Schedule }
+import ../../share/slots { Slot }
 import ../../share/wording
 import ../../src/desk { DeskOffer, DeskPoem }
 import ./money
 import ./poem_parts { Backdrop, BookTrack }
 import ./rivals
 import ./standing
-import ./timeline { ClosedMonths, Legend, LookKey, Printing, ShadeKey, Timeline, Track }
+import ./timeline { ClosedMonths, Legend, LookKey, Printing, ShadeKey, Span, Timeline, Track }
 
 pub view OffersTimeline(
   desk_poem: DeskPoem,
@@ -15,8 +19,10 @@ pub view OffersTimeline(
 ) {
   live schedule = desk_poem.poem.schedule
   live drawn = desk_poem.offers.filter(it => not it.offer.status.has_ended())
-  live span =
-    timeline.span_for(@schedule.this_month, @drawn.map(it => it.offer.slot()) + [@schedule.book])
+  live span = timeline.span_for(
+    @schedule.this_month,
+    @drawn.map(it => it.offer.slot()) + @schedule.promised + [@schedule.book],
+  )
   live tried = if chosen is some(it) and it.offer.can_go_ahead(@schedule) {
     it.offer.slot()
   } else {
@@ -32,6 +38,9 @@ pub view OffersTimeline(
       hint={if @drawn.size > 1 { "Choose an offer to see what it would rule out." } else { "" }}
     >
       <BookTrack span={@span} poem={desk_poem.poem}/>
+      for row in desk_poem.records if not row.record.is_removed {
+        <RecordTrack span={@span} schedule={@schedule} details={row.record.details} tried={@tried}/>
+      }
       for row in @drawn {
         (terms, slot) = (row.offer.terms, row.offer.slot())
         stands = standing.of(row.offer.summary(), @schedule)
@@ -54,6 +63,7 @@ pub view OffersTimeline(
               } else {
                 {stands.for_translator}
               }
+              if stands is :accepted and slot.month < @span.first { " · {months.name(slot.month)}" }
               {standing.disabled_note(row.editor_id, disabled_ids)}
             </small>
           }
@@ -76,4 +86,23 @@ pub view OffersTimeline(
       <ShadeKey is_tentative={true}>"The chosen offer would close"</ShadeKey>
     </Legend>
   </div>
+}
+
+view RecordTrack(span: Span, schedule: Schedule, details: Details, tried: Slot?) {
+  <Track class="record-track">
+    view label() {
+      {details.magazine}
+      <small class="muted">"{standing.outside} · {months.name(details.slot.month)}"</small>
+    }
+    <Backdrop span={span} schedule={schedule}/>
+    if tried is some(slot) {
+      <ClosedMonths span={span} slot={slot} is_tentative={true}/>
+    }
+    <Printing
+      span={span}
+      slot={details.slot}
+      look={:promised}
+      description="{standing.record_name(details.magazine)}: {wording.describe(details.slot)}"
+    />
+  </Track>
 }

@@ -49,3 +49,8 @@ pub view DisabledBadge() { <span class="badge danger">"Editor disabled"</span> }
 pub fn disabled_note(editor_id: Str, disabled_ids: [Text]) -> Text {
   if disabled_ids.has(editor_id) { " (editor disabled)" } else { "" }
 }
+
+pub const outside = "Outside the desk"
+
+// As in "Azalea (Outside the desk)".
+pub fn record_name(magazine: Str) -> Text { "{magazine} ({outside})" }
