@@ -37,6 +37,9 @@ pub fn is_january(month: Int) -> Bool { month.floor_mod(12) == 0 }
 // As in "June 2027".
 pub fn name(month: Int) -> Text { "{names[month.floor_mod(12)]} {year(month)}" }
 
+// As in "June" for 6.
+pub fn name_in_year(month_of_year: Int) -> Text { names[month_of_year - 1] }
+
 // As in "Jun".
 pub fn abbreviation(month: Int) -> Text { names[month.floor_mod(12)].first_bytes(3) }
 

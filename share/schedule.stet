@@ -15,6 +15,11 @@ pub fn Schedule.obstacle(self, slot: Slot) -> Obstacle? {
   claim (result is none) == @has_room_for(slot)
 
   if slot.month < @this_month { return :past }
+  @obstacle_to_record(slot)
+}
+
+// The same for a record of an outside printing, whose month may have passed.
+pub fn Schedule.obstacle_to_record(self, slot: Slot) -> Obstacle? {
   if slot.month >= @this_month + months_ahead { return :too_far_ahead }
   for promise in @promised {
     if slots.clash(slot, promise) is some(clash) { return :magazine(clash, promise) }

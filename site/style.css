@@ -43,12 +43,22 @@ a.poem-title:hover { color: var(--primary-text); text-decoration: underline }
 .wide-dialog { width: 44rem }
 .chart { --gap: .65rem }
 
-.offer { display: grid; grid-template-columns: minmax(0, 5fr) minmax(0, 3fr); align-items: start; gap: 1.5rem 3rem; overflow-wrap: anywhere }
+.offer, .record { display: grid; grid-template-columns: minmax(0, 5fr) minmax(0, 3fr); align-items: start; gap: 1.5rem 3rem; overflow-wrap: anywhere }
 .offer-form { display: grid; grid-template-columns: minmax(0, 2fr) minmax(0, 3fr); align-items: start; gap: 1.25rem 2.5rem; max-width: none }
 .offer-form > :not(.stack) { grid-column: 1 / -1 }
 .offer-form footer { align-items: center }
 .offer-form footer small { margin-inline-end: auto }
-@media (max-width: 56rem) { .offer, .offer-form { grid-template-columns: minmax(0, 1fr) } }
+@media (max-width: 56rem) { .offer, .record, .offer-form { grid-template-columns: minmax(0, 1fr) } }
+
+.terms { display: flex; flex-wrap: wrap; gap: .75rem 2.25rem; margin: 0 }
+.terms dt { color: var(--muted-foreground); font-size: .8rem; font-weight: 400 }
+.terms dd { margin: 0; font-family: var(--font-heading); font-size: 1.25rem }
+
+.history { margin: 0; padding: 0; font-size: .875rem; list-style: none }
+.history li { position: relative; margin: 0; padding: 0 0 1rem 1.1rem; border-inline-start: 1px solid var(--border) }
+.history li:last-child { padding-bottom: 0; border-color: transparent }
+.history li::before { content: ""; position: absolute; top: .4rem; inset-inline-start: -4px; width: 7px; height: 7px; border-radius: 50%; background: var(--muted-foreground) }
+.history blockquote { margin: .25rem 0; padding: 0; border: 0; color: inherit; font-family: var(--font-heading); font-size: 1.05rem; font-style: italic; white-space: pre-line }
 
 article.book { --gap: .25rem }
 article.book > header h2 { color: var(--seal) }

@@ -1,6 +1,6 @@
 import tasks
-import test_tabs { css }
-import server/scenarios { TestClient, checkpoint, kill, start, wait }
+import test_tabs { BrowserTab, css }
+import server/scenarios { TestClient, becomes_true, checkpoint, kill, start, wait }
 import ../share/slots { first, reprint }
 import ./account { joined, signed_in, translator, translator_on }
 import ./answers { accept_from, offer_from, promised_poem, version_from }
@@ -394,5 +394,76 @@ test "an editor can't make, change or remove a record, nor is a deal taken for o
 
     deal = RecordVersion { poem_id: road, id: offer_from(desk, road, "ann").editor_id, revision: 2 }
     expect desk.send(Server.records.remove(Seen.of(deal), true)) fails e and e.kind is :not_found
+  })
+}
+
+// ## On the page
+
+fn fill_in(tab: BrowserTab, magazine: Str, month: Str, year: Str, exclusive_months: Str) {
+  tab.click("Record a printing")
+  tab.type("Magazine", magazine)
+  tab.type("Month", month)
+  tab.type("Year", year)
+  tab.type("Exclusive months", exclusive_months)
+}
+
+test "the translator records a printing, and is told what's in the way of another"
+    with scenarios, test_tabs {
+  play(() => {
+    desk = translator()
+    road = list_the_road(desk)
+    change_poem(desk, road, it => it.is_open = false)
+    tab = desk.open_tab("/desk/{road}")
+    fill_in(tab, "Azalea", "May", "2025", "12")
+    tab.click("It was promised first publication")
+    tab.type("Fee", "80")
+    tab.type("Note", "Contract in the blue folder")
+    expect tab.texts(css(".verdict")) == ["Saving rules out no open offer."]
+    tab.click("Save record")
+    expect tab.texts(css(".record h3, .record .badge, .record dd, .record .note")) == [
+      "Azalea",
+      "Outside the desk",
+      "$80",
+      "May 2025",
+      "May 2025 to April 2026",
+      "Yes",
+      "Contract in the blue folder",
+    ]
+
+    fill_in(tab, "Manoa", "April", "2026", "0")
+    expect tab.texts(css("dialog .alert"))
+      == ["Azalea has it exclusively for May 2025 to April 2026."]
+    tab.type("Year", "2027")
+    tab.type("Exclusive months", "12")
+    expect tab.has_text(css("dialog .alert"), "“Azaleas” is dated March 2028.")
+    tab.type("Year", "1899")
+    tab.click("Save record")
+    expect tab.is_visible("Enter a year from 1900 on, in four digits.")
+    tab.type("Year", "2026")
+    tab.type("Month", "May")
+    tab.click("Save record")
+    expect tab.texts(css(".record dd"))[4..] == ["None", "May 2026", "May 2026 to April 2027", "No"]
+  })
+}
+
+test "an offer that arrives while a record is being filled in stops the save once"
+    with scenarios, test_tabs {
+  play(() => {
+    desk = translator()
+    road = poem_with_summer_offers(desk)
+    tab = desk.open_tab("/desk/{road}")
+    fill_in(tab, "Manoa", "June", "2027", "3")
+    expect tab.texts(css("dialog .verdict, dialog .rivals strong"))
+      == ["Saving rules out 2 open offers.", "Granta ($100)", "Brick ($100)"]
+    if each(true, false) {
+      offer(joined("dee"), road, reprint("2027-08"), magazine: "Azalea", amount: 900)
+      expect becomes_true(15s, () => tab.count(css("dialog .rivals li")) == 3)
+      tab.click("Save record")
+      expect records_of(desk, road).is_empty() and tab.has_text(css("dialog"), "has changed since")
+    }
+
+    tab.click("Save record")
+    expect records_of(desk, road).size == 1
+    expect tab.texts(css(".offer-track small"))[..2] == ["$100 · Ruled out", "$100 · Ruled out"]
   })
 }

@@ -5,6 +5,7 @@ import ./layout { Shell }
 import ./offer_panel { OfferPanel }
 import ./offers_timeline { OffersTimeline }
 import ./poem_parts { PoemHeader }
+import ./record_list { RecordList }
 import ./standing
 
 view DeskPoemScreen(id: Text, edit editor: Text = "") at "/desk/{id}" in Shell {
@@ -63,6 +64,7 @@ view DeskPoemScreen(id: Text, edit editor: Text = "") at "/desk/{id}" in Shell {
       }
     </div>
   }
+  <RecordList desk_poem={@desk_poem} disabled_ids={@disabled_ids}/>
 }
 
 fn most_pressing(desk_poem: DeskPoem) -> DeskOffer? {

@@ -2,7 +2,6 @@
 import calls
 import locale
 import widgets/dialog
-import ../../share/schedule { Obstacle }
 import ../../share/wording
 import ../../src/answers
 import ../../src/desk { DeskOffer, DeskPoem }
@@ -45,7 +44,7 @@ view Outlook(desk_poem: DeskPoem, chosen: DeskOffer, disabled_ids: List<Text>) {
 
   if schedule.obstacle(slot) is some(obstacle) {
     <p class="alert advice">
-      "{explain_by_name(desk_poem, obstacle)} {wording.way_out(schedule, slot)}"
+      "{rivals.explain_by_name(desk_poem, obstacle)} {wording.way_out(schedule, slot)}"
     </p>
   } else {
     <RivalList
@@ -56,17 +55,6 @@ view Outlook(desk_poem: DeskPoem, chosen: DeskOffer, disabled_ids: List<Text>) {
       disabled_ids={disabled_ids}
     />
   }
-}
-
-fn explain_by_name(desk_poem: DeskPoem, obstacle: Obstacle) -> Text {
-  :magazine(_, theirs) = obstacle else return wording.explain(obstacle)
-  if desk_poem.records.first_where(it => it.record.held_slot() == theirs) is some(row) {
-    return wording.explain(obstacle, holder: row.record.details.magazine)
-  }
-
-  holder = desk_poem.offers.first_where(it => it.offer.promised_slot() == theirs)
-    else panic("every promise is a record or an accepted offer")
-  wording.explain(obstacle, holder: holder.offer.terms.magazine)
 }
 
 view Answers(desk_poem: DeskPoem, chosen: DeskOffer, disabled_ids: List<Text>) {

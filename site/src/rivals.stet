@@ -2,8 +2,9 @@
 import icons { Icon }
 import ../../share/months { Month }
 import ../../share/negotiation { Offer }
-import ../../share/schedule { Schedule }
+import ../../share/schedule { Obstacle, Schedule }
 import ../../share/slots { Slot }
+import ../../share/wording
 import ../../src/desk { DeskOffer, DeskPoem, ListedOffer, PoemOverview }
 import ./money
 import ./standing
@@ -39,6 +40,21 @@ pub fn ruled_out_in(desk_poem: DeskPoem, chosen: DeskOffer, month: Month) -> Lis
   })
 }
 
+// The same for a record in this slot. `schedule` is the poem's, without that record.
+pub fn ruled_out_by_record(desk_poem: DeskPoem, schedule: Schedule, slot: Slot) -> List<DeskOffer> {
+  claim every row: DeskOffer {
+    result.has(row)
+      == (desk_poem.offers.has(row)
+        and row.offer.wanted_slot() is some(theirs)
+        and schedule.has_room_for(theirs)
+        and not (slots.respects(slot, theirs) and slots.respects(theirs, slot)))
+  }
+
+  desk_poem.offers.filter(row => {
+    row.offer.status.is_open() and schedule.would_rule_out(slot, row.offer.slot())
+  })
+}
+
 // The overview isn't sent each offer's rivals, so it counts them.
 pub fn count_ruled_out_by(listed: PoemOverview, chosen: ListedOffer) -> Int {
   listed.offers.count(other => {
@@ -61,30 +77,43 @@ pub fn best_other_month(desk_poem: DeskPoem, chosen: DeskOffer) -> Month? {
   others.min_by(month => (ruled_out_in(desk_poem, chosen, month).size, (month - asked.month).abs()))
 }
 
+// Says why a slot can't be promised, and names the magazine that's in the way.
+pub fn explain_by_name(desk_poem: DeskPoem, obstacle: Obstacle) -> Text {
+  :magazine(_, theirs) = obstacle else return wording.explain(obstacle)
+  if desk_poem.records.first_where(it => it.record.held_slot() == theirs) is some(row) {
+    return wording.explain(obstacle, holder: row.record.details.magazine)
+  }
+
+  holder = desk_poem.offers.first_where(it => it.offer.promised_slot() == theirs)
+    else panic("every promise is a record or an accepted offer")
+  wording.explain(obstacle, holder: holder.offer.terms.magazine)
+}
+
 // As in "Granta ($80)".
 pub fn name_and_fee(rival: DeskOffer) -> Text {
   "{rival.offer.terms.magazine} ({money.text(rival.offer.terms.fee)})"
 }
 
 // Lists the rivals that a deal on `slot` would rule out, and where each could go instead. `deal`
-// begins the sentence, as "Accepting" does.
+// begins the sentence, as "Accepting" does, and `kind` says what sort of offers they are.
 pub view RivalList(
   deal: Str,
   schedule: Schedule,
   slot: Slot,
   rivals: List<DeskOffer>,
   disabled_ids: List<Text>,
+  kind: Str = "other",
 ) {
   live afterward = schedule.with_promise(slot)
 
   if rivals.is_empty() {
-    <p class="verdict clear"><Icon name={icons.check}/>"{deal} rules out no other offer."</p>
+    <p class="verdict clear"><Icon name={icons.check}/>"{deal} rules out no {kind} offer."</p>
     return
   }
   <div class="rivals">
     <p class="verdict">
       <Icon name={icons.ban}/>
-      "{deal} rules out {rivals.size.with_noun("other offer", "other offers")}."
+      "{deal} rules out {rivals.size.with_noun("{kind} offer", "{kind} offers")}."
     </p>
     <ul>
       for rival in rivals {

@@ -1,0 +1,126 @@
+// The dialogs in which the translator records an outside printing, and corrects a record.
+import calls
+import editing { Draft }
+import widgets/dialog { Dialog }
+import ../../share/fees { Currency }
+import ../../share/months
+import ../../share/schedule { Schedule }
+import ../../share/slots { Slot }
+import ../../share/wording
+import ../../src/desk { DeskPoem, OfferVersion }
+import ../../src/records { RecordInput }
+import ./layout { DialogButtons, Field }
+import ./rivals { RivalList }
+
+pub view NewRecordDialog(desk_poem: DeskPoem, disabled_ids: List<Text>, on.close) {
+  var draft = Draft<RecordInput>.blank()
+  live schedule = desk_poem.poem.schedule
+  live slot = typed_slot(@draft)
+  live shown = calls.deciding_on(losing_versions(desk_poem, @schedule, @slot))
+
+  <Dialog aria-label="Record an outside printing" class="wide-dialog" on.close={on.close()}>
+    <form
+      edits={edit @draft}
+      key={desk_poem.poem.id}
+      on.submit={
+        await Server.records.add(desk_poem.poem.id, @shown.seen, form)
+        form.reset()
+        on.close()
+      }
+    >
+      <hgroup>
+        <h2>"Record an outside printing"</h2>
+        <p>"Editors see only the months that it holds, and nobody is mailed."</p>
+      </hgroup>
+      <RecordFields record={edit @draft}/>
+      if @slot is some(slot) {
+        <Outlook
+          desk_poem={desk_poem}
+          schedule={@schedule}
+          slot={slot}
+          disabled_ids={disabled_ids}
+        />
+      }
+      <DialogButtons label="Save record" on.cancel={on.close()}/>
+    </form>
+  </Dialog>
+}
+
+fn typed_slot(draft: Draft<RecordInput>) -> Slot? {
+  Slot {
+    month: months.in_year(try draft.year.value(), try draft.month_of_year.value()),
+    exclusive_months: try draft.exclusive_months.value(),
+    is_first: try draft.is_first.value(),
+  }
+}
+
+// The server checks that these are what the translator was shown.
+fn losing_versions(desk_poem: DeskPoem, schedule: Schedule, slot: Slot?) -> List<OfferVersion> {
+  losers = rivals.ruled_out_by_record(desk_poem, schedule, slot else return [])
+  losers.map(row => row.acceptance.offer).sorted_by(it => it.editor_id[..])
+}
+
+// Says what stands in a record's way, or else what it would rule out.
+view Outlook(desk_poem: DeskPoem, schedule: Schedule, slot: Slot, disabled_ids: List<Text>) {
+  match schedule.obstacle_to_record(slot) {
+    some(:book(clash)) => <p class="alert danger" role="status">
+      {wording.explain_book(clash, desk_poem.poem.book_title, schedule.book.month)}
+    </p>
+    some(obstacle) => <p class="alert danger" role="status">
+      {rivals.explain_by_name(desk_poem, obstacle)}
+    </p>
+    none => <RivalList
+      deal="Saving"
+      kind="open"
+      schedule={schedule}
+      slot={slot}
+      rivals={rivals.ruled_out_by_record(desk_poem, schedule, slot)}
+      disabled_ids={disabled_ids}
+    />
+  }
+}
+
+view RecordFields(edit record: Draft<RecordInput>) {
+  <Field label="Magazine" value={edit @record.magazine} required autofocus/>
+  <div class="pair">
+    <div class="field">
+      <label>
+        "Month"
+        <select value={edit @record.month_of_year} required>
+          <option value="">"Choose"</option>
+          for number in 1..=12 {
+            <option value={number}>{months.name_in_year(number)}</option>
+          }
+        </select>
+      </label>
+    </div>
+    <Field label="Year" inputmode="numeric" value={edit @record.year} required/>
+    <Field
+      label="Exclusive months"
+      hint="Its own month is the first."
+      type="number"
+      min="0"
+      max={slots.most_exclusive_months}
+      value={edit @record.exclusive_months}
+      required
+    />
+  </div>
+  <label>
+    <input type="checkbox" checked={edit @record.is_first}/>
+    "It was promised first publication"
+  </label>
+  <div class="pair">
+    <Field label="Fee" inputmode="decimal" placeholder="Optional" value={edit @record.amount}/>
+    <div class="field">
+      <label>
+        "Currency"
+        <select value={edit @record.currency}>
+          for currency in Currency.all { <option value={currency.name}>{currency.label}</option> }
+        </select>
+      </label>
+    </div>
+  </div>
+  <label>
+    "Note" <textarea rows="2" placeholder="Optional" value={edit @record.note}></textarea>
+  </label>
+}

@@ -1,0 +1,130 @@
+// A poem's records of outside printings, on the translator's desk.
+import icons { Icon }
+import locale
+import time
+import ../../share/months
+import ../../share/outside { Details, Line }
+import ../../share/wording
+import ../../src/desk { DeskPoem, DeskRecord }
+import ./money
+import ./record_form { NewRecordDialog }
+import ./standing
+
+pub view RecordList(desk_poem: DeskPoem, disabled_ids: List<Text>) {
+  var is_adding = false
+
+  <section class="stack">
+    <header class="row">
+      <h2>"Outside printings"</h2>
+      <button class="end" on.click={@is_adding = true}>
+        <Icon name={icons.plus}/>
+        "Record a printing"
+      </button>
+    </header>
+    if desk_poem.records.is_empty() {
+      <p class="muted">
+        "If a magazine has printed this poem, or has agreed to by mail, record it to hold its months."
+      </p>
+    }
+    for row in desk_poem.records { <RecordCard row={row}/> }
+  </section>
+  if @is_adding {
+    <NewRecordDialog
+      desk_poem={desk_poem}
+      disabled_ids={disabled_ids}
+      on.close={@is_adding = false}
+    />
+  }
+}
+
+view RecordCard(row: DeskRecord) {
+  live details = row.record.details
+
+  <article class="card record">
+    <div class="stack">
+      <div class="row">
+        <h3><cite>{@details.magazine}</cite></h3>
+        if row.record.is_removed {
+          <span class="badge">"Removed"</span>
+        } else {
+          <span class="badge success">{standing.outside}</span>
+        }
+      </div>
+      <Terms details={@details}/>
+      if not @details.note.is_blank() { <p class="prose note">{@details.note}</p> }
+    </div>
+    <ol class="history" aria-label="History">
+      for i, line in reverse row.record.history key i {
+        <li>
+          <p>{what_changed(line)}</p>
+          <small class="muted">{locale.date(time.date(line.at), :long)}</small>
+        </li>
+      }
+    </ol>
+  </article>
+}
+
+view Terms(details: Details) {
+  <dl class="terms">
+    <div><dt>"Fee"</dt><dd>{fee_text(details)}</dd></div>
+    <div><dt>"Publication"</dt><dd>{months.name(details.slot.month)}</dd></div>
+    <div>
+      <dt>"Exclusive"</dt>
+      <dd>
+        if details.slot.exclusive_months == 0 {
+          "No"
+        } else {
+          {wording.exclusive_span(details.slot)}
+        }
+      </dd>
+    </div>
+    <div>
+      <dt>"Promised first"</dt>
+      <dd>
+        if details.slot.is_first { "Yes" } else { "No" }
+      </dd>
+    </div>
+  </dl>
+}
+
+fn fee_text(details: Details) -> Text { details.fee.map(fee => money.text(fee)) else "None" }
+
+fn what_changed(line: Line) -> Text {
+  what = match line.change {
+    :recorded(details) => "Recorded {details.magazine} for {wording.describe(details.slot)}."
+    :corrected(was, is_now) => "Changed {locale.list(differences(was, is_now))}."
+    :removed => "Removed the record."
+  }
+
+  if line.is_mistaken { "{what} The translator confirmed that it was mistaken." } else { what }
+}
+
+fn differences(was: Details, is_now: Details) -> List<Text> {
+  var found = List<Text>()
+  (from, to) = (was.slot, is_now.slot)
+  if was.magazine != is_now.magazine {
+    found.push("the magazine from {was.magazine} to {is_now.magazine}")
+  }
+
+  if from.month != to.month {
+    found.push("the month from {months.name(from.month)} to {months.name(to.month)}")
+  }
+
+  if from.exclusive_months != to.exclusive_months {
+    found.push("the exclusive months from {from.exclusive_months} to {to.exclusive_months}")
+  }
+
+  if from.is_first != to.is_first {
+    found.push(if to.is_first { "“first” from no to yes" } else { "“first” from yes to no" })
+  }
+
+  if was.fee != is_now.fee { found.push("the fee from {paid(was)} to {paid(is_now)}") }
+  if was.note != is_now.note { found.push("the note from {noted(was)} to {noted(is_now)}") }
+  found
+}
+
+fn paid(details: Details) -> Text { details.fee.map(fee => money.text(fee)) else "none" }
+
+fn noted(details: Details) -> Text {
+  if details.note.is_empty() { "none" } else { "“{details.note}”" }
+}
