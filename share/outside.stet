@@ -1,9 +1,9 @@
 // The translator's record of a printing that was arranged outside the desk. Whether its months are
 // free is a matter for the schedule.
 import json { Json }
-import ./fees { Fee }
+import ./fees { Amount, Currency, Fee }
 import ./months { Month }
-import ./slots { Slot }
+import ./slots { ExclusiveMonths, Slot }
 
 // For each poem, not counting those that have been removed.
 pub const most_records = 20
@@ -49,4 +49,33 @@ pub fn Record.corrected(self, details: Details, now: Moment, is_mistaken: Bool) 
 pub fn Record.removed(self, now: Moment, is_mistaken: Bool) -> Record {
   line = Line { at: now, change: :removed, is_mistaken }
   Record { ..self, is_removed: true, history: @history + [line] }
+}
+
+pub type Year = Int where 1900 <= it <= 9999, "Enter a year from 1900 on, in four digits."
+pub type MonthOfYear = Int where 1 <= it <= 12, "Choose a month."
+
+// What the record form holds.
+pub data RecordInput {
+  magazine: Magazine,
+  month_of_year: MonthOfYear,
+  year: Year,
+  exclusive_months: ExclusiveMonths = 0,
+  is_first: Bool = false,
+  amount: Amount? = none,
+  currency: Currency = :usd,
+  note: Note = "",
+}
+
+pub fn RecordInput.new(details: Details) -> RecordInput {
+  Details { magazine, slot, fee, note } = details
+  RecordInput {
+    magazine,
+    month_of_year: slot.month % 12 + 1,
+    year: months.year(slot.month),
+    exclusive_months: slot.exclusive_months,
+    is_first: slot.is_first,
+    amount: fee?.amount,
+    currency: fee?.currency else :usd,
+    note,
+  }
 }

@@ -58,6 +58,13 @@ pub fn Schedule.with_promise(self, slot: Slot) -> Schedule {
   Schedule { ..self, promised: @promised + [slot] }
 }
 
+// Takes out just one copy, since another magazine may hold a slot that's exactly the same.
+pub fn Schedule.without_promise(self, slot: Slot) -> Schedule {
+  var rest = copy self
+  if rest.promised.find(slot) is some(at) { _ = rest.promised.remove(at) }
+  rest
+}
+
 // The months that an offer can ask for, whether or not they're free.
 pub fn Schedule.coming_months(self) -> List<Month> {
   claim every month: Month {

@@ -3,6 +3,7 @@ import server/access_test { Customer }
 import server/scenarios { Reply, TestClient, anonymous }
 import server/two_worlds
 import ../share/fees { Amount }
+import ../share/outside { RecordInput }
 import ../share/slots { Slot, first, reprint }
 import ./account { joined, translator }
 import ./answers { accept_from, offer_from, version_from }
@@ -12,7 +13,7 @@ import ./moves { agree, suggest_to }
 import ./offers { list_the_road, offer, own_version, proposal }
 import ./people { invited }
 import ./poems { add_poem, change_poem, poem_with_id }
-import ./records { RecordInput, input_for, record, record_in }
+import ./records { input_for, record, record_in }
 import ./catalog
 
 // This fails if an editor can see or change what's another's, or use what's only for the

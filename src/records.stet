@@ -1,11 +1,11 @@
 // The translator's records of printings that were arranged outside the desk.
 import calls { Edit, Seen }
 import server/backend { Staff, Tx }
-import ../share/fees { Amount, Currency, Fee }
+import ../share/fees { Fee }
 import ../share/negotiation { Offer }
-import ../share/outside { Details, Magazine, Note, Record }
+import ../share/outside { Details, Record, RecordInput }
 import ../share/schedule
-import ../share/slots { ExclusiveMonths, Slot }
+import ../share/slots { Slot }
 import ../share/wording
 import ./access
 import ./desk { OfferVersion }
@@ -13,50 +13,30 @@ import ./poems
 import ./state { RecordKey, State }
 import ../share/months
 
-pub type Year = Int where 1900 <= it <= 9999, "Enter a year from 1900 on, in four digits."
-pub type MonthOfYear = Int where 1 <= it <= 12, "Choose a month."
-
 pub data RecordVersion { poem_id: Text, id: Text, revision: Int }
 
 fn RecordVersion.key(self) -> RecordKey { (@poem_id, @id) }
 
-// What the record form holds.
-pub data RecordInput {
-  magazine: Magazine,
-  month_of_year: MonthOfYear,
-  year: Year,
-  exclusive_months: ExclusiveMonths = 0,
-  is_first: Bool = false,
-  amount: Amount? = none,
-  currency: Currency = :usd,
-  note: Note = "",
-}
-
-pub fn RecordInput.new(details: Details) -> RecordInput {
-  Details { magazine, slot, fee, note } = details
+fn details_of(input: RecordInput) -> Details {
   RecordInput {
     magazine,
-    month_of_year: slot.month % 12 + 1,
-    year: months.year(slot.month),
-    exclusive_months: slot.exclusive_months,
-    is_first: slot.is_first,
-    amount: fee?.amount,
-    currency: fee?.currency else :usd,
+    month_of_year,
+    year,
+    exclusive_months,
+    is_first,
+    amount,
+    currency,
     note,
-  }
-}
+  } = input
 
-fn RecordInput.details(self) -> Details {
-  RecordInput { magazine, month_of_year, year, exclusive_months, is_first, currency, note, .. } =
-    self
-  if currency is :krw and @amount is some(won) and not fees.is_whole(won) {
+  if currency is :krw and amount is some(won) and not fees.is_whole(won) {
     fail calls.invalid("Enter a whole number of won.", field: "amount")
   }
 
   Details {
     magazine,
     slot: Slot { month: months.in_year(year, month_of_year), exclusive_months, is_first },
-    fee: @amount.map(amount => Fee { amount, currency }),
+    fee: amount.map(paid => Fee { amount: paid, currency }),
     note,
   }
 }
@@ -77,7 +57,7 @@ export mutation add(
     fail calls.invalid("This poem has {outside.most_records} records, which is the limit.")
   }
 
-  details = input.details()
+  details = details_of(input)
   check_room(db, staff, key, details.slot, tx.now)
   check_shown(db, staff, key, details.slot, tx.now, rules_out)
   db.save_record(key, Record(details, tx.now))
@@ -96,7 +76,7 @@ export mutation update(
 ) -> RecordInput {
   key = seen.value.key()
   saved = changeable_record(db, staff, seen)
-  details = change.over(RecordInput(saved.details)).details()
+  details = details_of(change.over(RecordInput(saved.details)))
   is_moved = details.slot != saved.details.slot
   needs_word = is_moved and saved.has_begun(months.at(tx.now))
   if needs_word and not is_mistaken { fail unconfirmed("change its months") }

@@ -1,6 +1,8 @@
 import tasks
 import test_tabs { BrowserTab, css }
 import server/scenarios { TestClient, becomes_true, checkpoint, kill, start, wait }
+import ../share/fees { Amount }
+import ../share/outside { Magazine, Note }
 import ../share/slots { first, reprint }
 import ./account { joined, signed_in, translator, translator_on }
 import ./answers { accept_from, offer_from, promised_poem, version_from }
@@ -465,5 +467,104 @@ test "an offer that arrives while a record is being filled in stops the save onc
     tab.click("Save record")
     expect records_of(desk, road).size == 1
     expect tab.texts(css(".offer-track small"))[..2] == ["$100 · Ruled out", "$100 · Ruled out"]
+  })
+}
+
+test "a record is moved, corrected and removed, and its history says what changed"
+    with scenarios, test_tabs {
+  play(() => {
+    road = list_the_road(translator())
+    record(translator(), road, "Granta", first("2027-06", 3), amount: 50)
+    may = translator_on("2027-05-31").open_tab("/desk/{road}")
+    may.click("Correct Granta, June 2027")
+    may.type("Month", "July")
+    expect may.count(css("dialog .alert")) == 0 and not may.has_text(css("dialog"), "mistaken")
+    may.click("Save record")
+    may.close()
+
+    tab = translator_on("2027-07-01").open_tab("/desk/{road}")
+    tab.click("Correct Granta, July 2027")
+    tab.type("Fee", "60")
+    tab.click("Save record")
+    tab.click("Remove Granta, July 2027")
+    expect tab.has_text(css("dialog"), "Its month has begun, so the poem may be in print.")
+    tab.click("It was mistaken")
+    expect tab.texts(css(".record .badge, .record button")) == ["Removed"]
+    expect tab.texts(css(".record .history li")) == [
+      "Removed the record. The translator confirmed that it was mistaken. July 1, 2027",
+      "Changed the fee from $50 to $60. July 1, 2027",
+      "Changed the month from June 2027 to July 2027. May 31, 2027",
+      "Recorded Granta for first publication in June 2027, exclusive through August 2027. March 1, 2027",
+    ]
+    tab.click("Desk")
+    expect tab.texts(css(".stats dd")) == ["0", "0", "0 of 1", "0"]
+  })
+}
+
+test "the form asks whether a record was mistaken before it changes months that have begun"
+    with scenarios, test_tabs {
+  play(() => {
+    desk = translator()
+    road = poem_with_summer_offers(desk)
+    record(desk, road, "Manao", reprint("2027-03", 5), amount: 50, rules_out: ["ann"])
+    tab = desk.open_tab("/desk/{road}")
+    tab.click("Correct Manao, March 2027")
+    tab.type("Magazine", "Manoa")
+    tab.type("Fee", "")
+    tab.type("Note", "Unpaid")
+    expect tab.count(css("dialog .verdict")) == 0
+    tab.type("Exclusive months", "6")
+    tab.click("It was promised first publication")
+    expect tab.texts(css("dialog .rivals strong")) == ["Granta ($100)", "Brick ($100)"]
+    tab.click("Save record")
+    expect tab.has_text(css("dialog"), "confirm that the record was mistaken")
+    tab.click("This record was mistaken, so its months can change though they've begun")
+    tab.click("Save record")
+    expect tab.texts(css(".record .history p"))[0]
+      == "Changed the magazine from Manao to Manoa, the exclusive months from 5 to 6, “first” from no to yes, the fee from $50 to none, and the note from none to “Unpaid”. The translator confirmed that it was mistaken."
+  })
+}
+
+test "another translator's change stops a correction or a removal once" with scenarios, test_tabs {
+  play(() => {
+    (desk, (partner, _)) = (translator(), invited("pat", :translator))
+    road = list_the_road(desk)
+    record(desk, road, "Granta", reprint("2027-06"))
+    tab = desk.open_tab("/desk/{road}")
+    tab.click("Correct Granta, June 2027")
+    tab.type("Note", "Signed")
+    change_record(partner, road, "Granta", it => it.amount = 70)
+    expect becomes_true(15s, () => tab.is_visible("$70"))
+    tab.click("Save record")
+    expect record_in(desk, road, "Granta").0.details.note == ""
+    tab.click("Save record")
+    expect tab.texts(css(".record dd, .record .note")) == ["$70", "June 2027", "No", "No", "Signed"]
+
+    tab.click("Remove Granta, June 2027")
+    change_record(partner, road, "Granta", it => it.amount = 80)
+    expect becomes_true(15s, () => tab.is_visible("$80"))
+    tab.click("Remove it")
+    expect not record_in(desk, road, "Granta").0.is_removed
+    tab.click("Remove Granta, June 2027")
+    tab.click("Remove it")
+    expect tab.is_visible("Removed")
+  })
+}
+
+test "a removal that's confirmed as the month begins isn't taken for a mistake"
+    with scenarios, test_tabs {
+  play(() => {
+    road = list_the_road(translator())
+    record(translator(), road, "Granta", reprint("2027-06"))
+    _ = translator_on("2027-05-31")
+    wait(24h - 1m)
+    tab = translator().open_tab("/desk/{road}")
+    tab.click("Remove Granta, June 2027")
+    wait(2m)
+    tab.click("Remove it")
+    expect tab.has_text(css("body"), "confirm that the record was mistaken")
+    tab.click("Remove Granta, June 2027")
+    tab.click("It was mistaken")
+    expect tab.is_visible("Removed")
   })
 }

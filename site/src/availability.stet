@@ -13,8 +13,8 @@ pub view Availability(poem: PoemCard, own: Slot?, own_look: Look) {
     @schedule.this_month,
     @schedule.promised + [@schedule.book, own else @schedule.book],
   )
-  live others = if own_look is :promised {
-    without(@schedule.promised, own)
+  live others = if own_look is :promised and own is some(slot) {
+    @schedule.without_promise(slot).promised
   } else {
     @schedule.promised
   }
@@ -59,12 +59,4 @@ pub view Availability(poem: PoemCard, own: Slot?, own_look: Look) {
 
 fn summary(slot: Slot) -> Text {
   if slot.is_first { "{months.name(slot.month)} · first" } else { months.name(slot.month) }
-}
-
-// Takes out just one copy, since another magazine may hold a slot that's exactly the same.
-fn without(promised: [Slot], own: Slot?) -> List<Slot> {
-  var rest = List<Slot>()
-  rest.extend(promised)
-  if rest.find_where(slot => slot == own) is some(at) { _ = rest.remove(at) }
-  rest
 }

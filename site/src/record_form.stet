@@ -1,14 +1,15 @@
 // The dialogs in which the translator records an outside printing, and corrects a record.
-import calls
+import calls { Seen }
 import editing { Draft }
 import widgets/dialog { Dialog }
 import ../../share/fees { Currency }
 import ../../share/months
+import ../../share/outside { Record, RecordInput }
 import ../../share/schedule { Schedule }
 import ../../share/slots { Slot }
 import ../../share/wording
 import ../../src/desk { DeskPoem, OfferVersion }
-import ../../src/records { RecordInput }
+import ../../src/records { RecordVersion }
 import ./layout { DialogButtons, Field }
 import ./rivals { RivalList }
 
@@ -40,6 +41,51 @@ pub view NewRecordDialog(desk_poem: DeskPoem, disabled_ids: List<Text>, on.close
           slot={slot}
           disabled_ids={disabled_ids}
         />
+      }
+      <DialogButtons label="Save record" on.cancel={on.close()}/>
+    </form>
+  </Dialog>
+}
+
+pub view EditRecordDialog(
+  desk_poem: DeskPoem,
+  record: Record,
+  version: RecordVersion,
+  disabled_ids: List<Text>,
+  on.close,
+) {
+  var draft = Draft.of(RecordInput(record.details))
+  var is_mistaken = false
+  live schedule = desk_poem.poem.schedule.without_promise(record.details.slot)
+  live new_slot = if typed_slot(@draft) == record.details.slot { none } else { typed_slot(@draft) }
+  live shown = calls.deciding_on(losing_versions(desk_poem, @schedule, @new_slot))
+
+  <Dialog aria-label="Correct this record" class="wide-dialog" on.close={on.close()}>
+    // The form itself stops for a change to the record that the page has had.
+    <form
+      edits={edit @draft}
+      key={version.id}
+      on.submit={
+        await Server.records.update(Seen.of(version), @shown.seen, form, is_mistaken: @is_mistaken)
+        on.close()
+      }
+    >
+      <h2>"Correct this record"</h2>
+      <RecordFields record={edit @draft}/>
+      if @new_slot is some(slot) {
+        <Outlook
+          desk_poem={desk_poem}
+          schedule={@schedule}
+          slot={slot}
+          disabled_ids={disabled_ids}
+        />
+        if record.has_begun(@schedule.this_month) {
+          // Its answer isn't kept on the device, since it has to be given for each change.
+          <label>
+            <input type="checkbox" checked={edit @is_mistaken} data-never-store=""/>
+            "This record was mistaken, so its months can change though they've begun"
+          </label>
+        }
       }
       <DialogButtons label="Save record" on.cancel={on.close()}/>
     </form>

@@ -1,13 +1,16 @@
 // A poem's records of outside printings, on the translator's desk.
+import calls
 import icons { Icon }
 import locale
 import time
+import widgets/dialog
 import ../../share/months
 import ../../share/outside { Details, Line }
 import ../../share/wording
 import ../../src/desk { DeskPoem, DeskRecord }
+import ../../src/records { RecordVersion }
 import ./money
-import ./record_form { NewRecordDialog }
+import ./record_form { EditRecordDialog, NewRecordDialog }
 import ./standing
 
 pub view RecordList(desk_poem: DeskPoem, disabled_ids: List<Text>) {
@@ -26,7 +29,9 @@ pub view RecordList(desk_poem: DeskPoem, disabled_ids: List<Text>) {
         "If a magazine has printed this poem, or has agreed to by mail, record it to hold its months."
       </p>
     }
-    for row in desk_poem.records { <RecordCard row={row}/> }
+    for row in desk_poem.records {
+      <RecordCard desk_poem={desk_poem} row={row} disabled_ids={disabled_ids}/>
+    }
   </section>
   if @is_adding {
     <NewRecordDialog
@@ -37,7 +42,7 @@ pub view RecordList(desk_poem: DeskPoem, disabled_ids: List<Text>) {
   }
 }
 
-view RecordCard(row: DeskRecord) {
+view RecordCard(desk_poem: DeskPoem, row: DeskRecord, disabled_ids: List<Text>) {
   live details = row.record.details
 
   <article class="card record">
@@ -52,6 +57,9 @@ view RecordCard(row: DeskRecord) {
       </div>
       <Terms details={@details}/>
       if not @details.note.is_blank() { <p class="prose note">{@details.note}</p> }
+      if not row.record.is_removed {
+        <Buttons desk_poem={desk_poem} row={row} disabled_ids={disabled_ids}/>
+      }
     </div>
     <ol class="history" aria-label="History">
       for i, line in reverse row.record.history key i {
@@ -62,6 +70,60 @@ view RecordCard(row: DeskRecord) {
       }
     </ol>
   </article>
+}
+
+view Buttons(desk_poem: DeskPoem, row: DeskRecord, disabled_ids: List<Text>) {
+  live details = row.record.details
+  live name = "{@details.magazine}, {months.name(@details.slot.month)}"
+  live version = RecordVersion {
+    poem_id: desk_poem.poem.id,
+    id: row.id,
+    revision: row.record.revision(),
+  }
+
+  live decision = calls.deciding_on(@version)
+  var is_editing = false
+
+  <div class="row">
+    <button aria-label="Correct {@name}" on.click={@is_editing = true}>"Correct"</button>
+    <button
+      class="ghost"
+      aria-label="Remove {@name}"
+      on.click={
+        // This is read first, since the month may begin while they're being asked.
+        has_begun = row.record.has_begun(desk_poem.poem.schedule.this_month)
+        if await confirm_removing(@details.magazine, has_begun) {
+          await Server.records.remove(@decision.seen, is_mistaken: has_begun)
+        }
+      }
+    >
+      "Remove"
+    </button>
+  </div>
+  if @is_editing {
+    <EditRecordDialog
+      desk_poem={desk_poem}
+      record={row.record}
+      version={@version}
+      disabled_ids={disabled_ids}
+      on.close={@is_editing = false}
+    />
+  }
+}
+
+fn confirm_removing(magazine: Str, has_begun: Bool) -> Bool {
+  warning = if has_begun {
+    "Its month has begun, so the poem may be in print. Remove it only if it was mistaken. "
+  } else {
+    ""
+  }
+
+  await dialog.confirm(
+    "Remove the record of {magazine}?",
+    detail: "{warning}This frees its months, and can't be undone.",
+    accept: if has_begun { "It was mistaken" } else { "Remove it" },
+    is_destructive: true,
+  )
 }
 
 view Terms(details: Details) {
