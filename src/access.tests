@@ -68,8 +68,8 @@ fn set_up_editor(name: Str) -> Customer {
     people: [editor],
     staff: [copy desk],
     staff_only: [
-      "/_calls/answers/*", "/_calls/books/*", "/_calls/desk/*", "/_calls/people/*",
-      "/_calls/poems/*", "/_calls/records/*",
+      "/_calls/acknowledgments/*", "/_calls/answers/*", "/_calls/books/*", "/_calls/desk/*",
+      "/_calls/people/*", "/_calls/poems/*", "/_calls/records/*",
     ],
     refused: [(signed_out, "/_calls/account/my_name /_calls/catalog/* /_calls/offers/*")],
     leavers: [(leaver, desk.new_call(Server.people.set_disabled(leaver_id, true)))],

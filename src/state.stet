@@ -63,7 +63,7 @@ pub fn Poem.name(self) -> PoemName { PoemName { title: @title, poet: @poet } }
 pub fn Poem.name_key(self) -> NameKey { @name().key() }
 
 // Leaves out what depends on the keyboard, or can't be seen on a page.
-fn as_read(typed: Str) -> Text {
+pub fn as_read(typed: Str) -> Text {
   var plain = ""
   for character in unicode.nfkc(typed).chars {
     match character {

@@ -6,6 +6,7 @@ import widgets/dialog
 import ../../src/books { ListedBook }
 import ../../src/desk { PoemOverview }
 import ../../src/poems { ListedPoem }
+import ./acknowledgments_dialog { AcknowledgmentsDialog }
 import ./book_form { EditBookDialog, NewBookDialog }
 import ./book_moves { RoomToMove }
 import ./book_stage { OutQuestion, PublishButton }
@@ -63,6 +64,7 @@ view BookHeader(book: ListedBook, contents: List<PoemOverview>, disabled_ids: Li
   live decision = calls.deciding_on(book)
   var is_editing = false
   var is_adding_poem = false
+  var is_acknowledging = false
 
   <header class="row">
     <hgroup>
@@ -87,6 +89,13 @@ view BookHeader(book: ListedBook, contents: List<PoemOverview>, disabled_ids: Li
           "Delete"
         </button>
       }
+      <button
+        class="ghost"
+        aria-label="Acknowledgments for {@title}"
+        on.click={@is_acknowledging = true}
+      >
+        "Acknowledgments"
+      </button>
       <button class="ghost" aria-label="Edit {@title}" on.click={@is_editing = true}>
         "Edit or move"
       </button>
@@ -108,6 +117,9 @@ view BookHeader(book: ListedBook, contents: List<PoemOverview>, disabled_ids: Li
       disabled_ids={disabled_ids}
       on.close={@is_editing = false}
     />
+  }
+  if @is_acknowledging {
+    <AcknowledgmentsDialog book={book} on.close={@is_acknowledging = false}/>
   }
   if @is_adding_poem {
     <NewPoemDialog book={book} on.close={@is_adding_poem = false}/>
