@@ -5,6 +5,7 @@ import server/scenarios { TestClient, kill, start, wait }
 import ../share/fees { Amount }
 import ../share/months { month }
 import ../share/negotiation { Status }
+import ../share/outside { RecordInput }
 import ../share/slots { Slot }
 import ./account { joined, signed_in, translator }
 import ./answers { Suggestion }
@@ -15,13 +16,17 @@ import ./moves
 import ./offers { list_the_road, offer, own_version }
 import ./people { disable, enable }
 import ./poems { poem_with_id }
+import ./records { change_record, input_for, record, records_of, remove_record }
 import ./roles { Role }
 
 type Editor = ann | bo | cy
 
 // Months count from March 2027, and there are few, so that offers often clash.
-type Ahead = Int where 0 <= it <= 12
+type Ahead = Int where -2 <= it <= 12
 type Span = Int where 0 <= it <= 4
+
+// Which record to change, counting round those that there are.
+type Pick = Int where 0 <= it <= 3
 
 data Wish { ahead: Ahead, exclusive_months: Span, is_first: Bool, is_paid: Bool }
 
@@ -40,6 +45,9 @@ type Action =
   | disable_or_enable(Editor)
   | move_book(Ahead, Span, is_not_out: Bool)
   | publish
+  | record(Wish)
+  | correct(Pick, Wish, is_mistaken: Bool)
+  | remove(Pick, is_mistaken: Bool)
   | next_month
   | crash
 
@@ -54,8 +62,16 @@ data Entry {
   is_disabled: Bool = false,
 }
 
+data Clipping { wish: Wish, is_removed: Bool = false, lines: Int = 1 }
+
 // The book is due on the 14th, and today is always earlier in its month than that.
-data Paper { today: Int = 0, book: Wish, is_published: Bool = false, entries: List<Entry> }
+data Paper {
+  today: Int = 0,
+  book: Wish,
+  is_published: Bool = false,
+  entries: List<Entry>,
+  clippings: List<Clipping> = [],
+}
 
 fn month_at(ahead: Int) -> months.Month { month("2027-03") + ahead }
 
@@ -65,7 +81,7 @@ fn Wish.slot(self) -> Slot {
 
 fn Wish.crossed_out(self) -> List<Int> {
   exclusive = List.filled_by(@exclusive_months, i => @ahead + i)
-  if @is_first { List.filled_by(@ahead + 1, i => i) + exclusive } else { exclusive }
+  if @is_first { List.filled_by(@ahead + 3, i => i - 2) + exclusive } else { exclusive }
 }
 
 fn Wish.clashes_with(self, other: Wish) -> Bool {
@@ -80,12 +96,33 @@ fn Entry.wanted(self) -> Wish? {
   }
 }
 
-fn Paper.deals(self) -> List<Wish> {
+fn Paper.printings(self) -> List<Wish> {
   @entries.filter(it => it.status is :accepted).map(it => it.wish)
+    + @clippings.filter(it => not it.is_removed).map(it => it.wish)
 }
 
-fn Paper.fits(self, wish: Wish) -> Bool {
-  wish.ahead >= @today and not (@deals() + [@book]).any(other => wish.clashes_with(other))
+fn Paper.is_clear(self, wish: Wish) -> Bool {
+  not (@printings() + [@book]).any(other => wish.clashes_with(other))
+}
+
+fn Paper.fits(self, wish: Wish) -> Bool { wish.ahead >= @today and @is_clear(wish) }
+
+fn Paper.picked(self, pick: Pick) -> Int { pick % @clippings.size }
+
+fn Paper.without(self, pick: Pick) -> Paper {
+  var rest = copy self
+  rest.clippings[@picked(pick)].is_removed = true
+  rest
+}
+
+fn Paper.may_free(self, pick: Pick, is_mistaken: Bool) -> Bool {
+  is_mistaken or @today < @clippings[@picked(pick)].wish.ahead
+}
+
+fn Paper.losers_to(self, wish: Wish) -> List<Str> {
+  Editor.all
+    .filter(it => @possible_wish(it) is some(theirs) and wish.clashes_with(theirs))
+    .map(it => it.name)
 }
 
 fn Paper.possible_wish(self, editor: Editor) -> Wish? {
@@ -130,7 +167,12 @@ fn Paper.allows(self, action: Action) -> Bool {
     :publish => @book.ahead < @today
     :move_book(ahead, exclusive_months, is_not_out) => (ahead == @book.ahead
         or (ahead >= @today and not @is_published and (@book.ahead >= @today or is_not_out)))
-      and not @deals().any(deal => deal.clashes_with(Wish { ..@book, ahead, exclusive_months }))
+      and not @printings().any(it => it.clashes_with(Wish { ..@book, ahead, exclusive_months }))
+    :record(wish) => @is_clear(wish)
+    :correct(pick, _, _) | :remove(pick, _) if @clippings[@picked(pick)].is_removed => false
+    :correct(pick, wish, is_mistaken) => wish.slot() == @clippings[@picked(pick)].wish.slot()
+      or (@may_free(pick, is_mistaken) and @without(pick).is_clear(wish))
+    :remove(pick, is_mistaken) => @may_free(pick, is_mistaken)
     :change_role(_) | :disable_or_enable(_) | :next_month | :crash => true
   }
 }
@@ -154,6 +196,17 @@ fn Paper.write_down(edit self, action: Action) {
     :disable_or_enable(editor) => @entries[Int(editor)].is_disabled = not @of(editor).is_disabled
     :publish => @is_published = true
     :move_book(ahead, exclusive_months, _) => @book = Wish { ..@book, ahead, exclusive_months }
+    :record(wish) => @clippings.push(Clipping { wish })
+    :correct(pick, wish, _) => {
+      edit clipping = @clippings[@picked(pick)]
+      if wish != clipping.wish { clipping.lines += 1 }
+      clipping.wish = wish
+    }
+    :remove(pick, _) => {
+      edit clipping = @clippings[@picked(pick)]
+      clipping.is_removed = true
+      clipping.lines += 1
+    }
     :next_month => @today += 1
     :crash => {}
   }
@@ -209,6 +262,23 @@ fn Office.perform(edit self, action: Action, paper: Paper) {
       date = "{when / 12}-{(when % 12 + 1).zero_pad(2)}-14"
       move_book(@desk, @book_id(), date, exclusive_months: exclusive_months, is_not_out: is_not_out)
     }
+    :record(wish) => {
+      name = "No. {paper.clippings.size}"
+      record(@desk, @road, name, wish.slot(), amount: wish.fee(), rules_out: paper.losers_to(wish))
+    }
+    :correct(pick, wish, is_mistaken) => {
+      name = "No. {paper.picked(pick)}"
+      change_record(
+        @desk,
+        @road,
+        name,
+        it => it = RecordInput { ..input_for(name, wish.slot()), amount: wish.fee() },
+        is_mistaken: is_mistaken,
+        rules_out: paper.without(pick).losers_to(wish),
+      )
+    }
+    :remove(pick, is_mistaken) =>
+      remove_record(@desk, @road, "No. {paper.picked(pick)}", is_mistaken: is_mistaken)
     :next_month => {
       wait(24h * 31)
       @desk = translator()
@@ -231,6 +301,15 @@ fn Office.expect_to_match(self, paper: Paper) {
   book = book_with_id(@desk, @book_id())
   expect months.of(book.details.date) == month_at(paper.book.ahead)
   expect (book.stage is :published) == paper.is_published
+
+  saved = records_of(@desk, @road).map(it => it.record)
+  expect saved.size == paper.clippings.size
+  for i, clipping in paper.clippings {
+    kept = saved.first_where(it => it.details.magazine == "No. {i}") else panic("it was recorded")
+    expect (kept.details.slot, kept.details.fee?.amount)
+      == (clipping.wish.slot(), some(clipping.wish.fee()))
+    expect (kept.is_removed, kept.history.size) == (clipping.is_removed, clipping.lines)
+  }
 
   rows = @desk.send(Server.desk.poem(@road)).offers
   for editor in Editor.all {
@@ -268,7 +347,7 @@ fn play_both_ways(wishes: [Wish], actions: [Action]) {
     book = Wish { ahead: 12, exclusive_months: 0, is_first: false, is_paid: false }
     var paper = Paper {
       book,
-      entries: wishes.map(wish => Entry { wish: Wish { ..wish, ahead: wish.ahead % 8 } }),
+      entries: wishes.map(wish => Entry { wish: Wish { ..wish, ahead: wish.ahead.floor_mod(8) } }),
     }
 
     for editor in Editor.all {
@@ -278,6 +357,7 @@ fn play_both_ways(wishes: [Wish], actions: [Action]) {
     office.expect_to_match(paper)
 
     for action in actions {
+      if action is :correct(_, _, _) | :remove(_, _) and paper.clippings.is_empty() { continue }
       if paper.is_sent_while_disabled(action) {
         expect office.perform(action, paper) fails e and e.kind is :signed_out
       } else if paper.allows(action) {
@@ -361,6 +441,38 @@ test "the server agrees with a desk on paper as magazines fold and the book come
       :move_book(1, 1, is_not_out: false),
       :accept(:ann, by_self: false),
       :accept(:bo, by_self: false),
+    ],
+  )
+}
+
+test "the server agrees with a desk on paper as printings are recorded, corrected and removed"
+    with scenarios {
+  wish = Wish { ahead: 3, exclusive_months: 2, is_first: false, is_paid: false }
+  play_both_ways(
+    [Wish { ..wish, is_first: true }, wish, Wish { ..wish, ahead: 6 }],
+    [
+      :record(Wish { ..wish, ahead: -2, is_first: true }),
+      :accept(:ann, by_self: false),
+      :record(Wish { ..wish, ahead: -1 }),
+      :record(Wish { ..wish, ahead: 1, exclusive_months: 3 }),
+      :correct(1, Wish { ..wish, ahead: 1, exclusive_months: 4 }, is_mistaken: false),
+      :crash,
+      :next_month,
+      :correct(1, Wish { ..wish, ahead: 6 }, is_mistaken: false),
+      :correct(
+        1,
+        Wish { ..wish, ahead: 1, exclusive_months: 4, is_paid: true },
+        is_mistaken: false,
+      ),
+      :correct(1, Wish { ..wish, ahead: 6 }, is_mistaken: true),
+      :move_book(7, 0, is_not_out: false),
+      :remove(0, is_mistaken: false),
+      :remove(0, is_mistaken: true),
+      :correct(0, wish, is_mistaken: true),
+      :accept(:ann, by_self: false),
+      :correct(1, Wish { ..wish, ahead: 2 }, is_mistaken: false),
+      :remove(1, is_mistaken: false),
+      :accept(:cy, by_self: false),
     ],
   )
 }
