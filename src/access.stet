@@ -42,6 +42,8 @@ pub fn offers_for(db: State, staff: Staff, poem_id: Str) -> List<(Text, Offer)> 
 }
 
 pub fn any_record(db: State, staff: Staff, key: RecordKey) -> Record {
+  claim if succeeds { db.record_at(key) == result } else { db.record_at(key) is none }
+
   stored = db.records.get(key) else fail calls.not_found("There's no such record.")
   read_as_translator(staff, stored)
 }
@@ -50,6 +52,24 @@ pub fn any_record(db: State, staff: Staff, key: RecordKey) -> Record {
 pub fn records_for(db: State, staff: Staff, poem_id: Str) -> List<(Text, Record)> {
   rows = db.records.all().under(poem_id).to_list()
   rows.map(((key, stored)) => (key.1, read_as_translator(staff, stored)))
+}
+
+pub fn count_standing_records(db: State, staff: Staff, poem_id: Str) -> Int {
+  spec wanted = db.records.entries().filter(it => it.0.0 == poem_id)
+  claim result == db.standing_records(poem_id)
+
+  rows = db.records.all().under(poem_id).to_list()
+  prove rows.strictly_sorted((a, b) => a.0.1 < b.0.1)
+  prove wanted.strictly_sorted((a, b) => a.0.1 < b.0.1)
+  prove every it in rows { wanted.has(it) }
+  prove every it in wanted { it.0.0 == poem_id and db.records.row(it.0) == it.1 }
+  prove every key: RecordKey {
+    if key.0 == poem_id and db.records.row(key) is some(row) { rows.has((key, row)) }
+  }
+
+  prove every it in wanted { rows.has(it) }
+  proof same_members_sorted(rows, wanted, (a, b) => a.0.1 < b.0.1)
+  rows.count(it => not read_as_translator(staff, it.1).is_removed)
 }
 
 // Gives the magazine whose deal or record holds a promise.

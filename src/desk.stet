@@ -101,6 +101,12 @@ fn DeskPoem.new(db: State, staff: Staff, id: Str, saved: Poem, now: Moment) -> D
     acceptance: Acceptance(card.schedule, id, editor_id, offer, by_editor),
   })
 
+  prove if db.poems.row(id) == saved {
+    every (editor_id, offer) in by_editor {
+      Acceptance(card.schedule, id, editor_id, offer, by_editor).is_true_to(db, now)
+    }
+  }
+
   DeskPoem {
     poem: card,
     former_names: db.former_names_of(id).map(it => it.name),

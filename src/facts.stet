@@ -34,6 +34,28 @@ pub spec fn State.are_rivals(self, key: OfferKey, other: OfferKey, now: Moment) 
     and not are_apart(mine, theirs)
 }
 
+// Whether the offer could be a deal without the record under `key`, but not with it in this slot.
+pub spec fn State.loses_to_record(
+  self,
+  offer: OfferKey,
+  key: RecordKey,
+  slot: Slot,
+  now: Moment,
+) -> Bool {
+  offer.0 == key.0
+    and @offer_at(offer)?.wanted_slot() is some(theirs)
+    and 0 <= theirs.month - months.at(now) < 36
+    and @honors(key, theirs)
+    and not are_apart(slot, theirs)
+}
+
+// How many of a poem's records haven't been removed.
+pub spec fn State.standing_records(self, poem_id: Str) -> Int {
+  @records.entries()
+    .filter(it => it.0.0 == poem_id)
+    .count(it => opened(some(it.1))?.is_removed == false)
+}
+
 // Whether a name with this key is on record as one that the poem has had.
 pub spec fn State.was_named(self, poem_id: Str, key: NameKey) -> Bool {
   @former_names.row(poem_id) is some(names) and any name in names { name.key() == key }

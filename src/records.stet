@@ -3,14 +3,14 @@ import calls { Edit, Seen }
 import server/backend { Staff, Tx }
 import ../share/fees { Fee }
 import ../share/negotiation { Offer }
-import ../share/outside { Details, Record, RecordInput }
+import ../share/outside { Details, Line, Record, RecordInput }
 import ../share/schedule
 import ../share/slots { Slot }
 import ../share/wording
 import ./access
 import ./desk { OfferVersion }
 import ./poems
-import ./state { RecordKey, State }
+import ./state { OfferKey, RecordKey, State }
 import ../share/months
 
 pub data RecordVersion { poem_id: Text, id: Text, revision: Int }
@@ -49,11 +49,33 @@ export mutation add(
   poem_id: Text,
   rules_out: Seen<List<OfferVersion>>,
   input: RecordInput,
-) {
+) -> Text {
+  spec asked = asked_details(input)
+  claim every id: Text {
+    if (old db).promises.row((poem_id, id)) is none {
+      succeeds
+        == ((old db).standing_records(poem_id) < 20
+          and asked is some(wanted)
+          and may_hold(old db, (poem_id, id), wanted.slot, rules_out.value, old tx.now))
+    }
+  }
+
+  claim if succeeds {
+    (old db).record_at((poem_id, result)) is none
+      and asked is some(wanted)
+      and db.has_only_recorded(old db, (poem_id, result), Record {
+        details: wanted,
+        is_removed: false,
+        history: [Line { at: old tx.now, change: :recorded(wanted) }],
+      })
+  }
+
+  // No offer, for this poem or any other, loses its place without the translator's knowing.
+  claim if succeeds { lists_every_loser(rules_out.value, old db, db, old tx.now) }
+
   key = (poem_id, tx.new_id())
   if db.records.has(key) or db.promises.has(key) { panic("a new id isn't in use") }
-  kept = access.records_for(db, staff, poem_id).count(((_, record)) => not record.is_removed)
-  if kept >= outside.most_records {
+  if access.count_standing_records(db, staff, poem_id) >= outside.most_records {
     fail calls.invalid("This poem has {outside.most_records} records, which is the limit.")
   }
 
@@ -61,6 +83,8 @@ export mutation add(
   check_room(db, staff, key, details.slot, tx.now)
   check_shown(db, staff, key, details.slot, tx.now, rules_out)
   db.save_record(key, Record(details, tx.now))
+  proof only_losers_lose(rules_out.value, old db, db, key, details.slot, old tx.now)
+  key.1
 }
 
 // `is_mistaken` is the translator's word that the record was wrong, though its month has begun.
@@ -74,6 +98,50 @@ export mutation update(
   change: Edit<RecordInput>,
   is_mistaken: Bool,
 ) -> RecordInput {
+  spec target = seen.value.key()
+  spec was = (old db).record_at(target)
+
+  // An up-to-date edit is saved as it was asked for, unless it's for months that it can't have.
+  claim every input: RecordInput {
+    if seen.value.can_change(old db)
+        and was is some(shown)
+        and identical(change, Edit.of(RecordInput(shown.details), input)) {
+      succeeds
+          == (asked_details(input) is some(wanted)
+            and (wanted.slot == shown.details.slot
+              or ((is_mistaken or months.at(old tx.now) < shown.details.slot.month)
+                and may_hold(old db, target, wanted.slot, rules_out.value, old tx.now))))
+        and (if succeeds { db.record_at(target)?.details == asked_details(input) })
+    }
+  }
+
+  // Whatever is sent, it only adds a line that says what it changed, or else changes nothing.
+  claim if succeeds {
+    seen.value.can_change(old db)
+      and was is some(earlier)
+      and db.record_at(target) is some(later)
+      and if later.details == earlier.details {
+        identical(db, old db)
+      } else {
+        db.has_only_recorded(old db, target, later)
+          and not later.is_removed
+          and later.history.last()?.change
+            == :corrected(was: earlier.details, is_now: later.details)
+      }
+  }
+
+  // Nor does a poem that may be in print lose its months without that word.
+  claim if succeeds
+      and not is_mistaken
+      and was is some(begun)
+      and begun.details.slot.month <= months.at(old tx.now) {
+    db.record_at(target)?.details.slot == begun.details.slot
+  }
+
+  claim if succeeds and db.record_at(target)?.details.slot != was?.details.slot {
+    lists_every_loser(rules_out.value, old db, db, old tx.now)
+  }
+
   key = seen.value.key()
   saved = changeable_record(db, staff, seen)
   details = details_of(change.over(RecordInput(saved.details)))
@@ -87,6 +155,9 @@ export mutation update(
 
   if details != saved.details {
     db.save_record(key, saved.corrected(details, tx.now, is_mistaken: needs_word))
+    proof if is_moved {
+      only_losers_lose(rules_out.value, old db, db, key, details.slot, old tx.now)
+    }
   }
 
   RecordInput(details)
@@ -99,6 +170,19 @@ export mutation remove(
   seen: Seen<RecordVersion>,
   is_mistaken: Bool,
 ) {
+  spec was = (old db).record_at(seen.value.key())
+  claim succeeds
+    == (seen.value.can_change(old db)
+      and was is some(shown)
+      and (is_mistaken or months.at(old tx.now) < shown.details.slot.month))
+  claim if succeeds {
+    db.record_at(seen.value.key()) is some(later)
+      and db.has_only_recorded(old db, seen.value.key(), later)
+      and later.is_removed
+      and later.details == was?.details
+      and later.history.last()?.change == :removed
+  }
+
   saved = changeable_record(db, staff, seen)
   needs_word = saved.has_begun(months.at(tx.now))
   if needs_word and not is_mistaken { fail unconfirmed("remove it") }
@@ -116,6 +200,7 @@ fn changeable_record(db: State, staff: Staff, seen: Seen<RecordVersion>) -> Reco
     fail calls.invalid("This record has been removed, so it can't be changed.")
   }
 
+  if db.promises.get(seen.value.key()) != saved.details.slot { panic("a record holds its months") }
   saved
 }
 
@@ -127,6 +212,8 @@ fn unconfirmed(wish: Str) -> calls.CallError {
 
 // Refuses a slot that the record under this key can't have, and names what's in the way.
 fn check_room(db: State, staff: Staff, key: RecordKey, slot: Slot, now: Moment) {
+  claim succeeds == (slot.month - months.at(now) < 36 and db.honors(key, slot))
+
   book = db.book_of(poems.find(db, key.0))
   if slot.month >= months.at(now) + schedule.months_ahead {
     fail calls.invalid(wording.explain(:too_far_ahead))
@@ -153,12 +240,29 @@ fn check_shown(
   now: Moment,
   rules_out: Seen<List<OfferVersion>>,
 ) {
-  losers =
-    access.offers_for(db, staff, key.0).filter(((_, offer)) => loses_to(offer, db, key, slot, now))
-  rules_out.check_unchanged(
-    losers.map(((editor_id, offer)) => OfferVersion(key.0, editor_id, offer)),
-    message: wording.rivals_changed,
-  )
+  proved require db.poems.row(key.0) is not none
+  claim succeeds == are_losers(rules_out.value, db, key, slot, now)
+
+  losers = losers_to(db, staff, key, slot, now)
+  prove if are_losers(rules_out.value, db, key, slot, now) { rules_out.value == losers } by {
+    same_members_sorted(rules_out.value, losers, (a, b) => a.editor_id < b.editor_id)
+  }
+
+  rules_out.check_unchanged(losers, message: wording.rivals_changed)
+}
+
+fn losers_to(
+  db: State,
+  staff: Staff,
+  key: RecordKey,
+  slot: Slot,
+  now: Moment,
+) -> List<OfferVersion> {
+  claim if db.poems.row(key.0) is not none { are_losers(result, db, key, slot, now) }
+
+  access.offers_for(db, staff, key.0)
+    .filter(((_, offer)) => loses_to(offer, db, key, slot, now))
+    .map(((editor_id, offer)) => OfferVersion(key.0, editor_id, offer))
 }
 
 // Whether the offer could be a deal without the record under this key, but not with it in this
@@ -169,4 +273,94 @@ fn loses_to(offer: Offer, db: State, key: RecordKey, slot: Slot, now: Moment) ->
     and 0 <= wanted.month - months.at(now) < schedule.months_ahead
     and not slots.are_compatible(slot, wanted)
     and db.has_place_for(key, wanted)
+}
+
+// ## What makes a call valid, for claims
+
+// It's for the record as that is now, which hasn't been removed.
+spec fn RecordVersion.can_change(self, db: State) -> Bool {
+  db.record_at((@poem_id, @id)) is some(record)
+    and record.history.size == @revision
+    and not record.is_removed
+}
+
+// Gives none if the form has a fraction of a won.
+spec fn asked_details(input: RecordInput) -> Details? {
+  RecordInput { magazine, exclusive_months, is_first, currency, note, .. } = input
+  if currency is :krw and input.amount is some(won) and won.units % 100 != 0 { return none }
+  Details {
+    magazine,
+    slot: Slot { month: input.year * 12 + input.month_of_year - 1, exclusive_months, is_first },
+    fee: if input.amount is some(amount) { Fee { amount, currency } } else { none },
+    note,
+  }
+}
+
+// The claim on `update` starts from the form as it opens, so this shows that it has the record.
+pub proof fn form_opens_as_saved(input: RecordInput) {
+  claim if asked_details(input) is some(saved) { asked_details(RecordInput(saved)) == saved }
+}
+
+// The slot isn't too far ahead, it clashes with nothing else, and its losers were shown.
+spec fn may_hold(
+  db: State,
+  key: RecordKey,
+  slot: Slot,
+  shown: [OfferVersion],
+  now: Moment,
+) -> Bool {
+  slot.month - months.at(now) < 36
+    and db.honors(key, slot)
+    and are_losers(shown, db, key, slot, now)
+}
+
+// It lists each offer that the record would rule out and nothing else, by editor.
+spec fn are_losers(
+  shown: [OfferVersion],
+  db: State,
+  key: RecordKey,
+  slot: Slot,
+  now: Moment,
+) -> Bool {
+  shown.strictly_sorted((a, b) => a.editor_id < b.editor_id) and every version: OfferVersion {
+    shown.has(version)
+      == (version.is_current(db) and db.loses_to_record(version.key(), key, slot, now))
+  }
+}
+
+// It lists each offer that could be a deal before a change, and can't afterward.
+spec fn lists_every_loser(shown: [OfferVersion], before: State, after: State, now: Moment) -> Bool {
+  every offer: OfferKey {
+    if before.could_be_deal(offer, now) {
+      after.could_be_deal(offer, now) or any version in shown { version.key() == offer }
+    }
+  }
+}
+
+proof fn only_losers_lose(
+  shown: [OfferVersion],
+  before: State,
+  after: State,
+  key: RecordKey,
+  slot: Slot,
+  now: Moment,
+) {
+  require are_losers(shown, before, key, slot, now)
+  require after.record_at(key) is some(record)
+    and after.promises.row(key) == slot
+    and after.has_only_recorded(before, key, record)
+
+  claim lists_every_loser(shown, before, after, now)
+
+  prove every offer: OfferKey {
+    if before.could_be_deal(offer, now) and not after.could_be_deal(offer, now) {
+      before.loses_to_record(offer, key, slot, now)
+    }
+  }
+
+  prove every offer: OfferKey {
+    if before.loses_to_record(offer, key, slot, now) and before.offer_at(offer) is some(loser) {
+      shown.has(OfferVersion { poem_id: offer.0, editor_id: offer.1, revision: loser.revision() })
+    }
+  }
 }

@@ -42,7 +42,7 @@ pub fn record(
   rules_out: [Str] = [],
 ) {
   input = RecordInput { ..input_for(magazine, slot), amount, note }
-  desk.send(Server.records.add(poem_id, showing(desk, poem_id, rules_out), input))
+  _ = desk.send(Server.records.add(poem_id, showing(desk, poem_id, rules_out), input))
 }
 
 pub fn records_of(desk: TestClient, poem_id: Str) -> List<DeskRecord> {
@@ -387,7 +387,7 @@ test "an editor can't make, change or remove a record, nor is a deal taken for o
     road = promised_poem(desk)
     ann = signed_in("ann")
     input = input_for("Manoa", reprint("2027-10"))
-    desk.send(Server.records.add(road, Seen.of([]), input))
+    _ = desk.send(Server.records.add(road, Seen.of([]), input))
     (_, seen) = record_in(desk, road, "Manoa")
     expect ann.send(Server.records.add(road, Seen.of([]), input)) fails e and e.kind is :forbidden
     expect ann.send(Server.records.update(seen, Seen.of([]), Edit.of(input, input), true)) fails e

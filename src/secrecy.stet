@@ -1,19 +1,20 @@
-// Proofs that an editor learns nothing about other editors. Each makes the same call on two desks
-// that differ in any way that the editor isn't meant to see, and compares what comes back. Nothing
-// calls these.
+// Proofs that an editor learns nothing about other editors, or about records. Each makes the same
+// call on two desks that differ in any way that the editor isn't meant to see, and compares what
+// comes back. Nothing calls these.
 import calls { CallError, Edit, Seen }
 import error
 import server/backend { Now, Tx, User }
 import server/private_rows { Private }
 import ../share/negotiation { Offer }
+import ../share/outside { Record }
 import ../share/slots { Slot }
 import ./account
 import ./catalog
 import ./offers { OwnVersion, Proposal }
 import ./state { OfferKey, Poem, PoemName, State, UserName }
 
-// This is all that an editor may know. The desks can have any other names and offers, and anyone at
-// all can hold each promise.
+// This is all that an editor may know. The desks can have any other names and offers, and any
+// records, and anyone at all can hold each promise.
 spec fn look_alike(one: State, other: State, user: User) -> Bool {
   identical(one.books, other.books)
     and identical(one.poems, other.poems)
@@ -32,7 +33,8 @@ spec fn look_alike(one: State, other: State, user: User) -> Bool {
 }
 
 // The proofs below would be empty if a desk only looked like itself. This shows that it still looks
-// the same after another editor gets a new name and offer, and takes over someone else's promise.
+// the same after another editor gets a new name and offer, and takes over someone else's promise,
+// which may be a record's, and that record is replaced by any other.
 pub fn secrets_look_alike(
   edit db: State,
   user: User,
@@ -40,6 +42,7 @@ pub fn secrets_look_alike(
   name: UserName,
   offer: Offer,
   holder_id: Text,
+  record: Private<Record>,
 ) -> ProofOnly<Bool> fails nothing {
   claim result
 
@@ -47,6 +50,7 @@ pub fn secrets_look_alike(
   before = copy db
   db.names.put(key.1, name)
   db.offers.put(key, Private(key.1, offer))
+  db.records.put((key.0, holder_id), record)
   if not db.promises.has(key) and db.promises.get((key.0, holder_id)) is some(slot) {
     db.promises.remove((key.0, holder_id))
     db.promises.put(key, slot)

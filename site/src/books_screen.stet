@@ -49,7 +49,7 @@ view BooksScreen() at "/books" in Shell {
       }
       <ul class="list">
         for poem in contents {
-          listed = @overview.first_where(it => it.poem.id == poem.id)
+          listed: read PoemOverview? = @overview.first_where(it => it.poem.id == poem.id)
           <PoemRow poem={poem} listed={listed} all_books={@all_books} disabled_ids={@disabled_ids}/>
         }
       </ul>
@@ -128,7 +128,7 @@ view BookHeader(book: ListedBook, contents: List<PoemOverview>, disabled_ids: Li
 
 view PoemRow(
   poem: ListedPoem,
-  listed: PoemOverview?,
+  listed: read PoemOverview?,
   all_books: List<ListedBook>,
   disabled_ids: List<Text>,
 ) {

@@ -24,7 +24,7 @@ pub view NewRecordDialog(desk_poem: DeskPoem, disabled_ids: List<Text>, on.close
       edits={edit @draft}
       key={desk_poem.poem.id}
       on.submit={
-        await Server.records.add(desk_poem.poem.id, @shown.seen, form)
+        _ = await Server.records.add(desk_poem.poem.id, @shown.seen, form)
         form.reset()
         on.close()
       }
@@ -61,11 +61,11 @@ pub view EditRecordDialog(
   live shown = calls.deciding_on(losing_versions(desk_poem, @schedule, @new_slot))
 
   <Dialog aria-label="Correct this record" class="wide-dialog" on.close={on.close()}>
-    // The form itself stops for a change to the record that the page has had.
     <form
       edits={edit @draft}
       key={version.id}
       on.submit={
+        // allow(unchecked-edit): the form's own Edit stops for a change that a refresh has brought.
         await Server.records.update(Seen.of(version), @shown.seen, form, is_mistaken: @is_mistaken)
         on.close()
       }
