@@ -1,10 +1,11 @@
 #!/usr/bin/env python3
 # Anyone can join, and offers are never deleted. This fills the built server with as much as
-# strangers can send in a few minutes, and checks that the translator can still open the desk.
+# strangers can send in a few minutes, and checks that the translator can still open the desk, give
+# every poem all the records that it can have, and read the acknowledgments.
 import datetime, http.client, json, os, re, subprocess, tempfile, time, uuid
 from concurrent.futures import ThreadPoolExecutor
 
-POEMS, EDITORS, PASSWORD = 60, 170, "a-long-password"
+POEMS, EDITORS, RECORDS, PASSWORD = 60, 170, 20, "a-long-password"
 TODAY = datetime.date.today()
 
 
@@ -58,6 +59,18 @@ def offer_for_all(editor, poem_ids):
         editor.call("offers/propose", seen={"poem_id": poem_id, "revision": 0}, proposal=proposal)
 
 
+# Each is in a magazine of its own, with the longest name and note.
+def record(desk, poem_id, number, year, rules_out):
+    details = {
+        "magazine": f"{number:04}" + "길" * 96,
+        "month_of_year": 6,
+        "year": year,
+        "amount": 100_000_000,
+        "note": "\x01" * 1000,
+    }
+    desk.call("records/add", poem_id=poem_id, rules_out=rules_out, input=details)
+
+
 def play(log):
     wait_for_line(log, "ready")
     desk = Client()
@@ -76,6 +89,16 @@ def play(log):
     acceptance = desk.call("desk/poem", id=poem_ids[0])["offers"][0]["acceptance"]
     assert len(acceptance["rules_out"]) == EDITORS - 1
     desk.call("answers/accept", seen=acceptance)
+
+    # A printing in 1900 rules out every offer to be first, and the later ones rule out none.
+    offers = [it["acceptance"]["offer"] for it in desk.call("desk/poem", id=poem_ids[1])["offers"]]
+    record(desk, poem_ids[1], 9999, 1900, sorted(offers, key=lambda it: it["editor_id"]))
+    for n, poem_id in enumerate(poem_ids):
+        for i in range(RECORDS - (n == 1)):
+            record(desk, poem_id, n * RECORDS + i, TODAY.year + 1, [])
+
+    assert [len(it["records"]) for it in desk.call("desk/overview")] == [RECORDS] * POEMS
+    assert len(desk.call("acknowledgments/for_book", id=book)) == POEMS * RECORDS + 1
 
 
 with tempfile.TemporaryDirectory() as folder, open(f"{folder}/log", "w") as output:
