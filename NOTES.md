@@ -67,7 +67,7 @@ The brief leaves these open. Each says what the app does until the owner decides
 - A record that clashes is refused, naming a magazine or the book that's in its way. The offers that a record rules out stay open.
 - A record's magazine, fee and note can be corrected at any time. It's the saved month that decides whether other changes need confirming, so a coming record can be moved into the past without it. The history says when a mistake was confirmed. A save that changes nothing adds no line.
 - The translator's timelines and Books name each record, marked "Outside the desk". Records count in "Poems placed" and "Fees agreed", but aren't in the table of offers or its total. A removed one is only on the poem's page, as "Removed".
-- Timelines start at this month, and give the month of an earlier deal or record in words.
+- The translator's timelines start at this month, and give the month of an earlier deal or record in words.
 - A book's acknowledgments cover each deal and unremoved record of its poems, up to and including the book's month. Each magazine has a line, such as `Granta: “Flower” by Kim Chun-su; “The Road” by Kim Sowol (forthcoming)`. A poem is in a line once, and is forthcoming if none of those printings' months has begun.
 - In the acknowledgments, magazines' names are compared as titles are, and spelled as in the earliest printing that's covered. Of several in that month, the first in Unicode's order wins, so "Azalea" beats "azalea". Lines are alphabetical by magazine, and poems by current title and then poet, ignoring case. An accented letter sorts with its plain one, and extra spaces and line breaks are left out.
 - Each move is mailed to the other side, with a link and the poem's title, but no name, fee or message. A translator isn't mailed until they've accepted their invitation, and mail that's still waiting is dropped if they're demoted or disabled. An editor isn't mailed when someone else's deal rules their offer out, though their page says so.
