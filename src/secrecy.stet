@@ -165,7 +165,12 @@ pub fn mutation_keeps_secret(
   there = send(edit other, edit other_tx, user, call)
 
   // Whether it's refused follows from the mutations' claims, which leaves only the wording.
-  proof { prove (here is :refused(_)) == (there is :refused(_)) }
+  proof {
+    prove (here is :refused(_)) == (there is :refused(_))
+    prove if call is :propose(_, _) { identical(here, there) }
+    prove if call is :agree(_) { identical(here, there) }
+  }
+
   proof_only(identical(here, there))
 }
 
