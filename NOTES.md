@@ -3,7 +3,7 @@
 ## Open questions
 The brief leaves these open. Each says what the app does until the owner decides otherwise.
 
-13. **When a record's months are changed, which offers does it "rule out"?** Each that could be a deal without the record, but not with it in its new months. So the list includes an offer that its old months ruled out too, and the translator isn't led to think that the change frees it. The alternative is to list only those that could be a deal now, as moving a book does.
+14. **May a saved reason name months that have since been freed?** A ruled-out offer's message is saved as it was, so "Another magazine has it exclusively for June to August 2027" stays in that editor's history after the deal ends or the record is removed. It's what their own page said at that moment, and doesn't tell a record from a deal, so it isn't taken to break "they learn nothing of a removed one". The alternative is a message that names no months.
 
 ## Questions that the owner has decided
 1. **When do exclusive months start?** With the publication month, which counts as one of them. Three months for a June issue are June, July and August. Both sides see the months spelled out before they agree.
@@ -18,6 +18,7 @@ The brief leaves these open. Each says what the app does until the owner decides
 10. **Should strangers be able to join?** Yes, with any address that they can read. README.md says how many the desk can bear, and how to go to invitations only.
 11. **Should an editor see a title that was given up before their own first offer?** No, since it would tell them of another's offer or of a record. They see each pair that the poem has given up since they first offered.
 12. **Is deleting a poem a way of moving it out of a printed book?** No. A poem that has had no offer or record can be deleted or retitled in any book, so that a mistaken listing can be mended, though it could then be listed in a later book.
+13. **When a record's months are changed, which offers does it "rule out"?** Each that could be a deal without the record, but not with it in its new months. So the list includes an offer that its old months ruled out too, and the translator isn't led to think that the change frees it.
 
 ## Rules that must always hold
 ### The schedule
@@ -39,6 +40,8 @@ The brief leaves these open. Each says what the app does until the owner decides
 - A disabled editor's offer isn't accepted or given a suggestion.
 - An offer's earlier history never changes.
 - Nobody answers an offer that has changed since they saw it. Nor does the translator accept one without having been shown every offer that it rules out. An editor's agreeing to a suggestion can rule out an offer that came after it, or while it was being written, and the desk shows that while the suggestion is open.
+- Declining a poem's ruled-out offers together declines every one that the translator was shown, or none. It's refused if those offers or their messages have changed since they were listed.
+- It never declines an offer that could still go ahead, and changes no deal, record or other poem.
 
 ### Records of outside printings
 - Once its month has begun, a record's month, exclusive months and "first" are never changed, nor is it removed, unless the translator confirms that it was mistaken.
@@ -61,6 +64,8 @@ The brief leaves these open. Each says what the app does until the owner decides
 - Cancelling a deal takes a reason of 1 to 1,000 characters, not all blank. It ends as a released one does, but reads "Cancelled". The reason is in its history, which the editor can read if they're enabled again. They're mailed about it though they're disabled, without the reason.
 - An editor has one offer for each poem. Offering again after it was declined, withdrawn, released or cancelled carries on the same history. They can send it up to 30 times, counting revisions.
 - An offer for an unavailable month is refused, with the reason. One that's ruled out later stays open, so that it can be moved.
+- While a poem has offers marked "Ruled out", its page on the desk has a button that lists them with their messages, and declines them all. That includes one whose suggested month is ruled out, a disabled editor's, and a promoted translator's own. Each is declined and mailed as it would be by hand.
+- Each of those messages says why the offer can't go ahead, and then the nearest month that works, or that none does, or "This poem is closed to new offers." It's worded as on the editor's page, so it says "Another magazine" where the translator's page names one. For a suggested offer, it goes by the suggested month. It never changes once it's saved.
 - A suggestion holds no months. If the editor agrees while the month still works, the deal is made at once. Until then the translator can take it back, and the offer counts as one for the suggested month.
 - An offer can be for this month or any of the next 35, with up to 36 exclusive months. A magazine that needn't be first can print a poem after the book.
 - A record can be for any month from January 1900 to the last that an offer could have, even if the poem is closed to offers. Its magazine, exclusive months, fee and note have the limits of an offer and its message, but it needn't have a fee. A poem can have 20, not counting removed ones.
