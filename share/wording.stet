@@ -10,6 +10,8 @@ pub const disabled_editor = "This editor's account is disabled. Until it's enabl
 pub const rivals_changed =
   "The offers that this would rule out have changed. Look at them again first."
 
+pub const closed_poem = "This poem is closed to new offers."
+
 // Says why a slot can't be promised. Only the translator's screens pass the `holder`'s name.
 pub fn explain(obstacle: Obstacle, holder: Str = "Another magazine") -> Text {
   match obstacle {
@@ -42,6 +44,13 @@ pub fn way_out(schedule: Schedule, slot: Slot) -> Text {
     some(month) => "The nearest month that works is {months.name(month)}."
     none => "No other month works on these terms."
   }
+}
+
+// What a ruled-out offer is declined with, or none if its slot is free. Its editor reads this, so
+// it's made from what they may know, and names no magazine.
+pub fn why_declined(schedule: Schedule, slot: Slot, is_poem_open: Bool) -> Text? {
+  obstacle = try schedule.obstacle(slot)
+  "{explain(obstacle)} {if is_poem_open { way_out(schedule, slot) } else { closed_poem }}"
 }
 
 // As in "June to August 2027". The slot has to have exclusive months.

@@ -6,7 +6,8 @@ import ../share/negotiation { Event, Message, Move }
 import ../share/slots { Slot }
 import ../share/wording
 import ./access
-import ./desk { Acceptance, OfferVersion }
+import ./catalog { PoemCard }
+import ./desk { Acceptance, OfferVersion, RuledOut }
 import ./moves
 import ./poems
 import ./state { State }
@@ -117,6 +118,18 @@ export mutation decline(
   answer(edit db, edit tx, staff, seen, :decline, message)
 }
 
+export mutation decline_ruled_out(staff: Staff, edit db: State, edit tx: Tx, seen: Seen<RuledOut>) {
+  poem_id = seen.value.poem_id
+  card = PoemCard(db, poem_id, poems.find(db, poem_id), tx.now)
+  current = RuledOut(card, access.offers_for(db, staff, poem_id))
+  seen.check_unchanged(current, message: ruled_out_changed)
+
+  for shown in current.declines {
+    key = (poem_id, shown.editor_id)
+    moves.make(edit db, edit tx, key, access.any_offer(db, staff, key), :decline, shown.message)
+  }
+}
+
 pub type Reason = Text
   where not it.is_blank() and it.char_count() <= 1_000, "Give a reason, in up to 1,000 characters."
 
@@ -158,3 +171,6 @@ fn answer(
 }
 
 const offer_changed = "This offer has changed since you saw it. Look at it again before you answer."
+
+const ruled_out_changed =
+  "The ruled-out offers or their messages have changed. Look at them again first."

@@ -1,16 +1,19 @@
 import calls { Edit }
 import tasks
-import server/scenarios { TestClient, kill, start, wait }
+import server/scenarios { TestClient, checkpoint, kill, start, wait }
 import ../share/months { day }
+import ../share/negotiation { Status }
 import ../share/slots { first, reprint }
 import ./account { joined, signed_in, translator, translator_on }
 import ./books { BookDetails, add_book, book_with_id, move_book }
-import ./desk { DeskOffer }
+import ./desk { Decline, DeskOffer }
 import ./main { play }
 import ./moves { suggest_to }
+import ./news { mail_to }
 import ./offers { list_the_road, offer, own_offer, own_version, proposal }
 import ./people { disable, enable, invited }
-import ./poems { change_poem, poem_with_id }
+import ./poems { add_poem, change_poem, poem_with_id }
+import ./records { record, records_of }
 import ./catalog
 
 // Finds an offer on the translator's desk by its editor's name.
@@ -311,5 +314,220 @@ test "a deal can't be cancelled once its month has begun" with scenarios {
     disable(translator(), "ann")
     expect cancel_with(translator_on("2027-06-01"), road, "ann") fails e
       and e.message.contains("too late to cancel")
+  })
+}
+
+// ## Declining the ruled-out offers together
+
+pub fn ruled_out_for(desk: TestClient, poem_id: Str) -> RuledOut {
+  desk.send(Server.desk.poem(poem_id)).ruled_out
+}
+
+pub fn decline_all(desk: TestClient, poem_id: Str) {
+  desk.send(Server.answers.decline_ruled_out(Seen.of(ruled_out_for(desk, poem_id))))
+}
+
+pub fn move_book_of(desk: TestClient, poem_id: Str, date: Str) {
+  move_book(desk, poem_with_id(desk, poem_id).details.book_id, date)
+}
+
+// Moving the book to December 2027 rules out Ann's offer and Bo's, but not Cy's.
+pub fn poem_with_late_offers(desk: TestClient) -> Text {
+  road = list_the_road(desk)
+  offer(joined("ann"), road, first("2028-01"), magazine: "Granta")
+  offer(joined("bo"), road, reprint("2027-10", 4), magazine: "Azalea")
+  offer(joined("cy"), road, reprint("2027-06"), magazine: "Poetry")
+  road
+}
+
+pub fn statuses(desk: TestClient, poem_id: Str) -> List<Status> {
+  offers = desk.send(Server.desk.poem(poem_id)).offers
+  offers.sorted_by(it => it.editor_name[..]).map(it => it.offer.status)
+}
+
+// Gives the message that the editor reads, or none unless their offer has been declined.
+fn declined_with(name: Str, poem_id: Str) -> Text? {
+  own = try own_offer(signed_in(name), poem_id)
+  if own.status is :declined { own.history.last()?.message } else { none }
+}
+
+const declined_mail = "Your offer for “The Road” has been declined."
+
+test "the ruled-out offers are declined and mailed once, with messages that then stay as they are"
+    with scenarios {
+  play(() => {
+    desk = translator()
+    road = poem_with_late_offers(desk)
+    expect ruled_out_for(desk, road).declines.is_empty()
+    move_book_of(desk, road, "2027-12-14")
+    since = checkpoint()
+    decline_all(desk, road)
+    expect statuses(desk, road) == [:declined, :declined, :waiting]
+    expect ruled_out_for(desk, road).declines.is_empty()
+    for name in ["ann", "bo"] {
+      expect mail_to(name, since) == some([declined_mail, "https://app.example/poems/{road}"])
+    }
+
+    expect mail_to("cy", since) is none
+
+    move_book_of(desk, road, "2028-03-14")
+    kill()
+    start([])
+    expect declined_with("ann", road)
+      == "A first publication has to be in a month before the book's. The nearest month that works is November 2027."
+    expect declined_with("bo", road)
+      == "The exclusive months would run into the book. The nearest month that works is August 2027."
+  })
+}
+
+test "an editor whose month has passed keeps their offer for another poem, and can offer again"
+    with scenarios {
+  play(() => {
+    (road, ann) = (list_the_road(translator()), joined("ann"))
+    flower = add_poem(translator(), poem_with_id(translator(), road).details.book_id, "Flower")
+    for id in [road, flower] { offer(ann, id, reprint("2027-03")) }
+    desk = translator_on("2027-04-01")
+    decline_all(desk, road)
+    expect declined_with("ann", road)
+      == "That month has passed. The nearest month that works is April 2027."
+    expect statuses(desk, flower) == [:waiting]
+
+    offer(signed_in("ann"), road, reprint("2027-04"))
+    again = offer_from(desk, road, "ann").offer
+    expect again.status == :waiting and again.history.size == 3
+  })
+}
+
+test "an offer that has been suggested a month is judged by that month" with scenarios {
+  play(() => {
+    desk = translator()
+    road = list_the_road(desk)
+    offer(joined("ann"), road, reprint("2027-06", 2))
+    suggest_to(desk, road, "ann", "2028-01")
+    offer(joined("bo"), road, first("2028-02"))
+    suggest_to(desk, road, "bo", "2027-05")
+    move_book_of(desk, road, "2028-02-14")
+    decline_all(desk, road)
+    expect declined_with("ann", road)
+      == "The exclusive months would run into the book. The nearest month that works is December 2027."
+    expect offer_from(desk, road, "bo").offer.status is :suggested(_)
+  })
+}
+
+test "an editor is told when no other month works" with scenarios {
+  play(() => {
+    desk = translator()
+    road = list_the_road(desk)
+    offer(joined("ann"), road, first("2027-04"))
+    move_book_of(desk, road, "2027-03-20")
+    decline_all(desk, road)
+    expect declined_with("ann", road)
+      == "A first publication has to be in a month before the book's. No other month works on these terms."
+  })
+}
+
+test "a closed poem's editors are told that it's closed, and a disabled one isn't mailed"
+    with scenarios {
+  play(() => {
+    road = list_the_road(translator())
+    for name in ["ann", "bo"] { offer(joined(name), road, reprint("2027-03")) }
+    desk = translator_on("2027-04-01")
+    change_poem(desk, road, it => it.is_open = false)
+    disable(desk, "bo")
+    since = checkpoint()
+    decline_all(desk, road)
+    expect mail_to("ann", since)?.first() == declined_mail and mail_to("bo", since) is none
+
+    enable(desk, "bo")
+    for name in ["ann", "bo"] {
+      expect declined_with(name, road)
+        == "That month has passed. This poem is closed to new offers."
+    }
+  })
+}
+
+test "a message names neither a deal's magazine nor a record's, and both stay as they were"
+    with scenarios {
+  play(() => {
+    desk = translator()
+    road = list_the_road(desk)
+    offer(joined("ann"), road, first("2027-06", 3), magazine: "Granta")
+    offer(joined("bo"), road, reprint("2027-07"))
+    offer(joined("cy"), road, reprint("2027-12"))
+    accept_from(desk, road, "ann")
+    record(desk, road, "Manoa", reprint("2027-11", 2), rules_out: ["cy"])
+    (deal, recorded) = (offer_from(desk, road, "ann"), records_of(desk, road))
+    decline_all(desk, road)
+    expect declined_with("bo", road)
+      == "Another magazine has it exclusively for June to August 2027. The nearest month that works is September 2027."
+    expect declined_with("cy", road)
+      == "Another magazine has it exclusively for November to December 2027. The nearest month that works is January 2028."
+    expect offer_from(desk, road, "ann") == deal and records_of(desk, road) == recorded
+  })
+}
+
+type Meanwhile = bo_revises | book_moves_back | nearest_months_change | poem_closes | cy_loses
+
+test "nobody is declined or mailed if the ruled-out offers or their messages have changed"
+    with scenarios {
+  meanwhile = each(Meanwhile.all)
+  play(() => {
+    desk = translator()
+    road = poem_with_late_offers(desk)
+    move_book_of(desk, road, "2027-12-14")
+    declining = Server.answers.decline_ruled_out(Seen.of(ruled_out_for(desk, road)))
+    match meanwhile {
+      :bo_revises => offer(signed_in("bo"), road, reprint("2027-08", 4))
+      :book_moves_back => move_book_of(desk, road, "2028-03-14")
+      :nearest_months_change => move_book_of(desk, road, "2027-11-14")
+      :poem_closes => change_poem(desk, road, it => it.is_open = false)
+      :cy_loses => record(desk, road, "Manoa", reprint("2027-06", 1), rules_out: ["cy"])
+    }
+
+    since = checkpoint()
+    expect desk.send(declining) fails e and e.message == ruled_out_changed
+    expect statuses(desk, road) == [:waiting, :waiting, :waiting]
+    expect mail_to("ann", since) is none and mail_to("bo", since) is none
+  })
+}
+
+test "a change that leaves the ruled-out offers and their messages alone doesn't stop it"
+    with scenarios {
+  play(() => {
+    desk = translator()
+    road = poem_with_late_offers(desk)
+    move_book_of(desk, road, "2027-12-14")
+    declining = Server.answers.decline_ruled_out(Seen.of(ruled_out_for(desk, road)))
+    move_book_of(desk, road, "2027-12-31")
+    offer(signed_in("cy"), road, reprint("2027-07"))
+    desk.send(declining)
+    expect statuses(desk, road) == [:declined, :declined, :waiting]
+  })
+}
+
+test "only the translator can decline them, and only with the desk's own list" with scenarios {
+  play(() => {
+    desk = translator()
+    road = poem_with_late_offers(desk)
+    move_book_of(desk, road, "2027-12-14")
+    shown = ruled_out_for(desk, road)
+    expect signed_in("cy").send(Server.answers.decline_ruled_out(Seen.of(shown))) fails e
+      and e.kind is :forbidden
+
+    (one, other) = (shown.declines[0], shown.declines[1])
+    cys = Decline { ..one, editor_id: offer_from(desk, road, "cy").editor_id }
+    forged: List<List<Decline>> = [
+      [],
+      [one],
+      [one, other, cys],
+      [one, Decline { ..other, message: "No." }],
+    ]
+    for declines in forged {
+      seen = Seen.of(RuledOut { poem_id: road, declines })
+      expect desk.send(Server.answers.decline_ruled_out(seen)) fails e
+        and e.message == ruled_out_changed
+    }
+
+    expect statuses(desk, road) == [:waiting, :waiting, :waiting]
   })
 }

@@ -1,10 +1,11 @@
 // What the translator reads: every offer, what accepting it would rule out, and the records.
 import server/backend { Now, Staff }
 import ../share/fees { Fee }
-import ../share/negotiation { Offer, Summary }
+import ../share/negotiation { Message, Offer, Summary }
 import ../share/outside { Details, Record }
 import ../share/schedule { Schedule }
 import ../share/slots { Slot }
+import ../share/wording
 import ./access
 import ./account
 import ./catalog { PoemCard }
@@ -16,6 +17,11 @@ pub data OfferVersion { poem_id: Text, editor_id: Text, revision: Int }
 // All that a decision to accept depends on. If a better offer arrives that it would rule out, this
 // changes, and the translator has to look again.
 pub data Acceptance { offer: OfferVersion, rules_out: List<OfferVersion> }
+
+pub data Decline { key editor_id: Text, revision: Int, message: Message }
+
+// All that a decision to decline a poem's ruled-out offers depends on. They're in order of editor.
+pub data RuledOut { poem_id: Text, declines: List<Decline> }
 
 pub data DeskOffer {
   key editor_id: Text,
@@ -31,6 +37,7 @@ pub data DeskPoem {
   poem: PoemCard,
   former_names: List<PoemName>,
   offers: List<DeskOffer>,
+  ruled_out: RuledOut,
   records: List<DeskRecord>,
 }
 
@@ -111,6 +118,7 @@ fn DeskPoem.new(db: State, staff: Staff, id: Str, saved: Poem, now: Moment) -> D
     poem: card,
     former_names: db.former_names_of(id).map(it => it.name),
     offers: offers.sorted_by(it => place_in_list(it.offer)),
+    ruled_out: RuledOut(card, by_editor),
     records: records_by_month(db, staff, id),
   }
 }
@@ -146,6 +154,19 @@ pub fn Acceptance.new(
     offer: OfferVersion(poem_id, editor_id, offer),
     rules_out: rivals.map(((id, other)) => OfferVersion(poem_id, id, other)),
   }
+}
+
+pub fn RuledOut.new(poem: PoemCard, by_editor: [(Text, Offer)]) -> RuledOut {
+  RuledOut {
+    poem_id: poem.id,
+    declines: by_editor.filter_map(((editor_id, offer)) => decline_for(poem, editor_id, offer)),
+  }
+}
+
+fn decline_for(poem: PoemCard, editor_id: Str, offer: Offer) -> Decline? {
+  if not offer.status.is_open() { return none }
+  message = try wording.why_declined(poem.schedule, offer.slot(), poem.is_open)
+  Decline { editor_id, revision: offer.revision(), message }
 }
 
 pub fn OfferVersion.new(poem_id: Str, editor_id: Str, offer: Offer) -> OfferVersion {

@@ -13,7 +13,7 @@ import ./roles { Role }
 import ./desk
 
 // Gives the lines of the only mail that this person has been sent, or none if there's been none.
-fn mail_to(name: Str, since: Checkpoint) -> List<Text>? {
+pub fn mail_to(name: Str, since: Checkpoint) -> List<Text>? {
   wait(30s)
   sent = since.outgoing_calls("MAIL {name}@example.com")
   if sent.is_empty() { return none }

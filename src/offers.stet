@@ -6,6 +6,7 @@ import ../share/fees { Amount, Currency, Fee }
 import ../share/months { Month }
 import ../share/negotiation { Event, MagazineName, Message, Move, Offer, Terms }
 import ../share/slots { ExclusiveMonths, Slot }
+import ../share/wording
 import ./access
 import ./moves
 import ./roles { Role }
@@ -70,7 +71,7 @@ export mutation propose(
   poem = access.poem(db, user, key.0)
   earlier = unchanged_offer(db, user, seen)
   if not poem.is_open and earlier?.status.is_open() != true {
-    fail calls.invalid("This poem is closed to new offers.")
+    fail calls.invalid(wording.closed_poem)
   }
 
   if earlier is some(offer)
