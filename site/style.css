@@ -58,7 +58,8 @@ a.poem-title:hover { color: var(--primary-text); text-decoration: underline }
 .history li { position: relative; margin: 0; padding: 0 0 1rem 1.1rem; border-inline-start: 1px solid var(--border) }
 .history li:last-child { padding-bottom: 0; border-color: transparent }
 .history li::before { content: ""; position: absolute; top: .4rem; inset-inline-start: -4px; width: 7px; height: 7px; border-radius: 50%; background: var(--muted-foreground) }
-.history blockquote { margin: .25rem 0; padding: 0; border: 0; color: inherit; font-family: var(--font-heading); font-size: 1.05rem; font-style: italic; white-space: pre-line }
+.history blockquote, .declines blockquote { margin: .25rem 0; padding: 0; border: 0; color: inherit; font-family: var(--font-heading); font-size: 1.05rem; font-style: italic; white-space: pre-line }
+.declines { overflow-wrap: anywhere }
 
 article.book { --gap: .25rem }
 article.book > header h2 { color: var(--seal) }

@@ -6,6 +6,7 @@ import ./offer_panel { OfferPanel }
 import ./offers_timeline { OffersTimeline }
 import ./poem_parts { PoemHeader }
 import ./record_list { RecordList }
+import ./ruled_out { DeclineRuledOut }
 import ./standing
 
 view DeskPoemScreen(id: Text, edit editor: Text = "") at "/desk/{id}" in Shell {
@@ -35,6 +36,7 @@ view DeskPoemScreen(id: Text, edit editor: Text = "") at "/desk/{id}" in Shell {
     disabled_ids={@disabled_ids}
     on.choose={@editor = value}
   />
+  <DeclineRuledOut desk_poem={@desk_poem} disabled_ids={@disabled_ids}/>
   if @chosen is some(chosen) {
     email = @everyone.first_where(person => person.id == chosen.editor_id)?.email else ""
     <OfferPanel
