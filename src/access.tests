@@ -6,8 +6,9 @@ import ../share/fees { Amount }
 import ../share/outside { RecordInput }
 import ../share/slots { Slot, first, reprint }
 import ./account { joined, translator }
-import ./answers { accept_from, offer_from, version_from }
+import ./answers { accept_from, decline_all, offer_from, version_from }
 import ./books { add_book }
+import ./desk { OfferVersion }
 import ./main { play }
 import ./moves { agree, suggest_to }
 import ./offers { list_the_road, offer, own_version, proposal }
@@ -148,6 +149,27 @@ test "an editor can't tell a record from another editor's deal" with scenarios {
     offer(bo, road, reprint("2027-09"))
     change_poem(desk, road, it => it.title = "The Way")
     _ = bo.send(Server.catalog.entry(road))
+  })
+}
+
+test "the message that declines a ruled-out offer doesn't tell who or what is in its way"
+    with scenarios {
+  set_time_limit(5m)
+  two_worlds.run(play, worlds => {
+    (desk, ann, bo) = (translator(), joined("ann"), joined("bo"))
+    road = list_the_road(desk)
+    offer(bo, road, reprint("2027-07"))
+    losers: Seen<List<OfferVersion>> = Seen.of([version_from(desk, road, "bo").value])
+    input = input_for("Manoa", first("2027-06", 3))
+    _ = worlds.secretly_either(
+      owner: desk,
+      outsiders: [bo],
+      () => desk.post_call(Server.records.add(road, losers, input)),
+      () => make_deal(desk, ann, road, "ann", 100),
+    )
+
+    decline_all(desk, road)
+    expect bo.send(Server.catalog.entry(road)).own_offer?.status == :declined
   })
 }
 

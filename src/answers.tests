@@ -531,3 +531,46 @@ test "only the translator can decline them, and only with the desk's own list" w
     expect statuses(desk, road) == [:waiting, :waiting, :waiting]
   })
 }
+
+test "if an editor revises as the ruled-out offers are declined, all are declined or none"
+    with scenarios {
+  play(() => {
+    desk = translator()
+    (road, bo) = (poem_with_late_offers(desk), signed_in("bo"))
+    move_book_of(desk, road, "2027-12-14")
+    declining = Server.answers.decline_ruled_out(Seen.of(ruled_out_for(desk, road)))
+    revising = Server.offers.propose(own_version(bo, road), proposal(reprint("2027-08", 4)))
+    simulate(only: [], () => {
+      replies = tasks.map_index(2, i => if i == 0 {
+        desk.post_call(declining)
+      } else {
+        bo.post_call(revising)
+      })
+
+      codes = replies.map(reply => reply.status())
+      expect codes.sorted() == [200, 400]
+      both: Status = if codes[0] == 200 { :declined } else { :waiting }
+      expect statuses(desk, road) == [both, both, :waiting]
+    })
+  })
+}
+
+test "the ruled-out offers are declined together and once, through a crash or a failing disk"
+    with scenarios {
+  set_time_limit(3m)
+  play(() => {
+    desk = translator()
+    road = poem_with_late_offers(desk)
+    move_book_of(desk, road, "2027-12-14")
+    declining = Server.answers.decline_ruled_out(Seen.of(ruled_out_for(desk, road)))
+    same_call = desk.with_header("idempotency-key", "decline-both")
+    _ = simulate(() => same_call.post_call(declining))
+    expect statuses(desk, road).count(it => it is :declined) is 0 | 2
+    same_call.send(declining)
+    kill()
+    start([])
+    expect statuses(desk, road) == [:declined, :declined, :waiting]
+    expect ["ann", "bo", "cy"].map(name => offer_from(desk, road, name).offer.revision())
+      == [2, 2, 1]
+  })
+}

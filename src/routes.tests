@@ -37,6 +37,7 @@ type Action =
   | suggest(Editor, Ahead, by_self: Bool)
   | take_back(Editor)
   | decline(Editor)
+  | decline_ruled_out
   | agree(Editor)
   | withdraw(Editor)
   | release(Editor)
@@ -137,6 +138,29 @@ fn Paper.ruled_out_by(self, editor: Editor) -> List<Text> {
     .map(it => Text(it.name))
 }
 
+fn Paper.is_ruled_out(self, editor: Editor) -> Bool {
+  @of(editor).wanted() is some(wish) and not @fits(wish)
+}
+
+// How the message to a ruled-out offer ends. It may name a month that no Wish can have.
+fn Paper.way_out(self, wish: Wish) -> Text {
+  others = @printings() + [@book]
+  for distance in 1..100 {
+    for ahead in [wish.ahead - distance, wish.ahead + distance] {
+      is_blocked = others.any(
+        other => other.crossed_out().has(ahead)
+          or (wish.is_first and other.ahead <= ahead)
+          or ahead <= other.ahead < ahead + wish.exclusive_months
+      )
+      if @today <= ahead < @today + 36 and not is_blocked {
+        return "The nearest month that works is {months.name(month_at(ahead))}."
+      }
+    }
+  }
+
+  "No other month works on these terms."
+}
+
 fn Paper.is_sent_while_disabled(self, action: Action) -> Bool {
   match action {
     :propose(editor, _) | :agree(editor) | :withdraw(editor) | :release(editor) =>
@@ -173,7 +197,7 @@ fn Paper.allows(self, action: Action) -> Bool {
     :correct(pick, wish, is_mistaken) => wish.slot() == @clippings[@picked(pick)].wish.slot()
       or (@may_free(pick, is_mistaken) and @without(pick).is_clear(wish))
     :remove(pick, is_mistaken) => @may_free(pick, is_mistaken)
-    :change_role(_) | :disable_or_enable(_) | :next_month | :crash => true
+    :decline_ruled_out | :change_role(_) | :disable_or_enable(_) | :next_month | :crash => true
   }
 }
 
@@ -189,6 +213,9 @@ fn Paper.write_down(edit self, action: Action) {
     :suggest(editor, ahead, _) => @entries[Int(editor)].status = :suggested(month_at(ahead))
     :take_back(editor) => @entries[Int(editor)].status = :waiting
     :decline(editor) => @entries[Int(editor)].status = :declined
+    :decline_ruled_out => for editor in Editor.all.filter(it => @is_ruled_out(it)) {
+      @entries[Int(editor)].status = :declined
+    }
     :withdraw(editor) => @entries[Int(editor)].status = :withdrawn
     :release(editor) => @entries[Int(editor)].status = :released
     :change_role(editor) => @entries[Int(editor)].is_promoted = not @of(editor).is_promoted
@@ -240,6 +267,7 @@ fn Office.perform(edit self, action: Action, paper: Paper) {
       @desk.send(Server.answers.take_back(Seen.of(@row(editor).acceptance.offer)))
     :decline(editor) =>
       @desk.send(Server.answers.decline(Seen.of(@row(editor).acceptance.offer), ""))
+    :decline_ruled_out => answers.decline_all(@desk, @road)
     :agree(editor) => moves.agree(@client(editor), @road)
     :withdraw(editor) =>
       @client(editor).send(Server.offers.withdraw(own_version(@client(editor), @road)))
@@ -311,7 +339,8 @@ fn Office.expect_to_match(self, paper: Paper) {
     expect (kept.is_removed, kept.history.size) == (clipping.is_removed, clipping.lines)
   }
 
-  rows = @desk.send(Server.desk.poem(@road)).offers
+  desk_poem = @desk.send(Server.desk.poem(@road))
+  rows = desk_poem.offers
   for editor in Editor.all {
     row = rows.first_where(it => it.editor_name == editor.name) else panic("each has an offer")
     entry = paper.of(editor)
@@ -319,6 +348,13 @@ fn Office.expect_to_match(self, paper: Paper) {
     expect row.offer.terms.fee.amount == entry.wish.fee()
     losers = rows.filter(it => row.acceptance.rules_out.has(it.acceptance.offer))
     expect losers.map(it => it.editor_name).sorted() == paper.ruled_out_by(editor)
+
+    decline = desk_poem.ruled_out.declines.first_where(it => it.editor_id == row.editor_id)
+    expect (decline is not none) == paper.is_ruled_out(editor)
+    if decline?.message is some(message) and entry.wanted() is some(wish) {
+      expect message.starts_with("That month has passed. ") == (wish.ahead < paper.today)
+      expect message.ends_with(". {paper.way_out(wish)}")
+    }
 
     if entry.is_disabled {
       expect @client(editor).send(Server.catalog.entry(@road)) fails e and e.kind is :signed_out
@@ -473,6 +509,33 @@ test "the server agrees with a desk on paper as printings are recorded, correcte
       :correct(1, Wish { ..wish, ahead: 2 }, is_mistaken: false),
       :remove(1, is_mistaken: false),
       :accept(:cy, by_self: false),
+    ],
+  )
+}
+
+test "the server agrees with a desk on paper as ruled-out offers are declined together"
+    with scenarios {
+  wish = Wish { ahead: 3, exclusive_months: 2, is_first: false, is_paid: false }
+  play_both_ways(
+    [Wish { ..wish, is_first: true }, wish, Wish { ..wish, ahead: 0 }],
+    [
+      :decline_ruled_out,
+      :change_role(:bo),
+      :disable_or_enable(:cy),
+      :accept(:ann, by_self: false),
+      :decline_ruled_out,
+      :crash,
+      :change_role(:bo),
+      :disable_or_enable(:cy),
+      :propose(:bo, Wish { ..wish, ahead: 5 }),
+      :propose(:cy, Wish { ..wish, ahead: 9, exclusive_months: 3 }),
+      :suggest(:bo, 7, by_self: false),
+      :record(Wish { ..wish, ahead: 8, exclusive_months: 4 }),
+      :decline_ruled_out,
+      :release(:ann),
+      :propose(:ann, Wish { ..wish, ahead: 0 }),
+      :next_month,
+      :decline_ruled_out,
     ],
   )
 }
