@@ -1,7 +1,8 @@
 #!/usr/bin/env python3
 # Anyone can join, and offers are never deleted. This fills the built server with as much as
-# strangers can send in a few minutes, and checks that the translator can still open the desk, give
-# every poem all the records that it can have, and read the acknowledgments.
+# strangers can send in a few minutes, and checks that the translator can still open the desk,
+# decline a poem's ruled-out offers, give every poem all the records that it can have, and read the
+# acknowledgments.
 import datetime, http.client, json, os, re, subprocess, tempfile, time, uuid
 from concurrent.futures import ThreadPoolExecutor
 
@@ -89,6 +90,10 @@ def play(log):
     acceptance = desk.call("desk/poem", id=poem_ids[0])["offers"][0]["acceptance"]
     assert len(acceptance["rules_out"]) == EDITORS - 1
     desk.call("answers/accept", seen=acceptance)
+    ruled_out = desk.call("desk/poem", id=poem_ids[0])["ruled_out"]
+    desk.call("answers/decline_ruled_out", seen=ruled_out)
+    statuses = [it["offer"]["status"] for it in desk.call("desk/poem", id=poem_ids[0])["offers"]]
+    assert sorted(statuses) == ["accepted"] + ["declined"] * (EDITORS - 1)
 
     # A printing in 1900 rules out every offer to be first, and the later ones rule out none.
     offers = [it["acceptance"]["offer"] for it in desk.call("desk/poem", id=poem_ids[1])["offers"]]
