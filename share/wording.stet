@@ -49,6 +49,8 @@ pub fn way_out(schedule: Schedule, slot: Slot) -> Text {
 // What a ruled-out offer is declined with, or none if its slot is free. Its editor reads this, so
 // it's made from what they may know, and names no magazine.
 pub fn why_declined(schedule: Schedule, slot: Slot, is_poem_open: Bool) -> Text? {
+  claim (result is none) == schedule.has_room_for(slot)
+
   obstacle = try schedule.obstacle(slot)
   "{explain(obstacle)} {if is_poem_open { way_out(schedule, slot) } else { closed_poem }}"
 }

@@ -10,7 +10,7 @@ import ./catalog { PoemCard }
 import ./desk { Acceptance, OfferVersion, RuledOut }
 import ./moves
 import ./poems
-import ./state { State }
+import ./state { OfferKey, State }
 
 export mutation accept(staff: Staff, edit db: State, edit tx: Tx, seen: Seen<Acceptance>) {
   spec target = seen.value.offer.key()
@@ -119,12 +119,47 @@ export mutation decline(
 }
 
 export mutation decline_ruled_out(staff: Staff, edit db: State, edit tx: Tx, seen: Seen<RuledOut>) {
+  spec target = seen.value.poem_id
+  claim succeeds == seen.value.is_true_to(old db, old tx.now)
+  claim if succeeds {
+    every it in seen.value.declines {
+      db.has_declined(old db, (target, it.editor_id), it.message, old tx.now)
+    }
+  }
+
+  // No ruled-out offer is missed, and none that could go ahead is touched. Nor is a deal, a record
+  // or another poem.
+  claim if succeeds {
+    db.has_only_changed_offers(old db) and every key: OfferKey {
+      if key.0 == target and (old db).is_ruled_out(key, old tx.now) {
+        any it in seen.value.declines { it.editor_id == key.1 }
+      } else {
+        db.has_left_alone(old db, key)
+      }
+    }
+  }
+
   poem_id = seen.value.poem_id
   card = PoemCard(db, poem_id, poems.find(db, poem_id), tx.now)
   current = RuledOut(card, access.offers_for(db, staff, poem_id))
+  prove current.is_true_to(db, tx.now)
+  prove if seen.value.is_true_to(db, tx.now) { seen.value == current } by {
+    desk.true_lists_agree(seen.value, current, db, tx.now)
+  }
+
   seen.check_unchanged(current, message: ruled_out_changed)
 
-  for shown in current.declines {
+  for done, shown in current.declines {
+    invariant tx.now == old tx.now and db.has_only_changed_offers(old db)
+    invariant every it in current.declines[..done] {
+      db.has_declined(old db, (poem_id, it.editor_id), it.message, tx.now)
+    }
+
+    invariant every other: OfferKey {
+      db.has_left_alone(old db, other)
+        or (other.0 == poem_id and any it in current.declines[..done] { it.editor_id == other.1 })
+    }
+
     key = (poem_id, shown.editor_id)
     moves.make(edit db, edit tx, key, access.any_offer(db, staff, key), :decline, shown.message)
   }

@@ -157,6 +157,17 @@ pub fn Acceptance.new(
 }
 
 pub fn RuledOut.new(poem: PoemCard, by_editor: [(Text, Offer)]) -> RuledOut {
+  claim result.poem_id == poem.id
+  claim if by_editor.strictly_sorted((a, b) => a.0 < b.0) {
+    result.declines.strictly_sorted((a, b) => a.editor_id < b.editor_id)
+  }
+
+  claim every decline: Decline {
+    result.declines.has(decline) == any (id, offer) in by_editor {
+      decline.editor_id == id and decline.is_for(offer, poem.schedule, poem.is_open)
+    }
+  }
+
   RuledOut {
     poem_id: poem.id,
     declines: by_editor.filter_map(((editor_id, offer)) => decline_for(poem, editor_id, offer)),
@@ -192,6 +203,26 @@ pub spec fn Acceptance.is_true_to(self, db: State, now: Moment) -> Bool {
     }
 }
 
+// It's for the open offer as that is now, and its message is the one for this schedule.
+pub spec fn Decline.is_for(self, offer: Offer, schedule: Schedule, is_poem_open: Bool) -> Bool {
+  @revision == offer.revision()
+    and offer.wanted_slot() is some(slot)
+    and wording.why_declined(schedule, slot, is_poem_open) == @message
+}
+
+// It lists each of the poem's ruled-out offers and nothing else, by editor. The messages come from
+// the schedule that editors are sent.
+pub spec fn RuledOut.is_true_to(self, db: State, now: Moment) -> Bool {
+  db.poems.row(@poem_id) is some(poem)
+    and @declines.strictly_sorted((a, b) => a.editor_id < b.editor_id)
+    and every decline: Decline {
+      @declines.has(decline)
+        == (db.is_ruled_out((@poem_id, decline.editor_id), now)
+          and db.offer_at((@poem_id, decline.editor_id)) is some(offer)
+          and decline.is_for(offer, db.schedule_of(@poem_id, poem, now), poem.is_open))
+    }
+}
+
 // It has the months that are free, and a summary of each saved offer.
 spec fn PoemOverview.is_true_to(self, db: State, now: Moment) -> Bool {
   @poem.is_true_to(db, now)
@@ -205,9 +236,12 @@ spec fn PoemOverview.is_true_to(self, db: State, now: Moment) -> Bool {
     }
 }
 
-// It has the months that are free, and each saved offer with what accepting it would rule out.
+// It has the months that are free, the offers that are ruled out, and each saved offer with what
+// accepting it would rule out.
 spec fn DeskPoem.is_true_to(self, db: State, now: Moment) -> Bool {
   @poem.is_true_to(db, now)
+    and @ruled_out.poem_id == @poem.id
+    and @ruled_out.is_true_to(db, now)
     and (every row in @offers {
       db.offer_at((@poem.id, row.editor_id)) == row.offer
         and row.acceptance.offer.key() == (@poem.id, row.editor_id)
@@ -227,6 +261,14 @@ pub proof fn true_acceptances_agree(one: Acceptance, other: Acceptance, db: Stat
   claim one == other
 
   same_members_sorted(one.rules_out, other.rules_out, (a, b) => a.editor_id < b.editor_id)
+}
+
+pub proof fn true_lists_agree(one: RuledOut, other: RuledOut, db: State, now: Moment) {
+  require one.is_true_to(db, now) and other.is_true_to(db, now) and one.poem_id == other.poem_id
+
+  claim one == other
+
+  same_members_sorted(one.declines, other.declines, (a, b) => a.editor_id < b.editor_id)
 }
 
 // It lists each other offer that could be a deal before a change, and can't afterward.

@@ -23,6 +23,11 @@ pub spec fn State.could_be_deal(self, key: OfferKey, now: Moment) -> Bool {
   @offer_at(key)?.wanted_slot() is some(slot) and @is_free(key.0, slot, now)
 }
 
+// Whether there's an open offer under this key, but what it asks for isn't free.
+pub spec fn State.is_ruled_out(self, key: OfferKey, now: Moment) -> Bool {
+  @offer_at(key)?.wanted_slot() is some(slot) and not @is_free(key.0, slot, now)
+}
+
 // Whether two editors could each have the poem, but not both.
 pub spec fn State.are_rivals(self, key: OfferKey, other: OfferKey, now: Moment) -> Bool {
   key.0 == other.0
@@ -108,6 +113,37 @@ pub spec fn State.has_only_moved(
     and offer.status == status
     and offer.history == (before.offer_at(key)?.history else []) + [event]
     and @has_only_saved(before, key, offer)
+}
+
+// Whether the offer under this key has its terms from `before`, and has been declined by one more
+// event in its history.
+pub spec fn State.has_declined(
+  self,
+  before: State,
+  key: OfferKey,
+  message: Message,
+  now: Moment,
+) -> Bool {
+  before.offer_at(key) is some(was)
+    and @offer_at(key) is some(offer)
+    and offer.terms == was.terms
+    and offer.status is :declined
+    and offer.history == was.history + [Event { at: now, move: :decline, message }]
+}
+
+// Whether the offer and the promise under this key, if there are any, are as they were.
+pub spec fn State.has_left_alone(self, before: State, key: HolderKey) -> Bool {
+  identical(@offers.row(key), before.offers.row(key))
+    and @promises.row(key) == before.promises.row(key)
+}
+
+// Whether every table but the offers and the promises is as it was.
+pub spec fn State.has_only_changed_offers(self, before: State) -> Bool {
+  identical(@records, before.records)
+    and identical(@books, before.books)
+    and identical(@poems, before.poems)
+    and identical(@former_names, before.former_names)
+    and identical(@names, before.names)
 }
 
 // The slots that are promised for a poem, in the order of their holders' ids.

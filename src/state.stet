@@ -15,7 +15,7 @@ import server/private_rows { Private }
 import server/saved_state
 import server/store
 import ../share/months { Month }
-import ../share/negotiation { Event, Offer, Status, Terms }
+import ../share/negotiation { Event, Message, Offer, Status, Terms }
 import ../share/outside { Record }
 import ../share/schedule { Schedule }
 import ../share/slots { ExclusiveMonths, Slot }
