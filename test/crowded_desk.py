@@ -42,7 +42,7 @@ def wait_for_line(log, pattern):
 def joined(log, name):
     editor, email = Client(), f"{name}@example.com"
     editor.call("account/join", name=name, email=email, password=PASSWORD, code=None)
-    code = wait_for_line(log, rf'"{email}": "Your code to join"\n.*mail: +(\S+)')[1]
+    code = wait_for_line(log, rf'"{email}": "Your code to join"\n.*mail: +(\S+)\n')[1]
     editor.call("account/join", name=name, email=email, password=PASSWORD, code=code)
     return editor
 
