@@ -134,6 +134,10 @@ pub const store_options: saved_state.Options = saved_state.Options {
     names: :confirmed_emails,
     top_role: Role.translator.rank(),  // so that a translator who leaves can be removed by another
   },
+
+  // Declining the ruled-out offers rewrites them all in one change, and a poem's screen can show
+  // more of them than the default of 64 MiB.
+  max_change_bytes: 128 << 20,
 }
 
 pub State is saved_state.Stored {
