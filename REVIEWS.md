@@ -39,3 +39,38 @@ These still work as the owner decided in NOTES.md.
 - A printed poem can be promised as a first by saying that its book isn't out (question 7), or that its record was mistaken. If it has had no offer or record, it can also be deleted from a published book and listed again (12).
 - Agreeing to a suggestion let a $5 offer rule out a later one of $900 (9).
 - The translator can end a coming deal alone, by disabling its editor, cancelling it and enabling them again (5).
+
+## 9 January 2027, at 32b75ce
+This looked where the review above didn't. Two more bugs, both small, and both in what the page says. I found no clash, no lost move and no leak. The code hasn't changed since that review, so its bugs still stand.
+
+### What I tried
+- **Upgrades.** Data that was saved by the builds of 56b02bf, 961b630 and 45770d5 kept its offers, deals and sessions. A mail that 56b02bf had left waiting was sent. The old builds refuse data with a record, and the new one refuses two poems that now count as the same, without changing either.
+- **The data folder.** A second server on it, a link to it, a missing one with DATA_THERE, and a journal that's cut short, which is refused after a clean stop and logged after a kill.
+- **Mail.** A relay that defers or refuses one editor's address, which held up nobody else. No mail settings, and three forms of SITE_URL.
+- **Accounts.** Two translators demoting each other at once, 300 times. Invitations that are sent again, promoted, demoted or disabled. Old cookies and reset links after a disabling, guessing who has an account, a demoted translator's open page, and a second editor at a browser with an unsent offer.
+- **The page.** A confirmation whose record is renamed, or whose offer is withdrawn and made again, and a suggestion that changes under "Agree". The searches, filters, sorting and totals of the catalog and of Offers. Fees and dates in other languages and another time zone, acknowledgments that change while they're open, and a book ten years ahead.
+- **The crowd,** in Chromium: about 600 accounts, each with an offer for 60 poems, though with no messages. See question 4.
+- **Not tried:** a backup. `stet release` passes, but `stet deploy docker`, which writes out/backup, needs a tool that wasn't installed.
+
+### Bugs
+Both start on 1 March 2027, with "The Road" in a book dated 14 March 2028.
+
+**1. Accepting an offer for this month says that the deal can be undone, though nobody can undo it.**
+- **Input:** Ann offers to be first in March 2027, with 12 exclusive months. Press "Accept offer".
+- **Right answer:** The confirmation says that this is final, or at least doesn't say otherwise. By NOTES.md's question 5, a deal can only end before its month begins, and this one's has begun.
+- **What it did:** It said "Only they can undo this, unless their account is disabled." After accepting, Ann had no Release button, and her release was refused as too late. So was the translator's cancelling, once she was disabled. The poem is then held until the book.
+
+**2. "Only poems I could print first" lists poems that the editor can't make an offer for.**
+- **Input:** Ann's offer is declined, and the poem is closed to new offers. In Poems, she turns on that switch.
+- **Right answer:** "No poem matches that", since NOTES.md gives her no way to offer again.
+- **What it did:** It listed "The Road", with "Closed to new offers." on its card. An offer from her is refused.
+- **Another case:** Ann has a deal for September 2027 that needn't be first. The poem is listed, and its card says "You could be first, up to August 2027." Her offer to be first in June is refused with "This offer has been accepted, so it can't be changed."
+
+### For the owner to decide
+I saw each of these. None breaks a written rule, but each could hurt someone.
+
+1. **Should disabling a translator end the invitations that they sent?** Pat invited a second address as a translator, and was then disabled. That link still worked, and gave a translator's account, which can read every fee and disable the owner. People lists such an invitation, but not who sent it.
+2. **Should "Agree" and "Withdraw" ask first, as "Accept" and "Release" do?** When a suggestion arrived, "Agree to March 2027" appeared over part of where "Revise offer" had been. One press made the deal, which was final since March had begun. One press of "Withdraw" on a closed poem is final too, and nothing says so.
+3. **Should the Korean title help to catch a second listing?** "The Road" (길) by `Kim Sowol` and "The Road" (길) by `Kim So-wol` were both listed with no warning, and each was promised first to a different editor for June 2027. NOTES.md says that other spellings differ, but Korean names have many.
+4. **Is Desk usable enough in a crowd?** README.md only warns of a poem's screen. One network address made 600 accounts and 36,000 offers in under two minutes. Desk, which is the translator's first screen, then took 14 s to open in Chromium, and over a minute to show that an offer had been withdrawn. With 170 accounts it took 4 s and 3 s. In one run at 590, with mail still going out, I gave up on Desk after 100 s, but that didn't recur. Books, Offers and a poem's screen each opened in under 2 s.
+5. **Should "Your offers" name the poet?** Ann offered the same terms for "Self-Portrait" by Yun Dong-ju and by Seo Jeong-ju, and one was accepted. Her two rows differed only in their status, so she has to open one to learn which poem she may print.
