@@ -68,6 +68,18 @@ test "the acknowledgments cover the book's own month, and follow a poem's title 
   })
 }
 
+test "a magazine has one line, whichever mark was typed for its apostrophe" with scenarios {
+  play(() => {
+    desk = translator()
+    book = add_book(desk, "Azaleas", "2028-03-14")
+    flower = add_poem(desk, book, "Flower", poet: "Kim Ch'un-su")
+    record(desk, add_poem(desk, book, "The Road"), "Ch'ŏngju Review", reprint("2020-05"))
+    record(desk, flower, "Ch\u{2bb}ŏngju Review", reprint("2021-05"))
+    expect lines_of(desk, book)
+      == ["Ch'ŏngju Review: “Flower” by Kim Ch'un-su; “The Road” by Kim Sowol"]
+  })
+}
+
 test "Books gives the acknowledgments to copy, or says that there are none"
     with scenarios, test_tabs {
   play(() => {

@@ -65,6 +65,40 @@ test "a second space or a phone's apostrophe doesn't make another poem" with sce
   })
 }
 
+test "another style of quotes doesn't make another poem, though leaving them out does"
+    with scenarios {
+  play(() => {
+    desk = translator()
+    book = add_book(desk, "Azaleas", "2028-03-14")
+    song = add_poem(desk, book, "Song of “Arirang”")
+    for quoted in [
+      "‘Arirang’", "'Arirang'", "„Arirang“", "‚Arirang‘", "«Arirang»", "‹Arirang›",
+      "「Arirang」", "『Arirang』", "〈Arirang〉", "《Arirang》",
+    ] {
+      expect add_poem(desk, book, "Song of {quoted}") fails e
+        and e.message.contains("already listed")
+    }
+
+    _ = add_poem(desk, book, "Song of Arirang")
+    offer(joined("ann"), song, first("2027-06"))
+    change_poem(desk, song, it => it.title = "Arirang Pass")
+    expect add_poem(desk, book, "Song of ‘Arirang’") fails e
+      and e.message.contains("already listed this poem, as “Arirang Pass”")
+  })
+}
+
+test "another mark for an apostrophe doesn't make another poet" with scenarios {
+  play(() => {
+    desk = translator()
+    book = add_book(desk, "Azaleas", "2028-03-14")
+    _ = add_poem(desk, book, "Flower", poet: "Kim Ch'un-su")
+    for mark in "\u{2bb}\u{2be}\u{2bf}\u{60}\u{b4}\u{2032}".chars {
+      expect add_poem(desk, book, "Flower", poet: "Kim Ch{mark}un-su") fails e
+        and e.message.contains("already listed")
+    }
+  })
+}
+
 test "a poem always has a book" with scenarios {
   play(() => {
     desk = translator()
