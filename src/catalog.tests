@@ -52,6 +52,20 @@ test "the catalog shows which months are unavailable, and who could still be fir
   })
 }
 
+test "a search finds a title or a poet whatever the style of its quotes" with scenarios, test_tabs {
+  play(() => {
+    desk = translator()
+    book = add_book(desk, "Azaleas", "2028-03-14")
+    _ = add_poem(desk, book, "Song of “Arirang”")
+    _ = add_poem(desk, book, "Flower", poet: "Kim Ch\u{2bb}un-su")
+    tab = joined("ann").open_tab("/poems")
+    tab.type("Search", "ch’un")
+    expect tab.texts(css(".tile h2")) == ["Flower"]
+    tab.type("Search", "「Arirang」")
+    expect tab.texts(css(".tile h2")) == ["Song of “Arirang”"]
+  })
+}
+
 // Reads back the months that a mark on a timeline covers, as in "May to July 2027". It takes the
 // timeline to start in March 2027, as a scene does.
 pub fn months_under(tab: BrowserTab, selector: Str) -> Text {

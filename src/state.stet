@@ -17,6 +17,7 @@ import server/store
 import ../share/months { Month }
 import ../share/negotiation { Event, Message, Offer, Status, Terms }
 import ../share/outside { Record }
+import ../share/quotes
 import ../share/schedule { Schedule }
 import ../share/slots { ExclusiveMonths, Slot }
 import ../share/wording
@@ -64,11 +65,11 @@ pub fn Poem.name_key(self) -> NameKey { @name().key() }
 
 // Leaves out what depends on the keyboard, or can't be seen on a page.
 pub fn as_read(typed: Str) -> Text {
+  // NFKC breaks some marks in two, such as ´, and brings others out of a letter, such as ŉ.
+  normal = quotes.straightened(unicode.nfkc(quotes.straightened(typed)))
   var plain = ""
-  for character in unicode.nfkc(typed).chars {
+  for character in normal.chars {
     match character {
-      '‘' | '’' | 'ʼ' => plain.add("'")
-      '“' | '”' => plain.add("\"")
       '‐' => plain.add("-")
       else => if not unicode.is_default_ignorable(character) { plain.push_char(character) }
     }

@@ -2,6 +2,7 @@
 import locale
 import text_search
 import ../../share/months { Month }
+import ../../share/quotes
 import ../../share/schedule { Schedule }
 import ../../share/slots { Slot }
 import ../../src/catalog { Entry, PoemCard }
@@ -48,7 +49,8 @@ view CatalogScreen(
 }
 
 fn matches(poem: PoemCard, search: Str) -> Bool {
-  text_search.contains("{poem.title} {poem.original_title} {poem.poet} {poem.blurb}", search.trim())
+  words = "{poem.title} {poem.original_title} {poem.poet} {poem.blurb}"
+  text_search.contains(quotes.straightened(words), quotes.straightened(search.trim()))
 }
 
 view PoemTile(entry: Entry) {
