@@ -1,12 +1,15 @@
 import test_tabs { css }
-import server/scenarios { TestClient, kill, start, wait }
+import server/rules
+import server/saved_state
+import server/scenarios { TestClient, kill, main_host, start, wait }
 import ../share/slots { first, reprint }
 import ./account { joined, signed_in, translator, translator_on }
-import ./answers { accept_from, version_from }
+import ./answers { accept_from, offer_from, version_from }
 import ./books { add_book, book_with_id }
 import ./main { play }
 import ./offers { list_the_road, offer }
 import ./records { record, remove_record }
+import ./state { database, FormerName, PoemName }
 import ./catalog
 
 // Returns the new poem's id.
@@ -272,6 +275,59 @@ test "former names are shown to the translator, and to the editors who had offer
     change_poem(desk, road, it => it.poet = "Kim So-wol")
     for name in ["admin", "dee"] {
       expect formerly(name, road) == "Formerly “The way” by Kim Sowol and “The Road” by Kim Sowol."
+    }
+  })
+}
+
+// ## Copies that an earlier version listed
+
+// Gives the ids of “Song of “Arirang”” and of a copy, which was retitled before the upgrade as
+// README.md says. Ann has a deal for the first, and Bo for the second.
+fn upgraded_copies(desk: TestClient) -> (Text, Text) {
+  book = add_book(desk, "Azaleas", "2028-03-14")
+  (kept, retitled) =
+    (add_poem(desk, book, "Song of “Arirang”"), add_poem(desk, book, "Arirang (2)"))
+  for (name, id) in [("ann", kept), ("bo", retitled)] {
+    offer(joined(name), id, first("2027-06"))
+    accept_from(desk, id, name)
+  }
+
+  // No call to this version can give a poem another's name as a former one.
+  former = FormerName {
+    name: PoemName { title: "Song of ‘Arirang’", poet: "Kim Sowol" },
+    editor_ids: [offer_from(desk, retitled, "bo").editor_id],
+  }
+
+  kill()
+  main_host().run_function(() => {
+    with saved_state.Store = database.open(state.store_options) {
+      database.change(rules.no_caller(), (db, _) => db.former_names.put(retitled, [former]))
+    }
+  })
+
+  start([])
+  (kept, retitled)
+}
+
+test "both copies can be edited after the upgrade, and their shared title stays taken"
+    with scenarios, test_tabs {
+  play(() => {
+    desk = translator()
+    (kept, retitled) = upgraded_copies(desk)
+    for id in [kept, retitled] { change_poem(desk, id, it => it.is_open = false) }
+    expect change_poem(desk, retitled, it => it.title = "Song of ‘Arirang’") fails e
+      and e.message.contains("as “Song of “Arirang””")
+
+    change_poem(desk, kept, it => it.title = "Arirang Pass")
+    kill()
+    start([])
+    expect formerly("ann", kept) == "Formerly “Song of “Arirang”” by Kim Sowol."
+    expect formerly("bo", retitled) == "Formerly “Song of ‘Arirang’” by Kim Sowol."
+    expect add_poem(desk, poem_with_id(desk, kept).details.book_id, "Song of «Arirang»") fails e
+      and e.message.contains("already listed")
+    for id in [kept, retitled] {
+      expect change_poem(desk, id, it => it.title = "Song of “Arirang”") fails e
+        and e.message.contains("already listed")
     }
   })
 }
