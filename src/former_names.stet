@@ -7,6 +7,7 @@ pub data FormerName { name: PoemName, editor_ids: List<Text> }
 
 fn FormerName.key(self) -> NameKey { @name.key() }
 
+// Two poems can share a name here, if an earlier version took its spellings for different names.
 pub data FormerNameIndexes { name: store.Index<NameKey> }
 
 pub FormerNameIndexes is store.Indexes<Text, List<FormerName>> {
@@ -21,7 +22,7 @@ pub FormerNameIndexes is store.Indexes<Text, List<FormerName>> {
           == ((old @name).has(key) or any former in names[..done] { former.key() == key })
       }
 
-      @name.add_unique(name.key())
+      @name.add(name.key())
     }
   }
 }
@@ -32,11 +33,15 @@ fn State.holds_name(self, poem_id: Str, key: NameKey) -> Bool {
   @poems.get(poem_id)?.name_key() == key or @former_names_of(poem_id).any(name => name.key() == key)
 }
 
-// Gives the id of the poem that once had this name.
-pub fn State.formerly_named(self, key: NameKey) -> Text? {
-  claim every poem_id: Text { (result == poem_id) == @was_named(poem_id, key) }
+// Gives the id of a poem, other than this one, that once had the name.
+pub fn State.other_formerly_named(self, poem_id: Str, key: NameKey) -> Text? {
+  claim if result is some(other_id) {
+    other_id != poem_id and @was_named(other_id, key)
+  } else {
+    every id: Text { id == poem_id or not @was_named(id, key) }
+  }
 
-  @former_names.find(it => it.name, key).map(found => found.0)
+  @former_names.all_with_key(it => it.name, key).keys().first_where(id => id != poem_id)
 }
 
 pub fn State.former_names_of(self, poem_id: Str) -> List<FormerName> {

@@ -111,12 +111,14 @@ pub fn find(db: State, id: Str) -> Poem {
   db.poems.get(id) else fail calls.not_found("That poem has been deleted.")
 }
 
-// Its book exists and breaks none of its promises, and no other poem has or had its name.
+// Its book exists and breaks none of its promises, no other poem has its name, and it isn't taking
+// one that another had.
 spec fn fits_in_list(db: State, id: Str, poem: Poem) -> Bool {
+  keeps_name = db.poems.row(id)?.name_key() == poem.name_key()
   db.books.row(poem.book_id) is some(book) and db.could_be_in(id, book) and every other_id: Text {
     other_id == id
       or (db.poems.row(other_id)?.name_key() != poem.name_key()
-        and not db.was_named(other_id, poem.name_key()))
+        and (keeps_name or not db.was_named(other_id, poem.name_key())))
   }
 }
 
@@ -133,7 +135,9 @@ fn save(edit db: State, staff: Staff, id: Str, poem: Poem) {
     fail already_listed(other)
   }
 
-  if db.formerly_named(poem.name_key()) is some(other_id) and other_id != id {
+  // After an upgrade, the name that a poem already has may be another's former one.
+  if db.poems.get(id)?.name_key() != poem.name_key()
+      and db.other_formerly_named(id, poem.name_key()) is some(other_id) {
     fail already_listed(find(db, other_id))
   }
 

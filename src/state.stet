@@ -209,7 +209,7 @@ pub State is saved_state.Stored {
 
     names_are_own = poems.all_changes(before.poems, (id, old_poem, new_poem) => {
       key = new_poem?.name_key() else return true
-      old_poem?.name_key() == key or (after.formerly_named(key) else id) == id
+      old_poem?.name_key() == key or after.other_formerly_named(id, key) is none
     })
 
     kept_own_names = tx.keeps_rule("no poem takes another's former name", names_are_own)

@@ -189,6 +189,16 @@ test "no poem takes another's former name" {
     .contains("another's former name")
 }
 
+test "neither of two poems that share a former name takes it back" {
+  var before = sample_state(bos_terms().slot)
+  before.poems.put("spare", Poem { ..poem_in("azaleas"), title: "Spare" })
+  before.former_names.put("road", by_kim(["“The Path”", "«The Path»"]))
+  before.former_names.put("spare", by_kim(["‘The Path’"]))
+  path = Poem { ..poem_in("azaleas"), title: "“The Path”" }
+  expect rule_broken(before, "translator", db => db.save_poem(each("road", "spare"), path))
+    .contains("another's former name")
+}
+
 // Saves an offer's next revision, with none of the checks that the mutations make.
 fn force_offer(edit db: State, editor_id: Str, status: Status, terms: Terms) {
   key: OfferKey = ("road", editor_id)
