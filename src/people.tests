@@ -1,5 +1,5 @@
 import test_tabs { open_tab }
-import server/scenarios { TestClient, anonymous, checkpoint }
+import server/scenarios { TestClient, anonymous, checkpoint, consistently }
 import ./account { mailed_code, signed_in, translator }
 import ./main { play }
 import ./people
@@ -8,10 +8,20 @@ import ./roles { Role }
 
 // Returns someone whom the translator has invited, and their account's id.
 pub fn invited(name: Str, role: Role = :editor) -> (TestClient, Text) {
-  (host, since) = (translator(), checkpoint())
-  host.send(Server.people.invite(name, "{name}@example.com", role))
-  anonymous().send(Server.reset.set_password(mailed_code(name, since), "a-password"))
+  host = translator()
+  use_link(link_from(host, name, role))
   (signed_in(name), id_of(host, name))
+}
+
+// Invites someone, and returns the code in their link.
+fn link_from(host: TestClient, name: Str, role: Role) -> Text {
+  since = checkpoint()
+  host.send(Server.people.invite(name, "{name}@example.com", role))
+  mailed_code(name, since)
+}
+
+fn use_link(code: Str) {
+  anonymous().send(Server.reset.set_password(code, "a-password"))
 }
 
 pub fn id_of(staff: TestClient, name: Str) -> Text {
@@ -73,5 +83,55 @@ test "a translator can disable another, even the first, but not themselves" with
     ann.send(Server.people.set_disabled(id_of(ann, "admin"), true))
     expect first.send(Server.people.list()) fails e and e.kind is :signed_out
     expect ann.send(Server.people.set_disabled(ann_id, true)) fails e and e.kind is :forbidden
+  })
+}
+
+// ## Invitations to be a translator
+
+fn listed_names(desk: TestClient) -> List<Text> {
+  desk.send(Server.people.list()).map(it => it.name).sorted()
+}
+
+test "disabling or demoting a translator ends every invitation to be one" with scenarios {
+  play(() => {
+    (desk, (pat, pat_id)) = (translator(), invited("pat", :translator))
+    (sams, anns) = (link_from(pat, "sam", :translator), link_from(pat, "ann", :editor))
+    umas = link_from(pat, "uma", :editor)
+    pat.send(Server.people.set_role(id_of(pat, "uma"), :translator))
+    vals = link_from(desk, "val", :translator)
+
+    desk.send(
+      each(Server.people.set_disabled(pat_id, true), Server.people.set_role(pat_id, :editor))
+    )
+    for link in [sams, umas, vals] { expect use_link(link) fails _ }
+    expect listed_names(desk) == ["Translator", "ann", "pat"]
+
+    since = checkpoint()
+    for name in ["sam", "uma", "val", "admin"] {
+      anonymous().send(Server.reset.send_link("{name}@example.com"))
+    }
+
+    _ = mailed_code("admin", since)
+    expect consistently(20s, () => since.outgoing_calls("MAIL").size == 1)
+    use_link(anns)
+
+    enable(desk, "pat")
+    desk.send(Server.people.set_role(pat_id, :translator))
+    expect listed_names(desk) == ["Translator", "ann", "pat"]
+    new_link = link_from(desk, "val", :translator)
+    for link in [sams, umas, vals] { expect use_link(link) fails _ }
+    use_link(new_link)
+    expect signed_in("val").send(Server.account.my_role()) == :translator
+  })
+}
+
+test "disabling an editor, or a translator who hasn't joined, ends nobody else's invitation"
+    with scenarios {
+  play(() => {
+    (desk, _) = (translator(), invited("ann"))
+    (_, vals) = (link_from(desk, "sam", :translator), link_from(desk, "val", :translator))
+    disable(desk, each("ann", "sam"))
+    use_link(vals)
+    expect signed_in("val").send(Server.account.my_role()) == :translator
   })
 }
