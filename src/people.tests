@@ -1,5 +1,8 @@
+import tasks
 import test_tabs { open_tab }
-import server/scenarios { TestClient, anonymous, checkpoint, consistently }
+import server/scenarios {
+  TestClient, anonymous, checkpoint, consistently, kill, start, stored_rows,
+}
 import ./account { mailed_code, signed_in, translator }
 import ./main { play }
 import ./people
@@ -133,5 +136,126 @@ test "disabling an editor, or a translator who hasn't joined, ends nobody else's
     disable(desk, each("ann", "sam"))
     use_link(vals)
     expect signed_in("val").send(Server.account.my_role()) == :translator
+  })
+}
+
+test "a translator who invites while being removed leaves no invitation behind" with scenarios {
+  play(() => {
+    (desk, (pat, pat_id)) = (translator(), invited("pat", :translator))
+    removing =
+      each(Server.people.set_disabled(pat_id, true), Server.people.set_role(pat_id, :editor))
+    simulate(only: [], () => {
+      replies = tasks.map_index(3, i => if i == 0 {
+        desk.post_call(removing)
+      } else {
+        pat.post_call(Server.people.invite("sam", "sam{i}@example.com", :translator))
+      })
+
+      expect replies[0].status() == 200 and listed_names(desk) == ["Translator", "pat"]
+    })
+  })
+}
+
+// ## People on paper
+
+type Who = pat | sam | ann | val
+
+type Step =
+  | invite(Who, Role, by: Who)
+  | accept(Who)
+  | set_role(Who, Role)
+  | set_disabled(Who, Bool)
+  | crash
+
+type Steps = List<Step> where it.size <= 10
+
+data Account { role: Role, has_joined: Bool = false, is_disabled: Bool = false }
+
+// `links` has each code that was mailed, and `live_links` those that should still work.
+data Register {
+  accounts: Map<Who, Account> = Map(),
+  links: List<(Who, Text)> = [],
+  live_links: Map<Who, Text> = Map(),
+}
+
+// Takes a step on the server and on paper, or skips one that People doesn't offer.
+fn Register.take_step(edit self, desk: TestClient, step: Step) {
+  match step {
+    :invite(who, role, by) => {
+      if @accounts.get(who) is some(it) and (it.has_joined or it.is_disabled) { return }
+      may_invite = @accounts.get(by) == Account { role: :translator, has_joined: true }
+      link = link_from(if may_invite { signed_in(by.name) } else { copy desk }, who.name, role)
+      @accounts[who] = Account { role }
+      @links.push((who, link))
+      @live_links[who] = link
+    }
+    :accept(who) => for (_, link) in @links.filter(it => it.0 == who) {
+      if @live_links.get(who) == link {
+        use_link(link)
+        @accounts[who].has_joined = true
+        _ = @live_links.swap_remove(who)
+      } else {
+        expect use_link(link) fails _
+      }
+    }
+    :set_role(who, role) => if @accounts.has(who) {
+      desk.send(Server.people.set_role(id_of(desk, who.name), role))
+      if role is :editor { @shut_out(who) }
+      @accounts[who].role = role
+    }
+    :set_disabled(who, is_disabled) => if @accounts.has(who) {
+      desk.send(Server.people.set_disabled(id_of(desk, who.name), is_disabled))
+      @accounts[who].is_disabled = is_disabled
+      if is_disabled {
+        _ = @live_links.swap_remove(who)
+        @shut_out(who)
+      }
+    }
+    :crash => {
+      kill()
+      start([])
+    }
+  }
+}
+
+fn Register.shut_out(edit self, who: Who) {
+  if @accounts[who].role is :editor or not @accounts[who].has_joined { return }
+  for other in Who.all {
+    if @accounts.get(other) is some(it) and it.role is :translator and not it.has_joined {
+      _ = @accounts.swap_remove(other)
+      _ = @live_links.swap_remove(other)
+    }
+  }
+}
+
+test "the accounts, and the links that work, are those on paper" (steps: Steps) with scenarios {
+  set_time_limit(3m)
+  opening: List<Step> = [
+    :invite(:pat, :translator, by: :pat),
+    :accept(:pat),
+    :invite(:sam, :translator, by: :pat),
+    :invite(:ann, :editor, by: :pat),
+  ]
+
+  // Generated steps seldom remove a translator while an invitation is open.
+  removal = each(Step.set_disabled(:pat, true), :set_role(:pat, :editor), :set_role(:sam, :editor))
+
+  play(() => {
+    desk = translator()
+    var register = Register {}
+    for step in opening + steps + [removal] + Who.all.map(who => Step.accept(who)) {
+      register.take_step(desk, step)
+      everyone = desk.send(Server.people.list())
+      for who in Who.all {
+        listed = everyone.first_where(it => it.email == "{who.name}@example.com")
+        expect register.accounts.get(who) == listed.map(it => Account {
+          role: it.role,
+          has_joined: not it.is_invited,
+          is_disabled: it.is_disabled,
+        })
+      }
+    }
+
+    expect stored_rows("names").size == register.accounts.size + 1
   })
 }
