@@ -57,9 +57,11 @@ The brief leaves these open. Each says what the app does until the owner decides
 - An editor never sees another editor's name, magazine, fee or messages, and is shown nothing of another's offer until it's accepted, and then only its months.
 - An editor learns nothing of a record but the months that it holds, which look like another editor's deal. They learn nothing of a removed one.
 - **The translator** sees everything. Only they list books and poems, answer offers, cancel deals, keep records, read the acknowledgments, and invite, disable or promote people. They don't make offers.
+- Once a translator who has joined is disabled or demoted, no earlier invitation to be a translator still works.
 
 ## Other rules that a user would notice
 - Whoever joins is an editor. The first translator comes from the server's settings, and can make someone else a translator, who then shares the whole desk. An offer's history doesn't say which translator answered it.
+- Disabling or demoting a translator who has joined deletes every unaccepted invitation to be a translator, whoever sent it. That includes one that's disabled, or was raised from an editor's, and it happens even if that translator was already disabled. Editors' invitations and accepted ones stay. Enabling the translator brings none back, but anyone can be invited again.
 - An editor who has been made a translator can't revise their offers, but can decline one of their own, or take back a suggestion that was made for it.
 - The translator's screens mark a disabled editor's offers and deals. Disabling ends nothing: such an offer is still among those to answer and those that others rule out. It can be declined, and a suggestion for it can be taken back.
 - Cancelling a deal takes a reason of 1 to 1,000 characters, not all blank. It ends as a released one does, but reads "Cancelled". The reason is in its history, which the editor can read if they're enabled again. They're mailed about it though they're disabled, without the reason.

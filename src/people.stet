@@ -74,21 +74,38 @@ export mutation withdraw(staff: Staff, edit db: State, edit tx: Tx, id: Text) {
   db.names.remove(id)
 }
 
-export mutation set_role(staff: Staff, edit _db: State, edit tx: Tx, id: Text, role: Role) {
+export mutation set_role(staff: Staff, edit db: State, edit tx: Tx, id: Text, role: Role) {
+  is_demotion = role is not :translator and has_joined_as_translator(tx, id)
   members.set_role(edit tx, id, role.rank(), members.as_staff(staff), database)
+  if is_demotion { end_translators_invitations(staff, edit db, edit tx) }
 }
 
 // For someone who has left. They're signed out and can't sign in, and their rows stay.
 export mutation set_disabled(
   staff: Staff,
-  edit _db: State,
+  edit db: State,
   edit tx: Tx,
   id: Text,
   is_disabled: Bool,
 ) {
   if is_disabled {
     members.disable(edit tx, id, members.as_staff(staff), database)
+    if has_joined_as_translator(tx, id) { end_translators_invitations(staff, edit db, edit tx) }
   } else {
     members.enable(edit tx, id, members.as_staff(staff), database)
   }
+}
+
+fn has_joined_as_translator(tx: Tx, id: Str) -> Bool {
+  tx.members.get(id) is some(member)
+    and not member.invited
+    and roles.with_rank(member.role) is :translator
+}
+
+// Any of these could be a removed translator's way back in, since nothing records who sent an
+// invitation, or who raised its role.
+fn end_translators_invitations(staff: Staff, edit db: State, edit tx: Tx) {
+  invitees =
+    tx.members.list().items.filter(it => it.invited and roles.with_rank(it.role) is :translator)
+  for invitee in invitees { withdraw(staff, edit db, edit tx, invitee.id) }
 }

@@ -1,5 +1,5 @@
 import tasks
-import test_tabs { open_tab }
+import test_tabs { css, open_tab }
 import server/scenarios {
   TestClient, anonymous, checkpoint, consistently, kill, start, stored_rows,
 }
@@ -136,6 +136,36 @@ test "disabling an editor, or a translator who hasn't joined, ends nobody else's
     disable(desk, each("ann", "sam"))
     use_link(vals)
     expect signed_in("val").send(Server.account.my_role()) == :translator
+  })
+}
+
+test "People says that invitations end, and drops them from its list" with scenarios, test_tabs {
+  play(() => {
+    _ = link_from(invited("pat", :translator).0, "sam", :translator)
+    tab = translator().open_tab("/people")
+    expect tab.has_text(css("main"), "also ends every unaccepted invitation to be a translator")
+    expect tab.count(css(".people li")) == 3
+    tab.click("Disable pat@example.com")
+    expect tab.texts(css(".people li small"))
+      == ["admin@example.com · translator", "pat@example.com · translator, disabled"]
+  })
+}
+
+test "an invitation that's accepted as a translator is disabled is either whole or gone"
+    with scenarios {
+  play(() => {
+    (desk, (pat, pat_id)) = (translator(), invited("pat", :translator))
+    link = link_from(pat, "sam", :translator)
+    simulate(only: [], () => {
+      replies = tasks.map_index(2, i => if i == 0 {
+        anonymous().post_call(Server.reset.set_password(link, "a-password"))
+      } else {
+        desk.post_call(Server.people.set_disabled(pat_id, true))
+      })
+
+      expect replies[1].status() == 200
+      expect replies[0].status() == if listed_names(desk).has("sam") { 200 } else { 400 }
+    })
   })
 }
 

@@ -9,7 +9,12 @@ view PeopleScreen() at "/people" in Shell {
   live everyone = await Server.people.list()
 
   <title>"People"</title>
-  <h1>"People"</h1>
+  <hgroup>
+    <h1>"People"</h1>
+    <p>
+      "Disabling or demoting a translator who has joined also ends every unaccepted invitation to be a translator, whoever sent it. You can invite those people again."
+    </p>
+  </hgroup>
   <div class="people">
     <ul class="list">
       for person in @everyone { <PersonRow person={person}/> }
