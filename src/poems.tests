@@ -1,11 +1,11 @@
-import test_tabs { css }
+import test_tabs { BrowserTab, css }
 import server/rules
 import server/saved_state
-import server/scenarios { TestClient, kill, main_host, start, wait }
+import server/scenarios { TestClient, kill, main_host, move_clock, start, wait }
 import ../share/slots { first, reprint }
 import ./account { joined, signed_in, translator, translator_on }
 import ./answers { accept_from, offer_from, version_from }
-import ./books { add_book, book_with_id }
+import ./books { add_book, book_with_id, publish }
 import ./main { play }
 import ./offers { list_the_road, offer }
 import ./records { record, remove_record }
@@ -162,6 +162,72 @@ test "the translator adds, moves, closes and deletes poems" with scenarios, test
     tab.click("Delete The Road")
     tab.click("Delete")
     expect tab.texts(css(".book .poem-title")) == ["invocation"]
+  })
+}
+
+// ## Moving into a printed book
+
+// Leaves the form open, with new words for editors and "Spring Snow" chosen.
+fn moving_the_road(desk: TestClient) -> BrowserTab {
+  tab = desk.open_tab("/books")
+  tab.click("Edit The Road")
+  tab.type("A few words for editors", "Seven stanzas")
+  tab.type("Book", "Spring Snow")
+  tab
+}
+
+const question = "Move this poem into “Spring Snow”?"
+
+test "an edit that moves a poem into a published book is only saved once it's confirmed"
+    with scenarios, test_tabs {
+  play(() => {
+    desk = translator()
+    (road, snow) = (list_the_road(desk), add_book(desk, "Spring Snow", "2027-03-01"))
+    publish(desk, snow)
+    (was, tab) = (poem_with_id(desk, road).details, moving_the_road(desk))
+    tab.click("Save")
+    expect tab.is_visible(question)
+    expect tab.screen().contains("a poem can't be moved out of a printed book")
+    tab.click("Don't move it")
+    expect poem_with_id(desk, road).details == was
+
+    tab.click("Save")
+    tab.click("Move it")
+    expect poem_with_id(desk, road).details
+      == PoemDetails { ..was, blurb: "Seven stanzas", book_id: snow }
+    expect tab.count(css("dialog")) == 0
+
+    tab.click("Edit The Road")
+    tab.type("Title", "The Way")
+    tab.click("Save")
+    expect poem_with_id(desk, road).details.title == "The Way"
+  })
+}
+
+test "a move into an unmarked book is asked about from the day after its date"
+    with scenarios, test_tabs {
+  play(() => {
+    road = list_the_road(translator())
+    snow = add_book(translator(), "Spring Snow", "2027-03-01")
+    has_passed = each(false, true)
+    desk = if has_passed { translator_on("2027-03-02") } else { translator() }
+    tab = moving_the_road(desk)
+    tab.click("Save")
+    expect tab.is_visible(question) == has_passed
+    expect (poem_with_id(desk, road).details.book_id != snow) == has_passed
+  })
+}
+
+test "a book that comes out while the form is open is asked about too" with scenarios, test_tabs {
+  play(() => {
+    desk = translator()
+    (road, snow) = (list_the_road(desk), add_book(desk, "Spring Snow", "2027-03-01"))
+    (was, tab) = (poem_with_id(desk, road).details, moving_the_road(desk))
+    if each(true, false) { publish(desk, snow) } else { move_clock(15h) }
+    tab.click("Save")
+    expect tab.is_visible(question) and poem_with_id(desk, road).details == was
+    tab.click("Move it")
+    expect poem_with_id(desk, road).details.book_id == snow
   })
 }
 
