@@ -61,6 +61,11 @@ pub spec fn State.standing_records(self, poem_id: Str) -> Int {
     .count(it => opened(some(it.1))?.is_removed == false)
 }
 
+// Whether the book is published, or its date has passed.
+pub spec fn State.is_in_print(self, book_id: Str, now: Moment) -> Bool {
+  @books.row(book_id) is some(book) and (book.is_published or book.date < time.date(now))
+}
+
 // Whether a name with this key is on record as one that the poem has had.
 pub spec fn State.was_named(self, poem_id: Str, key: NameKey) -> Bool {
   @former_names.row(poem_id) is some(names) and any name in names { name.key() == key }

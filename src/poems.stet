@@ -43,25 +43,33 @@ export mutation add(staff: Staff, edit db: State, edit tx: Tx, details: PoemDeta
   id
 }
 
+// `confirmed_book_id` is a printed book that the translator has agreed to move the poem into.
 export mutation update(
   staff: Staff,
   edit db: State,
   edit tx: Tx,
   id: Text,
   change: Edit<PoemDetails>,
+  confirmed_book_id: Text?,
 ) -> PoemDetails {
-  // An up-to-date edit is saved, unless it takes the poem out of a book that's in print, or the
-  // poem doesn't fit in the list.
+  // An up-to-date edit is saved, unless it takes the poem out of a book that's in print, or into
+  // one that wasn't confirmed, or the poem doesn't fit in the list.
   claim every wanted: PoemDetails {
     if (old db).poems.row(id) is some(was)
-        and (old db).books.row(was.book_id) is some(old_book)
         and identical(change, Edit.of(PoemDetails(was), wanted)) {
       succeeds
           == ((wanted.book_id == was.book_id
-              or (time.date(old tx.now) <= old_book.date and not old_book.is_published))
+              or (not (old db).is_in_print(was.book_id, old tx.now)
+                and (confirmed_book_id == wanted.book_id
+                  or not (old db).is_in_print(wanted.book_id, old tx.now))))
             and fits_in_list(old db, id, wanted.poem()))
         and (if succeeds { db.poems.row(id) == wanted.poem() })
     }
+  }
+
+  // Whatever is sent, a poem only gets into a book that it can't leave on the translator's word.
+  claim if db.poems.row(id) is some(moved) and (old db).poems.row(id)?.book_id != moved.book_id {
+    confirmed_book_id == moved.book_id or not db.is_in_print(moved.book_id, old tx.now)
   }
 
   claim db.poems.differs_only_at((old db).poems, id)

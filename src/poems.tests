@@ -31,7 +31,7 @@ pub fn change_poem(desk: TestClient, id: Str, change: fn(edit PoemDetails)) {
   seen = poem_with_id(desk, id).details
   var changed = copy seen
   change(edit changed)
-  _ = desk.send(Server.poems.update(id, Edit.of(seen, changed)))
+  _ = desk.send(Server.poems.update(id, Edit.of(seen, changed), none))
 }
 
 test "only the translator can change the list of poems" with scenarios {
@@ -41,7 +41,7 @@ test "only the translator can change the list of poems" with scenarios {
     change = Edit.of(poem.details, PoemDetails { ..poem.details, is_open: false })
     expect ann.send(Server.poems.list()) fails e and e.kind is :forbidden
     expect ann.send(Server.poems.add(poem.details)) fails e and e.kind is :forbidden
-    expect ann.send(Server.poems.update(poem.id, change)) fails e and e.kind is :forbidden
+    expect ann.send(Server.poems.update(poem.id, change, none)) fails e and e.kind is :forbidden
     expect ann.send(Server.poems.delete(Seen.of(poem))) fails e and e.kind is :forbidden
   })
 }

@@ -33,7 +33,7 @@ pub view EditPoemDialog(poem: ListedPoem, all_books: List<ListedBook>, on.close)
       edits={edit @draft}
       key={poem.id}
       on.submit={
-        await Server.poems.update(poem.id, form)
+        await Server.poems.update(poem.id, form, confirmed_book_id: none)
         on.close()
       }
     >
