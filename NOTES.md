@@ -31,6 +31,7 @@ The brief leaves these open. Each says what the app does until the owner decides
 ### Books and poems
 - A published book stays published, and its date never changes.
 - No poem moves out of a book that's published or whose date has passed.
+- No poem moves into such a book unless the translator has confirmed it.
 - No two listings differ only in the style of their quotes or apostrophes.
 - No poem takes a title and poet that another has had since its first offer or record.
 
@@ -85,6 +86,7 @@ The brief leaves these open. Each says what the app does until the owner decides
 - A book's date has to be from today to ten years ahead when it's set. Once its date has passed, which is from the next day, it can only be put off if the translator confirms that it hasn't come out.
 - From its date on, the translator can mark a book as published, after confirming that this is final. Its title and exclusive months can still be edited, and poems added to it. Desk and Books ask "Has it come out?" of each unmarked book whose date has passed.
 - A poem is in one book. Moving a book warns of the open offers that it would rule out, but moving a poem doesn't.
+- An edit that moves a poem into a book that's published, or whose date has passed, asks first. The question names the book, and says that a poem can't be moved out of a printed book. Without a yes, none of the edit is saved, even if the book came out while the form was open. An edit that would be refused anyway doesn't ask, and nor does adding a poem.
 - The same title by the same poet can't be listed twice, since each copy could be promised to a different magazine. Case, extra spaces, invisible characters and full-width letters make no difference, but accents and other spellings do. The refusal names the listed poem as it is now. A poem can take back a title and poet of its own, unless an earlier version let another have them too, in other quotes. A pair that it gave up before its first offer or record is free.
 - Where titles, former titles, poets or magazines are compared, and in the search of Poems, every quotation mark and apostrophe is the same mark. That includes Korean title brackets (「」『』〈〉《》, or ≪≫) and what's typed for an apostrophe, such as ʻ, ´ or ′, but not < and >.
 - A poem's page on the desk shows all of its former titles and poets. An editor's shows those given up since their first offer, whatever became of that, and the translator's preview of it shows none.

@@ -12,6 +12,9 @@ pub const rivals_changed =
 
 pub const closed_poem = "This poem is closed to new offers."
 
+// The code of a refusal whose message is a question for the page to ask.
+pub const needs_confirming = "needs-confirming"
+
 // Says why a slot can't be promised. Only the translator's screens pass the `holder`'s name.
 pub fn explain(obstacle: Obstacle, holder: Str = "Another magazine") -> Text {
   match obstacle {

@@ -4,7 +4,7 @@ import server/saved_state
 import server/scenarios { TestClient, kill, main_host, move_clock, start, wait }
 import ../share/slots { first, reprint }
 import ./account { joined, signed_in, translator, translator_on }
-import ./answers { accept_from, offer_from, version_from }
+import ./answers { accept_from, offer_from, promised_poem, version_from }
 import ./books { add_book, book_with_id, publish }
 import ./main { play }
 import ./offers { list_the_road, offer }
@@ -228,6 +228,33 @@ test "a book that comes out while the form is open is asked about too" with scen
     expect tab.is_visible(question) and poem_with_id(desk, road).details == was
     tab.click("Move it")
     expect poem_with_id(desk, road).details.book_id == snow
+  })
+}
+
+test "the server only takes a confirmation for the book that's chosen, and none for a new poem"
+    with scenarios {
+  play(() => {
+    desk = translator()
+    (road, snow) = (list_the_road(desk), add_book(desk, "Spring Snow", "2027-03-01"))
+    publish(desk, snow)
+    _ = add_poem(desk, snow, "Invocation")
+    was = poem_with_id(desk, road).details
+    change = Edit.of(was, PoemDetails { ..was, title: "The Way", book_id: snow })
+    expect desk.send(Server.poems.update(road, change, each(none, some(was.book_id)))) fails e
+      and e.message == question
+    expect poem_with_id(desk, road).details == was
+  })
+}
+
+test "a move that would break a promise is refused without asking" with scenarios, test_tabs {
+  play(() => {
+    desk = translator()
+    _ = promised_poem(desk)
+    publish(desk, add_book(desk, "Spring Snow", "2027-03-01"))
+    tab = moving_the_road(desk)
+    tab.click("Save")
+    expect tab.has_text(css("dialog"), "The book would break a promise.")
+      and not tab.is_visible(question)
   })
 }
 

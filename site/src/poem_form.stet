@@ -1,6 +1,7 @@
 // The dialogs that add a poem and edit one.
 import editing { Draft }
 import widgets/dialog { Dialog }
+import ../../share/wording
 import ../../src/books { ListedBook }
 import ../../src/poems { ListedPoem, PoemDetails }
 import ./layout { DialogButtons, Field }
@@ -33,7 +34,13 @@ pub view EditPoemDialog(poem: ListedPoem, all_books: List<ListedBook>, on.close)
       edits={edit @draft}
       key={poem.id}
       on.submit={
-        await Server.poems.update(poem.id, form, confirmed_book_id: none)
+        book_id = @draft.book_id.value()
+        await Server.poems.update(poem.id, form, confirmed_book_id: none) catch refusal {
+          // The server says when to ask, since a book can come out while this form is open.
+          if refusal.code != wording.needs_confirming { fail refusal }
+          if not await confirm_moving(refusal.message) { return }
+          await Server.poems.update(poem.id, form, confirmed_book_id: book_id)
+        }
         on.close()
       }
     >
@@ -52,6 +59,16 @@ pub view EditPoemDialog(poem: ListedPoem, all_books: List<ListedBook>, on.close)
       <DialogButtons label="Save" on.cancel={on.close()}/>
     </form>
   </Dialog>
+}
+
+fn confirm_moving(question: Str) -> Bool {
+  await dialog.confirm(
+    question,
+    detail: "That book is published or its date has passed, and a poem can't be moved out of a printed book. It could never be offered as a first publication again.",
+    accept: "Move it",
+    decline: "Don't move it",
+    is_destructive: true,
+  )
 }
 
 view PoemFields(edit poem: Draft<PoemDetails>) {
