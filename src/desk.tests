@@ -110,6 +110,29 @@ test "the month that's suggested first is the nearest that rules nothing out"
   })
 }
 
+test "the confirmation says that a deal for this month is final, or how long a later one isn't"
+    with scenarios, test_tabs {
+  play(() => {
+    desk = translator()
+    road = list_the_road(desk)
+    (slot, detail) = each(
+      (
+        first("2027-03", 12),
+        "They pay $100 for first publication in March 2027, exclusive through February 2028. March 2027 has begun, so accepting is final.",
+      ),
+      (
+        first("2027-04", 11),
+        "They pay $100 for first publication in April 2027, exclusive through February 2028. Only they can undo this, unless their account is disabled. It can be undone only until April 2027 begins.",
+      ),
+    )
+
+    offer(joined("ann"), road, slot)
+    tab = desk.open_tab("/desk/{road}")
+    tab.click("Accept offer")
+    expect tab.texts(css("dialog p")) == [detail]
+  })
+}
+
 test "a better offer that arrives while the translator is confirming stops the acceptance once"
     with scenarios, test_tabs {
   play(() => {
