@@ -1,6 +1,6 @@
 // What the translator sees and does on the page.
 import test_tabs { BrowserTab, css }
-import server/scenarios { TestClient, becomes_true, wait }
+import server/scenarios { TestClient, becomes_true, move_clock, wait }
 import ../share/slots { first, reprint }
 import ./account { joined, signed_in, translator, translator_on }
 import ./answers {
@@ -130,6 +130,40 @@ test "the confirmation says that a deal for this month is final, or how long a l
     tab = desk.open_tab("/desk/{road}")
     tab.click("Accept offer")
     expect tab.texts(css("dialog p")) == [detail]
+  })
+}
+
+test "the confirmation says that a deal can be undone just if the server would let it be"
+    with scenarios, test_tabs {
+  set_time_limit(2m)
+  play(() => {
+    road = list_the_road(translator())
+    (month, has_page_stayed_open) = each(
+      ("2027-03", false),
+      ("2027-04", false),
+      ("2027-04", true),
+      ("2027-05", true),
+      ("2028-03", false),
+    )
+    offer(joined("ann"), road, reprint(month))
+    desk = translator_on("2027-03-31")
+    tab = desk.open_tab("/desk/{road}")
+    if has_page_stayed_open { move_clock(24h) }
+    tab.click("Accept offer")
+    says_final = tab.has_text(css("dialog"), "final")
+    expect tab.has_text(css("dialog"), "undo") != says_final
+    tab.click("Accept")
+    expect statuses(desk, road) == [:accepted]
+
+    ann = signed_in("ann")
+    undoing = if each(true, false) {
+      ann.post_call(Server.offers.release(own_version(ann, road)))
+    } else {
+      disable(desk, "ann")
+      desk.post_call(Server.answers.cancel(version_from(desk, road, "ann"), "It has closed"))
+    }
+
+    expect undoing.status() == if says_final { 400 } else { 200 }
   })
 }
 
