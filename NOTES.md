@@ -65,6 +65,7 @@ The brief leaves these open. Each says what the app does until the owner decides
 - Disabling or demoting a translator who has joined deletes every unaccepted invitation to be a translator, whoever sent it. That includes one that's disabled, or was raised from an editor's, and it happens even if that translator was already disabled. Editors' invitations and accepted ones stay. Enabling the translator brings none back, but anyone can be invited again.
 - An editor who has been made a translator can't revise their offers, but can decline one of their own, or take back a suggestion that was made for it.
 - The translator's screens mark a disabled editor's offers and deals. Disabling ends nothing: such an offer is still among those to answer and those that others rule out. It can be declined, and a suggestion for it can be taken back.
+- The confirmation for accepting says that it's final if the offer's month has begun. For a later month, it says who can undo the deal, and that they can only until that month begins.
 - Cancelling a deal takes a reason of 1 to 1,000 characters, not all blank. It ends as a released one does, but reads "Cancelled". The reason is in its history, which the editor can read if they're enabled again. They're mailed about it though they're disabled, without the reason.
 - An editor has one offer for each poem. Offering again after it was declined, withdrawn, released or cancelled carries on the same history. They can send it up to 30 times, counting revisions.
 - An offer for an unavailable month is refused, with the reason. One that's ruled out later stays open, so that it can be moved.

@@ -2,6 +2,8 @@
 import calls
 import locale
 import widgets/dialog
+import ../../share/months { Month }
+import ../../share/schedule { Schedule }
 import ../../share/wording
 import ../../src/answers
 import ../../src/desk { DeskOffer, DeskPoem }
@@ -132,7 +134,18 @@ fn confirm_accepting(desk_poem: DeskPoem, chosen: DeskOffer) -> Bool {
   cost = if losers.is_empty() { "" } else { " It rules out {locale.list(losers)}." }
   await dialog.confirm(
     "Promise “{desk_poem.poem.title}” to {terms.magazine}?",
-    detail: "They pay {money.text(terms.fee)} for {wording.describe(terms.slot)}.{cost} Only they can undo this, unless their account is disabled.",
+    detail: "They pay {money.text(terms.fee)} for {wording.describe(terms.slot)}.{cost} {way_back(terms.slot.month, desk_poem.poem.schedule)}",
     accept: "Accept",
   )
+}
+
+// Says whether a deal for this month could be undone.
+fn way_back(month: Month, schedule: Schedule) -> Text {
+  // The schedule is only sent again after a change, so its month may have ended since.
+  this_month = max(schedule.this_month, months.at(Clock.now()))
+  if month <= this_month {
+    return "{months.name(month)} has begun, so accepting is final."
+  }
+
+  "Only they can undo this, unless their account is disabled. It can be undone only until {months.name(month)} begins."
 }
