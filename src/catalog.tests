@@ -1,10 +1,10 @@
 // What editors see of the poems.
 import test_tabs { BrowserTab, css }
-import server/scenarios { wait }
+import server/scenarios { TestClient, wait }
 import ../share/months { month }
 import ../share/slots { first, reprint }
 import ./account { joined, translator }
-import ./answers { accept_from }
+import ./answers { accept_from, version_from }
 import ./books { add_book, move_book }
 import ./main { play }
 import ./offers { list_the_road, offer, own_version }
@@ -171,5 +171,55 @@ test "a closed poem stays in its editor's catalog, with no way to offer again"
     tab.click("The Road")
     expect tab.is_visible("You withdrew this offer.") and tab.count(css(".offer button")) == 0
     expect joined("bo").open_tab("/poems/{road}").is_visible("That poem isn't on offer.")
+  })
+}
+
+// ## "Only poems I could print first"
+
+// Gives what the only poem's card says to this editor, and whether the switch leaves it listed.
+fn card_for(editor: TestClient) -> (Text, Bool) {
+  tab = editor.open_tab("/poems")
+  says = tab.texts(css(".availability")).join("")
+  tab.click("Only poems I could print first")
+  is_listed = tab.is_visible("The Road")
+  expect tab.is_visible("No poem matches that.") != is_listed
+  tab.close()
+  (says, is_listed)
+}
+
+test "a closed poem could only be printed first by an editor whose offer is still open"
+    with scenarios, test_tabs {
+  play(() => {
+    (desk, ann, bo) = (translator(), joined("ann"), joined("bo"))
+    road = list_the_road(desk)
+    offer(ann, road, first("2027-06"))
+    offer(bo, road, reprint("2027-06"))
+    desk.send(Server.answers.decline(version_from(desk, road, "ann"), ""))
+    change_poem(desk, road, poem => poem.is_open = false)
+    expect card_for(ann) == ("Closed to new offers.", false)
+    expect card_for(bo)
+      == (
+        "Closed to new offers, but you can revise yours. You could be first, up to February 2028.",
+        true,
+      )
+  })
+}
+
+test "a card invites no offer from an editor who has a deal, or has sent all 30"
+    with scenarios, test_tabs {
+  play(() => {
+    (desk, ann, bo, cy) = (translator(), joined("ann"), joined("bo"), joined("cy"))
+    road = list_the_road(desk)
+    offer(ann, road, reprint("2027-09"))
+    accept_from(desk, road, "ann")
+    expect card_for(ann) == ("You have a deal for this poem.", false)
+    expect card_for(bo) == ("You could be first, up to August 2027.", true)
+
+    for _ in 0..29 { offer(cy, road, first("2027-06")) }
+    expect card_for(cy) == card_for(bo)
+    offer(cy, road, first("2027-06"))
+    expect card_for(cy) == ("You've sent 30 offers for this poem, which is the limit.", false)
+    desk.send(Server.answers.decline(version_from(desk, road, "cy"), ""))
+    expect card_for(cy) == ("You've sent 30 offers for this poem, which is the limit.", false)
   })
 }
