@@ -139,6 +139,14 @@ pub fn Offer.can_be_released(self, this_month: Month) -> Bool {
   @status is :accepted and this_month < @terms.slot.month
 }
 
+// An open offer can be revised. A new one, or one that has ended, needs the poem to be open.
+pub spec fn may_propose(earlier: Offer?, is_poem_open: Bool) -> Bool {
+  offer = earlier else return is_poem_open
+  offer.status is not :accepted
+    and (is_poem_open or offer.wanted_slot() is not none)
+    and offer.history.count(it => it.move is :propose(_)) < 30
+}
+
 // Gives none if the move can't be made from this status. The first row that matches wins.
 table next_status(status: Status, move: Move) -> Status? {
   :accepted                 | :release        => :released

@@ -51,7 +51,11 @@ fn Entry.new(db: State, user: User, id: Str, poem: Poem, now: Moment) -> Entry {
 }
 
 export query list(user: User, db: State, now: Now) -> List<Entry> {
-  claim succeeds and every it in result { it.poem.is_true_to(db, now) }
+  claim succeeds and every it in result {
+    it.poem.is_true_to(db, now)
+      and it.poem.is_open == db.poems.row(it.poem.id)?.is_open
+      and it.own_offer == db.offer_at((it.poem.id, user.id))
+  }
 
   entries = db.poems_by_title().map(((id, poem)) => Entry(db, user, id, poem, now))
   entries.filter(it => access.can_see(it.poem.is_open, it.own_offer))

@@ -54,7 +54,8 @@ export mutation propose(
   claim succeeds
     == (user.role < Role.translator.rank()
       and seen.value.is_current(old db, user)
-      and may_be_proposed(old db, own)
+      and (old db).poems.row(own.0) is some(listed)
+      and negotiation.may_propose((old db).offer_at(own), listed.is_open)
       and proposal.asked_terms() is some(asked)
       and (old db).is_free(own.0, asked.slot, old tx.now))
   claim if succeeds {
@@ -155,15 +156,6 @@ fn unchanged_offer(db: State, user: User, seen: Seen<OwnVersion>) -> Offer? {
 spec fn OwnVersion.is_current(self, db: State, user: User) -> Bool {
   db.poems.row(@poem_id) is not none
     and @revision == (db.offer_at((@poem_id, user.id))?.revision() else 0)
-}
-
-// An open offer can be revised. A new one, or one that has ended, needs the poem to be open.
-spec fn may_be_proposed(db: State, key: OfferKey) -> Bool {
-  poem = db.poems.row(key.0) else return false
-  earlier = db.offer_at(key) else return poem.is_open
-  earlier.status is not :accepted
-    and (poem.is_open or earlier.wanted_slot() is not none)
-    and earlier.history.count(it => it.move is :propose(_)) < 30
 }
 
 // Gives none if the form has no month, or a fraction of a won.

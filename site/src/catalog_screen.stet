@@ -2,6 +2,7 @@
 import locale
 import text_search
 import ../../share/months { Month }
+import ../../share/negotiation
 import ../../share/quotes
 import ../../share/schedule { Schedule }
 import ../../share/slots { Slot }
@@ -16,7 +17,7 @@ view CatalogScreen(
   live entries = await Server.catalog.list()
   live shown = @entries.filter(entry => {
     matches(entry.poem, @search)
-      and (not @only_unpublished or last_month_to_be_first(entry.poem.schedule) is not none)
+      and (not @only_unpublished or last_month_to_be_first(entry) is not none)
   })
 
   <title>"Poems on offer"</title>
@@ -66,7 +67,7 @@ view PoemTile(entry: Entry) {
     }
     <p class="blurb">{@poem.blurb}</p>
     <YearStrip schedule={@poem.schedule}/>
-    <p class="availability">{availability(@poem)}</p>
+    <p class="availability">{availability(entry)}</p>
     <small class="muted">
       "In " <cite>{@poem.book_title}</cite> ", {locale.date(@poem.book_date)}"
     </small>
@@ -92,17 +93,36 @@ view YearStrip(schedule: Schedule) {
 // A printing that asks for nothing, so that only other people's rights can stand in its way.
 fn plain_slot(month: Month) -> Slot { Slot { month, exclusive_months: 0, is_first: false } }
 
-fn last_month_to_be_first(schedule: Schedule) -> Month? {
-  schedule.months_for(Slot { ..plain_slot(schedule.this_month), is_first: true }).last()
+// Whether `offers.propose` would take an offer for this slot from the entry's editor.
+spec fn would_be_taken(entry: Entry, slot: Slot) -> Bool {
+  negotiation.may_propose(entry.own_offer, entry.poem.is_open)
+    and entry.poem.schedule.has_room_for(slot)
 }
 
-fn availability(poem: PoemCard) -> Text {
-  if not poem.is_open { return "Closed to new offers." }
-  if last_month_to_be_first(poem.schedule) is some(month) {
+// The months that this editor could ask for, soonest first. The switch and the cards only go by
+// these.
+fn months_to_offer(entry: Entry, is_first: Bool) -> List<Month> {
+  claim every month in result {
+    would_be_taken(entry, Slot { month, exclusive_months: 0, is_first })
+  }
+
+  claim every slot: Slot {
+    if slot.is_first == is_first and would_be_taken(entry, slot) { result.has(slot.month) }
+  }
+
+  schedule = entry.poem.schedule
+  schedule.months_for(Slot { ..plain_slot(schedule.this_month), is_first })
+}
+
+fn last_month_to_be_first(entry: Entry) -> Month? { months_to_offer(entry, is_first: true).last() }
+
+fn availability(entry: Entry) -> Text {
+  if not entry.poem.is_open { return "Closed to new offers." }
+  if last_month_to_be_first(entry) is some(month) {
     return "You could be first, up to {months.name(month)}."
   }
 
-  match poem.schedule.months_for(plain_slot(poem.schedule.this_month)).first() {
+  match months_to_offer(entry, is_first: false).first() {
     some(month) => "Available to reprint from {months.name(month)}."
     none => "Not available in the next three years."
   }
