@@ -68,6 +68,7 @@ The brief leaves these open. Each says what the app does until the owner decides
 - The confirmation for accepting says that it's final if the offer's month has begun. For a later month, it says who can undo the deal, and that they can only until that month begins.
 - Cancelling a deal takes a reason of 1 to 1,000 characters, not all blank. It ends as a released one does, but reads "Cancelled". The reason is in its history, which the editor can read if they're enabled again. They're mailed about it though they're disabled, without the reason.
 - An editor has one offer for each poem. Offering again after it was declined, withdrawn, released or cancelled carries on the same history. They can send it up to 30 times, counting revisions.
+- "Only poems I could print first" lists a poem exactly when an offer to be first from that editor, new or revised, would be taken for some month. So it lists a closed poem while their offer is open. A card in Poems invites no offer that its editor can't make, and says why: the poem is closed, they've sent 30, or they have a deal. For a translator, Poems is a preview of what they'd see as an editor.
 - An offer for an unavailable month is refused, with the reason. One that's ruled out later stays open, so that it can be moved.
 - While a poem has offers marked "Ruled out", its page on the desk has a button that lists them with their messages, and declines them all. That includes one whose suggested month is ruled out, a disabled editor's, and a promoted translator's own. Each is declined and mailed as it would be by hand.
 - Each of those messages says why the offer can't go ahead, and then the nearest month that works, or that none does, or "This poem is closed to new offers." It's worded as on the editor's page, so it says "Another magazine" where the translator's page names one. For a suggested offer, it goes by the suggested month. It never changes once it's saved.

@@ -139,6 +139,21 @@ pub fn Offer.can_be_released(self, this_month: Month) -> Bool {
   @status is :accepted and this_month < @terms.slot.month
 }
 
+// Anyone can join, and each proposal is kept and mailed, so this bounds what one account can send.
+pub const most_proposals = 30
+
+pub type Bar = closed_poem | limit_reached | own_deal
+
+// Says why an editor can't send an offer on any terms, or gives none if they can.
+pub fn bar_to_proposing(earlier: Offer?, is_poem_open: Bool) -> Bar? {
+  claim (result is none) == may_propose(earlier, is_poem_open)
+
+  if not is_poem_open and earlier?.status.is_open() != true { return :closed_poem }
+  offer = try earlier
+  if offer.history.count(it => it.move is :propose(_)) >= most_proposals { return :limit_reached }
+  if offer.status is :accepted { :own_deal } else { none }
+}
+
 // An open offer can be revised. A new one, or one that has ended, needs the poem to be open.
 pub spec fn may_propose(earlier: Offer?, is_poem_open: Bool) -> Bool {
   offer = earlier else return is_poem_open

@@ -1,5 +1,6 @@
 // Sentences that both the server and the page use.
 import ./months
+import ./negotiation
 import ./schedule { Obstacle, Schedule }
 import ./slots { Clash, Slot }
 
@@ -11,6 +12,9 @@ pub const rivals_changed =
   "The offers that this would rule out have changed. Look at them again first."
 
 pub const closed_poem = "This poem is closed to new offers."
+
+pub const limit_reached =
+  "You've sent {negotiation.most_proposals} offers for this poem, which is the limit."
 
 // The code of a refusal whose message is a question for the page to ask.
 pub const needs_confirming = "needs-confirming"

@@ -12,9 +12,6 @@ import ./moves
 import ./roles { Role }
 import ./state { OfferKey, State }
 
-// Anyone can join, and each proposal is kept and mailed, so this bounds what one account can send.
-const most_proposals = 30
-
 // `revision` is 0 if the editor hasn't made an offer for the poem.
 pub data OwnVersion { poem_id: Text, revision: Int }
 
@@ -71,13 +68,10 @@ export mutation propose(
   key = (seen.value.poem_id, user.id)
   poem = access.poem(db, user, key.0)
   earlier = unchanged_offer(db, user, seen)
-  if not poem.is_open and earlier?.status.is_open() != true {
-    fail calls.invalid(wording.closed_poem)
-  }
-
-  if earlier is some(offer)
-      and offer.history.count(it => it.move is :propose(_)) >= most_proposals {
-    fail calls.invalid("You've sent {most_proposals} offers for this poem, which is the limit.")
+  match negotiation.bar_to_proposing(earlier, poem.is_open) {
+    some(:closed_poem) => fail calls.invalid(wording.closed_poem)
+    some(:limit_reached) => fail calls.invalid(wording.limit_reached)
+    some(:own_deal) | none => {}  // `moves.make` refuses to change a deal.
   }
 
   (terms, message) = (proposal.terms(), proposal.message)

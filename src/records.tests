@@ -102,8 +102,10 @@ test "a poem that was printed in 2025 can only be reprinted, and editors aren't 
     expect records_of(desk, road).map(it => it.record.details)
       == [Details { magazine: "Azalea", slot: first("2025-05", 12), fee, note }]
     expect desk.open_tab("/desk").texts(css(".stats dd")) == ["0", "0", "1 of 1", "$180"]
+    expect joined("bo").open_tab("/poems").texts(css(".availability"))
+      == ["Available to reprint from March 2027."]
     tab = ann.open_tab("/poems")
-    expect tab.texts(css(".availability")) == ["Available to reprint from March 2027."]
+    expect tab.texts(css(".availability")) == ["You have a deal for this poem."]
     tab.click("The Road")
     expect tab.texts(css(".other-track .label")) == ["Another magazine May 2025 · first"]
     received = tab.received_text()

@@ -6,6 +6,7 @@ import ../../share/negotiation
 import ../../share/quotes
 import ../../share/schedule { Schedule }
 import ../../share/slots { Slot }
+import ../../share/wording
 import ../../src/catalog { Entry, PoemCard }
 import ./layout { Byline, Shell }
 import ./standing { EditorBadge }
@@ -110,6 +111,7 @@ fn months_to_offer(entry: Entry, is_first: Bool) -> List<Month> {
     if slot.is_first == is_first and would_be_taken(entry, slot) { result.has(slot.month) }
   }
 
+  if negotiation.bar_to_proposing(entry.own_offer, entry.poem.is_open) is not none { return [] }
   schedule = entry.poem.schedule
   schedule.months_for(Slot { ..plain_slot(schedule.this_month), is_first })
 }
@@ -117,7 +119,16 @@ fn months_to_offer(entry: Entry, is_first: Bool) -> List<Month> {
 fn last_month_to_be_first(entry: Entry) -> Month? { months_to_offer(entry, is_first: true).last() }
 
 fn availability(entry: Entry) -> Text {
-  if not entry.poem.is_open { return "Closed to new offers." }
+  match negotiation.bar_to_proposing(entry.own_offer, entry.poem.is_open) {
+    some(:closed_poem) => "Closed to new offers."
+    some(:limit_reached) => wording.limit_reached
+    some(:own_deal) => "You have a deal for this poem."
+    none if entry.poem.is_open => months_left(entry)
+    none => "Closed to new offers, but you can revise yours. {months_left(entry)}"
+  }
+}
+
+fn months_left(entry: Entry) -> Text {
   if last_month_to_be_first(entry) is some(month) {
     return "You could be first, up to {months.name(month)}."
   }
