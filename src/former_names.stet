@@ -50,6 +50,8 @@ pub fn State.former_names_of(self, poem_id: Str) -> List<FormerName> {
 
 // A poem is only ever saved here, so that a name which it gives up is recorded.
 pub fn State.save_poem(edit self, id: Str, poem: Poem) {
+  claim @poems.row(id) == poem
+
   if @poems.get(id) is some(was)
       and (@offers.count_under(id) > 0 or @records.count_under(id) > 0)
       and was.name_key() != poem.name_key() {

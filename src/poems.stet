@@ -38,8 +38,10 @@ export query list(_: Staff, db: State) -> List<ListedPoem> {
 
 export mutation add(staff: Staff, edit db: State, edit tx: Tx, details: PoemDetails) -> Text {
   id = tx.new_id()
-  if db.poems.has(id) { panic("a new id isn't in use") }  // or `save` would replace that poem
-  save(edit db, staff, id, details.poem())
+  if db.poems.has(id) { panic("a new id isn't in use") }  // or this would replace that poem
+  poem = details.poem()
+  check_fits(db, staff, id, poem)
+  db.save_poem(id, poem)
   id
 }
 
@@ -84,7 +86,7 @@ export mutation update(
   }
 
   poem = details.poem()
-  save(edit db, staff, id, poem)
+  check_fits(db, staff, id, poem)
 
   // This is the last refusal, so that nobody is asked to confirm an edit that can't be saved.
   new_book = db.book_of(poem)
@@ -93,6 +95,7 @@ export mutation update(
       .with_code(wording.needs_confirming)
   }
 
+  db.save_poem(id, poem)
   if poem.name_key() != saved.name_key() {
     for (editor_id, offer) in access.offers_for(db, staff, id) {
       if offer.status.has_ended() { continue }
@@ -140,9 +143,8 @@ spec fn fits_in_list(db: State, id: Str, poem: Poem) -> Bool {
   }
 }
 
-fn save(edit db: State, staff: Staff, id: Str, poem: Poem) {
-  claim succeeds == fits_in_list(old db, id, poem)
-  claim if succeeds { db.poems.row(id) == poem }
+fn check_fits(db: State, staff: Staff, id: Str, poem: Poem) {
+  claim succeeds == fits_in_list(db, id, poem)
 
   book = books.find(db, poem.book_id)
   if db.promise_broken_by(id, book) is some(key) {
@@ -158,8 +160,6 @@ fn save(edit db: State, staff: Staff, id: Str, poem: Poem) {
       and db.other_formerly_named(id, poem.name_key()) is some(other_id) {
     fail already_listed(find(db, other_id))
   }
-
-  db.save_poem(id, poem)
 }
 
 fn already_listed(poem: Poem) -> calls.CallError {
