@@ -3,7 +3,7 @@
 ## Open questions
 The brief leaves these open. Each says what the app does until the owner decides otherwise.
 
-14. **May a saved reason name months that have since been freed?** A ruled-out offer's message is saved as it was, so "Another magazine has it exclusively for June to August 2027" stays in that editor's history after the deal ends or the record is removed. It's what their own page said at that moment, and doesn't tell a record from a deal, so it isn't taken to break "they learn nothing of a removed one". The alternative is a message that names no months.
+15. **Should the tables of offers ignore the style of quotes too?** Their search and their filter of magazines are Stet's own, and go by the marks that were typed, so `Ch'ŏngju Review` and `Chʻŏngju Review` are two choices in the filter. They decide no listing or deal, so they aren't taken to be comparing names.
 
 ## Questions that the owner has decided
 1. **When do exclusive months start?** With the publication month, which counts as one of them. Three months for a June issue are June, July and August. Both sides see the months spelled out before they agree.
@@ -19,6 +19,7 @@ The brief leaves these open. Each says what the app does until the owner decides
 11. **Should an editor see a title that was given up before their own first offer?** No, since it would tell them of another's offer or of a record. They see each pair that the poem has given up since they first offered.
 12. **Is deleting a poem a way of moving it out of a printed book?** No. A poem that has had no offer or record can be deleted or retitled in any book, so that a mistaken listing can be mended, though it could then be listed in a later book.
 13. **When a record's months are changed, which offers does it "rule out"?** Each that could be a deal without the record, but not with it in its new months. So the list includes an offer that its old months ruled out too, and the translator isn't led to think that the change frees it.
+14. **May a saved reason name months that have since been freed?** Yes. A ruled-out offer's message is saved as it was, so "Another magazine has it exclusively for June to August 2027" stays in that editor's history after the deal ends or the record is removed. It's what their own page said at that moment, and doesn't tell a record from a deal.
 
 ## Rules that must always hold
 ### The schedule
@@ -72,6 +73,12 @@ The brief leaves these open. Each says what the app does until the owner decides
 - An offer for an unavailable month is refused, with the reason. One that's ruled out later stays open, so that it can be moved.
 - While a poem has offers marked "Ruled out", its page on the desk has a button that lists them with their messages, and declines them all. That includes one whose suggested month is ruled out, a disabled editor's, and a promoted translator's own. Each is declined and mailed as it would be by hand.
 - Each of those messages says why the offer can't go ahead, and then the nearest month that works, or that none does, or "This poem is closed to new offers." It's worded as on the editor's page, so it says "Another magazine" where the translator's page names one. For a suggested offer, it goes by the suggested month. It never changes once it's saved.
+- A suggested offer is declined with the others even if the editor's own month still works, and the list doesn't say that taking back the suggestion would save it.
+- An editor who has sent all 30 offers is still told the nearest month that works. The poem's own page still has their buttons to revise or offer again, and they're only refused when they send it.
+- "Agree" and "Withdraw" don't ask first, though agreeing to this month is final, and so is withdrawing from a closed poem.
+- If the translator answers while an editor is revising, the editor's next press is stopped once, but the form doesn't show the answer. Sending it again ends any suggestion.
+- If a poem's title or poet changes while an editor is writing their first offer, the heading changes, but the offer goes through with no notice.
+- "Your offers" gives each poem's title but not its poet, so two poems with one title look alike there.
 - A suggestion holds no months. If the editor agrees while the month still works, the deal is made at once. Until then the translator can take it back, and the offer counts as one for the suggested month.
 - An offer can be for this month or any of the next 35, with up to 36 exclusive months. A magazine that needn't be first can print a poem after the book.
 - A record can be for any month from January 1900 to the last that an offer could have, even if the poem is closed to offers. Its magazine, exclusive months, fee and note have the limits of an offer and its message, but it needn't have a fee. A poem can have 20, not counting removed ones.
@@ -89,7 +96,7 @@ The brief leaves these open. Each says what the app does until the owner decides
 - From its date on, the translator can mark a book as published, after confirming that this is final. Its title and exclusive months can still be edited, and poems added to it. Desk and Books ask "Has it come out?" of each unmarked book whose date has passed.
 - A poem is in one book. Moving a book warns of the open offers that it would rule out, but moving a poem doesn't.
 - An edit that moves a poem into a book that's published, or whose date has passed, asks first. The question names the book, and says that a poem can't be moved out of a printed book. Without a yes, none of the edit is saved, even if the book came out while the form was open. An edit that would be refused anyway doesn't ask, and nor does adding a poem.
-- The same title by the same poet can't be listed twice, since each copy could be promised to a different magazine. Case, extra spaces, invisible characters and full-width letters make no difference, but accents and other spellings do. The refusal names the listed poem as it is now. A poem can take back a title and poet of its own, unless an earlier version let another have them too, in other quotes. A pair that it gave up before its first offer or record is free.
+- The same title by the same poet can't be listed twice, since each copy could be promised to a different magazine. Case, extra spaces, invisible characters and full-width letters make no difference, but accents and other spellings do. The Korean title isn't compared, so it doesn't catch `Kim Sowol` and `Kim So-wol`. The refusal names the listed poem as it is now. A poem can take back a title and poet of its own, unless an earlier version let another have them too, in other quotes. A pair that it gave up before its first offer or record is free.
 - Where titles, former titles, poets or magazines are compared, and in the search of Poems, every quotation mark and apostrophe is the same mark. That includes Korean title brackets (「」『』〈〉《》, or ≪≫) and what's typed for an apostrophe, such as ʻ, ´ or ′, but not < and >.
 - A poem's page on the desk shows all of its former titles and poets. An editor's shows those given up since their first offer, whatever became of that, and the translator's preview of it shows none.
 - A poem that has had an offer or a record can't be deleted, but can be closed to new offers. Only editors who have made one still see it. A book can be deleted once it has no poems.
