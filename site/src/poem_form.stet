@@ -64,7 +64,7 @@ pub view EditPoemDialog(poem: ListedPoem, all_books: List<ListedBook>, on.close)
 fn confirm_moving(question: Str) -> Bool {
   await dialog.confirm(
     question,
-    detail: "That book is published or its date has passed, and a poem can't be moved out of a printed book. It could never be offered as a first publication again.",
+    detail: "That book is published or its date has passed, and a poem can't be moved out of a printed book.",
     accept: "Move it",
     decline: "Don't move it",
     is_destructive: true,
