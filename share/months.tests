@@ -1,7 +1,4 @@
-// Reads a month such as "2027-06", for other tests too.
-pub fn month(text: Str) -> Month { of(day("{text}-01")) }
-
-pub fn day(text: Str) -> time.Date { time.Date.parse(text) else panic("that isn't a date") }
+import ./samples { day, month }
 
 expect of(day("2027-12-31")) + 1 == of(day("2028-01-01"))
 expect name(month("2027-12")) == "December 2027"

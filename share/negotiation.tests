@@ -1,10 +1,4 @@
-import ./months { day, month }
-import ./slots { first }
-
-// For other tests too.
-pub fn terms_for(slot: Slot, dollars: fees.Amount = 100) -> Terms {
-  Terms { magazine: "Azalea", fee: Fee { amount: dollars, currency: :usd }, slot }
-}
+import ./samples { day, first, month, terms_for }
 
 // Makes an offer for June 2027 and then these moves, all on one day.
 fn after_moves(moves: [Move], date: Str = "2027-03-01") -> Offer? {

@@ -1,5 +1,5 @@
-import ./months { month }
-import ./slots { ExclusiveMonths, first, reprint }
+import ./samples { first, month, reprint }
+import ./slots { ExclusiveMonths }
 
 // It's March 2027, and the book comes out in March 2028.
 fn schedule_with(promised: List<Slot>) -> Schedule {

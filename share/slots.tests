@@ -1,13 +1,4 @@
-import ./months { month }
-
-// These make a slot in a month such as "2027-06", for other tests too.
-pub fn first(when: Str, exclusive_months: ExclusiveMonths = 0) -> Slot {
-  Slot { month: month(when), exclusive_months, is_first: true }
-}
-
-pub fn reprint(when: Str, exclusive_months: ExclusiveMonths = 0) -> Slot {
-  Slot { month: month(when), exclusive_months, is_first: false }
-}
+import ./samples { first, reprint }
 
 test "a first publication closes its own month and every earlier one" {
   expect clash(reprint(each("2020-01", "2027-05", "2027-06")), first("2027-06"))

@@ -4,18 +4,21 @@ import server/scenarios { Reply, TestClient, anonymous }
 import server/two_worlds
 import ../share/fees { Amount }
 import ../share/outside { RecordInput }
-import ../share/slots { Slot, first, reprint }
-import ./account { joined, translator }
-import ./answers { accept_from, decline_all, offer_from, version_from }
-import ./books { add_book }
-import ./desk { OfferVersion }
-import ./main { play }
-import ./moves { agree, suggest_to }
-import ./offers { list_the_road, offer, own_version, proposal }
-import ./people { invited }
-import ./poems { add_poem, change_poem, poem_with_id }
-import ./records { input_for, record, record_in }
+import ../share/samples { first, reprint }
+import ./answers
 import ./catalog
+import ./desk { OfferVersion }
+import ./fixtures { list_the_road }
+import ./helpers {
+  add_book, add_poem, agree, change_poem, decline_all, input_for, invited, joined, offer,
+  offer_from, own_version, poem_with_id, proposal, record, record_in, suggest_to, translator,
+  version_from,
+}
+import ./main { play }
+import ./offers
+import ./people
+import ./poems
+import ./records
 
 // This fails if an editor can see or change what's another's, or use what's only for the
 // translator. It finds each export by itself.

@@ -1,14 +1,12 @@
 import test_tabs { css }
 import server/scenarios { TestClient }
-import ../share/months { month }
-import ../share/slots { reprint }
-import ./account { joined, signed_in, translator, translator_on }
-import ./answers { accept_from }
-import ./books { add_book }
+import ../share/samples { month, reprint }
+import ./helpers {
+  accept_from, add_book, add_poem, change_poem, joined, offer, own_version, record, remove_record,
+  signed_in, translator, translator_on,
+}
 import ./main { play }
-import ./offers { offer, own_version }
-import ./poems { add_poem, change_poem }
-import ./records { record, remove_record }
+import ./offers
 
 fn lines_of(desk: TestClient, book_id: Str) -> List<Text> {
   desk.send(Server.acknowledgments.for_book(book_id))

@@ -1,34 +1,20 @@
 import calls { Edit }
 import tasks
 import server/scenarios { TestClient, checkpoint, kill, start, wait }
-import ../share/months { day }
 import ../share/negotiation { Status }
-import ../share/slots { first, reprint }
-import ./account { joined, signed_in, translator, translator_on }
-import ./books { BookDetails, add_book, book_with_id, move_book }
-import ./desk { Decline, DeskOffer }
-import ./main { play }
-import ./moves { suggest_to }
-import ./news { mail_to }
-import ./offers { list_the_road, offer, own_offer, own_version, proposal }
-import ./people { disable, enable, invited }
-import ./poems { add_poem, change_poem, poem_with_id }
-import ./records { record, records_of }
+import ../share/samples { day, first, reprint }
+import ./books { BookDetails }
 import ./catalog
-
-// Finds an offer on the translator's desk by its editor's name.
-pub fn offer_from(desk: TestClient, poem_id: Str, name: Str) -> DeskOffer {
-  offers = desk.send(Server.desk.poem(poem_id)).offers
-  offers.first_where(it => it.editor_name == name) else panic("they've made no offer")
+import ./desk { Decline }
+import ./fixtures { list_the_road, poem_with_late_offers, promised_poem }
+import ./helpers {
+  accept_from, add_book, add_poem, book_with_id, cancel_with, change_poem, decline_all, disable,
+  enable, invited, joined, mail_to, move_book, move_book_of, offer, offer_from, own_offer,
+  own_version, poem_with_id, proposal, record, records_of, ruled_out_for, signed_in, statuses,
+  suggest_to, translator, translator_on, version_from,
 }
-
-pub fn accept_from(desk: TestClient, poem_id: Str, name: Str) {
-  desk.send(Server.answers.accept(Seen.of(offer_from(desk, poem_id, name).acceptance)))
-}
-
-pub fn version_from(desk: TestClient, poem_id: Str, name: Str) -> Seen<OfferVersion> {
-  Seen.of(offer_from(desk, poem_id, name).acceptance.offer)
-}
+import ./main { play }
+import ./offers
 
 fn ruled_out_by(desk: TestClient, poem_id: Str, name: Str) -> List<Text> {
   rules_out = offer_from(desk, poem_id, name).acceptance.rules_out
@@ -275,18 +261,6 @@ test "of two translators who cancel a deal at once, one goes through" with scena
   })
 }
 
-pub fn cancel_with(desk: TestClient, poem_id: Str, name: Str) {
-  desk.send(Server.answers.cancel(version_from(desk, poem_id, name), "The magazine has closed"))
-}
-
-// Ann is to be first in June 2027, with 3 exclusive months.
-pub fn promised_poem(desk: TestClient) -> Text {
-  road = list_the_road(desk)
-  offer(joined("ann"), road, first("2027-06", 3))
-  accept_from(desk, road, "ann")
-  road
-}
-
 test "cancelling a disabled editor's deal frees its months, and leaves no trace for others"
     with scenarios {
   play(() => {
@@ -318,32 +292,6 @@ test "a deal can't be cancelled once its month has begun" with scenarios {
 }
 
 // ## Declining the ruled-out offers together
-
-pub fn ruled_out_for(desk: TestClient, poem_id: Str) -> RuledOut {
-  desk.send(Server.desk.poem(poem_id)).ruled_out
-}
-
-pub fn decline_all(desk: TestClient, poem_id: Str) {
-  desk.send(Server.answers.decline_ruled_out(Seen.of(ruled_out_for(desk, poem_id))))
-}
-
-pub fn move_book_of(desk: TestClient, poem_id: Str, date: Str) {
-  move_book(desk, poem_with_id(desk, poem_id).details.book_id, date)
-}
-
-// Moving the book to December 2027 rules out Ann's offer and Bo's, but not Cy's.
-pub fn poem_with_late_offers(desk: TestClient) -> Text {
-  road = list_the_road(desk)
-  offer(joined("ann"), road, first("2028-01"), magazine: "Granta")
-  offer(joined("bo"), road, reprint("2027-10", 4), magazine: "Azalea")
-  offer(joined("cy"), road, reprint("2027-06"), magazine: "Poetry")
-  road
-}
-
-pub fn statuses(desk: TestClient, poem_id: Str) -> List<Status> {
-  offers = desk.send(Server.desk.poem(poem_id)).offers
-  offers.sorted_by(it => it.editor_name[..]).map(it => it.offer.status)
-}
 
 // Gives the message that the editor reads, or none unless their offer has been declined.
 fn declined_with(name: Str, poem_id: Str) -> Text? {

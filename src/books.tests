@@ -1,39 +1,12 @@
 import tasks
 import test_tabs { css }
-import server/scenarios { TestClient, anonymous, wait }
-import ../share/months { day }
-import ../share/slots { first, reprint }
-import ./account { joined, translator, translator_on }
-import ./answers { accept_from }
+import server/scenarios { anonymous, wait }
+import ../share/samples { day, first, reprint }
+import ./helpers {
+  accept_from, add_book, add_poem, book_with_id, change_poem, joined, move_book, offer, publish,
+  translator, translator_on,
+}
 import ./main { play }
-import ./offers { offer }
-import ./poems { add_poem, change_poem }
-
-// Returns the new book's id.
-pub fn add_book(desk: TestClient, title: Title, date: Str) -> Text {
-  desk.send(Server.books.add(BookDetails { title, date: day(date) }))
-}
-
-pub fn book_with_id(desk: TestClient, id: Str) -> ListedBook {
-  desk.send(Server.books.list()).first_where(book => book.id == id)
-    else panic("there's no such book")
-}
-
-pub fn move_book(
-  desk: TestClient,
-  id: Str,
-  date: Str,
-  exclusive_months: ExclusiveMonths = 0,
-  is_not_out: Bool = false,
-) {
-  seen = book_with_id(desk, id).details
-  moved = BookDetails { ..seen, date: day(date), exclusive_months }
-  _ = desk.send(Server.books.update(id, Edit.of(seen, moved), is_not_out))
-}
-
-pub fn publish(desk: TestClient, id: Str) {
-  desk.send(Server.books.mark_published(Seen.of(book_with_id(desk, id))))
-}
 
 test "only the translator can list or change books" with scenarios {
   play(() => {

@@ -1,14 +1,15 @@
 // What editors see of the poems.
-import test_tabs { BrowserTab, css }
+import test_tabs { css }
 import server/scenarios { TestClient, wait }
-import ../share/months { month }
-import ../share/slots { first, reprint }
-import ./account { joined, translator }
-import ./answers { accept_from, version_from }
-import ./books { add_book, move_book }
+import ../share/samples { first, reprint }
+import ./answers
+import ./fixtures { list_the_road }
+import ./helpers {
+  accept_from, add_book, add_poem, change_poem, joined, months_under, move_book, offer, own_version,
+  poem_with_id, translator, version_from,
+}
 import ./main { play }
-import ./offers { list_the_road, offer, own_version }
-import ./poems { add_poem, change_poem, poem_with_id }
+import ./offers
 
 test "an editor who comes before any poems are listed is told so" with scenarios, test_tabs {
   play(() => {
@@ -64,14 +65,6 @@ test "a search finds a title or a poet whatever the style of its quotes" with sc
     tab.type("Search", "「Arirang」")
     expect tab.texts(css(".tile h2")) == ["Song of “Arirang”"]
   })
-}
-
-// Reads back the months that a mark on a timeline covers, as in "May to July 2027". It takes the
-// timeline to start in March 2027, as a scene does.
-pub fn months_under(tab: BrowserTab, selector: Str) -> Text {
-  style = tab.attribute(css(selector), "style") else panic("a mark has a place")
-  lines = style.replace(";", "").words().list().filter_map(word => word.to_int())
-  months.span_name(month("2027-03") + lines[0] - 1, month("2027-03") + lines[1] - 2)
 }
 
 test "a poem's timeline shows an editor what's taken, and not by whom" with scenarios, test_tabs {

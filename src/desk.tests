@@ -1,30 +1,18 @@
 // What the translator sees and does on the page.
 import test_tabs { BrowserTab, css }
 import server/scenarios { TestClient, becomes_true, move_clock, wait }
-import ../share/slots { first, reprint }
-import ./account { joined, signed_in, translator, translator_on }
-import ./answers {
-  accept_from, move_book_of, offer_from, poem_with_late_offers, promised_poem, statuses,
+import ../share/samples { first, reprint }
+import ./answers
+import ./fixtures {
+  busy_desk, contested_poem, list_the_road, poem_with_late_offers, promised_poem, recorded_poem,
+}
+import ./helpers {
+  accept_from, agree, disable, enable, invited, joined, months_under, move_book_of, offer,
+  offer_from, own_version, proposal, signed_in, statuses, suggest_to, translator, translator_on,
   version_from,
 }
-import ./books { add_book }
-import ./catalog { months_under }
 import ./main { play }
-import ./moves { agree, suggest_to }
-import ./offers { list_the_road, offer, own_version, proposal }
-import ./people { disable, enable, invited }
-import ./poems { add_poem, poem_with_id }
-import ./records { record, remove_record }
-
-// Granta's offer clashes with Azalea's and with Poetry's, and Asymptote's with none of them.
-pub fn contested_poem(desk: TestClient) -> Text {
-  road = list_the_road(desk)
-  offer(joined("ann"), road, first("2027-06", 3), magazine: "Granta", amount: 300)
-  offer(joined("bo"), road, reprint("2027-08", 2), magazine: "Azalea", amount: 75.50)
-  offer(joined("cy"), road, first("2027-07"), magazine: "Poetry", amount: 120)
-  offer(joined("di"), road, reprint("2028-05"), magazine: "Asymptote", amount: 0)
-  road
-}
+import ./offers
 
 test "choosing an offer shows the months that it would close and the offers that it rules out"
     with scenarios, test_tabs {
@@ -247,27 +235,6 @@ test "a new desk says where to begin" with scenarios, test_tabs {
   })
 }
 
-// Besides the contested poem, one is placed twice, once for won, and one has no offers. Azalea has
-// been suggested October, and a $999 deal has been released.
-pub fn busy_desk(desk: TestClient) -> Text {
-  road = contested_poem(desk)
-  (ann, bo, cy) = (signed_in("ann"), signed_in("bo"), signed_in("cy"))
-  book = add_book(desk, "Sky, Wind and Stars", "2027-12-01")
-  stars = add_poem(desk, book, "Counting the Stars", poet: "Yun Dong-ju")
-  _ = add_poem(desk, book, "Winter", poet: "Yun Dong-ju")
-  offer(cy, stars, first("2027-04"), magazine: "Poetry", amount: 999)
-  accept_from(desk, stars, "cy")
-  cy.send(Server.offers.release(own_version(cy, stars)))
-
-  in_won = offers.Proposal { ..proposal(reprint("2027-09"), "Azalea", 200_000), currency: :krw }
-  bo.send(Server.offers.propose(own_version(bo, stars), in_won))
-  offer(ann, stars, first("2027-05", 2), magazine: "Granta", amount: 150.25)
-  offer(signed_in("di"), stars, reprint("2027-04"), magazine: "Asymptote", amount: 20)
-  for name in ["ann", "bo"] { accept_from(desk, stars, name) }
-  suggest_to(desk, road, "bo", "2027-10")
-  road
-}
-
 test "the desk adds up the deals, and lists what needs an answer, soonest first"
     with scenarios, test_tabs {
   play(() => {
@@ -486,19 +453,6 @@ test "a deal whose month has begun has no button to cancel it" with scenarios, t
 }
 
 // ## Records
-
-// "The Road" was in Azalea in 2025, is exclusive to Manoa until April, and will be in Brick after
-// the book. The only record of "Winter" has been removed.
-pub fn recorded_poem(desk: TestClient) -> Text {
-  road = list_the_road(desk)
-  winter = add_poem(desk, poem_with_id(desk, road).details.book_id, "Winter")
-  record(desk, road, "Brick", reprint("2029-06", 2), amount: 20.50)
-  record(desk, road, "Azalea", first("2025-05", 12), amount: 80)
-  record(desk, road, "Manoa", reprint("2027-01", 4))
-  record(desk, winter, "Poetry", reprint("2027-06"), amount: 999)
-  remove_record(desk, winter, "Poetry")
-  road
-}
 
 test "the timelines name each record, and the totals count those that aren't removed"
     with scenarios, test_tabs {

@@ -2,25 +2,17 @@
 import tasks
 import test_tabs { css }
 import server/scenarios { TestClient, becomes_true, wait }
-import ../share/months { month }
-import ../share/slots { first, reprint }
-import ./account { joined, translator }
-import ./answers { Suggestion, accept_from, offer_from, version_from }
+import ../share/samples { first, month, reprint }
+import ./answers { Suggestion }
+import ./fixtures { list_the_road }
+import ./helpers {
+  accept_from, agree, joined, offer, offer_from, own_offer, own_version, signed_in, suggest_to,
+  translator, version_from,
+}
 import ./main { play }
-import ./offers { list_the_road, offer, own_offer, own_version }
+import ./offers
 import ./people
 import ./roles { Role }
-
-pub fn suggest_to(desk: TestClient, poem_id: Str, name: Str, when: Str, message: Str = "") {
-  desk.send(Server.answers.suggest(version_from(desk, poem_id, name), Suggestion {
-    month: month(when),
-    message,
-  }))
-}
-
-pub fn agree(editor: TestClient, poem_id: Str) {
-  editor.send(Server.offers.agree(own_version(editor, poem_id)))
-}
 
 test "a ruled-out offer is moved to a month that works, and the editor agrees" with scenarios {
   play(() => {
@@ -133,7 +125,7 @@ test "releasing a poem frees its months, until the publication month begins" wit
     accept_from(desk, road, "bo")
 
     wait(24h * 31)
-    bo = account.signed_in("bo")
+    bo = signed_in("bo")
     expect bo.send(Server.offers.release(own_version(bo, road))) fails e
       and e.message.contains("too late to release")
   })

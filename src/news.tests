@@ -1,25 +1,17 @@
-import server/scenarios { Checkpoint, anonymous, checkpoint, last_as_reply, set_peer, wait }
-import ../share/slots { first, reprint }
-import ./account { joined, mailed_code, signed_in, translator }
-import ./answers { cancel_with, offer_from, promised_poem, version_from }
-import ./books { add_book }
+import server/scenarios { anonymous, checkpoint, set_peer, wait }
+import ../share/samples { first, reprint }
+import ./account
+import ./answers
+import ./desk
+import ./fixtures { list_the_road, much_wanted_poem, promised_poem }
+import ./helpers {
+  add_book, add_poem, agree, cancel_with, change_poem, disable, id_of, invited, joined, mail_to,
+  mailed_code, offer, offer_from, signed_in, suggest_to, translator, version_from,
+}
 import ./main { play }
-import ./moves { agree, suggest_to }
-import ./offers { list_the_road, offer }
-import ./poems { add_poem, change_poem, much_wanted_poem }
-import ./people { disable, id_of, invited }
+import ./people
 import ./reset
 import ./roles { Role }
-import ./desk
-
-// Gives the lines of the only mail that this person has been sent, or none if there's been none.
-pub fn mail_to(name: Str, since: Checkpoint) -> List<Text>? {
-  wait(30s)
-  sent = since.outgoing_calls("MAIL {name}@example.com")
-  if sent.is_empty() { return none }
-  expect sent.size == 1
-  last_as_reply(sent).body.lines().filter(line => not line.is_blank()).map(line => Text(line))
-}
 
 test "each side is mailed the other's move, and other editors hear nothing" with scenarios {
   play(() => {

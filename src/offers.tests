@@ -1,41 +1,14 @@
 import test_tabs { css }
-import server/scenarios { TestClient, anonymous, becomes_true, wait }
-import ../share/slots { first, reprint }
-import ./account { joined, translator }
-import ./answers { accept_from }
-import ./books { add_book }
-import ./catalog { months_under }
+import server/scenarios { anonymous, becomes_true, wait }
+import ../share/samples { first, reprint }
+import ./catalog
+import ./fixtures { list_the_road }
+import ./helpers {
+  accept_from, add_book, add_poem, change_poem, joined, months_under, offer, own_offer, own_version,
+  poem_with_id, proposal, translator,
+}
 import ./main { play }
-import ./poems { add_poem, change_poem, poem_with_id }
-
-// Lists a poem whose book comes out on 14 March 2028, and returns its id.
-pub fn list_the_road(desk: TestClient) -> Text {
-  add_poem(desk, add_book(desk, "Azaleas", "2028-03-14"), "The Road")
-}
-
-pub fn own_offer(editor: TestClient, poem_id: Str) -> Offer? {
-  editor.send(Server.catalog.entry(poem_id)).own_offer
-}
-
-// What the editor's page would pass if it were up to date.
-pub fn own_version(editor: TestClient, poem_id: Str) -> Seen<OwnVersion> {
-  Seen.of(OwnVersion { poem_id, revision: own_offer(editor, poem_id)?.revision() else 0 })
-}
-
-pub fn proposal(slot: Slot, magazine: MagazineName = "Azalea", amount: Amount = 100) -> Proposal {
-  Slot { month, exclusive_months, is_first } = slot
-  Proposal { magazine, amount, month, exclusive_months, is_first }
-}
-
-pub fn offer(
-  editor: TestClient,
-  poem_id: Str,
-  slot: Slot,
-  magazine: MagazineName = "Azalea",
-  amount: Amount = 100,
-) {
-  editor.send(Server.offers.propose(own_version(editor, poem_id), proposal(slot, magazine, amount)))
-}
+import ./poems
 
 test "an editor makes an offer, revises it, withdraws it and makes it again" with scenarios {
   play(() => {

@@ -3,42 +3,14 @@ import test_tabs { css, open_tab }
 import server/scenarios {
   TestClient, anonymous, checkpoint, consistently, kill, start, stored_rows,
 }
-import ./account { mailed_code, signed_in, translator }
+import ./account
+import ./helpers {
+  disable, enable, id_of, invited, link_from, mailed_code, signed_in, translator, use_link,
+}
 import ./main { play }
 import ./people
 import ./reset
 import ./roles { Role }
-
-// Returns someone whom the translator has invited, and their account's id.
-pub fn invited(name: Str, role: Role = :editor) -> (TestClient, Text) {
-  host = translator()
-  use_link(link_from(host, name, role))
-  (signed_in(name), id_of(host, name))
-}
-
-// Invites someone, and returns the code in their link.
-fn link_from(host: TestClient, name: Str, role: Role) -> Text {
-  since = checkpoint()
-  host.send(Server.people.invite(name, "{name}@example.com", role))
-  mailed_code(name, since)
-}
-
-fn use_link(code: Str) {
-  anonymous().send(Server.reset.set_password(code, "a-password"))
-}
-
-pub fn id_of(staff: TestClient, name: Str) -> Text {
-  everyone = staff.send(Server.people.list())
-  copy (everyone.first_where(it => it.email == "{name}@example.com") else panic("not listed")).id
-}
-
-pub fn disable(desk: TestClient, name: Str) {
-  desk.send(Server.people.set_disabled(id_of(desk, name), true))
-}
-
-pub fn enable(desk: TestClient, name: Str) {
-  desk.send(Server.people.set_disabled(id_of(desk, name), false))
-}
 
 test "the translator invites another, demotes them, and disables them" with scenarios, test_tabs {
   play(() => {

@@ -2,37 +2,16 @@ import test_tabs { BrowserTab, css }
 import server/rules
 import server/saved_state
 import server/scenarios { TestClient, kill, main_host, move_clock, start, wait }
-import ../share/slots { first, reprint }
-import ./account { joined, signed_in, translator, translator_on }
-import ./answers { accept_from, offer_from, promised_poem, version_from }
-import ./books { add_book, book_with_id, publish }
-import ./main { play }
-import ./offers { list_the_road, offer }
-import ./records { record, remove_record }
-import ./state { database, FormerName, PoemName }
+import ../share/samples { first, reprint }
+import ./books
 import ./catalog
-
-// Returns the new poem's id.
-pub fn add_poem(
-  desk: TestClient,
-  book_id: Str,
-  title: Title,
-  poet: PoetName = "Kim Sowol",
-) -> Text {
-  desk.send(Server.poems.add(PoemDetails { title, poet, book_id }))
+import ./fixtures { list_the_road, much_wanted_poem, promised_poem }
+import ./helpers {
+  accept_from, add_book, add_poem, book_with_id, change_poem, joined, offer, offer_from,
+  poem_with_id, publish, record, remove_record, signed_in, translator, translator_on,
 }
-
-pub fn poem_with_id(desk: TestClient, id: Str) -> ListedPoem {
-  desk.send(Server.poems.list()).first_where(poem => poem.id == id)
-    else panic("there's no such poem")
-}
-
-pub fn change_poem(desk: TestClient, id: Str, change: fn(edit PoemDetails)) {
-  seen = poem_with_id(desk, id).details
-  var changed = copy seen
-  change(edit changed)
-  _ = desk.send(Server.poems.update(id, Edit.of(seen, changed), none))
-}
+import ./main { play }
+import ./state { FormerName, PoemName, database }
 
 test "only the translator can change the list of poems" with scenarios {
   play(() => {
@@ -332,16 +311,6 @@ fn formerly(name: Str, poem_id: Str) -> Text? {
   lines = tab.texts(css(".former-names"))
   tab.close()
   lines.first()
-}
-
-// Ann has a deal, Bo's offer is waiting, Cy's was declined, and Dee has made none.
-pub fn much_wanted_poem(desk: TestClient) -> Text {
-  road = list_the_road(desk)
-  for name in ["ann", "bo", "cy"] { offer(joined(name), road, first("2027-06")) }
-  _ = joined("dee")
-  accept_from(desk, road, "ann")
-  desk.send(Server.answers.decline(version_from(desk, road, "cy"), ""))
-  road
 }
 
 test "former names are shown to the translator, and to the editors who had offered by then"

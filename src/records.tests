@@ -1,79 +1,18 @@
 import tasks
 import test_tabs { BrowserTab, css }
-import server/scenarios { TestClient, becomes_true, checkpoint, kill, start, wait }
-import ../share/fees { Amount }
+import server/scenarios { becomes_true, checkpoint, kill, start, wait }
 import ../share/outside { Magazine, Note }
-import ../share/slots { first, reprint }
-import ./account { joined, signed_in, translator, translator_on }
-import ./answers { accept_from, offer_from, promised_poem, version_from }
-import ./books { add_book, move_book }
-import ./desk { DeskRecord }
+import ../share/samples { first, reprint }
+import ./answers
+import ./desk
+import ./fixtures { list_the_road, poem_with_summer_offers, promised_poem }
+import ./helpers {
+  accept_from, add_book, agree, change_poem, change_record, input_for, invited, joined, move_book,
+  offer, offer_from, own_version, poem_with_id, record, record_in, records_of, remove_record,
+  showing, signed_in, translator, translator_on,
+}
 import ./main { play }
-import ./moves { agree, suggest_to }
-import ./offers { list_the_road, offer, own_version }
-import ./people { invited }
-import ./poems { change_poem, poem_with_id }
-
-pub fn input_for(magazine: Magazine, slot: Slot) -> RecordInput {
-  Slot { month, exclusive_months, is_first } = slot
-  RecordInput {
-    magazine,
-    month_of_year: month % 12 + 1,
-    year: month / 12,
-    exclusive_months,
-    is_first,
-  }
-}
-
-// What the page would pass if it showed these editors' offers as ruled out.
-pub fn showing(desk: TestClient, poem_id: Str, names: [Str]) -> Seen<List<OfferVersion>> {
-  Seen.of(
-    names.map(name => version_from(desk, poem_id, name).value).sorted_by(it => it.editor_id[..])
-  )
-}
-
-pub fn record(
-  desk: TestClient,
-  poem_id: Str,
-  magazine: Magazine,
-  slot: Slot,
-  amount: Amount? = none,
-  note: Note = "",
-  rules_out: [Str] = [],
-) {
-  input = RecordInput { ..input_for(magazine, slot), amount, note }
-  _ = desk.send(Server.records.add(poem_id, showing(desk, poem_id, rules_out), input))
-}
-
-pub fn records_of(desk: TestClient, poem_id: Str) -> List<DeskRecord> {
-  desk.send(Server.desk.poem(poem_id)).records
-}
-
-// Gives the record that's in this magazine, and the version that an up-to-date page would pass.
-pub fn record_in(desk: TestClient, poem_id: Str, magazine: Str) -> (Record, Seen<RecordVersion>) {
-  row = records_of(desk, poem_id).first_where(it => it.record.details.magazine == magazine)
-    else panic("there's no such record")
-  (row.record, Seen.of(RecordVersion { poem_id, id: row.id, revision: row.record.revision() }))
-}
-
-pub fn change_record(
-  desk: TestClient,
-  poem_id: Str,
-  magazine: Str,
-  change: fn(edit RecordInput),
-  is_mistaken: Bool = false,
-  rules_out: [Str] = [],
-) {
-  (saved, seen) = record_in(desk, poem_id, magazine)
-  var changed = RecordInput(saved.details)
-  change(edit changed)
-  edited = Edit.of(RecordInput(saved.details), changed)
-  _ = desk.send(Server.records.update(seen, showing(desk, poem_id, rules_out), edited, is_mistaken))
-}
-
-pub fn remove_record(desk: TestClient, poem_id: Str, magazine: Str, is_mistaken: Bool = false) {
-  desk.send(Server.records.remove(record_in(desk, poem_id, magazine).1, is_mistaken))
-}
+import ./offers
 
 test "a poem that was printed in 2025 can only be reprinted, and editors aren't told where"
     with scenarios, test_tabs {
@@ -185,17 +124,6 @@ test "a record and the book stay out of each other's way" with scenarios {
     expect record(later, road, "Brick", reprint("2028-03", 2)) fails e
       and e.message.contains("“Azaleas” is dated April 2028.")
   })
-}
-
-// Ann's offer for July is waiting, and Cy's for September. Bo offered October, and has been
-// suggested August.
-pub fn poem_with_summer_offers(desk: TestClient) -> Text {
-  road = list_the_road(desk)
-  offer(joined("ann"), road, reprint("2027-07"), magazine: "Granta")
-  offer(joined("bo"), road, reprint("2027-10"), magazine: "Brick")
-  offer(joined("cy"), road, reprint("2027-09"), magazine: "Poetry")
-  suggest_to(desk, road, "bo", "2027-08")
-  road
 }
 
 test "a record is only saved by someone who has seen each offer that it rules out"

@@ -3,20 +3,23 @@
 import calls { Seen }
 import server/scenarios { TestClient, kill, start, wait }
 import ../share/fees { Amount }
-import ../share/months { month }
+import ../share/months
 import ../share/negotiation { Status }
 import ../share/outside { RecordInput }
+import ../share/samples { month }
 import ../share/slots { Slot }
-import ./account { joined, signed_in, translator }
 import ./answers { Suggestion }
-import ./books { book_with_id, move_book, publish }
+import ./catalog
 import ./desk { DeskOffer }
+import ./fixtures { list_the_road }
+import ./helpers {
+  agree, book_with_id, cancel_with, change_record, decline_all, disable, enable, input_for, joined,
+  move_book, offer, offer_from, own_version, poem_with_id, publish, record, records_of,
+  remove_record, signed_in, translator,
+}
 import ./main { play }
-import ./moves
-import ./offers { list_the_road, offer, own_version }
-import ./people { disable, enable }
-import ./poems { poem_with_id }
-import ./records { change_record, input_for, record, records_of, remove_record }
+import ./offers
+import ./people
 import ./roles { Role }
 
 type Editor = ann | bo | cy
@@ -249,7 +252,7 @@ fn Office.answerer(self, editor: Editor, by_self: Bool) -> TestClient {
   if by_self { @client(editor) } else { copy @desk }
 }
 
-fn Office.row(self, editor: Editor) -> DeskOffer { answers.offer_from(@desk, @road, editor.name) }
+fn Office.row(self, editor: Editor) -> DeskOffer { offer_from(@desk, @road, editor.name) }
 
 fn Office.book_id(self) -> Text { poem_with_id(@desk, @road).details.book_id }
 
@@ -267,8 +270,8 @@ fn Office.perform(edit self, action: Action, paper: Paper) {
       @desk.send(Server.answers.take_back(Seen.of(@row(editor).acceptance.offer)))
     :decline(editor) =>
       @desk.send(Server.answers.decline(Seen.of(@row(editor).acceptance.offer), ""))
-    :decline_ruled_out => answers.decline_all(@desk, @road)
-    :agree(editor) => moves.agree(@client(editor), @road)
+    :decline_ruled_out => decline_all(@desk, @road)
+    :agree(editor) => agree(@client(editor), @road)
     :withdraw(editor) =>
       @client(editor).send(Server.offers.withdraw(own_version(@client(editor), @road)))
     :release(editor) =>
@@ -277,7 +280,7 @@ fn Office.perform(edit self, action: Action, paper: Paper) {
       role = if paper.of(editor).is_promoted { Role.editor } else { Role.translator }
       @desk.send(Server.people.set_role(@row(editor).editor_id, role))
     }
-    :cancel(editor) => answers.cancel_with(@desk, @road, editor.name)
+    :cancel(editor) => cancel_with(@desk, @road, editor.name)
     :disable_or_enable(editor) => if paper.of(editor).is_disabled {
       enable(@desk, editor.name)
       @editors[Int(editor)] = signed_in(editor.name)

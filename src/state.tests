@@ -1,9 +1,8 @@
 // These tests break each rule in `State.rules` and `State.invariants` on purpose. The mutations
 // never do, so nothing else would notice if a rule were weakened or removed.
-import ../share/months { day, month }
-import ../share/negotiation { Terms, terms_for }
+import ../share/negotiation { Terms }
 import ../share/outside { Details, Line }
-import ../share/slots { first, reprint }
+import ../share/samples { day, first, month, reprint, terms_for }
 
 fn book_on(date: Str) -> Book { Book { title: "Azaleas", date: day(date) } }
 
