@@ -6,7 +6,7 @@ import ./answers
 import ./fixtures { list_the_road }
 import ./helpers {
   accept_from, add_book, add_poem, change_poem, joined, months_under, move_book, offer, own_version,
-  poem_with_id, translator, version_from,
+  poem_with_id, record, translator, version_from,
 }
 import ./main { play }
 import ./offers
@@ -167,6 +167,17 @@ test "a closed poem stays in its editor's catalog, with no way to offer again"
   })
 }
 
+test "the translator's preview of a poem has no form" with scenarios, test_tabs {
+  play(() => {
+    desk = translator()
+    road = list_the_road(desk)
+    tab = desk.open_tab("/poems/{road}")
+    expect tab.is_visible("This is what editors see, with a form for their offer here.")
+    expect tab.count(css("form")) == 0
+    expect joined("ann").open_tab("/poems/{road}").count(css("form")) == 1
+  })
+}
+
 // ## "Only poems I could print first"
 
 // Gives what the only poem's card says to this editor, and whether the switch leaves it listed.
@@ -214,5 +225,40 @@ test "a card invites no offer from an editor who has a deal, or has sent all 30"
     expect card_for(cy) == ("You've sent 30 offers for this poem, which is the limit.", false)
     desk.send(Server.answers.decline(version_from(desk, road, "cy"), ""))
     expect card_for(cy) == ("You've sent 30 offers for this poem, which is the limit.", false)
+  })
+}
+
+test "the switch is kept in the address, as only_unpublished" with scenarios, test_tabs {
+  play(() => {
+    desk = translator()
+    road = list_the_road(desk)
+    _ = add_poem(desk, poem_with_id(desk, road).details.book_id, "Flower")
+    record(desk, road, "Manoa", reprint("2025-05"))
+    tab = joined("ann").open_tab("/poems?only_unpublished=true")
+    expect tab.is_checked("Only poems I could print first")
+    expect tab.texts(css(".tile h2")) == ["Flower"]
+
+    tab.click("Only poems I could print first")
+    expect tab.address() == "/poems" and tab.texts(css(".tile h2")) == ["Flower", "The Road"]
+    tab.click("Only poems I could print first")
+    expect tab.address() == "/poems?only_unpublished=true"
+  })
+}
+
+test "a card says when no month is left, or that a closed poem is closed despite a deal"
+    with scenarios, test_tabs {
+  play(() => {
+    (desk, ann) = (translator(), joined("ann"))
+    road = list_the_road(desk)
+    if each(true, false) {
+      record(desk, road, "Manoa", first("2028-02"))
+      move_book(desk, poem_with_id(desk, road).details.book_id, "2028-03-14", exclusive_months: 36)
+      expect card_for(ann) == ("Not available in the next three years.", false)
+    } else {
+      offer(ann, road, reprint("2028-04"))
+      accept_from(desk, road, "ann")
+      change_poem(desk, road, poem => poem.is_open = false)
+      expect card_for(ann) == ("Closed to new offers.", false)
+    }
   })
 }

@@ -308,3 +308,18 @@ pub fn months_under(tab: BrowserTab, selector: Str) -> Text {
   lines = style.replace(";", "").words().list().filter_map(word => word.to_int())
   months.span_name(month("2027-03") + lines[0] - 1, month("2027-03") + lines[1] - 2)
 }
+
+// Opens the form for a new record on a poem's screen, and leaves it open.
+pub fn fill_in_record(
+  tab: BrowserTab,
+  magazine: Str,
+  month: Str,
+  year: Str,
+  exclusive_months: Str,
+) {
+  tab.click("Record a printing")
+  tab.type("Magazine", magazine)
+  tab.type("Month", month)
+  tab.type("Year", year)
+  tab.type("Exclusive months", exclusive_months)
+}

@@ -1,12 +1,13 @@
-import server/scenarios { anonymous, checkpoint, set_peer, wait }
+import server/scenarios { anonymous, checkpoint, last_as_reply, set_peer, wait }
 import ../share/samples { first, reprint }
 import ./account
+import ./acknowledgments
 import ./answers
 import ./desk
 import ./fixtures { list_the_road, much_wanted_poem, promised_poem }
 import ./helpers {
-  add_book, add_poem, agree, cancel_with, change_poem, disable, id_of, invited, joined, mail_to,
-  mailed_code, offer, offer_from, signed_in, suggest_to, translator, version_from,
+  accept_from, add_book, add_poem, agree, cancel_with, change_poem, disable, id_of, invited, joined,
+  mail_to, mailed_code, offer, offer_from, signed_in, suggest_to, translator, version_from,
 }
 import ./main { play }
 import ./people
@@ -102,6 +103,22 @@ test "a title with a line break is mailed on one line" with scenarios {
     change_poem(desk, poem, it => it.poet = "김소월\nKim Sowol")
     expect mail_to("ann", since)?.first()
       == "“길 The Road” by Kim Sowol is now “길 The Road” by 김소월 Kim Sowol."
+  })
+}
+
+test "a subject keeps a title's wide space, though the acknowledgments don't" with scenarios {
+  play(() => {
+    (desk, ann) = (translator(), joined("ann"))
+    book = add_book(desk, "Azaleas", "2028-03-14")
+    poem = add_poem(desk, book, "Mountain\u{3000}Flowers")
+    since = checkpoint()
+    offer(ann, poem, reprint("2027-09"), magazine: "Granta")
+    accept_from(desk, poem, "ann")
+    wait(30s)
+    expect last_as_reply(since.outgoing_calls("MAIL admin@example.com")).header("subject")
+      == "An offer for “Mountain\u{3000}Flowers”"
+    expect desk.send(Server.acknowledgments.for_book(book))
+      == ["Granta: “Mountain Flowers” by Kim Sowol (forthcoming)"]
   })
 }
 

@@ -171,6 +171,23 @@ test "an editor's mistakes are explained, and their offer is sent once on a bad 
   })
 }
 
+test "an offer's form refuses a blank magazine and a long message" with scenarios, test_tabs {
+  play(() => {
+    (road, ann) = (list_the_road(translator()), joined("ann"))
+    tab = ann.open_tab("/poems/{road}")
+    tab.type("Magazine", " ")
+    tab.type("Fee", "100")
+    tab.type("Message to the translator", "길".repeat(1_001))
+    tab.click("October 2027")
+    tab.click("Send offer")
+    expect tab.texts(css(".field-error")) == [
+      "Enter your magazine's name, in up to 100 characters.",
+      "Keep the message to 1,000 characters.",
+    ]
+    expect own_offer(ann, road) is none
+  })
+}
+
 test "a month that's taken while an editor is typing closes, and their typing stays"
     with scenarios, test_tabs {
   play(() => {

@@ -1,5 +1,5 @@
 import tasks
-import test_tabs { BrowserTab, css }
+import test_tabs { css }
 import server/scenarios { becomes_true, checkpoint, kill, start, wait }
 import ../share/outside { Magazine, Note }
 import ../share/samples { first, reprint }
@@ -7,9 +7,9 @@ import ./answers
 import ./desk
 import ./fixtures { list_the_road, poem_with_summer_offers, promised_poem }
 import ./helpers {
-  accept_from, add_book, agree, change_poem, change_record, input_for, invited, joined, move_book,
-  offer, offer_from, own_version, poem_with_id, record, record_in, records_of, remove_record,
-  showing, signed_in, translator, translator_on,
+  accept_from, add_book, agree, change_poem, change_record, fill_in_record, input_for, invited,
+  joined, move_book, offer, offer_from, own_version, poem_with_id, record, record_in, records_of,
+  remove_record, showing, signed_in, translator, translator_on,
 }
 import ./main { play }
 import ./offers
@@ -331,14 +331,6 @@ test "an editor can't make, change or remove a record, nor is a deal taken for o
 
 // ## On the page
 
-fn fill_in(tab: BrowserTab, magazine: Str, month: Str, year: Str, exclusive_months: Str) {
-  tab.click("Record a printing")
-  tab.type("Magazine", magazine)
-  tab.type("Month", month)
-  tab.type("Year", year)
-  tab.type("Exclusive months", exclusive_months)
-}
-
 test "the translator records a printing, and is told what's in the way of another"
     with scenarios, test_tabs {
   play(() => {
@@ -346,7 +338,7 @@ test "the translator records a printing, and is told what's in the way of anothe
     road = list_the_road(desk)
     change_poem(desk, road, it => it.is_open = false)
     tab = desk.open_tab("/desk/{road}")
-    fill_in(tab, "Azalea", "May", "2025", "12")
+    fill_in_record(tab, "Azalea", "May", "2025", "12")
     tab.click("It was promised first publication")
     tab.type("Fee", "80")
     tab.type("Note", "Contract in the blue folder")
@@ -362,7 +354,7 @@ test "the translator records a printing, and is told what's in the way of anothe
       "Contract in the blue folder",
     ]
 
-    fill_in(tab, "Manoa", "April", "2026", "0")
+    fill_in_record(tab, "Manoa", "April", "2026", "0")
     expect tab.texts(css("dialog .alert"))
       == ["Azalea has it exclusively for May 2025 to April 2026."]
     tab.type("Year", "2027")
@@ -378,13 +370,47 @@ test "the translator records a printing, and is told what's in the way of anothe
   })
 }
 
+test "of two records in the way, the form names the earlier month and a refusal the older record"
+    with scenarios, test_tabs {
+  play(() => {
+    desk = translator()
+    road = list_the_road(desk)
+    record(desk, road, "Manoa", reprint("2027-09"))
+    record(desk, road, "Brick", reprint("2027-05"))
+    tab = desk.open_tab("/desk/{road}")
+    fill_in_record(tab, "Granta", "October", "2027", "0")
+    tab.click("It was promised first publication")
+    expect tab.texts(css("dialog .alert"))
+      == ["Brick has it in May 2027, so this wouldn't be first."]
+    tab.click("Save record")
+    expect tab.texts(css("dialog .form-error"))
+      == ["Manoa has it in September 2027, so this wouldn't be first."]
+  })
+}
+
+test "a record's form refuses a blank magazine and a long note" with scenarios, test_tabs {
+  play(() => {
+    desk = translator()
+    road = list_the_road(desk)
+    tab = desk.open_tab("/desk/{road}")
+    fill_in_record(tab, " ", "October", "2027", "0")
+    tab.type("Note", "길".repeat(1_001))
+    tab.click("Save record")
+    expect tab.texts(css(".field-error")) == [
+      "Enter the magazine's name, in up to 100 characters.",
+      "Keep the note to 1,000 characters.",
+    ]
+    expect records_of(desk, road).is_empty()
+  })
+}
+
 test "an offer that arrives while a record is being filled in stops the save once"
     with scenarios, test_tabs {
   play(() => {
     desk = translator()
     road = poem_with_summer_offers(desk)
     tab = desk.open_tab("/desk/{road}")
-    fill_in(tab, "Manoa", "June", "2027", "3")
+    fill_in_record(tab, "Manoa", "June", "2027", "3")
     expect tab.texts(css("dialog .verdict, dialog .rivals strong"))
       == ["Saving rules out 2 open offers.", "Granta ($100)", "Brick ($100)"]
     if each(true, false) {

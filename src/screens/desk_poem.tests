@@ -6,7 +6,7 @@ import ../answers
 import ../fixtures { contested_poem, list_the_road, promised_poem }
 import ../helpers {
   accept_from, agree, disable, enable, invited, joined, months_under, offer, offer_from,
-  own_version, signed_in, statuses, suggest_to, translator, translator_on, version_from,
+  own_version, record, signed_in, statuses, suggest_to, translator, translator_on, version_from,
 }
 import ../main { play }
 import ../offers
@@ -16,6 +16,25 @@ test "an editor who opens the translator's screen is refused" with scenarios, te
     road = contested_poem(translator())
     tab = joined("mal").open_tab("/desk/{road}")
     expect tab.is_visible("Go to the first page") and not tab.received_text().contains("Granta")
+  })
+}
+
+test "an offer's terms and a record's each have their own labels" with scenarios, test_tabs {
+  play(() => {
+    desk = translator()
+    road = list_the_road(desk)
+    offer(joined("ann"), road, first("2027-06", 3), magazine: "Granta")
+    record(desk, road, "Manoa", reprint("2027-10", 2))
+    tab = desk.open_tab("/desk/{road}")
+    expect tab.texts(css(".offer dt")) == ["Fee", "Publication", "Exclusive", "Must be first"]
+    expect tab.texts(css(".offer dd")) == ["$100", "June 2027", "June to August 2027", "Yes"]
+    expect tab.texts(css(".record dt")) == ["Fee", "Publication", "Exclusive", "Promised first"]
+    expect tab.texts(css(".record dd"))
+      == ["None", "October 2027", "October to November 2027", "No"]
+
+    suggest_to(desk, road, "ann", "2027-05")
+    tab.reload()
+    expect tab.texts(css(".offer dt")) == ["Fee", "Suggested month", "Exclusive", "Must be first"]
   })
 }
 

@@ -3,7 +3,7 @@ import test_tabs { css }
 import server/scenarios { becomes_true }
 import ../../share/samples { first, reprint }
 import ../fixtures { busy_desk, list_the_road }
-import ../helpers { disable, enable, joined, offer, translator }
+import ../helpers { disable, enable, fill_in_record, joined, offer, translator }
 import ../main { play }
 
 test "a disabled editor's offer is marked, and can only be declined until they're enabled"
@@ -60,5 +60,33 @@ test "Desk, Offers and Books mark a disabled editor's offers and deals" with sce
     tab.type("Publication date", "2027-06-30")
     expect tab.texts(css("dialog .alert"))
       == ["This would break your promise to Granta (editor disabled) for “Counting the Stars”."]
+  })
+}
+
+test "the forms for a suggestion and a record mark a disabled rival, until they're enabled"
+    with scenarios, test_tabs {
+  play(() => {
+    desk = translator()
+    road = list_the_road(desk)
+    offer(joined("ann"), road, first("2027-06", 3), magazine: "Granta")
+    offer(joined("bo"), road, reprint("2027-10"))
+    disable(desk, "ann")
+    marked = "Granta ($100) (editor disabled) could move from June 2027 to April 2027."
+    tab = desk.open_tab("/desk/{road}")
+    tab.click("Azalea")
+    tab.click("Suggest a month")
+    tab.click("July 2027")
+    expect tab.texts(css("dialog .verdict, dialog .rivals li"))
+      == ["Their agreeing rules out 1 other offer.", marked]
+    tab.click("Cancel")
+
+    fill_in_record(tab, "Manoa", "July", "2027", "0")
+    expect tab.texts(css("dialog .verdict, dialog .rivals li"))
+      == ["Saving rules out 1 open offer.", marked]
+    desk.open_tab("/people").click("Enable ann@example.com")
+    expect becomes_true(15s, () => {
+      tab.texts(css("dialog .rivals li"))
+        == ["Granta ($100) could move from June 2027 to April 2027."]
+    })
   })
 }
