@@ -1,0 +1,2 @@
+
+375682675 12438 5 3 11844
