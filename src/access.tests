@@ -162,12 +162,12 @@ test "the message that declines a ruled-out offer doesn't tell who or what is in
     (desk, ann, bo) = (translator(), joined("ann"), joined("bo"))
     road = list_the_road(desk)
     offer(bo, road, reprint("2027-07"))
-    losers: Seen<List<OfferVersion>> = Seen.of([version_from(desk, road, "bo").value])
+    rivals: Seen<List<OfferVersion>> = Seen.of([version_from(desk, road, "bo").value])
     input = input_for("Manoa", first("2027-06", 3))
     _ = worlds.secretly_either(
       owner: desk,
       outsiders: [bo],
-      () => desk.post_call(Server.records.add(road, losers, input)),
+      () => desk.post_call(Server.records.add(road, rivals, input)),
       () => make_deal(desk, ann, road, "ann", 100),
     )
 

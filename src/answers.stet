@@ -10,12 +10,14 @@ import ./catalog { PoemCard }
 import ./desk { Acceptance, OfferVersion, RuledOut }
 import ./moves
 import ./poems
+import ./rivals
 import ./state { OfferKey, State }
 
 export mutation accept(staff: Staff, edit db: State, edit tx: Tx, seen: Seen<Acceptance>) {
   spec target = seen.value.offer.key()
   spec event = Event { at: old tx.now, move: :accept, message: "" }
   spec was = (old db).offer_at(target)
+  spec shown = seen.value.rules_out + [seen.value.offer]
   claim succeeds
     == (seen.value.is_true_to(old db, old tx.now)
       and old tx.user_id != target.1
@@ -27,7 +29,7 @@ export mutation accept(staff: Staff, edit db: State, edit tx: Tx, seen: Seen<Acc
   }
 
   // No other offer, for this poem or any other, loses its place without the translator's knowing.
-  claim if succeeds { seen.value.lists_every_loser(old db, db, old tx.now) }
+  claim if succeeds { rivals.spares_all_but(shown, old db, db, old tx.now) }
 
   OfferVersion { poem_id, editor_id, revision } = seen.value.offer
   offer = access.any_offer(db, staff, (poem_id, editor_id))
@@ -50,7 +52,7 @@ export mutation accept(staff: Staff, edit db: State, edit tx: Tx, seen: Seen<Acc
   }
 
   moves.make(edit db, edit tx, (poem_id, editor_id), offer, :accept)
-  proof desk.only_rivals_lose(seen.value, old db, db, old tx.now)
+  proof rivals.promise_spares_the_rest(shown, old db, db, target, offer.terms.slot, old tx.now)
 }
 
 // The month is optional so that a form with none chosen gets a helpful answer.

@@ -16,7 +16,7 @@ import ./helpers {
 import ./main { play }
 import ./offers
 
-fn ruled_out_by(desk: TestClient, poem_id: Str, name: Str) -> List<Text> {
+fn rivals_of(desk: TestClient, poem_id: Str, name: Str) -> List<Text> {
   rules_out = offer_from(desk, poem_id, name).acceptance.rules_out
   offers = desk.send(Server.desk.poem(poem_id)).offers
   offers.filter(it => rules_out.has(it.acceptance.offer)).map(it => it.editor_name)
@@ -32,9 +32,9 @@ test "an acceptance rules out just the offers that the desk said it would" with 
     offer(joined("di"), road, reprint("2027-09", 6))
     offer(ed, road, first("2027-05"))
     ed.send(Server.offers.withdraw(own_version(ed, road)))
-    expect ruled_out_by(desk, road, "ann") == ["bo", "cy"]
-    expect ruled_out_by(desk, road, "bo") == ["ann"]
-    expect ruled_out_by(desk, road, "di").is_empty() and ruled_out_by(desk, road, "ed").is_empty()
+    expect rivals_of(desk, road, "ann") == ["bo", "cy"]
+    expect rivals_of(desk, road, "bo") == ["ann"]
+    expect rivals_of(desk, road, "di").is_empty() and rivals_of(desk, road, "ed").is_empty()
 
     accept_from(desk, road, "ann")
     expect accept_from(desk, road, "bo") fails e
@@ -54,7 +54,7 @@ test "an offer is ruled out whatever it pays" with scenarios {
     road = list_the_road(desk)
     offer(joined("ann"), road, first("2027-06"), amount: 0)
     offer(joined("bo"), road, first("2027-07"), amount: 100_000_000)
-    expect ruled_out_by(desk, road, "ann") == ["bo"] and ruled_out_by(desk, road, "bo") == ["ann"]
+    expect rivals_of(desk, road, "ann") == ["bo"] and rivals_of(desk, road, "bo") == ["ann"]
   })
 }
 
@@ -239,7 +239,7 @@ test "a disabled editor's offer can't be accepted or suggested a month until the
     expect accept_from(desk, road, "ann") fails e and e.message.contains("account is disabled")
     expect suggest_to(desk, road, "ann", "2027-10") fails e
       and e.message.contains("account is disabled")
-    expect ruled_out_by(desk, road, "bo") == ["ann"]
+    expect rivals_of(desk, road, "bo") == ["ann"]
 
     enable(desk, "ann")
     accept_from(desk, road, "ann")
@@ -414,7 +414,12 @@ test "a message names neither a deal's magazine nor a record's, and both stay as
   })
 }
 
-type Meanwhile = bo_revises | book_moves_back | nearest_months_change | poem_closes | cy_loses
+type Meanwhile =
+  | bo_revises
+  | book_moves_back
+  | nearest_months_change
+  | poem_closes
+  | cy_is_ruled_out
 
 test "nobody is declined or mailed if the ruled-out offers or their messages have changed"
     with scenarios {
@@ -429,7 +434,7 @@ test "nobody is declined or mailed if the ruled-out offers or their messages hav
       :book_moves_back => move_book_of(desk, road, "2028-03-14")
       :nearest_months_change => move_book_of(desk, road, "2027-11-14")
       :poem_closes => change_poem(desk, road, it => it.is_open = false)
-      :cy_loses => record(desk, road, "Manoa", reprint("2027-06", 1), rules_out: ["cy"])
+      :cy_is_ruled_out => record(desk, road, "Manoa", reprint("2027-06", 1), rules_out: ["cy"])
     }
 
     since = checkpoint()

@@ -14,13 +14,14 @@ import ./state { OfferKey, Poem, PoemName, State }
 
 pub data OfferVersion { poem_id: Text, editor_id: Text, revision: Int }
 
-// All that a decision to accept depends on. If a better offer arrives that it would rule out, this
-// changes, and the translator has to look again.
+// All that a decision to accept depends on. `rules_out` is the offer's rivals, so if a better offer
+// arrives that it would rule out, this changes, and the translator has to look again.
 pub data Acceptance { offer: OfferVersion, rules_out: List<OfferVersion> }
 
 pub data Decline { key editor_id: Text, revision: Int, message: Message }
 
-// All that a decision to decline a poem's ruled-out offers depends on. They're in order of editor.
+// A poem's offers that are ruled out already, in order of editor. This is all that a decision to
+// decline them depends on.
 pub data RuledOut { poem_id: Text, declines: List<Decline> }
 
 pub data DeskOffer {
@@ -269,35 +270,4 @@ pub proof fn true_lists_agree(one: RuledOut, other: RuledOut, db: State, now: Mo
   claim one == other
 
   same_members_sorted(one.declines, other.declines, (a, b) => a.editor_id < b.editor_id)
-}
-
-// It lists each other offer that could be a deal before a change, and can't afterward.
-pub spec fn Acceptance.lists_every_loser(self, before: State, after: State, now: Moment) -> Bool {
-  every other: OfferKey {
-    if other != @offer.key() and before.could_be_deal(other, now) {
-      after.could_be_deal(other, now) or any version in @rules_out { version.key() == other }
-    }
-  }
-}
-
-pub proof fn only_rivals_lose(shown: Acceptance, before: State, after: State, now: Moment) {
-  spec target = shown.offer.key()
-
-  require shown.is_true_to(before, now) and before.could_be_deal(target, now)
-  require after.offer_at(target) is some(deal)
-    and deal.status is :accepted
-    and before.offer_at(target)?.wanted_slot() == deal.terms.slot
-    and after.has_only_saved(before, target, deal)
-
-  claim shown.lists_every_loser(before, after, now)
-
-  prove every other: OfferKey {
-    if before.are_rivals(target, other, now) and before.offer_at(other) is some(rival) {
-      shown.rules_out.has(OfferVersion {
-        poem_id: other.0,
-        editor_id: other.1,
-        revision: rival.revision(),
-      })
-    }
-  }
 }

@@ -40,7 +40,7 @@ pub spec fn State.are_rivals(self, key: OfferKey, other: OfferKey, now: Moment) 
 }
 
 // Whether the offer could be a deal without the record under `key`, but not with it in this slot.
-pub spec fn State.loses_to_record(
+pub spec fn State.is_rival_of_record(
   self,
   offer: OfferKey,
   key: RecordKey,

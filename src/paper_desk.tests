@@ -123,7 +123,7 @@ fn Paper.may_free(self, pick: Pick, is_mistaken: Bool) -> Bool {
   is_mistaken or @today < @clippings[@picked(pick)].wish.ahead
 }
 
-fn Paper.losers_to(self, wish: Wish) -> List<Str> {
+fn Paper.rivals_of_record(self, wish: Wish) -> List<Str> {
   Editor.all
     .filter(it => @possible_wish(it) is some(theirs) and wish.clashes_with(theirs))
     .map(it => it.name)
@@ -134,7 +134,7 @@ fn Paper.possible_wish(self, editor: Editor) -> Wish? {
   if @fits(wish) { wish } else { none }
 }
 
-fn Paper.ruled_out_by(self, editor: Editor) -> List<Text> {
+fn Paper.rivals_of(self, editor: Editor) -> List<Text> {
   mine = @possible_wish(editor) else return []
   Editor.all
     .filter(it => it != editor and @possible_wish(it) is some(theirs) and mine.clashes_with(theirs))
@@ -295,7 +295,14 @@ fn Office.perform(edit self, action: Action, paper: Paper) {
     }
     :record(wish) => {
       name = "No. {paper.clippings.size}"
-      record(@desk, @road, name, wish.slot(), amount: wish.fee(), rules_out: paper.losers_to(wish))
+      record(
+        @desk,
+        @road,
+        name,
+        wish.slot(),
+        amount: wish.fee(),
+        rules_out: paper.rivals_of_record(wish),
+      )
     }
     :correct(pick, wish, is_mistaken) => {
       name = "No. {paper.picked(pick)}"
@@ -305,7 +312,7 @@ fn Office.perform(edit self, action: Action, paper: Paper) {
         name,
         it => it = RecordInput { ..input_for(name, wish.slot()), amount: wish.fee() },
         is_mistaken: is_mistaken,
-        rules_out: paper.without(pick).losers_to(wish),
+        rules_out: paper.without(pick).rivals_of_record(wish),
       )
     }
     :remove(pick, is_mistaken) =>
@@ -349,8 +356,8 @@ fn Office.expect_to_match(self, paper: Paper) {
     entry = paper.of(editor)
     expect (row.offer.status, row.offer.terms.slot) == (entry.status, entry.wish.slot())
     expect row.offer.terms.fee.amount == entry.wish.fee()
-    losers = rows.filter(it => row.acceptance.rules_out.has(it.acceptance.offer))
-    expect losers.map(it => it.editor_name).sorted() == paper.ruled_out_by(editor)
+    rivals = rows.filter(it => row.acceptance.rules_out.has(it.acceptance.offer))
+    expect rivals.map(it => it.editor_name).sorted() == paper.rivals_of(editor)
 
     decline = desk_poem.ruled_out.declines.first_where(it => it.editor_id == row.editor_id)
     expect (decline is not none) == paper.is_ruled_out(editor)

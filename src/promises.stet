@@ -169,7 +169,7 @@ pub spec fn State.could_move(self, book_id: Str, book: Book) -> Bool {
   }
 }
 
-spec fn are_apart(one: Slot, other: Slot) -> Bool {
+pub spec fn are_apart(one: Slot, other: Slot) -> Bool {
   slots.respects(one, other) and slots.respects(other, one)
 }
 

@@ -2,7 +2,7 @@
 import calls { Edit, Seen }
 import server/backend { Staff, Tx }
 import ../share/fees { Fee }
-import ../share/negotiation { Offer }
+import ../share/months
 import ../share/outside { Details, Line, Record, RecordInput }
 import ../share/schedule
 import ../share/slots { Slot }
@@ -10,8 +10,8 @@ import ../share/wording
 import ./access
 import ./desk { OfferVersion }
 import ./poems
-import ./state { OfferKey, RecordKey, State }
-import ../share/months
+import ./rivals
+import ./state { RecordKey, State }
 
 pub data RecordVersion { poem_id: Text, id: Text, revision: Int }
 
@@ -41,7 +41,7 @@ fn details_of(input: RecordInput) -> Details {
   }
 }
 
-// `rules_out` is the open offers that the translator was shown, in the order of their editors' ids.
+// `rules_out` is the rivals that the translator was shown, in the order of their editors' ids.
 export mutation add(
   staff: Staff,
   edit db: State,
@@ -71,7 +71,9 @@ export mutation add(
   }
 
   // No offer, for this poem or any other, loses its place without the translator's knowing.
-  claim if succeeds { lists_every_loser(rules_out.value, old db, db, old tx.now) }
+  claim if succeeds {
+    rivals.spares_all_but(rules_out.value, old db, db, old tx.now)
+  }
 
   key = (poem_id, tx.new_id())
   if db.records.has(key) or db.promises.has(key) { panic("a new id isn't in use") }
@@ -81,9 +83,9 @@ export mutation add(
 
   details = details_of(input)
   check_room(db, staff, key, details.slot, tx.now)
-  check_shown(db, staff, key, details.slot, tx.now, rules_out)
+  rivals.check_shown(db, staff, key, details.slot, tx.now, rules_out)
   db.save_record(key, Record(details, tx.now))
-  proof only_losers_lose(rules_out.value, old db, db, key, details.slot, old tx.now)
+  proof rivals.promise_spares_the_rest(rules_out.value, old db, db, key, details.slot, old tx.now)
   key.1
 }
 
@@ -139,7 +141,7 @@ export mutation update(
   }
 
   claim if succeeds and db.record_at(target)?.details.slot != was?.details.slot {
-    lists_every_loser(rules_out.value, old db, db, old tx.now)
+    rivals.spares_all_but(rules_out.value, old db, db, old tx.now)
   }
 
   key = seen.value.key()
@@ -150,13 +152,13 @@ export mutation update(
   if needs_word and not is_mistaken { fail unconfirmed("change its months") }
   if is_moved {
     check_room(db, staff, key, details.slot, tx.now)
-    check_shown(db, staff, key, details.slot, tx.now, rules_out)
+    rivals.check_shown(db, staff, key, details.slot, tx.now, rules_out)
   }
 
   if details != saved.details {
     db.save_record(key, saved.corrected(details, tx.now, is_mistaken: needs_word))
     proof if is_moved {
-      only_losers_lose(rules_out.value, old db, db, key, details.slot, old tx.now)
+      rivals.promise_spares_the_rest(rules_out.value, old db, db, key, details.slot, old tx.now)
     }
   }
 
@@ -231,50 +233,6 @@ fn check_room(db: State, staff: Staff, key: RecordKey, slot: Slot, now: Moment) 
   }
 }
 
-// Refuses the call unless the translator was shown just the offers that the record would rule out.
-fn check_shown(
-  db: State,
-  staff: Staff,
-  key: RecordKey,
-  slot: Slot,
-  now: Moment,
-  rules_out: Seen<List<OfferVersion>>,
-) {
-  proved require db.poems.row(key.0) is not none
-  claim succeeds == are_losers(rules_out.value, db, key, slot, now)
-
-  losers = losers_to(db, staff, key, slot, now)
-  prove if are_losers(rules_out.value, db, key, slot, now) { rules_out.value == losers } by {
-    same_members_sorted(rules_out.value, losers, (a, b) => a.editor_id < b.editor_id)
-  }
-
-  rules_out.check_unchanged(losers, message: wording.rivals_changed)
-}
-
-fn losers_to(
-  db: State,
-  staff: Staff,
-  key: RecordKey,
-  slot: Slot,
-  now: Moment,
-) -> List<OfferVersion> {
-  claim if db.poems.row(key.0) is not none { are_losers(result, db, key, slot, now) }
-
-  access.offers_for(db, staff, key.0)
-    .filter(((_, offer)) => loses_to(offer, db, key, slot, now))
-    .map(((editor_id, offer)) => OfferVersion(key.0, editor_id, offer))
-}
-
-// Whether the offer could be a deal without the record under this key, but not with it in this
-// slot.
-fn loses_to(offer: Offer, db: State, key: RecordKey, slot: Slot, now: Moment) -> Bool {
-  wanted = offer.slot()
-  offer.status.is_open()
-    and 0 <= wanted.month - months.at(now) < schedule.months_ahead
-    and not slots.are_compatible(slot, wanted)
-    and db.has_place_for(key, wanted)
-}
-
 // ## What makes a call valid, for claims
 
 // It's for the record as that is now, which hasn't been removed.
@@ -301,7 +259,7 @@ pub proof fn form_opens_as_saved(input: RecordInput) {
   claim if asked_details(input) is some(saved) { asked_details(RecordInput(saved)) == saved }
 }
 
-// The slot isn't too far ahead, it clashes with nothing else, and its losers were shown.
+// The slot isn't too far ahead, it clashes with nothing else, and its rivals were shown.
 spec fn may_hold(
   db: State,
   key: RecordKey,
@@ -311,56 +269,5 @@ spec fn may_hold(
 ) -> Bool {
   slot.month - months.at(now) < 36
     and db.honors(key, slot)
-    and are_losers(shown, db, key, slot, now)
-}
-
-// It lists each offer that the record would rule out and nothing else, by editor.
-spec fn are_losers(
-  shown: [OfferVersion],
-  db: State,
-  key: RecordKey,
-  slot: Slot,
-  now: Moment,
-) -> Bool {
-  shown.strictly_sorted((a, b) => a.editor_id < b.editor_id) and every version: OfferVersion {
-    shown.has(version)
-      == (version.is_current(db) and db.loses_to_record(version.key(), key, slot, now))
-  }
-}
-
-// It lists each offer that could be a deal before a change, and can't afterward.
-spec fn lists_every_loser(shown: [OfferVersion], before: State, after: State, now: Moment) -> Bool {
-  every offer: OfferKey {
-    if before.could_be_deal(offer, now) {
-      after.could_be_deal(offer, now) or any version in shown { version.key() == offer }
-    }
-  }
-}
-
-proof fn only_losers_lose(
-  shown: [OfferVersion],
-  before: State,
-  after: State,
-  key: RecordKey,
-  slot: Slot,
-  now: Moment,
-) {
-  require are_losers(shown, before, key, slot, now)
-  require after.record_at(key) is some(record)
-    and after.promises.row(key) == slot
-    and after.has_only_recorded(before, key, record)
-
-  claim lists_every_loser(shown, before, after, now)
-
-  prove every offer: OfferKey {
-    if before.could_be_deal(offer, now) and not after.could_be_deal(offer, now) {
-      before.loses_to_record(offer, key, slot, now)
-    }
-  }
-
-  prove every offer: OfferKey {
-    if before.loses_to_record(offer, key, slot, now) and before.offer_at(offer) is some(loser) {
-      shown.has(OfferVersion { poem_id: offer.0, editor_id: offer.1, revision: loser.revision() })
-    }
-  }
+    and rivals.are_of_record(shown, db, key, slot, now)
 }

@@ -22,7 +22,7 @@ pub view SuggestDialog(
   live terms = chosen.offer.terms
   live schedule = desk_poem.poem.schedule
   live costly = @schedule.months_for(@terms.slot)
-    .filter(month => not rivals.ruled_out_in(desk_poem, chosen, month).is_empty())
+    .filter(month => not rivals.in_month(desk_poem, chosen, month).is_empty())
 
   <Dialog aria-label="Suggest a month" class="wide-dialog" on.close={on.close()}>
     <form
@@ -51,7 +51,7 @@ pub view SuggestDialog(
           deal="Their agreeing"
           schedule={@schedule}
           slot={@terms.slot.moved_to(month)}
-          rivals={rivals.ruled_out_in(desk_poem, chosen, month)}
+          rivals={rivals.in_month(desk_poem, chosen, month)}
           disabled_ids={disabled_ids}
         />
       }

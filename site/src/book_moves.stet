@@ -34,15 +34,15 @@ fn last_closed_month(book: Slot, promised: [Slot], this_month: Month) -> Month? 
 pub view MoveWarning(contents: List<PoemOverview>, disabled_ids: List<Text>, book: Slot) {
   live broken = in_the_way(contents, disabled_ids, book, (offer, _) => offer.status is :accepted)
     + records_in_the_way(contents, book)
-  live ruled_out =
+  live rivals =
     in_the_way(contents, disabled_ids, book, (offer, it) => offer.can_go_ahead(it.poem.schedule))
 
   if not @broken.is_empty() {
     <p class="alert danger" role="status">
       "This would break your promise to {locale.list(@broken)}."
     </p>
-  } else if not @ruled_out.is_empty() {
-    <p class="alert warning" role="status">"This would rule out {locale.list(@ruled_out)}."</p>
+  } else if not @rivals.is_empty() {
+    <p class="alert warning" role="status">"This would rule out {locale.list(@rivals)}."</p>
   }
 }
 

@@ -22,7 +22,7 @@ fn items_of(overview: [PoemOverview]) -> List<Item> {
     poem: it.poem,
     row,
     stands: standing.of(row.offer, it.poem.schedule),
-    rival_count: rivals.count_ruled_out_by(it, row),
+    rival_count: rivals.count_for(it, row),
   }))
 }
 

@@ -53,7 +53,7 @@ view Outlook(desk_poem: DeskPoem, chosen: DeskOffer, disabled_ids: List<Text>) {
       deal={if chosen.offer.status is :waiting { "Accepting" } else { "Their agreeing" }}
       schedule={schedule}
       slot={slot}
-      rivals={rivals.ruled_out_by(desk_poem, chosen)}
+      rivals={rivals.of_offer(desk_poem, chosen)}
       disabled_ids={disabled_ids}
     />
   }
@@ -130,8 +130,8 @@ view CancelButton(chosen: DeskOffer) {
 
 fn confirm_accepting(desk_poem: DeskPoem, chosen: DeskOffer) -> Bool {
   terms = chosen.offer.terms
-  losers = rivals.ruled_out_by(desk_poem, chosen).map(rival => rivals.name_and_fee(rival))
-  cost = if losers.is_empty() { "" } else { " It rules out {locale.list(losers)}." }
+  named = rivals.of_offer(desk_poem, chosen).map(rival => rivals.name_and_fee(rival))
+  cost = if named.is_empty() { "" } else { " It rules out {locale.list(named)}." }
   await dialog.confirm(
     "Promise “{desk_poem.poem.title}” to {terms.magazine}?",
     detail: "They pay {money.text(terms.fee)} for {wording.describe(terms.slot)}.{cost} {way_back(terms.slot.month, desk_poem.poem.schedule)}",

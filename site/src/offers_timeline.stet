@@ -29,7 +29,7 @@ pub view OffersTimeline(
     none
   }
 
-  live losers = if chosen is some(it) { rivals.ruled_out_by(desk_poem, it) } else { [] }
+  live chosen_rivals = if chosen is some(it) { rivals.of_offer(desk_poem, it) } else { [] }
 
   <div class="stack chart">
     <Timeline
@@ -45,12 +45,12 @@ pub view OffersTimeline(
         (terms, slot) = (row.offer.terms, row.offer.slot())
         stands = standing.of(row.offer.summary(), @schedule)
         is_chosen = row.editor_id == chosen?.editor_id
-        would_lose = @losers.has(row)
+        is_rival = @chosen_rivals.has(row)
         <Track
           class="offer-track"
           role="presentation"
           class.selected={is_chosen}
-          class.would-lose={would_lose}
+          class.would-lose={is_rival}
           on.click={on.choose(row.editor_id)}
         >
           view label() {
@@ -58,7 +58,7 @@ pub view OffersTimeline(
             <button class="plain" aria-pressed={is_chosen}>{terms.magazine}</button>
             <small class="muted">
               "{money.text(terms.fee)} · "
-              if would_lose {
+              if is_rival {
                 <b class="danger">"Would be ruled out"</b>
               } else {
                 {stands.for_translator}

@@ -17,7 +17,7 @@ pub view NewRecordDialog(desk_poem: DeskPoem, disabled_ids: List<Text>, on.close
   var draft = Draft<RecordInput>.blank()
   live schedule = desk_poem.poem.schedule
   live slot = typed_slot(@draft)
-  live shown = calls.deciding_on(losing_versions(desk_poem, @schedule, @slot))
+  live shown = calls.deciding_on(rival_versions(desk_poem, @schedule, @slot))
 
   <Dialog aria-label="Record an outside printing" class="wide-dialog" on.close={on.close()}>
     <form
@@ -58,7 +58,7 @@ pub view EditRecordDialog(
   var is_mistaken = false
   live schedule = desk_poem.poem.schedule.without_promise(record.details.slot)
   live new_slot = if typed_slot(@draft) == record.details.slot { none } else { typed_slot(@draft) }
-  live shown = calls.deciding_on(losing_versions(desk_poem, @schedule, @new_slot))
+  live shown = calls.deciding_on(rival_versions(desk_poem, @schedule, @new_slot))
 
   <Dialog aria-label="Correct this record" class="wide-dialog" on.close={on.close()}>
     <form
@@ -101,9 +101,9 @@ fn typed_slot(draft: Draft<RecordInput>) -> Slot? {
 }
 
 // The server checks that these are what the translator was shown.
-fn losing_versions(desk_poem: DeskPoem, schedule: Schedule, slot: Slot?) -> List<OfferVersion> {
-  losers = rivals.ruled_out_by_record(desk_poem, schedule, slot else return [])
-  losers.map(row => row.acceptance.offer).sorted_by(it => it.editor_id[..])
+fn rival_versions(desk_poem: DeskPoem, schedule: Schedule, slot: Slot?) -> List<OfferVersion> {
+  rows = rivals.of_record(desk_poem, schedule, slot else return [])
+  rows.map(row => row.acceptance.offer).sorted_by(it => it.editor_id[..])
 }
 
 // Says what stands in a record's way, or else what it would rule out.
@@ -120,7 +120,7 @@ view Outlook(desk_poem: DeskPoem, schedule: Schedule, slot: Slot, disabled_ids: 
       kind="open"
       schedule={schedule}
       slot={slot}
-      rivals={rivals.ruled_out_by_record(desk_poem, schedule, slot)}
+      rivals={rivals.of_record(desk_poem, schedule, slot)}
       disabled_ids={disabled_ids}
     />
   }

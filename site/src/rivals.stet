@@ -1,4 +1,5 @@
-// What a deal would cost the translator: the other offers that it would rule out.
+// What a deal or a record would cost the translator: its rivals, which are the open offers that it
+// would rule out.
 import icons { Icon }
 import ../../share/months { Month }
 import ../../share/negotiation { Offer }
@@ -10,7 +11,7 @@ import ./money
 import ./standing
 
 // These are the ones that the server will check the translator was shown.
-pub fn ruled_out_by(desk_poem: DeskPoem, chosen: DeskOffer) -> List<DeskOffer> {
+pub fn of_offer(desk_poem: DeskPoem, chosen: DeskOffer) -> List<DeskOffer> {
   claim every row: DeskOffer {
     result.has(row)
       == (desk_poem.offers.has(row) and chosen.acceptance.rules_out.has(row.acceptance.offer))
@@ -20,7 +21,7 @@ pub fn ruled_out_by(desk_poem: DeskPoem, chosen: DeskOffer) -> List<DeskOffer> {
 }
 
 // The same, if the chosen offer were moved to another month.
-pub fn ruled_out_in(desk_poem: DeskPoem, chosen: DeskOffer, month: Month) -> List<DeskOffer> {
+pub fn in_month(desk_poem: DeskPoem, chosen: DeskOffer, month: Month) -> List<DeskOffer> {
   spec schedule = desk_poem.poem.schedule
   spec mine = Slot { ..chosen.offer.terms.slot, month }
   claim every row: DeskOffer {
@@ -41,7 +42,7 @@ pub fn ruled_out_in(desk_poem: DeskPoem, chosen: DeskOffer, month: Month) -> Lis
 }
 
 // The same for a record in this slot. `schedule` is the poem's, without that record.
-pub fn ruled_out_by_record(desk_poem: DeskPoem, schedule: Schedule, slot: Slot) -> List<DeskOffer> {
+pub fn of_record(desk_poem: DeskPoem, schedule: Schedule, slot: Slot) -> List<DeskOffer> {
   claim every row: DeskOffer {
     result.has(row)
       == (desk_poem.offers.has(row)
@@ -56,7 +57,7 @@ pub fn ruled_out_by_record(desk_poem: DeskPoem, schedule: Schedule, slot: Slot) 
 }
 
 // The overview isn't sent each offer's rivals, so it counts them.
-pub fn count_ruled_out_by(listed: PoemOverview, chosen: ListedOffer) -> Int {
+pub fn count_for(listed: PoemOverview, chosen: ListedOffer) -> Int {
   listed.offers.count(other => {
     other.editor_id != chosen.editor_id
       and chosen.offer.would_rule_out(other.offer, listed.poem.schedule)
@@ -74,7 +75,7 @@ pub fn best_other_month(desk_poem: DeskPoem, chosen: DeskOffer) -> Month? {
 
   asked = chosen.offer.terms.slot
   others = desk_poem.poem.schedule.months_for(asked).filter(month => month != asked.month)
-  others.min_by(month => (ruled_out_in(desk_poem, chosen, month).size, (month - asked.month).abs()))
+  others.min_by(month => (in_month(desk_poem, chosen, month).size, (month - asked.month).abs()))
 }
 
 // Says why a slot can't be promised, and names the magazine that's in the way.
