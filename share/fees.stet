@@ -1,4 +1,5 @@
 // What a magazine pays. Currencies are never converted.
+import calls
 
 pub table Currency | code: Str | label: Str {
   usd              | "USD"     | "US dollars"
@@ -17,6 +18,15 @@ pub data Fee { amount: Amount, currency: Currency }
 pub data Total { amount: Money, currency: Currency }
 
 pub fn is_whole(amount: Money) -> Bool { amount.units % 100 == 0 }
+
+// Refuses a fraction of a won, at the form's field for the amount.
+pub fn from_form(amount: Amount, currency: Currency) -> Fee {
+  if currency is :krw and not is_whole(amount) {
+    fail calls.invalid("Enter a whole number of won.", field: "amount")
+  }
+
+  Fee { amount, currency }
+}
 
 // Gives a total for each currency in which anything is paid.
 pub fn totals(fees: [Fee]) -> List<Total> {

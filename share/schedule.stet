@@ -20,6 +20,8 @@ pub fn Schedule.obstacle(self, slot: Slot) -> Obstacle? {
 
 // The same for a record of an outside printing, whose month may have passed.
 pub fn Schedule.obstacle_to_record(self, slot: Slot) -> Obstacle? {
+  claim (result is none) == (slot.month < @this_month + 36 and @is_clear_for(slot))
+
   if slot.month >= @this_month + months_ahead { return :too_far_ahead }
   for promise in @promised {
     if slots.clash(slot, promise) is some(clash) { return :magazine(clash, promise) }
@@ -29,12 +31,14 @@ pub fn Schedule.obstacle_to_record(self, slot: Slot) -> Obstacle? {
 }
 
 pub spec fn Schedule.has_room_for(self, slot: Slot) -> Bool {
-  @this_month <= slot.month < @this_month + 36
-    and slots.respects(slot, @book)
-    and slots.respects(@book, slot)
-    and every promise in @promised {
-      slots.respects(slot, promise) and slots.respects(promise, slot)
-    }
+  @this_month <= slot.month < @this_month + 36 and @is_clear_for(slot)
+}
+
+// Whether the slot clashes with neither the book nor a promise.
+pub spec fn Schedule.is_clear_for(self, slot: Slot) -> Bool {
+  slots.respects(slot, @book) and slots.respects(@book, slot) and every promise in @promised {
+    slots.respects(slot, promise) and slots.respects(promise, slot)
+  }
 }
 
 // Whether there's room for the same terms in another month.

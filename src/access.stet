@@ -55,20 +55,9 @@ pub fn records_for(db: State, staff: Staff, poem_id: Str) -> List<(Text, Record)
 }
 
 pub fn count_standing_records(db: State, staff: Staff, poem_id: Str) -> Int {
-  spec wanted = db.records.entries().filter(it => it.0.0 == poem_id)
   claim result == db.standing_records(poem_id)
 
-  rows = db.records.all().under(poem_id).to_list()
-  prove rows.strictly_sorted((a, b) => a.0.1 < b.0.1)
-  prove wanted.strictly_sorted((a, b) => a.0.1 < b.0.1)
-  prove every it in rows { wanted.has(it) }
-  prove every it in wanted { it.0.0 == poem_id and db.records.row(it.0) == it.1 }
-  prove every key: RecordKey {
-    if key.0 == poem_id and db.records.row(key) is some(row) { rows.has((key, row)) }
-  }
-
-  prove every it in wanted { rows.has(it) }
-  proof same_members_sorted(rows, wanted, (a, b) => a.0.1 < b.0.1)
+  rows = state.rows_for_poem(db.records, poem_id)
   rows.count(it => not read_as_translator(staff, it.1).is_removed)
 }
 

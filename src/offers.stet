@@ -28,13 +28,9 @@ pub data Proposal {
 
 fn Proposal.terms(self) -> Terms {
   month = @month else fail calls.invalid("Choose a publication month.")
-  if @currency is :krw and not fees.is_whole(@amount) {
-    fail calls.invalid("Enter a whole number of won.", field: "amount")
-  }
-
   Terms {
     magazine: @magazine,
-    fee: Fee { amount: @amount, currency: @currency },
+    fee: fees.from_form(@amount, @currency),
     slot: Slot { month, exclusive_months: @exclusive_months, is_first: @is_first },
   }
 }

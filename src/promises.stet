@@ -28,34 +28,12 @@ pub fn State.schedule_of(self, poem_id: Str, poem: Poem, now: Moment) -> Schedul
     every slot: Slot { result.has_room_for(slot) == @is_free(poem_id, slot, now) }
   }
 
-  promised = @promises_for(poem_id).map(it => it.1)
+  promised = rows_for_poem(@promises, poem_id).map(it => it.1)
   Schedule {
     this_month: months.at(now),
     book: @book_of(poem).slot(),
     promised: promised.sorted_by(slot => (slot.month, slot.exclusive_months, slot.is_first)),
   }
-}
-
-fn State.promises_for(self, poem_id: Str) -> List<(HolderKey, Slot)> {
-  spec wanted = @promises.entries().filter(it => it.0.0 == poem_id)
-  claim identical(result, wanted)
-  claim every (key, slot) in result { key.0 == poem_id and @promises.row(key) == slot }
-  claim every key: HolderKey {
-    if key.0 == poem_id and @promises.row(key) is some(slot) { result.has((key, slot)) }
-  }
-
-  rows = @promises.all().under(poem_id).to_list()
-  prove rows.strictly_sorted((a, b) => a.0.1 < b.0.1)
-  prove wanted.strictly_sorted((a, b) => a.0.1 < b.0.1)
-  prove every it in rows { wanted.has(it) }
-  prove every it in wanted { it.0.0 == poem_id and @promises.row(it.0) == it.1 }
-  prove every key: HolderKey {
-    if key.0 == poem_id and @promises.row(key) is some(slot) { rows.has((key, slot)) }
-  }
-
-  prove every it in wanted { rows.has(it) }
-  proof same_members_sorted(rows, wanted, (a, b) => a.0.1 < b.0.1)
-  rows
 }
 
 pub spec fn comes_before(one: Slot, other: Slot) -> Bool {

@@ -4,14 +4,14 @@ import server/backend { Staff, Tx }
 import ../share/fees { Fee }
 import ../share/months
 import ../share/outside { Details, Line, Record, RecordInput }
-import ../share/schedule
+import ../share/schedule { Schedule }
 import ../share/slots { Slot }
 import ../share/wording
 import ./access
 import ./desk { OfferVersion }
 import ./poems
 import ./rivals
-import ./state { RecordKey, State }
+import ./state { HolderKey, RecordKey, State }
 
 pub data RecordVersion { poem_id: Text, id: Text, revision: Int }
 
@@ -29,14 +29,10 @@ fn details_of(input: RecordInput) -> Details {
     note,
   } = input
 
-  if currency is :krw and amount is some(won) and not fees.is_whole(won) {
-    fail calls.invalid("Enter a whole number of won.", field: "amount")
-  }
-
   Details {
     magazine,
     slot: Slot { month: months.in_year(year, month_of_year), exclusive_months, is_first },
-    fee: amount.map(paid => Fee { amount: paid, currency }),
+    fee: amount.map(paid => fees.from_form(paid, currency)),
     note,
   }
 }
@@ -82,7 +78,7 @@ export mutation add(
   }
 
   details = details_of(input)
-  check_room(db, staff, key, details.slot, tx.now)
+  check_months(db, staff, key, details.slot, tx.now)
   rivals.check_shown(db, staff, key, details.slot, tx.now, rules_out)
   db.save_record(key, Record(details, tx.now))
   proof rivals.promise_spares_the_rest(rules_out.value, old db, db, key, details.slot, old tx.now)
@@ -151,7 +147,7 @@ export mutation update(
   needs_word = is_moved and saved.has_begun(months.at(tx.now))
   if needs_word and not is_mistaken { fail unconfirmed("change its months") }
   if is_moved {
-    check_room(db, staff, key, details.slot, tx.now)
+    check_months(db, staff, key, details.slot, tx.now)
     rivals.check_shown(db, staff, key, details.slot, tx.now, rules_out)
   }
 
@@ -213,24 +209,34 @@ fn unconfirmed(wish: Str) -> calls.CallError {
 }
 
 // Refuses a slot that the record under this key can't have, and names what's in the way.
-fn check_room(db: State, staff: Staff, key: RecordKey, slot: Slot, now: Moment) {
+fn check_months(db: State, staff: Staff, key: RecordKey, slot: Slot, now: Moment) {
   claim succeeds == (slot.month - months.at(now) < 36 and db.honors(key, slot))
 
+  // `State.schedule_of` won't do, since it has this record's own months, and hides who holds each.
   book = db.book_of(poems.find(db, key.0))
-  if slot.month >= months.at(now) + schedule.months_ahead {
-    fail calls.invalid(wording.explain(:too_far_ahead))
+  others = state.rows_for_poem(db.promises, key.0).filter(it => it.0 != key)
+  schedule = Schedule {
+    this_month: months.at(now),
+    book: book.slot(),
+    promised: others.map(it => it.1),
   }
 
-  for (other, theirs) in db.promises.all().under(key.0).to_list() {
-    if other != key and slots.clash(slot, theirs) is some(clash) {
-      holder = access.holder_name(db, staff, other)
-      fail calls.invalid(wording.explain(:magazine(clash, theirs), holder: holder))
+  prove every other: HolderKey {
+    if other.0 == key.0 and other != key and db.promises.row(other) is some(theirs) {
+      others.has((other, theirs))
     }
   }
 
-  if slots.clash(slot, book.slot()) is some(clash) {
-    fail calls.invalid(wording.explain_book(clash, book.title, book.slot().month))
-  }
+  prove schedule.is_clear_for(slot) == db.honors(key, slot)
+  obstacle = schedule.obstacle_to_record(slot) else return
+  fail calls.invalid(match obstacle {
+    :book(clash) => wording.explain_book(clash, book.title, schedule.book.month)
+    :magazine(_, theirs) => {
+      (holder, _) = others.first_where(it => it.1 == theirs) else panic("it's one of these")
+      wording.explain(obstacle, holder: access.holder_name(db, staff, holder))
+    }
+    :past | :too_far_ahead => wording.explain(obstacle)
+  })
 }
 
 // ## What makes a call valid, for claims

@@ -126,6 +126,32 @@ pub fn State.poems_by_title(self) -> List<(Text, Poem)> {
   @poems.all().to_list().sorted_by(((_, poem)) => text_search.fold(poem.title))
 }
 
+// Gives a poem's rows in a table of offers, records or promises, in the order of their keys.
+pub fn rows_for_poem<T: Copy + Owned>(
+  table: store.Table<HolderKey, T>,
+  poem_id: Str,
+) -> List<(HolderKey, T)> {
+  spec wanted = table.entries().filter(it => it.0.0 == poem_id)
+  claim identical(result, wanted)
+  claim every (key, row) in result { key.0 == poem_id and table.row(key) == row }
+  claim every key: HolderKey {
+    if key.0 == poem_id and table.row(key) is some(row) { result.has((key, row)) }
+  }
+
+  rows = table.all().under(poem_id).to_list()
+  prove rows.strictly_sorted((a, b) => a.0.1 < b.0.1)
+  prove wanted.strictly_sorted((a, b) => a.0.1 < b.0.1)
+  prove every it in rows { wanted.has(it) }
+  prove every it in wanted { it.0.0 == poem_id and table.row(it.0) == it.1 }
+  prove every key: HolderKey {
+    if key.0 == poem_id and table.row(key) is some(row) { rows.has((key, row)) }
+  }
+
+  prove every it in wanted { rows.has(it) }
+  proof same_members_sorted(rows, wanted, (a, b) => a.0.1 < b.0.1)
+  rows
+}
+
 pub const database = saved_state.Database<State>.new()
 
 // Users sign in with an email address that they've shown is theirs. Their session is in a cookie.
