@@ -2,7 +2,6 @@
 // type.
 import calls
 import editing { Draft }
-import ../../share/fees { Currency }
 import ../../share/months
 import ../../share/negotiation { Terms }
 import ../../share/slots { Slot }
@@ -12,6 +11,7 @@ import ../../src/offers { OwnVersion, Proposal }
 import ./availability { Availability }
 import ./layout { Field }
 import ./month_picker { MonthPicker }
+import ./terms { CurrencyField }
 
 pub fn version_of(entry: Entry) -> OwnVersion {
   OwnVersion { poem_id: entry.poem.id, revision: entry.own_offer?.revision() else 0 }
@@ -102,14 +102,7 @@ view TermsFields(edit draft: Draft<Proposal>) {
   <Field label="Magazine" value={edit @draft.magazine} required autocomplete="organization"/>
   <div class="pair">
     <Field label="Fee" inputmode="decimal" value={edit @draft.amount} required/>
-    <div class="field">
-      <label>
-        "Currency"
-        <select value={edit @draft.currency}>
-          for currency in Currency.all { <option value={currency.name}>{currency.label}</option> }
-        </select>
-      </label>
-    </div>
+    <CurrencyField chosen={edit @draft.currency}/>
   </div>
   <Field
     label="Exclusive months"

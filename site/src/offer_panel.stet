@@ -9,7 +9,7 @@ import ../../src/answers
 import ../../src/desk { DeskOffer, DeskPoem }
 import ./answer_dialogs { CancelDialog, DeclineDialog, SuggestDialog }
 import ./money
-import ./offer_parts { History, TermsList }
+import ./offer_parts { History, OfferTerms }
 import ./rivals { RivalList }
 import ./standing { DisabledBadge, TranslatorBadge }
 
@@ -27,7 +27,7 @@ pub view OfferPanel(desk_poem: DeskPoem, chosen: DeskOffer, email: Str, disabled
         </div>
         <p>"{chosen.editor_name} · " <a href="mailto:{email}">{email}</a></p>
       </hgroup>
-      <TermsList offer={@offer}/>
+      <OfferTerms offer={@offer}/>
       if @offer.status.is_open() {
         <Outlook desk_poem={desk_poem} chosen={chosen} disabled_ids={disabled_ids}/>
         <Answers desk_poem={desk_poem} chosen={chosen} disabled_ids={disabled_ids}/>

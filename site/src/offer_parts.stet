@@ -4,31 +4,15 @@ import ../../share/months
 import ../../share/negotiation { Move, Offer }
 import ../../share/wording
 import ./money
+import ./terms { TermsList }
 
-pub view TermsList(offer: Offer) {
-  slot = offer.slot()
-
-  <dl class="terms">
-    <div><dt>"Fee"</dt><dd>{money.text(offer.terms.fee)}</dd></div>
-    <div>
-      <dt>
-        if offer.status is :suggested(_) { "Suggested month" } else { "Publication" }
-      </dt>
-      <dd>{months.name(slot.month)}</dd>
-    </div>
-    <div>
-      <dt>"Exclusive"</dt>
-      <dd>
-        if slot.exclusive_months == 0 { "No" } else { {wording.exclusive_span(slot)} }
-      </dd>
-    </div>
-    <div>
-      <dt>"Must be first"</dt>
-      <dd>
-        if slot.is_first { "Yes" } else { "No" }
-      </dd>
-    </div>
-  </dl>
+pub view OfferTerms(offer: Offer) {
+  <TermsList
+    fee={offer.terms.fee}
+    slot={offer.slot()}
+    month_label={if offer.status is :suggested(_) { "Suggested month" } else { "Publication" }}
+    first_label="Must be first"
+  />
 }
 
 // `editor` is what to call that side. Translators can share a desk, and a move doesn't record which

@@ -9,7 +9,7 @@ import ../../src/catalog { Entry }
 import ../../src/offers
 import ./availability { Availability }
 import ./offer_form
-import ./offer_parts { History, TermsList }
+import ./offer_parts { History, OfferTerms }
 import ./standing { EditorBadge }
 
 pub view OwnOffer(entry: Entry, offer: Offer, on.revise) {
@@ -27,7 +27,7 @@ pub view OwnOffer(entry: Entry, offer: Offer, on.revise) {
         <h2>"Your offer · " <cite>{offer.terms.magazine}</cite></h2>
         <EditorBadge standing={@stands}/>
       </header>
-      <TermsList offer={offer}/>
+      <OfferTerms offer={offer}/>
       <p class="advice" role="status">{advice(offer, @schedule)}</p>
       <Buttons entry={entry} offer={offer} on.revise={on.revise()}/>
     </div>

@@ -2,7 +2,6 @@
 import calls { Seen }
 import editing { Draft }
 import widgets/dialog { Dialog }
-import ../../share/fees { Currency }
 import ../../share/months
 import ../../share/outside { Record, RecordInput }
 import ../../share/schedule { Schedule }
@@ -12,6 +11,7 @@ import ../../src/desk { DeskPoem, OfferVersion }
 import ../../src/records { RecordVersion }
 import ./layout { DialogButtons, Field }
 import ./rivals { RivalList }
+import ./terms { CurrencyField }
 
 pub view NewRecordDialog(desk_poem: DeskPoem, disabled_ids: List<Text>, on.close) {
   var draft = Draft<RecordInput>.blank()
@@ -157,14 +157,7 @@ view RecordFields(edit record: Draft<RecordInput>) {
   </label>
   <div class="pair">
     <Field label="Fee" inputmode="decimal" placeholder="Optional" value={edit @record.amount}/>
-    <div class="field">
-      <label>
-        "Currency"
-        <select value={edit @record.currency}>
-          for currency in Currency.all { <option value={currency.name}>{currency.label}</option> }
-        </select>
-      </label>
-    </div>
+    <CurrencyField chosen={edit @record.currency}/>
   </div>
   <label>
     "Note" <textarea rows="2" placeholder="Optional" value={edit @record.note}></textarea>

@@ -12,6 +12,7 @@ import ../../src/records { RecordVersion }
 import ./money
 import ./record_form { EditRecordDialog, NewRecordDialog }
 import ./standing
+import ./terms { TermsList }
 
 pub view RecordList(desk_poem: DeskPoem, disabled_ids: List<Text>) {
   var is_adding = false
@@ -55,7 +56,7 @@ view RecordCard(desk_poem: DeskPoem, row: DeskRecord, disabled_ids: List<Text>) 
           <span class="badge success">{standing.outside}</span>
         }
       </div>
-      <Terms details={@details}/>
+      <TermsList fee={@details.fee} slot={@details.slot} first_label="Promised first"/>
       if not @details.note.is_blank() { <p class="prose note">{@details.note}</p> }
       if not row.record.is_removed {
         <Buttons desk_poem={desk_poem} row={row} disabled_ids={disabled_ids}/>
@@ -126,31 +127,6 @@ fn confirm_removing(magazine: Str, has_begun: Bool) -> Bool {
   )
 }
 
-view Terms(details: Details) {
-  <dl class="terms">
-    <div><dt>"Fee"</dt><dd>{fee_text(details)}</dd></div>
-    <div><dt>"Publication"</dt><dd>{months.name(details.slot.month)}</dd></div>
-    <div>
-      <dt>"Exclusive"</dt>
-      <dd>
-        if details.slot.exclusive_months == 0 {
-          "No"
-        } else {
-          {wording.exclusive_span(details.slot)}
-        }
-      </dd>
-    </div>
-    <div>
-      <dt>"Promised first"</dt>
-      <dd>
-        if details.slot.is_first { "Yes" } else { "No" }
-      </dd>
-    </div>
-  </dl>
-}
-
-fn fee_text(details: Details) -> Text { details.fee.map(fee => money.text(fee)) else "None" }
-
 fn what_changed(line: Line) -> Text {
   what = match line.change {
     :recorded(details) => "Recorded {details.magazine} for {wording.describe(details.slot)}."
@@ -180,12 +156,15 @@ fn differences(was: Details, is_now: Details) -> List<Text> {
     found.push(if to.is_first { "“first” from no to yes" } else { "“first” from yes to no" })
   }
 
-  if was.fee != is_now.fee { found.push("the fee from {paid(was)} to {paid(is_now)}") }
+  if was.fee != is_now.fee {
+    found.push(
+      "the fee from {money.text_or(was.fee, "none")} to {money.text_or(is_now.fee, "none")}"
+    )
+  }
+
   if was.note != is_now.note { found.push("the note from {noted(was)} to {noted(is_now)}") }
   found
 }
-
-fn paid(details: Details) -> Text { details.fee.map(fee => money.text(fee)) else "none" }
 
 fn noted(details: Details) -> Text {
   if details.note.is_empty() { "none" } else { "“{details.note}”" }
