@@ -10,13 +10,7 @@ import ./money
 import ./month_picker { MonthPicker }
 import ./rivals { RivalList }
 
-pub view SuggestDialog(
-  desk_poem: DeskPoem,
-  chosen: DeskOffer,
-  disabled_ids: List<Text>,
-  seen: Seen<OfferVersion>,
-  on.close,
-) {
+pub view SuggestDialog(desk_poem: DeskPoem, chosen: DeskOffer, seen: Seen<OfferVersion>, on.close) {
   var draft = Draft<Suggestion>.blank()
     .preset((edit new) => new.month.set(rivals.best_other_month(desk_poem, chosen)))
   live terms = chosen.offer.terms
@@ -52,7 +46,6 @@ pub view SuggestDialog(
           schedule={@schedule}
           slot={@terms.slot.moved_to(month)}
           rivals={rivals.in_month(desk_poem, chosen, month)}
-          disabled_ids={disabled_ids}
         />
       }
       <MessageField value={edit @draft.message}/>

@@ -27,12 +27,7 @@ pub view NewBookDialog(on.close) {
   </Dialog>
 }
 
-pub view EditBookDialog(
-  book: ListedBook,
-  contents: List<PoemOverview>,
-  disabled_ids: List<Text>,
-  on.close,
-) {
+pub view EditBookDialog(book: ListedBook, contents: List<PoemOverview>, on.close) {
   var draft = Draft.of(book.details)
   var is_not_out = false
 
@@ -63,11 +58,7 @@ pub view EditBookDialog(
       }
       if @draft.date.value() is some(date)
           and @draft.exclusive_months.value() is some(exclusive_months) {
-        <MoveWarning
-          contents={contents}
-          disabled_ids={disabled_ids}
-          book={slots.for_book(date, exclusive_months)}
-        />
+        <MoveWarning contents={contents} book={slots.for_book(date, exclusive_months)}/>
       }
       <DialogButtons label="Save" on.cancel={on.close()}/>
     </form>

@@ -4,6 +4,7 @@ import ../../share/months { Month }
 import ../../share/negotiation { Summary }
 import ../../share/slots { Slot }
 import ../../src/desk { PoemOverview }
+import ./disabled_editors
 import ./standing
 
 // Says how far the book could be brought forward, if a promise is what would stop it.
@@ -31,11 +32,10 @@ fn last_closed_month(book: Slot, promised: [Slot], this_month: Month) -> Month? 
 }
 
 // Warns of what would happen if the book took the slot that's being typed.
-pub view MoveWarning(contents: List<PoemOverview>, disabled_ids: List<Text>, book: Slot) {
-  live broken = in_the_way(contents, disabled_ids, book, (offer, _) => offer.status is :accepted)
+pub view MoveWarning(contents: List<PoemOverview>, book: Slot) {
+  live broken = in_the_way(contents, book, (offer, _) => offer.status is :accepted)
     + records_in_the_way(contents, book)
-  live rivals =
-    in_the_way(contents, disabled_ids, book, (offer, it) => offer.can_go_ahead(it.poem.schedule))
+  live rivals = in_the_way(contents, book, (offer, it) => offer.can_go_ahead(it.poem.schedule))
 
   if not @broken.is_empty() {
     <p class="alert danger" role="status">
@@ -48,7 +48,6 @@ pub view MoveWarning(contents: List<PoemOverview>, disabled_ids: List<Text>, boo
 
 fn in_the_way(
   contents: [PoemOverview],
-  disabled_ids: [Text],
   book: Slot,
   counts: fn(Summary, PoemOverview) -> Bool,
 ) -> List<Text> {
@@ -56,7 +55,7 @@ fn in_the_way(
   for it in contents {
     for row in it.offers {
       if counts(row.offer, it) and not slots.are_compatible(row.offer.slot, book) {
-        note = standing.disabled_note(row.editor_id, disabled_ids)
+        note = disabled_editors.note(row.editor_id)
         names.push("{row.offer.magazine}{note} for “{it.poem.title}”")
       }
     }

@@ -11,15 +11,14 @@ import ./book_form { EditBookDialog, NewBookDialog }
 import ./book_moves { RoomToMove }
 import ./book_stage { OutQuestion, PublishButton }
 import ./calendar
-import ./layout { Byline, Shell }
+import ./disabled_editors { DeskShell }
+import ./layout { Byline }
 import ./poem_form { EditPoemDialog, NewPoemDialog }
-import ../../src/people
 
-view BooksScreen() at "/books" in Shell {
+view BooksScreen() at "/books" in DeskShell {
   live all_books = await Server.books.list()
   live all_poems = await Server.poems.list()
   live overview = await Server.desk.overview()
-  live disabled_ids = await Server.people.disabled_ids()
   var is_adding = false
 
   <title>"Books and poems"</title>
@@ -41,7 +40,6 @@ view BooksScreen() at "/books" in Shell {
     <article class="card stack book">
       <BookHeader
         book={book}
-        disabled_ids={@disabled_ids}
         contents={@overview.filter(it => contents.any(poem => poem.id == it.poem.id))}
       />
       if contents.is_empty() {
@@ -50,7 +48,7 @@ view BooksScreen() at "/books" in Shell {
       <ul class="list">
         for poem in contents {
           listed: read PoemOverview? = @overview.first_where(it => it.poem.id == poem.id)
-          <PoemRow poem={poem} listed={listed} all_books={@all_books} disabled_ids={@disabled_ids}/>
+          <PoemRow poem={poem} listed={listed} all_books={@all_books}/>
         }
       </ul>
     </article>
@@ -58,7 +56,7 @@ view BooksScreen() at "/books" in Shell {
   if @is_adding { <NewBookDialog on.close={@is_adding = false}/> }
 }
 
-view BookHeader(book: ListedBook, contents: List<PoemOverview>, disabled_ids: List<Text>) {
+view BookHeader(book: ListedBook, contents: List<PoemOverview>) {
   live title = book.details.title
   live exclusive_months = book.details.exclusive_months
   live decision = calls.deciding_on(book)
@@ -111,12 +109,7 @@ view BookHeader(book: ListedBook, contents: List<PoemOverview>, disabled_ids: Li
     </OutQuestion>
   }
   if @is_editing {
-    <EditBookDialog
-      book={book}
-      contents={contents}
-      disabled_ids={disabled_ids}
-      on.close={@is_editing = false}
-    />
+    <EditBookDialog book={book} contents={contents} on.close={@is_editing = false}/>
   }
   if @is_acknowledging {
     <AcknowledgmentsDialog book={book} on.close={@is_acknowledging = false}/>
@@ -126,12 +119,7 @@ view BookHeader(book: ListedBook, contents: List<PoemOverview>, disabled_ids: Li
   }
 }
 
-view PoemRow(
-  poem: ListedPoem,
-  listed: read PoemOverview?,
-  all_books: List<ListedBook>,
-  disabled_ids: List<Text>,
-) {
+view PoemRow(poem: ListedPoem, listed: read PoemOverview?, all_books: List<ListedBook>) {
   live title = poem.details.title
   live decision = calls.deciding_on(poem)
   var is_editing = false
@@ -143,7 +131,7 @@ view PoemRow(
     </div>
     if not poem.details.is_open { <span class="badge">"Closed to new offers"</span> }
     if listed is some(it) and (it.has_had_record or not it.offers.is_empty()) {
-      <span class="muted placed wide-only">{calendar.summary(it, disabled_ids)}</span>
+      <span class="muted placed wide-only">{calendar.summary(it)}</span>
     } else {
       <button
         class="ghost small"

@@ -3,11 +3,12 @@ import locale
 import ../../share/months
 import ../../share/wording
 import ../../src/desk { ListedOffer, ListedRecord, PoemOverview }
+import ./disabled_editors
 import ./poem_parts { BookPrinting }
 import ./standing
 import ./timeline { BookLine, Legend, LookKey, Printing, Span, Timeline, Track }
 
-pub view Calendar(overview: List<PoemOverview>, disabled_ids: List<Text>) {
+pub view Calendar(overview: List<PoemOverview>) {
   this_month = overview.first()?.poem.schedule.this_month else return
   shown = overview.flat_map(it => {
     drawn_offers(it).map(row => row.offer.slot)
@@ -20,7 +21,7 @@ pub view Calendar(overview: List<PoemOverview>, disabled_ids: List<Text>) {
   <div class="stack chart">
     <Timeline span={span} label="Every poem, by month">
       for listed in overview.sorted_by(it => it.poem.book_date) key listed.poem.id {
-        <PoemTrack span={span} listed={listed} disabled_ids={disabled_ids}/>
+        <PoemTrack span={span} listed={listed}/>
       }
     </Timeline>
     <Legend>
@@ -53,7 +54,7 @@ fn earlier_printings(listed: PoemOverview, span: Span) -> List<Text> {
     .map(((month, magazine)) => "{magazine} in {months.name(month)}")
 }
 
-view PoemTrack(span: Span, listed: PoemOverview, disabled_ids: List<Text>) {
+view PoemTrack(span: Span, listed: PoemOverview) {
   live poem = listed.poem
   live drawn = drawn_offers(listed)
   live records = drawn_records(listed, span)
@@ -62,7 +63,7 @@ view PoemTrack(span: Span, listed: PoemOverview, disabled_ids: List<Text>) {
   <Track class="poem-track" lines={max(@drawn.size + @records.size, 1)}>
     view label() {
       <a class="poem-title" href="/desk/{@poem.id}">{@poem.title}</a>
-      <small class="muted">{summary(listed, disabled_ids)}</small>
+      <small class="muted">{summary(listed)}</small>
       if not @earlier.is_empty() {
         <small class="muted earlier">"Printed by {locale.list(@earlier)}"</small>
       }
@@ -71,7 +72,7 @@ view PoemTrack(span: Span, listed: PoemOverview, disabled_ids: List<Text>) {
     <BookPrinting span={span} poem={@poem}/>
     for i, row in @drawn key row.editor_id {
       slot = row.offer.slot
-      note = standing.disabled_note(row.editor_id, disabled_ids)
+      note = disabled_editors.note(row.editor_id)
       <Printing
         span={span}
         slot={slot}
@@ -93,15 +94,15 @@ view PoemTrack(span: Span, listed: PoemOverview, disabled_ids: List<Text>) {
 }
 
 // As in "Granta · 2 open offers".
-pub fn summary(listed: PoemOverview, disabled_ids: [Text]) -> Text {
+pub fn summary(listed: PoemOverview) -> Text {
   offers = listed.offers
   var parts = offers
     .filter(row => row.offer.status is :accepted)
-    .map(row => row.offer.magazine + standing.disabled_note(row.editor_id, disabled_ids))
+    .map(row => row.offer.magazine + disabled_editors.note(row.editor_id))
   parts.append(listed.records.map(row => standing.record_name(row.magazine)))
   open = offers.filter(row => row.offer.status.is_open())
   if not open.is_empty() {
-    disabled = open.count(row => disabled_ids.has(row.editor_id))
+    disabled = open.count(row => disabled_editors.has(row.editor_id))
     note = if disabled == 0 { "" } else { " ({disabled.with_noun("editor", "editors")} disabled)" }
     parts.push(open.size.with_noun("open offer", "open offers") + note)
   }

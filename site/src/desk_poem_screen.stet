@@ -1,7 +1,7 @@
 // One poem on the translator's desk. The address says whose offer is open under the timeline.
 import ../../src/desk { DeskOffer, DeskPoem }
 import ../../src/people
-import ./layout { Shell }
+import ./disabled_editors { DeskShell }
 import ./offer_panel { OfferPanel }
 import ./offers_timeline { OffersTimeline }
 import ./poem_parts { PoemHeader }
@@ -9,10 +9,9 @@ import ./record_list { RecordList }
 import ./ruled_out { DeclineRuledOut }
 import ./standing
 
-view DeskPoemScreen(id: Text, edit editor: Text = "") at "/desk/{id}" in Shell {
+view DeskPoemScreen(id: Text, edit editor: Text = "") at "/desk/{id}" in DeskShell {
   live desk_poem = await Server.desk.poem(id)
   live everyone = await Server.people.list()
-  live disabled_ids = @everyone.filter(person => person.is_disabled).map(person => person.id)
   live named = @desk_poem.offers.first_where(it => it.editor_id == @editor)
   live chosen = if @named is none { most_pressing(@desk_poem) } else { @named }
   live ended = @desk_poem.offers.filter(it => it.offer.status.has_ended())
@@ -30,22 +29,11 @@ view DeskPoemScreen(id: Text, edit editor: Text = "") at "/desk/{id}" in Shell {
     back="/desk"
     back_label="Your desk"
   />
-  <OffersTimeline
-    desk_poem={@desk_poem}
-    chosen={@chosen}
-    disabled_ids={@disabled_ids}
-    on.choose={@editor = value}
-  />
-  <DeclineRuledOut desk_poem={@desk_poem} disabled_ids={@disabled_ids}/>
+  <OffersTimeline desk_poem={@desk_poem} chosen={@chosen} on.choose={@editor = value}/>
+  <DeclineRuledOut desk_poem={@desk_poem}/>
   if @chosen is some(chosen) {
     email = @everyone.first_where(person => person.id == chosen.editor_id)?.email else ""
-    <OfferPanel
-      key={chosen.editor_id}
-      desk_poem={@desk_poem}
-      chosen={chosen}
-      email={email}
-      disabled_ids={@disabled_ids}
-    />
+    <OfferPanel key={chosen.editor_id} desk_poem={@desk_poem} chosen={chosen} email={email}/>
   } else {
     <p class="empty">
       "There are no offers for this poem yet. "
@@ -66,7 +54,7 @@ view DeskPoemScreen(id: Text, edit editor: Text = "") at "/desk/{id}" in Shell {
       }
     </div>
   }
-  <RecordList desk_poem={@desk_poem} disabled_ids={@disabled_ids}/>
+  <RecordList desk_poem={@desk_poem}/>
 }
 
 fn most_pressing(desk_poem: DeskPoem) -> DeskOffer? {

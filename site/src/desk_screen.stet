@@ -8,11 +8,10 @@ import ../../src/catalog { PoemCard }
 import ../../src/desk { ListedOffer, PoemOverview }
 import ./book_stage { OutQuestion }
 import ./calendar { Calendar }
-import ./layout { Shell }
+import ./disabled_editors { DeskShell, DisabledBadge }
 import ./money
 import ./rivals
-import ./standing { DisabledBadge, Standing }
-import ../../src/people
+import ./standing { Standing }
 
 // An offer together with its poem.
 data Item { poem: PoemCard, row: ListedOffer, stands: Standing, rival_count: Int }
@@ -26,9 +25,8 @@ fn items_of(overview: [PoemOverview]) -> List<Item> {
   }))
 }
 
-view DeskScreen() at "/desk" in Shell {
+view DeskScreen() at "/desk" in DeskShell {
   live overview = await Server.desk.overview()
-  live disabled_ids = await Server.people.disabled_ids()
   live all_books = await Server.books.list()
   live items = items_of(@overview)
   live to_answer = @items
@@ -66,13 +64,13 @@ view DeskScreen() at "/desk" in Shell {
     if @to_answer.is_empty() { <p class="empty">"Nobody is waiting for an answer."</p> }
     <ul class="list inbox">
       for item in @to_answer key (item.poem.id, item.row.editor_id) {
-        <InboxRow item={item} is_disabled={@disabled_ids.has(item.row.editor_id)}/>
+        <InboxRow item={item}/>
       }
     </ul>
   </section>
   <section>
     <h2>"The months before the book"</h2>
-    <Calendar overview={@overview} disabled_ids={@disabled_ids}/>
+    <Calendar overview={@overview}/>
   </section>
 }
 
@@ -81,7 +79,7 @@ fn agreed_fees(items: [Item], overview: [PoemOverview]) -> List<Fee> {
     + overview.flat_map(it => it.records.filter_map(row => row.fee))
 }
 
-view InboxRow(item: Item, is_disabled: Bool) {
+view InboxRow(item: Item) {
   live offer = item.row.offer
 
   <li>
@@ -95,7 +93,7 @@ view InboxRow(item: Item, is_disabled: Bool) {
         <RelativeTime at={@offer.last_moved} is_past={true}/>
       </small>
     </div>
-    if is_disabled { <DisabledBadge/> }
+    if disabled_editors.has(item.row.editor_id) { <DisabledBadge/> }
     if item.stands is :ruled_out {
       has_other_month = item.poem.schedule.nearest_month_for(@offer.slot) is not none
       <span class="badge danger">

@@ -8,13 +8,14 @@ import ../../share/wording
 import ../../src/answers
 import ../../src/desk { DeskOffer, DeskPoem }
 import ./answer_dialogs { CancelDialog, DeclineDialog, SuggestDialog }
+import ./disabled_editors { DisabledBadge }
 import ./money
 import ./offer_parts { History, OfferTerms }
 import ./rivals { RivalList }
-import ./standing { DisabledBadge, TranslatorBadge }
+import ./standing { TranslatorBadge }
 
 // Anyone can type a magazine's name, but `email` is an address that they've shown is theirs.
-pub view OfferPanel(desk_poem: DeskPoem, chosen: DeskOffer, email: Str, disabled_ids: List<Text>) {
+pub view OfferPanel(desk_poem: DeskPoem, chosen: DeskOffer, email: Str) {
   live offer = chosen.offer
 
   <article class="card offer">
@@ -23,15 +24,15 @@ pub view OfferPanel(desk_poem: DeskPoem, chosen: DeskOffer, email: Str, disabled
         <div class="row">
           <h2><cite>{@offer.terms.magazine}</cite></h2>
           <TranslatorBadge standing={standing.of(@offer.summary(), desk_poem.poem.schedule)}/>
-          if disabled_ids.has(chosen.editor_id) { <DisabledBadge/> }
+          if disabled_editors.has(chosen.editor_id) { <DisabledBadge/> }
         </div>
         <p>"{chosen.editor_name} · " <a href="mailto:{email}">{email}</a></p>
       </hgroup>
       <OfferTerms offer={@offer}/>
       if @offer.status.is_open() {
-        <Outlook desk_poem={desk_poem} chosen={chosen} disabled_ids={disabled_ids}/>
-        <Answers desk_poem={desk_poem} chosen={chosen} disabled_ids={disabled_ids}/>
-      } else if disabled_ids.has(chosen.editor_id)
+        <Outlook desk_poem={desk_poem} chosen={chosen}/>
+        <Answers desk_poem={desk_poem} chosen={chosen}/>
+      } else if disabled_editors.has(chosen.editor_id)
           and @offer.can_be_released(desk_poem.poem.schedule.this_month) {
         <CancelButton chosen={chosen}/>
       }
@@ -41,7 +42,7 @@ pub view OfferPanel(desk_poem: DeskPoem, chosen: DeskOffer, email: Str, disabled
 }
 
 // Says what stands in an open offer's way, or else what it would rule out.
-view Outlook(desk_poem: DeskPoem, chosen: DeskOffer, disabled_ids: List<Text>) {
+view Outlook(desk_poem: DeskPoem, chosen: DeskOffer) {
   (schedule, slot) = (desk_poem.poem.schedule, chosen.offer.slot())
 
   if schedule.obstacle(slot) is some(obstacle) {
@@ -54,17 +55,16 @@ view Outlook(desk_poem: DeskPoem, chosen: DeskOffer, disabled_ids: List<Text>) {
       schedule={schedule}
       slot={slot}
       rivals={rivals.of_offer(desk_poem, chosen)}
-      disabled_ids={disabled_ids}
     />
   }
 }
 
-view Answers(desk_poem: DeskPoem, chosen: DeskOffer, disabled_ids: List<Text>) {
+view Answers(desk_poem: DeskPoem, chosen: DeskOffer) {
   live offer = chosen.offer
   live schedule = desk_poem.poem.schedule
   live accepting = calls.deciding_on(chosen.acceptance)
   live answering = calls.deciding_on(chosen.acceptance.offer)
-  live is_disabled = disabled_ids.has(chosen.editor_id)
+  live is_disabled = disabled_editors.has(chosen.editor_id)
   live may_deal = not chosen.is_own and not @is_disabled
   var is_suggesting = false
   var is_declining = false
@@ -100,7 +100,6 @@ view Answers(desk_poem: DeskPoem, chosen: DeskOffer, disabled_ids: List<Text>) {
     <SuggestDialog
       desk_poem={desk_poem}
       chosen={chosen}
-      disabled_ids={disabled_ids}
       seen={@answering.seen}
       on.close={@is_suggesting = false}
     />

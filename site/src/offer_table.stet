@@ -6,8 +6,9 @@ import ../../share/fees { Fee }
 import ../../share/months
 import ../../share/negotiation { Summary }
 import ../../src/catalog { PoemCard }
+import ./disabled_editors { DisabledBadge }
 import ./money
-import ./standing { DisabledBadge, Standing }
+import ./standing { Standing }
 
 // `price` is what the fee sorts by. `editor_id` is blank on an editor's own screen.
 pub data OfferRow {
@@ -47,7 +48,7 @@ fn OfferRow.link(self) -> Href {
   if @editor_id.is_empty() { "/poems/{@poem_id}" } else { "/desk/{@poem_id}?editor={@editor_id}" }
 }
 
-pub view OfferTable(rows: List<OfferRow>, empty: Str, disabled_ids: List<Text> = []) {
+pub view OfferTable(rows: List<OfferRow>, empty: Str) {
   live columns = [
     data_table.column("poem", "Poem", cell_class: "wrap"),
     data_table.column("magazine", "Magazine", filter: true, cell_class: "wrap"),
@@ -67,7 +68,7 @@ pub view OfferTable(rows: List<OfferRow>, empty: Str, disabled_ids: List<Text> =
         "poem" => <a class="row-link poem-title" href={row.link()}>{row.poem}</a>
         "status" => {
           <span class="badge {row.stands.tone}">{row.status}</span>
-          if disabled_ids.has(row.editor_id) { " " <DisabledBadge/> }
+          if disabled_editors.has(row.editor_id) { " " <DisabledBadge/> }
         }
         "month" => "{months.short_name(row.month)}"
         "price" => "{money.text(row.fee)}"

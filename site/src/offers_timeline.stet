@@ -5,18 +5,14 @@ import ../../share/schedule { Schedule }
 import ../../share/slots { Slot }
 import ../../share/wording
 import ../../src/desk { DeskOffer, DeskPoem }
+import ./disabled_editors
 import ./money
 import ./poem_parts { Backdrop, BookTrack }
 import ./rivals
 import ./standing
 import ./timeline { ClosedMonths, Legend, LookKey, Printing, ShadeKey, Span, Timeline, Track }
 
-pub view OffersTimeline(
-  desk_poem: DeskPoem,
-  chosen: DeskOffer?,
-  disabled_ids: List<Text>,
-  on.choose: Text,
-) {
+pub view OffersTimeline(desk_poem: DeskPoem, chosen: DeskOffer?, on.choose: Text) {
   live schedule = desk_poem.poem.schedule
   live drawn = desk_poem.offers.filter(it => not it.offer.status.has_ended())
   live span = timeline.span_for(
@@ -64,7 +60,7 @@ pub view OffersTimeline(
                 {stands.for_translator}
               }
               if stands is :accepted and slot.month < @span.first { " · {months.name(slot.month)}" }
-              {standing.disabled_note(row.editor_id, disabled_ids)}
+              {disabled_editors.note(row.editor_id)}
             </small>
           }
           <Backdrop span={@span} schedule={@schedule}/>

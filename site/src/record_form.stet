@@ -13,7 +13,7 @@ import ./layout { DialogButtons, Field }
 import ./rivals { RivalList }
 import ./terms { CurrencyField }
 
-pub view NewRecordDialog(desk_poem: DeskPoem, disabled_ids: List<Text>, on.close) {
+pub view NewRecordDialog(desk_poem: DeskPoem, on.close) {
   var draft = Draft<RecordInput>.blank()
   live schedule = desk_poem.poem.schedule
   live slot = typed_slot(@draft)
@@ -35,25 +35,14 @@ pub view NewRecordDialog(desk_poem: DeskPoem, disabled_ids: List<Text>, on.close
       </hgroup>
       <RecordFields record={edit @draft}/>
       if @slot is some(slot) {
-        <Outlook
-          desk_poem={desk_poem}
-          schedule={@schedule}
-          slot={slot}
-          disabled_ids={disabled_ids}
-        />
+        <Outlook desk_poem={desk_poem} schedule={@schedule} slot={slot}/>
       }
       <DialogButtons label="Save record" on.cancel={on.close()}/>
     </form>
   </Dialog>
 }
 
-pub view EditRecordDialog(
-  desk_poem: DeskPoem,
-  record: Record,
-  version: RecordVersion,
-  disabled_ids: List<Text>,
-  on.close,
-) {
+pub view EditRecordDialog(desk_poem: DeskPoem, record: Record, version: RecordVersion, on.close) {
   var draft = Draft.of(RecordInput(record.details))
   var is_mistaken = false
   live schedule = desk_poem.poem.schedule.without_promise(record.details.slot)
@@ -73,12 +62,7 @@ pub view EditRecordDialog(
       <h2>"Correct this record"</h2>
       <RecordFields record={edit @draft}/>
       if @new_slot is some(slot) {
-        <Outlook
-          desk_poem={desk_poem}
-          schedule={@schedule}
-          slot={slot}
-          disabled_ids={disabled_ids}
-        />
+        <Outlook desk_poem={desk_poem} schedule={@schedule} slot={slot}/>
         if record.has_begun(@schedule.this_month) {
           // Its answer isn't kept on the device, since it has to be given for each change.
           <label>
@@ -107,7 +91,7 @@ fn rival_versions(desk_poem: DeskPoem, schedule: Schedule, slot: Slot?) -> List<
 }
 
 // Says what stands in a record's way, or else what it would rule out.
-view Outlook(desk_poem: DeskPoem, schedule: Schedule, slot: Slot, disabled_ids: List<Text>) {
+view Outlook(desk_poem: DeskPoem, schedule: Schedule, slot: Slot) {
   match schedule.obstacle_to_record(slot) {
     some(:book(clash)) => <p class="alert danger" role="status">
       {wording.explain_book(clash, desk_poem.poem.book_title, schedule.book.month)}
@@ -121,7 +105,6 @@ view Outlook(desk_poem: DeskPoem, schedule: Schedule, slot: Slot, disabled_ids: 
       schedule={schedule}
       slot={slot}
       rivals={rivals.of_record(desk_poem, schedule, slot)}
-      disabled_ids={disabled_ids}
     />
   }
 }

@@ -14,7 +14,7 @@ import ./record_form { EditRecordDialog, NewRecordDialog }
 import ./standing
 import ./terms { TermsList }
 
-pub view RecordList(desk_poem: DeskPoem, disabled_ids: List<Text>) {
+pub view RecordList(desk_poem: DeskPoem) {
   var is_adding = false
 
   <section class="stack">
@@ -31,19 +31,15 @@ pub view RecordList(desk_poem: DeskPoem, disabled_ids: List<Text>) {
       </p>
     }
     for row in desk_poem.records {
-      <RecordCard desk_poem={desk_poem} row={row} disabled_ids={disabled_ids}/>
+      <RecordCard desk_poem={desk_poem} row={row}/>
     }
   </section>
   if @is_adding {
-    <NewRecordDialog
-      desk_poem={desk_poem}
-      disabled_ids={disabled_ids}
-      on.close={@is_adding = false}
-    />
+    <NewRecordDialog desk_poem={desk_poem} on.close={@is_adding = false}/>
   }
 }
 
-view RecordCard(desk_poem: DeskPoem, row: DeskRecord, disabled_ids: List<Text>) {
+view RecordCard(desk_poem: DeskPoem, row: DeskRecord) {
   live details = row.record.details
 
   <article class="card record">
@@ -59,7 +55,7 @@ view RecordCard(desk_poem: DeskPoem, row: DeskRecord, disabled_ids: List<Text>) 
       <TermsList fee={@details.fee} slot={@details.slot} first_label="Promised first"/>
       if not @details.note.is_blank() { <p class="prose note">{@details.note}</p> }
       if not row.record.is_removed {
-        <Buttons desk_poem={desk_poem} row={row} disabled_ids={disabled_ids}/>
+        <Buttons desk_poem={desk_poem} row={row}/>
       }
     </div>
     <ol class="history" aria-label="History">
@@ -73,7 +69,7 @@ view RecordCard(desk_poem: DeskPoem, row: DeskRecord, disabled_ids: List<Text>) 
   </article>
 }
 
-view Buttons(desk_poem: DeskPoem, row: DeskRecord, disabled_ids: List<Text>) {
+view Buttons(desk_poem: DeskPoem, row: DeskRecord) {
   live details = row.record.details
   live name = "{@details.magazine}, {months.name(@details.slot.month)}"
   live version = RecordVersion {
@@ -106,7 +102,6 @@ view Buttons(desk_poem: DeskPoem, row: DeskRecord, disabled_ids: List<Text>) {
       desk_poem={desk_poem}
       record={row.record}
       version={@version}
-      disabled_ids={disabled_ids}
       on.close={@is_editing = false}
     />
   }

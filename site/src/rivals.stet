@@ -7,8 +7,8 @@ import ../../share/schedule { Obstacle, Schedule }
 import ../../share/slots { Slot }
 import ../../share/wording
 import ../../src/desk { DeskOffer, DeskPoem, ListedOffer, PoemOverview }
+import ./disabled_editors
 import ./money
-import ./standing
 
 // These are the ones that the server will check the translator was shown.
 pub fn of_offer(desk_poem: DeskPoem, chosen: DeskOffer) -> List<DeskOffer> {
@@ -102,7 +102,6 @@ pub view RivalList(
   schedule: Schedule,
   slot: Slot,
   rivals: List<DeskOffer>,
-  disabled_ids: List<Text>,
   kind: Str = "other",
 ) {
   live afterward = schedule.with_promise(slot)
@@ -120,7 +119,7 @@ pub view RivalList(
       for rival in rivals {
         <li>
           <strong>{name_and_fee(rival)}</strong>
-          {standing.disabled_note(rival.editor_id, disabled_ids)}
+          {disabled_editors.note(rival.editor_id)}
           match @afterward.nearest_month_for(rival.offer.slot()) {
             some(
               month

@@ -3,11 +3,11 @@ import calls
 import widgets/dialog { Dialog }
 import ../../src/answers
 import ../../src/desk { DeskPoem }
+import ./disabled_editors
 import ./layout { DialogButtons }
 import ./rivals
-import ./standing
 
-pub view DeclineRuledOut(desk_poem: DeskPoem, disabled_ids: List<Text>) {
+pub view DeclineRuledOut(desk_poem: DeskPoem) {
   live count = desk_poem.ruled_out.declines.size
   var is_confirming = false
 
@@ -19,15 +19,11 @@ pub view DeclineRuledOut(desk_poem: DeskPoem, disabled_ids: List<Text>) {
     </div>
   }
   if @is_confirming {
-    <RuledOutDialog
-      desk_poem={desk_poem}
-      disabled_ids={disabled_ids}
-      on.close={@is_confirming = false}
-    />
+    <RuledOutDialog desk_poem={desk_poem} on.close={@is_confirming = false}/>
   }
 }
 
-view RuledOutDialog(desk_poem: DeskPoem, disabled_ids: List<Text>, on.close) {
+view RuledOutDialog(desk_poem: DeskPoem, on.close) {
   // The messages are first shown here, so a change from before this opened needn't stop a press.
   live decision = calls.deciding_on(desk_poem.ruled_out)
   live messages = Map.of(desk_poem.ruled_out.declines, it => (it.editor_id, it.message))
@@ -51,7 +47,7 @@ view RuledOutDialog(desk_poem: DeskPoem, disabled_ids: List<Text>, on.close) {
             <div>
               <p>
                 <strong>{rivals.name_and_fee(row)}</strong>
-                " · {row.editor_name}{standing.disabled_note(row.editor_id, disabled_ids)}"
+                " · {row.editor_name}{disabled_editors.note(row.editor_id)}"
               </p>
               <blockquote>{message}</blockquote>
             </div>

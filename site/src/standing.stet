@@ -43,13 +43,6 @@ pub view TranslatorBadge(standing: Standing) {
   <span class="badge {standing.tone}">{standing.for_translator}</span>
 }
 
-pub view DisabledBadge() { <span class="badge danger">"Editor disabled"</span> }
-
-// The same mark, for where a magazine is named in a line of text.
-pub fn disabled_note(editor_id: Str, disabled_ids: [Text]) -> Text {
-  if disabled_ids.has(editor_id) { " (editor disabled)" } else { "" }
-}
-
 pub const outside = "Outside the desk"
 
 // As in "Azalea (Outside the desk)".
