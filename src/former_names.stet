@@ -27,12 +27,6 @@ pub FormerNameIndexes is store.Indexes<Text, List<FormerName>> {
   }
 }
 
-fn State.holds_name(self, poem_id: Str, key: NameKey) -> Bool {
-  claim result == (@poems.row(poem_id)?.name_key() == key or @was_named(poem_id, key))
-
-  @poems.get(poem_id)?.name_key() == key or @former_names_of(poem_id).any(name => name.key() == key)
-}
-
 // Gives the id of a poem, other than this one, that once had the name.
 pub fn State.other_formerly_named(self, poem_id: Str, key: NameKey) -> Text? {
   claim if result is some(other_id) {
@@ -63,4 +57,41 @@ pub fn State.save_poem(edit self, id: Str, poem: Poem) {
   }
 
   @poems.put(id, poem)
+}
+
+// ## The rules
+
+fn former_name_rules(before: State, after: State, edit tx: Tx) {
+  var kept = tx.keeps_rule(
+    "a poem keeps each name it's had since its first offer or record",
+    poems_hold_their_names(before, after),
+  )
+  proved require kept
+
+  kept = tx.keeps_rule("no poem takes another's former name", new_names_are_free(before, after))
+  proved require kept
+}
+
+fn poems_hold_their_names(before: State, after: State) -> Bool {
+  after.poems.all_changes(before.poems, (id, old_poem, _) => {
+    was = old_poem else return true
+    before.offers.count_under(id) + before.records.count_under(id) == 0
+      or after.holds_name(id, was.name_key())
+  })
+    and after.former_names.all_changes(before.former_names, (id, old_names, _) => {
+      (old_names else []).all(name => after.holds_name(id, name.key()))
+    })
+}
+
+fn new_names_are_free(before: State, after: State) -> Bool {
+  after.poems.all_changes(before.poems, (id, old_poem, new_poem) => {
+    key = new_poem?.name_key() else return true
+    old_poem?.name_key() == key or after.other_formerly_named(id, key) is none
+  })
+}
+
+fn State.holds_name(self, poem_id: Str, key: NameKey) -> Bool {
+  claim result == (@poems.row(poem_id)?.name_key() == key or @was_named(poem_id, key))
+
+  @poems.get(poem_id)?.name_key() == key or @former_names_of(poem_id).any(name => name.key() == key)
 }

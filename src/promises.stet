@@ -114,7 +114,57 @@ pub fn State.promise_broken_by_moving(self, book_id: Str, book: Book) -> HolderK
   none
 }
 
-// ## The rule, for `State.invariants`
+// ## The rule
+
+fn promise_invariants(before: State, after: State, edit checks: Checks) {
+  State { books, poems, offers, records, promises, .. } = after
+
+  are_matched = offers.all_changes(before.offers, (key, _, _) => after.promise_matches(key))
+    and records.all_changes(before.records, (key, _, _) => after.promise_matches(key))
+    and promises.all_changes(before.promises, (key, _, _) => after.promise_matches(key))
+  var kept = checks.keeps_rule("the promises are the accepted offers and the records", are_matched)
+  proved require kept
+
+  promises_fit = promises.all_changes(before.promises, (key, _, slot) => {
+    if slot is some(promised) { after.has_place_for(key, promised) } else { true }
+  })
+
+  kept = checks.keeps_rule("a promise clashes with no other, nor with the book", promises_fit)
+  proved require kept
+
+  poems_fit = poems.all_changes(before.poems, (id, _, poem) => after.book_suits(id, poem))
+  kept = checks.keeps_rule("moving or deleting a poem breaks no promise", poems_fit)
+  proved require kept
+
+  books_fit = books.all_changes(before.books, (id, old_book, new_book) => {
+    (some(was), some(book)) = (old_book, new_book) else return true
+    book.slot() == was.slot() or after.promise_broken_by_moving(id, book) is none
+  })
+
+  kept = checks.keeps_rule("moving a book breaks no promise", books_fit)
+  proved require kept
+
+  // A new release starts from an empty `before`, and this walk is what tests its saved promises.
+  checks.guard_rule(
+    "the saved promises fit",
+    before.promises.size() > 0 or after.has_place_for_all(),
+  )
+}
+
+// Whether the promise under this key is that of an accepted offer or an unremoved record, and
+// there's none otherwise.
+fn State.promise_matches(self, key: HolderKey) -> Bool {
+  if opened(@records.get(key)) is some(record) {
+    held = if record.is_removed { none } else { some(record.details.slot) }
+    return not @offers.has(key) and @promises.get(key) == held
+  }
+
+  if opened(@offers.get(key)) is some(offer) and offer.status is :accepted {
+    @promises.get(key) == offer.terms.slot
+  } else {
+    not @promises.has(key)
+  }
+}
 
 // Every promise is for a listed poem, and respects and is respected by that poem's book and each of
 // its other promises.

@@ -1,5 +1,5 @@
-// How a record of an outside printing is saved, and how it may change. The comparisons are for
-// `State.rules`, and don't use the code in records.stet that they check.
+// How a record of an outside printing is saved, and how it may change. The rules don't use the
+// code in records.stet, which they check.
 part of state
 
 // Translators share the desk, so a record belongs to no account.
@@ -15,6 +15,32 @@ pub fn State.save_record(edit self, key: RecordKey, record: Record) {
     some(slot) => @promises.put(key, slot)
     none => @promises.remove(key)
   }
+}
+
+fn record_rules(before: State, after: State, edit tx: Tx) {
+  (now, this_month) = (tx.now, months.at(tx.now))
+
+  var kept =
+    tx.keeps_rule("a record isn't deleted, nor changed once removed", records_stay(before, after))
+  proved require kept
+
+  kept = tx.keeps_rule(
+    "each change adds one line to a record's history",
+    all_record_changes(before, after, it => it.adds_one_line(now)),
+  )
+  proved require kept
+
+  kept = tx.keeps_rule(
+    "a begun record keeps its months unless it's mistaken",
+    all_record_changes(before, after, it => it.keeps_begun_months(this_month)),
+  )
+  proved require kept
+}
+
+fn records_stay(before: State, after: State) -> Bool {
+  after.records.all_changes(before.records, (_, old_row, new_row) => {
+    new_row is not none and opened(old_row)?.is_removed != true
+  })
 }
 
 data RecordChange { was: Record?, is_now: Record }

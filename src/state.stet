@@ -1,8 +1,9 @@
 // What the server saves, and the rules that it follows. Rows are held in memory, and each change is
 // synced to a log on disk before the reply is sent.
-part agreements
+part book_rules
 part facts
 part former_names
+part offer_rules
 part promises
 part record_rules
 
@@ -12,7 +13,7 @@ import time
 import unicode
 import server/members
 import server/private_rows { Private }
-import server/saved_state
+import server/saved_state { Checks, Tx }
 import server/store
 import ../share/months { Month }
 import ../share/negotiation { Event, Message, Offer, Status, Terms }
@@ -126,6 +127,12 @@ pub fn State.poems_by_title(self) -> List<(Text, Poem)> {
   @poems.all().to_list().sorted_by(((_, poem)) => text_search.fold(poem.title))
 }
 
+// Looks inside a private row. Only the rules and the claims may, as main.stet makes sure.
+fn opened<T: Copy>(row: Private<T>?) -> T? {
+  stored = try row
+  stored.read(private_rows.read_as(stored.owner))
+}
+
 // Gives a poem's rows in a table of offers, records or promises, in the order of their keys.
 pub fn rows_for_poem<T: Copy + Owned>(
   table: store.Table<HolderKey, T>,
@@ -173,195 +180,48 @@ pub State is saved_state.Stored {
   staff_role = Role.translator.rank()  // The lowest rank for an export that takes `Staff`.
 
   // This runs after every change, whichever mutation, job or sign-up made it. If a rule is broken,
-  // nothing is saved. state.tests breaks each rule on purpose.
-  fn rules(before: State, after: State, edit tx: saved_state.Tx) {
-    State { names, books, poems, former_names, offers, records, promises } = after
-    is_translator = tx.role >= Role.translator.rank()
+  // nothing is saved. The rules here say who may change each table, and the parts say how.
+  fn rules(before: State, after: State, edit tx: Tx) {
+    State { names, books, poems, former_names: _, offers, records, promises: _ } = after
+    by_translator = is_by_translator(tx)
 
     only_own_name = names.all_changes(before.names, (member_id, _, _) => member_id == tx.user_id)
-    tx.guard_rule("only the translator can set someone else's name", only_own_name or is_translator)
+    tx.guard_rule("only the translator can set someone else's name", only_own_name or by_translator)
 
-    list_is_untouched = books.all_changes(before.books, (_, _, _) => false)
+    no_book_or_poem = books.all_changes(before.books, (_, _, _) => false)
       and poems.all_changes(before.poems, (_, _, _) => false)
-    kept_list = tx.keeps_rule(
+    var kept = tx.keeps_rule(
       "only the translator can change a book or a poem",
-      list_is_untouched or is_translator,
+      no_book_or_poem or by_translator,
     )
-    proved require kept_list
+    proved require kept
 
-    are_kept = offers.all_changes(before.offers, (key, _, stored) => stored?.owner == key.1)
-    kept_offers = tx.keeps_rule("an offer stays its editor's, and is never deleted", are_kept)
-    proved require kept_offers
+    only_own_offers = offers.all_changes(before.offers, (key, _, _) => key.1 == tx.user_id)
+    kept = tx.keeps_rule("an editor can't change another's offer", only_own_offers or by_translator)
+    proved require kept
 
-    wanted_poems_stay = poems.all_changes(before.poems, (id, _, poem) => {
-      poem is not none or offers.count_under(id) + records.count_under(id) == 0
-    })
+    no_record = records.all_changes(before.records, (_, _, _) => false)
+    kept =
+      tx.keeps_rule("only the translator makes or changes a record", no_record or by_translator)
+    proved require kept
 
-    kept_poems =
-      tx.keeps_rule("a poem that has had an offer or a record isn't deleted", wanted_poems_stay)
-    proved require kept_poems
-
-    published_books_stay = books.all_changes(before.books, (_, old_book, new_book) => {
-      (some(was), some(book)) = (old_book, new_book) else return true
-      not was.is_published or (book.is_published and book.date == was.date)
-    })
-
-    kept_published =
-      tx.keeps_rule("a published book keeps its mark and its date", published_books_stay)
-    proved require kept_published
-
-    today = time.date(tx.now)
-    printed_poems_stay = poems.all_changes(before.poems, (_, old_poem, new_poem) => {
-      (some(was), some(poem)) = (old_poem, new_poem) else return true
-      book = before.books.get(was.book_id) else return true
-      poem.book_id == was.book_id or (today <= book.date and not book.is_published)
-    })
-
-    kept_printed = tx.keeps_rule("a poem doesn't move out of a printed book", printed_poems_stay)
-    proved require kept_printed
-
-    names_stay = poems.all_changes(before.poems, (id, old_poem, _) => {
-      was = old_poem else return true
-      before.offers.count_under(id) + before.records.count_under(id) == 0
-        or after.holds_name(id, was.name_key())
-    })
-      and former_names.all_changes(before.former_names, (id, old_names, _) => {
-        (old_names else []).all(name => after.holds_name(id, name.key()))
-      })
-
-    kept_names =
-      tx.keeps_rule("a poem keeps each name it's had since its first offer or record", names_stay)
-    proved require kept_names
-
-    names_are_own = poems.all_changes(before.poems, (id, old_poem, new_poem) => {
-      key = new_poem?.name_key() else return true
-      old_poem?.name_key() == key or after.other_formerly_named(id, key) is none
-    })
-
-    kept_own_names = tx.keeps_rule("no poem takes another's former name", names_are_own)
-    proved require kept_own_names
-
-    own_offers_only = offers.all_changes(before.offers, (key, _, _) => key.1 == tx.user_id)
-    kept_own_offers =
-      tx.keeps_rule("an editor can't change another's offer", own_offers_only or is_translator)
-    proved require kept_own_offers
-
-    (user_id, this_month) = (tx.user_id, months.at(tx.now))
-    editors_terms = all_offer_changes(before, after, user_id, it => it.has_editors_terms())
-    kept_terms = tx.keeps_rule("only its editor sets an offer's terms", editors_terms)
-    proved require kept_terms
-
-    true_suggestions =
-      all_offer_changes(before, after, user_id, it => it.has_translators_suggestion(is_translator))
-    kept_suggestions = tx.keeps_rule("only the translator suggests a month", true_suggestions)
-    proved require kept_suggestions
-
-    both_agreed =
-      all_offer_changes(before, after, user_id, it => it.has_consent_for_deal(is_translator))
-    kept_consent = tx.keeps_rule("a deal takes both sides", both_agreed)
-    proved require kept_consent
-
-    are_spared =
-      all_offer_changes(before, after, user_id, it => it.spares_disabled_editor(tx.members))
-    kept_spared = tx.keeps_rule("a disabled editor gets no acceptance or suggestion", are_spared)
-    proved require kept_spared
-
-    deals_stand = all_offer_changes(
-      before,
-      after,
-      user_id,
-      it => it.leaves_deal_standing(is_translator, tx.members, this_month),
-    )
-    kept_deals = tx.keeps_rule("a deal stands unless it's duly released or cancelled", deals_stand)
-    proved require kept_deals
-
-    stay_ended = all_offer_changes(before, after, user_id, it => it.leaves_ended_offer_to_editor())
-    kept_ended = tx.keeps_rule("only its editor reopens an offer that has ended", stay_ended)
-    proved require kept_ended
-
-    are_revised = all_offer_changes(before, after, user_id, it => it.has_new_revision())
-    kept_revisions = tx.keeps_rule("an offer that changes gets a new revision", are_revised)
-    proved require kept_revisions
-
-    history_stays = all_offer_changes(before, after, user_id, it => it.keeps_earlier_history())
-    kept_history = tx.keeps_rule("an offer's earlier history never changes", history_stays)
-    proved require kept_history
-
-    not_past = promises.all_changes(before.promises, (key, old_slot, new_slot) => {
-      month = new_slot?.month else return true
-      month >= this_month or old_slot?.month == month or records.has(key)
-    })
-
-    kept_not_past = tx.keeps_rule("no deal is made for a month that has passed", not_past)
-    proved require kept_not_past
-
-    by_translator = records.all_changes(before.records, (_, _, _) => is_translator)
-    kept_recorder = tx.keeps_rule("only the translator makes or changes a record", by_translator)
-    proved require kept_recorder
-
-    records_stay = records.all_changes(before.records, (_, old_row, new_row) => {
-      new_row is not none and opened(old_row)?.is_removed != true
-    })
-
-    kept_records = tx.keeps_rule("a record isn't deleted, nor changed once removed", records_stay)
-    proved require kept_records
-
-    now = tx.now
-    are_logged = all_record_changes(before, after, it => it.adds_one_line(now))
-    kept_lines = tx.keeps_rule("each change adds one line to a record's history", are_logged)
-    proved require kept_lines
-
-    begun_stay = all_record_changes(before, after, it => it.keeps_begun_months(this_month))
-    kept_begun = tx.keeps_rule("a begun record keeps its months unless it's mistaken", begun_stay)
-    proved require kept_begun
+    // The routes only have to prove these because this function has a `proved require` of its own.
+    book_and_poem_rules(before, after, edit tx)
+    former_name_rules(before, after, edit tx)
+    offer_rules(before, after, edit tx)
+    record_rules(before, after, edit tx)
   }
 
   // These run after every change too, and a new release tests them on all of the saved rows.
-  fn invariants(before: State, after: State, edit checks: saved_state.Checks) {
-    State { books, poems, offers, records, promises, .. } = after
+  fn invariants(before: State, after: State, edit checks: Checks) {
+    kept = checks.keeps_rule("every poem is in a book", poems_have_books(before, after))
+    proved require kept
 
-    has_book = poems.all_new_values(before.poems, poem => poem.book_id, id => books.has(id))
-      and books.all_changes(before.books, (id, _, _) => {
-        books.has(id) or poems.count_by(it => it.book, id) == 0
-      })
+    promise_invariants(before, after, edit checks)
 
-    kept_has_book = checks.keeps_rule("every poem is in a book", has_book)
-    proved require kept_has_book
-
-    are_matched = offers.all_changes(before.offers, (key, _, _) => after.promise_matches(key))
-      and records.all_changes(before.records, (key, _, _) => after.promise_matches(key))
-      and promises.all_changes(before.promises, (key, _, _) => after.promise_matches(key))
-    kept_matched =
-      checks.keeps_rule("the promises are the accepted offers and the records", are_matched)
-    proved require kept_matched
-
-    promises_fit = promises.all_changes(before.promises, (key, _, slot) => {
-      if slot is some(promised) { after.has_place_for(key, promised) } else { true }
-    })
-
-    kept_promises_fit =
-      checks.keeps_rule("a promise clashes with no other, nor with the book", promises_fit)
-    proved require kept_promises_fit
-
-    poems_fit = poems.all_changes(before.poems, (id, _, poem) => after.book_suits(id, poem))
-    kept_poems_fit = checks.keeps_rule("moving or deleting a poem breaks no promise", poems_fit)
-    proved require kept_poems_fit
-
-    books_fit = books.all_changes(before.books, (id, old_book, new_book) => {
-      (some(was), some(book)) = (old_book, new_book) else return true
-      book.slot() == was.slot() or after.promise_broken_by_moving(id, book) is none
-    })
-
-    kept_books_fit = checks.keeps_rule("moving a book breaks no promise", books_fit)
-    proved require kept_books_fit
-
-    // A new release starts from an empty `before`, and this walk is what tests its saved promises.
-    checks.guard_rule(
-      "the saved promises fit",
-      before.promises.size() > 0 or after.has_place_for_all(),
-    )
-
-    // The rules above only look at the rows that have changed. This shows that they're enough.
+    // Those only look at the rows that have changed. This shows that they're enough.
     proved require if before.is_sound() and checks.have_passed() { after.is_sound() }
   }
 }
+
+fn is_by_translator(tx: Tx) -> Bool { tx.role >= Role.translator.rank() }

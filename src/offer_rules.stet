@@ -1,6 +1,86 @@
-// Who may change what in an offer. These are for `State.rules`. They compare an offer before and
-// after a change, and don't use the table of moves in negotiation.stet, which they check.
+// How an offer may change. These rules compare it before and after a change, and don't use the
+// table of moves in negotiation.stet, which they check.
 part of state
+
+fn offer_rules(before: State, after: State, edit tx: Tx) {
+  (user_id, by_translator, this_month) = (tx.user_id, is_by_translator(tx), months.at(tx.now))
+
+  var kept = tx.keeps_rule(
+    "an offer stays its editor's, and is never deleted",
+    offers_keep_their_editors(before, after),
+  )
+  proved require kept
+
+  kept = tx.keeps_rule(
+    "only its editor sets an offer's terms",
+    all_offer_changes(before, after, user_id, it => it.has_editors_terms()),
+  )
+  proved require kept
+
+  kept = tx.keeps_rule(
+    "only the translator suggests a month",
+    all_offer_changes(before, after, user_id, it => it.has_translators_suggestion(by_translator)),
+  )
+  proved require kept
+
+  kept = tx.keeps_rule(
+    "a deal takes both sides",
+    all_offer_changes(before, after, user_id, it => it.has_consent_for_deal(by_translator)),
+  )
+  proved require kept
+
+  kept = tx.keeps_rule(
+    "a disabled editor gets no acceptance or suggestion",
+    all_offer_changes(before, after, user_id, it => it.spares_disabled_editor(tx.members)),
+  )
+  proved require kept
+
+  kept = tx.keeps_rule(
+    "a deal stands unless it's duly released or cancelled",
+    all_offer_changes(
+      before,
+      after,
+      user_id,
+      it => it.leaves_deal_standing(by_translator, tx.members, this_month),
+    ),
+  )
+  proved require kept
+
+  kept = tx.keeps_rule(
+    "only its editor reopens an offer that has ended",
+    all_offer_changes(before, after, user_id, it => it.leaves_ended_offer_to_editor()),
+  )
+  proved require kept
+
+  kept = tx.keeps_rule(
+    "an offer that changes gets a new revision",
+    all_offer_changes(before, after, user_id, it => it.has_new_revision()),
+  )
+  proved require kept
+
+  kept = tx.keeps_rule(
+    "an offer's earlier history never changes",
+    all_offer_changes(before, after, user_id, it => it.keeps_earlier_history()),
+  )
+  proved require kept
+
+  kept = tx.keeps_rule(
+    "no deal is made for a month that has passed",
+    new_deals_are_in_time(before, after, this_month),
+  )
+  proved require kept
+}
+
+fn offers_keep_their_editors(before: State, after: State) -> Bool {
+  after.offers.all_changes(before.offers, (key, _, stored) => stored?.owner == key.1)
+}
+
+fn new_deals_are_in_time(before: State, after: State, this_month: Month) -> Bool {
+  after.promises.all_changes(before.promises, (key, old_slot, new_slot) => {
+    month = new_slot?.month else return true
+    month >= this_month or old_slot?.month == month or after.records.has(key)
+  })
+}
 
 data OfferChange { was: Offer?, is_now: Offer, by_its_editor: Bool, editor_id: Text }
 
@@ -19,11 +99,6 @@ fn all_offer_changes(
       editor_id: key.1,
     })
   })
-}
-
-fn opened<T: Copy>(row: Private<T>?) -> T? {
-  stored = try row
-  stored.read(private_rows.read_as(stored.owner))
 }
 
 fn OfferChange.has_editors_terms(self) -> Bool { @by_its_editor or @was?.terms == @is_now.terms }
@@ -86,20 +161,5 @@ fn OfferChange.leaves_deal_standing(
     :released => @by_its_editor
     :cancelled => by_translator and @has_disabled_editor(accounts)
     else => false
-  }
-}
-
-// Whether the promise under this key is that of an accepted offer or an unremoved record, and
-// there's none otherwise.
-fn State.promise_matches(self, key: HolderKey) -> Bool {
-  if opened(@records.get(key)) is some(record) {
-    held = if record.is_removed { none } else { some(record.details.slot) }
-    return not @offers.has(key) and @promises.get(key) == held
-  }
-
-  if opened(@offers.get(key)) is some(offer) and offer.status is :accepted {
-    @promises.get(key) == offer.terms.slot
-  } else {
-    not @promises.has(key)
   }
 }
