@@ -1,8 +1,9 @@
-// The lines in which a book thanks the magazines that printed its poems before it.
+// The lines in which a book thanks the magazines that printed its poems before it. Each name is
+// single-spaced, as the page shows it, since a line break would start a line that's no magazine's.
 import text_search
-import unicode
 import server/backend { Now, Staff }
 import ../share/months { Month }
+import ../share/spelling
 import ../share/wording
 import ./access
 import ./books
@@ -17,7 +18,7 @@ export query for_book(staff: Staff, db: State, now: Now, id: Text) -> List<Text>
     // These are the deals, and the records that haven't been removed.
     for (key, slot) in db.promises.all().under(poem_id).to_list() {
       if slot.month > book_month { continue }
-      magazine = on_one_line(access.holder_name(db, staff, key))
+      magazine = spelling.single_spaced(access.holder_name(db, staff, key))
       printings.push(Printing { magazine, month: slot.month, poem: poem.name() })
     }
   }
@@ -34,7 +35,8 @@ fn lines_for(printings: [Printing], this_month: Month) -> List<Text> {
 }
 
 fn credit(printing: Printing, this_month: Month) -> Text {
-  name = wording.title_and_poet(on_one_line(printing.poem.title), on_one_line(printing.poem.poet))
+  PoemName { title, poet } = printing.poem
+  name = wording.title_and_poet(spelling.single_spaced(title), spelling.single_spaced(poet))
   if printing.month > this_month { "{name} (forthcoming)" } else { name }
 }
 
@@ -55,10 +57,6 @@ fn grouped<K: Key + Ordered + Copy + Owned>(
 // Two names have the same key just if they'd be the same title. Accents only decide a tie, so that
 // "Éclat" comes before "Granta".
 fn alphabetical(name: Str) -> (Text, Text) {
-  plain = state.as_read(name)
+  plain = spelling.as_read(name)
   (text_search.fold(plain), plain)
 }
-
-// The page shows a name in this way too, and a line break would start a line that isn't a
-// magazine's.
-fn on_one_line(name: Str) -> Text { unicode.words(name).join(" ") }

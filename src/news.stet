@@ -53,7 +53,7 @@ pub fn announce_renaming(edit tx: Tx, key: OfferKey, was: PoemName, name: PoemNa
     (wording.title_and_poet(was.title, was.poet), wording.title_and_poet(name.title, name.poet))
   NewsQueue {}.add(edit tx, editor_id, News {
     reader_id: editor_id,
-    subject: on_one_line("{old_name} is now {new_name}"),
+    subject: for_subject("{old_name} is now {new_name}"),
     poem_id,
     editor_id,
   })
@@ -63,11 +63,12 @@ fn translator_ids(tx: Tx) -> List<Text> {
   tx.members.list().items.filter(it => roles.with_rank(it.role) is :translator).map(it => it.id)
 }
 
-// A title can hold a line break, and a subject can't.
-fn on_one_line(text: Str) -> Text { text.words().list().join(" ") }
+// A title can hold a line break, and a subject can't. Unlike `spelling.single_spaced`, this only
+// replaces ASCII's spaces and line breaks, so a title keeps a wide space.
+fn for_subject(text: Str) -> Text { text.words().list().join(" ") }
 
 fn subject(move: Move, title: Str) -> Text {
-  poem = "“{on_one_line(title)}”"
+  poem = "“{for_subject(title)}”"
   match move {
     :propose(_) => "An offer for {poem}"
     :accept => "Your offer for {poem} has been accepted"

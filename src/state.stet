@@ -10,7 +10,6 @@ part record_rules
 import calls
 import text_search
 import time
-import unicode
 import server/members
 import server/private_rows { Private }
 import server/saved_state { Checks, Tx }
@@ -18,9 +17,9 @@ import server/store
 import ../share/months { Month }
 import ../share/negotiation { Event, Message, Offer, Status, Terms }
 import ../share/outside { Record }
-import ../share/quotes
 import ../share/schedule { Schedule }
 import ../share/slots { ExclusiveMonths, Slot }
+import ../share/spelling
 import ../share/wording
 import ./roles { Role }
 
@@ -60,24 +59,9 @@ pub data PoemName { title: Title, poet: PoetName }
 // Two poems with the same key are taken to be the same poem.
 pub type NameKey = (Text, Text)
 
-pub fn PoemName.key(self) -> NameKey { (as_read(@title), as_read(@poet)) }
+pub fn PoemName.key(self) -> NameKey { (spelling.as_read(@title), spelling.as_read(@poet)) }
 pub fn Poem.name(self) -> PoemName { PoemName { title: @title, poet: @poet } }
 pub fn Poem.name_key(self) -> NameKey { @name().key() }
-
-// Leaves out what depends on the keyboard, or can't be seen on a page.
-pub fn as_read(typed: Str) -> Text {
-  // NFKC breaks some marks in two, such as ´, and brings others out of a letter, such as ŉ.
-  normal = quotes.straightened(unicode.nfkc(quotes.straightened(typed)))
-  var plain = ""
-  for character in normal.chars {
-    match character {
-      '‐' => plain.add("-")
-      else => if not unicode.is_default_ignorable(character) { plain.push_char(character) }
-    }
-  }
-
-  unicode.name_key(unicode.words(plain).join(" "))
-}
 
 pub data PoemIndexes { book: store.Index<Text>, name: store.Index<(Text, Text)> }
 

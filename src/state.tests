@@ -478,7 +478,8 @@ test "a record's months are held just until it's removed" {
 }
 
 // ## Which poems are the same
-// The claims in poems.stet take `name_key` at its word, so only these check it.
+// The claims in poems.stet take `name_key` at its word, so only these and share/spelling.tests
+// check it.
 
 // Each row has the ways in which keyboards and pasted text give what a reader sees as one mark.
 const spellings: List<List<Text>> = [
@@ -515,30 +516,4 @@ test "poems whose titles or poets read differently aren't the same" (one: Marks,
   (mine, theirs) = (typed(one), typed(other))
   if typed_plainly(one) == typed_plainly(other) { return }
   expect key_of(mine, "Kim") != key_of(theirs, "Kim") and key_of("A", mine) != key_of("A", theirs)
-}
-
-// What's typed for a quote or an apostrophe, though Unicode doesn't class it as a quotation mark.
-const stand_ins: List<Text> = [
-  "〈〉《》⟨⟩⟪⟫≪≫",                       // title brackets
-  "`´\u{2dd}᾿῾",                          // accents
-  "′\u{2033}\u{2035}\u{2036}",            // primes
-  "ʹ\u{2ba}ʻʼʽʾʿˈˊ\u{2cb}\u{2ee}Ꞌꞌ",      // letters
-  "\u{55a}\u{5f3}\u{5f4}\u{7f4}\u{7f5}",  // from Armenian, Hebrew and N'Ko
-  "❛❜\u{275d}\u{275e}❟❠❮❯🙶🙷🙸",            // ornaments
-]
-
-test "every quotation mark and apostrophe is one mark, and no other character is" {
-  set_time_limit(2m)
-  ranges = unicode.property_ranges("Quotation_Mark") else panic("Unicode has that property")
-  var marks = Set<Text>()
-  for mark in stand_ins.join("").chars { _ = marks.add(unicode.nfkc("{mark}")) }
-  for range in ranges.chunks(2) {
-    for code in range[0]..=range[1] { _ = marks.add(unicode.nfkc("{Char(u32(code))}")) }
-  }
-
-  // The later planes have only ideographs, and invisible or private characters.
-  straight = as_read("Ch'un")
-  characters = List.filled_by(0x20000, code => code).filter_map(code => Char.of(u32(code)))
-  expect characters.filter(it => as_read("Ch{it}un") == straight)
-    == characters.filter(it => marks.has(unicode.nfkc("{it}")))
 }

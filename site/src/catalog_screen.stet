@@ -3,9 +3,9 @@ import locale
 import text_search
 import ../../share/months { Month }
 import ../../share/negotiation
-import ../../share/quotes
 import ../../share/schedule { Schedule }
 import ../../share/slots { Slot }
+import ../../share/spelling
 import ../../share/wording
 import ../../src/catalog { Entry, PoemCard }
 import ./layout { Byline, Shell }
@@ -52,7 +52,10 @@ view CatalogScreen(
 
 fn matches(poem: PoemCard, search: Str) -> Bool {
   words = "{poem.title} {poem.original_title} {poem.poet} {poem.blurb}"
-  text_search.contains(quotes.straightened(words), quotes.straightened(search.trim()))
+  text_search.contains(
+    spelling.with_straight_quotes(words),
+    spelling.with_straight_quotes(search.trim()),
+  )
 }
 
 view PoemTile(entry: Entry) {

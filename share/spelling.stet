@@ -1,17 +1,37 @@
-// Quotation marks and apostrophes, which all count as one mark when names are compared.
+// Which ways of typing a title, a poet or a magazine count as the same name.
+import unicode
 
-// Writes each of them as a straight apostrophe.
-pub fn straightened(typed: Str) -> Text {
+// Leaves out what depends on the keyboard, or can't be seen on a page. Two names are the same if
+// this gives the same text for both.
+pub fn as_read(typed: Str) -> Text {
+  // NFKC breaks some marks in two, such as ´, and brings others out of a letter, such as ŉ.
+  normal = with_straight_quotes(unicode.nfkc(with_straight_quotes(typed)))
+  var plain = ""
+  for character in normal.chars {
+    match character {
+      '‐' => plain.add("-")
+      else => if not unicode.is_default_ignorable(character) { plain.push_char(character) }
+    }
+  }
+
+  unicode.name_key(single_spaced(plain))
+}
+
+// Puts one ordinary space between words, in place of any of Unicode's spaces and line breaks.
+pub fn single_spaced(typed: Str) -> Text { unicode.words(typed).join(" ") }
+
+// Writes every quotation mark and apostrophe as a straight apostrophe.
+pub fn with_straight_quotes(typed: Str) -> Text {
   var plain = ""
   for character in typed.chars {
-    plain.push_char(if is_mark(character) { '\'' } else { character })
+    plain.push_char(if is_quote(character) { '\'' } else { character })
   }
 
   plain
 }
 
 // Most are given by number, since they're hard to tell apart.
-fn is_mark(character: Char) -> Bool {
+fn is_quote(character: Char) -> Bool {
   match character {
     // Quotation marks: straight, full-width, curly, angled and ornamental
     '\'' | '"' | '\u{ff07}' | '\u{ff02}' => true
