@@ -83,11 +83,7 @@ pub spec fn State.has_only_saved(self, before: State, key: OfferKey, offer: Offe
       == (if offer.status is :accepted { some(offer.terms.slot) } else { none })
     and @offers.differs_only_at(before.offers, key)
     and @promises.differs_only_at(before.promises, key)
-    and identical(@records, before.records)
-    and identical(@books, before.books)
-    and identical(@poems, before.poems)
-    and identical(@former_names, before.former_names)
-    and identical(@names, before.names)
+    and @has_only_changed_offers(before)
 }
 
 // Whether this is `before` with that record saved, and its months held unless it's removed.
@@ -96,11 +92,7 @@ pub spec fn State.has_only_recorded(self, before: State, key: RecordKey, record:
     and @promises.row(key) == (if record.is_removed { none } else { some(record.details.slot) })
     and @records.differs_only_at(before.records, key)
     and @promises.differs_only_at(before.promises, key)
-    and identical(@offers, before.offers)
-    and identical(@books, before.books)
-    and identical(@poems, before.poems)
-    and identical(@former_names, before.former_names)
-    and identical(@names, before.names)
+    and identical(self, State { ..before, records: @records, promises: @promises })
 }
 
 // Whether the only change is to that offer, which now has these terms and this status, and one more
@@ -144,11 +136,7 @@ pub spec fn State.has_left_alone(self, before: State, key: HolderKey) -> Bool {
 
 // Whether every table but the offers and the promises is as it was.
 pub spec fn State.has_only_changed_offers(self, before: State) -> Bool {
-  identical(@records, before.records)
-    and identical(@books, before.books)
-    and identical(@poems, before.poems)
-    and identical(@former_names, before.former_names)
-    and identical(@names, before.names)
+  identical(self, State { ..before, offers: @offers, promises: @promises })
 }
 
 // The slots that are promised for a poem, in the order of their holders' ids.
