@@ -11,13 +11,12 @@ pub const disabled_editor = "This editor's account is disabled. Until it's enabl
 pub const rivals_changed =
   "The offers that this would rule out have changed. Look at them again first."
 
+pub const own_month = "That's the month that they asked for."
+
 pub const closed_poem = "This poem is closed to new offers."
 
 pub const limit_reached =
   "You've sent {negotiation.most_proposals} offers for this poem, which is the limit."
-
-// The code of a refusal whose message is a question for the page to ask.
-pub const needs_confirming = "needs-confirming"
 
 // Says why a slot can't be promised. Only the translator's screens pass the `holder`'s name.
 pub fn explain(obstacle: Obstacle, holder: Str = "Another magazine") -> Text {

@@ -24,6 +24,9 @@ fn stage_of(book: Book, now: Moment) -> Stage {
   if today < book.date { :coming } else if today == book.date { :due } else { :overdue }
 }
 
+// Whether its poems may be in print, so that none can leave it.
+pub fn is_printed(book: Book, now: Moment) -> Bool { stage_of(book, now) is :overdue | :published }
+
 fn BookDetails.new(book: Book) -> BookDetails {
   claim result.is_saved_as(book, book.is_published)
 

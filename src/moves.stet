@@ -2,6 +2,7 @@
 import calls
 import server/backend { Tx }
 import ../share/negotiation { Event, Message, Move, Offer, Terms }
+import ../share/wording
 import ./access
 import ./news
 import ./poems
@@ -36,9 +37,7 @@ pub fn make(
   moved =
     offer.after(Event { at: tx.now, move, message }) else fail calls.invalid(why_not(offer, move))
   access.check_editors_account(tx.members, key.1, move)
-  if move == :suggest(offer.terms.slot.month) {
-    fail calls.invalid("That's the month that they asked for.")
-  }
+  if move == :suggest(offer.terms.slot.month) { fail calls.invalid(wording.own_month) }
 
   if move is :propose(_) | :suggest(_) | :accept | :agree {
     db.check_room(key, moved.slot(), tx.now)

@@ -1,12 +1,12 @@
 // The translator's list of poems.
 import calls { Edit, Seen }
-import time
 import server/backend { Staff, Tx }
+import ../share/error_codes
 import ../share/wording
 import ./access
 import ./books
 import ./news
-import ./state { Blurb, Book, OriginalTitle, Poem, PoetName, State, Title }
+import ./state { Blurb, OriginalTitle, Poem, PoetName, State, Title }
 
 pub data PoemDetails {
   title: Title,
@@ -81,7 +81,7 @@ export mutation update(
 
   // In a later book, a poem that's in print could be promised to a magazine as a first publication.
   (is_moving, old_book) = (details.book_id != saved.book_id, db.book_of(saved))
-  if is_moving and is_printed(old_book, tx.now) {
+  if is_moving and books.is_printed(old_book, tx.now) {
     fail calls.invalid("This poem has already appeared in “{old_book.title}”.", field: "book_id")
   }
 
@@ -90,9 +90,9 @@ export mutation update(
 
   // This is the last refusal, so that nobody is asked to confirm an edit that can't be saved.
   new_book = db.book_of(poem)
-  if is_moving and is_printed(new_book, tx.now) and confirmed_book_id != poem.book_id {
+  if is_moving and books.is_printed(new_book, tx.now) and confirmed_book_id != poem.book_id {
     fail calls.invalid("Move this poem into “{new_book.title}”?")
-      .with_code(wording.needs_confirming)
+      .with_code(error_codes.needs_confirming)
   }
 
   db.save_poem(id, poem)
@@ -129,8 +129,6 @@ export mutation delete(_: Staff, edit db: State, seen: Seen<ListedPoem>) {
 pub fn find(db: State, id: Str) -> Poem {
   db.poems.get(id) else fail calls.not_found("That poem has been deleted.")
 }
-
-fn is_printed(book: Book, now: Moment) -> Bool { book.is_published or book.date < time.date(now) }
 
 // Its book exists and breaks none of its promises, no other poem has its name, and it isn't taking
 // one that another had.

@@ -27,7 +27,7 @@ pub view MonthPicker(
           for number in year * 12..(year + 1) * 12 {
             if Month.of(number) is some(month) and @coming.has(month) {
               reason = if month == current {
-                some(Text("That's the month that they asked for."))
+                some(Text(wording.own_month))
               } else {
                 reason_against(schedule, slot.moved_to(month))
               }

@@ -1,7 +1,7 @@
 // The dialogs that add a poem and edit one.
 import editing { Draft }
 import widgets/dialog { Dialog }
-import ../../share/wording
+import ../../share/error_codes
 import ../../src/books { ListedBook }
 import ../../src/poems { ListedPoem, PoemDetails }
 import ./layout { DialogButtons, Field }
@@ -37,7 +37,7 @@ pub view EditPoemDialog(poem: ListedPoem, all_books: List<ListedBook>, on.close)
         book_id = @draft.book_id.value()
         await Server.poems.update(poem.id, form, confirmed_book_id: none) catch refusal {
           // The server says when to ask, since a book can come out while this form is open.
-          if refusal.code != wording.needs_confirming { fail refusal }
+          if refusal.code != error_codes.needs_confirming { fail refusal }
           if not await confirm_moving(refusal.message) { return }
           await Server.poems.update(poem.id, form, confirmed_book_id: book_id)
         }
