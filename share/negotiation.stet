@@ -133,9 +133,9 @@ pub fn Summary.would_rule_out(self, other: Summary, schedule: Schedule) -> Bool 
   @can_go_ahead(schedule) and other.status.is_open() and schedule.would_rule_out(@slot, other.slot)
 }
 
-// Once its month has begun the poem may be in print, and then nobody else could be first. The same
-// goes for cancelling a deal.
-pub fn Offer.can_be_released(self, this_month: Month) -> Bool {
+// Whether it's a deal that's in time to be released or cancelled. Once its month has begun the poem
+// may be in print, and then nobody else could be first.
+pub fn Offer.can_be_undone(self, this_month: Month) -> Bool {
   @status is :accepted and this_month < @terms.slot.month
 }
 
@@ -179,7 +179,7 @@ table next_status(status: Status, move: Move) -> Status? {
 
 // Gives the offer as it is after this event, or none if that move can't be made now.
 pub fn Offer.after(self, event: Event) -> Offer? {
-  if event.move is :release | :cancel and not @can_be_released(months.at(event.at)) { return none }
+  if event.move is :release | :cancel and not @can_be_undone(months.at(event.at)) { return none }
   terms = match event.move {
     :propose(proposed) => proposed
     :agree => Terms { ..@terms, slot: @slot() }

@@ -144,7 +144,7 @@ pub spec fn State.held_slots(self, poem_id: Str) -> [Slot] {
   @promises.entries().filter(it => it.0.0 == poem_id).map(it => it.1)
 }
 
-// How many editors hold exactly this slot, whoever they are.
+// How many deals and records hold exactly this slot, whoever they belong to.
 pub spec fn State.times_held(self, poem_id: Str, slot: Slot) -> Int {
   @promises.entries().count(it => it.0.0 == poem_id and it.1 == slot)
 }

@@ -12,14 +12,6 @@ pub fn Book.slot(self) -> Slot {
 
 // Gives a poem's promises in no order that says anything about who holds them.
 pub fn State.schedule_of(self, poem_id: Str, poem: Poem, now: Moment) -> Schedule {
-  claim every key: HolderKey {
-    if key.0 == poem_id and @promises.row(key) is some(slot) { result.promised.has(slot) }
-  }
-
-  claim every slot in result.promised {
-    any key: HolderKey { key.0 == poem_id and @promises.row(key) == slot }
-  }
-
   claim is_permutation(result.promised, @held_slots(poem_id))
   claim result.promised.sorted(comes_before)
   claim result.this_month == months.at(now)
@@ -43,15 +35,7 @@ pub spec fn comes_before(one: Slot, other: Slot) -> Bool {
 
 // Refuses a slot that can't be promised, and says why.
 pub fn State.check_room(self, key: OfferKey, slot: Slot, now: Moment) {
-  claim if succeeds { @honors(key, slot) and slot.month >= months.at(now) }
-
-  // The rules would all hold if every slot were refused, so these say that a free one isn't.
   claim succeeds == @is_free(key.0, slot, now)
-  claim if @promises.row(key) is none
-      and @honors(key, slot)
-      and 0 <= slot.month - months.at(now) < 36 {
-    succeeds
-  }
 
   // An editor reads the refusal, so it's made from the schedule alone.
   claim if fails refusal {

@@ -11,14 +11,20 @@ import ../../src/catalog { Entry, PoemCard }
 import ./layout { Byline, Shell }
 import ./standing { EditorBadge }
 
+// A parameter's name is part of the address, so the switch has its old name here, for old links.
 view CatalogScreen(
   edit search: Text = "",
   edit only_unpublished: Bool = false,
 ) at "/poems" in Shell {
   live entries = await Server.catalog.list()
-  live shown = @entries.filter(entry => {
-    matches(entry.poem, @search)
-      and (not @only_unpublished or last_month_to_be_first(entry) is not none)
+
+  <Catalog entries={@entries} search={edit @search} only_firsts={edit @only_unpublished}/>
+}
+
+// `only_firsts` leaves out the poems that this editor couldn't print first.
+view Catalog(entries: List<Entry>, edit search: Text, edit only_firsts: Bool) {
+  live shown = entries.filter(entry => {
+    matches(entry.poem, @search) and (not @only_firsts or last_month_to_be_first(entry) is not none)
   })
 
   <title>"Poems on offer"</title>
@@ -28,7 +34,7 @@ view CatalogScreen(
       <p>"New translations from the Korean, for magazines to print before the book comes out."</p>
     </hgroup>
   </header>
-  if @entries.is_empty() {
+  if entries.is_empty() {
     <p class="empty">"The translator hasn't listed any poems yet."</p>
     return
   }
@@ -40,7 +46,7 @@ view CatalogScreen(
       value={edit @search}
     />
     <label>
-      <input type="checkbox" role="switch" checked={edit @only_unpublished}/>
+      <input type="checkbox" role="switch" checked={edit @only_firsts}/>
       "Only poems I could print first"
     </label>
   </div>

@@ -33,7 +33,7 @@ pub view OfferPanel(desk_poem: DeskPoem, chosen: DeskOffer, email: Str) {
         <Outlook desk_poem={desk_poem} chosen={chosen}/>
         <Answers desk_poem={desk_poem} chosen={chosen}/>
       } else if disabled_editors.has(chosen.editor_id)
-          and @offer.can_be_released(desk_poem.poem.schedule.this_month) {
+          and @offer.can_be_undone(desk_poem.poem.schedule.this_month) {
         <CancelButton chosen={chosen}/>
       }
     </div>

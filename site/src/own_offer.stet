@@ -67,7 +67,7 @@ view Buttons(entry: Entry, offer: Offer, on.revise) {
       <button class="ghost" on.click={await Server.offers.withdraw(@decision.seen)}>
         "Withdraw"
       </button>
-    } else if offer.can_be_released(@schedule.this_month) {
+    } else if offer.can_be_undone(@schedule.this_month) {
       <button on.click={if await confirm_release() { await Server.offers.release(@decision.seen) }}>
         "Release the poem"
       </button>
