@@ -217,8 +217,6 @@ proof fn schedules_agree(one: State, other: State, user: User, now: Moment) {
         and other.schedule_of(id, poem, now) returns there {
       state.held_slots_are_counted(one, id)
       state.held_slots_are_counted(other, id)
-      permutation_transitive(here.promised, one.held_slots(id), other.held_slots(id))
-      permutation_transitive(here.promised, other.held_slots(id), there.promised)
       permutation_sorted(here.promised, there.promised, state.comes_before)
     }
   }

@@ -130,15 +130,9 @@ pub fn rows_for_poem<T: Copy + Owned>(
   }
 
   rows = table.all().under(poem_id).to_list()
-  prove rows.strictly_sorted((a, b) => a.0.1 < b.0.1)
   prove wanted.strictly_sorted((a, b) => a.0.1 < b.0.1)
   prove every it in rows { wanted.has(it) }
-  prove every it in wanted { it.0.0 == poem_id and table.row(it.0) == it.1 }
-  prove every key: HolderKey {
-    if key.0 == poem_id and table.row(key) is some(row) { rows.has((key, row)) }
-  }
 
-  prove every it in wanted { rows.has(it) }
   proof same_members_sorted(rows, wanted, (a, b) => a.0.1 < b.0.1)
   rows
 }
