@@ -1,7 +1,7 @@
 # Notes
 No question about the spec is open.
 
-A *deal* is an accepted offer, and a *record* is a printing that was arranged outside the desk. An open offer is *ruled out* if its month can't be promised. A book is *printed* if it's marked as published or its date has passed.
+README.md says what a deal and a record are. An open offer is *ruled out* if its month can't be promised. A book is *printed* if it's marked as published or its date has passed.
 
 ## Rules that must always hold
 ### The schedule
