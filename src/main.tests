@@ -2,9 +2,11 @@
 import server/scenarios
 import ./helpers { joined }  // so that stet eval has it
 
-// Starts the server and runs a scene. Put any settings that the server needs here, as in "LIMIT=5".
-// The disk starts with `files`.
-pub fn play(scene: fn(), files: [(Str, [u8])] = []) {
+// Starts the server and runs a scene. `stet eval` only uses this if the scene is its one parameter.
+pub fn play(scene: fn()) { play_with_files([], scene) }
+
+// The disk starts with `files`. Put any settings that the server needs here, as in "LIMIT=5".
+pub fn play_with_files(files: [(Str, [u8])], scene: fn()) {
   settings: [Str] = [
     "ADMIN_EMAIL=admin@example.com",
     "ADMIN_PASSWORD=a-password",

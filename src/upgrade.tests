@@ -8,7 +8,7 @@ import ./books
 import ./catalog
 import ./desk
 import ./helpers { accept_from, add_poem, change_poem, record, signed_in, translator }
-import ./main { play }
+import ./main { play_with_files }
 import ./poems
 
 const saved = embed "upgrade/data/"
@@ -16,7 +16,7 @@ const earlier_replies: Str = embed "upgrade/replies.txt"
 
 fn play_on_earlier_data(scene: fn()) {
   paths = saved.map(((name, _)) => "data/{name}")
-  play(files: List.filled_by(saved.size, i => (paths[i][..], saved[i].1[..])), () => {
+  play_with_files(List.filled_by(saved.size, i => (paths[i][..], saved[i].1[..])), () => {
     wait(48h)  // Every scene sends the same idempotency keys, so the saved ones have to expire.
     scene()
   })
