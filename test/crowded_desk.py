@@ -33,16 +33,23 @@ class Client:
 def wait_for_line(log, pattern):
     for _ in range(600):
         with open(log) as lines:
-            if found := re.search(pattern, lines.read()):
-                return found
+            printed = lines.read()
+        if found := re.search(pattern, printed):
+            return found
         time.sleep(0.05)
-    raise AssertionError(f"the server never printed {pattern}")
+    raise AssertionError(f"the server never printed {pattern}. Its log ends:\n{printed[-2000:]}")
+
+
+# A mail is logged a line at a time, so other lines can come between its subject and its code.
+def mailed_code(log, email):
+    subject, other_lines = rf'"{email}": "Your code to join"\n', r"(?:(?!\S+ mail: ).*\n)*"
+    return wait_for_line(log, subject + other_lines + r"\S+ mail: +(\S+)\n")[1]
 
 
 def joined(log, name):
     editor, email = Client(), f"{name}@example.com"
     editor.call("account/join", name=name, email=email, password=PASSWORD, code=None)
-    code = wait_for_line(log, rf'"{email}": "Your code to join"\n.*mail: +(\S+)\n')[1]
+    code = mailed_code(log, email)
     editor.call("account/join", name=name, email=email, password=PASSWORD, code=code)
     return editor
 
